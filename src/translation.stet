@@ -1,0 +1,37 @@
+// What one page of a device's addresses stands for.
+
+pub const page_size = 4096
+
+// A position in a page, or the page's end.
+pub type Offset = u16 where it <= page_size
+
+pub type Direction = read | write
+
+// What a device may do with a mapping.
+pub type Access = read_only | write_only | read_write
+
+pub table allows(access: Access, direction: Direction) -> Bool {
+  :read_only  | :write => false
+  :write_only | :read  => false
+  _           | _      => true
+}
+
+// A page table's entry. Buffers are packed end to end, so a whole page of memory may straddle two
+// of the device's pages. Each device page therefore has up to three parts, any of which can be
+// empty:
+//
+//     0          lead_end                 tail_start         page_size
+//     | the end of  | the same offsets in    | the start of     |
+//     | lead_page   | bounce_page            | tail_page        |
+//
+// An aligned page is all lead. Only the offsets in start..end are mapped.
+pub data Translation {
+  access: Access,
+  start: Offset = 0,
+  end: Offset = 0,
+  lead_end: Offset = 0,
+  tail_start: Offset = page_size,
+  lead_page: u32 = 0,
+  tail_page: u32 = 0,
+  bounce_page: u32 = 0,
+}
