@@ -1,0 +1,38 @@
+// Each page below `count` leads to the page of memory with the same number.
+fn space_with(count: Size) -> AddressSpace {
+  var space = AddressSpace.new()
+  space.insert(0, List.filled_by(count, i => Translation {
+    access: :read_write,
+    lead_page: u32(i),
+  }))
+
+  space
+}
+
+test "a device goes by what it remembers, whatever the table says" {
+  var space = space_with(1)
+  expect not space.remembers(0)
+  expect space.translate(0)?.lead_page == 0 and space.remembers(0)
+  space.pages.remove(0, 1)
+  expect space.translate(0)?.lead_page == 0
+}
+
+test "pages that share a slot aren't confused" {
+  var space = space_with(cache_size + 2)
+  for page in [1, cache_size + 1, 1] { expect space.translate(page)?.lead_page == u32(page) }
+  expect space.translate(2 * cache_size + 1) is none
+}
+
+test "revoking forgets the pages in the range, and no others" {
+  size = each(1, 5, cache_size - 1, cache_size, cache_size + 1, 3 * cache_size)
+  first = 7
+  end = first + size
+  for page in [first - 1, first, first + size / 2, end - 1, end] {
+    var space = space_with(end + 1)
+    _ = space.translate(page)
+    space.revoke(first, end)
+    is_kept = not first <= page < end
+    expect space.remembers(page) == is_kept
+    expect (space.translate(page) is not none) == is_kept
+  }
+}
