@@ -1,0 +1,53 @@
+// The simulated machine's memory, and which of its pages are on loan.
+import ./translation { page_size }
+
+// A Translation numbers pages in 32 bits, which is enough for 16 TiB.
+pub type PageCount = Int where 0 <= it <= 1 << 32
+
+// A run of bytes in memory.
+pub data Buffer { address: Int, size: Int }
+
+pub fn Buffer.end(self) -> Int { @address + @size }
+
+// `loans` counts, for each page, the lent buffers that have a byte in it.
+pub type Memory { pub bytes: List<u8>, loans: List<Int> }
+
+pub fn Memory.new(pages: PageCount) -> Memory {
+  Memory { bytes: List.filled(pages * page_size, u8(0)), loans: List.filled(pages, 0) }
+}
+
+pub fn Memory.contains(self, buffer: Buffer) -> Bool {
+  0 <= buffer.address <= @bytes.size and 0 <= buffer.size <= @bytes.size - buffer.address
+}
+
+pub fn Memory.is_lent(self, page: Int) -> Bool { @loans.get(page) is some(count) and count > 0 }
+
+// The buffers have to be in memory, and none may be empty.
+pub fn Memory.lend(edit self, buffers: [Buffer]) { count_loans(edit @loans, buffers, 1) }
+
+pub fn Memory.hand_back(edit self, buffers: [Buffer]) { count_loans(edit @loans, buffers, -1) }
+
+fn count_loans(edit loans: [Int], buffers: [Buffer], change: Int) {
+  for buffer in buffers {
+    for edit count in loans[buffer.address / page_size..buffer.end().ceil_div(page_size)] {
+      count += change
+    }
+  }
+}
+
+// Drops the empty buffers, and joins each of the others to the one before it if it starts where
+// that one ends. A page that a driver lists in several consecutive pieces then counts as whole.
+pub fn join_neighbors(buffers: [Buffer]) -> List<Buffer> {
+  var joined = List<Buffer>()
+  joined.reserve(buffers.size)
+  for buffer in buffers {
+    if buffer.size == 0 { continue }
+    if edit joined.last() is some(last) and last.end() == buffer.address {
+      last.size += buffer.size
+    } else {
+      joined.push(buffer)
+    }
+  }
+
+  joined
+}
