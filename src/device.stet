@@ -1,0 +1,118 @@
+// All that the gatekeeper keeps for one device, and the mappings that it holds.
+import ./address_space { AddressSpace }
+import ./bounce { BouncePool }
+import ./layout { Bounced, lay_out }
+import ./memory { Buffer, Memory, join_neighbors }
+import ./translation { Access, allows, page_size }
+
+// The number of pages that 64-bit addresses can name.
+const page_limit = 1 << 52
+
+pub type DeviceId { pub readonly number: Size }
+pub DeviceId is Equal
+
+// Names a mapping. A device never uses a serial twice, so a stale one finds nothing.
+pub type Mapping {
+  pub readonly device: DeviceId,
+  pub readonly address: u64,
+  pub readonly size: Size,
+  // How many of the bytes go through bounce pages.
+  pub readonly bounced_size: Size,
+  serial: Int,
+}
+
+// `outside_memory` holds the buffer's index in the list.
+pub type MapError = outside_memory(Size) | empty | past_last_address | address_in_use
+
+MapError is Shown {
+  fn text(self) -> Text {
+    match self {
+      :outside_memory(index) => "buffer {index} isn't inside memory"
+      :empty => "there are no bytes to map"
+      :past_last_address => "the range would run past the last 64-bit address"
+      :address_in_use => "the range shares a device page with another mapping"
+    }
+  }
+}
+
+pub data NotMapped {}
+
+NotMapped is Shown {
+  fn text(self) -> Text { "the mapping has already been unmapped" }
+}
+
+// What's needed to undo a mapping. It has the device's pages in first_page..end_page.
+type Loan {
+  first_page: Size,
+  end_page: Size,
+  access: Access,
+  buffers: List<Buffer>,
+  bounced: List<Bounced>,
+}
+
+pub type Device {
+  pub readonly id: DeviceId,
+  space: AddressSpace = AddressSpace.new(),
+  pool: BouncePool = BouncePool.new(),
+  loans: Map<Int, Loan> = Map(),
+  next_serial: Int = 0,
+}
+
+pub fn Device.new(number: Size) -> Device { Device { id: DeviceId { number } } }
+
+pub fn Device.map(
+  edit self,
+  edit memory: Memory,
+  address: u64,
+  pieces: [Buffer],
+  access: Access,
+) -> Mapping fails MapError {
+  if pieces.find_where(piece => not memory.contains(piece)) is some(index) {
+    fail :outside_memory(index)
+  }
+
+  size = pieces.sum(piece => piece.size)
+  if size == 0 { fail :empty }
+  start = u16(address % page_size)
+  first_page = Int(address / page_size)
+  end_page = first_page + (start + size).ceil_div(page_size)
+  if end_page > page_limit { fail :past_last_address }
+  if not @space.is_vacant(first_page, end_page) { fail :address_in_use }
+
+  buffers = join_neighbors(pieces)
+  layout = lay_out(buffers, start, access, edit @pool)
+  if allows(access, :read) { copy_in(layout.bounced, memory, edit @pool) }
+  memory.lend(buffers)
+  @space.insert(first_page, layout.entries)
+
+  serial = @next_serial
+  @next_serial += 1
+  bounced_size = layout.bounced.sum(piece => piece.size)
+  @loans[serial] = Loan { first_page, end_page, access, buffers, bounced: take layout.bounced }
+  Mapping { device: @id, address, size, bounced_size, serial }
+}
+
+pub fn Device.unmap(edit self, edit memory: Memory, mapping: Mapping) fails NotMapped {
+  loan = @loans.swap_remove(mapping.serial) else fail NotMapped {}
+
+  // This has to come first. A remembered translation would outlive the loan.
+  @space.revoke(loan.first_page, loan.end_page)
+  release_pages(loan.bounced, edit @pool)
+  memory.hand_back(loan.buffers)
+}
+
+fn copy_in(bounced: [Bounced], memory: Memory, edit pool: BouncePool) {
+  for piece in bounced {
+    pool.fill(piece.at, memory.bytes[piece.address..piece.address + piece.size])
+  }
+}
+
+// Pieces that share a bounce page are consecutive, and the page is released for the first of them.
+fn release_pages(bounced: [Bounced], edit pool: BouncePool) {
+  for index, piece in bounced {
+    page = piece.at / page_size
+    if index == 0 or bounced[index - 1].at / page_size != page { pool.release(u32(page)) }
+  }
+}
+
+pub fn Device.bounce_pages_in_use(self) -> Int { @pool.pages_in_use() }

@@ -1,0 +1,19 @@
+import gatekeeper { Buffer, DeviceId, Gatekeeper, page_size }
+
+pub const memory_pages = 8
+
+// A machine with one device, whose memory is full of dots.
+pub fn machine() -> (Gatekeeper, DeviceId) {
+  var gate = Gatekeeper.new(memory_pages)
+  gate.memory().fill('.')
+  id = gate.attach()
+  (gate, id)
+}
+
+pub fn span(address: Int, size: Int) -> Buffer { Buffer { address, size } }
+
+pub fn whole_page(page: Int) -> Buffer { span(page * page_size, page_size) }
+
+pub fn lent_pages(gate: Gatekeeper) -> List<Int> {
+  List.filled_by(memory_pages, page => page).filter(page => gate.is_page_lent(page))
+}

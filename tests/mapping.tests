@@ -1,0 +1,65 @@
+import gatekeeper { NotMapped, page_size }
+import ./helpers { lent_pages, machine, memory_pages, span, whole_page }
+
+test "whole pages are never bounced, wherever the device sees them" {
+  var (gate, nic) = machine()
+  address = each(u64(0), 1, 4095, 0xffff_0000_0000_0123)
+  mapping = gate.map(nic, address, [whole_page(5), whole_page(2)], :read_write)
+  expect mapping.size == 2 * page_size and mapping.bounced_size == 0
+  expect gate.bounce_pages_in_use(nic) == 0
+}
+
+test "a page that's listed in consecutive pieces is whole" {
+  var (gate, nic) = machine()
+  expect gate.map(nic, 0, [span(4096, 100), span(4196, 3996)], :read_only).bounced_size == 0
+}
+
+test "unmapping hands back the owner's pages and the bounce pages" {
+  var (gate, nic) = machine()
+  mapping = gate.map(nic, 4000, [span(4000, 4200), span(30_000, 5), span(9000, 0)], :read_write)
+  expect mapping.bounced_size == 96 + 8 + 5 and gate.bounce_pages_in_use(nic) == 2
+  expect lent_pages(gate) == [0, 1, 2, 7]
+  gate.unmap(mapping)
+  expect lent_pages(gate).is_empty() and gate.bounce_pages_in_use(nic) == 0
+}
+
+test "a page that two devices hold is handed back by the second" {
+  var (gate, camera) = machine()
+  encoder = gate.attach()
+  filling = gate.map(camera, 0, [whole_page(3)], :write_only)
+  reading = gate.map(encoder, 0, [whole_page(3)], :read_only)
+  gate.unmap(filling)
+  expect lent_pages(gate) == [3]
+  gate.unmap(reading)
+  expect lent_pages(gate).is_empty()
+}
+
+test "a stale mapping can't end the one that took its address" {
+  var (gate, nic) = machine()
+  stale = gate.map(nic, 0, [whole_page(1)], :read_only)
+  gate.unmap(stale)
+  _ = gate.map(nic, 0, [whole_page(1)], :read_only)
+  expect gate.unmap(stale) fails NotMapped {}
+  expect lent_pages(gate) == [1]
+}
+
+test "a refused mapping says why, and lends nothing" {
+  var (gate, nic) = machine()
+  _ = gate.map(nic, 0x5000, [span(0, 10)], :read_only)
+  good = span(5000, 10)
+  bad = each(span(-1, 5), span(5, -1), span(memory_pages * page_size, 1), span(1, Int.max_value()))
+  expect gate.map(nic, 0, [good, bad], :read_only) fails :outside_memory(1)
+  expect gate.map(nic, 0, [], :read_only) fails :empty
+  expect gate.map(nic, 0, [span(5000, 0)], :read_only) fails :empty
+  expect gate.map(nic, u64.max_value() - 8, [good], :read_only) fails :past_last_address
+  expect gate.map(nic, 0x5000 - 9, [good], :read_only) fails :address_in_use
+  expect gate.map(nic, 0x5fff, [good], :read_only) fails :address_in_use
+  expect lent_pages(gate) == [0] and gate.bounce_pages_in_use(nic) == 1
+}
+
+test "a mapping may end where another starts, or at the last address" {
+  var (gate, nic) = machine()
+  _ = gate.map(nic, 0x5000, [span(0, 10)], :read_only)
+  expect gate.map(nic, 0x5000 - 10, [span(0, 10)], :read_only) succeeds
+  expect gate.map(nic, u64.max_value() - 9, [span(0, 10)], :read_only) succeeds
+}
