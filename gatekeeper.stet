@@ -8,6 +8,7 @@ pub module
 
 import ./src/device { Device }
 import ./src/memory { Memory }
+import ./src/transfer
 import ./src/translation
 
 pub const page_size = translation.page_size
@@ -19,6 +20,9 @@ pub type DeviceId = device.DeviceId
 pub type Mapping = device.Mapping
 pub type MapError = device.MapError
 pub type NotMapped = device.NotMapped
+pub type Fault = device.Fault
+pub type FaultReason = transfer.FaultReason
+pub type Direction = translation.Direction
 
 // A machine's memory, and the devices that are attached to it. Use a DeviceId or a Mapping only
 // with the Gatekeeper that it came from.
@@ -52,9 +56,20 @@ pub fn Gatekeeper.map(
   @devices[id.number].map(edit @ram, address, buffers, access)
 }
 
-// Ends a mapping, and hands its buffers back to their owner.
+// Ends a mapping. The device forgets its translations, what it wrote to bounce pages is copied
+// back, and then the buffers are their owner's again.
 pub fn Gatekeeper.unmap(edit self, mapping: Mapping) fails NotMapped {
   @devices[mapping.device.number].unmap(edit @ram, mapping)
+}
+
+// A device fills `into` from its own addresses. If any byte is out of its reach, none is read.
+pub fn Gatekeeper.device_read(edit self, id: DeviceId, address: u64, edit into: [u8]) fails Fault {
+  @devices[id.number].read(@ram, address, edit into)
+}
+
+// A device writes at its own addresses. If any byte is out of its reach, none is written.
+pub fn Gatekeeper.device_write(edit self, id: DeviceId, address: u64, bytes: [u8]) fails Fault {
+  @devices[id.number].write(edit @ram, address, bytes)
 }
 
 // Whether a mapping has any byte of this page of memory, in place or by way of a bounce page.

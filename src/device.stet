@@ -3,7 +3,8 @@ import ./address_space { AddressSpace }
 import ./bounce { BouncePool }
 import ./layout { Bounced, lay_out }
 import ./memory { Buffer, Memory, join_neighbors }
-import ./translation { Access, allows, page_size }
+import ./transfer { FaultReason, Stray }
+import ./translation { Access, Direction, allows, page_size }
 
 // The number of pages that 64-bit addresses can name.
 const page_limit = 1 << 52
@@ -39,6 +40,29 @@ pub data NotMapped {}
 
 NotMapped is Shown {
   fn text(self) -> Text { "the mapping has already been unmapped" }
+}
+
+// A transfer that was refused. None of its bytes moved.
+pub data Fault {
+  device: DeviceId,
+  direction: Direction,
+  address: u64,
+  size: Size,
+  // How far into the transfer the first bad byte is, and what's wrong with that byte.
+  offset: Size,
+  reason: FaultReason,
+}
+
+Fault is Shown {
+  fn text(self) -> Text {
+    attempt = "{@direction.name} {@size.with_noun("byte", "bytes")} at 0x{@address.hex(1)}"
+    problem = match @reason {
+      :not_mapped => "isn't mapped"
+      :not_permitted => "wasn't lent for that"
+    }
+
+    "device {@device.number} tried to {attempt}, but byte {@offset} {problem}"
+  }
 }
 
 // What's needed to undo a mapping. It has the device's pages in first_page..end_page.
@@ -97,13 +121,36 @@ pub fn Device.unmap(edit self, edit memory: Memory, mapping: Mapping) fails NotM
 
   // This has to come first. A remembered translation would outlive the loan.
   @space.revoke(loan.first_page, loan.end_page)
+  if allows(loan.access, :write) { copy_back(loan.bounced, edit memory, edit @pool) }
   release_pages(loan.bounced, edit @pool)
   memory.hand_back(loan.buffers)
+}
+
+pub fn Device.read(edit self, memory: Memory, address: u64, edit into: [u8]) fails Fault {
+  transfer.read(edit @space, memory.bytes, @pool, address, edit into) catch stray {
+    fail @fault(:read, address, into.size, stray)
+  }
+}
+
+pub fn Device.write(edit self, edit memory: Memory, address: u64, bytes: [u8]) fails Fault {
+  transfer.write(edit @space, edit memory.bytes, edit @pool, address, bytes) catch stray {
+    fail @fault(:write, address, bytes.size, stray)
+  }
+}
+
+fn Device.fault(self, direction: Direction, address: u64, size: Size, stray: Stray) -> Fault {
+  Fault { device: @id, direction, address, size, offset: stray.offset, reason: stray.reason }
 }
 
 fn copy_in(bounced: [Bounced], memory: Memory, edit pool: BouncePool) {
   for piece in bounced {
     pool.fill(piece.at, memory.bytes[piece.address..piece.address + piece.size])
+  }
+}
+
+fn copy_back(bounced: [Bounced], edit memory: Memory, edit pool: BouncePool) {
+  for piece in bounced {
+    pool.collect(piece.at, edit memory.bytes[piece.address..piece.address + piece.size])
   }
 }
 

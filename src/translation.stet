@@ -35,3 +35,22 @@ pub data Translation {
   tail_page: u32 = 0,
   bounce_page: u32 = 0,
 }
+
+// Bytes that are consecutive for the device, and also in memory or in the bounce pool.
+pub data Run { is_bounced: Bool, at: Size, size: Int }
+
+// The bytes from `offset` to the end of its part.
+pub fn Translation.run_from(self, offset: Int) -> Run {
+  require @start <= offset < @end
+
+  if offset < @lead_end {
+    size = @lead_end - offset
+    Run { is_bounced: false, at: (Int(@lead_page) + 1) * page_size - size, size }
+  } else if offset >= @tail_start {
+    at = Int(@tail_page) * page_size + offset - @tail_start
+    Run { is_bounced: false, at, size: @end - offset }
+  } else {
+    at = Int(@bounce_page) * page_size + offset
+    Run { is_bounced: true, at, size: min(@tail_start, @end) - offset }
+  }
+}

@@ -17,3 +17,14 @@ pub fn whole_page(page: Int) -> Buffer { span(page * page_size, page_size) }
 pub fn lent_pages(gate: Gatekeeper) -> List<Int> {
   List.filled_by(memory_pages, page => page).filter(page => gate.is_page_lent(page))
 }
+
+// Bytes that don't repeat from one page to the next.
+pub fn pattern(size: Size, seed: Int = 0) -> List<u8> {
+  List.filled_by(size, i => u8((i + seed) % 251))
+}
+
+pub fn seen_by(edit gate: Gatekeeper, id: DeviceId, address: u64, size: Size) -> List<u8> {
+  var bytes = List.filled(size, u8(0))
+  gate.device_read(id, address, edit bytes)
+  bytes
+}
