@@ -21,6 +21,7 @@ pub type Mapping = device.Mapping
 pub type MapError = device.MapError
 pub type NotMapped = device.NotMapped
 pub type Fault = device.Fault
+pub type FaultLog = device.FaultLog
 pub type FaultReason = transfer.FaultReason
 pub type Direction = translation.Direction
 
@@ -36,9 +37,10 @@ pub fn Gatekeeper.new(pages: PageCount) -> Gatekeeper {
 // The owner's view of memory, which can be read and changed in place. Don't give it to a device.
 pub fn Gatekeeper.memory(self) -> edit [u8] { @ram.bytes[..] }
 
-// Adds a device with an empty page table, so that it can't reach anything yet.
-pub fn Gatekeeper.attach(edit self) -> DeviceId {
-  attached = Device.new(@devices.size)
+// Adds a device with an empty page table, so that it can't reach anything yet. Its fault records
+// are kept until they're taken, so set `max_faults` if it might stray without end.
+pub fn Gatekeeper.attach(edit self, max_faults: Size? = none) -> DeviceId {
+  attached = Device.new(@devices.size, max_faults)
   id = attached.id
   @devices.push(attached)
   id
@@ -70,6 +72,11 @@ pub fn Gatekeeper.device_read(edit self, id: DeviceId, address: u64, edit into: 
 // A device writes at its own addresses. If any byte is out of its reach, none is written.
 pub fn Gatekeeper.device_write(edit self, id: DeviceId, address: u64, bytes: [u8]) fails Fault {
   @devices[id.number].write(edit @ram, address, bytes)
+}
+
+// Returns the faults that a device has caused since the last call, and clears them.
+pub fn Gatekeeper.take_faults(edit self, id: DeviceId) -> FaultLog {
+  @devices[id.number].take_faults()
 }
 
 // Whether a mapping has any byte of this page of memory, in place or by way of a bounce page.

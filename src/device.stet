@@ -65,6 +65,9 @@ Fault is Shown {
   }
 }
 
+// A device's faults, oldest first. `dropped` counts the later ones that there was no room for.
+pub data FaultLog { records: List<Fault> = [], dropped: Int = 0 }
+
 // What's needed to undo a mapping. It has the device's pages in first_page..end_page.
 type Loan {
   first_page: Size,
@@ -80,9 +83,13 @@ pub type Device {
   pool: BouncePool = BouncePool.new(),
   loans: Map<Int, Loan> = Map(),
   next_serial: Int = 0,
+  faults: FaultLog = FaultLog {},
+  max_faults: Size?,
 }
 
-pub fn Device.new(number: Size) -> Device { Device { id: DeviceId { number } } }
+pub fn Device.new(number: Size, max_faults: Size?) -> Device {
+  Device { id: DeviceId { number }, max_faults }
+}
 
 pub fn Device.map(
   edit self,
@@ -128,19 +135,36 @@ pub fn Device.unmap(edit self, edit memory: Memory, mapping: Mapping) fails NotM
 
 pub fn Device.read(edit self, memory: Memory, address: u64, edit into: [u8]) fails Fault {
   transfer.read(edit @space, memory.bytes, @pool, address, edit into) catch stray {
-    fail @fault(:read, address, into.size, stray)
+    fail @record(:read, address, into.size, stray)
   }
 }
 
 pub fn Device.write(edit self, edit memory: Memory, address: u64, bytes: [u8]) fails Fault {
   transfer.write(edit @space, edit memory.bytes, edit @pool, address, bytes) catch stray {
-    fail @fault(:write, address, bytes.size, stray)
+    fail @record(:write, address, bytes.size, stray)
   }
 }
 
-fn Device.fault(self, direction: Direction, address: u64, size: Size, stray: Stray) -> Fault {
-  Fault { device: @id, direction, address, size, offset: stray.offset, reason: stray.reason }
+fn Device.record(edit self, direction: Direction, address: u64, size: Size, stray: Stray) -> Fault {
+  fault = Fault {
+    device: @id,
+    direction,
+    address,
+    size,
+    offset: stray.offset,
+    reason: stray.reason,
+  }
+
+  if @max_faults is some(limit) and @faults.records.size >= limit {
+    @faults.dropped += 1
+  } else {
+    @faults.records.push(fault)
+  }
+
+  fault
 }
+
+pub fn Device.take_faults(edit self) -> FaultLog { replace(edit @faults, FaultLog {}) }
 
 fn copy_in(bounced: [Bounced], memory: Memory, edit pool: BouncePool) {
   for piece in bounced {
