@@ -64,6 +64,13 @@ pub fn Gatekeeper.unmap(edit self, mapping: Mapping) fails NotMapped {
   @devices[mapping.device.number].unmap(edit @ram, mapping)
 }
 
+// Brings a mapping's bounced bytes up to date on both sides, and leaves it in place. The owner gets
+// what the device has written, and the device gets what the owner has. If both wrote the same byte,
+// the device's is kept.
+pub fn Gatekeeper.sync(edit self, mapping: Mapping) fails NotMapped {
+  @devices[mapping.device.number].sync(edit @ram, mapping)
+}
+
 // A device fills `into` from its own addresses. If any byte is out of its reach, none is read.
 pub fn Gatekeeper.device_read(edit self, id: DeviceId, address: u64, edit into: [u8]) fails Fault {
   @devices[id.number].read(@ram, address, edit into)

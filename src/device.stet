@@ -133,6 +133,14 @@ pub fn Device.unmap(edit self, edit memory: Memory, mapping: Mapping) fails NotM
   memory.hand_back(loan.buffers)
 }
 
+pub fn Device.sync(edit self, edit memory: Memory, mapping: Mapping) fails NotMapped {
+  loan = @loans.get(mapping.serial) else fail NotMapped {}
+
+  // In the other order, the owner's bytes would overwrite the device's.
+  if allows(loan.access, :write) { copy_back(loan.bounced, edit memory, edit @pool) }
+  if allows(loan.access, :read) { copy_in(loan.bounced, memory, edit @pool) }
+}
+
 pub fn Device.read(edit self, memory: Memory, address: u64, edit into: [u8]) fails Fault {
   transfer.read(edit @space, memory.bytes, @pool, address, edit into) catch stray {
     fail @record(:read, address, into.size, stray)

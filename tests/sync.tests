@@ -1,0 +1,36 @@
+import gatekeeper { NotMapped }
+import ./helpers { machine, seen_by, span }
+
+test "a sync exchanges both sides' changes, and the device wins a tie" {
+  var (gate, nic) = machine()
+  ring = gate.map(nic, 0, [span(10, 6)], :read_write)
+  gate.memory()[10..13].copy_from("OWN")
+  gate.device_write(nic, 2, "dev")
+  expect seen_by(edit gate, nic, 0, 6) == "..dev.".bytes
+
+  gate.sync(ring)
+  expect gate.memory()[10..16] == "OWdev.".bytes
+  expect seen_by(edit gate, nic, 0, 6) == "OWdev.".bytes
+}
+
+test "a write is delivered once, so the owner can reuse its bytes" {
+  var (gate, nic) = machine()
+  status = gate.map(nic, 0, [span(10, 1)], each(:write_only, :read_write))
+  gate.device_write(nic, 0, "1")
+  gate.sync(status)
+  expect gate.memory()[10] == '1'
+  gate.memory()[10] = '0'
+  gate.unmap(status)
+  expect gate.memory()[10] == '0'
+  expect gate.sync(status) fails NotMapped {}
+}
+
+test "two devices can fill different parts of one bounced buffer" {
+  var (gate, left) = machine()
+  right = gate.attach()
+  mappings = [left, right].map(id => gate.map(id, 0, [span(10, 4)], :read_write))
+  gate.device_write(left, 0, "LL")
+  gate.device_write(right, 2, "RR")
+  for mapping in mappings { gate.unmap(mapping) }
+  expect gate.memory()[10..14] == "LLRR".bytes
+}
