@@ -1,0 +1,142 @@
+// A driver and two unruly devices act at random, on both the package and the model.
+import gatekeeper { Access, Buffer, DeviceId, Direction, Fault, Gatekeeper, Mapping, page_size }
+import random { Rng }
+import ./helpers { lent_pages, machine, memory_pages, pattern, seen_by, span }
+import ./model { Model }
+
+// Where mappings start: at 0, across the edge of a page table's leaf, in the same cache slots as 0,
+// and at the top of the address space.
+const first_pages: [u64] = [0, 3, 62, 256, (1 << 52) - 4]
+
+// `live` is in the same order as the model's loans, and `targets` has the ended mappings too.
+type Trial {
+  rng: Rng,
+  gate: Gatekeeper,
+  model: Model,
+  ids: List<DeviceId>,
+  live: List<Mapping> = [],
+  targets: List<Mapping> = [],
+  transfers: Int = 0,
+  faults: Int = 0,
+}
+
+// A number below a page's size, which is often at an edge.
+fn Trial.offset(edit self) -> Int {
+  [0, 0, 0, 1, page_size - 1, @rng.below(130), @rng.below(page_size)][@rng.below(7)]
+}
+
+fn Trial.map(edit self) {
+  var buffers = List<Buffer>()
+  for _ in 0..=@rng.below(4) {
+    var address = @rng.below(memory_pages) * page_size + @offset()
+    if @rng.below(4) == 0 and buffers.last() is some(last) { address = last.address + last.size }
+    buffers.push(span(address, max(@rng.below(4) - 1, 0) * page_size + @offset()))
+  }
+
+  device = @rng.below(2)
+  address = first_pages[@rng.below(first_pages.size)] * page_size + u64(@offset())
+  access = Access.all[@rng.below(3)]
+  refusal = @model.map(device, address, buffers, access)
+  mapping = @gate.map(@ids[device], address, buffers, access) catch error {
+    expect refusal == error
+    return
+  }
+
+  expect refusal is none
+  expect mapping.bounced_size == @model.loans.last()?.bounced_size()
+  @live.push(mapping)
+  @targets.push(mapping)
+}
+
+// Aims at a mapping that may have ended or be another device's, and sometimes misses its edge.
+fn Trial.transfer(edit self, direction: Direction) {
+  target = @rng.choice(if @rng.below(4) == 0 { @targets } else { @live }) else return
+  id = if @rng.below(8) == 0 { @ids[@rng.below(2)] } else { target.device }
+  from = [-1, 0, 0, @rng.below(target.size), @rng.below(target.size)][@rng.below(5)]
+  left = target.size - from
+  size = [left + 1, left, left, @rng.below(left), min(left, 70)][@rng.below(5)]
+  address = u64.wrap(i128(target.address) + from)
+  bytes = pattern(size, @rng.below(251))
+
+  if @model.objection(id.number, direction, address, size) is some((offset, reason)) {
+    var into = copy bytes
+    if direction == :read {
+      expect @gate.device_read(id, address, edit into) fails Fault { .. }
+    } else {
+      expect @gate.device_write(id, address, bytes) fails Fault { .. }
+    }
+
+    expect into == bytes
+    fault = Fault { device: id, direction, address, size, offset, reason }
+    expect @gate.take_faults(id).records == [fault]
+    @faults += 1
+    return
+  }
+
+  if direction == :read {
+    expect seen_by(edit @gate, id, address, size) == @model.read(id.number, address, size)
+  } else {
+    @gate.device_write(id, address, bytes)
+    @model.write(id.number, address, bytes)
+  }
+
+  @transfers += 1
+}
+
+fn Trial.write_as_owner(edit self) {
+  address = @rng.below(memory_pages - 1) * page_size + @offset()
+  bytes = pattern(@rng.below(page_size), @rng.below(251))
+  @gate.memory()[address..address + bytes.size].copy_from(bytes)
+  @model.memory[address..address + bytes.size].copy_from(bytes)
+}
+
+fn Trial.sync(edit self, index: Int) {
+  @gate.sync(@live[index])
+  @model.sync(index)
+}
+
+fn Trial.unmap(edit self, index: Int) {
+  @gate.unmap(@live.remove(index))
+  @model.unmap(index)
+  expect lent_pages(@gate) == @model.lent_pages()
+}
+
+fn run_trial(seed: u64, steps: Int) -> Trial {
+  var (gate, first) = machine()
+  ids: List<DeviceId> = [first, gate.attach()]
+  memory = pattern(memory_pages * page_size)
+  gate.memory().copy_from(memory)
+  var trial = Trial { rng: random.new(seed), gate, model: Model { memory }, ids }
+  for _ in 0..steps {
+    match if trial.live.is_empty() { 0 } else { trial.rng.below(12) } {
+      0..=2 => trial.map()
+      3..=5 => trial.transfer(:read)
+      6..=8 => trial.transfer(:write)
+      9 => trial.write_as_owner()
+      10 => trial.sync(trial.rng.below(trial.live.size))
+      else => trial.unmap(trial.rng.below(trial.live.size))
+    }
+
+    expect trial.gate.memory() == trial.model.memory
+  }
+
+  while not trial.live.is_empty() { trial.unmap(0) }
+  expect trial.gate.memory() == trial.model.memory
+  for id in trial.ids {
+    expect trial.gate.bounce_pages_in_use(id) == 0
+    expect trial.gate.take_faults(id).records.is_empty()
+  }
+
+  trial
+}
+
+test "short runs agree with the model" (seed: u64) {
+  set_time_limit(120s)
+  _ = run_trial(seed, 40)
+}
+
+test "a long run agrees with the model, and has plenty of good and stray transfers" {
+  set_time_limit(120s)
+  trial = run_trial(1, 2000)
+  expect trial.transfers > 200 and trial.faults > 200 and trial.targets.size > 100
+}
