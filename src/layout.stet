@@ -1,12 +1,28 @@
 // Packs scattered buffers end to end into device pages. Whole pages of memory are mapped in place,
 // and what's left at either end of a buffer gets room in a bounce page.
 import ./bounce { BouncePool }
-import ./memory { Buffer }
+import ./memory { Buffer, are_well_formed, total_size }
 import ./translation { Access, Offset, Translation, page_size }
 
 // Part of a buffer, and the position of its stand-in in the bounce pool. The stand-in lies in one
 // bounce page, which it may share with the pieces just before and after it.
 pub data Bounced { address: Size, size: Size, at: Size }
+
+// A piece lies inside the buffer, and has no byte of a page that the buffer covers completely.
+pub spec fn Bounced.is_remnant_of(self, buffer: Buffer) -> Bool {
+  end = @address + @size
+  buffer.address <= @address and end <= buffer.address + buffer.size and every page: Int {
+    if buffer.has_whole(page) {
+      end <= page * page_size or (page + 1) * page_size <= @address
+    }
+  }
+}
+
+pub spec fn are_remnants(bounced: [Bounced], buffers: [Buffer]) -> Bool {
+  every piece in bounced {
+    any buffer in buffers { piece.is_remnant_of(buffer) }
+  }
+}
 
 // `open` is the entry that's being filled, and the next byte goes at its `end`.
 pub type Layout {
@@ -15,12 +31,49 @@ pub type Layout {
   open: Translation,
 }
 
+pub spec fn Layout.reaches(self, page: Int) -> Bool {
+  @open.reaches(page) or any entry in @entries { entry.reaches(page) }
+}
+
+// Where the next byte goes, counting from the start of the first page.
+spec fn Layout.position(self) -> Int { @entries.size * page_size + @open.end }
+
+// The open entry has room, only the first entry can start late, and all have the same access.
+spec fn Layout.is_orderly(self) -> Bool {
+  @open.start <= @open.end < page_size
+    and (@entries.is_empty() or @open.start == 0)
+    and every entry in @entries { entry.access == @open.access }
+}
+
+spec fn Layout.has_advanced(self, before: Layout, size: Int) -> Bool {
+  @is_orderly()
+    and @position() == before.position() + size
+    and @open.access == before.open.access
+    and @open.start <= before.open.start
+}
+
 // The first byte goes at `start` in the first page. The buffers have to be in memory.
 pub fn lay_out(buffers: [Buffer], start: Offset, access: Access, edit pool: BouncePool) -> Layout {
   require start < page_size
+  proved require are_well_formed(buffers) and total_size(buffers) > 0
+  claim result.entries.size == (start + total_size(buffers)).ceil_div(page_size)
+  claim every entry in result.entries { entry.access == access }
+  claim every page: Int {
+    if result.reaches(page) { memory.have_whole(buffers, page) }
+  }
+
+  claim are_remnants(result.bounced, buffers)
 
   var layout = Layout { open: Translation { access, start, end: start } }
-  for buffer in buffers {
+  for index, buffer in buffers {
+    invariant layout.is_orderly() and layout.open.access == access and layout.open.start <= start
+    invariant layout.position() == start + total_size(buffers[..index])
+    invariant every page: Int {
+      if layout.reaches(page) { memory.have_whole(buffers, page) }
+    }
+
+    invariant are_remnants(layout.bounced, buffers)
+
     first_whole = buffer.address.ceil_div(page_size)
     end_whole = buffer.end() / page_size
     if first_whole < end_whole {
@@ -38,8 +91,27 @@ pub fn lay_out(buffers: [Buffer], start: Offset, access: Access, edit pool: Boun
 
 // Adds the bytes of memory in start..end, by way of bounce pages.
 fn Layout.add_bounced(edit self, start: Size, end: Size, edit pool: BouncePool) {
+  proved require start <= end and @is_orderly()
+  claim @has_advanced(old self, end - start)
+  claim every page: Int {
+    if @reaches(page) { (old self).reaches(page) }
+  }
+
+  claim every piece in @bounced {
+    (old @bounced).has(piece) or (start <= piece.address and piece.address + piece.size <= end)
+  }
+
   var address = start
   while address < end {
+    invariant start <= address <= end and @has_advanced(old self, address - start)
+    invariant every page: Int {
+      if @reaches(page) { (old self).reaches(page) }
+    }
+
+    invariant every piece in @bounced {
+      (old @bounced).has(piece) or (start <= piece.address and piece.address + piece.size <= end)
+    }
+
     has_bounce_page = @open.end > max(@open.start, @open.lead_end)
     if not has_bounce_page { @open.bounce_page = pool.allocate() }
     size = min(end - address, page_size - Int(@open.end))
@@ -52,6 +124,12 @@ fn Layout.add_bounced(edit self, start: Size, end: Size, edit pool: BouncePool) 
 
 // Adds the pages of memory in first..end, in place.
 fn Layout.add_whole_pages(edit self, first: Size, end: Size) {
+  proved require first <= end and @is_orderly()
+  claim @has_advanced(old self, (end - first) * page_size) and @bounced == old @bounced
+  claim every page: Int {
+    if @reaches(page) { (old self).reaches(page) or first <= page < end }
+  }
+
   access = @open.access
   shift = @open.end
   if shift == 0 {

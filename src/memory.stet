@@ -9,6 +9,26 @@ pub data Buffer { address: Int, size: Int }
 
 pub fn Buffer.end(self) -> Int { @address + @size }
 
+pub spec fn Buffer.has(self, address: Int) -> Bool { @address <= address < @address + @size }
+
+pub spec fn Buffer.has_whole(self, page: Int) -> Bool {
+  @address <= page * page_size and (page + 1) * page_size <= @address + @size
+}
+
+pub spec fn have_byte(buffers: [Buffer], address: Int) -> Bool {
+  any buffer in buffers { buffer.has(address) }
+}
+
+pub spec fn have_whole(buffers: [Buffer], page: Int) -> Bool {
+  any buffer in buffers { buffer.has_whole(page) }
+}
+
+pub spec fn total_size(buffers: [Buffer]) -> Int { buffers.sum(buffer => buffer.size) }
+
+pub spec fn are_well_formed(buffers: [Buffer]) -> Bool {
+  every buffer in buffers { buffer.address >= 0 and buffer.size >= 0 }
+}
+
 // `loans` counts, for each page, the lent buffers that have a byte in it.
 pub type Memory { pub bytes: List<u8>, loans: List<Int> }
 
@@ -38,9 +58,20 @@ fn count_loans(edit loans: [Int], buffers: [Buffer], change: Int) {
 // Drops the empty buffers, and joins each of the others to the one before it if it starts where
 // that one ends. A page that a driver lists in several consecutive pieces then counts as whole.
 pub fn join_neighbors(buffers: [Buffer]) -> List<Buffer> {
+  proved require are_well_formed(buffers)
+  claim are_well_formed(result) and total_size(result) == total_size(buffers)
+  claim every address: Int {
+    if have_byte(result, address) { have_byte(buffers, address) }
+  }
+
   var joined = List<Buffer>()
   joined.reserve(buffers.size)
-  for buffer in buffers {
+  for index, buffer in buffers {
+    invariant are_well_formed(joined) and total_size(joined) == total_size(buffers[..index])
+    invariant every address: Int {
+      if have_byte(joined, address) { have_byte(buffers, address) }
+    }
+
     if buffer.size == 0 { continue }
     if edit joined.last() is some(last) and last.end() == buffer.address {
       last.size += buffer.size

@@ -9,19 +9,30 @@ type Leaf { present: u64, entries: [Translation; leaf_size] }
 
 // Leaves that have emptied are kept in `spare`, so that steady use doesn't allocate.
 pub type PageTable { leaves: Map<Int, Box<Leaf>> = Map(), spare: List<Box<Leaf>> = [] }
+  claim every leaf in @spare { leaf.present == 0 }
 
-pub fn PageTable.new() -> PageTable { PageTable {} }
+pub fn PageTable.new() -> PageTable {
+  claim every page: Size { result.get(page) is none }
+
+  PageTable {}
+}
 
 pub fn PageTable.get(self, page: Size) -> Translation? {
   leaf = try @leaves.get(page / leaf_size)
   slot = page % leaf_size
-  if (leaf.present >> slot) & 1 == 1 { leaf.entries[slot] } else { none }
+  if is_set(leaf.present, slot) { leaf.entries[slot] } else { none }
 }
 
 // Whether none of the pages in first..end has an entry.
 pub fn PageTable.is_vacant(self, first: Size, end: Size) -> Bool {
+  claim if result {
+    every page in first..end { @get(page) is none }
+  }
+
   var page = first
   while page < end {
+    invariant every done in first..page { @get(done) is none }
+
     count = pages_in_leaf(page, end)
     if @leaves.get(page / leaf_size) is some(leaf) and leaf.present & bits_for(page, count) != 0 {
       return false
@@ -35,9 +46,24 @@ pub fn PageTable.is_vacant(self, first: Size, end: Size) -> Bool {
 
 // Gives the entries to consecutive pages, starting at `first`.
 pub fn PageTable.insert(edit self, first: Size, entries: [Translation]) {
+  claim every other: Size {
+    @get(other)
+      == if first <= other < first + entries.size {
+        some(entries[other - first])
+      } else {
+        (old self).get(other)
+      }
+  }
+
   end = first + entries.size
   var page = first
   while page < end {
+    invariant first <= page <= end
+    invariant every other: Size {
+      @get(other)
+        == if first <= other < page { some(entries[other - first]) } else { (old self).get(other) }
+    }
+
     count = pages_in_leaf(page, end)
     slot = page % leaf_size
     edit leaf = @leaves.get_or_insert_by(page / leaf_size, () => @spare.pop() else empty_leaf())
@@ -49,8 +75,17 @@ pub fn PageTable.insert(edit self, first: Size, entries: [Translation]) {
 
 // Removes whatever entries the pages in first..end have.
 pub fn PageTable.remove(edit self, first: Size, end: Size) {
+  claim every other: Size {
+    @get(other) == if first <= other < end { none } else { (old self).get(other) }
+  }
+
   var page = first
   while page < end {
+    invariant first <= page <= max(first, end)
+    invariant every other: Size {
+      @get(other) == if first <= other < page { none } else { (old self).get(other) }
+    }
+
     count = pages_in_leaf(page, end)
     if edit @leaves.get(page / leaf_size) is some(leaf) {
       leaf.present &= ~bits_for(page, count)
@@ -73,6 +108,11 @@ fn pages_in_leaf(page: Size, end: Size) -> Int { min(end - page, leaf_size - pag
 // The bits of `present` that stand for `count` pages of one leaf, starting at `page`.
 fn bits_for(page: Size, count: Int) -> u64 {
   require 1 <= count <= leaf_size - page % leaf_size
+  claim every slot in 0..leaf_size {
+    is_set(result, slot) == (page % leaf_size <= slot < page % leaf_size + count)
+  }
 
   (u64.max_value() >> (leaf_size - count)) <<% (page % leaf_size)
 }
+
+fn is_set(word: u64, slot: Int) -> Bool { (word >> slot) & 1 == 1 }

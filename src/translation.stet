@@ -36,6 +36,11 @@ pub data Translation {
   bounce_page: u32 = 0,
 }
 
+// Whether an entry leads to any byte of this page of memory.
+pub spec fn Translation.reaches(self, page: Int) -> Bool {
+  (@lead_end > 0 and @lead_page == page) or (@tail_start < page_size and @tail_page == page)
+}
+
 // Bytes that are consecutive for the device, and also in memory or in the bounce pool.
 pub data Run { is_bounced: Bool, at: Size, size: Int }
 
