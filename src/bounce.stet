@@ -14,6 +14,8 @@ pub fn BouncePool.new() -> BouncePool { BouncePool {} }
 
 pub fn BouncePool.pages_in_use(self) -> Int { @bytes.size / page_size - @free.size }
 
+pub spec fn BouncePool.contents(self) -> [u8] { @bytes }
+
 // Returns a page's number. The page may still hold what its last user left there.
 pub fn BouncePool.allocate(edit self) -> u32 {
   if @free.pop() is some(page) { return page }

@@ -34,7 +34,7 @@ pub data Translation {
   lead_page: u32 = 0,
   tail_page: u32 = 0,
   bounce_page: u32 = 0,
-}
+} where lead_end <= end
 
 // Whether an entry leads to any byte of this page of memory.
 pub spec fn Translation.reaches(self, page: Int) -> Bool {
