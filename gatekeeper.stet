@@ -7,7 +7,7 @@
 pub module
 
 import ./src/device { Device }
-import ./src/memory { Memory }
+import ./src/memory { Memory, have_byte }
 import ./src/transfer
 import ./src/translation
 
@@ -55,12 +55,28 @@ pub fn Gatekeeper.map(
   buffers: [Buffer],
   access: Access,
 ) -> Mapping fails MapError {
+  claim if fails { identical(self, old self) }
+  claim @memory() == (old self).memory() and @others_are_unchanged(old self, id)
+
+  // The device gains nothing but these buffers, with this access.
+  claim every at: Int {
+    every direction: Direction {
+      if @device(id).holds(at, direction) {
+        (old self).device(id).holds(at, direction)
+          or (translation.allows(access, direction) and have_byte(buffers, at))
+      }
+    }
+  }
+
   @devices[id.number].map(edit @ram, address, buffers, access)
 }
 
 // Ends a mapping. The device forgets its translations, what it wrote to bounce pages is copied
 // back, and then the buffers are their owner's again.
 pub fn Gatekeeper.unmap(edit self, mapping: Mapping) fails NotMapped {
+  claim (old self).device(mapping.device).may_have_made((old self).memory(), @memory())
+  claim @others_are_unchanged(old self, mapping.device)
+
   @devices[mapping.device.number].unmap(edit @ram, mapping)
 }
 
@@ -68,16 +84,32 @@ pub fn Gatekeeper.unmap(edit self, mapping: Mapping) fails NotMapped {
 // what the device has written, and the device gets what the owner has. If both wrote the same byte,
 // the device's is kept.
 pub fn Gatekeeper.sync(edit self, mapping: Mapping) fails NotMapped {
+  claim (old self).device(mapping.device).may_have_made((old self).memory(), @memory())
+  claim @others_are_unchanged(old self, mapping.device)
+
   @devices[mapping.device.number].sync(edit @ram, mapping)
 }
 
 // A device fills `into` from its own addresses. If any byte is out of its reach, none is read.
 pub fn Gatekeeper.device_read(edit self, id: DeviceId, address: u64, edit into: [u8]) fails Fault {
+  claim @memory() == (old self).memory() and @others_are_unchanged(old self, id)
+  claim if succeeds {
+    every i in 0..into.size {
+      (old self).device(id).may_have_read(@memory(), address + i, into[i])
+    }
+  } else {
+    into == old into
+  }
+
   @devices[id.number].read(@ram, address, edit into)
 }
 
 // A device writes at its own addresses. If any byte is out of its reach, none is written.
 pub fn Gatekeeper.device_write(edit self, id: DeviceId, address: u64, bytes: [u8]) fails Fault {
+  claim (old self).device(id).may_have_made((old self).memory(), @memory())
+  claim @others_are_unchanged(old self, id)
+  claim if fails { @memory() == (old self).memory() }
+
   @devices[id.number].write(edit @ram, address, bytes)
 }
 
@@ -92,4 +124,16 @@ pub fn Gatekeeper.is_page_lent(self, page: Int) -> Bool { @ram.is_lent(page) }
 // How many bounce pages a device's mappings are holding.
 pub fn Gatekeeper.bounce_pages_in_use(self, id: DeviceId) -> Int {
   @devices[id.number].bounce_pages_in_use()
+}
+
+// The claims above are written in terms of these definitions.
+
+spec fn Gatekeeper.device(self, id: DeviceId) -> Device {
+  @devices.get(id.number) else Device.new(id.number, none)
+}
+
+spec fn Gatekeeper.others_are_unchanged(self, before: Gatekeeper, id: DeviceId) -> Bool {
+  @devices.size == before.devices.size and every number, other in @devices {
+    number == id.number or identical(other, before.devices[number])
+  }
 }

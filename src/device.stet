@@ -1,10 +1,10 @@
 // All that the gatekeeper keeps for one device, and the mappings that it holds.
 import ./address_space { AddressSpace }
 import ./bounce { BouncePool }
-import ./layout { Bounced, lay_out }
-import ./memory { Buffer, Memory, join_neighbors }
-import ./transfer { FaultReason, Stray }
-import ./translation { Access, Direction, allows, page_size }
+import ./layout { Bounced, are_remnants, lay_out }
+import ./memory { Buffer, Memory, have_byte, have_whole, join_neighbors }
+import ./transfer { FaultReason, Stray, is_allowed, place_of }
+import ./translation { Access, Direction, Translation, allows, page_size }
 
 // The number of pages that 64-bit addresses can name.
 const page_limit = 1 << 52
@@ -68,6 +68,8 @@ Fault is Shown {
 // A device's faults, oldest first. `dropped` counts the later ones that there was no room for.
 pub data FaultLog { records: List<Fault> = [], dropped: Int = 0 }
 
+spec fn FaultLog.total(self) -> Int { @records.size + @dropped }
+
 // What's needed to undo a mapping. It has the device's pages in first_page..end_page.
 type Loan {
   first_page: Size,
@@ -76,6 +78,8 @@ type Loan {
   buffers: List<Buffer>,
   bounced: List<Bounced>,
 }
+  // Only bytes of the buffers are copied, and none from a page that its buffer covers completely.
+  claim are_remnants(@bounced, @buffers)
 
 pub type Device {
   pub readonly id: DeviceId,
@@ -86,8 +90,49 @@ pub type Device {
   faults: FaultLog = FaultLog {},
   max_faults: Size?,
 }
+  claim every serial, _ in @loans { serial < @next_serial }
+
+  // Whatever is in the page table, and so whatever the device remembers, is still on loan.
+  claim every page: Size {
+    if @space.entry(page) is some(entry) {
+      any _, loan in @loans { loan.explains(page, entry) }
+    }
+  }
+
+spec fn Loan.explains(self, page: Size, entry: Translation) -> Bool {
+  @first_page <= page < @end_page and entry.access == @access and every target: Int {
+    if entry.reaches(target) { have_whole(@buffers, target) }
+  }
+}
+
+// Whether a byte of memory is in a buffer that the device has on loan, for use in this direction.
+pub spec fn Device.holds(self, at: Int, direction: Direction) -> Bool {
+  any _, loan in @loans {
+    allows(loan.access, direction) and have_byte(loan.buffers, at)
+  }
+}
+
+// Whether the memory changed only in bytes that were lent to the device for writing.
+pub spec fn Device.may_have_made(self, before: [u8], after: [u8]) -> Bool {
+  after.size == before.size
+    and every at in 0..after.size { after[at] == before[at] or @holds(at, :write) }
+}
+
+// Whether a value that was read at one of the device's addresses came from a bounce page, or from a
+// byte that was lent for reading.
+pub spec fn Device.may_have_read(self, memory: [u8], address: Int, value: u8) -> Bool {
+  match place_of(@space, :read, address) {
+    :in_memory(at) => @holds(at, :read) and memory.get(at) == value
+    :in_pool(at) => @pool.contents().get(at) == value
+    :forbidden => false
+  }
+}
 
 pub fn Device.new(number: Size, max_faults: Size?) -> Device {
+  claim every at: Int {
+    every direction: Direction { not result.holds(at, direction) }
+  }
+
   Device { id: DeviceId { number }, max_faults }
 }
 
@@ -98,6 +143,18 @@ pub fn Device.map(
   pieces: [Buffer],
   access: Access,
 ) -> Mapping fails MapError {
+  claim if fails { identical(self, old self) and identical(memory, old memory) }
+  claim memory.bytes == old memory.bytes
+
+  // The device gains nothing but these pieces, with this access.
+  claim every at: Int {
+    every direction: Direction {
+      if @holds(at, direction) {
+        (old self).holds(at, direction) or (allows(access, direction) and have_byte(pieces, at))
+      }
+    }
+  }
+
   if pieces.find_where(piece => not memory.contains(piece)) is some(index) {
     fail :outside_memory(index)
   }
@@ -124,6 +181,21 @@ pub fn Device.map(
 }
 
 pub fn Device.unmap(edit self, edit memory: Memory, mapping: Mapping) fails NotMapped {
+  claim (old self).may_have_made(old memory.bytes, memory.bytes)
+
+  // The loan ends, and no other changes.
+  claim not @loans.has(mapping.serial)
+  claim every other: Int {
+    other == mapping.serial or @loans.get(other) == (old @loans).get(other)
+  }
+
+  // Nothing is handed back or released until the device has forgotten all of the mapping's pages.
+  claim before Memory.hand_back(_, _) { AddressSpace.revoke returned _ }
+  claim before BouncePool.release(_, _) { AddressSpace.revoke returned _ }
+  claim if (old @loans).get(mapping.serial) is some(ended) {
+    every page in ended.first_page..ended.end_page { not @space.remembers(page) }
+  }
+
   loan = @loans.swap_remove(mapping.serial) else fail NotMapped {}
 
   // This has to come first. A remembered translation would outlive the loan.
@@ -134,6 +206,8 @@ pub fn Device.unmap(edit self, edit memory: Memory, mapping: Mapping) fails NotM
 }
 
 pub fn Device.sync(edit self, edit memory: Memory, mapping: Mapping) fails NotMapped {
+  claim (old self).may_have_made(old memory.bytes, memory.bytes) and @loans == old @loans
+
   loan = @loans.get(mapping.serial) else fail NotMapped {}
 
   // In the other order, the owner's bytes would overwrite the device's.
@@ -142,12 +216,30 @@ pub fn Device.sync(edit self, edit memory: Memory, mapping: Mapping) fails NotMa
 }
 
 pub fn Device.read(edit self, memory: Memory, address: u64, edit into: [u8]) fails Fault {
+  claim @loans == old @loans
+  claim succeeds == is_allowed(old @space, :read, address, into.size)
+  claim if succeeds {
+    every i in 0..into.size { (old self).may_have_read(memory.bytes, address + i, into[i]) }
+  } else {
+    into == old into
+  }
+
+  claim @faults.total() == (old @faults).total() + Int(fails)
+
   transfer.read(edit @space, memory.bytes, @pool, address, edit into) catch stray {
     fail @record(:read, address, into.size, stray)
   }
 }
 
 pub fn Device.write(edit self, edit memory: Memory, address: u64, bytes: [u8]) fails Fault {
+  claim (old self).may_have_made(old memory.bytes, memory.bytes) and @loans == old @loans
+  claim succeeds == is_allowed(old @space, :write, address, bytes.size)
+  claim if fails {
+    memory.bytes == old memory.bytes and identical(@pool, old @pool)
+  }
+
+  claim @faults.total() == (old @faults).total() + Int(fails)
+
   transfer.write(edit @space, edit memory.bytes, edit @pool, address, bytes) catch stray {
     fail @record(:write, address, bytes.size, stray)
   }
@@ -181,6 +273,12 @@ fn copy_in(bounced: [Bounced], memory: Memory, edit pool: BouncePool) {
 }
 
 fn copy_back(bounced: [Bounced], edit memory: Memory, edit pool: BouncePool) {
+  claim memory.bytes.size == old memory.bytes.size
+  claim every at in 0..memory.bytes.size {
+    memory.bytes[at] == (old memory.bytes)[at]
+      or any piece in bounced { piece.address <= at < piece.address + piece.size }
+  }
+
   for piece in bounced {
     pool.collect(piece.at, edit memory.bytes[piece.address..piece.address + piece.size])
   }
