@@ -28,6 +28,9 @@ pub type Direction = translation.Direction
 // A machine's memory, and the devices that are attached to it. Use a DeviceId or a Mapping only
 // with the Gatekeeper that it came from.
 pub type Gatekeeper { ram: Memory, devices: List<Device> }
+  claim every page: Int {
+    @ram.loans_on(page) == @devices.sum(each => each.loans_on(page))
+  }
 
 // The memory has this many pages, and starts as zeros.
 pub fn Gatekeeper.new(pages: PageCount) -> Gatekeeper {
@@ -119,7 +122,20 @@ pub fn Gatekeeper.take_faults(edit self, id: DeviceId) -> FaultLog {
 }
 
 // Whether a mapping has any byte of this page of memory, in place or by way of a bounce page.
-pub fn Gatekeeper.is_page_lent(self, page: Int) -> Bool { @ram.is_lent(page) }
+pub fn Gatekeeper.is_page_lent(self, page: Int) -> Bool {
+  // Once a page has been handed back, no device remembers a translation to it.
+  claim if not result {
+    every each in @devices { not each.remembers_way_to(page) }
+  }
+
+  prove every each in @devices {
+    each.loans_on(page) >= 0 and (each.loans_on(page) > 0 or not each.remembers_way_to(page))
+  } by {
+    device.unlent_page_is_out_of_reach(each, page)
+  }
+
+  @ram.is_lent(page)
+}
 
 // How many bounce pages a device's mappings are holding.
 pub fn Gatekeeper.bounce_pages_in_use(self, id: DeviceId) -> Int {

@@ -2,7 +2,7 @@
 import ./address_space { AddressSpace }
 import ./bounce { BouncePool }
 import ./layout { Bounced, are_remnants, lay_out }
-import ./memory { Buffer, Memory, have_byte, have_whole, join_neighbors }
+import ./memory { Buffer, Memory, count_on, have_byte, have_whole, join_neighbors }
 import ./transfer { FaultReason, Stray, is_allowed, place_of }
 import ./translation { Access, Direction, Translation, allows, page_size }
 
@@ -112,6 +112,23 @@ pub spec fn Device.holds(self, at: Int, direction: Direction) -> Bool {
   }
 }
 
+// How many of the buffers that the device has on loan have a byte in this page of memory.
+pub spec fn Device.loans_on(self, page: Int) -> Int {
+  @loans.values().sum(loan => count_on(loan.buffers, page))
+}
+
+// Whether the device remembers a translation that leads to this page of memory.
+pub spec fn Device.remembers_way_to(self, target: Int) -> Bool {
+  any page: Size {
+    @space.remembers(page) and @space.entry(page) is some(entry) and entry.reaches(target)
+  }
+}
+
+pub proof fn unlent_page_is_out_of_reach(device: Device, page: Int) {
+  claim device.loans_on(page) >= 0
+  claim if device.loans_on(page) == 0 { not device.remembers_way_to(page) }
+}
+
 // Whether the memory changed only in bytes that were lent to the device for writing.
 pub spec fn Device.may_have_made(self, before: [u8], after: [u8]) -> Bool {
   after.size == before.size
@@ -145,6 +162,10 @@ pub fn Device.map(
 ) -> Mapping fails MapError {
   claim if fails { identical(self, old self) and identical(memory, old memory) }
   claim memory.bytes == old memory.bytes
+  claim every page: Int {
+    memory.loans_on(page) - (old memory).loans_on(page)
+      == @loans_on(page) - (old self).loans_on(page)
+  }
 
   // The device gains nothing but these pieces, with this access.
   claim every at: Int {
@@ -182,6 +203,10 @@ pub fn Device.map(
 
 pub fn Device.unmap(edit self, edit memory: Memory, mapping: Mapping) fails NotMapped {
   claim (old self).may_have_made(old memory.bytes, memory.bytes)
+  claim every page: Int {
+    memory.loans_on(page) - (old memory).loans_on(page)
+      == @loans_on(page) - (old self).loans_on(page)
+  }
 
   // The loan ends, and no other changes.
   claim not @loans.has(mapping.serial)

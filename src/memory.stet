@@ -23,6 +23,15 @@ pub spec fn have_whole(buffers: [Buffer], page: Int) -> Bool {
   any buffer in buffers { buffer.has_whole(page) }
 }
 
+// How many of the buffers have a byte in this page.
+pub spec fn count_on(buffers: [Buffer], page: Int) -> Int {
+  buffers.count(
+    buffer => buffer.address / page_size
+      <= page
+      < (buffer.address + buffer.size).ceil_div(page_size)
+  )
+}
+
 pub spec fn total_size(buffers: [Buffer]) -> Int { buffers.sum(buffer => buffer.size) }
 
 pub spec fn are_well_formed(buffers: [Buffer]) -> Bool {
@@ -31,6 +40,8 @@ pub spec fn are_well_formed(buffers: [Buffer]) -> Bool {
 
 // `loans` counts, for each page, the lent buffers that have a byte in it.
 pub type Memory { pub bytes: List<u8>, loans: List<Int> }
+
+pub spec fn Memory.loans_on(self, page: Int) -> Int { @loans.get(page) else 0 }
 
 pub fn Memory.new(pages: PageCount) -> Memory {
   Memory { bytes: List.filled(pages * page_size, u8(0)), loans: List.filled(pages, 0) }
@@ -48,7 +59,17 @@ pub fn Memory.lend(edit self, buffers: [Buffer]) { count_loans(edit @loans, buff
 pub fn Memory.hand_back(edit self, buffers: [Buffer]) { count_loans(edit @loans, buffers, -1) }
 
 fn count_loans(edit loans: [Int], buffers: [Buffer], change: Int) {
-  for buffer in buffers {
+  claim loans.size == old loans.size
+  claim every page: Int {
+    (loans.get(page) else 0) == ((old loans).get(page) else 0) + change * count_on(buffers, page)
+  }
+
+  for index, buffer in buffers {
+    invariant every page: Int {
+      (loans.get(page) else 0)
+        == ((old loans).get(page) else 0) + change * count_on(buffers[..index], page)
+    }
+
     for edit count in loans[buffer.address / page_size..buffer.end().ceil_div(page_size)] {
       count += change
     }
