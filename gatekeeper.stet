@@ -7,7 +7,7 @@
 pub module
 
 import ./src/device { Device }
-import ./src/memory { Memory, have_byte }
+import ./src/memory { Memory, have_byte, total_partial_size, total_size }
 import ./src/transfer
 import ./src/translation
 
@@ -61,13 +61,16 @@ pub fn Gatekeeper.map(
   claim if fails { identical(self, old self) }
   claim @memory() == (old self).memory() and @others_are_unchanged(old self, id)
 
-  // The device gains nothing but these buffers, with this access.
+  // Whole pages are never copied.
+  claim if succeeds {
+    result.size == total_size(buffers) and result.bounced_size <= total_partial_size(buffers)
+  }
+
+  // The device gains these buffers, with this access, and nothing else.
   claim every at: Int {
     every direction: Direction {
-      if @device(id).holds(at, direction) {
-        (old self).device(id).holds(at, direction)
-          or (translation.allows(access, direction) and have_byte(buffers, at))
-      }
+      is_granted = succeeds and translation.allows(access, direction) and have_byte(buffers, at)
+      @device(id).holds(at, direction) == ((old self).device(id).holds(at, direction) or is_granted)
     }
   }
 
@@ -79,6 +82,9 @@ pub fn Gatekeeper.map(
 pub fn Gatekeeper.unmap(edit self, mapping: Mapping) fails NotMapped {
   claim (old self).device(mapping.device).may_have_made((old self).memory(), @memory())
   claim @others_are_unchanged(old self, mapping.device)
+  claim if succeeds {
+    @device(mapping.device).has_only_ended((old self).device(mapping.device), mapping)
+  }
 
   @devices[mapping.device.number].unmap(edit @ram, mapping)
 }

@@ -2,7 +2,9 @@
 import ./address_space { AddressSpace }
 import ./bounce { BouncePool }
 import ./layout { Bounced, are_remnants, lay_out }
-import ./memory { Buffer, Memory, count_on, have_byte, have_whole, join_neighbors }
+import ./memory {
+  Buffer, Memory, count_on, have_byte, have_whole, join_neighbors, total_partial_size, total_size,
+}
 import ./transfer { FaultReason, Stray, is_allowed, place_of }
 import ./translation { Access, Direction, Translation, allows, page_size }
 
@@ -129,6 +131,13 @@ pub proof fn unlent_page_is_out_of_reach(device: Device, page: Int) {
   claim if device.loans_on(page) == 0 { not device.remembers_way_to(page) }
 }
 
+// Whether this mapping's loan is gone, and the others are as they were.
+pub spec fn Device.has_only_ended(self, before: Device, mapping: Mapping) -> Bool {
+  every serial: Int {
+    @loans.get(serial) == if serial == mapping.serial { none } else { before.loans.get(serial) }
+  }
+}
+
 // Whether the memory changed only in bytes that were lent to the device for writing.
 pub spec fn Device.may_have_made(self, before: [u8], after: [u8]) -> Bool {
   after.size == before.size
@@ -167,12 +176,16 @@ pub fn Device.map(
       == @loans_on(page) - (old self).loans_on(page)
   }
 
-  // The device gains nothing but these pieces, with this access.
+  // Whole pages are never copied.
+  claim if succeeds {
+    result.size == total_size(pieces) and result.bounced_size <= total_partial_size(pieces)
+  }
+
+  // The device gains these pieces, with this access, and nothing else.
   claim every at: Int {
     every direction: Direction {
-      if @holds(at, direction) {
-        (old self).holds(at, direction) or (allows(access, direction) and have_byte(pieces, at))
-      }
+      is_granted = succeeds and allows(access, direction) and have_byte(pieces, at)
+      @holds(at, direction) == ((old self).holds(at, direction) or is_granted)
     }
   }
 
@@ -208,11 +221,7 @@ pub fn Device.unmap(edit self, edit memory: Memory, mapping: Mapping) fails NotM
       == @loans_on(page) - (old self).loans_on(page)
   }
 
-  // The loan ends, and no other changes.
-  claim not @loans.has(mapping.serial)
-  claim every other: Int {
-    other == mapping.serial or @loans.get(other) == (old @loans).get(other)
-  }
+  claim @has_only_ended(old self, mapping)
 
   // Nothing is handed back or released until the device has forgotten all of the mapping's pages.
   claim before Memory.hand_back(_, _) { AddressSpace.revoke returned _ }

@@ -1,7 +1,7 @@
 // Packs scattered buffers end to end into device pages. Whole pages of memory are mapped in place,
 // and what's left at either end of a buffer gets room in a bounce page.
 import ./bounce { BouncePool }
-import ./memory { Buffer, are_well_formed, total_size }
+import ./memory { Buffer, are_well_formed, total_partial_size, total_size }
 import ./translation { Access, Offset, Translation, page_size }
 
 // Part of a buffer, and the position of its stand-in in the bounce pool. The stand-in lies in one
@@ -35,6 +35,8 @@ pub spec fn Layout.reaches(self, page: Int) -> Bool {
   @open.reaches(page) or any entry in @entries { entry.reaches(page) }
 }
 
+pub spec fn Layout.bounced_size(self) -> Int { @bounced.sum(piece => piece.size) }
+
 // Where the next byte goes, counting from the start of the first page.
 spec fn Layout.position(self) -> Int { @entries.size * page_size + @open.end }
 
@@ -63,6 +65,7 @@ pub fn lay_out(buffers: [Buffer], start: Offset, access: Access, edit pool: Boun
   }
 
   claim are_remnants(result.bounced, buffers)
+  claim result.bounced_size() == total_partial_size(buffers)
 
   var layout = Layout { open: Translation { access, start, end: start } }
   for index, buffer in buffers {
@@ -73,6 +76,7 @@ pub fn lay_out(buffers: [Buffer], start: Offset, access: Access, edit pool: Boun
     }
 
     invariant are_remnants(layout.bounced, buffers)
+    invariant layout.bounced_size() == total_partial_size(buffers[..index])
 
     first_whole = buffer.address.ceil_div(page_size)
     end_whole = buffer.end() / page_size
@@ -93,6 +97,7 @@ pub fn lay_out(buffers: [Buffer], start: Offset, access: Access, edit pool: Boun
 fn Layout.add_bounced(edit self, start: Size, end: Size, edit pool: BouncePool) {
   proved require start <= end and @is_orderly()
   claim @has_advanced(old self, end - start)
+  claim @bounced_size() == (old self).bounced_size() + end - start
   claim every page: Int {
     if @reaches(page) { (old self).reaches(page) }
   }
@@ -104,6 +109,7 @@ fn Layout.add_bounced(edit self, start: Size, end: Size, edit pool: BouncePool) 
   var address = start
   while address < end {
     invariant start <= address <= end and @has_advanced(old self, address - start)
+    invariant @bounced_size() == (old self).bounced_size() + address - start
     invariant every page: Int {
       if @reaches(page) { (old self).reaches(page) }
     }

@@ -32,6 +32,16 @@ pub spec fn count_on(buffers: [Buffer], page: Int) -> Int {
   )
 }
 
+// How many of a buffer's bytes are in pages that it doesn't cover completely.
+pub spec fn Buffer.partial_size(self) -> Int {
+  whole_pages = (@address + @size) / page_size - (@address + page_size - 1) / page_size
+  @size - max(whole_pages, 0) * page_size
+}
+
+pub spec fn total_partial_size(buffers: [Buffer]) -> Int {
+  buffers.sum(buffer => buffer.partial_size())
+}
+
 pub spec fn total_size(buffers: [Buffer]) -> Int { buffers.sum(buffer => buffer.size) }
 
 pub spec fn are_well_formed(buffers: [Buffer]) -> Bool {
@@ -81,17 +91,18 @@ fn count_loans(edit loans: [Int], buffers: [Buffer], change: Int) {
 pub fn join_neighbors(buffers: [Buffer]) -> List<Buffer> {
   proved require are_well_formed(buffers)
   claim are_well_formed(result) and total_size(result) == total_size(buffers)
-  claim every address: Int {
-    if have_byte(result, address) { have_byte(buffers, address) }
-  }
+  claim every address: Int { have_byte(result, address) == have_byte(buffers, address) }
+  claim total_partial_size(result) <= total_partial_size(buffers)
 
   var joined = List<Buffer>()
   joined.reserve(buffers.size)
   for index, buffer in buffers {
     invariant are_well_formed(joined) and total_size(joined) == total_size(buffers[..index])
     invariant every address: Int {
-      if have_byte(joined, address) { have_byte(buffers, address) }
+      have_byte(joined, address) == have_byte(buffers[..index], address)
     }
+
+    invariant total_partial_size(joined) <= total_partial_size(buffers[..index])
 
     if buffer.size == 0 { continue }
     if edit joined.last() is some(last) and last.end() == buffer.address {
