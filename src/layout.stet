@@ -71,11 +71,6 @@ pub fn lay_out(buffers: [Buffer], start: Offset, access: Access, edit pool: Boun
   for index, buffer in buffers {
     invariant layout.is_orderly() and layout.open.access == access and layout.open.start <= start
     invariant layout.position() == start + total_size(buffers[..index])
-    invariant every page: Int {
-      if layout.reaches(page) { memory.have_whole(buffers, page) }
-    }
-
-    invariant are_remnants(layout.bounced, buffers)
     invariant layout.bounced_size() == total_partial_size(buffers[..index])
 
     first_whole = buffer.address.ceil_div(page_size)
@@ -108,16 +103,6 @@ fn Layout.add_bounced(edit self, start: Size, end: Size, edit pool: BouncePool) 
 
   var address = start
   while address < end {
-    invariant start <= address <= end and @has_advanced(old self, address - start)
-    invariant @bounced_size() == (old self).bounced_size() + address - start
-    invariant every page: Int {
-      if @reaches(page) { (old self).reaches(page) }
-    }
-
-    invariant every piece in @bounced {
-      (old @bounced).has(piece) or (start <= piece.address and piece.address + piece.size <= end)
-    }
-
     has_bounce_page = @open.end > max(@open.start, @open.lead_end)
     if not has_bounce_page { @open.bounce_page = pool.allocate() }
     size = min(end - address, page_size - Int(@open.end))

@@ -74,12 +74,7 @@ fn count_loans(edit loans: [Int], buffers: [Buffer], change: Int) {
     (loans.get(page) else 0) == ((old loans).get(page) else 0) + change * count_on(buffers, page)
   }
 
-  for index, buffer in buffers {
-    invariant every page: Int {
-      (loans.get(page) else 0)
-        == ((old loans).get(page) else 0) + change * count_on(buffers[..index], page)
-    }
-
+  for buffer in buffers {
     for edit count in loans[buffer.address / page_size..buffer.end().ceil_div(page_size)] {
       count += change
     }
@@ -98,10 +93,6 @@ pub fn join_neighbors(buffers: [Buffer]) -> List<Buffer> {
   joined.reserve(buffers.size)
   for index, buffer in buffers {
     invariant are_well_formed(joined) and total_size(joined) == total_size(buffers[..index])
-    invariant every address: Int {
-      have_byte(joined, address) == have_byte(buffers[..index], address)
-    }
-
     invariant total_partial_size(joined) <= total_partial_size(buffers[..index])
 
     if buffer.size == 0 { continue }

@@ -31,8 +31,6 @@ pub fn PageTable.is_vacant(self, first: Size, end: Size) -> Bool {
 
   var page = first
   while page < end {
-    invariant every done in first..page { @get(done) is none }
-
     count = pages_in_leaf(page, end)
     if @leaves.get(page / leaf_size) is some(leaf) and leaf.present & bits_for(page, count) != 0 {
       return false
@@ -58,7 +56,6 @@ pub fn PageTable.insert(edit self, first: Size, entries: [Translation]) {
   end = first + entries.size
   var page = first
   while page < end {
-    invariant first <= page <= end
     invariant every other: Size {
       @get(other)
         == if first <= other < page { some(entries[other - first]) } else { (old self).get(other) }

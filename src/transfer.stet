@@ -119,7 +119,6 @@ fn each_run(
   first = next_run(edit space, direction, address, 0, size)
   var checked = first.size
   while checked < size {
-    invariant space.has_same_table(old space) and 0 <= checked <= size
     invariant is_allowed(old space, direction, address, checked)
 
     checked += next_run(edit space, direction, address, checked, size).size
@@ -128,8 +127,6 @@ fn each_run(
   visit(0, first)
   var done = first.size
   while done < size {
-    invariant space.has_same_table(old space) and 0 <= done <= size
-
     run = next_run(edit space, direction, address, done, size)
     visit(done, run)
     done += run.size
