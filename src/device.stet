@@ -176,6 +176,11 @@ pub fn Device.map(
       == @loans_on(page) - (old self).loans_on(page)
   }
 
+  // The result names the new loan, so that unmapping it undoes just this call.
+  claim if succeeds {
+    result.device == @id and (old self).has_only_ended(self, result)
+  }
+
   // Whole pages are never copied.
   claim if succeeds {
     result.size == total_size(pieces) and result.bounced_size <= total_partial_size(pieces)

@@ -1,4 +1,4 @@
-import gatekeeper { NotMapped, page_size }
+import gatekeeper { MapError, NotMapped, page_size }
 import ./helpers { lent_pages, machine, memory_pages, span, whole_page }
 
 test "whole pages are never bounced, wherever the device sees them" {
@@ -62,4 +62,16 @@ test "a mapping may end where another starts, or at the last address" {
   _ = gate.map(nic, 0x5000, [span(0, 10)], :read_only)
   expect gate.map(nic, 0x5000 - 10, [span(0, 10)], :read_only) succeeds
   expect gate.map(nic, u64.max_value() - 9, [span(0, 10)], :read_only) succeeds
+}
+
+test "each refusal has a message" {
+  errors = [MapError.outside_memory(2), :empty, :past_last_address, :address_in_use]
+  expect errors.map(error => "{error}") == [
+    "buffer 2 isn't inside memory",
+    "there are no bytes to map",
+    "the range would run past the last 64-bit address",
+    "the range shares a device page with another mapping",
+  ]
+
+  expect "{NotMapped {}}" == "the mapping has already been unmapped"
 }
