@@ -24,6 +24,8 @@ pub type Mapping {
   serial: Int,
 }
 
+pub Mapping is Equal
+
 // `outside_memory` holds the buffer's index in the list.
 pub type MapError = outside_memory(Size) | empty | past_last_address | address_in_use
 

@@ -38,7 +38,8 @@ test "a stale mapping can't end the one that took its address" {
   var (gate, nic) = machine()
   stale = gate.map(nic, 0, [whole_page(1)], :read_only)
   gate.unmap(stale)
-  _ = gate.map(nic, 0, [whole_page(1)], :read_only)
+  fresh = gate.map(nic, 0, [whole_page(1)], :read_only)
+  expect fresh != stale
   expect gate.unmap(stale) fails NotMapped {}
   expect lent_pages(gate) == [1]
 }
