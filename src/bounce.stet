@@ -30,6 +30,8 @@ pub fn BouncePool.release(edit self, page: u32) { @free.push(page) }
 
 // Stores the owner's bytes for the device to read.
 pub fn BouncePool.fill(edit self, at: Size, bytes: [u8]) {
+  require at + bytes.size <= @bytes.size
+
   @bytes[at..at + bytes.size].copy_from(bytes)
 }
 
@@ -39,6 +41,8 @@ pub fn BouncePool.read(self, at: Size, edit into: [u8]) {
 
 // Stores the device's bytes for the owner to collect.
 pub fn BouncePool.write(edit self, at: Size, bytes: [u8]) {
+  require at + bytes.size <= @bytes.size
+
   @fill(at, bytes)
   set_bits(edit @written, at, at + bytes.size, u64.max_value())
 }
