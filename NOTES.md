@@ -21,3 +21,24 @@
    nothing else.
 6. A stray transfer moves no bytes and leaves a fault record.
 7. A refused mapping changes nothing.
+
+## Other rules
+- A device's addresses have 64 bits. A range may end at the last one, and never wraps around to 0.
+- Memory has at most 2^32 pages.
+- A page of a device's addresses belongs to one mapping at a time, even if that fills only part of
+  it. The rest of the page is a fault to touch.
+- One transfer may cross from a mapping into the next, if no byte between them is unmapped.
+- Buffers that follow each other both in the list and in memory count as one, so a page that they
+  cover between them is whole. A page whose pieces are listed in another order is bounced.
+- An empty buffer is skipped, though its address has to be in memory. A mapping with no bytes is
+  refused. An empty transfer succeeds at any address.
+- Only the bounced bytes that a device wrote are copied back. They replace whatever the owner, or
+  another mapping, has put in the same bytes since the last sync.
+- Syncing or unmapping a mapping that has ended fails with `NotMapped`, even if its address has been
+  mapped again.
+- A fault doesn't disable the device. Its records are kept until they're taken, without limit unless
+  `max_faults` is set. Then the earliest are kept, and the rest are counted.
+- Bounce pages are made as they're needed, outside the owner's memory. A device keeps its spare ones
+  for later mappings.
+- A `DeviceId` or a `Mapping` means something only to the `Gatekeeper` that made it. Another may
+  panic, or take it for one of its own.
