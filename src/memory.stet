@@ -4,6 +4,9 @@ import ./translation { page_size }
 // A Translation numbers pages in 32 bits, which is enough for 16 TiB.
 pub type PageCount = Int where 0 <= it <= 1 << 32
 
+// A memory of up to this many bytes is claimed from the host all at once.
+const max_eager_size = 2 << 30
+
 // A run of bytes in memory.
 pub data Buffer { address: Int, size: Int }
 
@@ -54,7 +57,18 @@ pub type Memory { pub bytes: List<u8>, loans: List<Int> }
 pub spec fn Memory.loans_on(self, page: Int) -> Int { @loans.get(page) else 0 }
 
 pub fn Memory.new(pages: PageCount) -> Memory {
-  Memory { bytes: List.filled(pages * page_size, u8(0)), loans: List.filled(pages, 0) }
+  Memory { bytes: zeros(pages * page_size), loans: List.filled(pages, 0) }
+}
+
+// Zeros that are written into reserved room get the host's huge pages, which make scattered
+// transfers much faster. Those of `List.filled` get small pages, but cost nothing until they're
+// used, so that a simulated machine can be larger than its host.
+fn zeros(size: Size) -> List<u8> {
+  if size > max_eager_size { return List.filled(size, u8(0)) }
+  var bytes = List<u8>()
+  bytes.reserve_exact(size)
+  bytes.grow_by(size, 0)
+  bytes
 }
 
 pub fn Memory.contains(self, buffer: Buffer) -> Bool {

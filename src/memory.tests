@@ -24,3 +24,8 @@ test "buffers are joined only when the next one carries on in memory" {
   pieces = [buffer_of(10, 5), buffer_of(99, 0), buffer_of(15, 5), buffer_of(5, 5)]
   expect join_neighbors(pieces) == [buffer_of(10, 10), buffer_of(5, 5)]
 }
+
+test "a new memory is all zeros" {
+  pages = each(0, 1, 3)
+  expect Memory.new(pages).bytes == List.filled(pages * page_size, u8(0))
+}
