@@ -1,32 +1,67 @@
-// The bounce pages of one device. They're outside the owner's memory, and a device never gets a
-// page that another has used.
+// The bounce pages of one device. They're outside the owner's memory, and a device never gets
+// room that another has used.
+//
+// A device can't touch the unmapped part of a bounce page, so that part isn't stored. Each mapping
+// has one block of the pool, which holds its bounced bytes end to end.
 //
 // The pool records which bytes the device has written, and only those are copied back. So a buffer
-// that the device can't read needn't be copied in, nor its bounce page cleared.
-import ./translation { page_size }
+// that the device can't read needn't be copied in, nor its block cleared.
 
 const word_size = 64
 
-// A position is an index into `bytes`, and `written` has a bit for each.
-pub type BouncePool { bytes: List<u8> = [], written: List<u64> = [], free: List<u32> = [] }
+// Blocks come in multiples of `grain` up to `max_fine_size`, and then in powers of two. With more
+// classes, a device that moved from one size to the next would strand more spare blocks.
+const grain = 16
+const max_fine_size = 256
+const fine_classes = max_fine_size / grain
+
+// A position is an index into `bytes`, and `written` has a bit for each. `spare` lists the released
+// blocks of each class, and nothing from `end` on has been given out.
+pub type BouncePool {
+  bytes: List<u8> = [],
+  written: List<u64> = [],
+  spare: List<List<Size>> = [],
+  end: Size = 0,
+}
 
 pub fn BouncePool.new() -> BouncePool { BouncePool {} }
 
-pub fn BouncePool.pages_in_use(self) -> Int { @bytes.size / page_size - @free.size }
-
 pub spec fn BouncePool.contents(self) -> [u8] { @bytes }
 
-// Returns a page's number. The page may still hold what its last user left there.
-pub fn BouncePool.allocate(edit self) -> u32 {
-  if @free.pop() is some(page) { return page }
-  page = u32(@bytes.size / page_size)
-  @bytes.grow_by(page_size, 0)
-  @written.grow_by(page_size / word_size, 0)
-  page
+fn class_of(size: Size) -> Size {
+  require size > 0
+
+  if size <= max_fine_size { return (size - 1) / grain }
+  fine_classes + ((size - 1) / (2 * max_fine_size)).bit_width()
 }
 
-// Whatever the device wrote to the page has to be collected first.
-pub fn BouncePool.release(edit self, page: u32) { @free.push(page) }
+fn capacity_of(class: Size) -> Size {
+  if class < fine_classes { return (class + 1) * grain }
+  (2 * max_fine_size) << (class - fine_classes)
+}
+
+// Returns a block's position. The block may still hold what its last user left there.
+pub inline fn BouncePool.allocate(edit self, size: Size) -> Size {
+  class = class_of(size)
+  if edit @spare.get(class) is some(blocks) and blocks.pop() is some(block) { return block }
+  @add_block(class)
+}
+
+fn BouncePool.add_block(edit self, class: Size) -> Size {
+  // Large blocks are quicker to copy if they start on one of the host's cache lines.
+  block = if class < fine_classes { @end } else { @end.round_up(word_size) }
+  @end = block + capacity_of(class)
+  @bytes.grow_to(@end, 0)
+  @written.grow_to(@end.ceil_div(word_size), 0)
+  @spare.grow_to(class + 1, [])
+  block
+}
+
+// Takes the size that the block was allocated for. Whatever the device wrote to the block has to
+// be collected first.
+pub inline fn BouncePool.release(edit self, block: Size, size: Size) {
+  @spare[class_of(size)].push(block)
+}
 
 // Stores the owner's bytes for the device to read.
 pub fn BouncePool.fill(edit self, at: Size, bytes: [u8]) {

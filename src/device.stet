@@ -81,9 +81,11 @@ type Loan {
   access: Access,
   buffers: List<Buffer>,
   bounced: List<Bounced>,
+  bounced_size: Size,
+  bounce_pages: Size,
 }
   // Only bytes of the buffers are copied, and none from a page that its buffer covers completely.
-  claim are_remnants(@bounced, @buffers)
+  tested claim are_remnants(@bounced, @buffers)
 
 pub type Device {
   pub readonly id: DeviceId,
@@ -91,13 +93,14 @@ pub type Device {
   pool: BouncePool = BouncePool.new(),
   loans: Map<Int, Loan> = Map(),
   next_serial: Int = 0,
+  pub readonly bounce_pages_in_use: Int = 0,
   faults: FaultLog = FaultLog {},
   max_faults: Size?,
 }
-  claim every serial, _ in @loans { serial < @next_serial }
+  tested claim every serial, _ in @loans { serial < @next_serial }
 
   // Whatever is in the page table, and so whatever the device remembers, is still on loan.
-  claim every page: Size {
+  tested claim every page: Size {
     if @space.entry(page) is some(entry) {
       any _, loan in @loans { loan.explains(page, entry) }
     }
@@ -129,8 +132,8 @@ pub spec fn Device.remembers_way_to(self, target: Int) -> Bool {
 }
 
 pub proof fn unlent_page_is_out_of_reach(device: Device, page: Int) {
-  claim device.loans_on(page) >= 0
-  claim if device.loans_on(page) == 0 { not device.remembers_way_to(page) }
+  tested claim device.loans_on(page) >= 0
+  tested claim if device.loans_on(page) == 0 { not device.remembers_way_to(page) }
 }
 
 // Whether this mapping's loan is gone, and the others are as they were.
@@ -157,7 +160,7 @@ pub spec fn Device.may_have_read(self, memory: [u8], address: Int, value: u8) ->
 }
 
 pub fn Device.new(number: Size, max_faults: Size?) -> Device {
-  claim every at: Int {
+  tested claim every at: Int {
     every direction: Direction { not result.holds(at, direction) }
   }
 
@@ -171,25 +174,25 @@ pub fn Device.map(
   pieces: [Buffer],
   access: Access,
 ) -> Mapping fails MapError {
-  claim if fails { identical(self, old self) and identical(memory, old memory) }
-  claim memory.bytes == old memory.bytes
-  claim every page: Int {
+  tested claim if fails { identical(self, old self) and identical(memory, old memory) }
+  tested claim memory.bytes == old memory.bytes
+  tested claim every page: Int {
     memory.loans_on(page) - (old memory).loans_on(page)
       == @loans_on(page) - (old self).loans_on(page)
   }
 
   // The result names the new loan, so that unmapping it undoes just this call.
-  claim if succeeds {
+  tested claim if succeeds {
     result.device == @id and (old self).has_only_ended(self, result)
   }
 
   // Whole pages are never copied.
-  claim if succeeds {
+  tested claim if succeeds {
     result.size == total_size(pieces) and result.bounced_size <= total_partial_size(pieces)
   }
 
   // The device gains these pieces, with this access, and nothing else.
-  claim every at: Int {
+  tested claim every at: Int {
     every direction: Direction {
       is_granted = succeeds and allows(access, direction) and have_byte(pieces, at)
       @holds(at, direction) == ((old self).holds(at, direction) or is_granted)
@@ -209,31 +212,42 @@ pub fn Device.map(
   if not @space.is_vacant(first_page, end_page) { fail :address_in_use }
 
   buffers = join_neighbors(pieces)
-  layout = lay_out(buffers, start, access, edit @pool)
+  bounced_size = buffers.sum(buffer => buffer.bounced_size())
+  block = if bounced_size > 0 { @pool.allocate(bounced_size) } else { 0 }
+  layout = lay_out(buffers, start, access, block)
+  @bounce_pages_in_use += layout.bounce_pages
   if allows(access, :read) { copy_in(layout.bounced, memory, edit @pool) }
   memory.lend(buffers)
   @space.insert(first_page, layout.entries)
 
   serial = @next_serial
   @next_serial += 1
-  bounced_size = layout.bounced.sum(piece => piece.size)
-  @loans[serial] = Loan { first_page, end_page, access, buffers, bounced: take layout.bounced }
+  @loans[serial] = Loan {
+    first_page,
+    end_page,
+    access,
+    buffers,
+    bounced_size,
+    bounce_pages: layout.bounce_pages,
+    bounced: take layout.bounced,
+  }
+
   Mapping { device: @id, address, size, bounced_size, serial }
 }
 
 pub fn Device.unmap(edit self, edit memory: Memory, mapping: Mapping) fails NotMapped {
-  claim (old self).may_have_made(old memory.bytes, memory.bytes)
-  claim every page: Int {
+  tested claim (old self).may_have_made(old memory.bytes, memory.bytes)
+  tested claim every page: Int {
     memory.loans_on(page) - (old memory).loans_on(page)
       == @loans_on(page) - (old self).loans_on(page)
   }
 
-  claim @has_only_ended(old self, mapping)
+  tested claim @has_only_ended(old self, mapping)
 
   // Nothing is handed back or released until the device has forgotten all of the mapping's pages.
-  claim before Memory.hand_back(_, _) { AddressSpace.revoke returned _ }
-  claim before BouncePool.release(_, _) { AddressSpace.revoke returned _ }
-  claim if (old @loans).get(mapping.serial) is some(ended) {
+  tested claim before Memory.hand_back(_, _) { AddressSpace.revoke returned _ }
+  tested claim before BouncePool.release(_, _, _) { AddressSpace.revoke returned _ }
+  tested claim if (old @loans).get(mapping.serial) is some(ended) {
     every page in ended.first_page..ended.end_page { not @space.remembers(page) }
   }
 
@@ -242,12 +256,13 @@ pub fn Device.unmap(edit self, edit memory: Memory, mapping: Mapping) fails NotM
   // This has to come first. A remembered translation would outlive the loan.
   @space.revoke(loan.first_page, loan.end_page)
   if allows(loan.access, :write) { copy_back(loan.bounced, edit memory, edit @pool) }
-  release_pages(loan.bounced, edit @pool)
+  if loan.bounced.first() is some(first) { @pool.release(first.at, loan.bounced_size) }
+  @bounce_pages_in_use -= loan.bounce_pages
   memory.hand_back(loan.buffers)
 }
 
 pub fn Device.sync(edit self, edit memory: Memory, mapping: Mapping) fails NotMapped {
-  claim (old self).may_have_made(old memory.bytes, memory.bytes) and @loans == old @loans
+  tested claim (old self).may_have_made(old memory.bytes, memory.bytes) and @loans == old @loans
 
   loan = @loans.get(mapping.serial) else fail NotMapped {}
 
@@ -257,15 +272,15 @@ pub fn Device.sync(edit self, edit memory: Memory, mapping: Mapping) fails NotMa
 }
 
 pub fn Device.read(edit self, memory: Memory, address: u64, edit into: [u8]) fails Fault {
-  claim @loans == old @loans
-  claim succeeds == is_allowed(old @space, :read, address, into.size)
-  claim if succeeds {
+  tested claim @loans == old @loans
+  tested claim succeeds == is_allowed(old @space, :read, address, into.size)
+  tested claim if succeeds {
     every i in 0..into.size { (old self).may_have_read(memory.bytes, address + i, into[i]) }
   } else {
     into == old into
   }
 
-  claim @faults.total() == (old @faults).total() + Int(fails)
+  tested claim @faults.total() == (old @faults).total() + Int(fails)
 
   transfer.read(edit @space, memory.bytes, @pool, address, edit into) catch stray {
     fail @record(:read, address, into.size, stray)
@@ -273,13 +288,13 @@ pub fn Device.read(edit self, memory: Memory, address: u64, edit into: [u8]) fai
 }
 
 pub fn Device.write(edit self, edit memory: Memory, address: u64, bytes: [u8]) fails Fault {
-  claim (old self).may_have_made(old memory.bytes, memory.bytes) and @loans == old @loans
-  claim succeeds == is_allowed(old @space, :write, address, bytes.size)
-  claim if fails {
+  tested claim (old self).may_have_made(old memory.bytes, memory.bytes) and @loans == old @loans
+  tested claim succeeds == is_allowed(old @space, :write, address, bytes.size)
+  tested claim if fails {
     memory.bytes == old memory.bytes and identical(@pool, old @pool)
   }
 
-  claim @faults.total() == (old @faults).total() + Int(fails)
+  tested claim @faults.total() == (old @faults).total() + Int(fails)
 
   transfer.write(edit @space, edit memory.bytes, edit @pool, address, bytes) catch stray {
     fail @record(:write, address, bytes.size, stray)
@@ -314,8 +329,8 @@ fn copy_in(bounced: [Bounced], memory: Memory, edit pool: BouncePool) {
 }
 
 fn copy_back(bounced: [Bounced], edit memory: Memory, edit pool: BouncePool) {
-  claim memory.bytes.size == old memory.bytes.size
-  claim every at in 0..memory.bytes.size {
+  tested claim memory.bytes.size == old memory.bytes.size
+  tested claim every at in 0..memory.bytes.size {
     memory.bytes[at] == (old memory.bytes)[at]
       or any piece in bounced { piece.address <= at < piece.address + piece.size }
   }
@@ -324,13 +339,3 @@ fn copy_back(bounced: [Bounced], edit memory: Memory, edit pool: BouncePool) {
     pool.collect(piece.at, edit memory.bytes[piece.address..piece.address + piece.size])
   }
 }
-
-// Pieces that share a bounce page are consecutive, and the page is released for the first of them.
-fn release_pages(bounced: [Bounced], edit pool: BouncePool) {
-  for index, piece in bounced {
-    page = piece.at / page_size
-    if index == 0 or bounced[index - 1].at / page_size != page { pool.release(u32(page)) }
-  }
-}
-
-pub fn Device.bounce_pages_in_use(self) -> Int { @pool.pages_in_use() }

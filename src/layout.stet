@@ -1,11 +1,9 @@
 // Packs scattered buffers end to end into device pages. Whole pages of memory are mapped in place,
 // and what's left at either end of a buffer gets room in a bounce page.
-import ./bounce { BouncePool }
 import ./memory { Buffer, are_well_formed, total_partial_size, total_size }
 import ./translation { Access, Offset, Translation, page_size }
 
-// Part of a buffer, and the position of its stand-in in the bounce pool. The stand-in lies in one
-// bounce page, which it may share with the pieces just before and after it.
+// Part of a buffer, and the position of its stand-in in the bounce pool.
 pub data Bounced { address: Size, size: Size, at: Size }
 
 // A piece lies inside the buffer, and has no byte of a page that the buffer covers completely.
@@ -24,11 +22,15 @@ pub spec fn are_remnants(bounced: [Bounced], buffers: [Buffer]) -> Bool {
   }
 }
 
-// `open` is the entry that's being filled, and the next byte goes at its `end`.
+// `open` is the entry that's being filled, and the next byte goes at its `end`. If that byte is
+// bounced, its stand-in is at `next_at`.
 pub type Layout {
   pub entries: List<Translation> = [],
   pub bounced: List<Bounced> = [],
+  // How many of the entries have bounced bytes.
+  pub bounce_pages: Size = 0,
   open: Translation,
+  next_at: Size,
 }
 
 pub spec fn Layout.reaches(self, page: Int) -> Bool {
@@ -54,20 +56,22 @@ spec fn Layout.has_advanced(self, before: Layout, size: Int) -> Bool {
     and @open.start <= before.open.start
 }
 
-// The first byte goes at `start` in the first page. The buffers have to be in memory.
-pub fn lay_out(buffers: [Buffer], start: Offset, access: Access, edit pool: BouncePool) -> Layout {
+// The first byte goes at `start` in the first page, and the stand-ins go end to end from `block`.
+// The buffers have to be in memory.
+pub fn lay_out(buffers: [Buffer], start: Offset, access: Access, block: Size) -> Layout {
   require start < page_size
   proved require are_well_formed(buffers) and total_size(buffers) > 0
-  claim result.entries.size == (start + total_size(buffers)).ceil_div(page_size)
-  claim every entry in result.entries { entry.access == access }
-  claim every page: Int {
+  tested claim result.entries.size == (start + total_size(buffers)).ceil_div(page_size)
+  tested claim every entry in result.entries { entry.access == access }
+  tested claim every page: Int {
     if result.reaches(page) { memory.have_whole(buffers, page) }
   }
 
-  claim are_remnants(result.bounced, buffers)
-  claim result.bounced_size() == total_partial_size(buffers)
+  tested claim are_remnants(result.bounced, buffers)
+  tested claim result.bounced_size() == total_partial_size(buffers)
 
-  var layout = Layout { open: Translation { access, start, end: start } }
+  var layout = Layout { open: Translation { access, start, end: start }, next_at: block }
+  layout.entries.reserve(buffers.size + 1)
   for index, buffer in buffers {
     invariant layout.is_orderly() and layout.open.access == access and layout.open.start <= start
     invariant layout.position() == start + total_size(buffers[..index])
@@ -76,11 +80,11 @@ pub fn lay_out(buffers: [Buffer], start: Offset, access: Access, edit pool: Boun
     first_whole = buffer.address.ceil_div(page_size)
     end_whole = buffer.end() / page_size
     if first_whole < end_whole {
-      layout.add_bounced(buffer.address, first_whole * page_size, edit pool)
+      layout.add_bounced(buffer.address, first_whole * page_size)
       layout.add_whole_pages(first_whole, end_whole)
-      layout.add_bounced(end_whole * page_size, buffer.end(), edit pool)
+      layout.add_bounced(end_whole * page_size, buffer.end())
     } else {
-      layout.add_bounced(buffer.address, buffer.end(), edit pool)
+      layout.add_bounced(buffer.address, buffer.end())
     }
   }
 
@@ -89,25 +93,31 @@ pub fn lay_out(buffers: [Buffer], start: Offset, access: Access, edit pool: Boun
 }
 
 // Adds the bytes of memory in start..end, by way of bounce pages.
-fn Layout.add_bounced(edit self, start: Size, end: Size, edit pool: BouncePool) {
+fn Layout.add_bounced(edit self, start: Size, end: Size) {
   proved require start <= end and @is_orderly()
-  claim @has_advanced(old self, end - start)
-  claim @bounced_size() == (old self).bounced_size() + end - start
-  claim every page: Int {
+  tested claim @has_advanced(old self, end - start)
+  tested claim @bounced_size() == (old self).bounced_size() + end - start
+  tested claim every page: Int {
     if @reaches(page) { (old self).reaches(page) }
   }
 
-  claim every piece in @bounced {
+  tested claim every piece in @bounced {
     (old @bounced).has(piece) or (start <= piece.address and piece.address + piece.size <= end)
   }
 
-  var address = start
-  while address < end {
+  if start == end { return }
+  @bounced.push(Bounced { address: start, size: end - start, at: @next_at })
+  var left = end - start
+  while left > 0 {
     has_bounce_page = @open.end > max(@open.start, @open.lead_end)
-    if not has_bounce_page { @open.bounce_page = pool.allocate() }
-    size = min(end - address, page_size - Int(@open.end))
-    @bounced.push(Bounced { address, size, at: Int(@open.bounce_page) * page_size + @open.end })
-    address += size
+    if not has_bounce_page {
+      @open.bounce_at = @next_at
+      @bounce_pages += 1
+    }
+
+    size = min(left, page_size - Int(@open.end))
+    left -= size
+    @next_at += size
     @open.end += u16(size)
     if @open.end == page_size { @close_entry() }
   }
@@ -116,8 +126,8 @@ fn Layout.add_bounced(edit self, start: Size, end: Size, edit pool: BouncePool) 
 // Adds the pages of memory in first..end, in place.
 fn Layout.add_whole_pages(edit self, first: Size, end: Size) {
   proved require first <= end and @is_orderly()
-  claim @has_advanced(old self, (end - first) * page_size) and @bounced == old @bounced
-  claim every page: Int {
+  tested claim @has_advanced(old self, (end - first) * page_size) and @bounced == old @bounced
+  tested claim every page: Int {
     if @reaches(page) { (old self).reaches(page) or first <= page < end }
   }
 

@@ -1,7 +1,6 @@
 fn layout_of(start: Offset, pieces: [(Int, Int)]) -> Layout {
-  var pool = BouncePool.new()
   buffers = pieces.map(((address, size)) => Buffer { address, size })
-  lay_out(buffers, start, :read_write, edit pool)
+  lay_out(buffers, start, :read_write, 0)
 }
 
 const blank = Translation { access: :read_write }
@@ -17,14 +16,14 @@ test "aligned pages get an entry each, and nothing is bounced" {
 test "only the two ends of an unaligned buffer are bounced" {
   layout = layout_of(4000, [(4000, 96 + page_size + 10)])
   expect layout.bounced == [
-    Bounced { address: 4000, size: 96, at: 4000 },
-    Bounced { address: 2 * page_size, size: 10, at: page_size },
+    Bounced { address: 4000, size: 96, at: 0 },
+    Bounced { address: 2 * page_size, size: 10, at: 96 },
   ]
 
   expect layout.entries == [
     Translation { ..blank, start: 4000, end: page_size },
     Translation { ..blank, end: page_size, lead_end: page_size, lead_page: 1 },
-    Translation { ..blank, end: 10, bounce_page: 1 },
+    Translation { ..blank, end: 10, bounce_at: 96 },
   ]
 }
 
@@ -38,7 +37,7 @@ test "whole pages stay in place when small buffers push them off a boundary" {
       end: page_size,
       lead_end: 100,
       lead_page: 3,
-      bounce_page: 1,
+      bounce_at: 100,
       tail_start: 107,
       tail_page: 1,
     },
@@ -48,11 +47,10 @@ test "whole pages stay in place when small buffers push them off a boundary" {
 
 test "small buffers share a bounce page, and spill into the next" {
   layout = layout_of(0, [(1, 3000), (9000, 3000)])
-  expect layout.bounced == [
-    Bounced { address: 1, size: 3000, at: 0 },
-    Bounced { address: 9000, size: 1096, at: 3000 },
-    Bounced { address: 10_096, size: 1904, at: page_size },
-  ]
+  expect layout.bounced
+    == [Bounced { address: 1, size: 3000, at: 0 }, Bounced { address: 9000, size: 3000, at: 3000 }]
 
-  expect layout.entries.map(entry => entry.end) == [page_size, 1904]
+  expect layout.entries.map(entry => (entry.bounce_at, entry.end))
+    == [(0, page_size), (page_size, 1904)]
+  expect layout.bounce_pages == 2
 }

@@ -35,6 +35,14 @@ pub spec fn count_on(buffers: [Buffer], page: Int) -> Int {
   )
 }
 
+// How many of a buffer's bytes have to be bounced.
+pub fn Buffer.bounced_size(self) -> Int {
+  proved require @address >= 0 and @size >= 0
+  claim result == @partial_size()
+
+  @size - max(@end() / page_size - @address.ceil_div(page_size), 0) * page_size
+}
+
 // How many of a buffer's bytes are in pages that it doesn't cover completely.
 pub spec fn Buffer.partial_size(self) -> Int {
   whole_pages = (@address + @size) / page_size - (@address + page_size - 1) / page_size

@@ -24,7 +24,7 @@ pub spec fn place_of(space: AddressSpace, direction: Direction, address: Int) ->
   } else if offset >= entry.tail_start {
     :in_memory(entry.tail_page * page_size + offset - entry.tail_start)
   } else {
-    :in_pool(entry.bounce_page * page_size + offset)
+    :in_pool(entry.bounce_at + offset - max(entry.start, entry.lead_end))
   }
 }
 
@@ -58,10 +58,10 @@ pub spec fn reads_as(
 
 pub fn read(edit space: AddressSpace, memory: [u8], pool: BouncePool, address: u64, edit into: [u8])
     fails Stray {
-  claim space.has_same_table(old space)
-  claim succeeds == is_allowed(old space, :read, address, into.size)
-  claim if fails { into == old into }
-  claim if succeeds {
+  tested claim space.has_same_table(old space)
+  tested claim succeeds == is_allowed(old space, :read, address, into.size)
+  tested claim if fails { into == old into }
+  tested claim if succeeds {
     every i in 0..into.size { reads_as(old space, memory, pool, address + i, into[i]) }
   }
 
@@ -84,10 +84,10 @@ pub fn write(
   address: u64,
   bytes: [u8],
 ) fails Stray {
-  claim space.has_same_table(old space)
-  claim succeeds == is_allowed(old space, :write, address, bytes.size)
-  claim if fails { memory == old memory and identical(pool, old pool) }
-  claim every at in 0..memory.size {
+  tested claim space.has_same_table(old space)
+  tested claim succeeds == is_allowed(old space, :write, address, bytes.size)
+  tested claim if fails { memory == old memory and identical(pool, old pool) }
+  tested claim every at in 0..memory.size {
     memory[at] == (old memory)[at] or can_reach(old space, :write, at)
   }
 
@@ -142,10 +142,10 @@ fn next_run(
   size: Size,
 ) -> Run fails Stray {
   proved require done < size
-  claim space.has_same_table(old space)
-  claim fails == (place_of(old space, direction, address + done) == :forbidden)
-  claim if succeeds { 1 <= result.size <= size - done }
-  claim if succeeds {
+  tested claim space.has_same_table(old space)
+  tested claim fails == (place_of(old space, direction, address + done) == :forbidden)
+  tested claim if succeeds { 1 <= result.size <= size - done }
+  tested claim if succeeds {
     every byte in address + done..address + done + result.size {
       at = result.at + byte - address - done
       place_of(old space, direction, byte)
@@ -153,7 +153,7 @@ fn next_run(
     }
   }
 
-  claim if succeeds and not result.is_bounced {
+  tested claim if succeeds and not result.is_bounced {
     every at in result.at..result.at + result.size { can_reach(old space, direction, at) }
   }
 

@@ -21,8 +21,8 @@ pub table allows(access: Access, direction: Direction) -> Bool {
 // empty:
 //
 //     0          lead_end                 tail_start         page_size
-//     | the end of  | the same offsets in    | the start of     |
-//     | lead_page   | bounce_page            | tail_page        |
+//     | the end of  | the bounce pool,       | the start of     |
+//     | lead_page   | from bounce_at on      | tail_page        |
 //
 // An aligned page is all lead. Only the offsets in start..end are mapped.
 pub data Translation {
@@ -33,7 +33,7 @@ pub data Translation {
   tail_start: Offset = page_size,
   lead_page: u32 = 0,
   tail_page: u32 = 0,
-  bounce_page: u32 = 0,
+  bounce_at: Size = 0,
 } where lead_end <= end
 
 // Whether an entry leads to any byte of this page of memory.
@@ -55,7 +55,7 @@ pub fn Translation.run_from(self, offset: Int) -> Run {
     at = Int(@tail_page) * page_size + offset - @tail_start
     Run { is_bounced: false, at, size: @end - offset }
   } else {
-    at = Int(@bounce_page) * page_size + offset
+    at = @bounce_at + offset - max(@start, @lead_end)
     Run { is_bounced: true, at, size: min(@tail_start, @end) - offset }
   }
 }

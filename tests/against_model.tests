@@ -44,6 +44,7 @@ fn Trial.map(edit self) {
 
   expect refusal is none
   expect mapping.bounced_size == @model.loans.last()?.bounced_size()
+  expect @gate.bounce_pages_in_use(@ids[device]) == @model.bounce_pages(device)
   @live.push(mapping)
   @targets.push(mapping)
 }

@@ -132,3 +132,16 @@ pub fn Model.lent_pages(self) -> List<Int> {
 
   List.filled_by(is_lent.size, number => number).filter(number => is_lent[number])
 }
+
+// How many of a device's pages have a byte with a stand-in.
+pub fn Model.bounce_pages(self, device: Int) -> Int {
+  var pages = Set<Int>()
+  for loan in @loans {
+    if loan.device != device { continue }
+    for index, byte in loan.bytes {
+      if not byte.is_in_place { pages.add(Int((loan.start + index) / page)) }
+    }
+  }
+
+  pages.size
+}
