@@ -1,26 +1,21 @@
 // Each page below `count` leads to the page of memory with the same number.
 fn space_with(count: Size) -> AddressSpace {
   var space = AddressSpace.new()
-  space.insert(0, List.filled_by(count, i => Translation {
-    access: :read_write,
-    lead_page: u32(i),
-  }))
-
+  space.insert(0, count, i => Entry.in_place(:read_write, u32(i)))
   space
 }
 
-test "a device goes by what it remembers, whatever the table says" {
+test "a device remembers a translation that it has used, but not a failed one" {
   var space = space_with(1)
   expect not space.remembers(0)
-  expect space.translate(0)?.lead_page == 0 and space.remembers(0)
-  space.pages.remove(0, 1)
-  expect space.translate(0)?.lead_page == 0
+  expect space.translate(0) == Entry.in_place(:read_write, 0) and space.remembers(0)
+  expect space.translate(1) == vacant and not space.remembers(1)
 }
 
 test "pages that share a slot aren't confused" {
   var space = space_with(cache_size + 2)
-  for page in [1, cache_size + 1, 1] { expect space.translate(page)?.lead_page == u32(page) }
-  expect space.translate(2 * cache_size + 1) is none
+  for page in [1, cache_size + 1, 1] { expect space.translate(page).page() == u32(page) }
+  expect space.translate(2 * cache_size + 1) == vacant
 }
 
 test "revoking forgets the pages in the range, and no others" {
@@ -33,6 +28,6 @@ test "revoking forgets the pages in the range, and no others" {
     space.revoke(first, end)
     is_kept = not first <= page < end
     expect space.remembers(page) == is_kept
-    expect (space.translate(page) is not none) == is_kept
+    expect (space.translate(page) != vacant) == is_kept
   }
 }

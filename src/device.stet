@@ -1,12 +1,14 @@
 // All that the gatekeeper keeps for one device, and the mappings that it holds.
 import ./address_space { AddressSpace }
 import ./bounce { BouncePool }
-import ./layout { Bounced, are_remnants, lay_out }
+import ./entry { Entry, vacant }
+import ./layout { Bounced, lay_out }
+import ./loan { Loan }
 import ./memory {
-  Buffer, Memory, count_on, have_byte, have_whole, join_neighbors, total_partial_size, total_size,
+  Buffer, Memory, count_on, have_byte, join_neighbors, total_partial_size, total_size,
 }
 import ./transfer { FaultReason, Stray, is_allowed, place_of }
-import ./translation { Access, Direction, Translation, allows, page_size }
+import ./translation { Access, Direction, allows, page_size }
 
 // The number of pages that 64-bit addresses can name.
 const page_limit = 1 << 52
@@ -21,6 +23,7 @@ pub type Mapping {
   pub readonly size: Size,
   // How many of the bytes go through bounce pages.
   pub readonly bounced_size: Size,
+  slot: Size,
   serial: Int,
 }
 
@@ -74,60 +77,50 @@ pub data FaultLog { records: List<Fault> = [], dropped: Int = 0 }
 
 spec fn FaultLog.total(self) -> Int { @records.size + @dropped }
 
-// What's needed to undo a mapping. It has the device's pages in first_page..end_page.
-type Loan {
-  first_page: Size,
-  end_page: Size,
-  access: Access,
-  buffers: List<Buffer>,
-  bounced: List<Bounced>,
-  bounced_size: Size,
-  bounce_pages: Size,
-}
-  // Only bytes of the buffers are copied, and none from a page that its buffer covers completely.
-  tested claim are_remnants(@bounced, @buffers)
-
 pub type Device {
   pub readonly id: DeviceId,
   space: AddressSpace = AddressSpace.new(),
   pool: BouncePool = BouncePool.new(),
-  loans: Map<Int, Loan> = Map(),
+  loans: List<Loan?> = [],
+  free_slots: List<Size> = [],
   next_serial: Int = 0,
   pub readonly bounce_pages_in_use: Int = 0,
   faults: FaultLog = FaultLog {},
   max_faults: Size?,
 }
-  tested claim every serial, _ in @loans { serial < @next_serial }
+  tested claim every held in @loans {
+    if held is some(loan) { loan.serial < @next_serial }
+  }
+  tested claim every slot in @free_slots { slot < @loans.size and @loans[slot] is none }
 
   // Whatever is in the page table, and so whatever the device remembers, is still on loan.
   tested claim every page: Size {
-    if @space.entry(page) is some(entry) {
-      any _, loan in @loans { loan.explains(page, entry) }
+    @space.entry(page) == vacant or any slot, held in @loans {
+      held is some(loan) and loan.explains(slot, page, @space.entry(page))
     }
   }
 
-spec fn Loan.explains(self, page: Size, entry: Translation) -> Bool {
-  @first_page <= page < @end_page and entry.access == @access and every target: Int {
-    if entry.reaches(target) { have_whole(@buffers, target) }
-  }
-}
-
 // Whether a byte of memory is in a buffer that the device has on loan, for use in this direction.
 pub spec fn Device.holds(self, at: Int, direction: Direction) -> Bool {
-  any _, loan in @loans {
-    allows(loan.access, direction) and have_byte(loan.buffers, at)
+  any held in @loans {
+    held is some(loan) and allows(loan.access, direction) and have_byte(loan.buffers, at)
   }
 }
 
 // How many of the buffers that the device has on loan have a byte in this page of memory.
 pub spec fn Device.loans_on(self, page: Int) -> Int {
-  @loans.values().sum(loan => count_on(loan.buffers, page))
+  @loans.sum(held => if held is some(loan) { count_on(loan.buffers, page) } else { 0 })
 }
 
 // Whether the device remembers a translation that leads to this page of memory.
 pub spec fn Device.remembers_way_to(self, target: Int) -> Bool {
   any page: Size {
-    @space.remembers(page) and @space.entry(page) is some(entry) and entry.reaches(target)
+    @space.remembers(page) and any offset in 0..page_size {
+      any direction: Direction {
+        place_of(@space, @loans, direction, page * page_size + offset) is :in_memory(at)
+          and at / page_size == target
+      }
+    }
   }
 }
 
@@ -138,10 +131,13 @@ pub proof fn unlent_page_is_out_of_reach(device: Device, page: Int) {
 
 // Whether this mapping's loan is gone, and the others are as they were.
 pub spec fn Device.has_only_ended(self, before: Device, mapping: Mapping) -> Bool {
-  every serial: Int {
-    @loans.get(serial) == if serial == mapping.serial { none } else { before.loans.get(serial) }
+  every slot in 0..max(@loans.size, before.loans.size) {
+    is_ended = slot == mapping.slot and before.loan_in(slot)?.serial == mapping.serial
+    identical(@loan_in(slot), if is_ended { none } else { before.loan_in(slot) })
   }
 }
+
+spec fn Device.loan_in(self, slot: Int) -> Loan? { @loans.get(slot) else none }
 
 // Whether the memory changed only in bytes that were lent to the device for writing.
 pub spec fn Device.may_have_made(self, before: [u8], after: [u8]) -> Bool {
@@ -152,7 +148,7 @@ pub spec fn Device.may_have_made(self, before: [u8], after: [u8]) -> Bool {
 // Whether a value that was read at one of the device's addresses came from a bounce page, or from a
 // byte that was lent for reading.
 pub spec fn Device.may_have_read(self, memory: [u8], address: Int, value: u8) -> Bool {
-  match place_of(@space, :read, address) {
+  match place_of(@space, @loans, :read, address) {
     :in_memory(at) => @holds(at, :read) and memory.get(at) == value
     :in_pool(at) => @pool.contents().get(at) == value
     :forbidden => false
@@ -218,21 +214,14 @@ pub fn Device.map(
   @bounce_pages_in_use += layout.bounce_pages
   if allows(access, :read) { copy_in(layout.bounced, memory, edit @pool) }
   memory.lend(buffers)
-  @space.insert(first_page, layout.entries)
 
   serial = @next_serial
   @next_serial += 1
-  @loans[serial] = Loan {
-    first_page,
-    end_page,
-    access,
-    buffers,
-    bounced_size,
-    bounce_pages: layout.bounce_pages,
-    bounced: take layout.bounced,
-  }
-
-  Mapping { device: @id, address, size, bounced_size, serial }
+  loan = Loan.new(serial, first_page, access, buffers, layout, bounced_size)
+  slot = @free_slots.pop() else @loans.size
+  @space.insert(first_page, end_page, index => loan.entry_at(slot, index))
+  if slot < @loans.size { @loans[slot] = loan } else { @loans.push(loan) }
+  Mapping { device: @id, address, size, bounced_size, slot, serial }
 }
 
 pub fn Device.unmap(edit self, edit memory: Memory, mapping: Mapping) fails NotMapped {
@@ -247,14 +236,19 @@ pub fn Device.unmap(edit self, edit memory: Memory, mapping: Mapping) fails NotM
   // Nothing is handed back or released until the device has forgotten all of the mapping's pages.
   tested claim before Memory.hand_back(_, _) { AddressSpace.revoke returned _ }
   tested claim before BouncePool.release(_, _, _) { AddressSpace.revoke returned _ }
-  tested claim if (old @loans).get(mapping.serial) is some(ended) {
-    every page in ended.first_page..ended.end_page { not @space.remembers(page) }
+  tested claim if succeeds and (old self).loan_in(mapping.slot) is some(ended) {
+    every page in ended.first_page..ended.end_page() { not @space.remembers(page) }
   }
 
-  loan = @loans.swap_remove(mapping.serial) else fail NotMapped {}
+  if @loans.get(mapping.slot) is not some(some(held)) or held.serial != mapping.serial {
+    fail NotMapped {}
+  }
+
+  loan = @loans[mapping.slot].take() else panic("it was just there")
+  @free_slots.push(mapping.slot)
 
   // This has to come first. A remembered translation would outlive the loan.
-  @space.revoke(loan.first_page, loan.end_page)
+  @space.revoke(loan.first_page, loan.end_page())
   if allows(loan.access, :write) { copy_back(loan.bounced, edit memory, edit @pool) }
   if loan.bounced.first() is some(first) { @pool.release(first.at, loan.bounced_size) }
   @bounce_pages_in_use -= loan.bounce_pages
@@ -262,9 +256,11 @@ pub fn Device.unmap(edit self, edit memory: Memory, mapping: Mapping) fails NotM
 }
 
 pub fn Device.sync(edit self, edit memory: Memory, mapping: Mapping) fails NotMapped {
-  tested claim (old self).may_have_made(old memory.bytes, memory.bytes) and @loans == old @loans
+  tested claim (old self).may_have_made(old memory.bytes, memory.bytes)
+    and identical(@loans, old @loans)
 
-  loan = @loans.get(mapping.serial) else fail NotMapped {}
+  some(some(loan)) = @loans.get(mapping.slot) else fail NotMapped {}
+  if loan.serial != mapping.serial { fail NotMapped {} }
 
   // In the other order, the owner's bytes would overwrite the device's.
   if allows(loan.access, :write) { copy_back(loan.bounced, edit memory, edit @pool) }
@@ -272,8 +268,8 @@ pub fn Device.sync(edit self, edit memory: Memory, mapping: Mapping) fails NotMa
 }
 
 pub fn Device.read(edit self, memory: Memory, address: u64, edit into: [u8]) fails Fault {
-  tested claim @loans == old @loans
-  tested claim succeeds == is_allowed(old @space, :read, address, into.size)
+  tested claim identical(@loans, old @loans)
+  tested claim succeeds == is_allowed(old @space, old @loans, :read, address, into.size)
   tested claim if succeeds {
     every i in 0..into.size { (old self).may_have_read(memory.bytes, address + i, into[i]) }
   } else {
@@ -282,21 +278,22 @@ pub fn Device.read(edit self, memory: Memory, address: u64, edit into: [u8]) fai
 
   tested claim @faults.total() == (old @faults).total() + Int(fails)
 
-  transfer.read(edit @space, memory.bytes, @pool, address, edit into) catch stray {
+  transfer.read(edit @space, @loans, memory.bytes, @pool, address, edit into) catch stray {
     fail @record(:read, address, into.size, stray)
   }
 }
 
 pub fn Device.write(edit self, edit memory: Memory, address: u64, bytes: [u8]) fails Fault {
-  tested claim (old self).may_have_made(old memory.bytes, memory.bytes) and @loans == old @loans
-  tested claim succeeds == is_allowed(old @space, :write, address, bytes.size)
+  tested claim (old self).may_have_made(old memory.bytes, memory.bytes)
+    and identical(@loans, old @loans)
+  tested claim succeeds == is_allowed(old @space, old @loans, :write, address, bytes.size)
   tested claim if fails {
     memory.bytes == old memory.bytes and identical(@pool, old @pool)
   }
 
   tested claim @faults.total() == (old @faults).total() + Int(fails)
 
-  transfer.write(edit @space, edit memory.bytes, edit @pool, address, bytes) catch stray {
+  transfer.write(edit @space, @loans, edit memory.bytes, edit @pool, address, bytes) catch stray {
     fail @record(:write, address, bytes.size, stray)
   }
 }

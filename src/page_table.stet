@@ -1,115 +1,108 @@
-// One device's page table. A hashed directory leads to leaves of 64 entries, so a mapping can go
-// anywhere in a 64-bit space, and a long one needs only one lookup for each 64 pages.
-import ./translation { Translation }
+// One device's page table. A hashed directory leads to leaves of entries, so a mapping can go
+// anywhere in a 64-bit space, and a long one needs only one lookup for each leaf.
+//
+// A leaf that empties stays where it is, since drivers tend to use the same addresses again. The
+// empty ones are swept away whenever the number of leaves has doubled.
+import hint
+import ./directory { Directory, missing }
+import ./entry { Entry, vacant }
 
 const leaf_size = 64
 
-// An entry means nothing unless its bit is set in `present`, so it never has to be erased.
-type Leaf { present: u64, entries: [Translation; leaf_size] }
+// A table with fewer leaves isn't worth sweeping.
+const min_sweep_size = 8
 
-// Leaves that have emptied are kept in `spare`, so that steady use doesn't allocate.
-pub type PageTable { leaves: Map<Int, Box<Leaf>> = Map(), spare: List<Box<Leaf>> = [] }
-  claim every leaf in @spare { leaf.present == 0 }
+// `leaves[i]` has the pages from `index.numbers[i] * leaf_size` on. The first leaf stands for all
+// those that the table doesn't have.
+pub type PageTable { index: Directory, leaves: List<[Entry; leaf_size]>, sweep_size: Size }
+  claim @leaves.size == @index.numbers.size
+  claim every entry in @leaves[missing] { entry == vacant }
 
 pub fn PageTable.new() -> PageTable {
-  claim every page: Size { result.get(page) is none }
+  tested claim every page: Size { result.get(page) == vacant }
 
-  PageTable {}
+  PageTable { index: Directory.new(), leaves: [[vacant; leaf_size]], sweep_size: min_sweep_size }
 }
 
-pub fn PageTable.get(self, page: Size) -> Translation? {
-  leaf = try @leaves.get(page / leaf_size)
-  slot = page % leaf_size
-  if is_set(leaf.present, slot) { leaf.entries[slot] } else { none }
-}
+inline fn PageTable.leaf_of(self, page: Size) -> u32 { @index.find(page / leaf_size) }
+
+pub inline fn PageTable.get(self, page: Size) -> Entry { @leaves[@leaf_of(page)][page % leaf_size] }
 
 // Whether none of the pages in first..end has an entry.
 pub fn PageTable.is_vacant(self, first: Size, end: Size) -> Bool {
-  claim if result {
-    every page in first..end { @get(page) is none }
-  }
+  tested claim result == every page in first..end { @get(page) == vacant }
 
   var page = first
   while page < end {
     count = pages_in_leaf(page, end)
-    if @leaves.get(page / leaf_size) is some(leaf) and leaf.present & bits_for(page, count) != 0 {
-      return false
-    }
-
+    at = page % leaf_size
+    if not are_vacant(@leaves[@leaf_of(page)][at..at + count]) { return false }
     page += count
   }
 
   true
 }
 
-// Gives the entries to consecutive pages, starting at `first`.
-pub fn PageTable.insert(edit self, first: Size, entries: [Translation]) {
-  claim every other: Size {
+// Gives an entry to each of the pages in first..end, by its index in that range.
+pub fn PageTable.insert(edit self, first: Size, end: Size, entry_at: pure fn(Size) -> Entry) {
+  tested claim every other: Size {
     @get(other)
-      == if first <= other < first + entries.size {
-        some(entries[other - first])
-      } else {
-        (old self).get(other)
-      }
+      == if first <= other < end { entry_at(other - first) } else { (old self).get(other) }
   }
 
-  end = first + entries.size
   var page = first
   while page < end {
-    invariant every other: Size {
-      @get(other)
-        == if first <= other < page { some(entries[other - first]) } else { (old self).get(other) }
-    }
-
     count = pages_in_leaf(page, end)
-    slot = page % leaf_size
-    edit leaf = @leaves.get_or_insert_by(page / leaf_size, () => @spare.pop() else empty_leaf())
-    leaf.entries[slot..slot + count].copy_from(entries[page - first..page - first + count])
-    leaf.present |= bits_for(page, count)
+    at = page % leaf_size
+    leaf = @leaf_to_fill(page)
+    for i, edit entry in @leaves[leaf][at..at + count] { entry = entry_at(page - first + i) }
     page += count
   }
 }
 
 // Removes whatever entries the pages in first..end have.
 pub fn PageTable.remove(edit self, first: Size, end: Size) {
-  claim every other: Size {
-    @get(other) == if first <= other < end { none } else { (old self).get(other) }
+  tested claim every other: Size {
+    @get(other) == if first <= other < end { vacant } else { (old self).get(other) }
   }
 
   var page = first
   while page < end {
-    invariant first <= page <= max(first, end)
-    invariant every other: Size {
-      @get(other) == if first <= other < page { none } else { (old self).get(other) }
-    }
-
     count = pages_in_leaf(page, end)
-    if edit @leaves.get(page / leaf_size) is some(leaf) {
-      leaf.present &= ~bits_for(page, count)
-      if leaf.present == 0 and @leaves.swap_remove(page / leaf_size) is some(emptied) {
-        @spare.push(emptied)
-      }
-    }
-
+    at = page % leaf_size
+    leaf = @leaf_of(page)
+    @leaves[leaf][at..at + count].fill(vacant)
     page += count
   }
 }
 
-fn empty_leaf() -> Box<Leaf> {
-  Box.of(Leaf { present: 0, entries: [Translation { access: :read_only }; leaf_size] })
+inline fn PageTable.leaf_to_fill(edit self, page: Size) -> u32 {
+  leaf = @leaf_of(page)
+  if leaf != missing { leaf } else { @add_leaf(page / leaf_size) }
 }
+
+fn PageTable.add_leaf(edit self, number: Size) -> u32 {
+  hint.no_inline()
+  if @leaves.size >= @sweep_size { @sweep() }
+  @leaves.push([vacant; leaf_size])
+  @index.add(number)
+}
+
+// Drops the empty leaves.
+fn PageTable.sweep(edit self) {
+  var kept = Directory.new()
+  for leaf in 1..@leaves.size {
+    if are_vacant(@leaves[leaf]) { continue }
+    place = kept.add(@index.numbers[leaf])
+    if place != leaf { @leaves[place] = @leaves[leaf] }
+  }
+
+  @leaves.truncate(kept.numbers.size)
+  @index = kept
+  @sweep_size = max(2 * @leaves.size, min_sweep_size)
+}
+
+fn are_vacant(entries: [Entry]) -> Bool { entries.count(entry => entry != vacant) == 0 }
 
 // How many of the pages in page..end share the first one's leaf.
 fn pages_in_leaf(page: Size, end: Size) -> Int { min(end - page, leaf_size - page % leaf_size) }
-
-// The bits of `present` that stand for `count` pages of one leaf, starting at `page`.
-fn bits_for(page: Size, count: Int) -> u64 {
-  require 1 <= count <= leaf_size - page % leaf_size
-  claim every slot in 0..leaf_size {
-    is_set(result, slot) == (page % leaf_size <= slot < page % leaf_size + count)
-  }
-
-  (u64.max_value() >> (leaf_size - count)) <<% (page % leaf_size)
-}
-
-fn is_set(word: u64, slot: Int) -> Bool { (word >> slot) & 1 == 1 }
