@@ -2,11 +2,8 @@
 import ./address_space { AddressSpace }
 import ./bounce { BouncePool }
 import ./entry { Entry, vacant }
-import ./layout { Bounced, lay_out }
-import ./loan { Loan }
-import ./memory {
-  Buffer, Memory, count_on, have_byte, join_neighbors, total_partial_size, total_size,
-}
+import ./loan { Loan, shape_of }
+import ./memory { Buffer, Memory, count_on, have_byte, total_partial_size, total_size }
 import ./transfer { FaultReason, Stray, is_allowed, place_of }
 import ./translation { Access, Direction, allows, page_size }
 
@@ -103,13 +100,13 @@ pub type Device {
 // Whether a byte of memory is in a buffer that the device has on loan, for use in this direction.
 pub spec fn Device.holds(self, at: Int, direction: Direction) -> Bool {
   any held in @loans {
-    held is some(loan) and allows(loan.access, direction) and have_byte(loan.buffers, at)
+    held is some(loan) and allows(loan.access, direction) and have_byte(loan.buffers(), at)
   }
 }
 
 // How many of the buffers that the device has on loan have a byte in this page of memory.
 pub spec fn Device.loans_on(self, page: Int) -> Int {
-  @loans.sum(held => if held is some(loan) { count_on(loan.buffers, page) } else { 0 })
+  @loans.sum(held => if held is some(loan) { count_on(loan.buffers(), page) } else { 0 })
 }
 
 // Whether the device remembers a translation that leads to this page of memory.
@@ -207,17 +204,20 @@ pub fn Device.map(
   if end_page > page_limit { fail :past_last_address }
   if not @space.is_vacant(first_page, end_page) { fail :address_in_use }
 
-  buffers = join_neighbors(pieces)
-  bounced_size = buffers.sum(buffer => buffer.bounced_size())
-  block = if bounced_size > 0 { @pool.allocate(bounced_size) } else { 0 }
-  layout = lay_out(buffers, start, access, block)
-  @bounce_pages_in_use += layout.bounce_pages
-  if allows(access, :read) { copy_in(layout.bounced, memory, edit @pool) }
-  memory.lend(buffers)
-
   serial = @next_serial
   @next_serial += 1
-  loan = Loan.new(serial, first_page, access, buffers, layout, bounced_size)
+  loan = Loan {
+    serial,
+    first_page,
+    access,
+    shape: shape_of(pieces, size, start, access, edit @pool),
+  }
+
+  loan.copy_in(memory.bytes, edit @pool)
+  loan.each_page(page => memory.lend(page))
+  @bounce_pages_in_use += loan.bounce_pages()
+
+  bounced_size = loan.bounced_size()
   slot = @free_slots.pop() else @loans.size
   @space.insert(first_page, end_page, index => loan.entry_at(slot, index))
   if slot < @loans.size { @loans[slot] = loan } else { @loans.push(loan) }
@@ -249,10 +249,10 @@ pub fn Device.unmap(edit self, edit memory: Memory, mapping: Mapping) fails NotM
 
   // This has to come first. A remembered translation would outlive the loan.
   @space.revoke(loan.first_page, loan.end_page())
-  if allows(loan.access, :write) { copy_back(loan.bounced, edit memory, edit @pool) }
-  if loan.bounced.first() is some(first) { @pool.release(first.at, loan.bounced_size) }
-  @bounce_pages_in_use -= loan.bounce_pages
-  memory.hand_back(loan.buffers)
+  loan.copy_back(edit memory.bytes, edit @pool)
+  loan.release(edit @pool)
+  @bounce_pages_in_use -= loan.bounce_pages()
+  loan.each_page(page => memory.hand_back(page))
 }
 
 pub fn Device.sync(edit self, edit memory: Memory, mapping: Mapping) fails NotMapped {
@@ -263,8 +263,8 @@ pub fn Device.sync(edit self, edit memory: Memory, mapping: Mapping) fails NotMa
   if loan.serial != mapping.serial { fail NotMapped {} }
 
   // In the other order, the owner's bytes would overwrite the device's.
-  if allows(loan.access, :write) { copy_back(loan.bounced, edit memory, edit @pool) }
-  if allows(loan.access, :read) { copy_in(loan.bounced, memory, edit @pool) }
+  loan.copy_back(edit memory.bytes, edit @pool)
+  loan.copy_in(memory.bytes, edit @pool)
 }
 
 pub fn Device.read(edit self, memory: Memory, address: u64, edit into: [u8]) fails Fault {
@@ -318,21 +318,3 @@ fn Device.record(edit self, direction: Direction, address: u64, size: Size, stra
 }
 
 pub fn Device.take_faults(edit self) -> FaultLog { replace(edit @faults, FaultLog {}) }
-
-fn copy_in(bounced: [Bounced], memory: Memory, edit pool: BouncePool) {
-  for piece in bounced {
-    pool.fill(piece.at, memory.bytes[piece.address..piece.address + piece.size])
-  }
-}
-
-fn copy_back(bounced: [Bounced], edit memory: Memory, edit pool: BouncePool) {
-  tested claim memory.bytes.size == old memory.bytes.size
-  tested claim every at in 0..memory.bytes.size {
-    memory.bytes[at] == (old memory.bytes)[at]
-      or any piece in bounced { piece.address <= at < piece.address + piece.size }
-  }
-
-  for piece in bounced {
-    pool.collect(piece.at, edit memory.bytes[piece.address..piece.address + piece.size])
-  }
-}

@@ -29,9 +29,8 @@ pub spec fn have_whole(buffers: [Buffer], page: Int) -> Bool {
 // How many of the buffers have a byte in this page.
 pub spec fn count_on(buffers: [Buffer], page: Int) -> Int {
   buffers.count(
-    buffer => buffer.address / page_size
-      <= page
-      < (buffer.address + buffer.size).ceil_div(page_size)
+    buffer => buffer.size > 0
+      and buffer.address / page_size <= page < (buffer.address + buffer.size).ceil_div(page_size)
   )
 }
 
@@ -85,23 +84,9 @@ pub fn Memory.contains(self, buffer: Buffer) -> Bool {
 
 pub fn Memory.is_lent(self, page: Int) -> Bool { @loans.get(page) is some(count) and count > 0 }
 
-// The buffers have to be in memory, and none may be empty.
-pub fn Memory.lend(edit self, buffers: [Buffer]) { count_loans(edit @loans, buffers, 1) }
+pub inline fn Memory.lend(edit self, page: Size) { @loans[page] += 1 }
 
-pub fn Memory.hand_back(edit self, buffers: [Buffer]) { count_loans(edit @loans, buffers, -1) }
-
-fn count_loans(edit loans: [Int], buffers: [Buffer], change: Int) {
-  claim loans.size == old loans.size
-  claim every page: Int {
-    (loans.get(page) else 0) == ((old loans).get(page) else 0) + change * count_on(buffers, page)
-  }
-
-  for buffer in buffers {
-    for edit count in loans[buffer.address / page_size..buffer.end().ceil_div(page_size)] {
-      count += change
-    }
-  }
-}
+pub inline fn Memory.hand_back(edit self, page: Size) { @loans[page] -= 1 }
 
 // Drops the empty buffers, and joins each of the others to the one before it if it starts where
 // that one ends. A page that a driver lists in several consecutive pieces then counts as whole.

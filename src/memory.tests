@@ -11,12 +11,11 @@ test "a buffer has to lie wholly in memory" {
 
 test "a page stays lent until every buffer in it is handed back" {
   var memory = Memory.new(3)
-  memory.lend([buffer_of(4095, 2)])
-  memory.lend([buffer_of(5000, 3192)])
+  for page in [0, 1, 1] { memory.lend(page) }
   expect lent_pages(memory) == [0, 1]
-  memory.hand_back([buffer_of(4095, 2)])
+  for page in [0, 1] { memory.hand_back(page) }
   expect lent_pages(memory) == [1]
-  memory.hand_back([buffer_of(5000, 3192)])
+  memory.hand_back(1)
   expect lent_pages(memory).is_empty()
 }
 

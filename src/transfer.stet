@@ -139,14 +139,7 @@ fn next_run(
 }
 
 inline fn run_of(entry: Entry, loans: [Loan?], page: Size, offset: Int) -> Run? {
-  if entry.is_in_place() {
-    return Run {
-      is_bounced: false,
-      at: Int(entry.page()) * page_size + offset,
-      size: page_size - offset,
-    }
-  }
-
+  if entry.is_in_place() { return Run.in_page(entry.page(), offset) }
   loan = loans[entry.slot()] else panic("an entry outlived its loan")
   loan.run_from(page, offset)
 }

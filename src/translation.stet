@@ -44,6 +44,11 @@ pub spec fn Translation.reaches(self, page: Int) -> Bool {
 // Bytes that are consecutive for the device, and also in memory or in the bounce pool.
 pub data Run { is_bounced: Bool, at: Size, size: Int }
 
+// The bytes from `offset` to the end of a page of memory.
+pub fn Run.in_page(page: u32, offset: Size) -> Run {
+  Run { is_bounced: false, at: Int(page) * page_size + offset, size: page_size - offset }
+}
+
 // The bytes from `offset` to the end of its part.
 pub fn Translation.run_from(self, offset: Int) -> Run {
   require @start <= offset < @end

@@ -25,12 +25,21 @@ fn Trial.offset(edit self) -> Int {
   [0, 0, 0, 1, page_size - 1, @rng.below(130), @rng.below(page_size)][@rng.below(7)]
 }
 
+// Mappings of whole pages, and of a few bytes, each have their own code, so both are favored.
 fn Trial.map(edit self) {
   var buffers = List<Buffer>()
-  for _ in 0..=@rng.below(4) {
+  kind = @rng.below(4)
+  is_aligned = kind == 0
+  is_small = kind == 1
+  for _ in 0..=@rng.below(if is_small { 3 } else { 4 }) {
     var address = @rng.below(memory_pages) * page_size + @offset()
     if @rng.below(4) == 0 and buffers.last() is some(last) { address = last.address + last.size }
-    buffers.push(span(address, max(@rng.below(4) - 1, 0) * page_size + @offset()))
+    pages = if is_small { 0 } else { max(@rng.below(4) - 1, 0) }
+    if is_aligned {
+      buffers.push(span(address.round_down(page_size), pages * page_size))
+    } else {
+      buffers.push(span(address, pages * page_size + @offset()))
+    }
   }
 
   device = @rng.below(2)
