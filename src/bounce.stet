@@ -15,8 +15,8 @@ const grain = 16
 const max_fine_size = 256
 const fine_classes = max_fine_size / grain
 
-// A position is an index into `bytes`, and `written` has a bit for each. `spare` lists the released
-// blocks of each class, and nothing from `end` on has been given out.
+// A position is an index into `bytes`, and `written` has a bit for each, and a word more. `spare`
+// lists the released blocks of each class, and nothing from `end` on has been given out.
 pub type BouncePool {
   bytes: List<u8> = [],
   written: List<u64> = [],
@@ -52,7 +52,7 @@ fn BouncePool.add_block(edit self, class: Size) -> Size {
   block = if class < fine_classes { @end } else { @end.round_up(word_size) }
   @end = block + capacity_of(class)
   @bytes.grow_to(@end, 0)
-  @written.grow_to(@end.ceil_div(word_size), 0)
+  @written.grow_to(@end.ceil_div(word_size) + 1, 0)
   @spare.grow_to(class + 1, [])
   block
 }
@@ -75,11 +75,15 @@ pub fn BouncePool.read(self, at: Size, edit into: [u8]) {
 }
 
 // Stores the device's bytes for the owner to collect.
-pub fn BouncePool.write(edit self, at: Size, bytes: [u8]) {
+pub inline fn BouncePool.write(edit self, at: Size, bytes: [u8]) {
   require at + bytes.size <= @bytes.size
 
   @fill(at, bytes)
-  set_bits(edit @written, at, at + bytes.size, u64.max_value())
+  if 1 <= bytes.size <= word_size {
+    set_few_bits(edit @written, at, bytes.size)
+  } else {
+    set_bits(edit @written, at, at + bytes.size, u64.max_value())
+  }
 }
 
 // Copies out the bytes that the device has written since they were last collected, and leaves the
@@ -93,6 +97,15 @@ pub fn BouncePool.collect(edit self, at: Size, edit into: [u8]) {
     set_bits(edit @written, start, stop, 0)
     start = skip_bits(@written, stop, end, 0)
   }
+}
+
+// This has no branch on whether the bits cross into a second word, which can't be predicted.
+inline fn set_few_bits(edit words: [u64], start: Size, count: Size) {
+  require 1 <= count <= word_size
+
+  bits = u64.max_value() >> (word_size - count)
+  words[start / word_size] |= bits <<% (start % word_size)
+  words[start / word_size + 1] |= bits >> 1 >> (word_size - 1 - start % word_size)
 }
 
 // Makes the bits in start..end match `pattern`, which is all ones or all zeros.

@@ -1,15 +1,22 @@
 // A page table's entry, packed into one word. It's either vacant or one of these:
 //
-// - In place: the device's page is a whole page of memory.
-// - Via a loan: the loan in a slot knows where the page's bytes are.
-import ./translation { Access, Direction }
+//     63                   29       16       4       0
+//     |        a page of memory              | flags |   in place
+//     | at                 | end    | start  | flags |   bounced
+//     |        the slot of a loan            | flags |   via a loan
+//
+// A page that's in place is a whole page of memory. One that's bounced has only bytes of the bounce
+// pool. For any other page, the loan knows where the bytes are.
+import ./translation { Access, Direction, Run, page_size }
 
 const readable: u64 = 1
 const writable: u64 = 2
 const in_place: u64 = 4
+const bounced: u64 = 8
 
-// The low bits are flags, and the rest is a page of memory or a slot.
 const flag_bits = 4
+const end_shift = 16
+const at_shift = 29
 
 pub type Entry { bits: u64 }
 pub Entry is Equal
@@ -31,6 +38,16 @@ pub fn Entry.in_place(access: Access, page: u32) -> Entry {
   Entry { bits: u64(page) << flag_bits | in_place | rights(access) }
 }
 
+// The offsets in start..end stand for the pool's bytes from `at` on. They may run on into the next
+// page. Returns none if `at` is too far into the pool for an entry to say.
+pub fn Entry.bounced(access: Access, start: Size, end: Size, at: Size) -> Entry? {
+  require start < page_size, end < 2 * page_size
+
+  if at >= 1 << (64 - at_shift) { return none }
+  window = u64(at) << at_shift | u64(end) << end_shift | u64(start) << flag_bits
+  Entry { bits: window | bounced | rights(access) }
+}
+
 pub fn Entry.via_loan(access: Access, slot: Size) -> Entry {
   Entry { bits: u64(slot) << flag_bits | rights(access) }
 }
@@ -39,8 +56,18 @@ pub fn Entry.allows(self, direction: Direction) -> Bool { @bits & right_to(direc
 
 pub fn Entry.is_in_place(self) -> Bool { @bits & in_place != 0 }
 
+pub fn Entry.is_bounced(self) -> Bool { @bits & bounced != 0 }
+
 // The page of memory that an entry in place leads to.
 pub fn Entry.page(self) -> u32 { u32.wrap(@bits >> flag_bits) }
+
+// The bytes of a bounced entry from an offset on, unless that offset isn't mapped.
+pub inline fn Entry.bounced_run(self, offset: Size) -> Run? {
+  start = Int((@bits >> flag_bits) % page_size)
+  end = Int((@bits >> end_shift) % (2 * page_size))
+  if not start <= offset < end { return none }
+  Run { is_bounced: true, at: Int(@bits >> at_shift) + offset - start, size: end - offset }
+}
 
 // The slot that an entry via a loan leads to.
 pub fn Entry.slot(self) -> Int { Int(@bits >> flag_bits) }

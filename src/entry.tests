@@ -12,3 +12,16 @@ test "an entry gives back what it was made from" (access: Access, page: u32, slo
     }
   }
 }
+
+test "a bounced entry has just the offsets that it was given" {
+  (start, end) = each((0, 1), (100, 4195), (4095, 8191))
+  at = each(0, 12_345, (1 << 35) - 1)
+  entry = Entry.bounced(:read_only, start, end, at) else panic("it fits")
+  expect entry.is_bounced() and not entry.is_in_place()
+  expect entry.allows(:read) and not entry.allows(:write)
+  expect entry.bounced_run(start) == Run { is_bounced: true, at, size: end - start }
+  expect entry.bounced_run(end - 1) == Run { is_bounced: true, at: at + end - 1 - start, size: 1 }
+  expect entry.bounced_run(end) is none and (start == 0 or entry.bounced_run(start - 1) is none)
+}
+
+expect Entry.bounced(:read_write, 0, 1, 1 << 35) is none

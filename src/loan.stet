@@ -91,10 +91,11 @@ pub inline fn Loan.each_page(self, visit: fn(Size)) {
 // What the page table has for one of the loan's pages, counting from its first.
 pub inline fn Loan.entry_at(self, slot: Size, index: Size) -> Entry {
   match @shape {
+    :short(short) => short.entry_at(@access, index) else Entry.via_loan(@access, slot)
     :aligned(pages) => Entry.in_place(@access, pages[index])
     :mixed(mixed) if mixed.translations[index].lead_end == page_size =>
       Entry.in_place(@access, mixed.translations[index].lead_page)
-    :short(_) | :mixed(_) => Entry.via_loan(@access, slot)
+    :mixed(_) => Entry.via_loan(@access, slot)
   }
 }
 

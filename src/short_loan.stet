@@ -1,8 +1,9 @@
 // A mapping of one or two buffers that come to less than a page, such as a packet and its header.
 // All of its bytes are bounced, and it needs no memory but its block of the pool.
 import ./bounce { BouncePool }
+import ./entry { Entry }
 import ./memory { Buffer }
-import ./translation { Offset, Run, page_size }
+import ./translation { Access, Offset, Run, page_size }
 
 // A buffer in half the room. It has bytes in at most two pages.
 type Piece { page: u32 = 0, offset: Offset = 0, size: Offset = 0 }
@@ -45,6 +46,13 @@ pub fn ShortLoan.device_pages(self) -> Size { (@start + @size()).ceil_div(page_s
 pub inline fn ShortLoan.each_page(self, visit: fn(Size)) {
   @first.each_page(visit)
   @second.each_page(visit)
+}
+
+// An entry that leads straight to the block, for the first or second of the device's pages.
+pub inline fn ShortLoan.entry_at(self, access: Access, index: Size) -> Entry? {
+  end = @start + @size()
+  if index == 0 { return Entry.bounced(access, @start, end, @block) }
+  Entry.bounced(access, 0, end - page_size, @block + page_size - @start)
 }
 
 // The bytes from a position on, counting from the start of the device's first page.

@@ -1,4 +1,7 @@
 // A device's reads and writes. Each is checked from end to end before any byte moves.
+//
+// Most lie within what one entry describes, and need only that. The rest go a run at a time.
+import hint
 import ./address_space { AddressSpace }
 import ./bounce { BouncePool }
 import ./entry { Entry, vacant }
@@ -24,8 +27,13 @@ pub spec fn place_of(
   entry = space.entry(page)
   if not entry.allows(direction) { return :forbidden }
   if entry.is_in_place() { return :in_memory(entry.page() * page_size + offset) }
+  if entry.is_bounced() { return start_of(entry.bounced_run(offset)) }
   some(some(loan)) = loans.get(entry.slot()) else return :forbidden
-  run = loan.run_from(page, offset) else return :forbidden
+  start_of(loan.run_from(page, offset))
+}
+
+spec fn start_of(found: Run?) -> Place {
+  run = found else return :forbidden
   if run.is_bounced { :in_pool(run.at) } else { :in_memory(run.at) }
 }
 
@@ -39,7 +47,7 @@ pub spec fn is_allowed(
   every byte in address..address + size { place_of(space, loans, direction, byte) != :forbidden }
 }
 
-pub fn read(
+pub inline fn read(
   edit space: AddressSpace,
   loans: [Loan?],
   memory: [u8],
@@ -51,6 +59,31 @@ pub fn read(
   tested claim succeeds == is_allowed(old space, loans, :read, address, into.size)
   tested claim if fails { into == old into }
 
+  entry = space.translate(Size(address / page_size))
+  offset = Size(address % page_size)
+  if entry.allows(:read) {
+    if entry.is_in_place() and into.size <= page_size - offset {
+      at = Int(entry.page()) * page_size + offset
+      return into.copy_from(memory[at..at + into.size])
+    }
+
+    if entry.is_bounced() and entry.bounced_run(offset) is some(run) and into.size <= run.size {
+      return pool.read(run.at, edit into)
+    }
+  }
+
+  read_runs(edit space, loans, memory, pool, address, edit into)
+}
+
+fn read_runs(
+  edit space: AddressSpace,
+  loans: [Loan?],
+  memory: [u8],
+  pool: BouncePool,
+  address: u64,
+  edit into: [u8],
+) fails Stray {
+  hint.no_inline()
   each_run(edit space, loans, :read, address, into.size, (done, run) => {
     edit target = into[done..done + run.size]
     if run.is_bounced {
@@ -61,7 +94,7 @@ pub fn read(
   })
 }
 
-pub fn write(
+pub inline fn write(
   edit space: AddressSpace,
   loans: [Loan?],
   edit memory: [u8],
@@ -73,6 +106,31 @@ pub fn write(
   tested claim succeeds == is_allowed(old space, loans, :write, address, bytes.size)
   tested claim if fails { memory == old memory and identical(pool, old pool) }
 
+  entry = space.translate(Size(address / page_size))
+  offset = Size(address % page_size)
+  if entry.allows(:write) {
+    if entry.is_in_place() and bytes.size <= page_size - offset {
+      at = Int(entry.page()) * page_size + offset
+      return memory[at..at + bytes.size].copy_from(bytes)
+    }
+
+    if entry.is_bounced() and entry.bounced_run(offset) is some(run) and bytes.size <= run.size {
+      return pool.write(run.at, bytes)
+    }
+  }
+
+  write_runs(edit space, loans, edit memory, edit pool, address, bytes)
+}
+
+fn write_runs(
+  edit space: AddressSpace,
+  loans: [Loan?],
+  edit memory: [u8],
+  edit pool: BouncePool,
+  address: u64,
+  bytes: [u8],
+) fails Stray {
+  hint.no_inline()
   each_run(edit space, loans, :write, address, bytes.size, (done, run) => {
     source = bytes[done..done + run.size]
     if run.is_bounced {
@@ -94,7 +152,6 @@ fn each_run(
 ) fails Stray {
   if size == 0 { return }
 
-  // Most transfers are a single run, and need only this lookup.
   first = next_run(edit space, loans, direction, address, 0, size)
   var checked = first.size
   while checked < size {
@@ -140,6 +197,7 @@ fn next_run(
 
 inline fn run_of(entry: Entry, loans: [Loan?], page: Size, offset: Int) -> Run? {
   if entry.is_in_place() { return Run.in_page(entry.page(), offset) }
+  if entry.is_bounced() { return entry.bounced_run(offset) }
   loan = loans[entry.slot()] else panic("an entry outlived its loan")
   loan.run_from(page, offset)
 }
