@@ -79,10 +79,15 @@ pub inline fn BouncePool.write(edit self, at: Size, bytes: [u8]) {
   require at + bytes.size <= @bytes.size
 
   @fill(at, bytes)
-  if 1 <= bytes.size <= word_size {
-    set_few_bits(edit @written, at, bytes.size)
+  @mark(at, bytes.size)
+}
+
+// Records that the device has written these bytes.
+pub inline fn BouncePool.mark(edit self, at: Size, size: Size) {
+  if 1 <= size <= word_size {
+    set_few_bits(edit @written, at, size)
   } else {
-    set_bits(edit @written, at, at + bytes.size, u64.max_value())
+    set_bits(edit @written, at, at + size, u64.max_value())
   }
 }
 

@@ -136,6 +136,17 @@ pub spec fn Device.has_only_ended(self, before: Device, mapping: Mapping) -> Boo
 
 spec fn Device.loan_in(self, slot: Int) -> Loan? { @loans.get(slot) else none }
 
+// Whether the same buffers are on loan, for the same uses.
+spec fn Device.has_same_loans(self, before: Device) -> Bool {
+  @loans.size == before.loans.size and every slot, held in @loans {
+    match (held, before.loans[slot]) {
+      (some(loan), some(earlier)) => loan.has_same_terms(earlier)
+      (none, none) => true
+      else => false
+    }
+  }
+}
+
 // Whether the memory changed only in bytes that were lent to the device for writing.
 pub spec fn Device.may_have_made(self, before: [u8], after: [u8]) -> Bool {
   after.size == before.size
@@ -148,7 +159,7 @@ pub spec fn Device.may_have_read(self, memory: [u8], address: Int, value: u8) ->
   match place_of(@space, @loans, :read, address) {
     :in_memory(at) => @holds(at, :read) and memory.get(at) == value
     :in_pool(at) => @pool.contents().get(at) == value
-    :forbidden => false
+    :in_loan(_, _) | :forbidden => false
   }
 }
 
@@ -244,7 +255,7 @@ pub fn Device.unmap(edit self, edit memory: Memory, mapping: Mapping) fails NotM
     fail NotMapped {}
   }
 
-  loan = @loans[mapping.slot].take() else panic("it was just there")
+  var loan = @loans[mapping.slot].take() else panic("it was just there")
   @free_slots.push(mapping.slot)
 
   // This has to come first. A remembered translation would outlive the loan.
@@ -257,9 +268,9 @@ pub fn Device.unmap(edit self, edit memory: Memory, mapping: Mapping) fails NotM
 
 pub fn Device.sync(edit self, edit memory: Memory, mapping: Mapping) fails NotMapped {
   tested claim (old self).may_have_made(old memory.bytes, memory.bytes)
-    and identical(@loans, old @loans)
+    and @has_same_loans(old self)
 
-  some(some(loan)) = @loans.get(mapping.slot) else fail NotMapped {}
+  some(some(loan)) = edit @loans.get(mapping.slot) else fail NotMapped {}
   if loan.serial != mapping.serial { fail NotMapped {} }
 
   // In the other order, the owner's bytes would overwrite the device's.
@@ -285,7 +296,7 @@ pub fn Device.read(edit self, memory: Memory, address: u64, edit into: [u8]) fai
 
 pub fn Device.write(edit self, edit memory: Memory, address: u64, bytes: [u8]) fails Fault {
   tested claim (old self).may_have_made(old memory.bytes, memory.bytes)
-    and identical(@loans, old @loans)
+    and @has_same_loans(old self)
   tested claim succeeds == is_allowed(old @space, old @loans, :write, address, bytes.size)
   tested claim if fails {
     memory.bytes == old memory.bytes and identical(@pool, old @pool)
@@ -293,7 +304,14 @@ pub fn Device.write(edit self, edit memory: Memory, address: u64, bytes: [u8]) f
 
   tested claim @faults.total() == (old @faults).total() + Int(fails)
 
-  transfer.write(edit @space, @loans, edit memory.bytes, edit @pool, address, bytes) catch stray {
+  transfer.write(
+    edit @space,
+    edit @loans,
+    edit memory.bytes,
+    edit @pool,
+    address,
+    bytes,
+  ) catch stray {
     fail @record(:write, address, bytes.size, stray)
   }
 }

@@ -58,6 +58,8 @@ pub fn Entry.is_in_place(self) -> Bool { @bits & in_place != 0 }
 
 pub fn Entry.is_bounced(self) -> Bool { @bits & bounced != 0 }
 
+pub fn Entry.is_via_loan(self) -> Bool { @bits & (in_place | bounced) == 0 }
+
 // The page of memory that an entry in place leads to.
 pub fn Entry.page(self) -> u32 { u32.wrap(@bits >> flag_bits) }
 
@@ -66,7 +68,7 @@ pub inline fn Entry.bounced_run(self, offset: Size) -> Run? {
   start = Int((@bits >> flag_bits) % page_size)
   end = Int((@bits >> end_shift) % (2 * page_size))
   if not start <= offset < end { return none }
-  Run { is_bounced: true, at: Int(@bits >> at_shift) + offset - start, size: end - offset }
+  Run { store: :pool, at: Int(@bits >> at_shift) + offset - start, size: end - offset }
 }
 
 // The slot that an entry via a loan leads to.

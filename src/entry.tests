@@ -19,8 +19,8 @@ test "a bounced entry has just the offsets that it was given" {
   entry = Entry.bounced(:read_only, start, end, at) else panic("it fits")
   expect entry.is_bounced() and not entry.is_in_place()
   expect entry.allows(:read) and not entry.allows(:write)
-  expect entry.bounced_run(start) == Run { is_bounced: true, at, size: end - start }
-  expect entry.bounced_run(end - 1) == Run { is_bounced: true, at: at + end - 1 - start, size: 1 }
+  expect entry.bounced_run(start) == Run { store: :pool, at, size: end - start }
+  expect entry.bounced_run(end - 1) == Run { store: :pool, at: at + end - 1 - start, size: 1 }
   expect entry.bounced_run(end) is none and (start == 0 or entry.bounced_run(start - 1) is none)
 }
 

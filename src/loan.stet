@@ -22,7 +22,10 @@ pub inline fn shape_of(
   access: Access,
   edit pool: BouncePool,
 ) -> Shape {
-  if is_short(buffers, size) { return :short(ShortLoan.new(buffers, start, edit pool)) }
+  if is_short(buffers, size) {
+    return :short(ShortLoan.new(buffers, start, access, edit pool))
+  }
+
   long_shape_of(buffers, size, start, access, edit pool)
 }
 
@@ -53,6 +56,13 @@ pub spec fn Loan.buffers(self) -> [Buffer] {
     :aligned(pages) => pages.map(page => Buffer { address: page * page_size, size: page_size })
     :mixed(mixed) => mixed.buffers
   }
+}
+
+pub spec fn Loan.has_same_terms(self, other: Loan) -> Bool {
+  @serial == other.serial
+    and @first_page == other.first_page
+    and @access == other.access
+    and @buffers() == other.buffers()
 }
 
 pub inline fn Loan.end_page(self) -> Size {
@@ -101,14 +111,15 @@ pub inline fn Loan.entry_at(self, slot: Size, index: Size) -> Entry {
 
 // Whether the loan in this slot accounts for an entry of the page table.
 pub spec fn Loan.explains(self, slot: Size, page: Size, entry: Entry) -> Bool {
-  @first_page <= page < @end_page() and entry == @entry_at(slot, page - @first_page)
+  @first_page <= page < @end_page()
+    and (entry == @entry_at(slot, page - @first_page) or entry == Entry.via_loan(@access, slot))
 }
 
 // The bytes from an offset in one of the loan's pages on, unless that offset isn't mapped.
-pub fn Loan.run_from(self, page: Size, offset: Size) -> Run? {
+pub inline fn Loan.run_from(self, slot: Size, page: Size, offset: Size) -> Run? {
   position = (page - @first_page) * page_size + offset
   match @shape {
-    :short(short) => short.run_from(position)
+    :short(short) => short.run_from(slot, position)
     :aligned(pages) => Run.in_page(pages[position / page_size], position % page_size)
     :mixed(mixed) => mixed.run_from(position)
   }
@@ -125,9 +136,9 @@ pub inline fn Loan.copy_in(self, memory: [u8], edit pool: BouncePool) {
 }
 
 // Gives the owner what the device has written since the last call.
-pub inline fn Loan.copy_back(self, edit memory: [u8], edit pool: BouncePool) {
+pub inline fn Loan.copy_back(edit self, edit memory: [u8], edit pool: BouncePool) {
   if not allows(@access, :write) { return }
-  match @shape {
+  match edit @shape {
     :short(short) => short.copy_back(edit memory, edit pool)
     :aligned(_) => {}
     :mixed(mixed) => mixed.copy_back(edit memory, edit pool)

@@ -25,15 +25,34 @@ inline fn Piece.each_page(self, visit: fn(Size)) {
 
 spec fn Piece.buffer(self) -> Buffer { Buffer { address: @address(), size: @size } }
 
-// The first byte is at `start` in the device's first page, and its stand-in is at `block`.
-pub type ShortLoan { block: Size, first: Piece, second: Piece, start: Offset }
+// How far a loan has got with its block of the pool. One that the device can read starts as
+// `marked`, which means that the pool records what's written.
+//
+// One that it can only write starts as `unused`, and gets a block at the first write. That's likely
+// to be one that was just released, and so is still in the host's cache. While the device fills it
+// from the front, as it does a packet, it's enough to keep how many bytes it has `filled`.
+type Stage = unused | filled(Size, Offset) | marked(Size)
+
+// The first byte is at `start` in the device's first page.
+pub type ShortLoan { first: Piece, second: Piece, start: Offset, stage: Stage }
 
 pub fn is_short(buffers: [Buffer], size: Int) -> Bool { buffers.size <= 2 and size < page_size }
 
-pub inline fn ShortLoan.new(buffers: [Buffer], start: Offset, edit pool: BouncePool) -> ShortLoan {
+pub inline fn ShortLoan.new(
+  buffers: [Buffer],
+  start: Offset,
+  access: Access,
+  edit pool: BouncePool,
+) -> ShortLoan {
   first = Piece.of(buffers[0])
   second = if buffers.size > 1 { Piece.of(buffers[1]) } else { Piece {} }
-  ShortLoan { block: pool.allocate(first.size + second.size), first, second, start }
+  stage = if access == :write_only {
+    Stage.unused
+  } else {
+    :marked(pool.allocate(first.size + second.size))
+  }
+
+  ShortLoan { first, second, start, stage }
 }
 
 pub spec fn ShortLoan.buffers(self) -> [Buffer] { [@first.buffer(), @second.buffer()] }
@@ -50,30 +69,71 @@ pub inline fn ShortLoan.each_page(self, visit: fn(Size)) {
 
 // An entry that leads straight to the block, for the first or second of the device's pages.
 pub inline fn ShortLoan.entry_at(self, access: Access, index: Size) -> Entry? {
+  :marked(block) = @stage else return none
   end = @start + @size()
-  if index == 0 { return Entry.bounced(access, @start, end, @block) }
-  Entry.bounced(access, 0, end - page_size, @block + page_size - @start)
+  if index == 0 { return Entry.bounced(access, @start, end, block) }
+  Entry.bounced(access, 0, end - page_size, block + page_size - @start)
 }
 
 // The bytes from a position on, counting from the start of the device's first page.
-pub fn ShortLoan.run_from(self, position: Int) -> Run? {
+pub inline fn ShortLoan.run_from(self, slot: Size, position: Int) -> Run? {
   offset = position - @start
   if not 0 <= offset < @size() { return none }
-  Run { is_bounced: true, at: @block + offset, size: @size() - offset }
+  size = @size() - offset
+  if @stage is :marked(block) { return Run { store: :pool, at: block + offset, size } }
+  Run { store: :loan(slot), at: offset, size }
+}
+
+// Stores the device's bytes, at an offset in the mapping.
+pub inline fn ShortLoan.write(edit self, offset: Size, bytes: [u8], edit pool: BouncePool) {
+  require offset + bytes.size <= @size()
+
+  (block, filled) = match @stage {
+    :unused => (pool.allocate(@size()), u16(0))
+    :filled(block, filled) => (block, filled)
+    :marked(block) => return pool.write(block + offset, bytes)
+  }
+
+  if offset <= filled {
+    @stage = :filled(block, max(filled, u16(offset + bytes.size)))
+    pool.fill(block + offset, bytes)
+  } else {
+    @stage = :marked(block)
+    pool.mark(block, filled)
+    pool.write(block + offset, bytes)
+  }
 }
 
 pub inline fn ShortLoan.copy_in(self, memory: [u8], edit pool: BouncePool) {
-  pool.fill(@block, memory[@first.address()..@first.end()])
+  :marked(block) = @stage else panic("a loan that can be read has a block from the start")
+  pool.fill(block, memory[@first.address()..@first.end()])
   if @second.size > 0 {
-    pool.fill(@block + @first.size, memory[@second.address()..@second.end()])
+    pool.fill(block + @first.size, memory[@second.address()..@second.end()])
   }
 }
 
-pub inline fn ShortLoan.copy_back(self, edit memory: [u8], edit pool: BouncePool) {
-  pool.collect(@block, edit memory[@first.address()..@first.end()])
-  if @second.size > 0 {
-    pool.collect(@block + @first.size, edit memory[@second.address()..@second.end()])
+pub inline fn ShortLoan.copy_back(edit self, edit memory: [u8], edit pool: BouncePool) {
+  match @stage {
+    :unused => {}
+    :filled(block, filled) => {
+      in_first = min(filled, @first.size)
+      pool.read(block, edit memory[@first.address()..@first.address() + in_first])
+      if filled > in_first {
+        pool.read(
+          block + in_first,
+          edit memory[@second.address()..@second.address() + filled - in_first],
+        )
+      }
+
+      @stage = :filled(block, 0)
+    }
+    :marked(block) => {
+      pool.collect(block, edit memory[@first.address()..@first.end()])
+      pool.collect(block + @first.size, edit memory[@second.address()..@second.end()])
+    }
   }
 }
 
-pub inline fn ShortLoan.release(self, edit pool: BouncePool) { pool.release(@block, @size()) }
+pub inline fn ShortLoan.release(self, edit pool: BouncePool) {
+  if @stage is :filled(block, _) | :marked(block) { pool.release(block, @size()) }
+}

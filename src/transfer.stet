@@ -13,7 +13,7 @@ pub type FaultReason = not_mapped | not_permitted
 // Why a transfer can't go ahead, and how far into it the first bad byte is.
 pub data Stray { reason: FaultReason, offset: Size }
 
-pub spec type Place = in_memory(Int) | in_pool(Int) | forbidden
+pub spec type Place = in_memory(Int) | in_pool(Int) | in_loan(Int, Int) | forbidden
 
 // Where one of the device's addresses leads, going by its page table and not by its cache.
 pub spec fn place_of(
@@ -29,12 +29,16 @@ pub spec fn place_of(
   if entry.is_in_place() { return :in_memory(entry.page() * page_size + offset) }
   if entry.is_bounced() { return start_of(entry.bounced_run(offset)) }
   some(some(loan)) = loans.get(entry.slot()) else return :forbidden
-  start_of(loan.run_from(page, offset))
+  start_of(loan.run_from(entry.slot(), page, offset))
 }
 
 spec fn start_of(found: Run?) -> Place {
   run = found else return :forbidden
-  if run.is_bounced { :in_pool(run.at) } else { :in_memory(run.at) }
+  match run.store {
+    :memory => :in_memory(run.at)
+    :pool => :in_pool(run.at)
+    :loan(slot) => :in_loan(slot, run.at)
+  }
 }
 
 pub spec fn is_allowed(
@@ -84,30 +88,36 @@ fn read_runs(
   edit into: [u8],
 ) fails Stray {
   hint.no_inline()
-  each_run(edit space, loans, :read, address, into.size, (done, run) => {
+  check(edit space, loans, :read, address, into.size)
+  var done = 0
+  while done < into.size {
+    run = next_run(edit space, loans, :read, address, done, into.size)
     edit target = into[done..done + run.size]
-    if run.is_bounced {
-      pool.read(run.at, edit target)
-    } else {
-      target.copy_from(memory[run.at..run.at + run.size])
+    match run.store {
+      :memory => target.copy_from(memory[run.at..run.at + run.size])
+      :pool => pool.read(run.at, edit target)
+      :loan(_) => panic("a loan that can be read has a block from the start")
     }
-  })
+
+    done += run.size
+  }
 }
 
 pub inline fn write(
   edit space: AddressSpace,
-  loans: [Loan?],
+  edit loans: [Loan?],
   edit memory: [u8],
   edit pool: BouncePool,
   address: u64,
   bytes: [u8],
 ) fails Stray {
   tested claim space.has_same_table(old space)
-  tested claim succeeds == is_allowed(old space, loans, :write, address, bytes.size)
+  tested claim succeeds == is_allowed(old space, old loans, :write, address, bytes.size)
   tested claim if fails { memory == old memory and identical(pool, old pool) }
 
-  entry = space.translate(Size(address / page_size))
+  page = Size(address / page_size)
   offset = Size(address % page_size)
+  entry = space.translate(page)
   if entry.allows(:write) {
     if entry.is_in_place() and bytes.size <= page_size - offset {
       at = Int(entry.page()) * page_size + offset
@@ -117,55 +127,56 @@ pub inline fn write(
     if entry.is_bounced() and entry.bounced_run(offset) is some(run) and bytes.size <= run.size {
       return pool.write(run.at, bytes)
     }
+
+    if entry.is_via_loan()
+        and edit loans[entry.slot()] is some(loan)
+        and edit loan.shape is :short(short)
+        and short.run_from(entry.slot(), (page - loan.first_page) * page_size + offset) is some(run)
+        and bytes.size <= run.size
+        and run.store is :loan(_) {
+      return short.write(run.at, bytes, edit pool)
+    }
   }
 
-  write_runs(edit space, loans, edit memory, edit pool, address, bytes)
+  write_runs(edit space, edit loans, edit memory, edit pool, address, bytes)
 }
 
 fn write_runs(
   edit space: AddressSpace,
-  loans: [Loan?],
+  edit loans: [Loan?],
   edit memory: [u8],
   edit pool: BouncePool,
   address: u64,
   bytes: [u8],
 ) fails Stray {
   hint.no_inline()
-  each_run(edit space, loans, :write, address, bytes.size, (done, run) => {
+  check(edit space, loans, :write, address, bytes.size)
+  var done = 0
+  while done < bytes.size {
+    run = next_run(edit space, loans, :write, address, done, bytes.size)
     source = bytes[done..done + run.size]
-    if run.is_bounced {
-      pool.write(run.at, source)
-    } else {
-      memory[run.at..run.at + run.size].copy_from(source)
+    match run.store {
+      :memory => memory[run.at..run.at + run.size].copy_from(source)
+      :pool => pool.write(run.at, source)
+      :loan(slot) => {
+        some(Loan { shape: :short(short), .. }) =
+          edit loans[slot] else panic("only a short loan sees its writes")
+        short.write(run.at, source, edit pool)
+      }
     }
-  })
+
+    done += run.size
+  }
 }
 
-// Visits each run of a transfer, with the number of bytes before it, or fails and visits none.
-fn each_run(
-  edit space: AddressSpace,
-  loans: [Loan?],
-  direction: Direction,
-  address: u64,
-  size: Size,
-  visit: fn(Int, Run),
-) fails Stray {
-  if size == 0 { return }
-
-  first = next_run(edit space, loans, direction, address, 0, size)
-  var checked = first.size
+// Fails unless the device may use every byte of a transfer.
+fn check(edit space: AddressSpace, loans: [Loan?], direction: Direction, address: u64, size: Size)
+    fails Stray {
+  var checked = 0
   while checked < size {
     invariant is_allowed(old space, loans, direction, address, checked)
 
     checked += next_run(edit space, loans, direction, address, checked, size).size
-  }
-
-  visit(0, first)
-  var done = first.size
-  while done < size {
-    run = next_run(edit space, loans, direction, address, done, size)
-    visit(done, run)
-    done += run.size
   }
 }
 
@@ -199,5 +210,5 @@ inline fn run_of(entry: Entry, loans: [Loan?], page: Size, offset: Int) -> Run? 
   if entry.is_in_place() { return Run.in_page(entry.page(), offset) }
   if entry.is_bounced() { return entry.bounced_run(offset) }
   loan = loans[entry.slot()] else panic("an entry outlived its loan")
-  loan.run_from(page, offset)
+  loan.run_from(entry.slot(), page, offset)
 }

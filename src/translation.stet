@@ -41,12 +41,15 @@ pub spec fn Translation.reaches(self, page: Int) -> Bool {
   (@lead_end > 0 and @lead_page == page) or (@tail_start < page_size and @tail_page == page)
 }
 
-// Bytes that are consecutive for the device, and also in memory or in the bounce pool.
-pub data Run { is_bounced: Bool, at: Size, size: Int }
+// Where bytes are. `loan` holds the slot of a loan that has to see each write for itself.
+pub type Store = memory | pool | loan(Size)
+
+// Bytes that are consecutive for the device, and also in their store.
+pub data Run { store: Store, at: Size, size: Int }
 
 // The bytes from `offset` to the end of a page of memory.
 pub fn Run.in_page(page: u32, offset: Size) -> Run {
-  Run { is_bounced: false, at: Int(page) * page_size + offset, size: page_size - offset }
+  Run { store: :memory, at: Int(page) * page_size + offset, size: page_size - offset }
 }
 
 // The bytes from `offset` to the end of its part.
@@ -55,12 +58,12 @@ pub fn Translation.run_from(self, offset: Int) -> Run {
 
   if offset < @lead_end {
     size = @lead_end - offset
-    Run { is_bounced: false, at: (Int(@lead_page) + 1) * page_size - size, size }
+    Run { store: :memory, at: (Int(@lead_page) + 1) * page_size - size, size }
   } else if offset >= @tail_start {
     at = Int(@tail_page) * page_size + offset - @tail_start
-    Run { is_bounced: false, at, size: @end - offset }
+    Run { store: :memory, at, size: @end - offset }
   } else {
     at = @bounce_at + offset - max(@start, @lead_end)
-    Run { is_bounced: true, at, size: min(@tail_start, @end) - offset }
+    Run { store: :pool, at, size: min(@tail_start, @end) - offset }
   }
 }

@@ -34,3 +34,33 @@ test "two devices can fill different parts of one bounced buffer" {
   for mapping in mappings { gate.unmap(mapping) }
   expect gate.memory()[10..14] == "LLRR".bytes
 }
+
+test "a receive buffer delivers just what was written, in whatever order" {
+  var (gate, nic) = machine()
+  mapping = gate.map(nic, 4090, [span(20, 4), span(10, 6)], :write_only)
+  var expected = copy "..........".bytes
+  for round in 0..2 {
+    for letter in "ab".bytes {
+      (offset, size) = each((0, 2), (0, 7), (2, 3), (8, 2))
+      gate.device_write(nic, u64(4090 + offset), List.filled(size, letter + u8(round)))
+      expected[offset..offset + size].fill(letter + u8(round))
+    }
+
+    if round == 0 { gate.sync(mapping) } else { gate.unmap(mapping) }
+    expect gate.memory()[20..24] + gate.memory()[10..16] == expected
+    gate.memory()[10..24].fill('.')
+    expected.fill('.')
+  }
+}
+
+test "a transfer can run from one receive buffer into the next" {
+  var (gate, nic) = machine()
+  mappings = [
+    gate.map(nic, 4093, [span(10, 3)], :write_only),
+    gate.map(nic, 4096, [span(14, 3)], :write_only),
+  ]
+
+  gate.device_write(nic, 4094, "abcd")
+  for mapping in mappings { gate.unmap(mapping) }
+  expect gate.memory()[10..17] == ".ab.cd.".bytes
+}
