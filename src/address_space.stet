@@ -23,7 +23,7 @@ spec fn is_current(cached: Cached, slot: Int, pages: PageTable) -> Bool {
 }
 
 // What the page table has for a page.
-pub fn AddressSpace.entry(self, page: Size) -> Entry { @pages.get(page) }
+pub inline fn AddressSpace.entry(self, page: Size) -> Entry { @pages.get(page) }
 
 pub spec fn AddressSpace.has_same_table(self, other: AddressSpace) -> Bool {
   identical(@pages, other.pages)
@@ -73,6 +73,28 @@ pub fn AddressSpace.insert(edit self, first: Size, end: Size, entry_at: pure fn(
   }
 
   @pages.insert(first, end, entry_at)
+}
+
+pub inline fn AddressSpace.insert_page(edit self, page: Size, entry: Entry) {
+  proved require @entry(page) == vacant
+  tested claim every other: Size {
+    @entry(other) == if other == page { entry } else { (old self).entry(other) }
+  }
+
+  @pages.set(page, entry)
+}
+
+// Removes a page from the table, and makes the device forget it.
+pub inline fn AddressSpace.revoke_page(edit self, page: Size) {
+  tested claim not @remembers(page)
+  tested claim every other: Size {
+    @entry(other) == if other == page { vacant } else { (old self).entry(other) }
+  }
+
+  @pages.clear(page)
+
+  // Forgetting another page that's in its slot is harmless, and cheaper than testing.
+  @cache[page % cache_size].page = no_page
 }
 
 // Removes the pages in first..end from the table, and makes the device forget them.

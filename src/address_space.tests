@@ -31,3 +31,10 @@ test "revoking forgets the pages in the range, and no others" {
     expect (space.translate(page) != vacant) == is_kept
   }
 }
+
+test "revoking one page forgets it, and leaves the others mapped" {
+  var space = space_with(2)
+  for page in 0..2 { _ = space.translate(page) }
+  space.revoke_page(1)
+  expect not space.remembers(1) and space.translate(1) == vacant and space.translate(0) != vacant
+}

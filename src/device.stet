@@ -1,8 +1,10 @@
 // All that the gatekeeper keeps for one device, and the mappings that it holds.
+import hint
 import ./address_space { AddressSpace }
 import ./bounce { BouncePool }
 import ./entry { Entry, vacant }
-import ./loan { Loan, shape_of }
+import ./loan { Loan, long_shape_of }
+import ./short_loan { ShortLoan }
 import ./memory { Buffer, Memory, count_on, have_byte, total_partial_size, total_size }
 import ./transfer { FaultReason, Stray, is_allowed, place_of }
 import ./translation { Access, Direction, allows, page_size }
@@ -203,6 +205,55 @@ pub fn Device.map(
     }
   }
 
+  if ShortLoan.of(pieces, u16(address % page_size), memory) is some(short) {
+    return @map_short(edit memory, address, short, access)
+  }
+
+  @map_long(edit memory, address, pieces, access)
+}
+
+// This does what map_long would, without its loops.
+inline fn Device.map_short(
+  edit self,
+  edit memory: Memory,
+  address: u64,
+  take short: ShortLoan,
+  access: Access,
+) -> Mapping fails MapError {
+  if allows(access, :read) { short.prefetch(memory.bytes) }
+  first_page = Int(address / page_size)
+  if short.has_two_pages() {
+    if first_page + 1 == page_limit { fail :past_last_address }
+    if @space.entry(first_page + 1) != vacant { fail :address_in_use }
+  }
+
+  if @space.entry(first_page) != vacant { fail :address_in_use }
+
+  if allows(access, :read) { short.allocate(edit @pool) }
+  slot = @take_slot()
+  @space.insert_page(first_page, short.entry_at(access, slot, 0))
+  if short.has_two_pages() {
+    @space.insert_page(first_page + 1, short.entry_at(access, slot, 1))
+  }
+
+  short.each_page(page => memory.lend(page))
+  @bounce_pages_in_use += short.device_pages()
+
+  serial = @next_serial
+  @next_serial += 1
+  @loans[slot] = Loan { serial, first_page, access, shape: :short(short) }
+  if allows(access, :read) { short.copy_in(memory.bytes, edit @pool) }
+  Mapping { device: @id, address, size: short.size(), bounced_size: short.size(), slot, serial }
+}
+
+fn Device.map_long(
+  edit self,
+  edit memory: Memory,
+  address: u64,
+  pieces: [Buffer],
+  access: Access,
+) -> Mapping fails MapError {
+  hint.no_inline()
   if pieces.find_where(piece => not memory.contains(piece)) is some(index) {
     fail :outside_memory(index)
   }
@@ -221,7 +272,7 @@ pub fn Device.map(
     serial,
     first_page,
     access,
-    shape: shape_of(pieces, size, start, access, edit @pool),
+    shape: long_shape_of(pieces, size, start, access, edit @pool),
   }
 
   loan.copy_in(memory.bytes, edit @pool)
@@ -229,10 +280,16 @@ pub fn Device.map(
   @bounce_pages_in_use += loan.bounce_pages()
 
   bounced_size = loan.bounced_size()
-  slot = @free_slots.pop() else @loans.size
+  slot = @take_slot()
   @space.insert(first_page, end_page, index => loan.entry_at(slot, index))
-  if slot < @loans.size { @loans[slot] = loan } else { @loans.push(loan) }
+  @loans[slot] = loan
   Mapping { device: @id, address, size, bounced_size, slot, serial }
+}
+
+inline fn Device.take_slot(edit self) -> Size {
+  if @free_slots.pop() is some(slot) { return slot }
+  @loans.push(none)
+  @loans.size - 1
 }
 
 pub fn Device.unmap(edit self, edit memory: Memory, mapping: Mapping) fails NotMapped {
@@ -245,18 +302,40 @@ pub fn Device.unmap(edit self, edit memory: Memory, mapping: Mapping) fails NotM
   tested claim @has_only_ended(old self, mapping)
 
   // Nothing is handed back or released until the device has forgotten all of the mapping's pages.
-  tested claim before Memory.hand_back(_, _) { AddressSpace.revoke returned _ }
-  tested claim before BouncePool.release(_, _, _) { AddressSpace.revoke returned _ }
+  tested claim before Memory.hand_back(_, _) {
+    AddressSpace.revoke returned _ or AddressSpace.revoke_page returned _
+  }
+
+  tested claim before BouncePool.release(_, _, _) {
+    AddressSpace.revoke returned _ or AddressSpace.revoke_page returned _
+  }
+
   tested claim if succeeds and (old self).loan_in(mapping.slot) is some(ended) {
     every page in ended.first_page..ended.end_page() { not @space.remembers(page) }
   }
 
-  if @loans.get(mapping.slot) is not some(some(held)) or held.serial != mapping.serial {
-    fail NotMapped {}
+  some(some(loan)) = edit @loans.get(mapping.slot) else fail NotMapped {}
+  if loan.serial != mapping.serial { fail NotMapped {} }
+
+  if edit loan.shape is :short(short) {
+    // This has to come first. A remembered translation would outlive the loan.
+    @space.revoke_page(loan.first_page)
+    if short.has_two_pages() { @space.revoke_page(loan.first_page + 1) }
+    if allows(loan.access, :write) { short.copy_back(edit memory.bytes, edit @pool) }
+    short.release(edit @pool)
+    @bounce_pages_in_use -= short.device_pages()
+    short.each_page(page => memory.hand_back(page))
+  } else {
+    @end_long(edit memory, mapping.slot)
   }
 
-  var loan = @loans[mapping.slot].take() else panic("it was just there")
+  @loans[mapping.slot] = none
   @free_slots.push(mapping.slot)
+}
+
+fn Device.end_long(edit self, edit memory: Memory, slot: Size) {
+  hint.no_inline()
+  some(loan) = edit @loans[slot] else panic("the loan has ended")
 
   // This has to come first. A remembered translation would outlive the loan.
   @space.revoke(loan.first_page, loan.end_page())

@@ -1,10 +1,9 @@
 // What a device keeps for each of its mappings, to find its bytes and to undo it.
-import hint
 import ./bounce { BouncePool }
 import ./entry { Entry }
 import ./memory { Buffer }
 import ./mixed_loan { MixedLoan }
-import ./short_loan { ShortLoan, is_short }
+import ./short_loan { ShortLoan }
 import ./translation { Access, Offset, Run, allows, page_size }
 
 // Any mapping could be `mixed`. The other two are the common shapes, which are cheaper. `aligned`
@@ -14,29 +13,15 @@ pub type Shape = short(ShortLoan) | aligned(List<u32>) | mixed(Box<MixedLoan>)
 // It has the device's pages from `first_page` on.
 pub data Loan { serial: Int, first_page: Size, access: Access, shape: Shape }
 
-// The buffers have to be in memory, and to have `size` bytes between them, which can't be none.
-pub inline fn shape_of(
+// The shape of a mapping that isn't short. The buffers have to be in memory, and to have `size`
+// bytes between them, which can't be none.
+pub fn long_shape_of(
   buffers: [Buffer],
   size: Size,
   start: Offset,
   access: Access,
   edit pool: BouncePool,
 ) -> Shape {
-  if is_short(buffers, size) {
-    return :short(ShortLoan.new(buffers, start, access, edit pool))
-  }
-
-  long_shape_of(buffers, size, start, access, edit pool)
-}
-
-fn long_shape_of(
-  buffers: [Buffer],
-  size: Size,
-  start: Offset,
-  access: Access,
-  edit pool: BouncePool,
-) -> Shape {
-  hint.no_inline()
   if start > 0 or buffers.any(buffer => (buffer.address | buffer.size) % page_size != 0) {
     return :mixed(Box.of(MixedLoan.new(buffers, start, access, edit pool)))
   }
@@ -101,7 +86,7 @@ pub inline fn Loan.each_page(self, visit: fn(Size)) {
 // What the page table has for one of the loan's pages, counting from its first.
 pub inline fn Loan.entry_at(self, slot: Size, index: Size) -> Entry {
   match @shape {
-    :short(short) => short.entry_at(@access, index) else Entry.via_loan(@access, slot)
+    :short(short) => short.entry_at(@access, slot, index)
     :aligned(pages) => Entry.in_place(@access, pages[index])
     :mixed(mixed) if mixed.translations[index].lead_end == page_size =>
       Entry.in_place(@access, mixed.translations[index].lead_page)

@@ -60,6 +60,24 @@ pub fn PageTable.insert(edit self, first: Size, end: Size, entry_at: pure fn(Siz
   }
 }
 
+pub inline fn PageTable.set(edit self, page: Size, entry: Entry) {
+  tested claim every other: Size {
+    @get(other) == if other == page { entry } else { (old self).get(other) }
+  }
+
+  leaf = @leaf_to_fill(page)
+  @leaves[leaf][page % leaf_size] = entry
+}
+
+pub inline fn PageTable.clear(edit self, page: Size) {
+  tested claim every other: Size {
+    @get(other) == if other == page { vacant } else { (old self).get(other) }
+  }
+
+  leaf = @leaf_of(page)
+  @leaves[leaf][page % leaf_size] = vacant
+}
+
 // Removes whatever entries the pages in first..end have.
 pub fn PageTable.remove(edit self, first: Size, end: Size) {
   tested claim every other: Size {

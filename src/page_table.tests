@@ -34,8 +34,9 @@ test "the directory grows, and keeps leaves that are far apart" {
   }
 }
 
-// A step has a position and a size. The positions are spread over enough leaves to cause sweeps.
-type Step = insert(u8, u8) | remove(u8, u8)
+// A step has a position, and may have a size. The positions are spread over enough leaves to cause
+// sweeps.
+type Step = insert(u8, u8) | remove(u8, u8) | set(u8) | clear(u8)
 
 const spread = leaf_size / 8 + 1
 
@@ -47,6 +48,14 @@ test "it behaves like a Map from pages to entries" (steps: List<Step>, first: u8
         at = Int(position) * spread
         pages.insert(at, at + size, i => numbered(number * 256 + i))
         for i in 0..size { model[at + i] = numbered(number * 256 + i) }
+      }
+      :set(position) => {
+        pages.set(Int(position) * spread, numbered(number))
+        model[Int(position) * spread] = numbered(number)
+      }
+      :clear(position) => {
+        pages.clear(Int(position) * spread)
+        _ = model.swap_remove(Int(position) * spread)
       }
       :remove(position, size) => {
         at = Int(position) * spread

@@ -2,16 +2,17 @@
 // All of its bytes are bounced, and it needs no memory but its block of the pool.
 import ./bounce { BouncePool }
 import ./entry { Entry }
-import ./memory { Buffer }
+import ./memory { Buffer, Memory }
 import ./translation { Access, Offset, Run, page_size }
 
 // A buffer in half the room. It has bytes in at most two pages.
 type Piece { page: u32 = 0, offset: Offset = 0, size: Offset = 0 }
 
-fn Piece.of(buffer: Buffer) -> Piece {
-  if buffer.size == 0 { return Piece {} }
-  address = Size(buffer.address)
-  Piece { page: u32(address / page_size), offset: u16(address % page_size), size: u16(buffer.size) }
+// Returns none unless the buffer is in memory, has a byte, and is smaller than a page.
+inline fn Piece.of(buffer: Buffer, memory: Memory) -> Piece? {
+  Buffer { address, size } = buffer
+  if not (0 < size < page_size and 0 <= address <= memory.bytes.size - size) { return none }
+  Piece { page: u32(address / page_size), offset: u16(address % page_size), size: u16(size) }
 }
 
 fn Piece.address(self) -> Size { Int(@page) * page_size + @offset }
@@ -36,30 +37,35 @@ type Stage = unused | filled(Size, Offset) | marked(Size)
 // The first byte is at `start` in the device's first page.
 pub type ShortLoan { first: Piece, second: Piece, start: Offset, stage: Stage }
 
-pub fn is_short(buffers: [Buffer], size: Int) -> Bool { buffers.size <= 2 and size < page_size }
+// Returns none for buffers of any other shape, including those that can't be mapped.
+pub inline fn ShortLoan.of(buffers: [Buffer], start: Offset, memory: Memory) -> ShortLoan? {
+  if not 1 <= buffers.size <= 2 { return none }
+  first = try Piece.of(buffers[0], memory)
+  var second = Piece {}
+  if buffers.size == 2 { second = try Piece.of(buffers[1], memory) }
+  if first.size + second.size >= page_size { return none }
+  ShortLoan { first, second, start, stage: :unused }
+}
 
-pub inline fn ShortLoan.new(
-  buffers: [Buffer],
-  start: Offset,
-  access: Access,
-  edit pool: BouncePool,
-) -> ShortLoan {
-  first = Piece.of(buffers[0])
-  second = if buffers.size > 1 { Piece.of(buffers[1]) } else { Piece {} }
-  stage = if access == :write_only {
-    Stage.unused
-  } else {
-    :marked(pool.allocate(first.size + second.size))
-  }
+// Gets the block that a device needs before it can read.
+pub inline fn ShortLoan.allocate(edit self, edit pool: BouncePool) {
+  @stage = :marked(pool.allocate(@size()))
+}
 
-  ShortLoan { first, second, start, stage }
+// The owner's bytes are seldom in the host's cache, so it pays to ask for them early.
+pub inline fn ShortLoan.prefetch(self, memory: [u8]) {
+  memory.prefetch(@first.address())
+  memory.prefetch(@second.address())
+  memory.prefetch(@second.end() - 1)
 }
 
 pub spec fn ShortLoan.buffers(self) -> [Buffer] { [@first.buffer(), @second.buffer()] }
 
 pub fn ShortLoan.size(self) -> Size { Int(@first.size) + @second.size }
 
-pub fn ShortLoan.device_pages(self) -> Size { (@start + @size()).ceil_div(page_size) }
+pub fn ShortLoan.has_two_pages(self) -> Bool { @start + @size() > page_size }
+
+pub fn ShortLoan.device_pages(self) -> Size { 1 + Int(@has_two_pages()) }
 
 // Visits a page of memory once for each buffer that has a byte in it.
 pub inline fn ShortLoan.each_page(self, visit: fn(Size)) {
@@ -67,8 +73,13 @@ pub inline fn ShortLoan.each_page(self, visit: fn(Size)) {
   @second.each_page(visit)
 }
 
-// An entry that leads straight to the block, for the first or second of the device's pages.
-pub inline fn ShortLoan.entry_at(self, access: Access, index: Size) -> Entry? {
+// The entry for the first or second of the device's pages. It leads straight to the block if it
+// can.
+pub inline fn ShortLoan.entry_at(self, access: Access, slot: Size, index: Size) -> Entry {
+  @direct_entry_at(access, index) else Entry.via_loan(access, slot)
+}
+
+inline fn ShortLoan.direct_entry_at(self, access: Access, index: Size) -> Entry? {
   :marked(block) = @stage else return none
   end = @start + @size()
   if index == 0 { return Entry.bounced(access, @start, end, block) }
