@@ -6,7 +6,11 @@ import ./address_space { AddressSpace }
 import ./bounce { BouncePool }
 import ./entry { Entry, vacant }
 import ./loan { Loan }
+import ./streaming { Upcoming }
 import ./translation { Direction, Run, page_size }
+
+// A device that moves more than this at once is taken to be working through its mapping in order.
+const max_plain_size = page_size / 2
 
 pub type FaultReason = not_mapped | not_permitted
 
@@ -68,7 +72,8 @@ pub inline fn read(
   if entry.allows(:read) {
     if entry.is_in_place() and into.size <= page_size - offset {
       at = Int(entry.page()) * page_size + offset
-      return into.copy_from(memory[at..at + into.size])
+      if into.size <= max_plain_size { return into.copy_from(memory[at..at + into.size]) }
+      return streaming.read(memory, at, edit into, pages_after(space, loans, address, 0, at))
     }
 
     if entry.is_bounced() and entry.bounced_run(offset) is some(run) and into.size <= run.size {
@@ -94,6 +99,12 @@ fn read_runs(
     run = next_run(edit space, loans, :read, address, done, into.size)
     edit target = into[done..done + run.size]
     match run.store {
+      :memory if into.size > max_plain_size => streaming.read(
+        memory,
+        run.at,
+        edit target,
+        pages_after(space, loans, address, done, run.at),
+      )
       :memory => target.copy_from(memory[run.at..run.at + run.size])
       :pool => pool.read(run.at, edit target)
       :loan(_) => panic("a loan that can be read has a block from the start")
@@ -121,7 +132,8 @@ pub inline fn write(
   if entry.allows(:write) {
     if entry.is_in_place() and bytes.size <= page_size - offset {
       at = Int(entry.page()) * page_size + offset
-      return memory[at..at + bytes.size].copy_from(bytes)
+      if bytes.size <= max_plain_size { return memory[at..at + bytes.size].copy_from(bytes) }
+      return streaming.write(edit memory, at, bytes, pages_after(space, loans, address, 0, at))
     }
 
     if entry.is_bounced() and entry.bounced_run(offset) is some(run) and bytes.size <= run.size {
@@ -156,6 +168,12 @@ fn write_runs(
     run = next_run(edit space, loans, :write, address, done, bytes.size)
     source = bytes[done..done + run.size]
     match run.store {
+      :memory if bytes.size > max_plain_size => streaming.write(
+        edit memory,
+        run.at,
+        source,
+        pages_after(space, loans, address, done, run.at),
+      )
       :memory => memory[run.at..run.at + run.size].copy_from(source)
       :pool => pool.write(run.at, source)
       :loan(slot) => {
@@ -211,4 +229,41 @@ inline fn run_of(entry: Entry, loans: [Loan?], page: Size, offset: Int) -> Run? 
   if entry.is_bounced() { return entry.bounced_run(offset) }
   loan = loans[entry.slot()] else panic("an entry outlived its loan")
   loan.run_from(entry.slot(), page, offset)
+}
+
+// The pages of memory that a device would reach next, if it carried on after a transfer's first
+// `done` bytes. Those end at `at` in memory, whose page stands in where there's no other.
+fn pages_after(
+  space: AddressSpace,
+  loans: [Loan?],
+  address: u64,
+  done: Size,
+  at: Size,
+) -> Upcoming {
+  position = Size(address % page_size) + done
+  page = Size(address / page_size) + position / page_size
+  var upcoming = [u32(at / page_size); streaming.depth]
+  for k in 0..streaming.depth {
+    later = page + 1 + k
+    entry = space.entry(later)
+    if entry.is_in_place() {
+      upcoming[k] = entry.page()
+    } else if entry != vacant
+        and entry.is_via_loan()
+        and loans[entry.slot()] is some(loan)
+        and loan.shape is :mixed(mixed) {
+      // Its pages are out of step with the device's, and the rest are quicker to find in the loan.
+      for i, translation in mixed.translations[later - loan.first_page..].first_items(
+        streaming.depth - k
+      ) {
+        if translation.page_at(position % page_size) is some(found) { upcoming[k + i] = found }
+      }
+
+      break
+    } else {
+      break
+    }
+  }
+
+  upcoming
 }

@@ -41,6 +41,11 @@ pub spec fn Translation.reaches(self, page: Int) -> Bool {
   (@lead_end > 0 and @lead_page == page) or (@tail_start < page_size and @tail_page == page)
 }
 
+// The page of memory that an offset leads to, if it leads to one.
+pub fn Translation.page_at(self, offset: Int) -> u32? {
+  if offset < @lead_end { @lead_page } else if offset >= @tail_start { @tail_page } else { none }
+}
+
 // Where bytes are. `loan` holds the slot of a loan that has to see each write for itself.
 pub type Store = memory | pool | loan(Size)
 
