@@ -220,7 +220,7 @@ inline fn Device.map_short(
   take short: ShortLoan,
   access: Access,
 ) -> Mapping fails MapError {
-  if allows(access, :read) { short.prefetch(memory.bytes) }
+  if allows(access, :read) { short.prefetch(memory.bytes, 0, short.size()) }
   first_page = Int(address / page_size)
   if short.has_two_pages() {
     if first_page + 1 == page_limit { fail :past_last_address }

@@ -3,6 +3,7 @@
 import ./bounce { BouncePool }
 import ./entry { Entry }
 import ./memory { Buffer, Memory }
+import ./streaming
 import ./translation { Access, Offset, Run, page_size }
 
 // A buffer in half the room. It has bytes in at most two pages.
@@ -22,6 +23,10 @@ fn Piece.end(self) -> Size { @address() + @size }
 inline fn Piece.each_page(self, visit: fn(Size)) {
   if @size > 0 { visit(@page) }
   if @offset + @size > page_size { visit(Int(@page) + 1) }
+}
+
+inline fn Piece.prefetch(self, memory: [u8], start: Size, end: Size) {
+  streaming.prefetch(memory, @address() + start, @address() + min(end, @size))
 }
 
 spec fn Piece.buffer(self) -> Buffer { Buffer { address: @address(), size: @size } }
@@ -52,11 +57,13 @@ pub inline fn ShortLoan.allocate(edit self, edit pool: BouncePool) {
   @stage = :marked(pool.allocate(@size()))
 }
 
-// The owner's bytes are seldom in the host's cache, so it pays to ask for them early.
-pub inline fn ShortLoan.prefetch(self, memory: [u8]) {
-  memory.prefetch(@first.address())
-  memory.prefetch(@second.address())
-  memory.prefetch(@second.end() - 1)
+// Asks the host for the owner's bytes that stand behind start..end of the mapping. They're seldom
+// in its cache, and a copy that has to wait for them holds up all that comes after it.
+pub inline fn ShortLoan.prefetch(self, memory: [u8], start: Size, end: Size) {
+  @first.prefetch(memory, start, end)
+  if end > @first.size {
+    @second.prefetch(memory, max(start - @first.size, 0), end - @first.size)
+  }
 }
 
 pub spec fn ShortLoan.buffers(self) -> [Buffer] { [@first.buffer(), @second.buffer()] }

@@ -51,3 +51,12 @@ inline fn fetch(memory: [u8], upcoming: Upcoming, at: Size) {
     memory.prefetch(Int(upcoming[k]) * page_size + (depth - 1 - k) * share + at % page_size / depth)
   }
 }
+
+// Fetches the bytes in start..end.
+pub inline fn prefetch(memory: [u8], start: Size, end: Size) {
+  var at = start - start % line_size
+  while at < end {
+    memory.prefetch(at)
+    at += line_size
+  }
+}

@@ -146,6 +146,7 @@ pub inline fn write(
         and short.run_from(entry.slot(), (page - loan.first_page) * page_size + offset) is some(run)
         and bytes.size <= run.size
         and run.store is :loan(_) {
+      short.prefetch(memory, run.at, run.at + bytes.size)  // They will be copied back soon.
       return short.write(run.at, bytes, edit pool)
     }
   }
