@@ -58,13 +58,24 @@ pub spec fn are_well_formed(buffers: [Buffer]) -> Bool {
   every buffer in buffers { buffer.address >= 0 and buffer.size >= 0 }
 }
 
-// `loans` counts, for each page, the lent buffers that have a byte in it.
-pub type Memory { pub bytes: List<u8>, loans: List<Int> }
+const max_count: u8 = 255
 
-pub spec fn Memory.loans_on(self, page: Int) -> Int { @loans.get(page) else 0 }
+// For each page, the lent buffers that have a byte in it are counted in `counts`, which is small
+// enough to stay near the processor. Those past max_count go in `excess`, which is seldom touched.
+pub type Memory { pub bytes: List<u8>, counts: List<u8>, excess: List<Size> }
+  where counts.size == excess.size
+  claim every page, extra in @excess { extra == 0 or @counts[page] == max_count }
+
+pub spec fn Memory.loans_on(self, page: Int) -> Int {
+  if 0 <= page < @counts.size { @counts[page] + @excess[page] } else { 0 }
+}
 
 pub fn Memory.new(pages: PageCount) -> Memory {
-  Memory { bytes: zeros(pages * page_size), loans: List.filled(pages, 0) }
+  Memory {
+    bytes: zeros(pages * page_size),
+    counts: List.filled(pages, u8(0)),
+    excess: List.filled(pages, Size(0)),
+  }
 }
 
 // Zeros that are written into reserved room get the host's huge pages, which make scattered
@@ -82,11 +93,19 @@ pub fn Memory.contains(self, buffer: Buffer) -> Bool {
   0 <= buffer.address <= @bytes.size and 0 <= buffer.size <= @bytes.size - buffer.address
 }
 
-pub fn Memory.is_lent(self, page: Int) -> Bool { @loans.get(page) is some(count) and count > 0 }
+pub fn Memory.is_lent(self, page: Int) -> Bool { @counts.get(page) is some(count) and count > 0 }
 
-pub inline fn Memory.lend(edit self, page: Size) { @loans[page] += 1 }
+pub inline fn Memory.lend(edit self, page: Size) {
+  if @counts[page] < max_count { @counts[page] += 1 } else { @excess[page] += 1 }
+}
 
-pub inline fn Memory.hand_back(edit self, page: Size) { @loans[page] -= 1 }
+pub inline fn Memory.hand_back(edit self, page: Size) {
+  if @counts[page] == max_count and @excess[page] > 0 {
+    @excess[page] -= 1
+  } else {
+    @counts[page] -= 1
+  }
+}
 
 // Drops the empty buffers, and joins each of the others to the one before it if it starts where
 // that one ends. A page that a driver lists in several consecutive pieces then counts as whole.

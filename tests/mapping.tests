@@ -76,3 +76,15 @@ test "each refusal has a message" {
 
   expect "{NotMapped {}}" == "the mapping has already been unmapped"
 }
+
+test "a page that's lent hundreds of times is handed back by the last" {
+  var (gate, nic) = machine()
+  count = each(254, 255, 256, 257, 600)
+  mappings = List.filled_by(count, i => gate.map(nic, u64(i * page_size), [span(i, 1)], :read_only))
+  for mapping in mappings {
+    expect lent_pages(gate) == [0]
+    gate.unmap(mapping)
+  }
+
+  expect lent_pages(gate).is_empty()
+}
