@@ -58,6 +58,19 @@ fn main() {
     :read_write,
   )
 
+  jumbo = [Buffer { address: 100, size: 9000 }]
+  fragments = List.filled_by(3, i => Buffer { address: i * 5000, size: 100 })
+  measure_mapping(edit gate, nic, "9,000 unaligned bytes", 200_000, jumbo, :read_write)
+  measure_mapping(edit gate, nic, "three small buffers", 200_000, fragments, :read_write)
+  measure("map and unmap a packet, each far from the last", 200_000, n => {
+    gate.unmap(gate.map(nic, u64(n) << 30, packet, :read_only))
+  })
+
+  measure("make a machine of 16 pages, and map a packet", 20_000, _ => {
+    var tiny = Gatekeeper.new(16)
+    tiny.unmap(tiny.map(tiny.attach(), 0, packet, :read_only))
+  })
+
   var small = [u8(7); 64], large = List.filled(1 << 20, u8(7))
   _ = gate.map(nic, 0, scattered_pages(memory_pages), :read_write)
   _ = gate.map(nic, 1 << 40, packet, :read_write)
@@ -80,6 +93,16 @@ fn main() {
     1_000_000,
     _ => gate.device_write(nic, 1 << 40, large[..1500]),
   )
+  measure("write the same page again", 200_000, _ => gate.device_write(nic, 0, large[..page_size]))
+  measure("read a page, anywhere in 1 GiB", 100_000, n => {
+    gate.device_read(nic, u64(n * 7919 % memory_pages * page_size), edit large[..page_size])
+  })
+
+  _ = gate.map(nic, (1 << 41) + 100, scattered_pages(memory_pages), :read_write)
+  measure("read 64 bytes, anywhere in 1 GiB that's out of step", 1_000_000, n => {
+    gate.device_read(nic, u64((1 << 41) + 200 + n * 7919 % memory_pages * page_size), edit small)
+  })
+
   measure("write 1 MiB", 500, _ => gate.device_write(nic, 0, large))
   measure("copy 1 MiB with no gatekeeper", 500, _ => gate.memory()[..large.size].copy_from(large))
 }
