@@ -134,12 +134,6 @@ pub fn Gatekeeper.is_page_lent(self, page: Int) -> Bool {
     every each in @devices { not each.remembers_way_to(page) }
   }
 
-  prove every each in @devices {
-    each.loans_on(page) >= 0 and (each.loans_on(page) > 0 or not each.remembers_way_to(page))
-  } by {
-    device.unlent_page_is_out_of_reach(each, page)
-  }
-
   @ram.is_lent(page)
 }
 

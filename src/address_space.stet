@@ -19,18 +19,25 @@ spec fn is_current(cached: Cached, slot: Int, pages: PageTable) -> Bool {
   Size.of(cached.page) is some(page)
     and page % cache_size == slot
     and cached.entry != vacant
-    and pages.get(page) == cached.entry
+    and pages.at(page) == cached.entry
 }
 
 // What the page table has for a page.
-pub inline fn AddressSpace.entry(self, page: Size) -> Entry { @pages.get(page) }
+pub spec fn AddressSpace.entry(self, page: Int) -> Entry { @pages.at(page) }
+
+// Looks a page up as the gatekeeper does, without the device remembering it.
+pub inline fn AddressSpace.look_up(self, page: Size) -> Entry {
+  claim result == @entry(page)
+
+  @pages.get(page)
+}
 
 pub spec fn AddressSpace.has_same_table(self, other: AddressSpace) -> Bool {
   identical(@pages, other.pages)
 }
 
 pub fn AddressSpace.new() -> AddressSpace {
-  tested claim every page: Size { result.entry(page) == vacant }
+  claim every page: Size { result.entry(page) == vacant }
 
   AddressSpace {
     pages: PageTable.new(),
@@ -51,13 +58,13 @@ pub inline fn AddressSpace.translate(edit self, page: Size) -> Entry {
 }
 
 pub fn AddressSpace.remembers(self, page: Size) -> Bool {
-  tested claim if result { @entry(page) != vacant }
+  claim if result { @entry(page) != vacant }
 
   @cache[page % cache_size].page == page
 }
 
 pub fn AddressSpace.is_vacant(self, first: Size, end: Size) -> Bool {
-  tested claim if result {
+  claim if result {
     every page in first..end { @entry(page) == vacant }
   }
 
@@ -67,7 +74,7 @@ pub fn AddressSpace.is_vacant(self, first: Size, end: Size) -> Bool {
 // Failed lookups aren't cached, so there's nothing to forget about vacant pages.
 pub fn AddressSpace.insert(edit self, first: Size, end: Size, entry_at: pure fn(Size) -> Entry) {
   proved require every page in first..end { @entry(page) == vacant }
-  tested claim every page: Size {
+  claim every page: Size {
     @entry(page)
       == if first <= page < end { entry_at(page - first) } else { (old self).entry(page) }
   }
@@ -77,7 +84,7 @@ pub fn AddressSpace.insert(edit self, first: Size, end: Size, entry_at: pure fn(
 
 pub inline fn AddressSpace.insert_page(edit self, page: Size, entry: Entry) {
   proved require @entry(page) == vacant
-  tested claim every other: Size {
+  claim every other: Size {
     @entry(other) == if other == page { entry } else { (old self).entry(other) }
   }
 
@@ -86,8 +93,8 @@ pub inline fn AddressSpace.insert_page(edit self, page: Size, entry: Entry) {
 
 // Removes a page from the table, and makes the device forget it.
 pub inline fn AddressSpace.revoke_page(edit self, page: Size) {
-  tested claim not @remembers(page)
-  tested claim every other: Size {
+  claim not @remembers(page)
+  claim every other: Size {
     @entry(other) == if other == page { vacant } else { (old self).entry(other) }
   }
 
@@ -99,8 +106,8 @@ pub inline fn AddressSpace.revoke_page(edit self, page: Size) {
 
 // Removes the pages in first..end from the table, and makes the device forget them.
 pub fn AddressSpace.revoke(edit self, first: Size, end: Size) {
-  tested claim every page in first..end { not @remembers(page) }
-  tested claim every page: Size {
+  claim every page in first..end { not @remembers(page) }
+  claim every page: Size {
     @entry(page) == if first <= page < end { vacant } else { (old self).entry(page) }
   }
 

@@ -5,6 +5,13 @@ fn space_with(count: Size) -> AddressSpace {
   space
 }
 
+test "a device goes by what it remembers, whatever the table says" {
+  var space = space_with(1)
+  entry = space.translate(0)
+  space.pages.remove(0, 1)
+  expect space.translate(0) == entry
+}
+
 test "a device remembers a translation that it has used, but not a failed one" {
   var space = space_with(1)
   expect not space.remembers(0)

@@ -224,10 +224,10 @@ inline fn Device.map_short(
   first_page = Int(address / page_size)
   if short.has_two_pages() {
     if first_page + 1 == page_limit { fail :past_last_address }
-    if @space.entry(first_page + 1) != vacant { fail :address_in_use }
+    if @space.look_up(first_page + 1) != vacant { fail :address_in_use }
   }
 
-  if @space.entry(first_page) != vacant { fail :address_in_use }
+  if @space.look_up(first_page) != vacant { fail :address_in_use }
 
   if allows(access, :read) { short.allocate(edit @pool) }
   slot = @take_slot()

@@ -44,18 +44,26 @@ pub fn Directory.new() -> Directory {
 }
 
 pub inline fn Directory.find(self, number: Size) -> u32 {
-  tested claim result < @numbers.size
-  tested claim if result == missing { not @numbers.has(number) } else { @numbers[result] == number }
+  claim result < @numbers.size
+  claim if result == missing { not @numbers.has(number) } else { @numbers[result] == number }
 
   var index = @heads[bucket_of(number, @heads.size)]
-  while @numbers[index] != number and index != missing { index = @links[index] }
+  while @numbers[index] != number and index != missing {
+    invariant index == missing
+      or (index < @numbers.size
+        and bucket_of(@numbers[index], @heads.size) == bucket_of(number, @heads.size))
+    invariant every later in index + 1..@numbers.size { @numbers[later] != number }
+
+    index = @links[index]
+  }
+
   index
 }
 
 // Returns the number's index, which is the next one.
 pub fn Directory.add(edit self, number: Size) -> u32 {
   proved require not @numbers.has(number)
-  tested claim @numbers == old @numbers + [number] and result == (old @numbers).size
+  claim @numbers == old @numbers + [number] and result == (old @numbers).size
 
   if 2 * @numbers.size > @heads.size { @grow() }
   index = u32(@numbers.size)
@@ -67,10 +75,12 @@ pub fn Directory.add(edit self, number: Size) -> u32 {
 }
 
 fn Directory.grow(edit self) {
-  tested claim @numbers == old @numbers
+  claim @numbers == old @numbers
 
   @heads = List.filled(2 * @heads.size, missing)
   for index in 1..@numbers.size {
+    invariant are_chained(@numbers, @links, @heads, index)
+
     bucket = bucket_of(@numbers[index], @heads.size)
     @links[index] = @heads[bucket]
     @heads[bucket] = u32(index)

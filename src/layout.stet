@@ -61,14 +61,14 @@ spec fn Layout.has_advanced(self, before: Layout, size: Int) -> Bool {
 pub fn lay_out(buffers: [Buffer], start: Offset, access: Access, block: Size) -> Layout {
   require start < page_size
   proved require are_well_formed(buffers) and total_size(buffers) > 0
-  tested claim result.entries.size == (start + total_size(buffers)).ceil_div(page_size)
-  tested claim every entry in result.entries { entry.access == access }
-  tested claim every page: Int {
+  claim result.entries.size == (start + total_size(buffers)).ceil_div(page_size)
+  claim every entry in result.entries { entry.access == access }
+  claim every page: Int {
     if result.reaches(page) { memory.have_whole(buffers, page) }
   }
 
-  tested claim are_remnants(result.bounced, buffers)
-  tested claim result.bounced_size() == total_partial_size(buffers)
+  claim are_remnants(result.bounced, buffers)
+  claim result.bounced_size() == total_partial_size(buffers)
 
   var layout = Layout { open: Translation { access, start, end: start }, next_at: block }
   layout.entries.reserve(buffers.size + 1)
@@ -95,13 +95,13 @@ pub fn lay_out(buffers: [Buffer], start: Offset, access: Access, block: Size) ->
 // Adds the bytes of memory in start..end, by way of bounce pages.
 fn Layout.add_bounced(edit self, start: Size, end: Size) {
   proved require start <= end and @is_orderly()
-  tested claim @has_advanced(old self, end - start)
-  tested claim @bounced_size() == (old self).bounced_size() + end - start
-  tested claim every page: Int {
+  claim @has_advanced(old self, end - start)
+  claim @bounced_size() == (old self).bounced_size() + end - start
+  claim every page: Int {
     if @reaches(page) { (old self).reaches(page) }
   }
 
-  tested claim every piece in @bounced {
+  claim every piece in @bounced {
     (old @bounced).has(piece) or (start <= piece.address and piece.address + piece.size <= end)
   }
 
@@ -109,6 +109,8 @@ fn Layout.add_bounced(edit self, start: Size, end: Size) {
   @bounced.push(Bounced { address: start, size: end - start, at: @next_at })
   var left = end - start
   while left > 0 {
+    invariant left >= 0 and @has_advanced(old self, end - start - left)
+
     has_bounce_page = @open.end > max(@open.start, @open.lead_end)
     if not has_bounce_page {
       @open.bounce_at = @next_at
@@ -126,8 +128,8 @@ fn Layout.add_bounced(edit self, start: Size, end: Size) {
 // Adds the pages of memory in first..end, in place.
 fn Layout.add_whole_pages(edit self, first: Size, end: Size) {
   proved require first <= end and @is_orderly()
-  tested claim @has_advanced(old self, (end - first) * page_size) and @bounced == old @bounced
-  tested claim every page: Int {
+  claim @has_advanced(old self, (end - first) * page_size) and @bounced == old @bounced
+  claim every page: Int {
     if @reaches(page) { (old self).reaches(page) or first <= page < end }
   }
 

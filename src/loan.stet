@@ -1,7 +1,7 @@
 // What a device keeps for each of its mappings, to find its bytes and to undo it.
 import ./bounce { BouncePool }
 import ./entry { Entry }
-import ./memory { Buffer }
+import ./memory { Buffer, are_well_formed, total_size }
 import ./mixed_loan { MixedLoan }
 import ./short_loan { ShortLoan }
 import ./translation { Access, Offset, Run, allows, page_size }
@@ -22,6 +22,8 @@ pub fn long_shape_of(
   access: Access,
   edit pool: BouncePool,
 ) -> Shape {
+  proved require are_well_formed(buffers) and size == total_size(buffers) > 0
+
   if start > 0 or buffers.any(buffer => (buffer.address | buffer.size) % page_size != 0) {
     return :mixed(Box.of(MixedLoan.new(buffers, start, access, edit pool)))
   }

@@ -13,7 +13,7 @@ pub type MixedLoan {
   bounced: List<Bounced>,
 }
   // Only bytes of the buffers are copied, and none from a page that its buffer covers completely.
-  tested claim are_remnants(@bounced, @buffers)
+  claim are_remnants(@bounced, @buffers)
 
 pub fn MixedLoan.new(
   pieces: [Buffer],
@@ -58,7 +58,7 @@ pub fn MixedLoan.copy_in(self, memory: [u8], edit pool: BouncePool) {
 }
 
 pub fn MixedLoan.copy_back(self, edit memory: [u8], edit pool: BouncePool) {
-  tested claim every at in 0..memory.size {
+  claim every at in 0..memory.size {
     memory[at] == (old memory)[at]
       or any piece in @bounced { piece.address <= at < piece.address + piece.size }
   }

@@ -19,21 +19,55 @@ pub type PageTable { index: Directory, leaves: List<[Entry; leaf_size]>, sweep_s
   claim every entry in @leaves[missing] { entry == vacant }
 
 pub fn PageTable.new() -> PageTable {
-  tested claim every page: Size { result.get(page) == vacant }
+  claim every page: Size { result.at(page) == vacant }
 
   PageTable { index: Directory.new(), leaves: [[vacant; leaf_size]], sweep_size: min_sweep_size }
 }
 
-inline fn PageTable.leaf_of(self, page: Size) -> u32 { @index.find(page / leaf_size) }
+inline fn PageTable.leaf_of(self, page: Size) -> u32 {
+  claim @is_leaf_of(result, page)
 
-pub inline fn PageTable.get(self, page: Size) -> Entry { @leaves[@leaf_of(page)][page % leaf_size] }
+  @index.find(page / leaf_size)
+}
+
+spec fn PageTable.is_leaf_of(self, leaf: Int, page: Int) -> Bool {
+  0 <= leaf < @leaves.size
+    and (if leaf == missing {
+      not @index.numbers.has(page / leaf_size)
+    } else {
+      @index.numbers[leaf] == page / leaf_size
+    })
+    and every other: Size {
+      if other / leaf_size == page / leaf_size { @at(other) == @leaves[leaf][other % leaf_size] }
+    }
+}
+
+// What the table has for a page, without going by the directory's hashing.
+pub spec fn PageTable.at(self, page: Int) -> Entry { entry_in(@index.numbers, @leaves, page) }
+
+spec fn entry_in(numbers: [Int], leaves: [[Entry; leaf_size]], page: Int) -> Entry {
+  if page < 0 { return vacant }
+  leaf = numbers.find(page / leaf_size) else return vacant
+  entries = leaves.get(leaf) else return vacant
+  entries[page % leaf_size]
+}
+
+pub inline fn PageTable.get(self, page: Size) -> Entry {
+  claim result == @at(page)
+
+  @leaves[@leaf_of(page)][page % leaf_size]
+}
 
 // Whether none of the pages in first..end has an entry.
 pub fn PageTable.is_vacant(self, first: Size, end: Size) -> Bool {
-  tested claim result == every page in first..end { @get(page) == vacant }
+  claim if result {
+    every page in first..end { @at(page) == vacant }
+  }
 
   var page = first
   while page < end {
+    invariant every earlier in first..page { @at(earlier) == vacant }
+
     count = pages_in_leaf(page, end)
     at = page % leaf_size
     if not are_vacant(@leaves[@leaf_of(page)][at..at + count]) { return false }
@@ -45,13 +79,18 @@ pub fn PageTable.is_vacant(self, first: Size, end: Size) -> Bool {
 
 // Gives an entry to each of the pages in first..end, by its index in that range.
 pub fn PageTable.insert(edit self, first: Size, end: Size, entry_at: pure fn(Size) -> Entry) {
-  tested claim every other: Size {
-    @get(other)
-      == if first <= other < end { entry_at(other - first) } else { (old self).get(other) }
+  claim every other: Size {
+    @at(other) == if first <= other < end { entry_at(other - first) } else { (old self).at(other) }
   }
 
   var page = first
   while page < end {
+    invariant first <= page <= max(first, end)
+    invariant every other: Size {
+      @at(other)
+        == if first <= other < page { entry_at(other - first) } else { (old self).at(other) }
+    }
+
     count = pages_in_leaf(page, end)
     at = page % leaf_size
     leaf = @leaf_to_fill(page)
@@ -61,8 +100,8 @@ pub fn PageTable.insert(edit self, first: Size, end: Size, entry_at: pure fn(Siz
 }
 
 pub inline fn PageTable.set(edit self, page: Size, entry: Entry) {
-  tested claim every other: Size {
-    @get(other) == if other == page { entry } else { (old self).get(other) }
+  claim every other: Size {
+    @at(other) == if other == page { entry } else { (old self).at(other) }
   }
 
   leaf = @leaf_to_fill(page)
@@ -70,8 +109,8 @@ pub inline fn PageTable.set(edit self, page: Size, entry: Entry) {
 }
 
 pub inline fn PageTable.clear(edit self, page: Size) {
-  tested claim every other: Size {
-    @get(other) == if other == page { vacant } else { (old self).get(other) }
+  claim every other: Size {
+    @at(other) == if other == page { vacant } else { (old self).at(other) }
   }
 
   leaf = @leaf_of(page)
@@ -80,12 +119,17 @@ pub inline fn PageTable.clear(edit self, page: Size) {
 
 // Removes whatever entries the pages in first..end have.
 pub fn PageTable.remove(edit self, first: Size, end: Size) {
-  tested claim every other: Size {
-    @get(other) == if first <= other < end { vacant } else { (old self).get(other) }
+  claim every other: Size {
+    @at(other) == if first <= other < end { vacant } else { (old self).at(other) }
   }
 
   var page = first
   while page < end {
+    invariant first <= page <= max(first, end)
+    invariant every other: Size {
+      @at(other) == if first <= other < page { vacant } else { (old self).at(other) }
+    }
+
     count = pages_in_leaf(page, end)
     at = page % leaf_size
     leaf = @leaf_of(page)
@@ -95,11 +139,18 @@ pub fn PageTable.remove(edit self, first: Size, end: Size) {
 }
 
 inline fn PageTable.leaf_to_fill(edit self, page: Size) -> u32 {
+  claim missing < result < @leaves.size and @index.numbers[result] == page / leaf_size
+  claim every other: Size { @at(other) == (old self).at(other) }
+
   leaf = @leaf_of(page)
   if leaf != missing { leaf } else { @add_leaf(page / leaf_size) }
 }
 
 fn PageTable.add_leaf(edit self, number: Size) -> u32 {
+  proved require not @index.numbers.has(number)
+  claim missing < result < @leaves.size and @index.numbers[result] == number
+  claim every other: Size { @at(other) == (old self).at(other) }
+
   hint.no_inline()
   if @leaves.size >= @sweep_size { @sweep() }
   @leaves.push([vacant; leaf_size])
@@ -108,8 +159,26 @@ fn PageTable.add_leaf(edit self, number: Size) -> u32 {
 
 // Drops the empty leaves.
 fn PageTable.sweep(edit self) {
+  claim every page: Size { @at(page) == (old self).at(page) }
+  claim every number in @index.numbers { (old @index.numbers).has(number) }
+
   var kept = Directory.new()
   for leaf in 1..@leaves.size {
+    invariant kept.numbers.size <= leaf and @leaves.size == (old @leaves).size
+    invariant every i in 0..@leaves.size {
+      if i == missing or i >= leaf { @leaves[i] == (old @leaves)[i] }
+    }
+
+    invariant every place in 1..kept.numbers.size {
+      any i in 1..leaf {
+        kept.numbers[place] == @index.numbers[i] and @leaves[place] == (old @leaves)[i]
+      }
+    }
+
+    invariant every i in 1..leaf {
+      kept.numbers.has(@index.numbers[i]) or every entry in (old @leaves)[i] { entry == vacant }
+    }
+
     if are_vacant(@leaves[leaf]) { continue }
     place = kept.add(@index.numbers[leaf])
     if place != leaf { @leaves[place] = @leaves[leaf] }
@@ -120,7 +189,11 @@ fn PageTable.sweep(edit self) {
   @sweep_size = max(2 * @leaves.size, min_sweep_size)
 }
 
-fn are_vacant(entries: [Entry]) -> Bool { entries.count(entry => entry != vacant) == 0 }
+fn are_vacant(entries: [Entry]) -> Bool {
+  claim result == every entry in entries { entry == vacant }
+
+  entries.count(entry => entry != vacant) == 0
+}
 
 // How many of the pages in page..end share the first one's leaf.
 fn pages_in_leaf(page: Size, end: Size) -> Int { min(end - page, leaf_size - page % leaf_size) }

@@ -17,7 +17,7 @@ pub type Upcoming = [u32; depth]
 
 pub simd fn read(memory: [u8], at: Size, edit into: [u8], upcoming: Upcoming) {
   require at + into.size <= memory.size
-  tested claim into == memory[at..at + into.size]
+  claim into == memory[at..at + into.size]
 
   var done: Size = 0
   while done + step <= into.size {
@@ -31,7 +31,7 @@ pub simd fn read(memory: [u8], at: Size, edit into: [u8], upcoming: Upcoming) {
 
 pub simd fn write(edit memory: [u8], at: Size, bytes: [u8], upcoming: Upcoming) {
   require at + bytes.size <= memory.size
-  tested claim every i in 0..memory.size {
+  claim every i in 0..memory.size {
     memory[i] == if at <= i < at + bytes.size { bytes[i - at] } else { (old memory)[i] }
   }
 

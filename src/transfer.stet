@@ -193,8 +193,6 @@ fn check(edit space: AddressSpace, loans: [Loan?], direction: Direction, address
     fails Stray {
   var checked = 0
   while checked < size {
-    invariant is_allowed(old space, loans, direction, address, checked)
-
     checked += next_run(edit space, loans, direction, address, checked, size).size
   }
 }
@@ -246,7 +244,7 @@ fn pages_after(
   var upcoming = [u32(at / page_size); streaming.depth]
   for k in 0..streaming.depth {
     later = page + 1 + k
-    entry = space.entry(later)
+    entry = space.look_up(later)
     if entry.is_in_place() {
       upcoming[k] = entry.page()
     } else if entry != vacant
