@@ -28,7 +28,7 @@ pub type Direction = translation.Direction
 // A machine's memory, and the devices that are attached to it. Use a DeviceId or a Mapping only
 // with the Gatekeeper that it came from.
 pub type Gatekeeper { ram: Memory, devices: List<Device> }
-  tested claim every page: Int {
+  claim every page: Int {
     @ram.loans_on(page) == @devices.sum(each => each.loans_on(page))
   }
 
@@ -58,16 +58,16 @@ pub fn Gatekeeper.map(
   buffers: [Buffer],
   access: Access,
 ) -> Mapping fails MapError {
-  tested claim if fails { identical(self, old self) }
-  tested claim @memory() == (old self).memory() and @others_are_unchanged(old self, id)
+  claim if fails { identical(self, old self) }
+  claim @memory() == (old self).memory() and @others_are_unchanged(old self, id)
 
   // Whole pages are never copied.
-  tested claim if succeeds {
+  claim if succeeds {
     result.size == total_size(buffers) and result.bounced_size <= total_partial_size(buffers)
   }
 
   // The device gains these buffers, with this access, and nothing else.
-  tested claim every at: Int {
+  claim every at: Int {
     every direction: Direction {
       is_granted = succeeds and translation.allows(access, direction) and have_byte(buffers, at)
       @device(id).holds(at, direction) == ((old self).device(id).holds(at, direction) or is_granted)
@@ -80,9 +80,9 @@ pub fn Gatekeeper.map(
 // Ends a mapping. The device forgets its translations, what it wrote to bounce pages is copied
 // back, and then the buffers are their owner's again.
 pub fn Gatekeeper.unmap(edit self, mapping: Mapping) fails NotMapped {
-  tested claim (old self).device(mapping.device).may_have_made((old self).memory(), @memory())
-  tested claim @others_are_unchanged(old self, mapping.device)
-  tested claim if succeeds {
+  claim (old self).device(mapping.device).may_have_made((old self).memory(), @memory())
+  claim @others_are_unchanged(old self, mapping.device)
+  claim if succeeds {
     @device(mapping.device).has_only_ended((old self).device(mapping.device), mapping)
   }
 
@@ -93,15 +93,15 @@ pub fn Gatekeeper.unmap(edit self, mapping: Mapping) fails NotMapped {
 // what the device has written, and the device gets what the owner has. If both wrote the same byte,
 // the device's is kept.
 pub fn Gatekeeper.sync(edit self, mapping: Mapping) fails NotMapped {
-  tested claim (old self).device(mapping.device).may_have_made((old self).memory(), @memory())
-  tested claim @others_are_unchanged(old self, mapping.device)
+  claim (old self).device(mapping.device).may_have_made((old self).memory(), @memory())
+  claim @others_are_unchanged(old self, mapping.device)
 
   @devices[mapping.device.number].sync(edit @ram, mapping)
 }
 
 // A device fills `into` from its own addresses. If any byte is out of its reach, none is read.
 pub fn Gatekeeper.device_read(edit self, id: DeviceId, address: u64, edit into: [u8]) fails Fault {
-  tested claim @memory() == (old self).memory() and @others_are_unchanged(old self, id)
+  claim @memory() == (old self).memory() and @others_are_unchanged(old self, id)
   tested claim if succeeds {
     every i in 0..into.size {
       (old self).device(id).may_have_read(@memory(), address + i, into[i])
@@ -115,8 +115,8 @@ pub fn Gatekeeper.device_read(edit self, id: DeviceId, address: u64, edit into: 
 
 // A device writes at its own addresses. If any byte is out of its reach, none is written.
 pub fn Gatekeeper.device_write(edit self, id: DeviceId, address: u64, bytes: [u8]) fails Fault {
-  tested claim (old self).device(id).may_have_made((old self).memory(), @memory())
-  tested claim @others_are_unchanged(old self, id)
+  claim (old self).device(id).may_have_made((old self).memory(), @memory())
+  claim @others_are_unchanged(old self, id)
   tested claim if fails { @memory() == (old self).memory() }
 
   @devices[id.number].write(edit @ram, address, bytes)
@@ -130,8 +130,14 @@ pub fn Gatekeeper.take_faults(edit self, id: DeviceId) -> FaultLog {
 // Whether a mapping has any byte of this page of memory, in place or by way of a bounce page.
 pub fn Gatekeeper.is_page_lent(self, page: Int) -> Bool {
   // Once a page has been handed back, no device remembers a translation to it.
-  tested claim if not result {
+  claim if not result {
     every each in @devices { not each.remembers_way_to(page) }
+  }
+
+  prove every each in @devices {
+    each.loans_on(page) >= 0 and (each.loans_on(page) > 0 or not each.remembers_way_to(page))
+  } by {
+    device.unlent_page_is_out_of_reach(each, page)
   }
 
   @ram.is_lent(page)

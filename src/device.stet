@@ -3,10 +3,10 @@ import hint
 import ./address_space { AddressSpace }
 import ./bounce { BouncePool }
 import ./entry { Entry, vacant }
-import ./loan { Loan, long_shape_of }
+import ./loan { Loan, have_same_terms, is_lent, long_shape_of }
 import ./short_loan { ShortLoan }
-import ./memory { Buffer, Memory, count_on, have_byte, total_partial_size, total_size }
-import ./transfer { FaultReason, Stray, is_allowed, place_of }
+import ./memory { Buffer, Memory, have_byte, total_partial_size, total_size }
+import ./transfer { FaultReason, Stray, is_allowed, is_on_loan, place_of }
 import ./translation { Access, Direction, allows, page_size }
 
 // The number of pages that 64-bit addresses can name.
@@ -87,45 +87,43 @@ pub type Device {
   faults: FaultLog = FaultLog {},
   max_faults: Size?,
 }
-  tested claim every held in @loans {
+  claim every held in @loans {
     if held is some(loan) { loan.serial < @next_serial }
   }
-  tested claim every slot in @free_slots { slot < @loans.size and @loans[slot] is none }
+  claim every slot in @free_slots { slot < @loans.size and @loans[slot] is none }
+  claim every i in 0..@free_slots.size {
+    every j in 0..i { @free_slots[i] != @free_slots[j] }
+  }
 
   // Whatever is in the page table, and so whatever the device remembers, is still on loan.
-  tested claim every page: Size {
-    @space.entry(page) == vacant or any slot, held in @loans {
-      held is some(loan) and loan.explains(slot, page, @space.entry(page))
-    }
-  }
+  claim is_on_loan(@space, @loans)
 
 // Whether a byte of memory is in a buffer that the device has on loan, for use in this direction.
 pub spec fn Device.holds(self, at: Int, direction: Direction) -> Bool {
-  any held in @loans {
-    held is some(loan) and allows(loan.access, direction) and have_byte(loan.buffers(), at)
-  }
+  is_lent(@loans, at, direction)
 }
 
 // How many of the buffers that the device has on loan have a byte in this page of memory.
 pub spec fn Device.loans_on(self, page: Int) -> Int {
-  @loans.sum(held => if held is some(loan) { count_on(loan.buffers(), page) } else { 0 })
+  @loans.sum(held => if held is some(loan) { loan.shape.count_on(page) } else { 0 })
 }
 
 // Whether the device remembers a translation that leads to this page of memory.
 pub spec fn Device.remembers_way_to(self, target: Int) -> Bool {
   any page: Size {
-    @space.remembers(page) and any offset in 0..page_size {
-      any direction: Direction {
-        place_of(@space, @loans, direction, page * page_size + offset) is :in_memory(at)
-          and at / page_size == target
+    entry = @space.entry(page)
+    @space.remembers(page)
+      and if entry.is_in_place() {
+        entry.page() == target
+      } else {
+        entry.is_via_loan() and @loan_in(entry.slot()) is some(loan) and loan.shape.reaches(target)
       }
-    }
   }
 }
 
 pub proof fn unlent_page_is_out_of_reach(device: Device, page: Int) {
-  tested claim device.loans_on(page) >= 0
-  tested claim if device.loans_on(page) == 0 { not device.remembers_way_to(page) }
+  claim device.loans_on(page) >= 0
+  claim if device.loans_on(page) == 0 { not device.remembers_way_to(page) }
 }
 
 // Whether this mapping's loan is gone, and the others are as they were.
@@ -137,17 +135,6 @@ pub spec fn Device.has_only_ended(self, before: Device, mapping: Mapping) -> Boo
 }
 
 spec fn Device.loan_in(self, slot: Int) -> Loan? { @loans.get(slot) else none }
-
-// Whether the same buffers are on loan, for the same uses.
-spec fn Device.has_same_loans(self, before: Device) -> Bool {
-  @loans.size == before.loans.size and every slot, held in @loans {
-    match (held, before.loans[slot]) {
-      (some(loan), some(earlier)) => loan.has_same_terms(earlier)
-      (none, none) => true
-      else => false
-    }
-  }
-}
 
 // Whether the memory changed only in bytes that were lent to the device for writing.
 pub spec fn Device.may_have_made(self, before: [u8], after: [u8]) -> Bool {
@@ -166,7 +153,7 @@ pub spec fn Device.may_have_read(self, memory: [u8], address: Int, value: u8) ->
 }
 
 pub fn Device.new(number: Size, max_faults: Size?) -> Device {
-  tested claim every at: Int {
+  claim every at: Int {
     every direction: Direction { not result.holds(at, direction) }
   }
 
@@ -180,25 +167,25 @@ pub fn Device.map(
   pieces: [Buffer],
   access: Access,
 ) -> Mapping fails MapError {
-  tested claim if fails { identical(self, old self) and identical(memory, old memory) }
-  tested claim memory.bytes == old memory.bytes
-  tested claim every page: Int {
+  claim if fails { identical(self, old self) and identical(memory, old memory) }
+  claim memory.bytes == old memory.bytes
+  claim every page: Int {
     memory.loans_on(page) - (old memory).loans_on(page)
       == @loans_on(page) - (old self).loans_on(page)
   }
 
   // The result names the new loan, so that unmapping it undoes just this call.
-  tested claim if succeeds {
+  claim if succeeds {
     result.device == @id and (old self).has_only_ended(self, result)
   }
 
   // Whole pages are never copied.
-  tested claim if succeeds {
+  claim if succeeds {
     result.size == total_size(pieces) and result.bounced_size <= total_partial_size(pieces)
   }
 
   // The device gains these pieces, with this access, and nothing else.
-  tested claim every at: Int {
+  claim every at: Int {
     every direction: Direction {
       is_granted = succeeds and allows(access, direction) and have_byte(pieces, at)
       @holds(at, direction) == ((old self).holds(at, direction) or is_granted)
@@ -236,7 +223,7 @@ inline fn Device.map_short(
     @space.insert_page(first_page + 1, short.entry_at(access, slot, 1))
   }
 
-  short.each_page(page => memory.lend(page))
+  short.count(edit memory, :lend)
   @bounce_pages_in_use += short.device_pages()
 
   serial = @next_serial
@@ -276,10 +263,10 @@ fn Device.map_long(
   }
 
   loan.copy_in(memory.bytes, edit @pool)
-  loan.each_page(page => memory.lend(page))
+  loan.count(edit memory, :lend)
   @bounce_pages_in_use += loan.bounce_pages()
 
-  bounced_size = loan.bounced_size()
+  bounced_size = loan.shape.bounced_size()
   slot = @take_slot()
   @space.insert(first_page, end_page, index => loan.entry_at(slot, index))
   @loans[slot] = loan
@@ -293,25 +280,27 @@ inline fn Device.take_slot(edit self) -> Size {
 }
 
 pub fn Device.unmap(edit self, edit memory: Memory, mapping: Mapping) fails NotMapped {
-  tested claim (old self).may_have_made(old memory.bytes, memory.bytes)
-  tested claim every page: Int {
+  claim (old self).may_have_made(old memory.bytes, memory.bytes)
+  claim every page: Int {
     memory.loans_on(page) - (old memory).loans_on(page)
       == @loans_on(page) - (old self).loans_on(page)
   }
 
-  tested claim @has_only_ended(old self, mapping)
+  claim @has_only_ended(old self, mapping)
 
   // Nothing is handed back or released until the device has forgotten all of the mapping's pages.
-  tested claim before Memory.hand_back(_, _) {
+  claim before Memory.count(_, _, _) {
     AddressSpace.revoke returned _ or AddressSpace.revoke_page returned _
   }
 
-  tested claim before BouncePool.release(_, _, _) {
+  claim before BouncePool.release(_, _, _) {
     AddressSpace.revoke returned _ or AddressSpace.revoke_page returned _
   }
 
-  tested claim if succeeds and (old self).loan_in(mapping.slot) is some(ended) {
-    every page in ended.first_page..ended.end_page() { not @space.remembers(page) }
+  claim if succeeds and (old self).loan_in(mapping.slot) is some(ended) {
+    every page in ended.first_page..ended.first_page + ended.shape.device_pages() {
+      not @space.remembers(page)
+    }
   }
 
   some(some(loan)) = edit @loans.get(mapping.slot) else fail NotMapped {}
@@ -324,7 +313,7 @@ pub fn Device.unmap(edit self, edit memory: Memory, mapping: Mapping) fails NotM
     if allows(loan.access, :write) { short.copy_back(edit memory.bytes, edit @pool) }
     short.release(edit @pool)
     @bounce_pages_in_use -= short.device_pages()
-    short.each_page(page => memory.hand_back(page))
+    short.count(edit memory, :hand_back)
   } else {
     @end_long(edit memory, mapping.slot)
   }
@@ -342,12 +331,12 @@ fn Device.end_long(edit self, edit memory: Memory, slot: Size) {
   loan.copy_back(edit memory.bytes, edit @pool)
   loan.release(edit @pool)
   @bounce_pages_in_use -= loan.bounce_pages()
-  loan.each_page(page => memory.hand_back(page))
+  loan.count(edit memory, :hand_back)
 }
 
 pub fn Device.sync(edit self, edit memory: Memory, mapping: Mapping) fails NotMapped {
-  tested claim (old self).may_have_made(old memory.bytes, memory.bytes)
-    and @has_same_loans(old self)
+  claim (old self).may_have_made(old memory.bytes, memory.bytes)
+    and have_same_terms(@loans, old @loans)
 
   some(some(loan)) = edit @loans.get(mapping.slot) else fail NotMapped {}
   if loan.serial != mapping.serial { fail NotMapped {} }
@@ -358,7 +347,7 @@ pub fn Device.sync(edit self, edit memory: Memory, mapping: Mapping) fails NotMa
 }
 
 pub fn Device.read(edit self, memory: Memory, address: u64, edit into: [u8]) fails Fault {
-  tested claim identical(@loans, old @loans)
+  claim identical(@loans, old @loans)
   tested claim succeeds == is_allowed(old @space, old @loans, :read, address, into.size)
   tested claim if succeeds {
     every i in 0..into.size { (old self).may_have_read(memory.bytes, address + i, into[i]) }
@@ -366,7 +355,7 @@ pub fn Device.read(edit self, memory: Memory, address: u64, edit into: [u8]) fai
     into == old into
   }
 
-  tested claim @faults.total() == (old @faults).total() + Int(fails)
+  claim @faults.total() == (old @faults).total() + Int(fails)
 
   transfer.read(edit @space, @loans, memory.bytes, @pool, address, edit into) catch stray {
     fail @record(:read, address, into.size, stray)
@@ -374,14 +363,14 @@ pub fn Device.read(edit self, memory: Memory, address: u64, edit into: [u8]) fai
 }
 
 pub fn Device.write(edit self, edit memory: Memory, address: u64, bytes: [u8]) fails Fault {
-  tested claim (old self).may_have_made(old memory.bytes, memory.bytes)
-    and @has_same_loans(old self)
+  claim (old self).may_have_made(old memory.bytes, memory.bytes)
+    and have_same_terms(@loans, old @loans)
   tested claim succeeds == is_allowed(old @space, old @loans, :write, address, bytes.size)
   tested claim if fails {
     memory.bytes == old memory.bytes and identical(@pool, old @pool)
   }
 
-  tested claim @faults.total() == (old @faults).total() + Int(fails)
+  claim @faults.total() == (old @faults).total() + Int(fails)
 
   transfer.write(
     edit @space,

@@ -34,7 +34,15 @@ table right_to(direction: Direction) -> u64 {
   :write => writable
 }
 
+// Whether an entry allows what this access does, and no more.
+pub spec fn Entry.grants(self, access: Access) -> Bool {
+  @allows(:read) == translation.allows(access, :read)
+    and @allows(:write) == translation.allows(access, :write)
+}
+
 pub fn Entry.in_place(access: Access, page: u32) -> Entry {
+  claim result.grants(access) and result.is_in_place() and result.page() == page
+
   Entry { bits: u64(page) << flag_bits | in_place | rights(access) }
 }
 
@@ -42,6 +50,9 @@ pub fn Entry.in_place(access: Access, page: u32) -> Entry {
 // page. Returns none if `at` is too far into the pool for an entry to say.
 pub fn Entry.bounced(access: Access, start: Size, end: Size, at: Size) -> Entry? {
   require start < page_size, end < 2 * page_size
+  claim if result is some(entry) {
+    entry.grants(access) and entry.is_bounced() and not entry.is_in_place()
+  }
 
   if at >= 1 << (64 - at_shift) { return none }
   window = u64(at) << at_shift | u64(end) << end_shift | u64(start) << flag_bits
@@ -49,6 +60,8 @@ pub fn Entry.bounced(access: Access, start: Size, end: Size, at: Size) -> Entry?
 }
 
 pub fn Entry.via_loan(access: Access, slot: Size) -> Entry {
+  claim result.grants(access) and result.is_via_loan() and result.slot() == slot
+
   Entry { bits: u64(slot) << flag_bits | rights(access) }
 }
 
@@ -58,7 +71,7 @@ pub fn Entry.is_in_place(self) -> Bool { @bits & in_place != 0 }
 
 pub fn Entry.is_bounced(self) -> Bool { @bits & bounced != 0 }
 
-pub fn Entry.is_via_loan(self) -> Bool { @bits & (in_place | bounced) == 0 }
+pub fn Entry.is_via_loan(self) -> Bool { not @is_in_place() and not @is_bounced() }
 
 // The page of memory that an entry in place leads to.
 pub fn Entry.page(self) -> u32 { u32.wrap(@bits >> flag_bits) }

@@ -1,5 +1,3 @@
-import ./translation
-
 test "an entry gives back what it was made from" (access: Access, page: u32, slot: Size) {
   whole = Entry.in_place(access, page)
   indirect = Entry.via_loan(access, slot)

@@ -1,10 +1,13 @@
 // What a device keeps for each of its mappings, to find its bytes and to undo it.
 import ./bounce { BouncePool }
-import ./entry { Entry }
-import ./memory { Buffer, are_well_formed, total_size }
+import ./entry { Entry, vacant }
+import ./memory {
+  Buffer, Change, Memory, are_well_formed, count_on, have_byte, have_whole, total_partial_size,
+  total_size,
+}
 import ./mixed_loan { MixedLoan }
 import ./short_loan { ShortLoan }
-import ./translation { Access, Offset, Run, allows, page_size }
+import ./translation { Access, Direction, Offset, Run, allows, page_size }
 
 // Any mapping could be `mixed`. The other two are the common shapes, which are cheaper. `aligned`
 // lists a whole page of memory for each of the device's pages.
@@ -23,33 +26,97 @@ pub fn long_shape_of(
   edit pool: BouncePool,
 ) -> Shape {
   proved require are_well_formed(buffers) and size == total_size(buffers) > 0
+  claim every at: Int { result.has(at) == have_byte(buffers, at) }
+  claim result.device_pages() == (start + size).ceil_div(page_size)
+  claim result.bounced_size() <= total_partial_size(buffers)
 
-  if start > 0 or buffers.any(buffer => (buffer.address | buffer.size) % page_size != 0) {
+  if start > 0
+      or buffers.any(buffer => buffer.address % page_size != 0 or buffer.size % page_size != 0) {
     return :mixed(Box.of(MixedLoan.new(buffers, start, access, edit pool)))
   }
 
+  :aligned(pages_of(buffers, size))
+}
+
+fn pages_of(buffers: [Buffer], size: Size) -> List<u32> {
+  proved require are_well_formed(buffers) and size == total_size(buffers)
+  proved require every buffer in buffers {
+    buffer.address % page_size == 0 and buffer.size % page_size == 0
+  }
+
+  claim result.size * page_size == size
+  claim every at: Int { have_page_with(result, at) == have_byte(buffers, at) }
+
   var pages = List<u32>()
   pages.reserve_exact(size / page_size)
-  for buffer in buffers {
-    for page in buffer.address / page_size..buffer.end() / page_size { pages.push(u32(page)) }
+  for index, buffer in buffers {
+    invariant pages.size * page_size == total_size(buffers[..index])
+    invariant every at: Int { have_page_with(pages, at) == have_byte(buffers[..index], at) }
+
+    first = buffer.address / page_size
+    for page in first..buffer.end() / page_size {
+      invariant (pages.size - (page - first)) * page_size == total_size(buffers[..index])
+      invariant every at: Int {
+        have_page_with(pages, at)
+          == (have_byte(buffers[..index], at) or buffer.address <= at < page * page_size)
+      }
+
+      pages.push(u32(page))
+    }
   }
 
-  :aligned(pages)
+  pages
 }
 
-pub spec fn Loan.buffers(self) -> [Buffer] {
-  match @shape {
-    :short(short) => short.buffers()
-    :aligned(pages) => pages.map(page => Buffer { address: page * page_size, size: page_size })
-    :mixed(mixed) => mixed.buffers
+spec fn have_page_with(pages: [u32], at: Int) -> Bool {
+  any page in pages { page * page_size <= at < (page + 1) * page_size }
+}
+
+// Whether a byte of memory is in one of the buffers.
+pub spec fn Shape.has(self, at: Int) -> Bool {
+  match self {
+    :short(short) => short.has(at)
+    :aligned(pages) => have_page_with(pages, at)
+    :mixed(mixed) => have_byte(mixed.buffers, at)
   }
 }
 
+// How many of the buffers have a byte in this page of memory.
+pub spec fn Shape.count_on(self, page: Int) -> Int {
+  match self {
+    :short(short) => short.count_on(page)
+    :aligned(pages) => pages.count(each => each == page)
+    :mixed(mixed) => count_on(mixed.buffers, page)
+  }
+}
+
+pub spec fn Shape.device_pages(self) -> Int {
+  match self {
+    :short(short) => short.device_pages()
+    :aligned(pages) => pages.size
+    :mixed(mixed) => mixed.translations.size
+  }
+}
+
+// Whether the device can reach this page of memory without a bounce page.
+pub spec fn Shape.reaches(self, page: Int) -> Bool {
+  match self {
+    :short(_) => false
+    :aligned(pages) => any each in pages { each == page }
+    :mixed(mixed) => have_whole(mixed.buffers, page)
+  }
+}
+
+// Whether the two lend the same buffers, at the same place and for the same uses.
 pub spec fn Loan.has_same_terms(self, other: Loan) -> Bool {
   @serial == other.serial
     and @first_page == other.first_page
     and @access == other.access
-    and @buffers() == other.buffers()
+    and if @shape is :short(short) and other.shape is :short(others) {
+      short.has_same_terms(others)
+    } else {
+      identical(@shape, other.shape)
+    }
 }
 
 pub inline fn Loan.end_page(self) -> Size {
@@ -60,8 +127,8 @@ pub inline fn Loan.end_page(self) -> Size {
   }
 }
 
-pub inline fn Loan.bounced_size(self) -> Size {
-  match @shape {
+pub inline fn Shape.bounced_size(self) -> Size {
+  match self {
     :short(short) => short.size()
     :aligned(_) => 0
     :mixed(mixed) => mixed.bounced_size
@@ -76,17 +143,24 @@ pub inline fn Loan.bounce_pages(self) -> Size {
   }
 }
 
-// Visits a page of memory once for each of the loan's buffers that has a byte in it.
-pub inline fn Loan.each_page(self, visit: fn(Size)) {
+// Counts the loan in each page of memory that it has a byte in.
+pub fn Loan.count(self, edit memory: Memory, change: Change) {
+  claim memory.bytes == old memory.bytes
+  claim every page: Int {
+    memory.loans_on(page) == (old memory).loans_on(page) + change.step * @shape.count_on(page)
+  }
+
   match @shape {
-    :short(short) => short.each_page(visit)
-    :aligned(pages) => for page in pages { visit(page) }
-    :mixed(mixed) => mixed.each_page(visit)
+    :short(short) => short.count(edit memory, change)
+    :aligned(pages) => memory.count_pages(pages, change)
+    :mixed(mixed) => memory.count_buffers(mixed.buffers, change)
   }
 }
 
 // What the page table has for one of the loan's pages, counting from its first.
 pub inline fn Loan.entry_at(self, slot: Size, index: Size) -> Entry {
+  claim if index < @shape.device_pages() { @explains(slot, @first_page + index, result) }
+
   match @shape {
     :short(short) => short.entry_at(@access, slot, index)
     :aligned(pages) => Entry.in_place(@access, pages[index])
@@ -97,13 +171,19 @@ pub inline fn Loan.entry_at(self, slot: Size, index: Size) -> Entry {
 }
 
 // Whether the loan in this slot accounts for an entry of the page table.
-pub spec fn Loan.explains(self, slot: Size, page: Size, entry: Entry) -> Bool {
-  @first_page <= page < @end_page()
-    and (entry == @entry_at(slot, page - @first_page) or entry == Entry.via_loan(@access, slot))
+pub spec fn Loan.explains(self, slot: Int, page: Int, entry: Entry) -> Bool {
+  @first_page <= page < @first_page + @shape.device_pages()
+    and entry.grants(@access)
+    and (not entry.is_in_place() or @shape.reaches(entry.page()))
+    and (not entry.is_via_loan() or entry.slot() == slot)
 }
 
 // The bytes from an offset in one of the loan's pages on, unless that offset isn't mapped.
 pub inline fn Loan.run_from(self, slot: Size, page: Size, offset: Size) -> Run? {
+  claim if result is some(run) and run.store is :memory {
+    every at in run.at..run.at + run.size { @shape.has(at) }
+  }
+
   position = (page - @first_page) * page_size + offset
   match @shape {
     :short(short) => short.run_from(slot, position)
@@ -124,6 +204,11 @@ pub inline fn Loan.copy_in(self, memory: [u8], edit pool: BouncePool) {
 
 // Gives the owner what the device has written since the last call.
 pub inline fn Loan.copy_back(edit self, edit memory: [u8], edit pool: BouncePool) {
+  claim @has_same_terms(old self)
+  claim every at in 0..memory.size {
+    memory[at] == (old memory)[at] or (allows(@access, :write) and @shape.has(at))
+  }
+
   if not allows(@access, :write) { return }
   match edit @shape {
     :short(short) => short.copy_back(edit memory, edit pool)
@@ -138,4 +223,28 @@ pub inline fn Loan.release(self, edit pool: BouncePool) {
     :aligned(_) => {}
     :mixed(mixed) => mixed.release(edit pool)
   }
+}
+
+// The rest are about all of a device's loans, by slot.
+
+// Whether a byte of memory is in a buffer that's on loan, for use in this direction.
+pub spec fn is_lent(loans: [Loan?], at: Int, direction: Direction) -> Bool {
+  any held in loans {
+    held is some(loan) and allows(loan.access, direction) and loan.shape.has(at)
+  }
+}
+
+pub spec fn have_same_terms(loans: [Loan?], before: [Loan?]) -> Bool {
+  loans.size == before.size and every slot, held in loans {
+    if held is some(loan) {
+      before[slot] is some(earlier) and loan.has_same_terms(earlier)
+    } else {
+      before[slot] is none
+    }
+  }
+}
+
+pub spec fn is_explained(loans: [Loan?], page: Int, entry: Entry) -> Bool {
+  entry == vacant
+    or any slot, held in loans { held is some(loan) and loan.explains(slot, page, entry) }
 }

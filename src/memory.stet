@@ -26,12 +26,13 @@ pub spec fn have_whole(buffers: [Buffer], page: Int) -> Bool {
   any buffer in buffers { buffer.has_whole(page) }
 }
 
-// How many of the buffers have a byte in this page.
+// Whether a buffer has a byte in this page.
+pub spec fn Buffer.touches(self, page: Int) -> Bool {
+  @size > 0 and @address / page_size <= page < (@address + @size).ceil_div(page_size)
+}
+
 pub spec fn count_on(buffers: [Buffer], page: Int) -> Int {
-  buffers.count(
-    buffer => buffer.size > 0
-      and buffer.address / page_size <= page < (buffer.address + buffer.size).ceil_div(page_size)
-  )
+  buffers.count(buffer => buffer.touches(page))
 }
 
 // How many of a buffer's bytes have to be bounced.
@@ -93,18 +94,61 @@ pub fn Memory.contains(self, buffer: Buffer) -> Bool {
   0 <= buffer.address <= @bytes.size and 0 <= buffer.size <= @bytes.size - buffer.address
 }
 
-pub fn Memory.is_lent(self, page: Int) -> Bool { @counts.get(page) is some(count) and count > 0 }
+pub fn Memory.is_lent(self, page: Int) -> Bool {
+  claim result == (@loans_on(page) > 0)
 
-pub inline fn Memory.lend(edit self, page: Size) {
-  if @counts[page] < max_count { @counts[page] += 1 } else { @excess[page] += 1 }
+  @counts.get(page) is some(count) and count > 0
 }
 
-pub inline fn Memory.hand_back(edit self, page: Size) {
-  if @counts[page] == max_count and @excess[page] > 0 {
-    @excess[page] -= 1
-  } else {
-    @counts[page] -= 1
+// Whether a buffer is being lent or handed back, and what that adds to a count of loans.
+pub table Change | step: Int {
+  lend           | 1
+  hand_back      | -1
+}
+
+// Counts one buffer's loan in one page.
+pub inline fn Memory.count(edit self, page: Size, change: Change) {
+  claim @bytes == old @bytes
+  claim every other: Int {
+    @loans_on(other) == (old self).loans_on(other) + if other == page { change.step } else { 0 }
   }
+
+  match change {
+    :lend if @counts[page] < max_count => @counts[page] += 1
+    :lend => @excess[page] += 1
+    :hand_back if @counts[page] == max_count and @excess[page] > 0 => @excess[page] -= 1
+    :hand_back => @counts[page] -= 1
+  }
+}
+
+pub fn Memory.count_pages(edit self, pages: [u32], change: Change) {
+  claim @bytes == old @bytes
+  claim every page: Int {
+    @loans_on(page) == (old self).loans_on(page) + change.step * pages.count(each => each == page)
+  }
+
+  for page in pages { @count(page, change) }
+}
+
+// The buffers have to be in memory.
+pub fn Memory.count_buffers(edit self, buffers: [Buffer], change: Change) {
+  claim @bytes == old @bytes
+  claim every page: Int {
+    @loans_on(page) == (old self).loans_on(page) + change.step * count_on(buffers, page)
+  }
+
+  for buffer in buffers { @count_buffer(buffer, change) }
+}
+
+fn Memory.count_buffer(edit self, buffer: Buffer, change: Change) {
+  claim @bytes == old @bytes
+  claim every page: Int {
+    @loans_on(page)
+      == (old self).loans_on(page) + if buffer.touches(page) { change.step } else { 0 }
+  }
+
+  if buffer.size <= 0 { return }
+  for page in buffer.address / page_size..buffer.end().ceil_div(page_size) { @count(page, change) }
 }
 
 // Drops the empty buffers, and joins each of the others to the one before it if it starts where

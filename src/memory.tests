@@ -11,11 +11,11 @@ test "a buffer has to lie wholly in memory" {
 
 test "a page stays lent until every buffer in it is handed back" {
   var memory = Memory.new(3)
-  for page in [0, 1, 1] { memory.lend(page) }
+  for page in [0, 1, 1] { memory.count(page, :lend) }
   expect lent_pages(memory) == [0, 1]
-  for page in [0, 1] { memory.hand_back(page) }
+  for page in [0, 1] { memory.count(page, :hand_back) }
   expect lent_pages(memory) == [1]
-  memory.hand_back(1)
+  memory.count(1, :hand_back)
   expect lent_pages(memory).is_empty()
 }
 

@@ -1,7 +1,9 @@
 // A mapping of any shape: whole pages wherever they fall, with bounced bytes between them.
 import ./bounce { BouncePool }
 import ./layout { Bounced, are_remnants, lay_out }
-import ./memory { Buffer, are_well_formed, join_neighbors, total_size }
+import ./memory {
+  Buffer, are_well_formed, have_byte, have_whole, join_neighbors, total_partial_size, total_size,
+}
 import ./translation { Access, Offset, Run, Translation, page_size }
 
 // `translations` has an item for each of the device's pages.
@@ -15,6 +17,13 @@ pub type MixedLoan {
   // Only bytes of the buffers are copied, and none from a page that its buffer covers completely.
   claim are_remnants(@bounced, @buffers)
 
+  // The device reaches no page of memory but those that a buffer covers completely.
+  claim every translation in @translations {
+    every page: Int {
+      if translation.reaches(page) { have_whole(@buffers, page) }
+    }
+  }
+
 pub fn MixedLoan.new(
   pieces: [Buffer],
   start: Offset,
@@ -23,6 +32,9 @@ pub fn MixedLoan.new(
 ) -> MixedLoan {
   proved require are_well_formed(pieces) and total_size(pieces) > 0
   require start < page_size
+  claim every at: Int { have_byte(result.buffers, at) == have_byte(pieces, at) }
+  claim result.translations.size == (start + total_size(pieces)).ceil_div(page_size)
+  claim result.bounced_size <= total_partial_size(pieces)
 
   buffers = join_neighbors(pieces)
   bounced_size = buffers.sum(buffer => buffer.bounced_size())
@@ -37,18 +49,18 @@ pub fn MixedLoan.new(
   }
 }
 
-// Visits a page of memory once for each buffer that has a byte in it.
-pub fn MixedLoan.each_page(self, visit: fn(Size)) {
-  for buffer in @buffers {
-    for page in buffer.address / page_size..buffer.end().ceil_div(page_size) { visit(page) }
-  }
-}
-
 // The bytes from a position on, counting from the start of the device's first page.
 pub fn MixedLoan.run_from(self, position: Size) -> Run? {
+  claim if result is some(run) and run.store is :memory {
+    every at in run.at..run.at + run.size { have_byte(@buffers, at) }
+  }
+
   translation = @translations[position / page_size]
   offset = position % page_size
-  if translation.start <= offset < translation.end { translation.run_from(offset) } else { none }
+  if not translation.start <= offset < translation.end { return none }
+  run = translation.run_from(offset)
+  prove if run.store is :memory { have_whole(@buffers, run.at / page_size) }
+  run
 }
 
 pub fn MixedLoan.copy_in(self, memory: [u8], edit pool: BouncePool) {
@@ -58,10 +70,7 @@ pub fn MixedLoan.copy_in(self, memory: [u8], edit pool: BouncePool) {
 }
 
 pub fn MixedLoan.copy_back(self, edit memory: [u8], edit pool: BouncePool) {
-  claim every at in 0..memory.size {
-    memory[at] == (old memory)[at]
-      or any piece in @bounced { piece.address <= at < piece.address + piece.size }
-  }
+  claim every at in 0..memory.size { memory[at] == (old memory)[at] or have_byte(@buffers, at) }
 
   for piece in @bounced {
     pool.collect(piece.at, edit memory[piece.address..piece.address + piece.size])

@@ -2,12 +2,13 @@
 // All of its bytes are bounced, and it needs no memory but its block of the pool.
 import ./bounce { BouncePool }
 import ./entry { Entry }
-import ./memory { Buffer, Memory }
+import ./memory { Buffer, Change, Memory, have_byte, total_partial_size, total_size }
 import ./streaming
 import ./translation { Access, Offset, Run, page_size }
 
 // A buffer in half the room. It has bytes in at most two pages.
 type Piece { page: u32 = 0, offset: Offset = 0, size: Offset = 0 }
+  claim @offset < page_size and @size < page_size
 
 // Returns none unless the buffer is in memory, has a byte, and is smaller than a page.
 inline fn Piece.of(buffer: Buffer, memory: Memory) -> Piece? {
@@ -20,9 +21,9 @@ fn Piece.address(self) -> Size { Int(@page) * page_size + @offset }
 
 fn Piece.end(self) -> Size { @address() + @size }
 
-inline fn Piece.each_page(self, visit: fn(Size)) {
-  if @size > 0 { visit(@page) }
-  if @offset + @size > page_size { visit(Int(@page) + 1) }
+inline fn Piece.count(self, edit memory: Memory, change: Change) {
+  if @size > 0 { memory.count(@page, change) }
+  if @offset + @size > page_size { memory.count(Int(@page) + 1, change) }
 }
 
 inline fn Piece.prefetch(self, memory: [u8], start: Size, end: Size) {
@@ -44,6 +45,14 @@ pub type ShortLoan { first: Piece, second: Piece, start: Offset, stage: Stage }
 
 // Returns none for buffers of any other shape, including those that can't be mapped.
 pub inline fn ShortLoan.of(buffers: [Buffer], start: Offset, memory: Memory) -> ShortLoan? {
+  claim if result is some(short) {
+    short.size() == total_size(buffers) == total_partial_size(buffers) and short.size() > 0
+  }
+
+  claim if result is some(short) {
+    every at: Int { short.has(at) == have_byte(buffers, at) }
+  }
+
   if not 1 <= buffers.size <= 2 { return none }
   first = try Piece.of(buffers[0], memory)
   var second = Piece {}
@@ -66,7 +75,18 @@ pub inline fn ShortLoan.prefetch(self, memory: [u8], start: Size, end: Size) {
   }
 }
 
-pub spec fn ShortLoan.buffers(self) -> [Buffer] { [@first.buffer(), @second.buffer()] }
+pub spec fn ShortLoan.has(self, at: Int) -> Bool {
+  @first.buffer().has(at) or @second.buffer().has(at)
+}
+
+pub spec fn ShortLoan.count_on(self, page: Int) -> Int {
+  Int(@first.buffer().touches(page)) + Int(@second.buffer().touches(page))
+}
+
+// Whether the two differ only in their stages.
+pub spec fn ShortLoan.has_same_terms(self, other: ShortLoan) -> Bool {
+  @first == other.first and @second == other.second and @start == other.start
+}
 
 pub fn ShortLoan.size(self) -> Size { Int(@first.size) + @second.size }
 
@@ -74,15 +94,22 @@ pub fn ShortLoan.has_two_pages(self) -> Bool { @start + @size() > page_size }
 
 pub fn ShortLoan.device_pages(self) -> Size { 1 + Int(@has_two_pages()) }
 
-// Visits a page of memory once for each buffer that has a byte in it.
-pub inline fn ShortLoan.each_page(self, visit: fn(Size)) {
-  @first.each_page(visit)
-  @second.each_page(visit)
+pub inline fn ShortLoan.count(self, edit memory: Memory, change: Change) {
+  claim memory.bytes == old memory.bytes
+  claim every page: Int {
+    memory.loans_on(page) == (old memory).loans_on(page) + change.step * @count_on(page)
+  }
+
+  @first.count(edit memory, change)
+  @second.count(edit memory, change)
 }
 
 // The entry for the first or second of the device's pages. It leads straight to the block if it
 // can.
 pub inline fn ShortLoan.entry_at(self, access: Access, slot: Size, index: Size) -> Entry {
+  claim result.grants(access) and not result.is_in_place()
+  claim if result.is_via_loan() { result.slot() == slot }
+
   @direct_entry_at(access, index) else Entry.via_loan(access, slot)
 }
 
@@ -105,6 +132,7 @@ pub inline fn ShortLoan.run_from(self, slot: Size, position: Int) -> Run? {
 // Stores the device's bytes, at an offset in the mapping.
 pub inline fn ShortLoan.write(edit self, offset: Size, bytes: [u8], edit pool: BouncePool) {
   require offset + bytes.size <= @size()
+  claim @has_same_terms(old self)
 
   (block, filled) = match @stage {
     :unused => (pool.allocate(@size()), u16(0))
@@ -131,6 +159,9 @@ pub inline fn ShortLoan.copy_in(self, memory: [u8], edit pool: BouncePool) {
 }
 
 pub inline fn ShortLoan.copy_back(edit self, edit memory: [u8], edit pool: BouncePool) {
+  claim @has_same_terms(old self)
+  claim every at in 0..memory.size { memory[at] == (old memory)[at] or @has(at) }
+
   match @stage {
     :unused => {}
     :filled(block, filled) => {
@@ -139,7 +170,7 @@ pub inline fn ShortLoan.copy_back(edit self, edit memory: [u8], edit pool: Bounc
       if filled > in_first {
         pool.read(
           block + in_first,
-          edit memory[@second.address()..@second.address() + filled - in_first],
+          edit memory[@second.address()..@second.end()][..filled - in_first],
         )
       }
 

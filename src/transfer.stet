@@ -5,7 +5,7 @@ import hint
 import ./address_space { AddressSpace }
 import ./bounce { BouncePool }
 import ./entry { Entry, vacant }
-import ./loan { Loan }
+import ./loan { Loan, have_same_terms, is_explained, is_lent }
 import ./streaming { Upcoming }
 import ./translation { Direction, Run, page_size }
 
@@ -55,6 +55,11 @@ pub spec fn is_allowed(
   every byte in address..address + size { place_of(space, loans, direction, byte) != :forbidden }
 }
 
+// Whether a loan accounts for every entry of the page table.
+pub spec fn is_on_loan(space: AddressSpace, loans: [Loan?]) -> Bool {
+  every page: Size { is_explained(loans, page, space.entry(page)) }
+}
+
 pub inline fn read(
   edit space: AddressSpace,
   loans: [Loan?],
@@ -63,7 +68,8 @@ pub inline fn read(
   address: u64,
   edit into: [u8],
 ) fails Stray {
-  tested claim space.has_same_table(old space)
+  proved require is_on_loan(space, loans)
+  claim space.has_same_table(old space)
   tested claim succeeds == is_allowed(old space, loans, :read, address, into.size)
   tested claim if fails { into == old into }
 
@@ -92,6 +98,9 @@ fn read_runs(
   address: u64,
   edit into: [u8],
 ) fails Stray {
+  proved require is_on_loan(space, loans)
+  claim space.has_same_table(old space)
+
   hint.no_inline()
   check(edit space, loans, :read, address, into.size)
   var done = 0
@@ -122,9 +131,14 @@ pub inline fn write(
   address: u64,
   bytes: [u8],
 ) fails Stray {
-  tested claim space.has_same_table(old space)
+  proved require is_on_loan(space, loans)
+  claim space.has_same_table(old space)
   tested claim succeeds == is_allowed(old space, old loans, :write, address, bytes.size)
   tested claim if fails { memory == old memory and identical(pool, old pool) }
+  claim have_same_terms(loans, old loans)
+  claim every at in 0..memory.size {
+    memory[at] == (old memory)[at] or is_lent(old loans, at, :write)
+  }
 
   page = Size(address / page_size)
   offset = Size(address % page_size)
@@ -162,10 +176,21 @@ fn write_runs(
   address: u64,
   bytes: [u8],
 ) fails Stray {
+  proved require is_on_loan(space, loans)
+  claim space.has_same_table(old space) and have_same_terms(loans, old loans)
+  claim every at in 0..memory.size {
+    memory[at] == (old memory)[at] or is_lent(old loans, at, :write)
+  }
+
   hint.no_inline()
   check(edit space, loans, :write, address, bytes.size)
   var done = 0
   while done < bytes.size {
+    invariant space.has_same_table(old space) and have_same_terms(loans, old loans)
+    invariant every at in 0..memory.size {
+      memory[at] == (old memory)[at] or is_lent(old loans, at, :write)
+    }
+
     run = next_run(edit space, loans, :write, address, done, bytes.size)
     source = bytes[done..done + run.size]
     match run.store {
@@ -191,6 +216,9 @@ fn write_runs(
 // Fails unless the device may use every byte of a transfer.
 fn check(edit space: AddressSpace, loans: [Loan?], direction: Direction, address: u64, size: Size)
     fails Stray {
+  proved require is_on_loan(space, loans)
+  claim space.has_same_table(old space)
+
   var checked = 0
   while checked < size {
     checked += next_run(edit space, loans, direction, address, checked, size).size
@@ -206,10 +234,13 @@ fn next_run(
   done: Size,
   size: Size,
 ) -> Run fails Stray {
-  proved require done < size
-  tested claim space.has_same_table(old space)
+  proved require done < size and is_on_loan(space, loans)
+  claim space.has_same_table(old space)
   tested claim fails == (place_of(old space, loans, direction, address + done) == :forbidden)
-  tested claim if succeeds { 1 <= result.size <= size - done }
+  claim if succeeds { 1 <= result.size <= size - done }
+  claim if succeeds and result.store is :memory {
+    every at in result.at..result.at + result.size { is_lent(loans, at, direction) }
+  }
 
   // Counting in pages means that a transfer can't wrap around from the last address to 0.
   position = Int(address % page_size) + done

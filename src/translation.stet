@@ -60,6 +60,9 @@ pub fn Run.in_page(page: u32, offset: Size) -> Run {
 // The bytes from `offset` to the end of its part.
 pub fn Translation.run_from(self, offset: Int) -> Run {
   require @start <= offset < @end
+  claim if result.store is :memory {
+    @reaches(result.at / page_size) and result.at % page_size + result.size <= page_size
+  }
 
   if offset < @lead_end {
     size = @lead_end - offset
