@@ -6,7 +6,7 @@ import ./entry { Entry, vacant }
 import ./loan { Loan, have_same_terms, is_lent, long_shape_of }
 import ./short_loan { ShortLoan }
 import ./memory { Buffer, Memory, have_byte, total_partial_size, total_size }
-import ./transfer { FaultReason, Stray, is_allowed, is_on_loan, place_of }
+import ./transfer { FaultReason, Stray, is_allowed, is_on_loan }
 import ./translation { Access, Direction, allows, page_size }
 
 // The number of pages that 64-bit addresses can name.
@@ -142,14 +142,15 @@ pub spec fn Device.may_have_made(self, before: [u8], after: [u8]) -> Bool {
     and every at in 0..after.size { after[at] == before[at] or @holds(at, :write) }
 }
 
-// Whether a value that was read at one of the device's addresses came from a bounce page, or from a
-// byte that was lent for reading.
+// Whether a byte that was read at one of the device's addresses came from where the page table
+// says, which is a bounce page or a byte that was lent for reading.
 pub spec fn Device.may_have_read(self, memory: [u8], address: Int, value: u8) -> Bool {
-  match place_of(@space, @loans, :read, address) {
-    :in_memory(at) => @holds(at, :read) and memory.get(at) == value
-    :in_pool(at) => @pool.contents().get(at) == value
-    :in_loan(_, _) | :forbidden => false
-  }
+  transfer.reads_as(@space, @loans, memory, @pool, address, value)
+}
+
+// Whether a read's bytes all came from the device's own bounce pages.
+pub spec fn Device.has_bounced(self, address: Int, bytes: [u8]) -> Bool {
+  transfer.is_from_pool(@space, @loans, @pool, address, bytes)
 }
 
 pub fn Device.new(number: Size, max_faults: Size?) -> Device {
@@ -351,8 +352,13 @@ pub fn Device.read(edit self, memory: Memory, address: u64, edit into: [u8]) fai
   tested claim succeeds == is_allowed(old @space, old @loans, :read, address, into.size)
   tested claim if succeeds {
     every i in 0..into.size { (old self).may_have_read(memory.bytes, address + i, into[i]) }
+  }
+
+  claim if succeeds {
+    (old self).has_bounced(address, into)
+      or every i in 0..into.size { (old self).may_have_read(memory.bytes, address + i, into[i]) }
   } else {
-    into == old into
+    into == old into and not is_allowed(old @space, old @loans, :read, address, into.size)
   }
 
   claim @faults.total() == (old @faults).total() + Int(fails)
@@ -366,8 +372,10 @@ pub fn Device.write(edit self, edit memory: Memory, address: u64, bytes: [u8]) f
   claim (old self).may_have_made(old memory.bytes, memory.bytes)
     and have_same_terms(@loans, old @loans)
   tested claim succeeds == is_allowed(old @space, old @loans, :write, address, bytes.size)
-  tested claim if fails {
-    memory.bytes == old memory.bytes and identical(@pool, old @pool)
+  claim if fails {
+    memory.bytes == old memory.bytes
+      and identical(@pool, old @pool)
+      and not is_allowed(old @space, old @loans, :write, address, bytes.size)
   }
 
   claim @faults.total() == (old @faults).total() + Int(fails)

@@ -7,7 +7,7 @@
 //
 // A page that's in place is a whole page of memory. One that's bounced has only bytes of the bounce
 // pool. For any other page, the loan knows where the bytes are.
-import ./translation { Access, Direction, Run, page_size }
+import ./translation { Access, Direction, Place, Run, page_size }
 
 const readable: u64 = 1
 const writable: u64 = 2
@@ -50,9 +50,7 @@ pub fn Entry.in_place(access: Access, page: u32) -> Entry {
 // page. Returns none if `at` is too far into the pool for an entry to say.
 pub fn Entry.bounced(access: Access, start: Size, end: Size, at: Size) -> Entry? {
   require start < page_size, end < 2 * page_size
-  claim if result is some(entry) {
-    entry.grants(access) and entry.is_bounced() and not entry.is_in_place()
-  }
+  claim if result is some(entry) { entry.grants(access) and entry.is_bounced() }
 
   if at >= 1 << (64 - at_shift) { return none }
   window = u64(at) << at_shift | u64(end) << end_shift | u64(start) << flag_bits
@@ -69,19 +67,27 @@ pub fn Entry.allows(self, direction: Direction) -> Bool { @bits & right_to(direc
 
 pub fn Entry.is_in_place(self) -> Bool { @bits & in_place != 0 }
 
-pub fn Entry.is_bounced(self) -> Bool { @bits & bounced != 0 }
+pub fn Entry.is_bounced(self) -> Bool { not @is_in_place() and @bits & bounced != 0 }
 
 pub fn Entry.is_via_loan(self) -> Bool { not @is_in_place() and not @is_bounced() }
 
 // The page of memory that an entry in place leads to.
 pub fn Entry.page(self) -> u32 { u32.wrap(@bits >> flag_bits) }
 
+fn Entry.start(self) -> Int { Int((@bits >> flag_bits) % page_size) }
+
+fn Entry.end(self) -> Int { Int((@bits >> end_shift) % (2 * page_size)) }
+
+fn Entry.at(self) -> Int { Int(@bits >> at_shift) }
+
+pub spec fn Entry.bounced_place(self, offset: Int) -> Place {
+  if @start() <= offset < @end() { :in_pool(@at() + offset - @start()) } else { :forbidden }
+}
+
 // The bytes of a bounced entry from an offset on, unless that offset isn't mapped.
 pub inline fn Entry.bounced_run(self, offset: Size) -> Run? {
-  start = Int((@bits >> flag_bits) % page_size)
-  end = Int((@bits >> end_shift) % (2 * page_size))
-  if not start <= offset < end { return none }
-  Run { store: :pool, at: Int(@bits >> at_shift) + offset - start, size: end - offset }
+  if not @start() <= offset < @end() { return none }
+  Run { store: :pool, at: @at() + offset - @start(), size: @end() - offset }
 }
 
 // The slot that an entry via a loan leads to.

@@ -7,7 +7,7 @@ import ./memory {
 }
 import ./mixed_loan { MixedLoan }
 import ./short_loan { ShortLoan }
-import ./translation { Access, Direction, Offset, Run, allows, page_size }
+import ./translation { Access, Direction, Offset, Place, Run, allows, page_size }
 
 // Any mapping could be `mixed`. The other two are the common shapes, which are cheaper. `aligned`
 // lists a whole page of memory for each of the device's pages.
@@ -178,8 +178,27 @@ pub spec fn Loan.explains(self, slot: Int, page: Int, entry: Entry) -> Bool {
     and (not entry.is_via_loan() or entry.slot() == slot)
 }
 
+pub spec fn Loan.place_at(self, slot: Int, page: Int, offset: Int) -> Place {
+  index = page - @first_page
+  match @shape {
+    :short(short) => short.place_at(slot, index * page_size + offset)
+    :aligned(pages) if 0 <= index < pages.size => :in_memory(pages[index] * page_size + offset)
+    :mixed(mixed) if 0 <= index < mixed.translations.size =>
+      mixed.translations[index].place_at(offset)
+    :aligned(_) | :mixed(_) => :forbidden
+  }
+}
+
 // The bytes from an offset in one of the loan's pages on, unless that offset isn't mapped.
 pub inline fn Loan.run_from(self, slot: Size, page: Size, offset: Size) -> Run? {
+  proved require offset < page_size
+  claim (result is none) == (@place_at(slot, page, offset) == :forbidden)
+  claim if result is some(run) {
+    run.size > 0 and every i in 0..min(run.size, page_size - offset) {
+      @place_at(slot, page, offset + i) == run.place_at(i)
+    }
+  }
+
   claim if result is some(run) and run.store is :memory {
     every at in run.at..run.at + run.size { @shape.has(at) }
   }

@@ -4,7 +4,7 @@ import ./bounce { BouncePool }
 import ./entry { Entry }
 import ./memory { Buffer, Change, Memory, have_byte, total_partial_size, total_size }
 import ./streaming
-import ./translation { Access, Offset, Run, page_size }
+import ./translation { Access, Offset, Place, Run, page_size }
 
 // A buffer in half the room. It has bytes in at most two pages.
 type Piece { page: u32 = 0, offset: Offset = 0, size: Offset = 0 }
@@ -118,6 +118,12 @@ inline fn ShortLoan.direct_entry_at(self, access: Access, index: Size) -> Entry?
   end = @start + @size()
   if index == 0 { return Entry.bounced(access, @start, end, block) }
   Entry.bounced(access, 0, end - page_size, block + page_size - @start)
+}
+
+pub spec fn ShortLoan.place_at(self, slot: Int, position: Int) -> Place {
+  offset = position - @start
+  if not 0 <= offset < @size() { return :forbidden }
+  if @stage is :marked(block) { :in_pool(block + offset) } else { :in_loan(slot, offset) }
 }
 
 // The bytes from a position on, counting from the start of the device's first page.

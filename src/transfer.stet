@@ -7,7 +7,7 @@ import ./bounce { BouncePool }
 import ./entry { Entry, vacant }
 import ./loan { Loan, have_same_terms, is_explained, is_lent }
 import ./streaming { Upcoming }
-import ./translation { Direction, Run, page_size }
+import ./translation { Direction, Place, Run, page_size }
 
 // A device that moves more than this at once is taken to be working through its mapping in order.
 const max_plain_size = page_size / 2
@@ -16,8 +16,6 @@ pub type FaultReason = not_mapped | not_permitted
 
 // Why a transfer can't go ahead, and how far into it the first bad byte is.
 pub data Stray { reason: FaultReason, offset: Size }
-
-pub spec type Place = in_memory(Int) | in_pool(Int) | in_loan(Int, Int) | forbidden
 
 // Where one of the device's addresses leads, going by its page table and not by its cache.
 pub spec fn place_of(
@@ -31,18 +29,9 @@ pub spec fn place_of(
   entry = space.entry(page)
   if not entry.allows(direction) { return :forbidden }
   if entry.is_in_place() { return :in_memory(entry.page() * page_size + offset) }
-  if entry.is_bounced() { return start_of(entry.bounced_run(offset)) }
+  if entry.is_bounced() { return entry.bounced_place(offset) }
   some(some(loan)) = loans.get(entry.slot()) else return :forbidden
-  start_of(loan.run_from(entry.slot(), page, offset))
-}
-
-spec fn start_of(found: Run?) -> Place {
-  run = found else return :forbidden
-  match run.store {
-    :memory => :in_memory(run.at)
-    :pool => :in_pool(run.at)
-    :loan(slot) => :in_loan(slot, run.at)
-  }
+  loan.place_at(entry.slot(), page, offset)
 }
 
 pub spec fn is_allowed(
@@ -53,6 +42,34 @@ pub spec fn is_allowed(
   size: Int,
 ) -> Bool {
   every byte in address..address + size { place_of(space, loans, direction, byte) != :forbidden }
+}
+
+// Whether reading this address gives this value, from a bounce page or a byte that's lent for it.
+pub spec fn reads_as(
+  space: AddressSpace,
+  loans: [Loan?],
+  memory: [u8],
+  pool: BouncePool,
+  address: Int,
+  value: u8,
+) -> Bool {
+  match place_of(space, loans, :read, address) {
+    :in_memory(at) => is_lent(loans, at, :read) and memory.get(at) == value
+    :in_pool(at) => pool.contents().get(at) == value
+    :in_loan(_, _) | :forbidden => false
+  }
+}
+
+// Whether these are the bytes of the bounce pool from where an address leads.
+pub spec fn is_from_pool(
+  space: AddressSpace,
+  loans: [Loan?],
+  pool: BouncePool,
+  address: Int,
+  bytes: [u8],
+) -> Bool {
+  place_of(space, loans, :read, address) is :in_pool(at)
+    and every i, byte in bytes { pool.contents().get(at + i) == byte }
 }
 
 // Whether a loan accounts for every entry of the page table.
@@ -70,8 +87,15 @@ pub inline fn read(
 ) fails Stray {
   proved require is_on_loan(space, loans)
   claim space.has_same_table(old space)
-  tested claim succeeds == is_allowed(old space, loans, :read, address, into.size)
-  tested claim if fails { into == old into }
+  claim if fails {
+    into == old into and not is_allowed(old space, loans, :read, address, into.size)
+  }
+
+  claim if succeeds {
+    is_from_pool(old space, loans, pool, address, into) or every i in 0..into.size {
+      reads_as(old space, loans, memory, pool, address + i, into[i])
+    }
+  }
 
   entry = space.translate(Size(address / page_size))
   offset = Size(address % page_size)
@@ -100,11 +124,24 @@ fn read_runs(
 ) fails Stray {
   proved require is_on_loan(space, loans)
   claim space.has_same_table(old space)
+  claim succeeds == is_allowed(old space, loans, :read, address, into.size)
+  claim if fails {
+    into == old into
+  } else {
+    every i in 0..into.size {
+      reads_as(old space, loans, memory, pool, address + i, into[i])
+    }
+  }
 
   hint.no_inline()
   check(edit space, loans, :read, address, into.size)
   var done = 0
   while done < into.size {
+    invariant 0 <= done <= into.size and space.has_same_table(old space)
+    invariant every i in 0..done {
+      reads_as(old space, loans, memory, pool, address + i, into[i])
+    }
+
     run = next_run(edit space, loans, :read, address, done, into.size)
     edit target = into[done..done + run.size]
     match run.store {
@@ -133,8 +170,11 @@ pub inline fn write(
 ) fails Stray {
   proved require is_on_loan(space, loans)
   claim space.has_same_table(old space)
-  tested claim succeeds == is_allowed(old space, old loans, :write, address, bytes.size)
-  tested claim if fails { memory == old memory and identical(pool, old pool) }
+  claim if fails { memory == old memory and identical(pool, old pool) }
+  claim if fails {
+    not is_allowed(old space, old loans, :write, address, bytes.size)
+  }
+
   claim have_same_terms(loans, old loans)
   claim every at in 0..memory.size {
     memory[at] == (old memory)[at] or is_lent(old loans, at, :write)
@@ -178,6 +218,8 @@ fn write_runs(
 ) fails Stray {
   proved require is_on_loan(space, loans)
   claim space.has_same_table(old space) and have_same_terms(loans, old loans)
+  claim succeeds == is_allowed(old space, old loans, :write, address, bytes.size)
+  claim if fails { memory == old memory and identical(pool, old pool) }
   claim every at in 0..memory.size {
     memory[at] == (old memory)[at] or is_lent(old loans, at, :write)
   }
@@ -218,14 +260,17 @@ fn check(edit space: AddressSpace, loans: [Loan?], direction: Direction, address
     fails Stray {
   proved require is_on_loan(space, loans)
   claim space.has_same_table(old space)
+  claim succeeds == is_allowed(old space, loans, direction, address, size)
 
   var checked = 0
   while checked < size {
+    invariant is_allowed(old space, loans, direction, address, checked)
+
     checked += next_run(edit space, loans, direction, address, checked, size).size
   }
 }
 
-// The run that comes after a transfer's first `done` bytes.
+// The run that comes after a transfer's first `done` bytes. It stays in one device page.
 fn next_run(
   edit space: AddressSpace,
   loans: [Loan?],
@@ -236,8 +281,14 @@ fn next_run(
 ) -> Run fails Stray {
   proved require done < size and is_on_loan(space, loans)
   claim space.has_same_table(old space)
-  tested claim fails == (place_of(old space, loans, direction, address + done) == :forbidden)
+  claim fails == (place_of(old space, loans, direction, address + done) == :forbidden)
   claim if succeeds { 1 <= result.size <= size - done }
+  claim if succeeds {
+    every byte in address + done..address + done + result.size {
+      place_of(old space, loans, direction, byte) == result.place_at(byte - address - done)
+    }
+  }
+
   claim if succeeds and result.store is :memory {
     every at in result.at..result.at + result.size { is_lent(loans, at, direction) }
   }
@@ -251,7 +302,7 @@ fn next_run(
   if entry == vacant { fail Stray { reason: :not_mapped, offset: done } }
   run = run_of(entry, loans, page, offset) else fail Stray { reason: :not_mapped, offset: done }
   if not entry.allows(direction) { fail Stray { reason: :not_permitted, offset: done } }
-  Run { ..run, size: min(run.size, size - done) }
+  Run { ..run, size: min(min(run.size, page_size - offset), size - done) }
 }
 
 inline fn run_of(entry: Entry, loans: [Loan?], page: Size, offset: Int) -> Run? {

@@ -75,3 +75,27 @@ pub fn Translation.run_from(self, offset: Int) -> Run {
     Run { store: :pool, at, size: min(@tail_start, @end) - offset }
   }
 }
+
+// Where one byte is, for claims. `in_loan` holds a slot and an offset in that loan.
+pub spec type Place = in_memory(Int) | in_pool(Int) | in_loan(Int, Int) | forbidden
+
+// Where a run's byte is, counting from its first.
+pub spec fn Run.place_at(self, index: Int) -> Place {
+  match @store {
+    :memory => :in_memory(@at + index)
+    :pool => :in_pool(@at + index)
+    :loan(slot) => :in_loan(slot, @at + index)
+  }
+}
+
+pub spec fn Translation.place_at(self, offset: Int) -> Place {
+  if not @start <= offset < @end {
+    :forbidden
+  } else if offset < @lead_end {
+    :in_memory((@lead_page + 1) * page_size - @lead_end + offset)
+  } else if offset >= @tail_start {
+    :in_memory(@tail_page * page_size + offset - @tail_start)
+  } else {
+    :in_pool(@bounce_at + offset - max(@start, @lead_end))
+  }
+}
