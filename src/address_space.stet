@@ -91,21 +91,26 @@ pub inline fn AddressSpace.insert_page(edit self, page: Size, entry: Entry) {
   @pages.set(page, entry)
 }
 
-// Removes a page from the table, and makes the device forget it.
-pub inline fn AddressSpace.revoke_page(edit self, page: Size) {
-  claim not @remembers(page)
-  claim every other: Size {
-    @entry(other) == if other == page { vacant } else { (old self).entry(other) }
+// Removes the pages in first..end from the table, and makes the device forget them.
+pub inline fn AddressSpace.revoke(edit self, first: Size, end: Size) {
+  claim every page in first..end { not @remembers(page) }
+  claim every page: Size {
+    @entry(page) == if first <= page < end { vacant } else { (old self).entry(page) }
   }
 
+  if not 1 <= end - first <= 2 { return @revoke_many(first, end) }
+  @revoke_page(first)
+  if end - first == 2 { @revoke_page(first + 1) }
+}
+
+inline fn AddressSpace.revoke_page(edit self, page: Size) {
   @pages.clear(page)
 
   // Forgetting another page that's in its slot is harmless, and cheaper than testing.
   @cache[page % cache_size].page = no_page
 }
 
-// Removes the pages in first..end from the table, and makes the device forget them.
-pub fn AddressSpace.revoke(edit self, first: Size, end: Size) {
+fn AddressSpace.revoke_many(edit self, first: Size, end: Size) {
   claim every page in first..end { not @remembers(page) }
   claim every page: Size {
     @entry(page) == if first <= page < end { vacant } else { (old self).entry(page) }

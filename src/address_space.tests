@@ -26,7 +26,7 @@ test "pages that share a slot aren't confused" {
 }
 
 test "revoking forgets the pages in the range, and no others" {
-  size = each(1, 5, cache_size - 1, cache_size, cache_size + 1, 3 * cache_size)
+  size = each(1, 2, 5, cache_size - 1, cache_size, cache_size + 1, 3 * cache_size)
   first = 7
   end = first + size
   for page in [first - 1, first, first + size / 2, end - 1, end] {
@@ -37,11 +37,4 @@ test "revoking forgets the pages in the range, and no others" {
     expect space.remembers(page) == is_kept
     expect (space.translate(page) != vacant) == is_kept
   }
-}
-
-test "revoking one page forgets it, and leaves the others mapped" {
-  var space = space_with(2)
-  for page in 0..2 { _ = space.translate(page) }
-  space.revoke_page(1)
-  expect not space.remembers(1) and space.translate(1) == vacant and space.translate(0) != vacant
 }

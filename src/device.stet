@@ -4,8 +4,8 @@ import ./address_space { AddressSpace }
 import ./bounce { BouncePool }
 import ./entry { Entry, vacant }
 import ./loan { Loan, have_same_terms, is_lent, long_shape_of }
-import ./short_loan { ShortLoan }
 import ./memory { Buffer, Memory, have_byte, total_partial_size, total_size }
+import ./short_loan { ShortLoan }
 import ./transfer { FaultReason, Stray, is_allowed, is_on_loan }
 import ./translation { Access, Direction, allows, page_size }
 
@@ -76,6 +76,7 @@ pub data FaultLog { records: List<Fault> = [], dropped: Int = 0 }
 
 spec fn FaultLog.total(self) -> Int { @records.size + @dropped }
 
+// A loan stays in one slot of `loans` for as long as it lasts, so that entries can name it.
 pub type Device {
   pub readonly id: DeviceId,
   space: AddressSpace = AddressSpace.new(),
@@ -90,6 +91,7 @@ pub type Device {
   claim every held in @loans {
     if held is some(loan) { loan.serial < @next_serial }
   }
+
   claim every slot in @free_slots { slot < @loans.size and @loans[slot] is none }
   claim every i in 0..@free_slots.size {
     every j in 0..i { @free_slots[i] != @free_slots[j] }
@@ -290,14 +292,8 @@ pub fn Device.unmap(edit self, edit memory: Memory, mapping: Mapping) fails NotM
   claim @has_only_ended(old self, mapping)
 
   // Nothing is handed back or released until the device has forgotten all of the mapping's pages.
-  claim before Memory.count(_, _, _) {
-    AddressSpace.revoke returned _ or AddressSpace.revoke_page returned _
-  }
-
-  claim before BouncePool.release(_, _, _) {
-    AddressSpace.revoke returned _ or AddressSpace.revoke_page returned _
-  }
-
+  claim before Memory.count(_, _, _) { AddressSpace.revoke returned _ }
+  claim before BouncePool.release(_, _, _) { AddressSpace.revoke returned _ }
   claim if succeeds and (old self).loan_in(mapping.slot) is some(ended) {
     every page in ended.first_page..ended.first_page + ended.shape.device_pages() {
       not @space.remembers(page)
@@ -309,8 +305,7 @@ pub fn Device.unmap(edit self, edit memory: Memory, mapping: Mapping) fails NotM
 
   if edit loan.shape is :short(short) {
     // This has to come first. A remembered translation would outlive the loan.
-    @space.revoke_page(loan.first_page)
-    if short.has_two_pages() { @space.revoke_page(loan.first_page + 1) }
+    @space.revoke(loan.first_page, loan.first_page + short.device_pages())
     if allows(loan.access, :write) { short.copy_back(edit memory.bytes, edit @pool) }
     short.release(edit @pool)
     @bounce_pages_in_use -= short.device_pages()
