@@ -1,4 +1,5 @@
-// Tries the package at a real size: one mapping of a scattered 1 GiB, and then 200,000 small ones.
+// Tries the package at a real size: a memory of 4 GiB, one mapping of a scattered 1 GiB, and
+// 200,000 small ones.
 import gatekeeper { Buffer, Gatekeeper, page_size }
 
 const memory_pages = 1 << 18
@@ -60,7 +61,22 @@ fn fill_many_small_mappings(edit gate: Gatekeeper) {
   ensure(gate.bounce_pages_in_use(nic) == 0, "a bounce page is still in use")
 }
 
+// A memory this large is claimed from the host only as it's used.
+fn reach_past_4_gib() {
+  pages = (1 << 20) + 2
+  var gate = Gatekeeper.new(pages)
+  nic = gate.attach()
+  end = pages * page_size
+  for size in [3, page_size, page_size + 3] {
+    mapping = gate.map(nic, 0, [Buffer { address: end - size, size }], :write_only)
+    gate.device_write(nic, u64(size - 2), u16(size).le_bytes())
+    gate.unmap(mapping)
+    ensure(gate.memory().le16(end - 2) == u16(size), "the last bytes of a large memory are wrong")
+  }
+}
+
 fn main() {
+  reach_past_4_gib()
   var gate = Gatekeeper.new(memory_pages)
   fill_one_large_mapping(edit gate)
   fill_many_small_mappings(edit gate)

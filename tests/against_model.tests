@@ -1,7 +1,7 @@
 // A driver and two unruly devices act at random, on both the package and the model.
 import gatekeeper { Access, Buffer, DeviceId, Direction, Fault, Gatekeeper, Mapping, page_size }
 import random { Rng }
-import ./helpers { lent_pages, machine, memory_pages, pattern, seen_by, span }
+import ./helpers { lent_pages, machine, memory_pages, pattern, seen_by, span, whole_page }
 import ./model { Model }
 
 // Where mappings start: at 0, across the edge of a page table's leaf, in the same cache slots as 0,
@@ -44,7 +44,10 @@ fn Trial.map(edit self) {
 
   device = @rng.below(2)
   address = first_pages[@rng.below(first_pages.size)] * page_size + u64(@offset())
-  access = Access.all[@rng.below(3)]
+  @lend(device, address, buffers, Access.all[@rng.below(3)])
+}
+
+fn Trial.lend(edit self, device: Int, address: u64, buffers: [Buffer], access: Access) {
   refusal = @model.map(device, address, buffers, access)
   mapping = @gate.map(@ids[device], address, buffers, access) catch error {
     expect refusal == error
@@ -65,7 +68,10 @@ fn Trial.transfer(edit self, direction: Direction) {
   from = [-1, 0, 0, @rng.below(target.size), @rng.below(target.size)][@rng.below(5)]
   left = target.size - from
   size = [left + 1, left, left, @rng.below(left), min(left, 70)][@rng.below(5)]
-  address = u64.wrap(i128(target.address) + from)
+  @move(id, direction, u64.wrap(i128(target.address) + from), size)
+}
+
+fn Trial.move(edit self, id: DeviceId, direction: Direction, address: u64, size: Size) {
   bytes = pattern(size, @rng.below(251))
 
   if @model.objection(id.number, direction, address, size) is some((offset, reason)) {
@@ -111,12 +117,16 @@ fn Trial.unmap(edit self, index: Int) {
   expect lent_pages(@gate) == @model.lent_pages()
 }
 
-fn run_trial(seed: u64, steps: Int) -> Trial {
+fn Trial.new(seed: u64) -> Trial {
   var (gate, first) = machine()
   ids: List<DeviceId> = [first, gate.attach()]
   memory = pattern(memory_pages * page_size)
   gate.memory().copy_from(memory)
-  var trial = Trial { rng: random.new(seed), gate, model: Model { memory }, ids }
+  Trial { rng: random.new(seed), gate, model: Model { memory }, ids }
+}
+
+fn run_trial(seed: u64, steps: Int) -> Trial {
+  var trial = Trial.new(seed)
   for _ in 0..steps {
     match if trial.live.is_empty() { 0 } else { trial.rng.below(12) } {
       0..=2 => trial.map()
@@ -149,4 +159,56 @@ test "a long run agrees with the model, and has plenty of good and stray transfe
   set_time_limit(120s)
   trial = run_trial(1, 2000)
   expect trial.transfers > 200 and trial.faults > 200 and trial.targets.size > 100
+}
+
+// Moves the bytes of the mapping at an address, up to `limit` and a page at a time, and unmaps it.
+fn Trial.complete(edit self, address: u64, direction: Direction, limit: Size) {
+  index = @live.find_where(mapping => mapping.address == address) else return
+  size = min(@live[index].size, limit)
+  for done in 0..size by page_size {
+    @move(@live[index].device, direction, address + u64(done), min(size - done, page_size))
+  }
+
+  @unmap(index)
+}
+
+// Each packet is sent from a new leaf of the page table, so that the old ones have to be swept.
+fn send_address(number: Int) -> u64 { u64((1 << 32) + number * 70 * page_size) }
+
+test "a card and a disk at their everyday work agree with the model" {
+  set_time_limit(120s)
+  var trial = Trial.new(1)
+  ring_address: u64 = 0x10_0000 + 1000
+  trial.lend(0, ring_address, [span(page_size + 1000, 4000)], :read_write)
+  for number in 0..48 {
+    size = [64, 576, 1500][trial.rng.below(3)]
+    receive_address = u64(number % 2 * (page_size + 2048))
+    trial.complete(receive_address, :write, size)
+    trial.lend(0, receive_address, [span(number % 2 * 2048, 2048)], :write_only)
+
+    trial.complete(send_address(number - 4), :read, page_size)
+    packet = [span(3 * page_size + number % 4 * 66, 66), span(3 * page_size + 301 * number, size)]
+    trial.lend(0, send_address(number), packet, :read_only)
+
+    trial.write_as_owner()
+    trial.move(trial.ids[0], :write, ring_address + u64(number * 7 % 250 * 16), 16)
+    trial.move(trial.ids[0], :read, ring_address + u64(number * 13 % 250 * 16), 16)
+    if number % 8 == 0 {
+      trial.sync(0)
+      skipped = number % 3 / 2 * 512
+      request = [
+        span(7 * page_size + skipped, page_size - skipped),
+        whole_page(4),
+        whole_page(6),
+        span(5 * page_size, skipped),
+      ]
+      is_read = number % 16 == 0
+      trial.lend(1, 1 << 40, request, if is_read { :read_only } else { :write_only })
+      trial.complete(1 << 40, if is_read { :read } else { :write }, 3 * page_size)
+    }
+
+    expect trial.gate.memory() == trial.model.memory
+  }
+
+  expect trial.faults == 0 and trial.transfers == 46 + 44 + 96 + 18
 }
