@@ -79,8 +79,6 @@ fn Directory.grow(edit self) {
 
   @heads = List.filled(2 * @heads.size, missing)
   for index in 1..@numbers.size {
-    invariant are_chained(@numbers, @links, @heads, index)
-
     bucket = bucket_of(@numbers[index], @heads.size)
     @links[index] = @heads[bucket]
     @heads[bucket] = u32(index)

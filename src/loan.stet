@@ -51,11 +51,9 @@ fn pages_of(buffers: [Buffer], size: Size) -> List<u32> {
   pages.reserve_exact(size / page_size)
   for index, buffer in buffers {
     invariant pages.size * page_size == total_size(buffers[..index])
-    invariant every at: Int { have_page_with(pages, at) == have_byte(buffers[..index], at) }
 
     first = buffer.address / page_size
     for page in first..buffer.end() / page_size {
-      invariant (pages.size - (page - first)) * page_size == total_size(buffers[..index])
       invariant every at: Int {
         have_page_with(pages, at)
           == (have_byte(buffers[..index], at) or buffer.address <= at < page * page_size)

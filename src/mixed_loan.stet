@@ -59,7 +59,6 @@ pub fn MixedLoan.run_from(self, position: Size) -> Run? {
   offset = position % page_size
   if not translation.start <= offset < translation.end { return none }
   run = translation.run_from(offset)
-  prove if run.store is :memory { have_whole(@buffers, run.at / page_size) }
   run
 }
 

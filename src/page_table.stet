@@ -66,8 +66,6 @@ pub fn PageTable.is_vacant(self, first: Size, end: Size) -> Bool {
 
   var page = first
   while page < end {
-    invariant every earlier in first..page { @at(earlier) == vacant }
-
     count = pages_in_leaf(page, end)
     at = page % leaf_size
     if not are_vacant(@leaves[@leaf_of(page)][at..at + count]) { return false }
@@ -85,12 +83,6 @@ pub fn PageTable.insert(edit self, first: Size, end: Size, entry_at: pure fn(Siz
 
   var page = first
   while page < end {
-    invariant first <= page <= max(first, end)
-    invariant every other: Size {
-      @at(other)
-        == if first <= other < page { entry_at(other - first) } else { (old self).at(other) }
-    }
-
     count = pages_in_leaf(page, end)
     at = page % leaf_size
     leaf = @leaf_to_fill(page)

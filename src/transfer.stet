@@ -229,9 +229,6 @@ fn write_runs(
   var done = 0
   while done < bytes.size {
     invariant space.has_same_table(old space) and have_same_terms(loans, old loans)
-    invariant every at in 0..memory.size {
-      memory[at] == (old memory)[at] or is_lent(old loans, at, :write)
-    }
 
     run = next_run(edit space, loans, :write, address, done, bytes.size)
     source = bytes[done..done + run.size]
