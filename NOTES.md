@@ -38,7 +38,8 @@
   mapped again.
 - A fault doesn't disable the device. Its records are kept until they're taken, without limit unless
   `max_faults` is set. Then the earliest are kept, and the rest are counted.
-- Bounce pages are made as they're needed, outside the owner's memory. A device keeps its spare ones
-  for later mappings.
+- Bounce pages are made as they're needed, outside the owner's memory, and only their mapped bytes
+  take up room. `bounce_pages_in_use` counts the device's pages that have a bounced byte. A device
+  keeps its spare room for later mappings of about the same size.
 - A `DeviceId` or a `Mapping` means something only to the `Gatekeeper` that made it. Another may
   panic, or take it for one of its own.

@@ -53,23 +53,33 @@ make its transfers, as demo/main.stet does:
     stet build demo/main.stet -o tmp/demo && tmp/demo
 
 ## Speed
-These times are from bench/main.stet, on one core. Mapping takes time for each page and for each
-bounced byte that the device may read, but never copies a whole page.
+bench/load.stet has a network card, a disk and an accelerator share 1 GiB of memory, and make 57
+million transfers. It takes about 10 s on one core of a shared 2.1 GHz Xeon, most of it waiting for
+the host's memory, and needs 21 MiB beyond the simulated 1 GiB.
+
+These times are from bench/main.stet, on the same machine. Mapping takes time for each page and for
+each bounced byte that the device may read, but never copies a whole page. It's quickest for aligned
+pages, and for one or two buffers that come to less than a page.
 
 | Job | Time |
 |-|-:|
 | Map and unmap one page | 60 ns |
-| Map and unmap a bounced 1,500-byte packet | 85 ns |
-| Map and unmap 1 GiB, as one buffer | 0.6 ms |
-| Map and unmap 1 GiB, as 262,144 scattered pages | 5 ms |
-| Read or write 64 bytes, with a remembered translation | 8 ns |
-| Write 1 MiB (a plain copy takes 23 µs) | 25 µs |
+| Map and unmap a bounced 1,500-byte packet, to receive | 30 ns |
+| The same, to send | 60 ns |
+| Map and unmap three small buffers | 170 ns |
+| Map and unmap 1 GiB, as one buffer | 0.8 ms |
+| Map and unmap 1 GiB, as 262,144 scattered pages | 2 ms |
+| Read or write 64 bytes, with a remembered translation | 7 ns |
+| Write 1 MiB (a plain copy takes 44 µs) | 48 µs |
+
+A memory of up to 2 GiB is claimed from the host when it's made, which takes 0.2 s for each GiB, so
+that it gets huge pages. A larger one is claimed as it's used, and is slower to reach.
 
 ## What's proved
 - A device's write changes only bytes of memory that are lent to that device for writing. So does
   copying back, at a `sync` or an `unmap`.
 - Each byte that a device reads comes from a byte of memory that's lent to it for reading, or from
-  one of its own bounce pages. What those pages show it is only tested.
+  its own bounce pages. What those pages show it is only tested.
 - `map` lends exactly the buffers that it's given, with the access that it's given, and `unmap` ends
   exactly that loan. A refused `map` changes nothing.
 - Whole, aligned pages aren't bounced: a mapping bounces no more bytes than its buffers have in
@@ -77,15 +87,17 @@ bounced byte that the device may read, but never copies a whole page.
 - A device never remembers a translation that its page table has lost. `unmap` clears a mapping's
   translations before it hands anything back, and once `is_page_lent` is false, no device remembers
   a translation to that page.
-- A transfer fails exactly when the page table forbids one of its bytes. It then moves nothing, and
-  adds one fault to the device's records, or to its count of dropped ones.
+- A transfer fails only if the page table forbids one of its bytes. It then moves nothing, and adds
+  one fault to the device's records, or to its count of dropped ones.
 
 ## What's only tested
+- Every transfer that the page table forbids does fail.
 - The buffers appear end to end at the chosen address, and the range stops at their last byte.
 - A bounce page shows a device only its mapping's bytes. What it writes reaches the right place in
   the buffer, and copying back leaves the buffer's other bytes alone.
 - Which mappings are refused, what a fault record says, and that every page does get handed back.
 
-The tests compare all of that with a byte-by-byte model on random runs, and test/large.stet tries a
-1 GiB mapping and 200,000 small ones. The proofs are about calls that return. Some of the package's
-own indexes and sums are checked at run time, and would panic if it had a bug.
+The tests compare all of that with a byte-by-byte model, on random runs and on a card's and a disk's
+everyday work. test/large.stet tries a 1 GiB mapping and 200,000 small ones, and test/load.sh checks
+the whole load's answer. The proofs are about calls that return. Some of the package's own indexes
+and sums are checked at run time, and would panic if it had a bug.

@@ -344,6 +344,8 @@ pub fn Device.sync(edit self, edit memory: Memory, mapping: Mapping) fails NotMa
 
 pub fn Device.read(edit self, memory: Memory, address: u64, edit into: [u8]) fails Fault {
   claim identical(@loans, old @loans)
+
+  // To prove these, the two entries of a short loan have to be shown to agree.
   tested claim succeeds == is_allowed(old @space, old @loans, :read, address, into.size)
   tested claim if succeeds {
     every i in 0..into.size { (old self).may_have_read(memory.bytes, address + i, into[i]) }

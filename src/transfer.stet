@@ -310,7 +310,7 @@ inline fn run_of(entry: Entry, loans: [Loan?], page: Size, offset: Int) -> Run? 
 }
 
 // The pages of memory that a device would reach next, if it carried on after a transfer's first
-// `done` bytes. Those end at `at` in memory, whose page stands in where there's no other.
+// `done` bytes. The next byte is at `at` in memory, and its page stands in where there's no other.
 fn pages_after(
   space: AddressSpace,
   loans: [Loan?],
@@ -331,9 +331,8 @@ fn pages_after(
         and loans[entry.slot()] is some(loan)
         and loan.shape is :mixed(mixed) {
       // Its pages are out of step with the device's, and the rest are quicker to find in the loan.
-      for i, translation in mixed.translations[later - loan.first_page..].first_items(
-        streaming.depth - k
-      ) {
+      rest = mixed.translations[later - loan.first_page..]
+      for i, translation in rest.first_items(streaming.depth - k) {
         if translation.page_at(position % page_size) is some(found) { upcoming[k + i] = found }
       }
 

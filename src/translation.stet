@@ -16,8 +16,8 @@ pub table allows(access: Access, direction: Direction) -> Bool {
   _           | _      => true
 }
 
-// A page table's entry. Buffers are packed end to end, so a whole page of memory may straddle two
-// of the device's pages. Each device page therefore has up to three parts, any of which can be
+// One page of a mixed loan. Buffers are packed end to end, so a whole page of memory may straddle
+// two of the device's pages. Each device page therefore has up to three parts, any of which can be
 // empty:
 //
 //     0          lead_end                 tail_start         page_size
@@ -36,7 +36,7 @@ pub data Translation {
   bounce_at: Size = 0,
 } where lead_end <= end
 
-// Whether an entry leads to any byte of this page of memory.
+// Whether it leads to any byte of this page of memory.
 pub spec fn Translation.reaches(self, page: Int) -> Bool {
   (@lead_end > 0 and @lead_page == page) or (@tail_start < page_size and @tail_page == page)
 }
