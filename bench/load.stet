@@ -5,7 +5,6 @@
 // The devices take turns, each with the work of BURST packets, which is 32 by default. Name parts
 // (receive, send, ring, disk, accelerator) to run only those. It prints a checksum of what the
 // devices read and of the memory that they leave, so that two builds can be compared.
-import arrays
 import gatekeeper { Access, Buffer, DeviceId, Gatekeeper, Mapping, page_size }
 
 const packets = 10_000_000
@@ -203,15 +202,18 @@ fn Accelerator.access(self, edit machine: Machine) {
   }
 }
 
+fn is_chosen(arguments: [Setting], part: Str) -> Bool {
+  arguments.size < 2 or arguments.any(argument => argument == part)
+}
+
 fn main() {
   arguments = Env.args()
   burst = max(arguments.first()?.to_int() else 32, 1)
-  [receives, sends, has_ring, has_disk, has_accelerator] = arrays.map(
-    ["receive", "send", "ring", "disk", "accelerator"],
-    part => {
-      arguments.size < 2 or arguments.any(argument => argument == part)
-    },
-  )
+  receives = is_chosen(arguments, "receive")
+  sends = is_chosen(arguments, "send")
+  has_ring = is_chosen(arguments, "ring")
+  has_disk = is_chosen(arguments, "disk")
+  has_accelerator = is_chosen(arguments, "accelerator")
 
   var machine = Machine {
     gate: Gatekeeper.new(4 * quarter_pages),

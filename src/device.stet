@@ -1,5 +1,4 @@
 // All that the gatekeeper keeps for one device, and the mappings that it holds.
-import hint
 import ./address_space { AddressSpace }
 import ./bounce { BouncePool }
 import ./entry { Entry, vacant }
@@ -243,7 +242,6 @@ fn Device.map_long(
   pieces: [Buffer],
   access: Access,
 ) -> Mapping fails MapError {
-  hint.no_inline()
   if pieces.find_where(piece => not memory.contains(piece)) is some(index) {
     fail :outside_memory(index)
   }
@@ -319,7 +317,6 @@ pub fn Device.unmap(edit self, edit memory: Memory, mapping: Mapping) fails NotM
 }
 
 fn Device.end_long(edit self, edit memory: Memory, slot: Size) {
-  hint.no_inline()
   some(loan) = edit @loans[slot] else panic("the loan has ended")
 
   // This has to come first. A remembered translation would outlive the loan.

@@ -3,7 +3,6 @@
 //
 // A leaf that empties stays where it is, since drivers tend to use the same addresses again. The
 // empty ones are swept away whenever the number of leaves has doubled.
-import hint
 import ./directory { Directory, missing }
 import ./entry { Entry, vacant }
 
@@ -143,7 +142,6 @@ fn PageTable.add_leaf(edit self, number: Size) -> u32 {
   claim missing < result < @leaves.size and @index.numbers[result] == number
   claim every other: Size { @at(other) == (old self).at(other) }
 
-  hint.no_inline()
   if @leaves.size >= @sweep_size { @sweep() }
   @leaves.push([vacant; leaf_size])
   @index.add(number)

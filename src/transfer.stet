@@ -1,7 +1,6 @@
 // A device's reads and writes. Each is checked from end to end before any byte moves.
 //
 // Most lie within what one entry describes, and need only that. The rest go a run at a time.
-import hint
 import ./address_space { AddressSpace }
 import ./bounce { BouncePool }
 import ./entry { Entry, vacant }
@@ -133,7 +132,6 @@ fn read_runs(
     }
   }
 
-  hint.no_inline()
   check(edit space, loans, :read, address, into.size)
   var done = 0
   while done < into.size {
@@ -224,7 +222,6 @@ fn write_runs(
     memory[at] == (old memory)[at] or is_lent(old loans, at, :write)
   }
 
-  hint.no_inline()
   check(edit space, loans, :write, address, bytes.size)
   var done = 0
   while done < bytes.size {
