@@ -102,14 +102,8 @@ pub fn Gatekeeper.sync(edit self, mapping: Mapping) fails NotMapped {
 // A device fills `into` from its own addresses. If any byte is out of its reach, none is read.
 pub fn Gatekeeper.device_read(edit self, id: DeviceId, address: u64, edit into: [u8]) fails Fault {
   claim @memory() == (old self).memory() and @others_are_unchanged(old self, id)
-  tested claim if succeeds {
-    every i in 0..into.size {
-      (old self).device(id).may_have_read(@memory(), address + i, into[i])
-    }
-  }
-
   claim if succeeds {
-    (old self).device(id).has_bounced(address, into) or every i in 0..into.size {
+    every i in 0..into.size {
       (old self).device(id).may_have_read(@memory(), address + i, into[i])
     }
   } else {

@@ -6,10 +6,7 @@ import ./loan { Loan, have_same_terms, is_lent, long_shape_of }
 import ./memory { Buffer, Memory, have_byte, total_partial_size, total_size }
 import ./short_loan { ShortLoan }
 import ./transfer { FaultReason, Stray, is_allowed, is_on_loan }
-import ./translation { Access, Direction, allows, page_size }
-
-// The number of pages that 64-bit addresses can name.
-const page_limit = 1 << 52
+import ./translation { Access, Direction, allows, page_limit, page_size }
 
 pub type DeviceId { pub readonly number: Size }
 pub DeviceId is Equal
@@ -149,11 +146,6 @@ pub spec fn Device.may_have_read(self, memory: [u8], address: Int, value: u8) ->
   transfer.reads_as(@space, @loans, memory, @pool, address, value)
 }
 
-// Whether a read's bytes all came from the device's own bounce pages.
-pub spec fn Device.has_bounced(self, address: Int, bytes: [u8]) -> Bool {
-  transfer.is_from_pool(@space, @loans, @pool, address, bytes)
-}
-
 pub fn Device.new(number: Size, max_faults: Size?) -> Device {
   claim every at: Int {
     every direction: Direction { not result.holds(at, direction) }
@@ -231,6 +223,8 @@ inline fn Device.map_short(
   serial = @next_serial
   @next_serial += 1
   @loans[slot] = Loan { serial, first_page, access, shape: :short(short) }
+  spec added = Loan { serial, first_page, access, shape: :short(short) }
+  proof transfer.adding_keeps_on_loan(old @space, old @loans, @space, @loans, slot, added)
   if allows(access, :read) { short.copy_in(memory.bytes, edit @pool) }
   Mapping { device: @id, address, size: short.size(), bounced_size: short.size(), slot, serial }
 }
@@ -270,7 +264,9 @@ fn Device.map_long(
   bounced_size = loan.shape.bounced_size()
   slot = @take_slot()
   @space.insert(first_page, end_page, index => loan.entry_at(slot, index))
+  spec added = loan
   @loans[slot] = loan
+  proof transfer.adding_keeps_on_loan(old @space, old @loans, @space, @loans, slot, added)
   Mapping { device: @id, address, size, bounced_size, slot, serial }
 }
 
@@ -309,21 +305,19 @@ pub fn Device.unmap(edit self, edit memory: Memory, mapping: Mapping) fails NotM
     @bounce_pages_in_use -= short.device_pages()
     short.count(edit memory, :hand_back)
   } else {
-    @end_long(edit memory, mapping.slot)
+    @bounce_pages_in_use -= loan.bounce_pages()
+    end_long(edit loan, edit @space, edit @pool, edit memory)
   }
 
   @loans[mapping.slot] = none
   @free_slots.push(mapping.slot)
 }
 
-fn Device.end_long(edit self, edit memory: Memory, slot: Size) {
-  some(loan) = edit @loans[slot] else panic("the loan has ended")
-
+fn end_long(edit loan: Loan, edit space: AddressSpace, edit pool: BouncePool, edit memory: Memory) {
   // This has to come first. A remembered translation would outlive the loan.
-  @space.revoke(loan.first_page, loan.end_page())
-  loan.copy_back(edit memory.bytes, edit @pool)
-  loan.release(edit @pool)
-  @bounce_pages_in_use -= loan.bounce_pages()
+  space.revoke(loan.first_page, loan.end_page())
+  loan.copy_back(edit memory.bytes, edit pool)
+  loan.release(edit pool)
   loan.count(edit memory, :hand_back)
 }
 
@@ -341,18 +335,11 @@ pub fn Device.sync(edit self, edit memory: Memory, mapping: Mapping) fails NotMa
 
 pub fn Device.read(edit self, memory: Memory, address: u64, edit into: [u8]) fails Fault {
   claim identical(@loans, old @loans)
-
-  // To prove these, the two entries of a short loan have to be shown to agree.
-  tested claim succeeds == is_allowed(old @space, old @loans, :read, address, into.size)
-  tested claim if succeeds {
-    every i in 0..into.size { (old self).may_have_read(memory.bytes, address + i, into[i]) }
-  }
-
+  claim succeeds == is_allowed(old @space, old @loans, :read, address, into.size)
   claim if succeeds {
-    (old self).has_bounced(address, into)
-      or every i in 0..into.size { (old self).may_have_read(memory.bytes, address + i, into[i]) }
+    every i in 0..into.size { (old self).may_have_read(memory.bytes, address + i, into[i]) }
   } else {
-    into == old into and not is_allowed(old @space, old @loans, :read, address, into.size)
+    into == old into
   }
 
   claim @faults.total() == (old @faults).total() + Int(fails)
@@ -365,11 +352,9 @@ pub fn Device.read(edit self, memory: Memory, address: u64, edit into: [u8]) fai
 pub fn Device.write(edit self, edit memory: Memory, address: u64, bytes: [u8]) fails Fault {
   claim (old self).may_have_made(old memory.bytes, memory.bytes)
     and have_same_terms(@loans, old @loans)
-  tested claim succeeds == is_allowed(old @space, old @loans, :write, address, bytes.size)
+  claim succeeds == is_allowed(old @space, old @loans, :write, address, bytes.size)
   claim if fails {
-    memory.bytes == old memory.bytes
-      and identical(@pool, old @pool)
-      and not is_allowed(old @space, old @loans, :write, address, bytes.size)
+    memory.bytes == old memory.bytes and identical(@pool, old @pool)
   }
 
   claim @faults.total() == (old @faults).total() + Int(fails)

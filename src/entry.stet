@@ -50,7 +50,9 @@ pub fn Entry.in_place(access: Access, page: u32) -> Entry {
 // page. Returns none if `at` is too far into the pool for an entry to say.
 pub fn Entry.bounced(access: Access, start: Size, end: Size, at: Size) -> Entry? {
   require start < page_size, end < 2 * page_size
-  claim if result is some(entry) { entry.grants(access) and entry.is_bounced() }
+  claim if result is some(entry) {
+    entry.grants(access) and entry.is_bounced() and entry.has_window(start, end, at)
+  }
 
   if at >= 1 << (64 - at_shift) { return none }
   window = u64(at) << at_shift | u64(end) << end_shift | u64(start) << flag_bits
@@ -79,6 +81,10 @@ fn Entry.start(self) -> Int { Int((@bits >> flag_bits) % page_size) }
 fn Entry.end(self) -> Int { Int((@bits >> end_shift) % (2 * page_size)) }
 
 fn Entry.at(self) -> Int { Int(@bits >> at_shift) }
+
+pub spec fn Entry.has_window(self, start: Int, end: Int, at: Int) -> Bool {
+  @start() == start and @end() == end and @at() == at
+}
 
 pub spec fn Entry.bounced_place(self, offset: Int) -> Place {
   if @start() <= offset < @end() { :in_pool(@at() + offset - @start()) } else { :forbidden }

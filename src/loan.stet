@@ -105,6 +105,17 @@ pub spec fn Shape.reaches(self, page: Int) -> Bool {
   }
 }
 
+// Whether one of the device's pages, counting from the loan's first, is just this page of memory.
+pub spec fn Shape.has_in_place(self, index: Int, page: Int) -> Bool {
+  match self {
+    :short(_) => false
+    :aligned(pages) => pages.get(index) is some(found) and found == page
+    :mixed(mixed) => mixed.translations.get(index) is some(found)
+      and found.lead_end == page_size
+      and found.lead_page == page
+  }
+}
+
 // Whether the two lend the same buffers, at the same place and for the same uses.
 pub spec fn Loan.has_same_terms(self, other: Loan) -> Bool {
   @serial == other.serial
@@ -168,11 +179,19 @@ pub inline fn Loan.entry_at(self, slot: Size, index: Size) -> Entry {
   }
 }
 
+// Whether the loan has this page of the device's addresses.
+pub spec fn Loan.covers(self, page: Int) -> Bool {
+  @first_page <= page < @first_page + @shape.device_pages()
+}
+
 // Whether the loan in this slot accounts for an entry of the page table.
 pub spec fn Loan.explains(self, slot: Int, page: Int, entry: Entry) -> Bool {
-  @first_page <= page < @first_page + @shape.device_pages()
+  index = page - @first_page
+  @covers(page)
     and entry.grants(@access)
-    and (not entry.is_in_place() or @shape.reaches(entry.page()))
+    and (not entry.is_in_place()
+      or (@shape.reaches(entry.page()) and @shape.has_in_place(index, entry.page())))
+    and (not entry.is_bounced() or (@shape is :short(short) and short.is_behind(entry, index)))
     and (not entry.is_via_loan() or entry.slot() == slot)
 }
 
@@ -244,6 +263,13 @@ pub inline fn Loan.release(self, edit pool: BouncePool) {
 
 // The rest are about all of a device's loans, by slot.
 
+pub spec fn loan_in(loans: [Loan?], slot: Int) -> Loan? { loans.get(slot) else none }
+
+pub spec fn differ_only_in(loans: [Loan?], before: [Loan?], slot: Int) -> Bool {
+  loans.size >= before.size
+    and every other, held in loans { other == slot or identical(held, loan_in(before, other)) }
+}
+
 // Whether a byte of memory is in a buffer that's on loan, for use in this direction.
 pub spec fn is_lent(loans: [Loan?], at: Int, direction: Direction) -> Bool {
   any held in loans {
@@ -261,7 +287,18 @@ pub spec fn have_same_terms(loans: [Loan?], before: [Loan?]) -> Bool {
   }
 }
 
-pub spec fn is_explained(loans: [Loan?], page: Int, entry: Entry) -> Bool {
-  entry == vacant
-    or any slot, held in loans { held is some(loan) and loan.explains(slot, page, entry) }
+// Whether some loan has this page of the device's addresses.
+pub spec fn is_covered(loans: [Loan?], page: Int) -> Bool {
+  any held in loans { held is some(loan) and loan.covers(page) }
+}
+
+// Whether each page of the device's addresses belongs to one loan at most.
+pub spec fn are_apart(loans: [Loan?]) -> Bool {
+  every slot, held in loans {
+    every other_slot, other in loans {
+      if slot != other_slot and held is some(a) and other is some(b) {
+        every page: Size { not (a.covers(page) and b.covers(page)) }
+      }
+    }
+  }
 }

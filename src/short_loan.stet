@@ -42,9 +42,11 @@ type Stage = unused | filled(Size, Offset) | marked(Size)
 
 // The first byte is at `start` in the device's first page.
 pub type ShortLoan { first: Piece, second: Piece, start: Offset, stage: Stage }
+  claim @start < page_size and 0 < @first.size + @second.size < page_size
 
 // Returns none for buffers of any other shape, including those that can't be mapped.
 pub inline fn ShortLoan.of(buffers: [Buffer], start: Offset, memory: Memory) -> ShortLoan? {
+  proved require start < page_size
   claim if result is some(short) {
     short.size() == total_size(buffers) == total_partial_size(buffers) and short.size() > 0
   }
@@ -83,9 +85,13 @@ pub spec fn ShortLoan.count_on(self, page: Int) -> Int {
   Int(@first.buffer().touches(page)) + Int(@second.buffer().touches(page))
 }
 
-// Whether the two differ only in their stages.
-pub spec fn ShortLoan.has_same_terms(self, other: ShortLoan) -> Bool {
-  @first == other.first and @second == other.second and @start == other.start
+// Whether the two differ only in their stages. Entries may lead straight to a block that's
+// `marked`, so that stage is the last.
+pub spec fn ShortLoan.has_same_terms(self, earlier: ShortLoan) -> Bool {
+  @first == earlier.first
+    and @second == earlier.second
+    and @start == earlier.start
+    and (earlier.stage is not :marked(_) or @stage == earlier.stage)
 }
 
 pub fn ShortLoan.size(self) -> Size { Int(@first.size) + @second.size }
@@ -109,8 +115,17 @@ pub inline fn ShortLoan.count(self, edit memory: Memory, change: Change) {
 pub inline fn ShortLoan.entry_at(self, access: Access, slot: Size, index: Size) -> Entry {
   claim result.grants(access) and not result.is_in_place()
   claim if result.is_via_loan() { result.slot() == slot }
+  claim if result.is_bounced() and index < @device_pages() { @is_behind(result, index) }
 
   @direct_entry_at(access, index) else Entry.via_loan(access, slot)
+}
+
+// Whether a bounced entry for the first or second of the device's pages leads to the loan's block.
+pub spec fn ShortLoan.is_behind(self, entry: Entry, index: Int) -> Bool {
+  :marked(block) = @stage else return false
+  end = @start + @size()
+  if index == 0 { return entry.has_window(@start, end, block) }
+  entry.has_window(0, end - page_size, block + page_size - @start)
 }
 
 inline fn ShortLoan.direct_entry_at(self, access: Access, index: Size) -> Entry? {

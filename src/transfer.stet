@@ -4,9 +4,9 @@
 import ./address_space { AddressSpace }
 import ./bounce { BouncePool }
 import ./entry { Entry, vacant }
-import ./loan { Loan, have_same_terms, is_explained, is_lent }
+import ./loan { Loan, are_apart, differ_only_in, have_same_terms, is_covered, is_lent, loan_in }
 import ./streaming { Upcoming }
-import ./translation { Direction, Place, Run, page_size }
+import ./translation { Direction, Place, Run, page_limit, page_size }
 
 // A device that moves more than this at once is taken to be working through its mapping in order.
 const max_plain_size = page_size / 2
@@ -59,21 +59,44 @@ pub spec fn reads_as(
   }
 }
 
-// Whether these are the bytes of the bounce pool from where an address leads.
-pub spec fn is_from_pool(
-  space: AddressSpace,
-  loans: [Loan?],
-  pool: BouncePool,
-  address: Int,
-  bytes: [u8],
-) -> Bool {
-  place_of(space, loans, :read, address) is :in_pool(at)
-    and every i, byte in bytes { pool.contents().get(at + i) == byte }
+// Whether the page table has just the loans' pages, and each entry leads where its loan says.
+pub spec fn is_on_loan(space: AddressSpace, loans: [Loan?]) -> Bool {
+  are_apart(loans)
+    and (every page: Size { space.entry(page) == vacant or is_covered(loans, page) })
+    and every slot, held in loans {
+      if held is some(loan) {
+        loan.first_page + loan.shape.device_pages() <= page_limit and every page: Size {
+          if loan.covers(page) { loan.explains(slot, page, space.entry(page)) }
+        }
+      }
+    }
 }
 
-// Whether a loan accounts for every entry of the page table.
-pub spec fn is_on_loan(space: AddressSpace, loans: [Loan?]) -> Bool {
-  every page: Size { is_explained(loans, page, space.entry(page)) }
+// A new loan can take vacant pages.
+pub proof fn adding_keeps_on_loan(
+  old_space: AddressSpace,
+  old_loans: [Loan?],
+  space: AddressSpace,
+  loans: [Loan?],
+  slot: Size,
+  loan: Loan,
+) {
+  require is_on_loan(old_space, old_loans) and loan_in(old_loans, slot) is none
+  require differ_only_in(loans, old_loans, slot) and identical(loan_in(loans, slot), loan)
+  require loan.first_page + loan.shape.device_pages() <= page_limit
+  require every page: Size {
+    if loan.covers(page) {
+      old_space.entry(page) == vacant and loan.explains(slot, page, space.entry(page))
+    } else {
+      space.entry(page) == old_space.entry(page)
+    }
+  }
+
+  claim is_on_loan(space, loans)
+
+  prove every page: Size { not (loan.covers(page) and is_covered(old_loans, page)) }
+  prove are_apart(loans)
+  prove every page: Size { space.entry(page) == vacant or is_covered(loans, page) }
 }
 
 pub inline fn read(
@@ -86,12 +109,11 @@ pub inline fn read(
 ) fails Stray {
   proved require is_on_loan(space, loans)
   claim space.has_same_table(old space)
+  claim succeeds == is_allowed(old space, loans, :read, address, into.size)
   claim if fails {
-    into == old into and not is_allowed(old space, loans, :read, address, into.size)
-  }
-
-  claim if succeeds {
-    is_from_pool(old space, loans, pool, address, into) or every i in 0..into.size {
+    into == old into
+  } else {
+    every i in 0..into.size {
       reads_as(old space, loans, memory, pool, address + i, into[i])
     }
   }
@@ -169,10 +191,7 @@ pub inline fn write(
   proved require is_on_loan(space, loans)
   claim space.has_same_table(old space)
   claim if fails { memory == old memory and identical(pool, old pool) }
-  claim if fails {
-    not is_allowed(old space, old loans, :write, address, bytes.size)
-  }
-
+  claim succeeds == is_allowed(old space, old loans, :write, address, bytes.size)
   claim have_same_terms(loans, old loans)
   claim every at in 0..memory.size {
     memory[at] == (old memory)[at] or is_lent(old loans, at, :write)

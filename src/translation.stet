@@ -2,6 +2,9 @@
 
 pub const page_size = 4096
 
+// The number of pages that 64-bit addresses can name.
+pub const page_limit = 1 << 52
+
 // A position in a page, or the page's end.
 pub type Offset = u16 where it <= page_size
 
