@@ -28,6 +28,15 @@ pub fn BouncePool.new() -> BouncePool { BouncePool {} }
 
 pub spec fn BouncePool.contents(self) -> [u8] { @bytes }
 
+pub spec fn BouncePool.byte_at(self, at: Int) -> u8 { @bytes.get(at) else 0 }
+
+// Whether the device has written this byte since it was last collected.
+pub spec fn BouncePool.is_marked(self, at: Int) -> Bool { is_set(@written, at) }
+
+spec fn is_set(words: [u64], at: Int) -> Bool {
+  at >= 0 and words.get(at / word_size) is some(word) and has_bit(word, at % word_size)
+}
+
 fn class_of(size: Size) -> Size {
   require size > 0
 
@@ -66,17 +75,31 @@ pub inline fn BouncePool.release(edit self, block: Size, size: Size) {
 // Stores the owner's bytes for the device to read.
 pub fn BouncePool.fill(edit self, at: Size, bytes: [u8]) {
   require at + bytes.size <= @bytes.size
+  claim every i: Int { @is_marked(i) == (old self).is_marked(i) }
+  claim every i: Int {
+    @byte_at(i) == if at <= i < at + bytes.size { bytes[i - at] } else { (old self).byte_at(i) }
+  }
 
   @bytes[at..at + bytes.size].copy_from(bytes)
 }
 
 pub fn BouncePool.read(self, at: Size, edit into: [u8]) {
+  claim at + into.size <= @contents().size
+  claim every i, byte in into { byte == @byte_at(at + i) }
+
   into.copy_from(@bytes[at..at + into.size])
 }
 
 // Stores the device's bytes for the owner to collect.
 pub inline fn BouncePool.write(edit self, at: Size, bytes: [u8]) {
   require at + bytes.size <= @bytes.size
+  claim every i: Int {
+    @is_marked(i) == ((old self).is_marked(i) or at <= i < at + bytes.size)
+  }
+
+  claim every i: Int {
+    @byte_at(i) == if at <= i < at + bytes.size { bytes[i - at] } else { (old self).byte_at(i) }
+  }
 
   @fill(at, bytes)
   @mark(at, bytes.size)
@@ -84,6 +107,11 @@ pub inline fn BouncePool.write(edit self, at: Size, bytes: [u8]) {
 
 // Records that the device has written these bytes.
 pub inline fn BouncePool.mark(edit self, at: Size, size: Size) {
+  claim @contents() == (old self).contents()
+  claim every i: Int {
+    @is_marked(i) == ((old self).is_marked(i) or at <= i < at + size)
+  }
+
   if 1 <= size <= word_size {
     set_few_bits(edit @written, at, size)
   } else {
@@ -94,9 +122,28 @@ pub inline fn BouncePool.mark(edit self, at: Size, size: Size) {
 // Copies out the bytes that the device has written since they were last collected, and leaves the
 // rest of `into` alone.
 pub fn BouncePool.collect(edit self, at: Size, edit into: [u8]) {
+  claim @contents() == (old self).contents()
+  claim every i: Int {
+    @is_marked(i) == ((old self).is_marked(i) and not at <= i < at + into.size)
+  }
+
+  claim every i, byte in into {
+    byte == if (old self).is_marked(at + i) { @byte_at(at + i) } else { (old into)[i] }
+  }
+
   end = at + into.size
   var start = skip_bits(@written, at, end, 0)
   while start < end {
+    invariant at <= start <= end and @bytes == old @bytes
+    invariant every i: Int {
+      @is_marked(i) == ((old self).is_marked(i) and not at <= i < start)
+    }
+
+    invariant every i, byte in into {
+      is_collected = at + i < start and (old self).is_marked(at + i)
+      byte == if is_collected { @byte_at(at + i) } else { (old into)[i] }
+    }
+
     stop = skip_bits(@written, start, end, u64.max_value())
     @read(start, edit into[start - at..stop - at])
     set_bits(edit @written, start, stop, 0)
@@ -107,6 +154,9 @@ pub fn BouncePool.collect(edit self, at: Size, edit into: [u8]) {
 // This has no branch on whether the bits cross into a second word, which can't be predicted.
 inline fn set_few_bits(edit words: [u64], start: Size, count: Size) {
   require 1 <= count <= word_size
+  claim every i: Int {
+    is_set(words, i) == (is_set(old words, i) or start <= i < start + count)
+  }
 
   bits = u64.max_value() >> (word_size - count)
   words[start / word_size] |= bits <<% (start % word_size)
@@ -115,6 +165,11 @@ inline fn set_few_bits(edit words: [u64], start: Size, count: Size) {
 
 // Makes the bits in start..end match `pattern`, which is all ones or all zeros.
 fn set_bits(edit words: [u64], start: Size, end: Size, pattern: u64) {
+  proved require pattern == 0 or pattern == u64.max_value()
+  claim every i: Int {
+    is_set(words, i) == if start <= i < end { pattern != 0 } else { is_set(old words, i) }
+  }
+
   if start >= end { return }
   first = start / word_size
   last = (end - 1) / word_size
@@ -133,8 +188,15 @@ fn blend(word: u64, pattern: u64, mask: u64) -> u64 { (word & ~mask) | (pattern 
 
 // Returns the first position in start..end whose bit differs from `pattern`, or else `end`.
 fn skip_bits(words: [u64], start: Size, end: Size, pattern: u64) -> Size {
+  proved require start <= end and (pattern == 0 or pattern == u64.max_value())
+  claim start <= result <= end
+  claim every i in start..result { is_set(words, i) == (pattern != 0) }
+  claim result == end or is_set(words, result) != (pattern != 0)
+
   var at = start
   while at < end {
+    invariant start <= at and every i in start..min(at, end) { is_set(words, i) == (pattern != 0) }
+
     differing = (words[at / word_size] ^ pattern) >> (at % word_size)
     if differing != 0 { return min(at + differing.trailing_zeros(), end) }
     at += word_size - at % word_size
