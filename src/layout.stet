@@ -1,7 +1,7 @@
 // Packs scattered buffers end to end into device pages. Whole pages of memory are mapped in place,
 // and what's left at either end of a buffer gets room in a bounce page.
-import ./memory { Buffer, are_well_formed, total_partial_size, total_size }
-import ./translation { Access, Offset, Translation, page_size }
+import ./memory { Buffer, addresses_of, are_well_formed, total_partial_size, total_size }
+import ./translation { Access, Offset, Place, Translation, page_size, place_in }
 
 // Part of a buffer, and the position of its stand-in in the bounce pool.
 pub data Bounced { address: Size, size: Size, at: Size }
@@ -22,6 +22,53 @@ pub spec fn are_remnants(bounced: [Bounced], buffers: [Buffer]) -> Bool {
   }
 }
 
+// What a layout is meant to do, byte by byte. A position counts from the start of the device's
+// first page, and the mapping's bytes have those from `start` on. `homes` has their addresses in
+// memory. The stand-ins go end to end from `block`, and `positions` says which byte each one stands
+// for.
+pub spec data Plan { start: Int, block: Int, homes: List<Int> = [], positions: List<Int> = [] }
+
+pub spec fn Plan.end(self) -> Int { @start + @homes.size }
+
+pub spec fn Plan.block_end(self) -> Int { @block + @positions.size }
+
+pub spec fn Plan.home_of(self, position: Int) -> Int { @homes.get(position - @start) else -1 }
+
+// The position of the byte whose stand-in is here in the pool.
+pub spec fn Plan.position_of(self, at: Int) -> Int { @positions.get(at - @block) else -1 }
+
+// Whether each byte leads to its home or to a stand-in of its own, and nothing else leads anywhere.
+pub spec fn Plan.is_met_by(self, entries: [Translation]) -> Bool {
+  (every position: Int {
+    is_mapped = @start <= position < @end()
+    match place_in(entries, position) {
+      :in_memory(at) => is_mapped and at == @home_of(position)
+      :in_pool(at) => is_mapped and @block <= at < @block_end() and @position_of(at) == position
+      :in_loan(_, _) => false
+      :forbidden => not is_mapped
+    }
+  })
+    and every at in @block..@block_end() {
+      @start <= @position_of(at) < @end() and place_in(entries, @position_of(at)) == :in_pool(at)
+    }
+}
+
+// Whether the pieces fill the block in order, and pair each stand-in with its home.
+pub spec fn Plan.is_copied_by(self, pieces: [Bounced]) -> Bool {
+  @edge(pieces, pieces.size) == @block_end() and every index, piece in pieces {
+    piece.at == @edge(pieces, index)
+      and @block <= piece.at < piece.at + piece.size <= @block_end()
+      and every at in piece.at..piece.at + piece.size {
+        @home_of(@position_of(at)) == piece.address + at - piece.at
+      }
+  }
+}
+
+// Where the stand-ins of the first few pieces end.
+pub spec fn Plan.edge(self, pieces: [Bounced], count: Int) -> Int {
+  if pieces.get(count - 1) is some(last) { last.at + last.size } else { @block }
+}
+
 // `open` is the entry that's being filled, and the next byte goes at its `end`. If that byte is
 // bounced, its stand-in is at `next_at`.
 pub type Layout {
@@ -31,6 +78,7 @@ pub type Layout {
   pub bounce_pages: Size = 0,
   open: Translation,
   next_at: Size,
+  pub plan: ProofOnly<Plan>,
 }
 
 pub spec fn Layout.reaches(self, page: Int) -> Bool {
@@ -42,10 +90,17 @@ pub spec fn Layout.bounced_size(self) -> Int { @bounced.sum(piece => piece.size)
 // Where the next byte goes, counting from the start of the first page.
 spec fn Layout.position(self) -> Int { @entries.size * page_size + @open.end }
 
-// The open entry has room, only the first entry can start late, and all have the same access.
+spec fn Layout.place_at(self, position: Int) -> Place { place_in(@entries + [@open], position) }
+
+// The open entry has room, and any stand-ins that it has were the last to be given out. Only the
+// first entry can start late, and all have the same access.
 spec fn Layout.is_orderly(self) -> Bool {
   @open.start <= @open.end < page_size
     and (@entries.is_empty() or @open.start == 0)
+    and (@open.lead_end == 0 or @open.start == 0)
+    and @open.tail_start == page_size
+    and (@open.end == max(@open.start, @open.lead_end)
+      or @open.bounce_at + @open.end - max(@open.start, @open.lead_end) == @next_at)
     and every entry in @entries { entry.access == @open.access }
 }
 
@@ -54,6 +109,20 @@ spec fn Layout.has_advanced(self, before: Layout, size: Int) -> Bool {
     and @position() == before.position() + size
     and @open.access == before.open.access
     and @open.start <= before.open.start
+}
+
+spec fn Layout.follows_plan(self) -> Bool {
+  0 <= @plan.start <= @plan.end() == @position()
+    and @plan.block_end() == @next_at
+    and @plan.is_met_by(@entries + [@open])
+    and @plan.is_copied_by(@bounced)
+}
+
+// Whether the plan has gained the bytes of memory in start..end.
+spec fn Plan.has_gained(self, before: Plan, start: Int, end: Int) -> Bool {
+  @start == before.start
+    and @block == before.block
+    and @homes == before.homes + range_list(start, end)
 }
 
 // The first byte goes at `start` in the first page, and the stand-ins go end to end from `block`.
@@ -70,12 +139,25 @@ pub fn lay_out(buffers: [Buffer], start: Offset, access: Access, block: Size) ->
   claim are_remnants(result.bounced, buffers)
   claim result.bounced_size() == total_partial_size(buffers)
 
-  var layout = Layout { open: Translation { access, start, end: start }, next_at: block }
+  // The buffers appear end to end.
+  claim result.plan.start == start and result.plan.homes == addresses_of(buffers)
+  claim result.plan.block == block and result.plan.positions.size == total_partial_size(buffers)
+  claim result.plan.is_met_by(result.entries) and result.plan.is_copied_by(result.bounced)
+
+  var layout = Layout {
+    open: Translation { access, start, end: start },
+    next_at: block,
+    plan: proof_only(Plan { start, block }),
+  }
+
   layout.entries.reserve(buffers.size + 1)
   for index, buffer in buffers {
     invariant layout.is_orderly() and layout.open.access == access and layout.open.start <= start
     invariant layout.position() == start + total_size(buffers[..index])
     invariant layout.bounced_size() == total_partial_size(buffers[..index])
+    invariant layout.next_at == block + layout.bounced_size() and layout.follows_plan()
+    invariant layout.plan.start == start and layout.plan.block == block
+    invariant layout.plan.homes == addresses_of(buffers[..index])
 
     first_whole = buffer.address.ceil_div(page_size)
     end_whole = buffer.end() / page_size
@@ -94,8 +176,10 @@ pub fn lay_out(buffers: [Buffer], start: Offset, access: Access, block: Size) ->
 
 // Adds the bytes of memory in start..end, by way of bounce pages.
 fn Layout.add_bounced(edit self, start: Size, end: Size) {
-  proved require start <= end and @is_orderly()
+  proved require start <= end and @is_orderly() and @follows_plan()
   claim @has_advanced(old self, end - start)
+  claim @follows_plan() and @plan.has_gained(old @plan, start, end)
+  claim @next_at == old @next_at + end - start
   claim @bounced_size() == (old self).bounced_size() + end - start
   claim every page: Int {
     if @reaches(page) { (old self).reaches(page) }
@@ -107,9 +191,19 @@ fn Layout.add_bounced(edit self, start: Size, end: Size) {
 
   if start == end { return }
   @bounced.push(Bounced { address: start, size: end - start, at: @next_at })
+  spec from = @position()
   var left = end - start
   while left > 0 {
     invariant left >= 0 and @has_advanced(old self, end - start - left)
+    invariant @next_at == old @next_at + end - start - left
+    invariant every position: Int {
+      @place_at(position)
+        == if from <= position < @position() {
+          :in_pool(old @next_at + position - from)
+        } else {
+          (old self).place_at(position)
+        }
+    }
 
     has_bounce_page = @open.end > max(@open.start, @open.lead_end)
     if not has_bounce_page {
@@ -123,20 +217,36 @@ fn Layout.add_bounced(edit self, start: Size, end: Size) {
     @open.end += u16(size)
     if @open.end == page_size { @close_entry() }
   }
+
+  @plan = proof_only(
+    Plan {
+      ..@plan,
+      homes: @plan.homes + range_list(start, end),
+      positions: @plan.positions + range_list(from, @position()),
+    }
+  )
 }
 
 // Adds the pages of memory in first..end, in place.
 fn Layout.add_whole_pages(edit self, first: Size, end: Size) {
-  proved require first <= end and @is_orderly()
+  proved require first <= end and @is_orderly() and @follows_plan()
   claim @has_advanced(old self, (end - first) * page_size) and @bounced == old @bounced
+  claim @follows_plan() and @plan.has_gained(old @plan, first * page_size, end * page_size)
+  claim @next_at == old @next_at
   claim every page: Int {
     if @reaches(page) { (old self).reaches(page) or first <= page < end }
   }
+
+  @plan = proof_only(
+    Plan { ..@plan, homes: @plan.homes + range_list(first * page_size, end * page_size) }
+  )
 
   access = @open.access
   shift = @open.end
   if shift == 0 {
     for page in first..end {
+      invariant @has_added_in_place(old self, first, page)
+
       @entries.push(Translation {
         access,
         end: page_size,
@@ -150,8 +260,21 @@ fn Layout.add_whole_pages(edit self, first: Size, end: Size) {
 
   // Each page starts in the open entry, and ends in the next one.
   for page in first..end {
+    invariant @has_added_in_place(old self, first, page) and @open.end == shift
+
     @entries.push(Translation { ..@open, end: page_size, tail_start: shift, tail_page: u32(page) })
     @open = Translation { access, end: shift, lead_end: shift, lead_page: u32(page) }
+  }
+}
+
+spec fn Layout.has_added_in_place(self, before: Layout, first: Int, end: Int) -> Bool {
+  @has_advanced(before, (end - first) * page_size) and every position: Int {
+    @place_at(position)
+      == if before.position() <= position < @position() {
+        :in_memory(first * page_size + position - before.position())
+      } else {
+        before.place_at(position)
+      }
   }
 }
 

@@ -55,6 +55,16 @@ pub spec fn total_partial_size(buffers: [Buffer]) -> Int {
 
 pub spec fn total_size(buffers: [Buffer]) -> Int { buffers.sum(buffer => buffer.size) }
 
+// The address of each byte of the buffers, when they're put end to end.
+pub spec fn addresses_of(buffers: [Buffer]) -> [Int] {
+  buffers.flat_map(buffer => range_list(buffer.address, buffer.address + buffer.size))
+}
+
+pub proof fn addresses_are_the_bytes(buffers: [Buffer]) {
+  require are_well_formed(buffers)
+  claim addresses_of(buffers).size == total_size(buffers)
+}
+
 pub spec fn are_well_formed(buffers: [Buffer]) -> Bool {
   every buffer in buffers { buffer.address >= 0 and buffer.size >= 0 }
 }
@@ -157,12 +167,14 @@ pub fn join_neighbors(buffers: [Buffer]) -> List<Buffer> {
   proved require are_well_formed(buffers)
   claim are_well_formed(result) and total_size(result) == total_size(buffers)
   claim every address: Int { have_byte(result, address) == have_byte(buffers, address) }
+  claim addresses_of(result) == addresses_of(buffers)
   claim total_partial_size(result) <= total_partial_size(buffers)
 
   var joined = List<Buffer>()
   joined.reserve(buffers.size)
   for index, buffer in buffers {
     invariant are_well_formed(joined) and total_size(joined) == total_size(buffers[..index])
+    invariant addresses_of(joined) == addresses_of(buffers[..index])
     invariant total_partial_size(joined) <= total_partial_size(buffers[..index])
 
     if buffer.size == 0 { continue }

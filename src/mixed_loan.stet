@@ -1,8 +1,9 @@
 // A mapping of any shape: whole pages wherever they fall, with bounced bytes between them.
 import ./bounce { BouncePool }
-import ./layout { Bounced, are_remnants, lay_out }
+import ./layout { Bounced, Plan, are_remnants, lay_out }
 import ./memory {
-  Buffer, are_well_formed, have_byte, have_whole, join_neighbors, total_partial_size, total_size,
+  Buffer, addresses_of, are_well_formed, have_byte, have_whole, join_neighbors, total_partial_size,
+  total_size,
 }
 import ./translation { Access, Offset, Run, Translation, page_size }
 
@@ -13,7 +14,14 @@ pub type MixedLoan {
   pub readonly bounced_size: Size,
   pub readonly bounce_pages: Size,
   bounced: List<Bounced>,
+  pub readonly plan: ProofOnly<Plan>,
 }
+  // The device sees the buffers end to end, and each stand-in is copied to and from its own byte.
+  claim @plan.homes == addresses_of(@buffers) and @plan.positions.size == @bounced_size
+  claim 0 <= @plan.start < page_size and @plan.start < @plan.end()
+  claim @translations.size == @plan.end().ceil_div(page_size)
+  claim @plan.is_met_by(@translations) and @plan.is_copied_by(@bounced)
+
   // Only bytes of the buffers are copied, and none from a page that its buffer covers completely.
   claim are_remnants(@bounced, @buffers)
 
@@ -34,9 +42,11 @@ pub fn MixedLoan.new(
   require start < page_size
   claim every at: Int { have_byte(result.buffers, at) == have_byte(pieces, at) }
   claim result.translations.size == (start + total_size(pieces)).ceil_div(page_size)
+  claim result.plan.start == start and result.plan.homes == addresses_of(pieces)
   claim result.bounced_size <= total_partial_size(pieces)
 
   buffers = join_neighbors(pieces)
+  proof memory.addresses_are_the_bytes(buffers)
   bounced_size = buffers.sum(buffer => buffer.bounced_size())
   block = if bounced_size > 0 { pool.allocate(bounced_size) } else { 0 }
   layout = lay_out(buffers, start, access, block)
@@ -46,6 +56,7 @@ pub fn MixedLoan.new(
     bounce_pages: layout.bounce_pages,
     translations: take layout.entries,
     bounced: take layout.bounced,
+    plan: layout.plan,
   }
 }
 

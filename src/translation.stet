@@ -102,3 +102,10 @@ pub spec fn Translation.place_at(self, offset: Int) -> Place {
     :in_pool(@bounce_at + offset - max(@start, @lead_end))
   }
 }
+
+// Where a position leads, counting from the start of the first of these pages.
+pub spec fn place_in(pages: [Translation], position: Int) -> Place {
+  if position < 0 { return :forbidden }
+  translation = pages.get(position / page_size) else return :forbidden
+  translation.place_at(position % page_size)
+}
