@@ -2,10 +2,11 @@
 import ./address_space { AddressSpace }
 import ./bounce { BouncePool }
 import ./entry { Entry, vacant }
-import ./loan { Loan, have_same_terms, is_lent, long_shape_of }
+import ./ledger { have_same_terms, is_allowed, is_lent, is_on_loan }
+import ./loan { Loan, long_shape_of }
 import ./memory { Buffer, Memory, have_byte, total_partial_size, total_size }
 import ./short_loan { ShortLoan }
-import ./transfer { FaultReason, Stray, is_allowed, is_on_loan }
+import ./transfer { FaultReason, Stray }
 import ./translation { Access, Direction, allows, page_limit, page_size }
 
 pub type DeviceId { pub readonly number: Size }
@@ -132,7 +133,7 @@ pub spec fn Device.has_only_ended(self, before: Device, mapping: Mapping) -> Boo
   }
 }
 
-spec fn Device.loan_in(self, slot: Int) -> Loan? { @loans.get(slot) else none }
+spec fn Device.loan_in(self, slot: Int) -> Loan? { ledger.loan_in(@loans, slot) }
 
 // Whether the memory changed only in bytes that were lent to the device for writing.
 pub spec fn Device.may_have_made(self, before: [u8], after: [u8]) -> Bool {
@@ -143,7 +144,7 @@ pub spec fn Device.may_have_made(self, before: [u8], after: [u8]) -> Bool {
 // Whether a byte that was read at one of the device's addresses came from where the page table
 // says, which is a bounce page or a byte that was lent for reading.
 pub spec fn Device.may_have_read(self, memory: [u8], address: Int, value: u8) -> Bool {
-  transfer.reads_as(@space, @loans, memory, @pool, address, value)
+  ledger.reads_as(@space, @loans, memory, @pool, address, value)
 }
 
 pub fn Device.new(number: Size, max_faults: Size?) -> Device {
@@ -224,7 +225,7 @@ inline fn Device.map_short(
   @next_serial += 1
   @loans[slot] = Loan { serial, first_page, access, shape: :short(short) }
   spec added = Loan { serial, first_page, access, shape: :short(short) }
-  proof transfer.adding_keeps_on_loan(old @space, old @loans, @space, @loans, slot, added)
+  proof ledger.adding_keeps_on_loan(old @space, old @loans, @space, @loans, slot, added)
   if allows(access, :read) { short.copy_in(memory.bytes, edit @pool) }
   Mapping { device: @id, address, size: short.size(), bounced_size: short.size(), slot, serial }
 }
@@ -266,7 +267,7 @@ fn Device.map_long(
   @space.insert(first_page, end_page, index => loan.entry_at(slot, index))
   spec added = loan
   @loans[slot] = loan
-  proof transfer.adding_keeps_on_loan(old @space, old @loans, @space, @loans, slot, added)
+  proof ledger.adding_keeps_on_loan(old @space, old @loans, @space, @loans, slot, added)
   Mapping { device: @id, address, size, bounced_size, slot, serial }
 }
 

@@ -260,45 +260,3 @@ pub inline fn Loan.release(self, edit pool: BouncePool) {
     :mixed(mixed) => mixed.release(edit pool)
   }
 }
-
-// The rest are about all of a device's loans, by slot.
-
-pub spec fn loan_in(loans: [Loan?], slot: Int) -> Loan? { loans.get(slot) else none }
-
-pub spec fn differ_only_in(loans: [Loan?], before: [Loan?], slot: Int) -> Bool {
-  loans.size >= before.size
-    and every other, held in loans { other == slot or identical(held, loan_in(before, other)) }
-}
-
-// Whether a byte of memory is in a buffer that's on loan, for use in this direction.
-pub spec fn is_lent(loans: [Loan?], at: Int, direction: Direction) -> Bool {
-  any held in loans {
-    held is some(loan) and allows(loan.access, direction) and loan.shape.has(at)
-  }
-}
-
-pub spec fn have_same_terms(loans: [Loan?], before: [Loan?]) -> Bool {
-  loans.size == before.size and every slot, held in loans {
-    if held is some(loan) {
-      before[slot] is some(earlier) and loan.has_same_terms(earlier)
-    } else {
-      before[slot] is none
-    }
-  }
-}
-
-// Whether some loan has this page of the device's addresses.
-pub spec fn is_covered(loans: [Loan?], page: Int) -> Bool {
-  any held in loans { held is some(loan) and loan.covers(page) }
-}
-
-// Whether each page of the device's addresses belongs to one loan at most.
-pub spec fn are_apart(loans: [Loan?]) -> Bool {
-  every slot, held in loans {
-    every other_slot, other in loans {
-      if slot != other_slot and held is some(a) and other is some(b) {
-        every page: Size { not (a.covers(page) and b.covers(page)) }
-      }
-    }
-  }
-}

@@ -4,9 +4,10 @@
 import ./address_space { AddressSpace }
 import ./bounce { BouncePool }
 import ./entry { Entry, vacant }
-import ./loan { Loan, are_apart, differ_only_in, have_same_terms, is_covered, is_lent, loan_in }
+import ./ledger { have_same_terms, is_allowed, is_lent, is_on_loan, place_of, reads_as }
+import ./loan { Loan }
 import ./streaming { Upcoming }
-import ./translation { Direction, Place, Run, page_limit, page_size }
+import ./translation { Direction, Run, page_size }
 
 // A device that moves more than this at once is taken to be working through its mapping in order.
 const max_plain_size = page_size / 2
@@ -15,89 +16,6 @@ pub type FaultReason = not_mapped | not_permitted
 
 // Why a transfer can't go ahead, and how far into it the first bad byte is.
 pub data Stray { reason: FaultReason, offset: Size }
-
-// Where one of the device's addresses leads, going by its page table and not by its cache.
-pub spec fn place_of(
-  space: AddressSpace,
-  loans: [Loan?],
-  direction: Direction,
-  address: Int,
-) -> Place {
-  page = Size.of(address / page_size) else return :forbidden
-  offset = address % page_size
-  entry = space.entry(page)
-  if not entry.allows(direction) { return :forbidden }
-  if entry.is_in_place() { return :in_memory(entry.page() * page_size + offset) }
-  if entry.is_bounced() { return entry.bounced_place(offset) }
-  some(some(loan)) = loans.get(entry.slot()) else return :forbidden
-  loan.place_at(entry.slot(), page, offset)
-}
-
-pub spec fn is_allowed(
-  space: AddressSpace,
-  loans: [Loan?],
-  direction: Direction,
-  address: Int,
-  size: Int,
-) -> Bool {
-  every byte in address..address + size { place_of(space, loans, direction, byte) != :forbidden }
-}
-
-// Whether reading this address gives this value, from a bounce page or a byte that's lent for it.
-pub spec fn reads_as(
-  space: AddressSpace,
-  loans: [Loan?],
-  memory: [u8],
-  pool: BouncePool,
-  address: Int,
-  value: u8,
-) -> Bool {
-  match place_of(space, loans, :read, address) {
-    :in_memory(at) => is_lent(loans, at, :read) and memory.get(at) == value
-    :in_pool(at) => pool.contents().get(at) == value
-    :in_loan(_, _) | :forbidden => false
-  }
-}
-
-// Whether the page table has just the loans' pages, and each entry leads where its loan says.
-pub spec fn is_on_loan(space: AddressSpace, loans: [Loan?]) -> Bool {
-  are_apart(loans)
-    and (every page: Size { space.entry(page) == vacant or is_covered(loans, page) })
-    and every slot, held in loans {
-      if held is some(loan) {
-        loan.first_page + loan.shape.device_pages() <= page_limit and every page: Size {
-          if loan.covers(page) { loan.explains(slot, page, space.entry(page)) }
-        }
-      }
-    }
-}
-
-// A new loan can take vacant pages.
-pub proof fn adding_keeps_on_loan(
-  old_space: AddressSpace,
-  old_loans: [Loan?],
-  space: AddressSpace,
-  loans: [Loan?],
-  slot: Size,
-  loan: Loan,
-) {
-  require is_on_loan(old_space, old_loans) and loan_in(old_loans, slot) is none
-  require differ_only_in(loans, old_loans, slot) and identical(loan_in(loans, slot), loan)
-  require loan.first_page + loan.shape.device_pages() <= page_limit
-  require every page: Size {
-    if loan.covers(page) {
-      old_space.entry(page) == vacant and loan.explains(slot, page, space.entry(page))
-    } else {
-      space.entry(page) == old_space.entry(page)
-    }
-  }
-
-  claim is_on_loan(space, loans)
-
-  prove every page: Size { not (loan.covers(page) and is_covered(old_loans, page)) }
-  prove are_apart(loans)
-  prove every page: Size { space.entry(page) == vacant or is_covered(loans, page) }
-}
 
 pub inline fn read(
   edit space: AddressSpace,
