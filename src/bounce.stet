@@ -15,6 +15,12 @@ const grain = 16
 const max_fine_size = 256
 const fine_classes = max_fine_size / grain
 
+// Stands for the block of a loan that has none, in claims.
+pub const no_block = -1
+
+// What the proofs know of a block. `size` is what it was allocated for, or 0 while it's spare.
+type Block { class: Size, size: Size }
+
 // A position is an index into `bytes`, and `written` has a bit for each, and a word more. `spare`
 // lists the released blocks of each class, and nothing from `end` on has been given out.
 pub type BouncePool {
@@ -22,9 +28,41 @@ pub type BouncePool {
   written: List<u64> = [],
   spare: List<List<Size>> = [],
   end: Size = 0,
+  blocks: ProofOnly<SpecMap<Int, Block>> = proof_only(SpecMap<Int, Block>()),
 }
+  claim @end == @bytes.size
+  claim every at, block in @blocks {
+    0 <= at
+      and at + room_in(block.class) <= @end
+      and block.size <= room_in(block.class)
+      and (block.size == 0 or class_of(block.size) == block.class)
+  }
 
-pub fn BouncePool.new() -> BouncePool { BouncePool {} }
+  // Blocks never overlap.
+  claim every at, block in @blocks {
+    every other, _ in @blocks { other <= at or at + room_in(block.class) <= other }
+  }
+
+  // A spare block isn't in use, and is listed once.
+  claim every class, listed in @spare {
+    every i, at in listed {
+      @blocks.get(at) is some(block)
+        and block.class == class
+        and block.size == 0
+        and every j in 0..i { listed[j] != at }
+    }
+  }
+
+  // Marks of writing never outlast the block that they were made in.
+  claim every at: Int {
+    if @is_marked(at) { @is_in_use(at) }
+  }
+
+pub fn BouncePool.new() -> BouncePool {
+  claim every block: Int { result.size_of(block) == 0 }
+
+  BouncePool {}
+}
 
 pub spec fn BouncePool.contents(self) -> [u8] { @bytes }
 
@@ -37,23 +75,81 @@ spec fn is_set(words: [u64], at: Int) -> Bool {
   at >= 0 and words.get(at / word_size) is some(word) and has_bit(word, at % word_size)
 }
 
+// What the block at this position was allocated for, or 0 if none is in use there.
+pub spec fn BouncePool.size_of(self, block: Int) -> Int { @blocks.get(block)?.size else 0 }
+
+pub spec fn BouncePool.is_in_use(self, at: Int) -> Bool {
+  any block: Int { block <= at < block + @size_of(block) }
+}
+
+pub spec fn BouncePool.has_no_marks(self, block: Int) -> Bool {
+  every at in block..block + @size_of(block) { not @is_marked(at) }
+}
+
+pub spec fn BouncePool.has_same_blocks(self, before: BouncePool) -> Bool {
+  identical(@blocks, before.blocks)
+}
+
+// Whether all that has changed is one loan's block, which was at `was` and is `now`. If those
+// differ, the first has been released and the second is newly allocated.
+pub spec fn BouncePool.has_only_changed(self, before: BouncePool, was: Int, now: Int) -> Bool {
+  (was == now or (@size_of(was) == 0 and before.size_of(now) == 0)) and every block: Int {
+    if block != was and block != now {
+      @size_of(block) == before.size_of(block) and every at in block..block + @size_of(block) {
+        @byte_at(at) == before.byte_at(at) and @is_marked(at) == before.is_marked(at)
+      }
+    }
+  }
+}
+
+// Whether all that has changed is that the device has written these bytes.
+pub spec fn BouncePool.has_stored(self, before: BouncePool, at: Int, bytes: [u8]) -> Bool {
+  @has_same_blocks(before) and every i: Int {
+    is_stored = at <= i < at + bytes.size
+    @is_marked(i) == (is_stored or before.is_marked(i))
+      and @byte_at(i) == if is_stored { bytes[i - at] } else { before.byte_at(i) }
+  }
+}
+
+spec fn room_in(class: Int) -> Int {
+  opaque
+
+  claim if class >= 0 { result > 0 }
+
+  if class < fine_classes { return (class + 1) * grain }
+  (2 * max_fine_size) << (class - fine_classes)
+}
+
 fn class_of(size: Size) -> Size {
   require size > 0
+  claim size <= room_in(result)
 
   if size <= max_fine_size { return (size - 1) / grain }
   fine_classes + ((size - 1) / (2 * max_fine_size)).bit_width()
 }
 
 fn capacity_of(class: Size) -> Size {
+  claim result == room_in(class)
+
   if class < fine_classes { return (class + 1) * grain }
   (2 * max_fine_size) << (class - fine_classes)
 }
 
-// Returns a block's position. The block may still hold what its last user left there.
+// Returns a block's position. The block may still hold what its last user left there, but none of
+// that is marked as written.
 pub inline fn BouncePool.allocate(edit self, size: Size) -> Size {
+  claim @size_of(result) == size > 0 and @has_no_marks(result)
+  claim @has_only_changed(old self, no_block, result)
+
   class = class_of(size)
-  if edit @spare.get(class) is some(blocks) and blocks.pop() is some(block) { return block }
-  @add_block(class)
+  block = if edit @spare.get(class) is some(blocks) and blocks.pop() is some(spare) {
+    spare
+  } else {
+    @add_block(class)
+  }
+
+  @blocks = proof_only(@blocks.with_entry(block, Block { class, size }))
+  block
 }
 
 fn BouncePool.add_block(edit self, class: Size) -> Size {
@@ -63,18 +159,25 @@ fn BouncePool.add_block(edit self, class: Size) -> Size {
   @bytes.grow_to(@end, 0)
   @written.grow_to(@end.ceil_div(word_size) + 1, 0)
   @spare.grow_to(class + 1, [])
+  @blocks = proof_only(@blocks.with_entry(block, Block { class, size: 0 }))
   block
 }
 
 // Takes the size that the block was allocated for. Whatever the device wrote to the block has to
 // be collected first.
 pub inline fn BouncePool.release(edit self, block: Size, size: Size) {
-  @spare[class_of(size)].push(block)
+  proved require @size_of(block) == size > 0 and @has_no_marks(block)
+  claim @has_only_changed(old self, block, no_block)
+
+  class = class_of(size)
+  @spare[class].push(block)
+  @blocks = proof_only(@blocks.with_entry(block, Block { class, size: 0 }))
 }
 
 // Stores the owner's bytes for the device to read.
 pub fn BouncePool.fill(edit self, at: Size, bytes: [u8]) {
   require at + bytes.size <= @bytes.size
+  claim @has_same_blocks(old self)
   claim every i: Int { @is_marked(i) == (old self).is_marked(i) }
   claim every i: Int {
     @byte_at(i) == if at <= i < at + bytes.size { bytes[i - at] } else { (old self).byte_at(i) }
@@ -93,13 +196,8 @@ pub fn BouncePool.read(self, at: Size, edit into: [u8]) {
 // Stores the device's bytes for the owner to collect.
 pub inline fn BouncePool.write(edit self, at: Size, bytes: [u8]) {
   require at + bytes.size <= @bytes.size
-  claim every i: Int {
-    @is_marked(i) == ((old self).is_marked(i) or at <= i < at + bytes.size)
-  }
-
-  claim every i: Int {
-    @byte_at(i) == if at <= i < at + bytes.size { bytes[i - at] } else { (old self).byte_at(i) }
-  }
+  proved require every i in at..at + bytes.size { @is_in_use(i) }
+  claim @has_stored(old self, at, bytes)
 
   @fill(at, bytes)
   @mark(at, bytes.size)
@@ -107,7 +205,8 @@ pub inline fn BouncePool.write(edit self, at: Size, bytes: [u8]) {
 
 // Records that the device has written these bytes.
 pub inline fn BouncePool.mark(edit self, at: Size, size: Size) {
-  claim @contents() == (old self).contents()
+  proved require every i in at..at + size { @is_in_use(i) }
+  claim @has_same_blocks(old self) and @contents() == (old self).contents()
   claim every i: Int {
     @is_marked(i) == ((old self).is_marked(i) or at <= i < at + size)
   }
@@ -122,7 +221,7 @@ pub inline fn BouncePool.mark(edit self, at: Size, size: Size) {
 // Copies out the bytes that the device has written since they were last collected, and leaves the
 // rest of `into` alone.
 pub fn BouncePool.collect(edit self, at: Size, edit into: [u8]) {
-  claim @contents() == (old self).contents()
+  claim @has_same_blocks(old self) and @contents() == (old self).contents()
   claim every i: Int {
     @is_marked(i) == ((old self).is_marked(i) and not at <= i < at + into.size)
   }
@@ -134,7 +233,7 @@ pub fn BouncePool.collect(edit self, at: Size, edit into: [u8]) {
   end = at + into.size
   var start = skip_bits(@written, at, end, 0)
   while start < end {
-    invariant at <= start <= end and @bytes == old @bytes
+    invariant at <= start <= end and @bytes == old @bytes and @has_same_blocks(old self)
     invariant every i: Int {
       @is_marked(i) == ((old self).is_marked(i) and not at <= i < start)
     }

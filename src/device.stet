@@ -2,7 +2,7 @@
 import ./address_space { AddressSpace }
 import ./bounce { BouncePool }
 import ./entry { Entry, vacant }
-import ./ledger { have_same_terms, is_allowed, is_lent, is_on_loan }
+import ./ledger { have_same_terms, is_allowed, is_lent, is_on_loan, own_the_blocks }
 import ./loan { Loan, long_shape_of }
 import ./memory { Buffer, Memory, have_byte, total_partial_size, total_size }
 import ./short_loan { ShortLoan }
@@ -96,6 +96,9 @@ pub type Device {
 
   // Whatever is in the page table, and so whatever the device remembers, is still on loan.
   claim is_on_loan(@space, @loans)
+
+  // No two mappings share a byte of the bounce pool, and none that has ended still holds any.
+  claim own_the_blocks(@loans, @pool)
 
 // Whether a byte of memory is in a buffer that the device has on loan, for use in this direction.
 pub spec fn Device.holds(self, at: Int, direction: Direction) -> Bool {
@@ -202,6 +205,8 @@ inline fn Device.map_short(
   take short: ShortLoan,
   access: Access,
 ) -> Mapping fails MapError {
+  proved require short.is_unused()
+
   if allows(access, :read) { short.prefetch(memory.bytes, 0, short.size()) }
   first_page = Int(address / page_size)
   if short.has_two_pages() {
@@ -212,7 +217,7 @@ inline fn Device.map_short(
   if @space.look_up(first_page) != vacant { fail :address_in_use }
 
   if allows(access, :read) { short.allocate(edit @pool) }
-  slot = @take_slot()
+  slot = take_slot(edit @loans, edit @free_slots)
   @space.insert_page(first_page, short.entry_at(access, slot, 0))
   if short.has_two_pages() {
     @space.insert_page(first_page + 1, short.entry_at(access, slot, 1))
@@ -227,6 +232,7 @@ inline fn Device.map_short(
   spec added = Loan { serial, first_page, access, shape: :short(short) }
   proof ledger.adding_keeps_on_loan(old @space, old @loans, @space, @loans, slot, added)
   if allows(access, :read) { short.copy_in(memory.bytes, edit @pool) }
+  proof ledger.one_loan_changes(old @loans, old @pool, @loans, @pool, slot)
   Mapping { device: @id, address, size: short.size(), bounced_size: short.size(), slot, serial }
 }
 
@@ -263,18 +269,19 @@ fn Device.map_long(
   @bounce_pages_in_use += loan.bounce_pages()
 
   bounced_size = loan.shape.bounced_size()
-  slot = @take_slot()
+  slot = take_slot(edit @loans, edit @free_slots)
   @space.insert(first_page, end_page, index => loan.entry_at(slot, index))
   spec added = loan
   @loans[slot] = loan
   proof ledger.adding_keeps_on_loan(old @space, old @loans, @space, @loans, slot, added)
+  proof ledger.one_loan_changes(old @loans, old @pool, @loans, @pool, slot)
   Mapping { device: @id, address, size, bounced_size, slot, serial }
 }
 
-inline fn Device.take_slot(edit self) -> Size {
-  if @free_slots.pop() is some(slot) { return slot }
-  @loans.push(none)
-  @loans.size - 1
+inline fn take_slot(edit loans: List<Loan?>, edit free_slots: List<Size>) -> Size {
+  if free_slots.pop() is some(slot) { return slot }
+  loans.push(none)
+  loans.size - 1
 }
 
 pub fn Device.unmap(edit self, edit memory: Memory, mapping: Mapping) fails NotMapped {
@@ -295,6 +302,7 @@ pub fn Device.unmap(edit self, edit memory: Memory, mapping: Mapping) fails NotM
     }
   }
 
+  proof ledger.loan_fits(@loans, @pool, mapping.slot)
   some(some(loan)) = edit @loans.get(mapping.slot) else fail NotMapped {}
   if loan.serial != mapping.serial { fail NotMapped {} }
 
@@ -312,9 +320,12 @@ pub fn Device.unmap(edit self, edit memory: Memory, mapping: Mapping) fails NotM
 
   @loans[mapping.slot] = none
   @free_slots.push(mapping.slot)
+  proof ledger.one_loan_changes(old @loans, old @pool, @loans, @pool, mapping.slot)
 }
 
 fn end_long(edit loan: Loan, edit space: AddressSpace, edit pool: BouncePool, edit memory: Memory) {
+  proved require loan.fits(pool)
+
   // This has to come first. A remembered translation would outlive the loan.
   space.revoke(loan.first_page, loan.end_page())
   loan.copy_back(edit memory.bytes, edit pool)
@@ -326,12 +337,14 @@ pub fn Device.sync(edit self, edit memory: Memory, mapping: Mapping) fails NotMa
   claim (old self).may_have_made(old memory.bytes, memory.bytes)
     and have_same_terms(@loans, old @loans)
 
+  proof ledger.loan_fits(@loans, @pool, mapping.slot)
   some(some(loan)) = edit @loans.get(mapping.slot) else fail NotMapped {}
   if loan.serial != mapping.serial { fail NotMapped {} }
 
   // In the other order, the owner's bytes would overwrite the device's.
   loan.copy_back(edit memory.bytes, edit @pool)
   loan.copy_in(memory.bytes, edit @pool)
+  proof ledger.one_loan_changes(old @loans, old @pool, @loans, @pool, mapping.slot)
 }
 
 pub fn Device.read(edit self, memory: Memory, address: u64, edit into: [u8]) fails Fault {

@@ -97,11 +97,11 @@ spec fn Layout.place_at(self, position: Int) -> Place { place_in(@entries + [@op
 spec fn Layout.is_orderly(self) -> Bool {
   @open.start <= @open.end < page_size
     and (@entries.is_empty() or @open.start == 0)
-    and (@open.lead_end == 0 or @open.start == 0)
+    and @open.has_whole_lead()
     and @open.tail_start == page_size
     and (@open.end == max(@open.start, @open.lead_end)
       or @open.bounce_at + @open.end - max(@open.start, @open.lead_end) == @next_at)
-    and every entry in @entries { entry.access == @open.access }
+    and every entry in @entries { entry.access == @open.access and entry.has_whole_lead() }
 }
 
 spec fn Layout.has_advanced(self, before: Layout, size: Int) -> Bool {
@@ -131,7 +131,7 @@ pub fn lay_out(buffers: [Buffer], start: Offset, access: Access, block: Size) ->
   require start < page_size
   proved require are_well_formed(buffers) and total_size(buffers) > 0
   claim result.entries.size == (start + total_size(buffers)).ceil_div(page_size)
-  claim every entry in result.entries { entry.access == access }
+  claim every entry in result.entries { entry.access == access and entry.has_whole_lead() }
   claim every page: Int {
     if result.reaches(page) { memory.have_whole(buffers, page) }
   }

@@ -1,10 +1,10 @@
 // What's true of all of a device's loans together, and of its page table and bounce pool. It's only
 // for proofs, so none of it is built.
 import ./address_space { AddressSpace }
-import ./bounce { BouncePool }
+import ./bounce { BouncePool, no_block }
 import ./entry { vacant }
 import ./loan { Loan }
-import ./translation { Direction, Place, allows, page_limit, page_size }
+import ./translation { Direction, Place, Run, allows, page_limit, page_size }
 
 pub spec fn loan_in(loans: [Loan?], slot: Int) -> Loan? { loans.get(slot) else none }
 
@@ -60,7 +60,7 @@ pub spec fn place_of(
   if entry.is_in_place() { return :in_memory(entry.page() * page_size + offset) }
   if entry.is_bounced() { return entry.bounced_place(offset) }
   some(some(loan)) = loans.get(entry.slot()) else return :forbidden
-  loan.place_at(entry.slot(), page, offset)
+  loan.place_at(entry.slot(), address)
 }
 
 pub spec fn is_allowed(
@@ -127,4 +127,184 @@ pub proof fn adding_keeps_on_loan(
   prove every page: Size { not (loan.covers(page) and is_covered(old_loans, page)) }
   prove are_apart(loans)
   prove every page: Size { space.entry(page) == vacant or is_covered(loans, page) }
+}
+
+pub spec fn block_in(loans: [Loan?], slot: Int) -> Int {
+  if loan_in(loans, slot) is some(loan) { loan.shape.block() } else { no_block }
+}
+
+// Whether each loan has a block of its own, and the pool has no others in use.
+pub spec fn own_the_blocks(loans: [Loan?], pool: BouncePool) -> Bool {
+  opaque
+  (every held in loans {
+    if held is some(loan) { loan.fits(pool) }
+  })
+    and (every slot in 0..loans.size {
+      block = block_in(loans, slot)
+      block == no_block
+        or every other in 0..loans.size { other == slot or block_in(loans, other) != block }
+    })
+    and every block: Int {
+      pool.size_of(block) == 0 or any slot in 0..loans.size { block_in(loans, slot) == block }
+    }
+}
+
+pub proof fn loan_fits(loans: [Loan?], pool: BouncePool, slot: Int) {
+  require own_the_blocks(loans, pool)
+  claim if loan_in(loans, slot) is some(loan) { loan.fits(pool) }
+}
+
+// A loan can begin, change or end without disturbing the others, if it keeps to its own block.
+pub proof fn one_loan_changes(
+  old_loans: [Loan?],
+  old_pool: BouncePool,
+  loans: [Loan?],
+  pool: BouncePool,
+  slot: Int,
+) {
+  require own_the_blocks(old_loans, old_pool) and differ_only_in(loans, old_loans, slot)
+  require pool.has_only_changed(old_pool, block_in(old_loans, slot), block_in(loans, slot))
+  require if loan_in(loans, slot) is some(loan) { loan.fits(pool) }
+  claim own_the_blocks(loans, pool)
+
+  unfold own_the_blocks(old_loans, old_pool)
+  unfold own_the_blocks(loans, pool)
+}
+
+// The slot of the loan that has one of the device's addresses in its pages, or else -1.
+pub spec fn slot_of(loans: [Loan?], address: Int) -> Int {
+  opaque
+
+  claim if loan_in(loans, result) is some(loan) {
+    loan.covers(address.floor_div(page_size))
+  } else {
+    not is_covered(loans, address.floor_div(page_size))
+  }
+
+  loans.find_where(held => held is some(loan) and loan.covers(address.floor_div(page_size))) else -1
+}
+
+// The page table says what the loans do.
+pub proof fn table_follows_loans(
+  space: AddressSpace,
+  loans: [Loan?],
+  direction: Direction,
+  address: Int,
+) {
+  require is_on_loan(space, loans) and address >= 0
+
+  spec slot = slot_of(loans, address)
+  claim place_of(space, loans, direction, address)
+    == if loan_in(loans, slot) is some(loan) and allows(loan.access, direction) {
+      loan.place_at(slot, address)
+    } else {
+      :forbidden
+    }
+
+  page = address / page_size
+  if loan_in(loans, slot) is some(loan) {
+    prove page < page_limit
+    prove loan.explains(slot, page, space.entry(page))
+  } else {
+    prove page >= 1 << 56 or space.entry(page) == vacant
+  }
+}
+
+// Whether the addresses from here on belong to one loan, and lead to the bytes of this run.
+pub spec fn leads_to(loans: [Loan?], direction: Direction, address: Int, run: Run) -> Bool {
+  slot = slot_of(loans, address)
+  loan_in(loans, slot) is some(loan)
+    and allows(loan.access, direction)
+    and every byte in address..address + run.size {
+      loan.place_at(slot, byte) == run.place_at(byte - address)
+    }
+}
+
+// A run that stays in one page of the table stays in one loan.
+pub proof fn run_in_page_is_lent(
+  space: AddressSpace,
+  loans: [Loan?],
+  direction: Direction,
+  address: Int,
+  run: Run,
+) {
+  require is_on_loan(space, loans)
+    and address >= 0
+    and 0 < run.size <= page_size - address % page_size
+  require every byte in address..address + run.size {
+    place_of(space, loans, direction, byte) == run.place_at(byte - address)
+  }
+
+  claim leads_to(loans, direction, address, run)
+
+  slot = slot_of(loans, address)
+  table_follows_loans(space, loans, direction, address)
+  prove every byte in address..address + run.size {
+    loan_in(loans, slot) is some(loan) and loan.place_at(slot, byte) == run.place_at(byte - address)
+  } by {
+    prove slot_of(loans, byte) == slot
+    table_follows_loans(space, loans, direction, byte)
+  }
+}
+
+// A bounced entry leads where its loan does, even past the end of its page.
+pub proof fn bounced_run_is_lent(
+  space: AddressSpace,
+  loans: [Loan?],
+  direction: Direction,
+  address: u64,
+  run: Run,
+) {
+  spec entry = space.entry(address / page_size)
+
+  require is_on_loan(space, loans) and entry.allows(direction) and entry.is_bounced()
+  require entry.bounced_run(address % page_size) is some(whole)
+    and whole.at == run.at
+    and run.size <= whole.size
+  require run.store is :pool
+
+  claim leads_to(loans, direction, address, run)
+}
+
+// A run in the pool stays inside its loan's block.
+pub proof fn run_is_in_block(loans: [Loan?], pool: BouncePool, address: Int, run: Run) {
+  require own_the_blocks(loans, pool) and leads_to(loans, :write, address, run)
+  require run.store is :pool
+
+  spec block = block_in(loans, slot_of(loans, address))
+  claim every at in run.at..run.at + run.size {
+    block <= at < block + pool.size_of(block) and pool.is_in_use(at)
+  }
+
+  slot = slot_of(loans, address)
+  loan_fits(loans, pool, slot)
+  if loan_in(loans, slot) is some(loan) {
+    prove every at in run.at..run.at + run.size {
+      loan.place_at(slot, address + at - run.at) == :in_pool(at)
+    }
+  }
+}
+
+// Writing a run in the pool disturbs no other loan.
+pub proof fn run_is_written(
+  loans: [Loan?],
+  old_pool: BouncePool,
+  pool: BouncePool,
+  address: Int,
+  run: Run,
+  bytes: [u8],
+) {
+  require own_the_blocks(loans, old_pool) and leads_to(loans, :write, address, run)
+  require run.store is :pool and run.size == bytes.size and pool.has_stored(old_pool, run.at, bytes)
+  claim own_the_blocks(loans, pool)
+
+  slot = slot_of(loans, address)
+  loan_fits(loans, old_pool, slot)
+  run_is_in_block(loans, old_pool, address, run)
+  if loan_in(loans, slot) is some(loan) {
+    prove bytes.size == 0 or loan.place_at(slot, address) == :in_pool(run.at)
+    prove loan.fits(pool)
+  }
+
+  one_loan_changes(loans, old_pool, loans, pool, slot)
 }

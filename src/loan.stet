@@ -1,5 +1,5 @@
 // What a device keeps for each of its mappings, to find its bytes and to undo it.
-import ./bounce { BouncePool }
+import ./bounce { BouncePool, no_block }
 import ./entry { Entry, vacant }
 import ./memory {
   Buffer, Change, Memory, are_well_formed, count_on, have_byte, have_whole, total_partial_size,
@@ -7,7 +7,7 @@ import ./memory {
 }
 import ./mixed_loan { MixedLoan }
 import ./short_loan { ShortLoan }
-import ./translation { Access, Direction, Offset, Place, Run, allows, page_size }
+import ./translation { Access, Direction, Offset, Place, Run, allows, page_size, place_in }
 
 // Any mapping could be `mixed`. The other two are the common shapes, which are cheaper. `aligned`
 // lists a whole page of memory for each of the device's pages.
@@ -29,6 +29,8 @@ pub fn long_shape_of(
   claim every at: Int { result.has(at) == have_byte(buffers, at) }
   claim result.device_pages() == (start + size).ceil_div(page_size)
   claim result.bounced_size() <= total_partial_size(buffers)
+  claim result is not :short(_) and result.fits(pool) and pool.has_no_marks(result.block())
+  claim pool.has_only_changed(old pool, no_block, result.block())
 
   if start > 0
       or buffers.any(buffer => buffer.address % page_size != 0 or buffer.size % page_size != 0) {
@@ -116,6 +118,30 @@ pub spec fn Shape.has_in_place(self, index: Int, page: Int) -> Bool {
   }
 }
 
+// Where the stand-ins of its bounced bytes are in the pool.
+pub spec fn Shape.block(self) -> Int {
+  match self {
+    :short(short) => short.block()
+    :aligned(_) => no_block
+    :mixed(mixed) => mixed.block()
+  }
+}
+
+pub spec fn Shape.fits(self, pool: BouncePool) -> Bool {
+  match self {
+    :short(short) => short.fits(pool)
+    :aligned(_) => true
+    :mixed(mixed) => mixed.fits(pool)
+  }
+}
+
+// Whether the pool has the loan's block, in a state that suits its access.
+pub spec fn Loan.fits(self, pool: BouncePool) -> Bool {
+  @shape.fits(pool)
+    and (allows(@access, :write) or pool.has_no_marks(@shape.block()))
+    and if allows(@access, :read) and @shape is :short(short) { short.is_marked() } else { true }
+}
+
 // Whether the two lend the same buffers, at the same place and for the same uses.
 pub spec fn Loan.has_same_terms(self, other: Loan) -> Bool {
   @serial == other.serial
@@ -195,24 +221,25 @@ pub spec fn Loan.explains(self, slot: Int, page: Int, entry: Entry) -> Bool {
     and (not entry.is_via_loan() or entry.slot() == slot)
 }
 
-pub spec fn Loan.place_at(self, slot: Int, page: Int, offset: Int) -> Place {
-  index = page - @first_page
+// Where one of the device's addresses leads, if it's this loan's.
+pub spec fn Loan.place_at(self, slot: Int, address: Int) -> Place {
+  position = address - @first_page * page_size
   match @shape {
-    :short(short) => short.place_at(slot, index * page_size + offset)
-    :aligned(pages) if 0 <= index < pages.size => :in_memory(pages[index] * page_size + offset)
-    :mixed(mixed) if 0 <= index < mixed.translations.size =>
-      mixed.translations[index].place_at(offset)
-    :aligned(_) | :mixed(_) => :forbidden
+    :short(short) => short.place_at(slot, position)
+    :aligned(pages) if 0 <= position < pages.size * page_size =>
+      :in_memory(pages[position / page_size] * page_size + position % page_size)
+    :aligned(_) => :forbidden
+    :mixed(mixed) => place_in(mixed.translations, position)
   }
 }
 
 // The bytes from an offset in one of the loan's pages on, unless that offset isn't mapped.
 pub inline fn Loan.run_from(self, slot: Size, page: Size, offset: Size) -> Run? {
   proved require offset < page_size
-  claim (result is none) == (@place_at(slot, page, offset) == :forbidden)
+  claim (result is none) == (@place_at(slot, page * page_size + offset) == :forbidden)
   claim if result is some(run) {
     run.size > 0 and every i in 0..min(run.size, page_size - offset) {
-      @place_at(slot, page, offset + i) == run.place_at(i)
+      @place_at(slot, page * page_size + offset + i) == run.place_at(i)
     }
   }
 
@@ -230,6 +257,9 @@ pub inline fn Loan.run_from(self, slot: Size, page: Size, offset: Size) -> Run? 
 
 // Gives the device the owner's bytes, if it may read them.
 pub inline fn Loan.copy_in(self, memory: [u8], edit pool: BouncePool) {
+  proved require @fits(pool)
+  claim @fits(pool) and pool.has_only_changed(old pool, @shape.block(), @shape.block())
+
   if not allows(@access, :read) { return }
   match @shape {
     :short(short) => short.copy_in(memory, edit pool)
@@ -240,7 +270,10 @@ pub inline fn Loan.copy_in(self, memory: [u8], edit pool: BouncePool) {
 
 // Gives the owner what the device has written since the last call.
 pub inline fn Loan.copy_back(edit self, edit memory: [u8], edit pool: BouncePool) {
-  claim @has_same_terms(old self)
+  proved require @fits(pool)
+  claim @has_same_terms(old self) and @shape.block() == (old @shape).block()
+  claim @fits(pool) and pool.has_only_changed(old pool, @shape.block(), @shape.block())
+  claim pool.has_no_marks(@shape.block())
   claim every at in 0..memory.size {
     memory[at] == (old memory)[at] or (allows(@access, :write) and @shape.has(at))
   }
@@ -254,6 +287,9 @@ pub inline fn Loan.copy_back(edit self, edit memory: [u8], edit pool: BouncePool
 }
 
 pub inline fn Loan.release(self, edit pool: BouncePool) {
+  proved require @fits(pool) and pool.has_no_marks(@shape.block())
+  claim pool.has_only_changed(old pool, @shape.block(), no_block)
+
   match @shape {
     :short(short) => short.release(edit pool)
     :aligned(_) => {}

@@ -1,5 +1,5 @@
 // A mapping of any shape: whole pages wherever they fall, with bounced bytes between them.
-import ./bounce { BouncePool }
+import ./bounce { BouncePool, no_block }
 import ./layout { Bounced, Plan, are_remnants, lay_out }
 import ./memory {
   Buffer, addresses_of, are_well_formed, have_byte, have_whole, join_neighbors, total_partial_size,
@@ -21,6 +21,7 @@ pub type MixedLoan {
   claim 0 <= @plan.start < page_size and @plan.start < @plan.end()
   claim @translations.size == @plan.end().ceil_div(page_size)
   claim @plan.is_met_by(@translations) and @plan.is_copied_by(@bounced)
+  claim every translation in @translations { translation.has_whole_lead() }
 
   // Only bytes of the buffers are copied, and none from a page that its buffer covers completely.
   claim are_remnants(@bounced, @buffers)
@@ -31,6 +32,14 @@ pub type MixedLoan {
       if translation.reaches(page) { have_whole(@buffers, page) }
     }
   }
+
+pub spec fn MixedLoan.block(self) -> Int {
+  if @bounced_size > 0 { @plan.block } else { no_block }
+}
+
+pub spec fn MixedLoan.fits(self, pool: BouncePool) -> Bool {
+  pool.size_of(@block()) == @bounced_size
+}
 
 pub fn MixedLoan.new(
   pieces: [Buffer],
@@ -44,6 +53,8 @@ pub fn MixedLoan.new(
   claim result.translations.size == (start + total_size(pieces)).ceil_div(page_size)
   claim result.plan.start == start and result.plan.homes == addresses_of(pieces)
   claim result.bounced_size <= total_partial_size(pieces)
+  claim result.fits(pool) and pool.has_no_marks(result.block())
+  claim pool.has_only_changed(old pool, no_block, result.block())
 
   buffers = join_neighbors(pieces)
   proof memory.addresses_are_the_bytes(buffers)
@@ -74,19 +85,42 @@ pub fn MixedLoan.run_from(self, position: Size) -> Run? {
 }
 
 pub fn MixedLoan.copy_in(self, memory: [u8], edit pool: BouncePool) {
+  proved require @fits(pool)
+  claim @fits(pool) and pool.has_only_changed(old pool, @block(), @block())
+  claim every at: Int { pool.is_marked(at) == (old pool).is_marked(at) }
+
   for piece in @bounced {
+    invariant pool.has_same_blocks(old pool)
+    invariant every at: Int {
+      pool.is_marked(at) == (old pool).is_marked(at)
+        and (@plan.block <= at < @plan.block_end() or pool.byte_at(at) == (old pool).byte_at(at))
+    }
+
     pool.fill(piece.at, memory[piece.address..piece.address + piece.size])
   }
 }
 
 pub fn MixedLoan.copy_back(self, edit memory: [u8], edit pool: BouncePool) {
+  proved require @fits(pool)
+  claim @fits(pool) and pool.has_only_changed(old pool, @block(), @block())
+  claim pool.has_no_marks(@block())
   claim every at in 0..memory.size { memory[at] == (old memory)[at] or have_byte(@buffers, at) }
 
-  for piece in @bounced {
+  for index, piece in @bounced {
+    spec done = @plan.edge(@bounced, index)
+
+    invariant pool.has_same_blocks(old pool) and pool.contents() == (old pool).contents()
+    invariant every at: Int {
+      pool.is_marked(at) == ((old pool).is_marked(at) and not @plan.block <= at < done)
+    }
+
     pool.collect(piece.at, edit memory[piece.address..piece.address + piece.size])
   }
 }
 
 pub fn MixedLoan.release(self, edit pool: BouncePool) {
+  proved require @fits(pool) and pool.has_no_marks(@block())
+  claim pool.has_only_changed(old pool, @block(), no_block)
+
   if @bounced.first() is some(first) { pool.release(first.at, @bounced_size) }
 }

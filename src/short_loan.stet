@@ -1,6 +1,6 @@
 // A mapping of one or two buffers that come to less than a page, such as a packet and its header.
 // All of its bytes are bounced, and it needs no memory but its block of the pool.
-import ./bounce { BouncePool }
+import ./bounce { BouncePool, no_block }
 import ./entry { Entry }
 import ./memory { Buffer, Change, Memory, have_byte, total_partial_size, total_size }
 import ./streaming
@@ -47,6 +47,7 @@ pub type ShortLoan { first: Piece, second: Piece, start: Offset, stage: Stage }
 // Returns none for buffers of any other shape, including those that can't be mapped.
 pub inline fn ShortLoan.of(buffers: [Buffer], start: Offset, memory: Memory) -> ShortLoan? {
   proved require start < page_size
+  claim if result is some(short) { short.is_unused() }
   claim if result is some(short) {
     short.size() == total_size(buffers) == total_partial_size(buffers) and short.size() > 0
   }
@@ -65,6 +66,11 @@ pub inline fn ShortLoan.of(buffers: [Buffer], start: Offset, memory: Memory) -> 
 
 // Gets the block that a device needs before it can read.
 pub inline fn ShortLoan.allocate(edit self, edit pool: BouncePool) {
+  proved require @is_unused()
+  claim @has_same_terms(old self)
+  claim @is_marked() and @fits(pool) and pool.has_no_marks(@block())
+  claim pool.has_only_changed(old pool, no_block, @block())
+
   @stage = :marked(pool.allocate(@size()))
 }
 
@@ -92,6 +98,23 @@ pub spec fn ShortLoan.has_same_terms(self, earlier: ShortLoan) -> Bool {
     and @second == earlier.second
     and @start == earlier.start
     and (earlier.stage is not :marked(_) or @stage == earlier.stage)
+}
+
+pub spec fn ShortLoan.block(self) -> Int {
+  if @stage is :filled(block, _) | :marked(block) { block } else { no_block }
+}
+
+pub spec fn ShortLoan.is_unused(self) -> Bool { @stage is :unused }
+
+pub spec fn ShortLoan.is_marked(self) -> Bool { @stage is :marked(_) }
+
+// Whether the pool has the block that the loan's stage names.
+pub spec fn ShortLoan.fits(self, pool: BouncePool) -> Bool {
+  match @stage {
+    :unused => true
+    :filled(block, filled) => filled <= pool.size_of(block) == @size() and pool.has_no_marks(block)
+    :marked(block) => pool.size_of(block) == @size()
+  }
 }
 
 pub fn ShortLoan.size(self) -> Size { Int(@first.size) + @second.size }
@@ -153,7 +176,9 @@ pub inline fn ShortLoan.run_from(self, slot: Size, position: Int) -> Run? {
 // Stores the device's bytes, at an offset in the mapping.
 pub inline fn ShortLoan.write(edit self, offset: Size, bytes: [u8], edit pool: BouncePool) {
   require offset + bytes.size <= @size()
+  proved require @fits(pool)
   claim @has_same_terms(old self)
+  claim @fits(pool) and pool.has_only_changed(old pool, (old self).block(), @block())
 
   (block, filled) = match @stage {
     :unused => (pool.allocate(@size()), u16(0))
@@ -172,6 +197,10 @@ pub inline fn ShortLoan.write(edit self, offset: Size, bytes: [u8], edit pool: B
 }
 
 pub inline fn ShortLoan.copy_in(self, memory: [u8], edit pool: BouncePool) {
+  proved require @fits(pool)
+  claim @fits(pool) and pool.has_only_changed(old pool, @block(), @block())
+  claim every at: Int { pool.is_marked(at) == (old pool).is_marked(at) }
+
   :marked(block) = @stage else panic("a loan that can be read has a block from the start")
   pool.fill(block, memory[@first.address()..@first.end()])
   if @second.size > 0 {
@@ -180,7 +209,10 @@ pub inline fn ShortLoan.copy_in(self, memory: [u8], edit pool: BouncePool) {
 }
 
 pub inline fn ShortLoan.copy_back(edit self, edit memory: [u8], edit pool: BouncePool) {
-  claim @has_same_terms(old self)
+  proved require @fits(pool)
+  claim @has_same_terms(old self) and @block() == (old self).block()
+  claim @fits(pool) and pool.has_only_changed(old pool, @block(), @block())
+  claim pool.has_no_marks(@block())
   claim every at in 0..memory.size { memory[at] == (old memory)[at] or @has(at) }
 
   match @stage {
@@ -205,5 +237,8 @@ pub inline fn ShortLoan.copy_back(edit self, edit memory: [u8], edit pool: Bounc
 }
 
 pub inline fn ShortLoan.release(self, edit pool: BouncePool) {
+  proved require @fits(pool) and pool.has_no_marks(@block())
+  claim pool.has_only_changed(old pool, @block(), no_block)
+
   if @stage is :filled(block, _) | :marked(block) { pool.release(block, @size()) }
 }

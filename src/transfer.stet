@@ -4,7 +4,9 @@
 import ./address_space { AddressSpace }
 import ./bounce { BouncePool }
 import ./entry { Entry, vacant }
-import ./ledger { have_same_terms, is_allowed, is_lent, is_on_loan, place_of, reads_as }
+import ./ledger {
+  have_same_terms, is_allowed, is_lent, is_on_loan, own_the_blocks, place_of, reads_as,
+}
 import ./loan { Loan }
 import ./streaming { Upcoming }
 import ./translation { Direction, Run, page_size }
@@ -106,7 +108,8 @@ pub inline fn write(
   address: u64,
   bytes: [u8],
 ) fails Stray {
-  proved require is_on_loan(space, loans)
+  proved require is_on_loan(space, loans) and own_the_blocks(loans, pool)
+  claim own_the_blocks(loans, pool)
   claim space.has_same_table(old space)
   claim if fails { memory == old memory and identical(pool, old pool) }
   claim succeeds == is_allowed(old space, old loans, :write, address, bytes.size)
@@ -126,9 +129,15 @@ pub inline fn write(
     }
 
     if entry.is_bounced() and entry.bounced_run(offset) is some(run) and bytes.size <= run.size {
-      return pool.write(run.at, bytes)
+      spec part = Run { ..run, size: bytes.size }
+      proof ledger.bounced_run_is_lent(space, loans, :write, address, part)
+      proof ledger.run_is_in_block(loans, pool, address, part)
+      pool.write(run.at, bytes)
+      proof ledger.run_is_written(loans, old pool, pool, address, part, bytes)
+      return
     }
 
+    proof ledger.loan_fits(loans, pool, entry.slot())
     if entry.is_via_loan()
         and edit loans[entry.slot()] is some(loan)
         and edit loan.shape is :short(short)
@@ -136,7 +145,9 @@ pub inline fn write(
         and bytes.size <= run.size
         and run.store is :loan(_) {
       short.prefetch(memory, run.at, run.at + bytes.size)  // They will be copied back soon.
-      return short.write(run.at, bytes, edit pool)
+      short.write(run.at, bytes, edit pool)
+      proof ledger.one_loan_changes(old loans, old pool, loans, pool, entry.slot())
+      return
     }
   }
 
@@ -151,7 +162,8 @@ fn write_runs(
   address: u64,
   bytes: [u8],
 ) fails Stray {
-  proved require is_on_loan(space, loans)
+  proved require is_on_loan(space, loans) and own_the_blocks(loans, pool)
+  claim own_the_blocks(loans, pool)
   claim space.has_same_table(old space) and have_same_terms(loans, old loans)
   claim succeeds == is_allowed(old space, old loans, :write, address, bytes.size)
   claim if fails { memory == old memory and identical(pool, old pool) }
@@ -163,9 +175,12 @@ fn write_runs(
   var done = 0
   while done < bytes.size {
     invariant space.has_same_table(old space) and have_same_terms(loans, old loans)
+    invariant own_the_blocks(loans, pool)
 
     run = next_run(edit space, loans, :write, address, done, bytes.size)
+    proof ledger.run_in_page_is_lent(space, loans, :write, address + done, run)
     source = bytes[done..done + run.size]
+    spec (earlier_loans, earlier_pool) = (loans, pool)
     match run.store {
       :memory if bytes.size > max_plain_size => streaming.write(
         edit memory,
@@ -174,11 +189,17 @@ fn write_runs(
         pages_after(space, loans, address, done, run.at),
       )
       :memory => memory[run.at..run.at + run.size].copy_from(source)
-      :pool => pool.write(run.at, source)
+      :pool => {
+        proof ledger.run_is_in_block(loans, pool, address + done, run)
+        pool.write(run.at, source)
+        proof ledger.run_is_written(loans, earlier_pool, pool, address + done, run, source)
+      }
       :loan(slot) => {
+        proof ledger.loan_fits(loans, pool, slot)
         some(Loan { shape: :short(short), .. }) =
           edit loans[slot] else panic("only a short loan sees its writes")
         short.write(run.at, source, edit pool)
+        proof ledger.one_loan_changes(earlier_loans, earlier_pool, loans, pool, slot)
       }
     }
 
@@ -214,6 +235,7 @@ fn next_run(
   claim space.has_same_table(old space)
   claim fails == (place_of(old space, loans, direction, address + done) == :forbidden)
   claim if succeeds { 1 <= result.size <= size - done }
+  claim if succeeds { result.size <= page_size - (address + done) % page_size }
   claim if succeeds {
     every byte in address + done..address + done + result.size {
       place_of(old space, loans, direction, byte) == result.place_at(byte - address - done)

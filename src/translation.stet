@@ -44,6 +44,9 @@ pub spec fn Translation.reaches(self, page: Int) -> Bool {
   (@lead_end > 0 and @lead_page == page) or (@tail_start < page_size and @tail_page == page)
 }
 
+// Whether all of the lead is mapped, if there is one.
+pub spec fn Translation.has_whole_lead(self) -> Bool { @lead_end == 0 or @start == 0 }
+
 // The page of memory that an offset leads to, if it leads to one.
 pub fn Translation.page_at(self, offset: Int) -> u32? {
   if offset < @lead_end { @lead_page } else if offset >= @tail_start { @tail_page } else { none }
