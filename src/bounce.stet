@@ -71,6 +71,11 @@ pub spec fn BouncePool.byte_at(self, at: Int) -> u8 { @bytes.get(at) else 0 }
 // Whether the device has written this byte since it was last collected.
 pub spec fn BouncePool.is_marked(self, at: Int) -> Bool { is_set(@written, at) }
 
+// What the device has written here since the byte was last collected.
+pub spec fn BouncePool.written_at(self, at: Int) -> u8? {
+  if @is_marked(at) { @byte_at(at) } else { none }
+}
+
 spec fn is_set(words: [u64], at: Int) -> Bool {
   at >= 0 and words.get(at / word_size) is some(word) and has_bit(word, at % word_size)
 }

@@ -1,9 +1,10 @@
 // What a device keeps for each of its mappings, to find its bytes and to undo it.
 import ./bounce { BouncePool, no_block }
 import ./entry { Entry, vacant }
+import ./lent_byte { LentByte, StandIn, owes }
 import ./memory {
-  Buffer, Change, Memory, are_well_formed, count_on, have_byte, have_whole, total_partial_size,
-  total_size,
+  Buffer, Change, Memory, addresses_of, are_well_formed, count_on, have_byte, have_whole,
+  total_partial_size, total_size,
 }
 import ./mixed_loan { MixedLoan }
 import ./short_loan { ShortLoan }
@@ -29,6 +30,8 @@ pub fn long_shape_of(
   claim every at: Int { result.has(at) == have_byte(buffers, at) }
   claim result.device_pages() == (start + size).ceil_div(page_size)
   claim result.bounced_size() <= total_partial_size(buffers)
+  claim result.start() == start and result.size() == size
+  claim every offset in 0..size { addresses_of(buffers).get(offset) == result.home_of(offset) }
   claim result is not :short(_) and result.fits(pool) and pool.has_no_marks(result.block())
   claim pool.has_only_changed(old pool, no_block, result.block())
 
@@ -48,14 +51,23 @@ fn pages_of(buffers: [Buffer], size: Size) -> List<u32> {
 
   claim result.size * page_size == size
   claim every at: Int { have_page_with(result, at) == have_byte(buffers, at) }
+  claim every offset in 0..size { addresses_of(buffers).get(offset) == byte_in(result, offset) }
 
   var pages = List<u32>()
   pages.reserve_exact(size / page_size)
   for index, buffer in buffers {
     invariant pages.size * page_size == total_size(buffers[..index])
+    invariant addresses_of(buffers[..index]).size == pages.size * page_size
+    invariant every offset, at in addresses_of(buffers[..index]) { at == byte_in(pages, offset) }
 
     first = buffer.address / page_size
+    spec earlier = pages
     for page in first..buffer.end() / page_size {
+      invariant pages.size == earlier.size + page - first
+      invariant every i, each in pages {
+        each == if i < earlier.size { earlier[i] } else { first + i - earlier.size }
+      }
+
       invariant every at: Int {
         have_page_with(pages, at)
           == (have_byte(buffers[..index], at) or buffer.address <= at < page * page_size)
@@ -68,6 +80,11 @@ fn pages_of(buffers: [Buffer], size: Size) -> List<u32> {
   pages
 }
 
+// The address of a byte of these pages, when they're put end to end.
+spec fn byte_in(pages: [u32], offset: Int) -> Int {
+  (pages.get(offset / page_size) else 0) * page_size + offset % page_size
+}
+
 spec fn have_page_with(pages: [u32], at: Int) -> Bool {
   any page in pages { page * page_size <= at < (page + 1) * page_size }
 }
@@ -78,6 +95,32 @@ pub spec fn Shape.has(self, at: Int) -> Bool {
     :short(short) => short.has(at)
     :aligned(pages) => have_page_with(pages, at)
     :mixed(mixed) => have_byte(mixed.buffers, at)
+  }
+}
+
+// Where the first byte is, in the device's first page.
+pub spec fn Shape.start(self) -> Int {
+  match self {
+    :short(short) => short.start
+    :aligned(_) => 0
+    :mixed(mixed) => mixed.plan.start
+  }
+}
+
+pub spec fn Shape.size(self) -> Int {
+  match self {
+    :short(short) => short.size()
+    :aligned(pages) => pages.size * page_size
+    :mixed(mixed) => mixed.plan.homes.size
+  }
+}
+
+// The address in memory of the byte at an offset in the mapping.
+pub spec fn Shape.home_of(self, offset: Int) -> Int {
+  match self {
+    :short(short) => short.home_of(offset)
+    :aligned(pages) => byte_in(pages, offset)
+    :mixed(mixed) => mixed.plan.home_of(mixed.plan.start + offset)
   }
 }
 
@@ -140,6 +183,56 @@ pub spec fn Loan.fits(self, pool: BouncePool) -> Bool {
   @shape.fits(pool)
     and (allows(@access, :write) or pool.has_no_marks(@shape.block()))
     and if allows(@access, :read) and @shape is :short(short) { short.is_marked() } else { true }
+}
+
+// The device's address for the first byte.
+pub spec fn Loan.address(self) -> Int { @first_page * page_size + @shape.start() }
+
+pub spec fn Loan.end(self) -> Int { @address() + @shape.size() }
+
+// What one of the device's addresses stands for, if it's this loan's.
+pub spec fn Loan.byte_at(self, pool: BouncePool, address: Int) -> LentByte? {
+  if not @address() <= address < @end() { return none }
+  offset = address - @address()
+  stand_in = match @shape {
+    :short(short) => @stand_in(short.written_at(pool, offset), pool.byte_at(short.block() + offset))
+    :mixed(mixed) if place_in(mixed.translations, mixed.plan.start + offset) is :in_pool(at) =>
+      @stand_in(pool.written_at(at), pool.byte_at(at))
+    :aligned(_) | :mixed(_) => :in_place
+  }
+
+  LentByte { home: @shape.home_of(offset), access: @access, stand_in }
+}
+
+spec fn Loan.stand_in(self, written: u8?, held: u8) -> StandIn {
+  if written is some(value) { return :written(value) }
+  if allows(@access, :read) { :copied(held) } else { :blank }
+}
+
+// Whether the device has written nothing that has yet to be copied back.
+pub spec fn Loan.owes_nothing(self, pool: BouncePool) -> Bool {
+  every address in @address()..@end() { @byte_at(pool, address)?.stand_in is not some(:written(_)) }
+}
+
+pub spec fn Loan.is_fresh(self, pool: BouncePool, memory: [u8]) -> Bool {
+  every address in @address()..@end() {
+    @byte_at(pool, address) is some(byte) and byte.is_fresh(memory)
+  }
+}
+
+pub spec fn Loan.owes(self, pool: BouncePool, at: Int, value: u8) -> Bool {
+  any address in @address()..@end() { owes(@byte_at(pool, address), at, value) }
+}
+
+// Whether memory has gained what the device wrote to the loan's stand-ins, and nothing else.
+pub spec fn Loan.is_copied_back(self, pool: BouncePool, before: [u8], after: [u8]) -> Bool {
+  after.size == before.size
+    and (every at, value in after { value == before[at] or @owes(pool, at, value) })
+    and every address in @address()..@end() {
+      if @byte_at(pool, address) is some(byte) and byte.stand_in is :written(_) {
+        after.get(byte.home) is some(value) and @owes(pool, byte.home, value)
+      }
+    }
 }
 
 // Whether the two lend the same buffers, at the same place and for the same uses.
@@ -257,8 +350,9 @@ pub inline fn Loan.run_from(self, slot: Size, page: Size, offset: Size) -> Run? 
 
 // Gives the device the owner's bytes, if it may read them.
 pub inline fn Loan.copy_in(self, memory: [u8], edit pool: BouncePool) {
-  proved require @fits(pool)
+  proved require @fits(pool) and @owes_nothing(pool)
   claim @fits(pool) and pool.has_only_changed(old pool, @shape.block(), @shape.block())
+  claim @is_fresh(pool, memory)
 
   if not allows(@access, :read) { return }
   match @shape {
@@ -274,6 +368,7 @@ pub inline fn Loan.copy_back(edit self, edit memory: [u8], edit pool: BouncePool
   claim @has_same_terms(old self) and @shape.block() == (old @shape).block()
   claim @fits(pool) and pool.has_only_changed(old pool, @shape.block(), @shape.block())
   claim pool.has_no_marks(@shape.block())
+  claim (old self).is_copied_back(old pool, old memory, memory) and @owes_nothing(pool)
   claim every at in 0..memory.size {
     memory[at] == (old memory)[at] or (allows(@access, :write) and @shape.has(at))
   }

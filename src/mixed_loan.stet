@@ -41,6 +41,44 @@ pub spec fn MixedLoan.fits(self, pool: BouncePool) -> Bool {
   pool.size_of(@block()) == @bounced_size
 }
 
+// The address in memory of the byte whose stand-in is here in the pool.
+pub spec fn MixedLoan.home_behind(self, stand_in: Int) -> Int {
+  @plan.home_of(@plan.position_of(stand_in))
+}
+
+// Whether the device has written this value for this byte of memory.
+pub spec fn MixedLoan.owes(self, pool: BouncePool, at: Int, value: u8) -> Bool {
+  any stand_in in @plan.block..@plan.block_end() {
+    @home_behind(stand_in) == at and pool.written_at(stand_in) == value
+  }
+}
+
+// Whether the owner's bytes are in the stand-ins that come before `end` in the pool.
+pub spec fn MixedLoan.is_copied_in(self, memory: [u8], pool: BouncePool, end: Int) -> Bool {
+  every stand_in in @plan.block..end {
+    memory.get(@home_behind(stand_in)) == pool.byte_at(stand_in)
+  }
+}
+
+// Whether memory has gained what the device wrote to the stand-ins before `end`, and nothing that
+// it didn't write.
+pub spec fn MixedLoan.is_copied_back(
+  self,
+  pool: BouncePool,
+  before: [u8],
+  after: [u8],
+  end: Int,
+) -> Bool {
+  after.size == before.size
+    and (every at, value in after { value == before[at] or @owes(pool, at, value) })
+    and every stand_in in @plan.block..end {
+      if pool.is_marked(stand_in) {
+        after.get(@home_behind(stand_in)) is some(value)
+          and @owes(pool, @home_behind(stand_in), value)
+      }
+    }
+}
+
 pub fn MixedLoan.new(
   pieces: [Buffer],
   start: Offset,
@@ -88,8 +126,10 @@ pub fn MixedLoan.copy_in(self, memory: [u8], edit pool: BouncePool) {
   proved require @fits(pool)
   claim @fits(pool) and pool.has_only_changed(old pool, @block(), @block())
   claim every at: Int { pool.is_marked(at) == (old pool).is_marked(at) }
+  claim @is_copied_in(memory, pool, @plan.block_end())
 
-  for piece in @bounced {
+  for index, piece in @bounced {
+    invariant @is_copied_in(memory, pool, @plan.edge(@bounced, index))
     invariant pool.has_same_blocks(old pool)
     invariant every at: Int {
       pool.is_marked(at) == (old pool).is_marked(at)
@@ -104,10 +144,13 @@ pub fn MixedLoan.copy_back(self, edit memory: [u8], edit pool: BouncePool) {
   proved require @fits(pool)
   claim @fits(pool) and pool.has_only_changed(old pool, @block(), @block())
   claim pool.has_no_marks(@block())
+  claim @is_copied_back(old pool, old memory, memory, @plan.block_end())
   claim every at in 0..memory.size { memory[at] == (old memory)[at] or have_byte(@buffers, at) }
 
   for index, piece in @bounced {
     spec done = @plan.edge(@bounced, index)
+
+    invariant @is_copied_back(old pool, old memory, memory, done)
 
     invariant pool.has_same_blocks(old pool) and pool.contents() == (old pool).contents()
     invariant every at: Int {

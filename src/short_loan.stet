@@ -2,7 +2,7 @@
 // All of its bytes are bounced, and it needs no memory but its block of the pool.
 import ./bounce { BouncePool, no_block }
 import ./entry { Entry }
-import ./memory { Buffer, Change, Memory, have_byte, total_partial_size, total_size }
+import ./memory { Buffer, Change, Memory, addresses_of, have_byte, total_partial_size, total_size }
 import ./streaming
 import ./translation { Access, Offset, Place, Run, page_size }
 
@@ -41,13 +41,17 @@ spec fn Piece.buffer(self) -> Buffer { Buffer { address: @address(), size: @size
 type Stage = unused | filled(Size, Offset) | marked(Size)
 
 // The first byte is at `start` in the device's first page.
-pub type ShortLoan { first: Piece, second: Piece, start: Offset, stage: Stage }
+pub type ShortLoan { first: Piece, second: Piece, pub readonly start: Offset, stage: Stage }
   claim @start < page_size and 0 < @first.size + @second.size < page_size
 
 // Returns none for buffers of any other shape, including those that can't be mapped.
 pub inline fn ShortLoan.of(buffers: [Buffer], start: Offset, memory: Memory) -> ShortLoan? {
   proved require start < page_size
-  claim if result is some(short) { short.is_unused() }
+  claim if result is some(short) { short.is_unused() and short.start == start }
+  claim if result is some(short) {
+    every offset in 0..short.size() { addresses_of(buffers).get(offset) == short.home_of(offset) }
+  }
+
   claim if result is some(short) {
     short.size() == total_size(buffers) == total_partial_size(buffers) and short.size() > 0
   }
@@ -85,6 +89,31 @@ pub inline fn ShortLoan.prefetch(self, memory: [u8], start: Size, end: Size) {
 
 pub spec fn ShortLoan.has(self, at: Int) -> Bool {
   @first.buffer().has(at) or @second.buffer().has(at)
+}
+
+// The address in memory of the byte at an offset in the mapping.
+pub spec fn ShortLoan.home_of(self, offset: Int) -> Int {
+  if offset < @first.size {
+    @first.address() + offset
+  } else {
+    @second.address() + offset - @first.size
+  }
+}
+
+// What the device has written at an offset, and has yet to be copied back.
+pub spec fn ShortLoan.written_at(self, pool: BouncePool, offset: Int) -> u8? {
+  match @stage {
+    :unused => none
+    :filled(block, filled) => if offset < filled { pool.byte_at(block + offset) } else { none }
+    :marked(block) => pool.written_at(block + offset)
+  }
+}
+
+// Whether the device has written this value for this byte of memory.
+pub spec fn ShortLoan.owes(self, pool: BouncePool, at: Int, value: u8) -> Bool {
+  any offset in 0..@size() {
+    @home_of(offset) == at and @written_at(pool, offset) == value
+  }
 }
 
 pub spec fn ShortLoan.count_on(self, page: Int) -> Int {
@@ -179,6 +208,16 @@ pub inline fn ShortLoan.write(edit self, offset: Size, bytes: [u8], edit pool: B
   proved require @fits(pool)
   claim @has_same_terms(old self)
   claim @fits(pool) and pool.has_only_changed(old pool, (old self).block(), @block())
+  claim every i in 0..@size() {
+    @written_at(pool, i)
+      == if offset <= i < offset + bytes.size {
+        bytes[i - offset]
+      } else {
+        (old self).written_at(old pool, i)
+      }
+  }
+
+  claim if (old self).is_marked() { pool.has_stored(old pool, @block() + offset, bytes) }
 
   (block, filled) = match @stage {
     :unused => (pool.allocate(@size()), u16(0))
@@ -200,6 +239,9 @@ pub inline fn ShortLoan.copy_in(self, memory: [u8], edit pool: BouncePool) {
   proved require @fits(pool)
   claim @fits(pool) and pool.has_only_changed(old pool, @block(), @block())
   claim every at: Int { pool.is_marked(at) == (old pool).is_marked(at) }
+  claim every offset in 0..@size() {
+    memory.get(@home_of(offset)) == pool.byte_at(@block() + offset)
+  }
 
   :marked(block) = @stage else panic("a loan that can be read has a block from the start")
   pool.fill(block, memory[@first.address()..@first.end()])
@@ -214,6 +256,18 @@ pub inline fn ShortLoan.copy_back(edit self, edit memory: [u8], edit pool: Bounc
   claim @fits(pool) and pool.has_only_changed(old pool, @block(), @block())
   claim pool.has_no_marks(@block())
   claim every at in 0..memory.size { memory[at] == (old memory)[at] or @has(at) }
+  claim every at, value in memory {
+    value == (old memory)[at] or (old self).owes(old pool, at, value)
+  }
+
+  claim every offset in 0..@size() {
+    if (old self).written_at(old pool, offset) is not none {
+      memory.get(@home_of(offset)) is some(value)
+        and (old self).owes(old pool, @home_of(offset), value)
+    }
+  }
+
+  claim every offset in 0..@size() { @written_at(pool, offset) is none }
 
   match @stage {
     :unused => {}
