@@ -28,6 +28,7 @@ pub type Direction = translation.Direction
 // A machine's memory, and the devices that are attached to it. Use a DeviceId or a Mapping only
 // with the Gatekeeper that it came from.
 pub type Gatekeeper { ram: Memory, devices: List<Device> }
+  claim every number, each in @devices { each.id.number == number }
   claim every page: Int {
     @ram.loans_on(page) == @devices.sum(each => each.loans_on(page))
   }
@@ -61,6 +62,15 @@ pub fn Gatekeeper.map(
   claim if fails { identical(self, old self) }
   claim @memory() == (old self).memory() and @others_are_unchanged(old self, id)
 
+  // The buffers appear end to end at the address, and no other address is affected.
+  claim if succeeds {
+    result.device == id
+      and result.address == address
+      and @device(id).has(result)
+      and @device(id).shows(address, buffers, access, @memory())
+      and @device(id).is_same_outside((old self).device(id), address, result.size)
+  }
+
   // Whole pages are never copied.
   claim if succeeds {
     result.size == total_size(buffers) and result.bounced_size <= total_partial_size(buffers)
@@ -86,6 +96,15 @@ pub fn Gatekeeper.unmap(edit self, mapping: Mapping) fails NotMapped {
     @device(mapping.device).has_only_ended((old self).device(mapping.device), mapping)
   }
 
+  // What the device wrote arrives, and the mapping's addresses lead nowhere.
+  spec before = (old self).device(mapping.device)
+  claim if before.has(mapping) {
+    succeeds
+      and before.is_copied_back(mapping, (old self).memory(), @memory())
+      and @device(mapping.device).has_none_of(mapping.address, mapping.size)
+      and @device(mapping.device).is_same_outside(before, mapping.address, mapping.size)
+  }
+
   @devices[mapping.device.number].unmap(edit @ram, mapping)
 }
 
@@ -95,6 +114,14 @@ pub fn Gatekeeper.unmap(edit self, mapping: Mapping) fails NotMapped {
 pub fn Gatekeeper.sync(edit self, mapping: Mapping) fails NotMapped {
   claim (old self).device(mapping.device).may_have_made((old self).memory(), @memory())
   claim @others_are_unchanged(old self, mapping.device)
+
+  spec before = (old self).device(mapping.device)
+  claim if before.has(mapping) {
+    succeeds
+      and before.is_copied_back(mapping, (old self).memory(), @memory())
+      and @device(mapping.device).has_refreshed(before, mapping, @memory())
+      and @device(mapping.device).is_same_outside(before, mapping.address, mapping.size)
+  }
 
   @devices[mapping.device.number].sync(edit @ram, mapping)
 }

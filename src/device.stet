@@ -1,10 +1,14 @@
 // All that the gatekeeper keeps for one device, and the mappings that it holds.
 import ./address_space { AddressSpace }
-import ./bounce { BouncePool }
+import ./bounce { BouncePool, no_block }
 import ./entry { Entry, vacant }
 import ./ledger { have_same_terms, is_allowed, is_lent, is_on_loan, own_the_blocks }
-import ./loan { Loan, long_shape_of }
-import ./memory { Buffer, Memory, have_byte, total_partial_size, total_size }
+import ./lent_byte { LentByte, owes }
+import ./loan { Loan, long_shape_of, shape_is_copied_back }
+import ./memory {
+  Buffer, Memory, addresses_are_the_bytes, addresses_of, are_well_formed, have_byte,
+  total_partial_size, total_size,
+}
 import ./short_loan { ShortLoan }
 import ./transfer { FaultReason, Stray }
 import ./translation { Access, Direction, allows, page_limit, page_size }
@@ -100,6 +104,114 @@ pub type Device {
   // No two mappings share a byte of the bounce pool, and none that has ended still holds any.
   claim own_the_blocks(@loans, @pool)
 
+// What one of the device's addresses stands for, if it's mapped.
+pub spec fn Device.byte_at(self, address: Int) -> LentByte? {
+  ledger.byte_at(@loans, @pool, address)
+}
+
+// Whether the device's addresses stand for what they did, apart from these.
+pub spec fn Device.is_same_outside(self, before: Device, start: Int, size: Int) -> Bool {
+  every address: i128 {
+    start <= address < start + size or @byte_at(address) == before.byte_at(address)
+  }
+}
+
+// Whether the device has these buffers end to end from an address, with what they hold now.
+pub spec fn Device.shows(
+  self,
+  start: Int,
+  buffers: [Buffer],
+  access: Access,
+  memory: [u8],
+) -> Bool {
+  homes = addresses_of(buffers)
+  homes.size == total_size(buffers) and every address in start..start + homes.size {
+    @byte_at(address) is some(byte)
+      and byte.home == homes[address - start]
+      and byte.access == access
+      and byte.is_fresh(memory)
+  }
+}
+
+proof fn loan_is_shown(
+  device: Device,
+  mapping: Mapping,
+  buffers: [Buffer],
+  access: Access,
+  memory: [u8],
+) {
+  require are_well_formed(buffers) and mapping.size == total_size(buffers)
+  require device.has_fresh(mapping, access, memory)
+    and device.loan_in(mapping.slot) is some(loan)
+    and every offset in 0..mapping.size {
+      addresses_of(buffers).get(offset) == loan.shape.home_of(offset)
+    }
+
+  claim device.shows(mapping.address, buffers, access, memory)
+
+  addresses_are_the_bytes(buffers)
+  ledger.loan_has_its_bytes(device.loans, device.pool, mapping.slot)
+}
+
+spec fn Device.has_fresh(self, mapping: Mapping, access: Access, memory: [u8]) -> Bool {
+  @has(mapping)
+    and @loan_in(mapping.slot) is some(loan)
+    and loan.access == access
+    and loan.is_fresh(@pool, memory)
+}
+
+// Whether a Mapping names one of the device's loans.
+pub spec fn Device.has(self, mapping: Mapping) -> Bool {
+  mapping.device == @id
+    and @loan_in(mapping.slot) is some(loan)
+    and loan.serial == mapping.serial
+    and loan.address() == mapping.address
+    and loan.shape.size() == mapping.size
+}
+
+// Whether the device has written this value to one of a mapping's stand-ins for this byte of
+// memory.
+pub spec fn Device.owes(self, mapping: Mapping, at: Int, value: u8) -> Bool {
+  any address in mapping.address..mapping.address + mapping.size {
+    owes(@byte_at(address), at, value)
+  }
+}
+
+// Whether memory has gained all that the device wrote to a mapping's stand-ins, and nothing else. A
+// byte that the mapping lists twice gets one of the values that were written for it.
+pub spec fn Device.is_copied_back(self, mapping: Mapping, before: [u8], after: [u8]) -> Bool {
+  after.size == before.size
+    and (every at, value in after { value == before[at] or @owes(mapping, at, value) })
+    and every address in mapping.address..mapping.address + mapping.size {
+      if @byte_at(address) is some(byte) and byte.stand_in is :written(_) {
+        after.get(byte.home) is some(value) and @owes(mapping, byte.home, value)
+      }
+    }
+}
+
+proof fn loan_is_copied_back(device: Device, mapping: Mapping, before: [u8], after: [u8]) {
+  require device.loan_in(mapping.slot) is some(loan)
+    and loan.is_copied_back(device.pool, before, after)
+  claim if device.has(mapping) { device.is_copied_back(mapping, before, after) }
+
+  ledger.loan_has_its_bytes(device.loans, device.pool, mapping.slot)
+}
+
+// Whether a mapping has the bytes that it had, and its stand-ins hold what the buffers do now.
+pub spec fn Device.has_refreshed(self, before: Device, mapping: Mapping, memory: [u8]) -> Bool {
+  every address in mapping.address..mapping.address + mapping.size {
+    @byte_at(address) is some(byte)
+      and before.byte_at(address) is some(earlier)
+      and byte.has_same_terms(earlier)
+      and byte.is_fresh(memory)
+  }
+}
+
+// Whether none of these addresses is mapped.
+pub spec fn Device.has_none_of(self, start: Int, size: Int) -> Bool {
+  every address in start..start + size { @byte_at(address) is none }
+}
+
 // Whether a byte of memory is in a buffer that the device has on loan, for use in this direction.
 pub spec fn Device.holds(self, at: Int, direction: Direction) -> Bool {
   is_lent(@loans, at, direction)
@@ -177,6 +289,14 @@ pub fn Device.map(
     result.device == @id and (old self).has_only_ended(self, result)
   }
 
+  // The pieces appear end to end, and no other address is affected.
+  claim if succeeds {
+    @has(result)
+      and result.address == address
+      and @shows(address, pieces, access, memory.bytes)
+      and @is_same_outside(old self, address, result.size)
+  }
+
   // Whole pages are never copied.
   claim if succeeds {
     result.size == total_size(pieces) and result.bounced_size <= total_partial_size(pieces)
@@ -191,7 +311,9 @@ pub fn Device.map(
   }
 
   if ShortLoan.of(pieces, u16(address % page_size), memory) is some(short) {
-    return @map_short(edit memory, address, short, access)
+    mapping = @map_short(edit memory, address, short, access)
+    proof loan_is_shown(self, mapping, pieces, access, memory.bytes)
+    return mapping
   }
 
   @map_long(edit memory, address, pieces, access)
@@ -205,7 +327,18 @@ inline fn Device.map_short(
   take short: ShortLoan,
   access: Access,
 ) -> Mapping fails MapError {
-  proved require short.is_unused()
+  proved require short.is_unused() and short.start == address % page_size
+  claim if succeeds {
+    @has_fresh(result, access, memory.bytes)
+      and result.address == address
+      and @is_same_outside(old self, address, result.size)
+  }
+
+  claim if succeeds {
+    @loan_in(result.slot) is some(loan)
+      and loan.shape is :short(added)
+      and added.has_same_terms(old short)
+  }
 
   if allows(access, :read) { short.prefetch(memory.bytes, 0, short.size()) }
   first_page = Int(address / page_size)
@@ -243,6 +376,13 @@ fn Device.map_long(
   pieces: [Buffer],
   access: Access,
 ) -> Mapping fails MapError {
+  claim if succeeds {
+    @has(result)
+      and result.address == address
+      and @shows(address, pieces, access, memory.bytes)
+      and @is_same_outside(old self, address, result.size)
+  }
+
   if pieces.find_where(piece => not memory.contains(piece)) is some(index) {
     fail :outside_memory(index)
   }
@@ -275,7 +415,9 @@ fn Device.map_long(
   @loans[slot] = loan
   proof ledger.adding_keeps_on_loan(old @space, old @loans, @space, @loans, slot, added)
   proof ledger.one_loan_changes(old @loans, old @pool, @loans, @pool, slot)
-  Mapping { device: @id, address, size, bounced_size, slot, serial }
+  mapping = Mapping { device: @id, address, size, bounced_size, slot, serial }
+  proof loan_is_shown(self, mapping, pieces, access, memory.bytes)
+  mapping
 }
 
 inline fn take_slot(edit loans: List<Loan?>, edit free_slots: List<Size>) -> Size {
@@ -293,6 +435,13 @@ pub fn Device.unmap(edit self, edit memory: Memory, mapping: Mapping) fails NotM
 
   claim @has_only_ended(old self, mapping)
 
+  claim if (old self).has(mapping) {
+    succeeds
+      and (old self).is_copied_back(mapping, old memory.bytes, memory.bytes)
+      and @has_none_of(mapping.address, mapping.size)
+      and @is_same_outside(old self, mapping.address, mapping.size)
+  }
+
   // Nothing is handed back or released until the device has forgotten all of the mapping's pages.
   claim before Memory.count(_, _, _) { AddressSpace.revoke returned _ }
   claim before BouncePool.release(_, _, _) { AddressSpace.revoke returned _ }
@@ -306,10 +455,12 @@ pub fn Device.unmap(edit self, edit memory: Memory, mapping: Mapping) fails NotM
   some(some(loan)) = edit @loans.get(mapping.slot) else fail NotMapped {}
   if loan.serial != mapping.serial { fail NotMapped {} }
 
+  spec earlier = loan
   if edit loan.shape is :short(short) {
     // This has to come first. A remembered translation would outlive the loan.
     @space.revoke(loan.first_page, loan.first_page + short.device_pages())
     if allows(loan.access, :write) { short.copy_back(edit memory.bytes, edit @pool) }
+    proof shape_is_copied_back(earlier, old @pool, old memory.bytes, memory.bytes)
     short.release(edit @pool)
     @bounce_pages_in_use -= short.device_pages()
     short.count(edit memory, :hand_back)
@@ -318,6 +469,7 @@ pub fn Device.unmap(edit self, edit memory: Memory, mapping: Mapping) fails NotM
     end_long(edit loan, edit @space, edit @pool, edit memory)
   }
 
+  proof loan_is_copied_back(old self, mapping, old memory.bytes, memory.bytes)
   @loans[mapping.slot] = none
   @free_slots.push(mapping.slot)
   proof ledger.one_loan_changes(old @loans, old @pool, @loans, @pool, mapping.slot)
@@ -325,6 +477,8 @@ pub fn Device.unmap(edit self, edit memory: Memory, mapping: Mapping) fails NotM
 
 fn end_long(edit loan: Loan, edit space: AddressSpace, edit pool: BouncePool, edit memory: Memory) {
   proved require loan.fits(pool)
+  claim (old loan).is_copied_back(old pool, old memory.bytes, memory.bytes)
+  claim pool.has_only_changed(old pool, (old loan).shape.block(), no_block)
 
   // This has to come first. A remembered translation would outlive the loan.
   space.revoke(loan.first_page, loan.end_page())
@@ -337,12 +491,21 @@ pub fn Device.sync(edit self, edit memory: Memory, mapping: Mapping) fails NotMa
   claim (old self).may_have_made(old memory.bytes, memory.bytes)
     and have_same_terms(@loans, old @loans)
 
+  claim if (old self).has(mapping) {
+    succeeds
+      and (old self).is_copied_back(mapping, old memory.bytes, memory.bytes)
+      and @has_refreshed(old self, mapping, memory.bytes)
+      and @is_same_outside(old self, mapping.address, mapping.size)
+  }
+
   proof ledger.loan_fits(@loans, @pool, mapping.slot)
+  proof ledger.loan_has_its_bytes(@loans, @pool, mapping.slot)
   some(some(loan)) = edit @loans.get(mapping.slot) else fail NotMapped {}
   if loan.serial != mapping.serial { fail NotMapped {} }
 
   // In the other order, the owner's bytes would overwrite the device's.
   loan.copy_back(edit memory.bytes, edit @pool)
+  proof loan_is_copied_back(old self, mapping, old memory.bytes, memory.bytes)
   loan.copy_in(memory.bytes, edit @pool)
   proof ledger.one_loan_changes(old @loans, old @pool, @loans, @pool, mapping.slot)
 }

@@ -3,6 +3,7 @@
 import ./address_space { AddressSpace }
 import ./bounce { BouncePool, no_block }
 import ./entry { vacant }
+import ./lent_byte { LentByte }
 import ./loan { Loan }
 import ./translation { Direction, Place, Run, allows, page_limit, page_size }
 
@@ -154,6 +155,49 @@ pub proof fn loan_fits(loans: [Loan?], pool: BouncePool, slot: Int) {
   claim if loan_in(loans, slot) is some(loan) { loan.fits(pool) }
 }
 
+// What one of the device's addresses stands for.
+pub spec fn byte_at(loans: [Loan?], pool: BouncePool, address: Int) -> LentByte? {
+  opaque
+  loan = try loan_in(loans, slot_of(loans, address))
+  loan.byte_at(pool, address)
+}
+
+// Whether the loan in this slot has a byte at this address.
+pub spec fn is_in_slot(loans: [Loan?], slot: Int, address: Int) -> Bool {
+  loan_in(loans, slot) is some(loan) and loan.address() <= address < loan.end()
+}
+
+// A byte belongs to one loan, which is the one that has its page.
+pub proof fn byte_is_in_one_loan(loans: [Loan?], pool: BouncePool, slot: Int, address: Int) {
+  require are_apart(loans)
+  claim if is_in_slot(loans, slot, address) {
+    slot_of(loans, address) == slot
+      and byte_at(loans, pool, address) == loan_in(loans, slot)?.byte_at(pool, address)
+  }
+
+  claim (byte_at(loans, pool, address) is not none)
+    == is_in_slot(loans, slot_of(loans, address), address)
+
+  unfold byte_at(loans, pool, address)
+}
+
+pub proof fn loan_has_its_bytes(loans: [Loan?], pool: BouncePool, slot: Int) {
+  require are_apart(loans)
+  claim if loan_in(loans, slot) is some(loan) {
+    every address in loan.address()..loan.end() {
+      byte_at(loans, pool, address) == loan.byte_at(pool, address)
+    }
+  }
+
+  if loan_in(loans, slot) is some(loan) {
+    prove every address in loan.address()..loan.end() {
+      byte_at(loans, pool, address) == loan.byte_at(pool, address)
+    } by {
+      byte_is_in_one_loan(loans, pool, slot, address)
+    }
+  }
+}
+
 // A loan can begin, change or end without disturbing the others, if it keeps to its own block.
 pub proof fn one_loan_changes(
   old_loans: [Loan?],
@@ -165,10 +209,55 @@ pub proof fn one_loan_changes(
   require own_the_blocks(old_loans, old_pool) and differ_only_in(loans, old_loans, slot)
   require pool.has_only_changed(old_pool, block_in(old_loans, slot), block_in(loans, slot))
   require if loan_in(loans, slot) is some(loan) { loan.fits(pool) }
+  require are_apart(old_loans) and are_apart(loans)
   claim own_the_blocks(loans, pool)
+  claim every address: i128 {
+    byte_at(loans, pool, address)
+      == if is_in_slot(loans, slot, address) {
+        loan_in(loans, slot)?.byte_at(pool, address)
+      } else if is_in_slot(old_loans, slot, address) {
+        none
+      } else {
+        byte_at(old_loans, old_pool, address)
+      }
+  } by {
+    was = slot_of(old_loans, address)
+    now = slot_of(loans, address)
+    byte_is_in_one_loan(loans, pool, slot, address)
+    byte_is_in_one_loan(loans, pool, was, address)
+    byte_is_in_one_loan(old_loans, old_pool, slot, address)
+    byte_is_in_one_loan(old_loans, old_pool, was, address)
+    byte_is_in_one_loan(old_loans, old_pool, now, address)
+    if was != slot {
+      other_loan_is_undisturbed(old_loans, old_pool, loans, pool, slot, was, address)
+    }
+  }
 
   unfold own_the_blocks(old_loans, old_pool)
   unfold own_the_blocks(loans, pool)
+}
+
+proof fn other_loan_is_undisturbed(
+  old_loans: [Loan?],
+  old_pool: BouncePool,
+  loans: [Loan?],
+  pool: BouncePool,
+  slot: Int,
+  other: Int,
+  address: Int,
+) {
+  require own_the_blocks(old_loans, old_pool) and other != slot
+  require pool.has_only_changed(old_pool, block_in(old_loans, slot), block_in(loans, slot))
+  claim if loan_in(old_loans, other) is some(loan) {
+    loan.byte_at(pool, address) == loan.byte_at(old_pool, address)
+  }
+
+  loan_fits(old_loans, old_pool, other)
+  block = block_in(old_loans, other)
+  prove block == no_block
+      or (block != block_in(old_loans, slot) and block != block_in(loans, slot)) by {
+    unfold own_the_blocks(old_loans, old_pool)
+  }
 }
 
 // The slot of the loan that has one of the device's addresses in its pages, or else -1.
@@ -294,7 +383,9 @@ pub proof fn run_is_written(
   run: Run,
   bytes: [u8],
 ) {
-  require own_the_blocks(loans, old_pool) and leads_to(loans, :write, address, run)
+  require are_apart(loans)
+    and own_the_blocks(loans, old_pool)
+    and leads_to(loans, :write, address, run)
   require run.store is :pool and run.size == bytes.size and pool.has_stored(old_pool, run.at, bytes)
   claim own_the_blocks(loans, pool)
 

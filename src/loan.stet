@@ -235,6 +235,39 @@ pub spec fn Loan.is_copied_back(self, pool: BouncePool, before: [u8], after: [u8
     }
 }
 
+// What the shapes say of copying back, in terms of the device's addresses.
+pub proof fn shape_is_copied_back(loan: Loan, pool: BouncePool, before: [u8], after: [u8]) {
+  require loan.fits(pool)
+    and if allows(loan.access, :write) {
+      match loan.shape {
+        :short(short) => short.is_copied_back(pool, before, after)
+        :aligned(_) => after == before
+        :mixed(mixed) => mixed.is_copied_back(pool, before, after, mixed.plan.block_end())
+      }
+    } else {
+      after == before
+    }
+
+  claim loan.is_copied_back(pool, before, after)
+
+  if loan.shape is :short(short) {
+    prove every offset in 0..short.size() {
+      short.written_at(pool, offset) is none
+        or (short.written_at(pool, offset) is some(value)
+          and owes(loan.byte_at(pool, loan.address() + offset), short.home_of(offset), value))
+    }
+  }
+
+  if loan.shape is :mixed(mixed) {
+    prove every at in mixed.plan.block..mixed.plan.block_end() {
+      address = loan.first_page * page_size + mixed.plan.position_of(at)
+      if pool.is_marked(at) {
+        owes(loan.byte_at(pool, address), mixed.home_behind(at), pool.byte_at(at))
+      }
+    }
+  }
+}
+
 // Whether the two lend the same buffers, at the same place and for the same uses.
 pub spec fn Loan.has_same_terms(self, other: Loan) -> Bool {
   @serial == other.serial
@@ -379,6 +412,8 @@ pub inline fn Loan.copy_back(edit self, edit memory: [u8], edit pool: BouncePool
     :aligned(_) => {}
     :mixed(mixed) => mixed.copy_back(edit memory, edit pool)
   }
+
+  proof shape_is_copied_back(old self, old pool, old memory, memory)
 }
 
 pub inline fn Loan.release(self, edit pool: BouncePool) {

@@ -2,7 +2,9 @@
 // All of its bytes are bounced, and it needs no memory but its block of the pool.
 import ./bounce { BouncePool, no_block }
 import ./entry { Entry }
-import ./memory { Buffer, Change, Memory, addresses_of, have_byte, total_partial_size, total_size }
+import ./memory {
+  Buffer, Change, Memory, addresses_of, are_well_formed, have_byte, total_partial_size, total_size,
+}
 import ./streaming
 import ./translation { Access, Offset, Place, Run, page_size }
 
@@ -47,6 +49,7 @@ pub type ShortLoan { first: Piece, second: Piece, pub readonly start: Offset, st
 // Returns none for buffers of any other shape, including those that can't be mapped.
 pub inline fn ShortLoan.of(buffers: [Buffer], start: Offset, memory: Memory) -> ShortLoan? {
   proved require start < page_size
+  claim if result is not none { are_well_formed(buffers) }
   claim if result is some(short) { short.is_unused() and short.start == start }
   claim if result is some(short) {
     every offset in 0..short.size() { addresses_of(buffers).get(offset) == short.home_of(offset) }
@@ -114,6 +117,17 @@ pub spec fn ShortLoan.owes(self, pool: BouncePool, at: Int, value: u8) -> Bool {
   any offset in 0..@size() {
     @home_of(offset) == at and @written_at(pool, offset) == value
   }
+}
+
+// Whether memory has gained what the device wrote, and nothing else.
+pub spec fn ShortLoan.is_copied_back(self, pool: BouncePool, before: [u8], after: [u8]) -> Bool {
+  after.size == before.size
+    and (every at, value in after { value == before[at] or @owes(pool, at, value) })
+    and every offset in 0..@size() {
+      if @written_at(pool, offset) is not none {
+        after.get(@home_of(offset)) is some(value) and @owes(pool, @home_of(offset), value)
+      }
+    }
 }
 
 pub spec fn ShortLoan.count_on(self, page: Int) -> Int {
@@ -256,17 +270,7 @@ pub inline fn ShortLoan.copy_back(edit self, edit memory: [u8], edit pool: Bounc
   claim @fits(pool) and pool.has_only_changed(old pool, @block(), @block())
   claim pool.has_no_marks(@block())
   claim every at in 0..memory.size { memory[at] == (old memory)[at] or @has(at) }
-  claim every at, value in memory {
-    value == (old memory)[at] or (old self).owes(old pool, at, value)
-  }
-
-  claim every offset in 0..@size() {
-    if (old self).written_at(old pool, offset) is not none {
-      memory.get(@home_of(offset)) is some(value)
-        and (old self).owes(old pool, @home_of(offset), value)
-    }
-  }
-
+  claim (old self).is_copied_back(old pool, old memory, memory)
   claim every offset in 0..@size() { @written_at(pool, offset) is none }
 
   match @stage {
