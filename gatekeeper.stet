@@ -7,6 +7,7 @@
 pub module
 
 import ./src/device { Device }
+import ./src/ledger { Snapshot }
 import ./src/memory { Memory, have_byte, total_partial_size, total_size }
 import ./src/transfer
 import ./src/translation
@@ -137,6 +138,11 @@ pub fn Gatekeeper.device_read(edit self, id: DeviceId, address: u64, edit into: 
     into == old into
   }
 
+  // It can read just what's lent for that, and gets those very bytes.
+  claim succeeds == (old self).device(id).permits(:read, address, into.size)
+  claim if succeeds { (old self).device(id).sees(@memory(), address, into) }
+  claim @device(id).has_same_bytes((old self).device(id))
+
   @devices[id.number].read(@ram, address, edit into)
 }
 
@@ -144,7 +150,14 @@ pub fn Gatekeeper.device_read(edit self, id: DeviceId, address: u64, edit into: 
 pub fn Gatekeeper.device_write(edit self, id: DeviceId, address: u64, bytes: [u8]) fails Fault {
   claim (old self).device(id).may_have_made((old self).memory(), @memory())
   claim @others_are_unchanged(old self, id)
-  claim if fails { @memory() == (old self).memory() }
+
+  // It can write just what's lent for that, and each byte goes where its address stands for.
+  claim succeeds == (old self).device(id).permits(:write, address, bytes.size)
+  claim if succeeds {
+    @snapshot(id).has_written((old self).snapshot(id), address, bytes, 0, bytes.size)
+  } else {
+    @memory() == (old self).memory() and @device(id).has_same_bytes((old self).device(id))
+  }
 
   @devices[id.number].write(edit @ram, address, bytes)
 }
@@ -180,6 +193,8 @@ pub fn Gatekeeper.bounce_pages_in_use(self, id: DeviceId) -> Int {
 spec fn Gatekeeper.device(self, id: DeviceId) -> Device {
   @devices.get(id.number) else Device.new(id.number, none)
 }
+
+spec fn Gatekeeper.snapshot(self, id: DeviceId) -> Snapshot { @device(id).snapshot(@ram.bytes) }
 
 spec fn Gatekeeper.others_are_unchanged(self, before: Gatekeeper, id: DeviceId) -> Bool {
   @devices.size == before.devices.size and every number, other in @devices {

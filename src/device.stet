@@ -2,7 +2,7 @@
 import ./address_space { AddressSpace }
 import ./bounce { BouncePool, no_block }
 import ./entry { Entry, vacant }
-import ./ledger { have_same_terms, is_allowed, is_lent, is_on_loan, own_the_blocks }
+import ./ledger { Snapshot, have_same_terms, is_allowed, is_lent, is_on_loan, own_the_blocks }
 import ./lent_byte { LentByte, owes }
 import ./loan { Loan, long_shape_of, shape_is_copied_back }
 import ./memory {
@@ -204,6 +204,38 @@ pub spec fn Device.has_refreshed(self, before: Device, mapping: Mapping, memory:
       and before.byte_at(address) is some(earlier)
       and byte.has_same_terms(earlier)
       and byte.is_fresh(memory)
+  }
+}
+
+// Whether the device has been lent each of these addresses, for use in this direction.
+pub spec fn Device.permits(self, direction: Direction, start: Int, size: Int) -> Bool {
+  ledger.are_permitted(@loans, @pool, direction, start, size)
+}
+
+// Whether these are the values of the bytes that the device has from an address on.
+pub spec fn Device.sees(self, memory: [u8], start: Int, values: [u8]) -> Bool {
+  every i, value in values {
+    @byte_at(start + i) is some(byte) and byte.shows(memory, value)
+  }
+}
+
+pub spec fn Device.snapshot(self, memory: [u8]) -> Snapshot {
+  Snapshot { loans: @loans, pool: @pool, memory }
+}
+
+// Whether the device has the same loans, with the same bytes in their stand-ins.
+pub spec fn Device.has_same_bytes(self, before: Device) -> Bool {
+  identical(@loans, before.loans) and identical(@pool, before.pool)
+}
+
+proof fn table_shows_lent_bytes(device: Device, memory: [u8], start: u64, values: [u8]) {
+  require every i, value in values { device.may_have_read(memory, start + i, value) }
+  claim device.sees(memory, start, values)
+
+  prove every i, value in values {
+    device.byte_at(start + i) is some(byte) and byte.shows(memory, value)
+  } by {
+    ledger.place_is_lent_byte(device.space, device.loans, device.pool, :read, start + i)
   }
 }
 
@@ -511,7 +543,9 @@ pub fn Device.sync(edit self, edit memory: Memory, mapping: Mapping) fails NotMa
 }
 
 pub fn Device.read(edit self, memory: Memory, address: u64, edit into: [u8]) fails Fault {
-  claim identical(@loans, old @loans)
+  claim @has_same_bytes(old self)
+  claim succeeds == (old self).permits(:read, address, into.size)
+  claim if succeeds { (old self).sees(memory.bytes, address, into) }
   claim succeeds == is_allowed(old @space, old @loans, :read, address, into.size)
   claim if succeeds {
     every i in 0..into.size { (old self).may_have_read(memory.bytes, address + i, into[i]) }
@@ -521,21 +555,29 @@ pub fn Device.read(edit self, memory: Memory, address: u64, edit into: [u8]) fai
 
   claim @faults.total() == (old @faults).total() + Int(fails)
 
+  proof ledger.allowed_is_permitted(@space, @loans, @pool, :read, address, into.size)
   transfer.read(edit @space, @loans, memory.bytes, @pool, address, edit into) catch stray {
     fail @record(:read, address, into.size, stray)
   }
+
+  proof table_shows_lent_bytes(old self, memory.bytes, address, into)
 }
 
 pub fn Device.write(edit self, edit memory: Memory, address: u64, bytes: [u8]) fails Fault {
   claim (old self).may_have_made(old memory.bytes, memory.bytes)
     and have_same_terms(@loans, old @loans)
   claim succeeds == is_allowed(old @space, old @loans, :write, address, bytes.size)
-  claim if fails {
-    memory.bytes == old memory.bytes and identical(@pool, old @pool)
+  claim succeeds == (old self).permits(:write, address, bytes.size)
+  claim if succeeds {
+    @snapshot(memory.bytes)
+      .has_written((old self).snapshot(old memory.bytes), address, bytes, 0, bytes.size)
+  } else {
+    memory.bytes == old memory.bytes and @has_same_bytes(old self)
   }
 
   claim @faults.total() == (old @faults).total() + Int(fails)
 
+  proof ledger.allowed_is_permitted(@space, @loans, @pool, :write, address, bytes.size)
   transfer.write(
     edit @space,
     edit @loans,

@@ -3,8 +3,8 @@
 import ./address_space { AddressSpace }
 import ./bounce { BouncePool, no_block }
 import ./entry { vacant }
-import ./lent_byte { LentByte }
-import ./loan { Loan }
+import ./lent_byte { LentByte, after_write, lands_on, permits }
+import ./loan { Loan, block_is_written }
 import ./translation { Direction, Place, Run, allows, page_limit, page_size }
 
 pub spec fn loan_in(loans: [Loan?], slot: Int) -> Loan? { loans.get(slot) else none }
@@ -336,6 +336,20 @@ pub proof fn run_in_page_is_lent(
   }
 }
 
+// An entry that's in place leads where its loan does.
+pub proof fn first_run_is_lent(space: AddressSpace, loans: [Loan?], address: u64, run: Run) {
+  spec entry = space.entry(address / page_size)
+
+  require is_on_loan(space, loans) and entry.allows(:write) and entry.is_in_place()
+  require run.store is :memory and run.at == entry.page() * page_size + address % page_size
+  require run.size <= page_size - address % page_size
+
+  claim leads_to(loans, :write, address, run)
+
+  table_follows_loans(space, loans, :write, address)
+  if run.size > 0 { run_in_page_is_lent(space, loans, :write, address, run) }
+}
+
 // A bounced entry leads where its loan does, even past the end of its page.
 pub proof fn bounced_run_is_lent(
   space: AddressSpace,
@@ -374,28 +388,262 @@ pub proof fn run_is_in_block(loans: [Loan?], pool: BouncePool, address: Int, run
   }
 }
 
-// Writing a run in the pool disturbs no other loan.
-pub proof fn run_is_written(
+// The page table allows what was lent, and leads to it.
+pub proof fn place_is_lent_byte(
+  space: AddressSpace,
   loans: [Loan?],
-  old_pool: BouncePool,
   pool: BouncePool,
+  direction: Direction,
   address: Int,
-  run: Run,
-  bytes: [u8],
 ) {
-  require are_apart(loans)
-    and own_the_blocks(loans, old_pool)
-    and leads_to(loans, :write, address, run)
-  require run.store is :pool and run.size == bytes.size and pool.has_stored(old_pool, run.at, bytes)
-  claim own_the_blocks(loans, pool)
+  require is_on_loan(space, loans) and own_the_blocks(loans, pool) and address >= 0
 
-  slot = slot_of(loans, address)
-  loan_fits(loans, old_pool, slot)
-  run_is_in_block(loans, old_pool, address, run)
-  if loan_in(loans, slot) is some(loan) {
-    prove bytes.size == 0 or loan.place_at(slot, address) == :in_pool(run.at)
-    prove loan.fits(pool)
+  spec place = place_of(space, loans, direction, address)
+  spec byte = byte_at(loans, pool, address)
+  claim permits(byte, direction) == (place is not :forbidden)
+  claim if place is :in_memory(at) { lands_on(byte) == at }
+  claim if place is :in_pool(at) and direction == :read {
+    byte?.stand_in is some(:copied(value) | :written(value)) and value == pool.byte_at(at)
   }
 
-  one_loan_changes(loans, old_pool, loans, pool, slot)
+  table_follows_loans(space, loans, direction, address)
+  loan_fits(loans, pool, slot_of(loans, address))
+  unfold byte_at(loans, pool, address)
+}
+
+// Whether the device has been lent each of these addresses, for use in this direction.
+pub spec fn are_permitted(
+  loans: [Loan?],
+  pool: BouncePool,
+  direction: Direction,
+  start: Int,
+  size: Int,
+) -> Bool {
+  every address in start..start + size { permits(byte_at(loans, pool, address), direction) }
+}
+
+pub proof fn allowed_is_permitted(
+  space: AddressSpace,
+  loans: [Loan?],
+  pool: BouncePool,
+  direction: Direction,
+  start: u64,
+  size: Int,
+) {
+  require is_on_loan(space, loans) and own_the_blocks(loans, pool)
+  claim is_allowed(space, loans, direction, start, size)
+    == are_permitted(loans, pool, direction, start, size)
+
+  prove every address in start..start + size {
+    permits(byte_at(loans, pool, address), direction)
+      == (place_of(space, loans, direction, address) is not :forbidden)
+  } by {
+    place_is_lent_byte(space, loans, pool, direction, address)
+  }
+}
+
+// All that a device's write can change.
+pub spec data Snapshot { loans: List<Loan?>, pool: BouncePool, memory: List<u8> }
+
+pub spec fn Snapshot.byte_at(self, address: Int) -> LentByte? { byte_at(@loans, @pool, address) }
+
+// Whether the device has written the part of `bytes` in start..end, where all of them would go from
+// `address` on, and nothing else has changed. If two land on one byte of memory, it has the later.
+pub spec fn Snapshot.has_written(
+  self,
+  before: Snapshot,
+  address: Int,
+  bytes: [u8],
+  start: Int,
+  end: Int,
+) -> Bool {
+  opaque
+  0 <= start <= end <= bytes.size
+    and @memory.size == before.memory.size
+    and (every each: i128 {
+      @byte_at(each)
+        == if address + start <= each < address + end {
+          after_write(before.byte_at(each), bytes[each - address])
+        } else {
+          before.byte_at(each)
+        }
+    })
+    and (every at, value in @memory {
+      value == before.memory[at] or before.has_in_place(at, address + start, address + end)
+    })
+    and every each in address + start..address + end {
+      if lands_on(before.byte_at(each)) is some(at) {
+        @memory.get(at) == bytes[each - address] or before.has_in_place(at, each + 1, address + end)
+      }
+    }
+}
+
+// Whether one of the addresses in start..end is this byte of memory, in place.
+pub spec fn Snapshot.has_in_place(self, at: Int, start: Int, end: Int) -> Bool {
+  any address in start..end { lands_on(@byte_at(address)) == at }
+}
+
+pub proof fn nothing_is_written(state: Snapshot, address: u64, bytes: [u8]) {
+  claim state.has_written(state, address, bytes, 0, 0)
+}
+
+// One run after another adds up to a write of both.
+pub proof fn writes_add_up(
+  first: Snapshot,
+  middle: Snapshot,
+  last: Snapshot,
+  address: u64,
+  bytes: [u8],
+  done: Size,
+  end: Size,
+) {
+  require middle.has_written(first, address, bytes, 0, done)
+  require last.has_written(middle, address, bytes, done, end)
+  claim last.has_written(first, address, bytes, 0, end)
+
+  unfold middle.has_written(first, address, bytes, 0, done)
+  unfold last.has_written(middle, address, bytes, done, end)
+  unfold last.has_written(first, address, bytes, 0, end)
+  prove every each in address + done..address + end { middle.byte_at(each) == first.byte_at(each) }
+}
+
+// The next three are about writing a run of each kind, after a transfer's first `done` bytes.
+
+pub proof fn run_in_memory_is_written(
+  before: Snapshot,
+  after: Snapshot,
+  address: u64,
+  bytes: [u8],
+  done: Size,
+  run: Run,
+) {
+  require are_apart(before.loans) and leads_to(before.loans, :write, address + done, run)
+  require run.store is :memory
+    and 0 <= run.size <= bytes.size - done
+    and run.at + run.size <= before.memory.size
+  require identical(after.loans, before.loans) and identical(after.pool, before.pool)
+  require after.memory.size == before.memory.size and every at, value in after.memory {
+    value
+      == if run.at <= at < run.at + run.size {
+        bytes[done + at - run.at]
+      } else {
+        before.memory[at]
+      }
+  }
+
+  claim after.has_written(before, address, bytes, done, done + run.size)
+
+  start = address + done
+  prove every each in start..start + run.size {
+    lands_on(before.byte_at(each)) == run.at + each - start
+  } by {
+    byte_is_in_one_loan(before.loans, before.pool, slot_of(before.loans, start), each)
+  }
+
+  prove every at in run.at..run.at + run.size {
+    lands_on(before.byte_at(start + at - run.at)) == at
+  }
+
+  unfold after.has_written(before, address, bytes, done, done + run.size)
+}
+
+pub proof fn run_in_pool_is_written(
+  before: Snapshot,
+  after: Snapshot,
+  address: u64,
+  bytes: [u8],
+  done: Size,
+  run: Run,
+) {
+  require are_apart(before.loans) and own_the_blocks(before.loans, before.pool)
+  require leads_to(before.loans, :write, address + done, run)
+  require run.store is :pool and 0 <= run.size <= bytes.size - done
+  require identical(after.loans, before.loans) and after.memory == before.memory
+  require after.pool.has_stored(before.pool, run.at, bytes[done..done + run.size])
+  claim own_the_blocks(after.loans, after.pool)
+  claim after.has_written(before, address, bytes, done, done + run.size)
+
+  start = address + done
+  slot = slot_of(before.loans, start)
+  loan_fits(before.loans, before.pool, slot)
+  run_is_in_block(before.loans, before.pool, start, run)
+  if loan_in(before.loans, slot) is some(loan) {
+    prove run.size == 0 or loan.place_at(slot, start) == :in_pool(run.at)
+    prove loan.fits(after.pool)
+    block_is_written(
+      loan,
+      slot,
+      before.pool,
+      after.pool,
+      start,
+      run.at,
+      bytes[done..done + run.size],
+    )
+  }
+
+  stand_ins_are_written(before, after, address, bytes, done, run.size, slot)
+}
+
+pub proof fn run_in_loan_is_written(
+  before: Snapshot,
+  after: Snapshot,
+  address: u64,
+  bytes: [u8],
+  done: Size,
+  run: Run,
+  slot: Size,
+) {
+  require are_apart(before.loans) and own_the_blocks(before.loans, before.pool)
+  require leads_to(before.loans, :write, address + done, run)
+  require run.store == :loan(slot) and 0 <= run.size <= bytes.size - done
+  require slot_of(before.loans, address + done) == slot or run.size > 0
+  require differ_only_in(after.loans, before.loans, slot)
+    and have_same_terms(after.loans, before.loans)
+  require after.memory == before.memory
+  require loan_in(before.loans, slot) is some(Loan { shape: :short(earlier), .. })
+    and loan_in(after.loans, slot) is some(Loan { shape: :short(short), .. })
+    and short.has_written(after.pool, earlier, before.pool, run.at, bytes[done..done + run.size])
+  claim own_the_blocks(after.loans, after.pool)
+  claim after.has_written(before, address, bytes, done, done + run.size)
+
+  start = address + done
+  if loan_in(before.loans, slot_of(before.loans, start)) is some(loan) {
+    prove run.size == 0
+      or loan.place_at(slot_of(before.loans, start), start) == :in_loan(slot, run.at)
+  }
+
+  loan_fits(before.loans, before.pool, slot)
+  prove are_apart(after.loans)
+  stand_ins_are_written(before, after, address, bytes, done, run.size, slot)
+}
+
+proof fn stand_ins_are_written(
+  before: Snapshot,
+  after: Snapshot,
+  address: u64,
+  bytes: [u8],
+  done: Size,
+  size: Int,
+  slot: Int,
+) {
+  require are_apart(before.loans)
+    and are_apart(after.loans)
+    and own_the_blocks(before.loans, before.pool)
+  require 0 <= size <= bytes.size - done and after.memory == before.memory
+  require differ_only_in(after.loans, before.loans, slot)
+  require after.pool.has_only_changed(
+    before.pool,
+    block_in(before.loans, slot),
+    block_in(after.loans, slot),
+  )
+  require loan_in(before.loans, slot) is some(earlier)
+    and loan_in(after.loans, slot) is some(loan)
+    and loan.fits(after.pool)
+    and loan.has_written(after.pool, earlier, before.pool, address + done, bytes[done..done + size])
+  claim own_the_blocks(after.loans, after.pool)
+  claim after.has_written(before, address, bytes, done, done + size)
+
+  one_loan_changes(before.loans, before.pool, after.loans, after.pool, slot)
+  loan_has_its_bytes(before.loans, before.pool, slot)
+  unfold after.has_written(before, address, bytes, done, done + size)
 }

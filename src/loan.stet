@@ -1,7 +1,7 @@
 // What a device keeps for each of its mappings, to find its bytes and to undo it.
 import ./bounce { BouncePool, no_block }
 import ./entry { Entry, vacant }
-import ./lent_byte { LentByte, StandIn, owes }
+import ./lent_byte { LentByte, StandIn, after_write, lands_on, owes }
 import ./memory {
   Buffer, Change, Memory, addresses_of, are_well_formed, count_on, have_byte, have_whole,
   total_partial_size, total_size,
@@ -209,6 +209,29 @@ spec fn Loan.stand_in(self, written: u8?, held: u8) -> StandIn {
   if allows(@access, :read) { :copied(held) } else { :blank }
 }
 
+// Whether the device has written these bytes to the loan's stand-ins, and the others are unchanged.
+pub spec fn Loan.has_written(
+  self,
+  pool: BouncePool,
+  earlier: Loan,
+  old_pool: BouncePool,
+  start: Int,
+  bytes: [u8],
+) -> Bool {
+  @address() == earlier.address()
+    and @end() == earlier.end()
+    and (bytes.size == 0 or (@address() <= start and start + bytes.size <= @end()))
+    and every address in @address()..@end() {
+      was = earlier.byte_at(old_pool, address)
+      if start <= address < start + bytes.size {
+        lands_on(was) is none
+          and @byte_at(pool, address) == after_write(was, bytes[address - start])
+      } else {
+        @byte_at(pool, address) == was
+      }
+    }
+}
+
 // Whether the device has written nothing that has yet to be copied back.
 pub spec fn Loan.owes_nothing(self, pool: BouncePool) -> Bool {
   every address in @address()..@end() { @byte_at(pool, address)?.stand_in is not some(:written(_)) }
@@ -233,6 +256,36 @@ pub spec fn Loan.is_copied_back(self, pool: BouncePool, before: [u8], after: [u8
         after.get(byte.home) is some(value) and @owes(pool, byte.home, value)
       }
     }
+}
+
+// No two of a loan's addresses share a stand-in, so storing some leaves the others alone.
+pub proof fn block_is_written(
+  loan: Loan,
+  slot: Int,
+  old_pool: BouncePool,
+  pool: BouncePool,
+  start: Int,
+  at: Int,
+  bytes: [u8],
+) {
+  require loan.fits(old_pool) and pool.has_stored(old_pool, at, bytes)
+  require every address in start..start + bytes.size {
+    loan.place_at(slot, address) == :in_pool(at + address - start)
+  }
+
+  claim loan.has_written(pool, loan, old_pool, start, bytes)
+
+  if bytes.size > 0 {
+    prove loan.place_at(slot, start) == :in_pool(at)
+    prove loan.place_at(slot, start + bytes.size - 1) == :in_pool(at + bytes.size - 1)
+    if loan.shape is :mixed(mixed) {
+      prove every stand_in in at..at + bytes.size {
+        mixed.plan.position_of(stand_in) == start + stand_in - at - loan.first_page * page_size
+      } by {
+        prove loan.place_at(slot, start + stand_in - at) == :in_pool(stand_in)
+      }
+    }
+  }
 }
 
 // What the shapes say of copying back, in terms of the device's addresses.

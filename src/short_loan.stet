@@ -112,6 +112,29 @@ pub spec fn ShortLoan.written_at(self, pool: BouncePool, offset: Int) -> u8? {
   }
 }
 
+// Whether the device has written these bytes at an offset, and no other stand-in has changed.
+pub spec fn ShortLoan.has_written(
+  self,
+  pool: BouncePool,
+  earlier: ShortLoan,
+  old_pool: BouncePool,
+  start: Int,
+  bytes: [u8],
+) -> Bool {
+  start + bytes.size <= @size()
+    and @fits(pool)
+    and pool.has_only_changed(old_pool, earlier.block(), @block())
+    and (not earlier.is_marked() or pool.has_stored(old_pool, @block() + start, bytes))
+    and every offset in 0..@size() {
+      @written_at(pool, offset)
+        == if start <= offset < start + bytes.size {
+          bytes[offset - start]
+        } else {
+          earlier.written_at(old_pool, offset)
+        }
+    }
+}
+
 // Whether the device has written this value for this byte of memory.
 pub spec fn ShortLoan.owes(self, pool: BouncePool, at: Int, value: u8) -> Bool {
   any offset in 0..@size() {
@@ -221,17 +244,7 @@ pub inline fn ShortLoan.write(edit self, offset: Size, bytes: [u8], edit pool: B
   require offset + bytes.size <= @size()
   proved require @fits(pool)
   claim @has_same_terms(old self)
-  claim @fits(pool) and pool.has_only_changed(old pool, (old self).block(), @block())
-  claim every i in 0..@size() {
-    @written_at(pool, i)
-      == if offset <= i < offset + bytes.size {
-        bytes[i - offset]
-      } else {
-        (old self).written_at(old pool, i)
-      }
-  }
-
-  claim if (old self).is_marked() { pool.has_stored(old pool, @block() + offset, bytes) }
+  claim @has_written(pool, old self, old pool, offset, bytes)
 
   (block, filled) = match @stage {
     :unused => (pool.allocate(@size()), u16(0))

@@ -5,7 +5,7 @@ import ./address_space { AddressSpace }
 import ./bounce { BouncePool }
 import ./entry { Entry, vacant }
 import ./ledger {
-  have_same_terms, is_allowed, is_lent, is_on_loan, own_the_blocks, place_of, reads_as,
+  Snapshot, have_same_terms, is_allowed, is_lent, is_on_loan, own_the_blocks, place_of, reads_as,
 }
 import ./loan { Loan }
 import ./streaming { Upcoming }
@@ -110,8 +110,16 @@ pub inline fn write(
 ) fails Stray {
   proved require is_on_loan(space, loans) and own_the_blocks(loans, pool)
   claim own_the_blocks(loans, pool)
+  spec before = Snapshot { loans: old loans, pool: old pool, memory: old memory }
+  claim if succeeds {
+    Snapshot { loans, pool, memory }.has_written(before, address, bytes, 0, bytes.size)
+  }
+
   claim space.has_same_table(old space)
-  claim if fails { memory == old memory and identical(pool, old pool) }
+  claim if fails {
+    memory == old memory and identical(pool, old pool) and identical(loans, old loans)
+  }
+
   claim succeeds == is_allowed(old space, old loans, :write, address, bytes.size)
   claim have_same_terms(loans, old loans)
   claim every at in 0..memory.size {
@@ -124,8 +132,26 @@ pub inline fn write(
   if entry.allows(:write) {
     if entry.is_in_place() and bytes.size <= page_size - offset {
       at = Int(entry.page()) * page_size + offset
-      if bytes.size <= max_plain_size { return memory[at..at + bytes.size].copy_from(bytes) }
-      return streaming.write(edit memory, at, bytes, pages_after(space, loans, address, 0, at))
+      if bytes.size <= max_plain_size {
+        memory[at..at + bytes.size].copy_from(bytes)
+      } else {
+        streaming.write(edit memory, at, bytes, pages_after(space, loans, address, 0, at))
+      }
+
+      proof {
+        run = Run { store: :memory, at, size: bytes.size }
+        ledger.first_run_is_lent(space, loans, address, run)
+        ledger.run_in_memory_is_written(
+          before,
+          Snapshot { loans, pool, memory },
+          address,
+          bytes,
+          0,
+          run,
+        )
+      }
+
+      return
     }
 
     if entry.is_bounced() and entry.bounced_run(offset) is some(run) and bytes.size <= run.size {
@@ -133,7 +159,14 @@ pub inline fn write(
       proof ledger.bounced_run_is_lent(space, loans, :write, address, part)
       proof ledger.run_is_in_block(loans, pool, address, part)
       pool.write(run.at, bytes)
-      proof ledger.run_is_written(loans, old pool, pool, address, part, bytes)
+      proof ledger.run_in_pool_is_written(
+        before,
+        Snapshot { loans, pool, memory },
+        address,
+        bytes,
+        0,
+        part,
+      )
       return
     }
 
@@ -146,7 +179,21 @@ pub inline fn write(
         and run.store is :loan(_) {
       short.prefetch(memory, run.at, run.at + bytes.size)  // They will be copied back soon.
       short.write(run.at, bytes, edit pool)
-      proof ledger.one_loan_changes(old loans, old pool, loans, pool, entry.slot())
+      proof {
+        part = Run { ..run, size: bytes.size }
+        prove ledger.slot_of(old loans, address) == entry.slot()
+        prove ledger.leads_to(old loans, :write, address, part)
+        ledger.run_in_loan_is_written(
+          before,
+          Snapshot { loans, pool, memory },
+          address,
+          bytes,
+          0,
+          part,
+          entry.slot(),
+        )
+      }
+
       return
     }
   }
@@ -164,23 +211,34 @@ fn write_runs(
 ) fails Stray {
   proved require is_on_loan(space, loans) and own_the_blocks(loans, pool)
   claim own_the_blocks(loans, pool)
+  spec before = Snapshot { loans: old loans, pool: old pool, memory: old memory }
+  claim if succeeds {
+    Snapshot { loans, pool, memory }.has_written(before, address, bytes, 0, bytes.size)
+  }
+
   claim space.has_same_table(old space) and have_same_terms(loans, old loans)
   claim succeeds == is_allowed(old space, old loans, :write, address, bytes.size)
-  claim if fails { memory == old memory and identical(pool, old pool) }
+  claim if fails {
+    memory == old memory and identical(pool, old pool) and identical(loans, old loans)
+  }
+
   claim every at in 0..memory.size {
     memory[at] == (old memory)[at] or is_lent(old loans, at, :write)
   }
 
   check(edit space, loans, :write, address, bytes.size)
+  proof ledger.nothing_is_written(before, address, bytes)
   var done = 0
   while done < bytes.size {
     invariant space.has_same_table(old space) and have_same_terms(loans, old loans)
     invariant own_the_blocks(loans, pool)
+    invariant 0 <= done <= bytes.size
+    invariant Snapshot { loans, pool, memory }.has_written(before, address, bytes, 0, done)
 
     run = next_run(edit space, loans, :write, address, done, bytes.size)
     proof ledger.run_in_page_is_lent(space, loans, :write, address + done, run)
     source = bytes[done..done + run.size]
-    spec (earlier_loans, earlier_pool) = (loans, pool)
+    spec earlier = Snapshot { loans, pool, memory }
     match run.store {
       :memory if bytes.size > max_plain_size => streaming.write(
         edit memory,
@@ -192,15 +250,26 @@ fn write_runs(
       :pool => {
         proof ledger.run_is_in_block(loans, pool, address + done, run)
         pool.write(run.at, source)
-        proof ledger.run_is_written(loans, earlier_pool, pool, address + done, run, source)
       }
       :loan(slot) => {
         proof ledger.loan_fits(loans, pool, slot)
         some(Loan { shape: :short(short), .. }) =
           edit loans[slot] else panic("only a short loan sees its writes")
         short.write(run.at, source, edit pool)
-        proof ledger.one_loan_changes(earlier_loans, earlier_pool, loans, pool, slot)
       }
+    }
+
+    proof {
+      later = Snapshot { loans, pool, memory }
+      if run.store is :loan(slot) {
+        ledger.run_in_loan_is_written(earlier, later, address, bytes, done, run, slot)
+      } else if run.store is :pool {
+        ledger.run_in_pool_is_written(earlier, later, address, bytes, done, run)
+      } else {
+        ledger.run_in_memory_is_written(earlier, later, address, bytes, done, run)
+      }
+
+      ledger.writes_add_up(before, earlier, later, address, bytes, done, done + run.size)
     }
 
     done += run.size
