@@ -60,6 +60,12 @@ pub fn Gatekeeper.map(
   buffers: [Buffer],
   access: Access,
 ) -> Mapping fails MapError {
+  // Every valid mapping is accepted. Any other is refused for a true reason, and changes nothing.
+  claim succeeds == (old self).device(id).can_map((old self).memory(), address, buffers)
+  claim if fails error {
+    (old self).device(id).is_reason(error, @memory(), address, buffers)
+  }
+
   claim if fails { identical(self, old self) }
   claim @memory() == (old self).memory() and @others_are_unchanged(old self, id)
 

@@ -64,9 +64,7 @@ pub fn AddressSpace.remembers(self, page: Size) -> Bool {
 }
 
 pub fn AddressSpace.is_vacant(self, first: Size, end: Size) -> Bool {
-  claim if result {
-    every page in first..end { @entry(page) == vacant }
-  }
+  claim result == every page in first..end { @entry(page) == vacant }
 
   @pages.is_vacant(first, end)
 }

@@ -282,6 +282,38 @@ pub spec fn Device.has_only_ended(self, before: Device, mapping: Mapping) -> Boo
 
 spec fn Device.loan_in(self, slot: Int) -> Loan? { ledger.loan_in(@loans, slot) }
 
+// Whether the device has no byte in any of the pages that these addresses are in.
+pub spec fn Device.has_room(self, start: Int, size: Int) -> Bool {
+  first = start - start % page_size
+  @has_none_of(first, (start + size).ceil_div(page_size) * page_size - first)
+}
+
+// Whether a mapping is valid.
+pub spec fn Device.can_map(self, memory: [u8], address: Int, buffers: [Buffer]) -> Bool {
+  size = total_size(buffers)
+  (every buffer in buffers { buffer.is_inside(memory) })
+    and size > 0
+    and address + size <= 1 << 64
+    and @has_room(address, size)
+}
+
+// Whether an error is true of a mapping.
+pub spec fn Device.is_reason(
+  self,
+  error: MapError,
+  memory: [u8],
+  address: Int,
+  buffers: [Buffer],
+) -> Bool {
+  size = total_size(buffers)
+  match error {
+    :outside_memory(index) => buffers.get(index) is some(buffer) and not buffer.is_inside(memory)
+    :empty => size == 0
+    :past_last_address => address + size > 1 << 64
+    :address_in_use => not @has_room(address, size)
+  }
+}
+
 // Whether the memory changed only in bytes that were lent to the device for writing.
 pub spec fn Device.may_have_made(self, before: [u8], after: [u8]) -> Bool {
   after.size == before.size
@@ -309,6 +341,11 @@ pub fn Device.map(
   pieces: [Buffer],
   access: Access,
 ) -> Mapping fails MapError {
+  claim succeeds == (old self).can_map(old memory.bytes, address, pieces)
+  claim if fails error {
+    (old self).is_reason(error, old memory.bytes, address, pieces)
+  }
+
   claim if fails { identical(self, old self) and identical(memory, old memory) }
   claim memory.bytes == old memory.bytes
   claim every page: Int {
@@ -360,6 +397,15 @@ inline fn Device.map_short(
   access: Access,
 ) -> Mapping fails MapError {
   proved require short.is_unused() and short.start == address % page_size
+  spec size = old short.size()
+  claim if fails :past_last_address {
+    address + size > 1 << 64
+  } else if fails :address_in_use {
+    not (old self).has_room(address, size)
+  } else {
+    succeeds and address + size <= 1 << 64 and (old self).has_room(address, size)
+  }
+
   claim if succeeds {
     @has_fresh(result, access, memory.bytes)
       and result.address == address
@@ -374,6 +420,13 @@ inline fn Device.map_short(
 
   if allows(access, :read) { short.prefetch(memory.bytes, 0, short.size()) }
   first_page = Int(address / page_size)
+  proof ledger.vacant_is_unmapped(
+    @space,
+    @loans,
+    @pool,
+    first_page,
+    first_page + short.device_pages(),
+  )
   if short.has_two_pages() {
     if first_page + 1 == page_limit { fail :past_last_address }
     if @space.look_up(first_page + 1) != vacant { fail :address_in_use }
@@ -408,6 +461,11 @@ fn Device.map_long(
   pieces: [Buffer],
   access: Access,
 ) -> Mapping fails MapError {
+  claim succeeds == (old self).can_map(old memory.bytes, address, pieces)
+  claim if fails error {
+    (old self).is_reason(error, old memory.bytes, address, pieces)
+  }
+
   claim if succeeds {
     @has(result)
       and result.address == address
@@ -425,6 +483,7 @@ fn Device.map_long(
   first_page = Int(address / page_size)
   end_page = first_page + (start + size).ceil_div(page_size)
   if end_page > page_limit { fail :past_last_address }
+  proof ledger.vacant_is_unmapped(@space, @loans, @pool, first_page, end_page)
   if not @space.is_vacant(first_page, end_page) { fail :address_in_use }
 
   serial = @next_serial

@@ -442,6 +442,36 @@ pub proof fn allowed_is_permitted(
   }
 }
 
+// A page of the table is vacant just when none of its addresses is mapped.
+pub proof fn vacant_is_unmapped(
+  space: AddressSpace,
+  loans: [Loan?],
+  pool: BouncePool,
+  first: Size,
+  end: Size,
+) {
+  require is_on_loan(space, loans)
+  claim (every page in first..end { space.entry(page) == vacant })
+    == every address in first * page_size..end * page_size { byte_at(loans, pool, address) is none }
+
+  prove every address in first * page_size..end * page_size {
+    byte_at(loans, pool, address) is none or space.entry(address / page_size) != vacant
+  } by {
+    byte_is_in_one_loan(loans, pool, slot_of(loans, address), address)
+  }
+
+  prove every page in first..end {
+    space.entry(page) == vacant or any address in first * page_size..end * page_size {
+      byte_at(loans, pool, address) is not none
+    }
+  } by {
+    slot = slot_of(loans, page * page_size)
+    if loan_in(loans, slot) is some(loan) {
+      byte_is_in_one_loan(loans, pool, slot, max(loan.address(), page * page_size))
+    }
+  }
+}
+
 // All that a device's write can change.
 pub spec data Snapshot { loans: List<Loan?>, pool: BouncePool, memory: List<u8> }
 

@@ -18,6 +18,10 @@ pub spec fn Buffer.has_whole(self, page: Int) -> Bool {
   @address <= page * page_size and (page + 1) * page_size <= @address + @size
 }
 
+pub spec fn Buffer.is_inside(self, memory: [u8]) -> Bool {
+  @address >= 0 and @size >= 0 and @address + @size <= memory.size
+}
+
 pub spec fn have_byte(buffers: [Buffer], address: Int) -> Bool {
   any buffer in buffers { buffer.has(address) }
 }

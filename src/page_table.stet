@@ -59,15 +59,19 @@ pub inline fn PageTable.get(self, page: Size) -> Entry {
 
 // Whether none of the pages in first..end has an entry.
 pub fn PageTable.is_vacant(self, first: Size, end: Size) -> Bool {
-  claim if result {
-    every page in first..end { @at(page) == vacant }
-  }
+  claim result == every page in first..end { @at(page) == vacant }
 
   var page = first
   while page < end {
+    invariant first <= page and every done in first..min(page, end) { @at(done) == vacant }
+
     count = pages_in_leaf(page, end)
     at = page % leaf_size
-    if not are_vacant(@leaves[@leaf_of(page)][at..at + count]) { return false }
+    leaf = @leaf_of(page)
+    prove every i, entry in @leaves[leaf][at..at + count] { entry == @at(page + i) }
+    prove are_vacant(@leaves[leaf][at..at + count])
+      or any other in first..end { @at(other) != vacant }
+    if not are_vacant(@leaves[leaf][at..at + count]) { return false }
     page += count
   }
 

@@ -2,9 +2,7 @@
 // All of its bytes are bounced, and it needs no memory but its block of the pool.
 import ./bounce { BouncePool, no_block }
 import ./entry { Entry }
-import ./memory {
-  Buffer, Change, Memory, addresses_of, are_well_formed, have_byte, total_partial_size, total_size,
-}
+import ./memory { Buffer, Change, Memory, addresses_of, have_byte, total_partial_size, total_size }
 import ./streaming
 import ./translation { Access, Offset, Place, Run, page_size }
 
@@ -49,7 +47,10 @@ pub type ShortLoan { first: Piece, second: Piece, pub readonly start: Offset, st
 // Returns none for buffers of any other shape, including those that can't be mapped.
 pub inline fn ShortLoan.of(buffers: [Buffer], start: Offset, memory: Memory) -> ShortLoan? {
   proved require start < page_size
-  claim if result is not none { are_well_formed(buffers) }
+  claim if result is not none {
+    every buffer in buffers { buffer.is_inside(memory.bytes) }
+  }
+
   claim if result is some(short) { short.is_unused() and short.start == start }
   claim if result is some(short) {
     every offset in 0..short.size() { addresses_of(buffers).get(offset) == short.home_of(offset) }
