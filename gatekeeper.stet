@@ -36,6 +36,8 @@ pub type Gatekeeper { ram: Memory, devices: List<Device> }
 
 // The memory has this many pages, and starts as zeros.
 pub fn Gatekeeper.new(pages: PageCount) -> Gatekeeper {
+  claim result.memory().size == pages * page_size and result.devices.is_empty()
+
   Gatekeeper { ram: Memory.new(pages), devices: [] }
 }
 
@@ -45,6 +47,11 @@ pub fn Gatekeeper.memory(self) -> edit [u8] { @ram.bytes[..] }
 // Adds a device with an empty page table, so that it can't reach anything yet. Its fault records
 // are kept until they're taken, so set `max_faults` if it might stray without end.
 pub fn Gatekeeper.attach(edit self, max_faults: Size? = none) -> DeviceId {
+  claim result.number == (old @devices).size and @memory() == (old self).memory()
+  claim @devices.size == result.number + 1
+    and identical(@devices[..result.number], (old @devices)[..])
+  claim every address: i128 { @device(result).byte_at(address) is none }
+
   attached = Device.new(@devices.size, max_faults)
   id = attached.id
   @devices.push(attached)
@@ -175,6 +182,8 @@ pub fn Gatekeeper.take_faults(edit self, id: DeviceId) -> FaultLog {
 
 // Whether a mapping has any byte of this page of memory, in place or by way of a bounce page.
 pub fn Gatekeeper.is_page_lent(self, page: Int) -> Bool {
+  claim result == any each in @devices { each.has_byte_of(page) }
+
   // Once a page has been handed back, no device remembers a translation to it.
   claim if not result {
     every each in @devices { not each.remembers_way_to(page) }
@@ -184,6 +193,10 @@ pub fn Gatekeeper.is_page_lent(self, page: Int) -> Bool {
     each.loans_on(page) >= 0 and (each.loans_on(page) > 0 or not each.remembers_way_to(page))
   } by {
     device.unlent_page_is_out_of_reach(each, page)
+  }
+
+  prove every each in @devices { (each.loans_on(page) > 0) == each.has_byte_of(page) } by {
+    device.counted_page_has_a_lent_byte(each, page)
   }
 
   @ram.is_lent(page)

@@ -4,9 +4,9 @@ import ./bounce { BouncePool, no_block }
 import ./entry { Entry, vacant }
 import ./ledger { Snapshot, have_same_terms, is_allowed, is_lent, is_on_loan, own_the_blocks }
 import ./lent_byte { LentByte, owes }
-import ./loan { Loan, long_shape_of, shape_is_copied_back }
+import ./loan { Loan, count_follows_homes, long_shape_of, shape_is_copied_back }
 import ./memory {
-  Buffer, Memory, addresses_are_the_bytes, addresses_of, are_well_formed, have_byte,
+  Buffer, Memory, addresses_are_the_bytes, addresses_of, are_well_formed, have_byte, is_in_page,
   total_partial_size, total_size,
 }
 import ./short_loan { ShortLoan }
@@ -254,6 +254,45 @@ pub spec fn Device.loans_on(self, page: Int) -> Int {
   @loans.sum(held => if held is some(loan) { loan.shape.count_on(page) } else { 0 })
 }
 
+// Whether one of the device's addresses stands for a byte in this page of memory.
+pub spec fn Device.has_byte_of(self, page: Int) -> Bool {
+  any address: i128 {
+    @byte_at(address) is some(byte) and is_in_page(byte.home, page)
+  }
+}
+
+pub proof fn counted_page_has_a_lent_byte(device: Device, page: Int) {
+  claim (device.loans_on(page) > 0) == device.has_byte_of(page)
+
+  prove every slot, held in device.loans {
+    if held is some(loan) {
+      loan.shape.count_on(page) == 0 or (loan.shape.count_on(page) > 0 and device.has_byte_of(page))
+    }
+  } by {
+    if held is some(loan) {
+      count_follows_homes(loan.shape, page)
+      if range_list(0, loan.shape.size())
+            .first_where(offset => is_in_page(loan.shape.home_of(offset), page))
+          is some(offset) {
+        ledger.byte_is_in_one_loan(device.loans, device.pool, slot, loan.address() + offset)
+      }
+    }
+  }
+
+  prove every address: i128 {
+    if device.byte_at(address) is some(byte) and is_in_page(byte.home, page) {
+      device.loans_on(page) > 0
+    }
+  } by {
+    slot = ledger.slot_of(device.loans, address)
+    ledger.byte_is_in_one_loan(device.loans, device.pool, slot, address)
+    if device.loan_in(slot) is some(loan) {
+      count_follows_homes(loan.shape, page)
+      prove loan.shape.count_on(page) > 0
+    }
+  }
+}
+
 // Whether the device remembers a translation that leads to this page of memory.
 pub spec fn Device.remembers_way_to(self, target: Int) -> Bool {
   any page: Size {
@@ -327,6 +366,7 @@ pub spec fn Device.may_have_read(self, memory: [u8], address: Int, value: u8) ->
 }
 
 pub fn Device.new(number: Size, max_faults: Size?) -> Device {
+  claim every address: i128 { result.byte_at(address) is none }
   claim every at: Int {
     every direction: Direction { not result.holds(at, direction) }
   }

@@ -4,7 +4,7 @@ import ./entry { Entry, vacant }
 import ./lent_byte { LentByte, StandIn, after_write, lands_on, owes }
 import ./memory {
   Buffer, Change, Memory, addresses_of, are_well_formed, count_on, have_byte, have_whole,
-  total_partial_size, total_size,
+  is_in_page, counted_pages_have_bytes, total_partial_size, total_size,
 }
 import ./mixed_loan { MixedLoan }
 import ./short_loan { ShortLoan }
@@ -256,6 +256,22 @@ pub spec fn Loan.is_copied_back(self, pool: BouncePool, before: [u8], after: [u8
         after.get(byte.home) is some(value) and @owes(pool, byte.home, value)
       }
     }
+}
+
+// A loan is counted in just the pages of memory that its bytes are in.
+pub proof fn count_follows_homes(shape: Shape, page: Int) {
+  claim shape.count_on(page) >= 0
+  claim (shape.count_on(page) > 0)
+    == any offset in 0..shape.size() { is_in_page(shape.home_of(offset), page) }
+
+  if shape is :short(short) {
+    short_loan.count_follows_homes(short, page)
+  } else if shape is :aligned(pages) {
+    prove every index, each in pages { shape.home_of(index * page_size) == each * page_size }
+  } else if shape is :mixed(mixed) {
+    counted_pages_have_bytes(mixed.buffers, page)
+    prove every offset, home in mixed.plan.homes { shape.home_of(offset) == home }
+  }
 }
 
 // No two of a loan's addresses share a stand-in, so storing some leaves the others alone.

@@ -69,6 +69,27 @@ pub proof fn addresses_are_the_bytes(buffers: [Buffer]) {
   claim addresses_of(buffers).size == total_size(buffers)
 }
 
+pub spec fn is_in_page(at: Int, page: Int) -> Bool {
+  page * page_size <= at < (page + 1) * page_size
+}
+
+pub proof fn counted_pages_have_bytes(buffers: [Buffer], page: Int) {
+  require are_well_formed(buffers)
+  claim (count_on(buffers, page) > 0) == any at in addresses_of(buffers) { is_in_page(at, page) }
+
+  if buffers.last() is some(last) {
+    rest = buffers[..buffers.size - 1]
+    counted_pages_have_bytes(rest, page)
+    prove addresses_of(buffers)
+      == addresses_of(rest) + range_list(last.address, last.address + last.size)
+    prove count_on(buffers, page) == count_on(rest, page) + Int(last.touches(page))
+    if last.touches(page) {
+      first = max(last.address, page * page_size)
+      prove addresses_of(buffers)[addresses_of(rest).size + first - last.address] == first
+    }
+  }
+}
+
 pub spec fn are_well_formed(buffers: [Buffer]) -> Bool {
   every buffer in buffers { buffer.address >= 0 and buffer.size >= 0 }
 }

@@ -18,6 +18,7 @@ pub type MixedLoan {
 }
   // The device sees the buffers end to end, and each stand-in is copied to and from its own byte.
   claim @plan.homes == addresses_of(@buffers) and @plan.positions.size == @bounced_size
+  claim are_well_formed(@buffers)
   claim 0 <= @plan.start < page_size and @plan.start < @plan.end()
   claim @translations.size == @plan.end().ceil_div(page_size)
   claim @plan.is_met_by(@translations) and @plan.is_copied_by(@bounced)
