@@ -34,6 +34,19 @@ pub type Gatekeeper { ram: Memory, devices: List<Device> }
     @ram.loans_on(page) == @devices.sum(each => each.loans_on(page))
   }
 
+  // A mapping lasts until it's unmapped, and then never comes back.
+  claim every pub method except [memory, unmap] {
+    every number, before in old @devices {
+      @devices.get(number) is some(now) and now.keeps_mappings(before)
+    }
+  }
+
+  claim every pub method except [memory] {
+    every number, before in old @devices {
+      @devices.get(number) is some(now) and now.keeps_ended(before)
+    }
+  }
+
 // The memory has this many pages, and starts as zeros.
 pub fn Gatekeeper.new(pages: PageCount) -> Gatekeeper {
   claim result.memory().size == pages * page_size and result.devices.is_empty()
@@ -119,6 +132,10 @@ pub fn Gatekeeper.unmap(edit self, mapping: Mapping) fails NotMapped {
       and @device(mapping.device).is_same_outside(before, mapping.address, mapping.size)
   }
 
+  claim if before.has(mapping) { @device(mapping.device).has_lost_only(before, mapping) }
+  claim if before.has_ended(mapping) { fails }
+  claim if fails { identical(self, old self) }
+
   @devices[mapping.device.number].unmap(edit @ram, mapping)
 }
 
@@ -136,6 +153,9 @@ pub fn Gatekeeper.sync(edit self, mapping: Mapping) fails NotMapped {
       and @device(mapping.device).has_refreshed(before, mapping, @memory())
       and @device(mapping.device).is_same_outside(before, mapping.address, mapping.size)
   }
+
+  claim if before.has_ended(mapping) { fails }
+  claim if fails { identical(self, old self) }
 
   @devices[mapping.device.number].sync(edit @ram, mapping)
 }

@@ -104,6 +104,10 @@ pub type Device {
   // No two mappings share a byte of the bounce pool, and none that has ended still holds any.
   claim own_the_blocks(@loans, @pool)
 
+  // A mapping lasts until it's unmapped, and then never comes back.
+  claim every pub method except [unmap] { @keeps_mappings(old self) }
+  claim every pub method { @keeps_ended(old self) }
+
 // What one of the device's addresses stands for, if it's mapped.
 pub spec fn Device.byte_at(self, address: Int) -> LentByte? {
   ledger.byte_at(@loans, @pool, address)
@@ -167,6 +171,26 @@ pub spec fn Device.has(self, mapping: Mapping) -> Bool {
     and loan.serial == mapping.serial
     and loan.address() == mapping.address
     and loan.shape.size() == mapping.size
+}
+
+// Whether a Mapping names a loan that the device once had.
+pub spec fn Device.has_ended(self, mapping: Mapping) -> Bool {
+  mapping.serial < @next_serial and @loan_in(mapping.slot)?.serial != mapping.serial
+}
+
+pub spec fn Device.keeps_mappings(self, before: Device) -> Bool {
+  every mapping: Mapping { not before.has(mapping) or @has(mapping) }
+}
+
+pub spec fn Device.keeps_ended(self, before: Device) -> Bool {
+  every mapping: Mapping { not before.has_ended(mapping) or @has_ended(mapping) }
+}
+
+// Whether this mapping has ended, and the device still has its others.
+pub spec fn Device.has_lost_only(self, before: Device, mapping: Mapping) -> Bool {
+  @has_ended(mapping) and every other: Mapping {
+    if before.has(other) and other.address != mapping.address { @has(other) }
+  }
 }
 
 // Whether the device has written this value to one of a mapping's stand-ins for this byte of
@@ -573,6 +597,10 @@ pub fn Device.unmap(edit self, edit memory: Memory, mapping: Mapping) fails NotM
       and @is_same_outside(old self, mapping.address, mapping.size)
   }
 
+  claim if (old self).has(mapping) { @has_lost_only(old self, mapping) }
+  claim if (old self).has_ended(mapping) { fails }
+  claim if fails { identical(self, old self) and identical(memory, old memory) }
+
   // Nothing is handed back or released until the device has forgotten all of the mapping's pages.
   claim before Memory.count(_, _, _) { AddressSpace.revoke returned _ }
   claim before BouncePool.release(_, _, _) { AddressSpace.revoke returned _ }
@@ -628,6 +656,9 @@ pub fn Device.sync(edit self, edit memory: Memory, mapping: Mapping) fails NotMa
       and @has_refreshed(old self, mapping, memory.bytes)
       and @is_same_outside(old self, mapping.address, mapping.size)
   }
+
+  claim if (old self).has_ended(mapping) { fails }
+  claim if fails { identical(self, old self) and identical(memory, old memory) }
 
   proof ledger.loan_fits(@loans, @pool, mapping.slot)
   proof ledger.loan_has_its_bytes(@loans, @pool, mapping.slot)
