@@ -8,9 +8,53 @@ pub module
 
 import ./src/device { Device }
 import ./src/ledger { Snapshot }
-import ./src/memory { Memory, have_byte, total_partial_size, total_size }
+import ./src/memory { have_byte, total_partial_size, total_size }
 import ./src/transfer
 import ./src/translation
+import ./src/address_space
+import ./src/entry
+import ./src/loan
+import ./src/short_loan
+import ./src/mixed_loan
+import ./src/layout
+import ./src/bounce
+import ./src/lent_byte
+
+pub type Change = memory.Change
+
+pub type Memory = memory.Memory
+
+pub type StandIn = lent_byte.StandIn
+
+pub type LentByte = lent_byte.LentByte
+
+pub type BouncePool = bounce.BouncePool
+
+pub type Bounced = layout.Bounced
+
+pub type Plan = layout.Plan
+
+pub type Translation = translation.Translation
+
+pub type MixedLoan = mixed_loan.MixedLoan
+
+pub type Offset = translation.Offset
+
+pub type ShortLoan = short_loan.ShortLoan
+
+pub type Shape = loan.Shape
+
+pub type Loan = loan.Loan
+
+pub type Store = translation.Store
+
+pub type Run = translation.Run
+
+pub type Place = translation.Place
+
+pub type Entry = entry.Entry
+
+pub type AddressSpace = address_space.AddressSpace
 
 pub const page_size = translation.page_size
 
@@ -44,6 +88,13 @@ pub type Gatekeeper { ram: Memory, devices: List<Device> }
   claim every pub method except [memory] {
     every number, before in old @devices {
       @devices.get(number) is some(now) and now.keeps_ended(before)
+    }
+  }
+
+  // A fault record is kept until it's taken.
+  claim every pub method except [memory, device_read, device_write, take_faults] {
+    every number, before in old @devices {
+      @devices.get(number) is some(now) and now.has_same_faults(before)
     }
   }
 
@@ -176,6 +227,13 @@ pub fn Gatekeeper.device_read(edit self, id: DeviceId, address: u64, edit into: 
   claim if succeeds { (old self).device(id).sees(@memory(), address, into) }
   claim @device(id).has_same_bytes((old self).device(id))
 
+  claim if fails fault {
+    (old self).device(id).is_fault(fault, :read, address, into.size)
+      and @device(id).has_recorded((old self).device(id), fault)
+  } else {
+    @device(id).has_same_faults((old self).device(id))
+  }
+
   @devices[id.number].read(@ram, address, edit into)
 }
 
@@ -192,11 +250,23 @@ pub fn Gatekeeper.device_write(edit self, id: DeviceId, address: u64, bytes: [u8
     @memory() == (old self).memory() and @device(id).has_same_bytes((old self).device(id))
   }
 
+  claim if fails fault {
+    (old self).device(id).is_fault(fault, :write, address, bytes.size)
+      and @device(id).has_recorded((old self).device(id), fault)
+  } else {
+    @device(id).has_same_faults((old self).device(id))
+  }
+
   @devices[id.number].write(edit @ram, address, bytes)
 }
 
 // Returns the faults that a device has caused since the last call, and clears them.
 pub fn Gatekeeper.take_faults(edit self, id: DeviceId) -> FaultLog {
+  claim identical(result, (old self).device(id).fault_log())
+  claim identical(@device(id).fault_log(), FaultLog {})
+  claim @memory() == (old self).memory() and @others_are_unchanged(old self, id)
+  claim @device(id).has_same_bytes((old self).device(id))
+
   @devices[id.number].take_faults()
 }
 

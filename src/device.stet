@@ -3,7 +3,7 @@ import ./address_space { AddressSpace }
 import ./bounce { BouncePool, no_block }
 import ./entry { Entry, vacant }
 import ./ledger { Snapshot, have_same_terms, is_allowed, is_lent, is_on_loan, own_the_blocks }
-import ./lent_byte { LentByte, owes }
+import ./lent_byte { LentByte, owes, permits }
 import ./loan { Loan, count_follows_homes, long_shape_of, shape_is_copied_back }
 import ./memory {
   Buffer, Memory, addresses_are_the_bytes, addresses_of, are_well_formed, have_byte, is_in_page,
@@ -107,6 +107,7 @@ pub type Device {
   // A mapping lasts until it's unmapped, and then never comes back.
   claim every pub method except [unmap] { @keeps_mappings(old self) }
   claim every pub method { @keeps_ended(old self) }
+  claim every pub method except [read, write, take_faults] { @has_same_faults(old self) }
 
 // What one of the device's addresses stands for, if it's mapped.
 pub spec fn Device.byte_at(self, address: Int) -> LentByte? {
@@ -387,6 +388,66 @@ pub spec fn Device.may_have_made(self, before: [u8], after: [u8]) -> Bool {
 // says, which is a bounce page or a byte that was lent for reading.
 pub spec fn Device.may_have_read(self, memory: [u8], address: Int, value: u8) -> Bool {
   ledger.reads_as(@space, @loans, memory, @pool, address, value)
+}
+
+// Whether a fault describes this transfer, its first bad byte, and what's wrong with that byte.
+pub spec fn Device.is_fault(
+  self,
+  fault: Fault,
+  direction: Direction,
+  address: Int,
+  size: Int,
+) -> Bool {
+  byte = @byte_at(address + fault.offset)
+  fault.device == @id
+    and fault.direction == direction
+    and fault.address == address
+    and fault.offset < fault.size == size
+    and @permits(direction, address, fault.offset)
+    and not permits(byte, direction)
+    and (byte is none) == (fault.reason == :not_mapped)
+}
+
+proof fn stray_is_fault(
+  device: Device,
+  stray: Stray,
+  direction: Direction,
+  address: u64,
+  size: Size,
+) {
+  require stray.is_true_of(device.space, device.loans, direction, address, size)
+
+  spec fault = Fault {
+    device: device.id,
+    direction,
+    address,
+    size,
+    offset: stray.offset,
+    reason: stray.reason,
+  }
+
+  claim device.is_fault(fault, direction, address, size)
+
+  ledger.allowed_is_permitted(
+    device.space, device.loans, device.pool, direction, address, stray.offset,
+  )
+  ledger.place_is_lent_byte(device.space, device.loans, device.pool, :read, address + stray.offset)
+  ledger.place_is_lent_byte(device.space, device.loans, device.pool, :write, address + stray.offset)
+}
+
+pub spec fn Device.fault_log(self) -> FaultLog { @faults }
+
+pub spec fn Device.has_same_faults(self, before: Device) -> Bool {
+  identical(@faults, before.faults) and @max_faults == before.max_faults
+}
+
+// Whether the log has gained this fault, or counted it as dropped because the records were full.
+pub spec fn Device.has_recorded(self, before: Device, fault: Fault) -> Bool {
+  is_full = before.max_faults is some(limit) and before.faults.records.size >= limit
+  @max_faults == before.max_faults
+    and @faults.dropped == before.faults.dropped + Int(is_full)
+    and @faults.records
+      == if is_full { before.faults.records } else { before.faults.records + [fault] }
 }
 
 pub fn Device.new(number: Size, max_faults: Size?) -> Device {
@@ -683,10 +744,17 @@ pub fn Device.read(edit self, memory: Memory, address: u64, edit into: [u8]) fai
     into == old into
   }
 
+  claim if fails fault {
+    (old self).is_fault(fault, :read, address, into.size) and @has_recorded(old self, fault)
+  } else {
+    @has_same_faults(old self)
+  }
+
   claim @faults.total() == (old @faults).total() + Int(fails)
 
   proof ledger.allowed_is_permitted(@space, @loans, @pool, :read, address, into.size)
   transfer.read(edit @space, @loans, memory.bytes, @pool, address, edit into) catch stray {
+    proof stray_is_fault(old self, stray, :read, address, into.size)
     fail @record(:read, address, into.size, stray)
   }
 
@@ -705,6 +773,12 @@ pub fn Device.write(edit self, edit memory: Memory, address: u64, bytes: [u8]) f
     memory.bytes == old memory.bytes and @has_same_bytes(old self)
   }
 
+  claim if fails fault {
+    (old self).is_fault(fault, :write, address, bytes.size) and @has_recorded(old self, fault)
+  } else {
+    @has_same_faults(old self)
+  }
+
   claim @faults.total() == (old @faults).total() + Int(fails)
 
   proof ledger.allowed_is_permitted(@space, @loans, @pool, :write, address, bytes.size)
@@ -716,6 +790,7 @@ pub fn Device.write(edit self, edit memory: Memory, address: u64, bytes: [u8]) f
     address,
     bytes,
   ) catch stray {
+    proof stray_is_fault(old self, stray, :write, address, bytes.size)
     fail @record(:write, address, bytes.size, stray)
   }
 }
@@ -739,4 +814,9 @@ fn Device.record(edit self, direction: Direction, address: u64, size: Size, stra
   fault
 }
 
-pub fn Device.take_faults(edit self) -> FaultLog { replace(edit @faults, FaultLog {}) }
+pub fn Device.take_faults(edit self) -> FaultLog {
+  claim identical(result, old @faults) and @faults.records.is_empty() and @faults.dropped == 0
+  claim @has_same_bytes(old self) and @max_faults == old @max_faults
+
+  replace(edit @faults, FaultLog {})
+}

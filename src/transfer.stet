@@ -19,6 +19,32 @@ pub type FaultReason = not_mapped | not_permitted
 // Why a transfer can't go ahead, and how far into it the first bad byte is.
 pub data Stray { reason: FaultReason, offset: Size }
 
+// Whether it names a transfer's first bad byte, and what's wrong with that byte.
+pub spec fn Stray.is_true_of(
+  self,
+  space: AddressSpace,
+  loans: [Loan?],
+  direction: Direction,
+  address: Int,
+  size: Int,
+) -> Bool {
+  @offset < size
+    and is_allowed(space, loans, direction, address, @offset)
+    and @reason.is_true_of(space, loans, direction, address + @offset)
+}
+
+pub spec fn FaultReason.is_true_of(
+  self,
+  space: AddressSpace,
+  loans: [Loan?],
+  direction: Direction,
+  address: Int,
+) -> Bool {
+  is_mapped = place_of(space, loans, :read, address) != :forbidden
+    or place_of(space, loans, :write, address) != :forbidden
+  place_of(space, loans, direction, address) == :forbidden and is_mapped == (self == :not_permitted)
+}
+
 pub inline fn read(
   edit space: AddressSpace,
   loans: [Loan?],
@@ -30,6 +56,10 @@ pub inline fn read(
   proved require is_on_loan(space, loans)
   claim space.has_same_table(old space)
   claim succeeds == is_allowed(old space, loans, :read, address, into.size)
+  claim if fails stray {
+    stray.is_true_of(old space, loans, :read, address, into.size)
+  }
+
   claim if fails {
     into == old into
   } else {
@@ -66,6 +96,10 @@ fn read_runs(
   proved require is_on_loan(space, loans)
   claim space.has_same_table(old space)
   claim succeeds == is_allowed(old space, loans, :read, address, into.size)
+  claim if fails stray {
+    stray.is_true_of(old space, loans, :read, address, into.size)
+  }
+
   claim if fails {
     into == old into
   } else {
@@ -121,6 +155,10 @@ pub inline fn write(
   }
 
   claim succeeds == is_allowed(old space, old loans, :write, address, bytes.size)
+  claim if fails stray {
+    stray.is_true_of(old space, old loans, :write, address, bytes.size)
+  }
+
   claim have_same_terms(loans, old loans)
   claim every at in 0..memory.size {
     memory[at] == (old memory)[at] or is_lent(old loans, at, :write)
@@ -218,6 +256,10 @@ fn write_runs(
 
   claim space.has_same_table(old space) and have_same_terms(loans, old loans)
   claim succeeds == is_allowed(old space, old loans, :write, address, bytes.size)
+  claim if fails stray {
+    stray.is_true_of(old space, old loans, :write, address, bytes.size)
+  }
+
   claim if fails {
     memory == old memory and identical(pool, old pool) and identical(loans, old loans)
   }
@@ -282,6 +324,7 @@ fn check(edit space: AddressSpace, loans: [Loan?], direction: Direction, address
   proved require is_on_loan(space, loans)
   claim space.has_same_table(old space)
   claim succeeds == is_allowed(old space, loans, direction, address, size)
+  claim if fails stray { stray.is_true_of(old space, loans, direction, address, size) }
 
   var checked = 0
   while checked < size {
@@ -303,6 +346,10 @@ fn next_run(
   proved require done < size and is_on_loan(space, loans)
   claim space.has_same_table(old space)
   claim fails == (place_of(old space, loans, direction, address + done) == :forbidden)
+  claim if fails stray {
+    stray.offset == done and stray.reason.is_true_of(old space, loans, direction, address + done)
+  }
+
   claim if succeeds { 1 <= result.size <= size - done }
   claim if succeeds { result.size <= page_size - (address + done) % page_size }
   claim if succeeds {
