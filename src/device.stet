@@ -4,10 +4,12 @@ import ./bounce { BouncePool, no_block }
 import ./entry { Entry, vacant }
 import ./ledger { Snapshot, have_same_terms, is_allowed, is_lent, is_on_loan, own_the_blocks }
 import ./lent_byte { LentByte, owes, permits }
-import ./loan { Loan, count_follows_homes, long_shape_of, shape_is_copied_back }
+import ./loan {
+  Loan, count_follows_homes, long_shape_of, shape_is_copied_back, whole_pages_are_in_place,
+}
 import ./memory {
   Buffer, Memory, addresses_are_the_bytes, addresses_of, are_well_formed, have_byte, is_in_page,
-  total_partial_size, total_size,
+  is_in_whole_page, total_partial_size, total_size,
 }
 import ./short_loan { ShortLoan }
 import ./transfer { FaultReason, Stray }
@@ -121,7 +123,8 @@ pub spec fn Device.is_same_outside(self, before: Device, start: Int, size: Int) 
   }
 }
 
-// Whether the device has these buffers end to end from an address, with what they hold now.
+// Whether the device has these buffers end to end from an address, with what they hold now. Their
+// whole pages are in place, and the rest is bounced.
 pub spec fn Device.shows(
   self,
   start: Int,
@@ -134,6 +137,7 @@ pub spec fn Device.shows(
     @byte_at(address) is some(byte)
       and byte.home == homes[address - start]
       and byte.access == access
+      and (byte.stand_in is :in_place) == is_in_whole_page(homes, address - start)
       and byte.is_fresh(memory)
   }
 }
@@ -155,6 +159,10 @@ proof fn loan_is_shown(
   claim device.shows(mapping.address, buffers, access, memory)
 
   addresses_are_the_bytes(buffers)
+  if device.loan_in(mapping.slot) is some(loan) {
+    whole_pages_are_in_place(loan, device.pool, addresses_of(buffers))
+  }
+
   ledger.loan_has_its_bytes(device.loans, device.pool, mapping.slot)
 }
 

@@ -1,6 +1,9 @@
 // Packs scattered buffers end to end into device pages. Whole pages of memory are mapped in place,
 // and what's left at either end of a buffer gets room in a bounce page.
-import ./memory { Buffer, addresses_of, are_well_formed, total_partial_size, total_size }
+import ./memory {
+  Buffer, addresses_of, are_joined, are_well_formed, is_in_whole_page, total_partial_size,
+  total_size,
+}
 import ./translation { Access, Offset, Place, Translation, page_size, place_in }
 
 // Part of a buffer, and the position of its stand-in in the bounce pool.
@@ -51,6 +54,18 @@ pub spec fn Plan.is_met_by(self, entries: [Translation]) -> Bool {
     and every at in @block..@block_end() {
       @start <= @position_of(at) < @end() and place_in(entries, @position_of(at)) == :in_pool(at)
     }
+}
+
+// Whether the first few bytes are in place just where they make up whole pages.
+pub spec fn has_whole_pages_in_place(
+  entries: [Translation],
+  start: Int,
+  homes: [Int],
+  count: Int,
+) -> Bool {
+  every position in start..start + count {
+    (place_in(entries, position) is :in_memory(_)) == is_in_whole_page(homes, position - start)
+  }
 }
 
 // Whether the pieces fill the block in order, and pair each stand-in with its home.
@@ -144,6 +159,11 @@ pub fn lay_out(buffers: [Buffer], start: Offset, access: Access, block: Size) ->
   claim result.plan.block == block and result.plan.positions.size == total_partial_size(buffers)
   claim result.plan.is_met_by(result.entries) and result.plan.is_copied_by(result.bounced)
 
+  spec homes = addresses_of(buffers)
+  claim if are_joined(buffers) {
+    has_whole_pages_in_place(result.entries, start, homes, total_size(buffers))
+  }
+
   var layout = Layout {
     open: Translation { access, start, end: start },
     next_at: block,
@@ -158,28 +178,59 @@ pub fn lay_out(buffers: [Buffer], start: Offset, access: Access, block: Size) ->
     invariant layout.next_at == block + layout.bounced_size() and layout.follows_plan()
     invariant layout.plan.start == start and layout.plan.block == block
     invariant layout.plan.homes == addresses_of(buffers[..index])
-
-    first_whole = buffer.address.ceil_div(page_size)
-    end_whole = buffer.end() / page_size
-    if first_whole < end_whole {
-      layout.add_bounced(buffer.address, first_whole * page_size)
-      layout.add_whole_pages(first_whole, end_whole)
-      layout.add_bounced(end_whole * page_size, buffer.end())
-    } else {
-      layout.add_bounced(buffer.address, buffer.end())
+    invariant if are_joined(buffers) {
+      has_whole_pages_in_place(
+        layout.entries + [layout.open],
+        start,
+        homes,
+        total_size(buffers[..index]),
+      )
     }
+
+    proof if are_joined(buffers) { memory.whole_pages_of_one(buffers, index) }
+    layout.add_buffer(buffer)
   }
 
   if layout.open.end > layout.open.start { layout.close_entry() }
   layout
 }
 
+inline fn Layout.add_buffer(edit self, buffer: Buffer) {
+  proved require buffer.address >= 0 and buffer.size >= 0 and @is_orderly() and @follows_plan()
+  spec from = (old self).position()
+  claim @has_advanced(old self, buffer.size)
+  claim @follows_plan()
+    and @plan.has_gained(old @plan, buffer.address, buffer.address + buffer.size)
+  claim @next_at - old @next_at
+    == @bounced_size() - (old self).bounced_size()
+    == buffer.partial_size()
+  claim every page: Int {
+    if @reaches(page) { (old self).reaches(page) or buffer.has_whole(page) }
+  }
+
+  claim every piece in @bounced { (old @bounced).has(piece) or piece.is_remnant_of(buffer) }
+  claim every position in 0..from { @place_at(position) == (old self).place_at(position) }
+  claim every position in from..from + buffer.size {
+    (@place_at(position) is :in_memory(_))
+      == buffer.has_whole((buffer.address + position - from) / page_size)
+  }
+
+  first_whole = buffer.address.ceil_div(page_size)
+  end_whole = buffer.end() / page_size
+  if first_whole < end_whole {
+    @add_bounced(buffer.address, first_whole * page_size)
+    @add_whole_pages(first_whole, end_whole)
+    @add_bounced(end_whole * page_size, buffer.end())
+  } else {
+    @add_bounced(buffer.address, buffer.end())
+  }
+}
+
 // Adds the bytes of memory in start..end, by way of bounce pages.
 fn Layout.add_bounced(edit self, start: Size, end: Size) {
   proved require start <= end and @is_orderly() and @follows_plan()
-  claim @has_advanced(old self, end - start)
+  claim @has_added_bounced(old self, end - start)
   claim @follows_plan() and @plan.has_gained(old @plan, start, end)
-  claim @next_at == old @next_at + end - start
   claim @bounced_size() == (old self).bounced_size() + end - start
   claim every page: Int {
     if @reaches(page) { (old self).reaches(page) }
@@ -194,16 +245,7 @@ fn Layout.add_bounced(edit self, start: Size, end: Size) {
   spec from = @position()
   var left = end - start
   while left > 0 {
-    invariant left >= 0 and @has_advanced(old self, end - start - left)
-    invariant @next_at == old @next_at + end - start - left
-    invariant every position: Int {
-      @place_at(position)
-        == if from <= position < @position() {
-          :in_pool(old @next_at + position - from)
-        } else {
-          (old self).place_at(position)
-        }
-    }
+    invariant left >= 0 and @has_added_bounced(old self, end - start - left)
 
     has_bounce_page = @open.end > max(@open.start, @open.lead_end)
     if not has_bounce_page {
@@ -227,10 +269,21 @@ fn Layout.add_bounced(edit self, start: Size, end: Size) {
   )
 }
 
+spec fn Layout.has_added_bounced(self, before: Layout, size: Int) -> Bool {
+  @has_advanced(before, size) and @next_at == before.next_at + size and every position: Int {
+    @place_at(position)
+      == if before.position() <= position < @position() {
+        :in_pool(before.next_at + position - before.position())
+      } else {
+        before.place_at(position)
+      }
+  }
+}
+
 // Adds the pages of memory in first..end, in place.
 fn Layout.add_whole_pages(edit self, first: Size, end: Size) {
   proved require first <= end and @is_orderly() and @follows_plan()
-  claim @has_advanced(old self, (end - first) * page_size) and @bounced == old @bounced
+  claim @has_added_in_place(old self, first, end) and @bounced == old @bounced
   claim @follows_plan() and @plan.has_gained(old @plan, first * page_size, end * page_size)
   claim @next_at == old @next_at
   claim every page: Int {

@@ -4,7 +4,7 @@ import ./entry { Entry, vacant }
 import ./lent_byte { LentByte, StandIn, after_write, lands_on, owes }
 import ./memory {
   Buffer, Change, Memory, addresses_of, are_well_formed, count_on, have_byte, have_whole,
-  is_in_page, counted_pages_have_bytes, total_partial_size, total_size,
+  is_in_page, is_in_whole_page, counted_pages_have_bytes, total_partial_size, total_size,
 }
 import ./mixed_loan { MixedLoan }
 import ./short_loan { ShortLoan }
@@ -31,10 +31,11 @@ pub fn long_shape_of(
   claim result.device_pages() == (start + size).ceil_div(page_size)
   claim result.bounced_size() <= total_partial_size(buffers)
   claim result.start() == start and result.size() == size
-  claim every offset in 0..size { addresses_of(buffers).get(offset) == result.home_of(offset) }
+  claim result.has_homes(addresses_of(buffers))
   claim result is not :short(_) and result.fits(pool) and pool.has_no_marks(result.block())
   claim pool.has_only_changed(old pool, no_block, result.block())
 
+  proof memory.addresses_are_the_bytes(buffers)
   if start > 0
       or buffers.any(buffer => buffer.address % page_size != 0 or buffer.size % page_size != 0) {
     return :mixed(Box.of(MixedLoan.new(buffers, start, access, edit pool)))
@@ -122,6 +123,11 @@ pub spec fn Shape.home_of(self, offset: Int) -> Int {
     :aligned(pages) => byte_in(pages, offset)
     :mixed(mixed) => mixed.plan.home_of(mixed.plan.start + offset)
   }
+}
+
+// Whether its bytes stand for these addresses of memory, in order.
+pub spec fn Shape.has_homes(self, homes: [Int]) -> Bool {
+  homes.size == @size() and every offset, home in homes { home == @home_of(offset) }
 }
 
 // How many of the buffers have a byte in this page of memory.
@@ -256,6 +262,21 @@ pub spec fn Loan.is_copied_back(self, pool: BouncePool, before: [u8], after: [u8
         after.get(byte.home) is some(value) and @owes(pool, byte.home, value)
       }
     }
+}
+
+// Whatever its shape, a loan has its whole pages in place, and bounces the rest.
+pub proof fn whole_pages_are_in_place(loan: Loan, pool: BouncePool, homes: [Int]) {
+  require loan.shape.has_homes(homes)
+  claim every address in loan.address()..loan.end() {
+    (lands_on(loan.byte_at(pool, address)) is not none)
+      == is_in_whole_page(homes, address - loan.address())
+  } by {
+    if loan.shape is :mixed(mixed) {
+      prove homes == mixed.plan.homes
+    } else {
+      unfold is_in_whole_page(homes, address - loan.address())
+    }
+  }
 }
 
 // A loan is counted in just the pages of memory that its bytes are in.

@@ -90,6 +90,64 @@ pub proof fn counted_pages_have_bytes(buffers: [Buffer], page: Int) {
   }
 }
 
+// Whether the address at this offset comes in order with all the others of its page.
+pub spec fn is_in_whole_page(addresses: [Int], offset: Int) -> Bool {
+  opaque
+  at = addresses.get(offset) else return false
+  first = offset - at % page_size
+  0 <= first
+    and first + page_size <= addresses.size
+    and every i in first..first + page_size { addresses[i] == at + i - offset }
+}
+
+// Whether each buffer has bytes, and none starts where the one before it ends.
+pub spec fn are_joined(buffers: [Buffer]) -> Bool {
+  every index, buffer in buffers {
+    buffer.size > 0
+      and (index == 0 or buffers[index - 1].address + buffers[index - 1].size != buffer.address)
+  }
+}
+
+proof fn addresses_of_one(buffers: [Buffer], index: Int) {
+  require are_well_formed(buffers) and 0 <= index < buffers.size
+
+  spec first = total_size(buffers[..index])
+  spec buffer = buffers[index]
+  claim 0 <= first
+    and first + buffer.size == total_size(buffers[..index + 1]) <= addresses_of(buffers).size
+  claim every offset in first..first + buffer.size {
+    addresses_of(buffers)[offset] == buffer.address + offset - first
+  }
+
+  addresses_are_the_bytes(buffers[..index])
+  prove addresses_of(buffers)
+    == addresses_of(buffers[..index])
+      + range_list(buffer.address, buffer.address + buffer.size)
+      + addresses_of(buffers[index + 1..])
+}
+
+// Once buffers are joined, a page can only be whole within one of them.
+pub proof fn whole_pages_of_one(buffers: [Buffer], index: Int) {
+  require are_well_formed(buffers) and are_joined(buffers) and 0 <= index < buffers.size
+
+  spec first = total_size(buffers[..index])
+  spec buffer = buffers[index]
+  spec addresses = addresses_of(buffers)
+  claim every offset in first..first + buffer.size {
+    is_in_whole_page(addresses, offset)
+      == buffer.has_whole((buffer.address + offset - first) / page_size)
+  } by {
+    end = first + buffer.size
+    addresses_are_the_bytes(buffers)
+    addresses_of_one(buffers, index)
+    if index > 0 { addresses_of_one(buffers, index - 1) }
+    if index + 1 < buffers.size { addresses_of_one(buffers, index + 1) }
+    prove first == 0 or addresses[first - 1] != buffer.address - 1
+    prove end == addresses.size or addresses[end] != buffer.address + buffer.size
+    unfold is_in_whole_page(addresses, offset)
+  }
+}
+
 pub spec fn are_well_formed(buffers: [Buffer]) -> Bool {
   every buffer in buffers { buffer.address >= 0 and buffer.size >= 0 }
 }
@@ -193,13 +251,14 @@ pub fn join_neighbors(buffers: [Buffer]) -> List<Buffer> {
   claim are_well_formed(result) and total_size(result) == total_size(buffers)
   claim every address: Int { have_byte(result, address) == have_byte(buffers, address) }
   claim addresses_of(result) == addresses_of(buffers)
+  claim are_joined(result)
   claim total_partial_size(result) <= total_partial_size(buffers)
 
   var joined = List<Buffer>()
   joined.reserve(buffers.size)
   for index, buffer in buffers {
     invariant are_well_formed(joined) and total_size(joined) == total_size(buffers[..index])
-    invariant addresses_of(joined) == addresses_of(buffers[..index])
+    invariant addresses_of(joined) == addresses_of(buffers[..index]) and are_joined(joined)
     invariant total_partial_size(joined) <= total_partial_size(buffers[..index])
 
     if buffer.size == 0 { continue }

@@ -1,6 +1,6 @@
 // A mapping of any shape: whole pages wherever they fall, with bounced bytes between them.
 import ./bounce { BouncePool, no_block }
-import ./layout { Bounced, Plan, are_remnants, lay_out }
+import ./layout { Bounced, Plan, are_remnants, has_whole_pages_in_place, lay_out }
 import ./memory {
   Buffer, addresses_of, are_well_formed, have_byte, have_whole, join_neighbors, total_partial_size,
   total_size,
@@ -23,6 +23,7 @@ pub type MixedLoan {
   claim @translations.size == @plan.end().ceil_div(page_size)
   claim @plan.is_met_by(@translations) and @plan.is_copied_by(@bounced)
   claim every translation in @translations { translation.has_whole_lead() }
+  claim has_whole_pages_in_place(@translations, @plan.start, @plan.homes, @plan.homes.size)
 
   // Only bytes of the buffers are copied, and none from a page that its buffer covers completely.
   claim are_remnants(@bounced, @buffers)
