@@ -182,6 +182,13 @@ pub spec fn Device.has(self, mapping: Mapping) -> Bool {
     and loan.shape.size() == mapping.size
 }
 
+// Whether first..end are the device's pages that a mapping has.
+spec fn Device.has_pages(self, mapping: Mapping, first: Int, end: Int) -> Bool {
+  @loan_in(mapping.slot) is some(loan)
+    and first == loan.first_page
+    and end == first + loan.shape.device_pages()
+}
+
 // Whether a Mapping names a loan that the device once had.
 pub spec fn Device.has_ended(self, mapping: Mapping) -> Bool {
   mapping.serial < @next_serial and @loan_in(mapping.slot)?.serial != mapping.serial
@@ -671,8 +678,14 @@ pub fn Device.unmap(edit self, edit memory: Memory, mapping: Mapping) fails NotM
   claim if fails { identical(self, old self) and identical(memory, old memory) }
 
   // Nothing is handed back or released until the device has forgotten all of the mapping's pages.
-  claim before Memory.count(_, _, _) { AddressSpace.revoke returned _ }
-  claim before BouncePool.release(_, _, _) { AddressSpace.revoke returned _ }
+  claim before Memory.count(_, _, _) {
+    last AddressSpace.revoke(_, first, end) returned _ and (old self).has_pages(mapping, first, end)
+  }
+
+  claim before BouncePool.release(_, _, _) {
+    last AddressSpace.revoke(_, first, end) returned _ and (old self).has_pages(mapping, first, end)
+  }
+
   claim if succeeds and (old self).loan_in(mapping.slot) is some(ended) {
     every page in ended.first_page..ended.first_page + ended.shape.device_pages() {
       not @space.remembers(page)
