@@ -8,7 +8,7 @@ pub module
 
 import ./src/device { Device }
 import ./src/ledger { Snapshot }
-import ./src/memory { have_byte, total_partial_size, total_size }
+import ./src/memory { have_byte, max_memory_size, total_partial_size, total_size }
 import ./src/transfer
 import ./src/translation
 import ./src/address_space
@@ -74,6 +74,7 @@ pub type Direction = translation.Direction
 // with the Gatekeeper that it came from.
 pub type Gatekeeper { ram: Memory, devices: List<Device> }
   claim every number, each in @devices { each.id.number == number }
+  claim @ram.bytes.size <= max_memory_size and every each in @devices { each.is_within(@ram.bytes) }
   claim every page: Int {
     @ram.loans_on(page) == @devices.sum(each => each.loans_on(page))
   }
@@ -213,6 +214,8 @@ pub fn Gatekeeper.sync(edit self, mapping: Mapping) fails NotMapped {
 
 // A device fills `into` from its own addresses. If any byte is out of its reach, none is read.
 pub fn Gatekeeper.device_read(edit self, id: DeviceId, address: u64, edit into: [u8]) fails Fault {
+  // No transfer can cause a panic. The only check that's left here is of the DeviceId.
+  claim never panics except [Gatekeeper.device_read, device.count_dropped]
   claim @memory() == (old self).memory() and @others_are_unchanged(old self, id)
   claim if succeeds {
     every i in 0..into.size {
@@ -239,6 +242,8 @@ pub fn Gatekeeper.device_read(edit self, id: DeviceId, address: u64, edit into: 
 
 // A device writes at its own addresses. If any byte is out of its reach, none is written.
 pub fn Gatekeeper.device_write(edit self, id: DeviceId, address: u64, bytes: [u8]) fails Fault {
+  // No transfer can cause a panic. The only check that's left here is of the DeviceId.
+  claim never panics except [Gatekeeper.device_write, device.count_dropped]
   claim (old self).device(id).may_have_made((old self).memory(), @memory())
   claim @others_are_unchanged(old self, id)
 

@@ -31,6 +31,7 @@ pub type BouncePool {
   blocks: ProofOnly<SpecMap<Int, Block>> = proof_only(SpecMap<Int, Block>()),
 }
   claim @end == @bytes.size
+  claim @end == 0 or @written.size > @end.ceil_div(word_size)
   claim every at, block in @blocks {
     0 <= at
       and at + room_in(block.class) <= @end

@@ -289,6 +289,8 @@ pub spec fn Device.holds(self, at: Int, direction: Direction) -> Bool {
   is_lent(@loans, at, direction)
 }
 
+pub spec fn Device.is_within(self, memory: [u8]) -> Bool { ledger.are_within(@loans, memory.size) }
+
 // How many of the buffers that the device has on loan have a byte in this page of memory.
 pub spec fn Device.loans_on(self, page: Int) -> Int {
   @loans.sum(held => if held is some(loan) { loan.shape.count_on(page) } else { 0 })
@@ -755,6 +757,8 @@ pub fn Device.sync(edit self, edit memory: Memory, mapping: Mapping) fails NotMa
 }
 
 pub fn Device.read(edit self, memory: Memory, address: u64, edit into: [u8]) fails Fault {
+  proved require @is_within(memory.bytes)
+  claim never panics except [count_dropped]
   claim @has_same_bytes(old self)
   claim succeeds == (old self).permits(:read, address, into.size)
   claim if succeeds { (old self).sees(memory.bytes, address, into) }
@@ -783,6 +787,8 @@ pub fn Device.read(edit self, memory: Memory, address: u64, edit into: [u8]) fai
 }
 
 pub fn Device.write(edit self, edit memory: Memory, address: u64, bytes: [u8]) fails Fault {
+  proved require @is_within(memory.bytes)
+  claim never panics except [count_dropped]
   claim (old self).may_have_made(old memory.bytes, memory.bytes)
     and have_same_terms(@loans, old @loans)
   claim succeeds == is_allowed(old @space, old @loans, :write, address, bytes.size)
@@ -827,13 +833,16 @@ fn Device.record(edit self, direction: Direction, address: u64, size: Size, stra
   }
 
   if @max_faults is some(limit) and @faults.records.size >= limit {
-    @faults.dropped += 1
+    count_dropped(edit @faults)
   } else {
     @faults.records.push(fault)
   }
 
   fault
 }
+
+// This is a function of its own so that claims can allow its overflow, after 2^63 faults.
+pub fn count_dropped(edit faults: FaultLog) { faults.dropped += 1 }
 
 pub fn Device.take_faults(edit self) -> FaultLog {
   claim identical(result, old @faults) and @faults.records.is_empty() and @faults.dropped == 0

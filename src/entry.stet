@@ -86,6 +86,9 @@ pub spec fn Entry.has_window(self, start: Int, end: Int, at: Int) -> Bool {
   @start() == start and @end() == end and @at() == at
 }
 
+// Where the bytes of a bounced entry end in the pool.
+pub spec fn Entry.bounced_end(self) -> Int { @at() + @end() - @start() }
+
 pub spec fn Entry.bounced_place(self, offset: Int) -> Place {
   if @start() <= offset < @end() { :in_pool(@at() + offset - @start()) } else { :forbidden }
 }

@@ -158,6 +158,7 @@ pub fn lay_out(buffers: [Buffer], start: Offset, access: Access, block: Size) ->
   claim result.plan.start == start and result.plan.homes == addresses_of(buffers)
   claim result.plan.block == block and result.plan.positions.size == total_partial_size(buffers)
   claim result.plan.is_met_by(result.entries) and result.plan.is_copied_by(result.bounced)
+  claim Size.of(result.plan.block_end()) is not none
 
   spec homes = addresses_of(buffers)
   claim if are_joined(buffers) {

@@ -5,6 +5,7 @@ import ./bounce { BouncePool, no_block }
 import ./entry { vacant }
 import ./lent_byte { LentByte, after_write, lands_on, permits }
 import ./loan { Loan, block_is_written }
+import ./memory { max_memory_size }
 import ./translation { Direction, Place, Run, allows, page_limit, page_size }
 
 pub spec fn loan_in(loans: [Loan?], slot: Int) -> Loan? { loans.get(slot) else none }
@@ -18,6 +19,13 @@ pub spec fn differ_only_in(loans: [Loan?], before: [Loan?], slot: Int) -> Bool {
 pub spec fn is_lent(loans: [Loan?], at: Int, direction: Direction) -> Bool {
   any held in loans {
     held is some(loan) and allows(loan.access, direction) and loan.shape.has(at)
+  }
+}
+
+// Whether all that's on loan is in a memory of this many bytes.
+pub spec fn are_within(loans: [Loan?], size: Int) -> Bool {
+  size <= max_memory_size and every at: Int {
+    every direction: Direction { 0 <= at < size or not is_lent(loans, at, direction) }
   }
 }
 
@@ -385,6 +393,58 @@ pub proof fn run_is_in_block(loans: [Loan?], pool: BouncePool, address: Int, run
     prove every at in run.at..run.at + run.size {
       loan.place_at(slot, address + at - run.at) == :in_pool(at)
     }
+  }
+}
+
+// A run lies inside its store.
+pub proof fn run_is_in_bounds(
+  loans: [Loan?],
+  pool: BouncePool,
+  memory_size: Int,
+  direction: Direction,
+  address: Int,
+  run: Run,
+) {
+  require own_the_blocks(loans, pool) and leads_to(loans, direction, address, run) and run.size > 0
+  require are_within(loans, memory_size)
+  require run.store is not :memory or is_lent(loans, run.at + run.size - 1, direction)
+  claim if run.store is :memory { run.at + run.size <= memory_size <= max_memory_size }
+  claim if run.store is :pool { run.at + run.size <= pool.contents().size }
+  claim if run.store is :loan(slot) {
+    direction == :write
+      and loan_in(loans, slot) is some(Loan { shape: :short(short), .. })
+      and run.at + run.size <= short.size()
+  }
+
+  slot = slot_of(loans, address)
+  loan_fits(loans, pool, slot)
+  if loan_in(loans, slot) is some(loan) {
+    prove loan.place_at(slot, address + run.size - 1) == run.place_at(run.size - 1)
+  }
+}
+
+// An entry leads to nothing outside memory, the pool or the list of loans.
+pub proof fn entry_is_in_bounds(
+  space: AddressSpace,
+  loans: [Loan?],
+  pool: BouncePool,
+  memory_size: Int,
+  page: Size,
+) {
+  require is_on_loan(space, loans)
+    and own_the_blocks(loans, pool)
+    and are_within(loans, memory_size)
+
+  spec entry = space.entry(page)
+  claim if entry.is_in_place() { (entry.page() + 1) * page_size <= memory_size }
+  claim if entry.is_bounced() { entry.bounced_end() <= pool.contents().size }
+
+  slot = slot_of(loans, page * page_size)
+  loan_fits(loans, pool, slot)
+  if loan_in(loans, slot) is some(loan) {
+    prove loan.explains(slot, page, entry)
+    last = (entry.page() + 1) * page_size - 1
+    prove not entry.is_in_place() or is_lent(loans, last, :read) or is_lent(loans, last, :write)
   }
 }
 

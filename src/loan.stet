@@ -451,7 +451,8 @@ pub spec fn Loan.place_at(self, slot: Int, address: Int) -> Place {
 
 // The bytes from an offset in one of the loan's pages on, unless that offset isn't mapped.
 pub inline fn Loan.run_from(self, slot: Size, page: Size, offset: Size) -> Run? {
-  proved require offset < page_size
+  proved require offset < page_size and @covers(page)
+  claim never panics
   claim (result is none) == (@place_at(slot, page * page_size + offset) == :forbidden)
   claim if result is some(run) {
     run.size > 0 and every i in 0..min(run.size, page_size - offset) {
@@ -463,11 +464,11 @@ pub inline fn Loan.run_from(self, slot: Size, page: Size, offset: Size) -> Run? 
     every at in run.at..run.at + run.size { @shape.has(at) }
   }
 
-  position = (page - @first_page) * page_size + offset
+  index = page - @first_page
   match @shape {
-    :short(short) => short.run_from(slot, position)
-    :aligned(pages) => Run.in_page(pages[position / page_size], position % page_size)
-    :mixed(mixed) => mixed.run_from(position)
+    :short(short) => short.run_from(slot, index * page_size + offset)
+    :aligned(pages) => Run.in_page(pages[index], offset)
+    :mixed(mixed) => mixed.run_from(index, offset)
   }
 }
 

@@ -4,6 +4,8 @@ import ./translation { page_size }
 // A Translation numbers pages in 32 bits, which is enough for 16 TiB.
 pub type PageCount = Int where 0 <= it <= 1 << 32
 
+pub const max_memory_size = page_size << 32
+
 // A memory of up to this many bytes is claimed from the host all at once.
 const max_eager_size = 2 << 30
 

@@ -5,7 +5,7 @@ import ./memory {
   Buffer, addresses_of, are_well_formed, have_byte, have_whole, join_neighbors, total_partial_size,
   total_size,
 }
-import ./translation { Access, Offset, Run, Translation, page_size }
+import ./translation { Access, Offset, Run, Translation, page_size, place_in }
 
 // `translations` has an item for each of the device's pages.
 pub type MixedLoan {
@@ -18,7 +18,7 @@ pub type MixedLoan {
 }
   // The device sees the buffers end to end, and each stand-in is copied to and from its own byte.
   claim @plan.homes == addresses_of(@buffers) and @plan.positions.size == @bounced_size
-  claim are_well_formed(@buffers)
+  claim are_well_formed(@buffers) and 0 <= @plan.block and Size.of(@plan.block_end()) is not none
   claim 0 <= @plan.start < page_size and @plan.start < @plan.end()
   claim @translations.size == @plan.end().ceil_div(page_size)
   claim @plan.is_met_by(@translations) and @plan.is_copied_by(@bounced)
@@ -111,17 +111,18 @@ pub fn MixedLoan.new(
   }
 }
 
-// The bytes from a position on, counting from the start of the device's first page.
-pub fn MixedLoan.run_from(self, position: Size) -> Run? {
+// The bytes from an offset in one of the device's pages on, counting pages from the loan's first.
+pub fn MixedLoan.run_from(self, index: Int, offset: Size) -> Run? {
+  proved require 0 <= index < @translations.size and offset < page_size
+  claim never panics
   claim if result is some(run) and run.store is :memory {
     every at in run.at..run.at + run.size { have_byte(@buffers, at) }
   }
 
-  translation = @translations[position / page_size]
-  offset = position % page_size
+  translation = @translations[index]
   if not translation.start <= offset < translation.end { return none }
-  run = translation.run_from(offset)
-  run
+  prove place_in(@translations, index * page_size + offset) == translation.place_at(offset)
+  translation.run_from(offset)
 }
 
 pub fn MixedLoan.copy_in(self, memory: [u8], edit pool: BouncePool) {

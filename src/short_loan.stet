@@ -29,6 +29,9 @@ inline fn Piece.count(self, edit memory: Memory, change: Change) {
 }
 
 inline fn Piece.prefetch(self, memory: [u8], start: Size, end: Size) {
+  proved require start < page_size
+  claim never panics
+
   streaming.prefetch(memory, @address() + start, @address() + min(end, @size))
 }
 
@@ -45,6 +48,7 @@ type Stage = unused | filled(Size, Offset) | marked(Size)
 // The first byte is at `start` in the device's first page.
 pub type ShortLoan { first: Piece, second: Piece, pub readonly start: Offset, stage: Stage }
   claim @start < page_size and 0 < @first.size + @second.size < page_size
+  claim @stage is :unused or Size.of(@block() + @size()) is not none
 
 // Returns none for buffers of any other shape, including those that can't be mapped.
 pub inline fn ShortLoan.of(buffers: [Buffer], start: Offset, memory: Memory) -> ShortLoan? {
@@ -87,6 +91,9 @@ pub inline fn ShortLoan.allocate(edit self, edit pool: BouncePool) {
 // Asks the host for the owner's bytes that stand behind start..end of the mapping. They're seldom
 // in its cache, and a copy that has to wait for them holds up all that comes after it.
 pub inline fn ShortLoan.prefetch(self, memory: [u8], start: Size, end: Size) {
+  proved require start < page_size
+  claim never panics
+
   @first.prefetch(memory, start, end)
   if end > @first.size {
     @second.prefetch(memory, max(start - @first.size, 0), end - @first.size)

@@ -5,9 +5,11 @@ import ./address_space { AddressSpace }
 import ./bounce { BouncePool }
 import ./entry { Entry, vacant }
 import ./ledger {
-  Snapshot, have_same_terms, is_allowed, is_lent, is_on_loan, own_the_blocks, place_of, reads_as,
+  Snapshot, are_within, have_same_terms, is_allowed, is_lent, is_on_loan, own_the_blocks, place_of,
+  reads_as,
 }
 import ./loan { Loan }
+import ./memory { max_memory_size }
 import ./streaming { Upcoming }
 import ./translation { Direction, Run, page_size }
 
@@ -53,7 +55,9 @@ pub inline fn read(
   address: u64,
   edit into: [u8],
 ) fails Stray {
-  proved require is_on_loan(space, loans)
+  proved require is_on_loan(space, loans) and own_the_blocks(loans, pool)
+  proved require are_within(loans, memory.size)
+  claim never panics
   claim space.has_same_table(old space)
   claim succeeds == is_allowed(old space, loans, :read, address, into.size)
   claim if fails stray {
@@ -69,6 +73,7 @@ pub inline fn read(
   }
 
   entry = space.translate(Size(address / page_size))
+  proof ledger.entry_is_in_bounds(space, loans, pool, memory.size, Size(address / page_size))
   offset = Size(address % page_size)
   if entry.allows(:read) {
     if entry.is_in_place() and into.size <= page_size - offset {
@@ -93,7 +98,9 @@ fn read_runs(
   address: u64,
   edit into: [u8],
 ) fails Stray {
-  proved require is_on_loan(space, loans)
+  proved require is_on_loan(space, loans) and own_the_blocks(loans, pool)
+  proved require are_within(loans, memory.size)
+  claim never panics
   claim space.has_same_table(old space)
   claim succeeds == is_allowed(old space, loans, :read, address, into.size)
   claim if fails stray {
@@ -117,6 +124,8 @@ fn read_runs(
     }
 
     run = next_run(edit space, loans, :read, address, done, into.size)
+    proof ledger.run_in_page_is_lent(space, loans, :read, address + done, run)
+    proof ledger.run_is_in_bounds(loans, pool, memory.size, :read, address + done, run)
     edit target = into[done..done + run.size]
     match run.store {
       :memory if into.size > max_plain_size => streaming.read(
@@ -143,6 +152,8 @@ pub inline fn write(
   bytes: [u8],
 ) fails Stray {
   proved require is_on_loan(space, loans) and own_the_blocks(loans, pool)
+  proved require are_within(loans, memory.size)
+  claim never panics
   claim own_the_blocks(loans, pool)
   spec before = Snapshot { loans: old loans, pool: old pool, memory: old memory }
   claim if succeeds {
@@ -167,6 +178,7 @@ pub inline fn write(
   page = Size(address / page_size)
   offset = Size(address % page_size)
   entry = space.translate(page)
+  proof ledger.entry_is_in_bounds(space, loans, pool, memory.size, page)
   if entry.allows(:write) {
     if entry.is_in_place() and bytes.size <= page_size - offset {
       at = Int(entry.page()) * page_size + offset
@@ -215,6 +227,7 @@ pub inline fn write(
         and short.run_from(entry.slot(), (page - loan.first_page) * page_size + offset) is some(run)
         and bytes.size <= run.size
         and run.store is :loan(_) {
+      prove run.at + bytes.size < page_size
       short.prefetch(memory, run.at, run.at + bytes.size)  // They will be copied back soon.
       short.write(run.at, bytes, edit pool)
       proof {
@@ -248,6 +261,8 @@ fn write_runs(
   bytes: [u8],
 ) fails Stray {
   proved require is_on_loan(space, loans) and own_the_blocks(loans, pool)
+  proved require are_within(loans, memory.size)
+  claim never panics
   claim own_the_blocks(loans, pool)
   spec before = Snapshot { loans: old loans, pool: old pool, memory: old memory }
   claim if succeeds {
@@ -279,6 +294,7 @@ fn write_runs(
 
     run = next_run(edit space, loans, :write, address, done, bytes.size)
     proof ledger.run_in_page_is_lent(space, loans, :write, address + done, run)
+    proof ledger.run_is_in_bounds(loans, pool, memory.size, :write, address + done, run)
     source = bytes[done..done + run.size]
     spec earlier = Snapshot { loans, pool, memory }
     match run.store {
@@ -322,6 +338,7 @@ fn write_runs(
 fn check(edit space: AddressSpace, loans: [Loan?], direction: Direction, address: u64, size: Size)
     fails Stray {
   proved require is_on_loan(space, loans)
+  claim never panics
   claim space.has_same_table(old space)
   claim succeeds == is_allowed(old space, loans, direction, address, size)
   claim if fails stray { stray.is_true_of(old space, loans, direction, address, size) }
@@ -344,6 +361,7 @@ fn next_run(
   size: Size,
 ) -> Run fails Stray {
   proved require done < size and is_on_loan(space, loans)
+  claim never panics
   claim space.has_same_table(old space)
   claim fails == (place_of(old space, loans, direction, address + done) == :forbidden)
   claim if fails stray {
@@ -375,6 +393,10 @@ fn next_run(
 }
 
 inline fn run_of(entry: Entry, loans: [Loan?], page: Size, offset: Int) -> Run? {
+  proved require 0 <= offset < page_size
+  proved require entry.is_via_loan() == false
+    or (loans.get(entry.slot()) is some(some(loan)) and loan.covers(page))
+
   if entry.is_in_place() { return Run.in_page(entry.page(), offset) }
   if entry.is_bounced() { return entry.bounced_run(offset) }
   loan = loans[entry.slot()] else panic("an entry outlived its loan")
@@ -390,6 +412,9 @@ fn pages_after(
   done: Size,
   at: Size,
 ) -> Upcoming {
+  proved require is_on_loan(space, loans) and at < max_memory_size
+  claim never panics
+
   position = Size(address % page_size) + done
   page = Size(address / page_size) + position / page_size
   var upcoming = [u32(at / page_size); streaming.depth]
