@@ -1,6 +1,6 @@
 // What one of a device's addresses stands for. The claims on the package's calls are written in
 // these terms, which have no page tables, caches or blocks in them. None of this is built.
-import ./translation { Access, Direction, allows }
+import ./translation { Access, Direction }
 
 // A byte that's `in_place` is reached in memory. Any other is bounced, and the device has a
 // stand-in for it. That holds what the device has `written` since the last sync, or else what was
@@ -10,8 +10,10 @@ pub spec type StandIn = in_place | blank | copied(u8) | written(u8)
 // `home` is the byte's address in memory.
 pub spec data LentByte { home: Int, access: Access, stand_in: StandIn }
 
+// This doesn't call `translation.allows`, so that a slip in that table breaks the claims.
 pub spec fn permits(byte: LentByte?, direction: Direction) -> Bool {
-  byte is some(lent) and allows(lent.access, direction)
+  forbidding = if direction == :read { Access.write_only } else { :read_only }
+  byte is some(lent) and lent.access != forbidding
 }
 
 // Whether a device that reads the byte gets this value.
@@ -27,8 +29,8 @@ pub spec fn LentByte.shows(self, memory: [u8], value: u8) -> Bool {
 pub spec fn LentByte.is_fresh(self, memory: [u8]) -> Bool {
   match @stand_in {
     :in_place => true
-    :blank => not allows(@access, :read)
-    :copied(value) => allows(@access, :read) and memory.get(@home) == value
+    :blank => @access == :write_only
+    :copied(value) => @access != :write_only and memory.get(@home) == value
     :written(_) => false
   }
 }
