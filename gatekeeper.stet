@@ -8,53 +8,9 @@ pub module
 
 import ./src/device { Device }
 import ./src/ledger { Snapshot }
-import ./src/memory { have_byte, max_memory_size, total_partial_size, total_size }
+import ./src/memory { Memory, have_byte, max_memory_size, total_partial_size, total_size }
 import ./src/transfer
 import ./src/translation
-import ./src/address_space
-import ./src/entry
-import ./src/loan
-import ./src/short_loan
-import ./src/mixed_loan
-import ./src/layout
-import ./src/bounce
-import ./src/lent_byte
-
-pub type Change = memory.Change
-
-pub type Memory = memory.Memory
-
-pub type StandIn = lent_byte.StandIn
-
-pub type LentByte = lent_byte.LentByte
-
-pub type BouncePool = bounce.BouncePool
-
-pub type Bounced = layout.Bounced
-
-pub type Plan = layout.Plan
-
-pub type Translation = translation.Translation
-
-pub type MixedLoan = mixed_loan.MixedLoan
-
-pub type Offset = translation.Offset
-
-pub type ShortLoan = short_loan.ShortLoan
-
-pub type Shape = loan.Shape
-
-pub type Loan = loan.Loan
-
-pub type Store = translation.Store
-
-pub type Run = translation.Run
-
-pub type Place = translation.Place
-
-pub type Entry = entry.Entry
-
-pub type AddressSpace = address_space.AddressSpace
 
 pub const page_size = translation.page_size
 

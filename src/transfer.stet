@@ -35,7 +35,7 @@ pub spec fn Stray.is_true_of(
     and @reason.is_true_of(space, loans, direction, address + @offset)
 }
 
-pub spec fn FaultReason.is_true_of(
+spec fn FaultReason.is_true_of(
   self,
   space: AddressSpace,
   loans: [Loan?],
