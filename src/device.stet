@@ -1,4 +1,6 @@
 // All that the gatekeeper keeps for one device, and the mappings that it holds.
+part device_terms, proofs/device
+
 import ./address_space { AddressSpace }
 import ./bounce { BouncePool, no_block }
 import ./entry { Entry, vacant }
@@ -110,362 +112,6 @@ pub type Device {
   claim every pub method except [unmap] { @keeps_mappings(old self) }
   claim every pub method { @keeps_ended(old self) }
   claim every pub method except [read, write, take_faults] { @has_same_faults(old self) }
-
-// What one of the device's addresses stands for, if it's mapped.
-pub spec fn Device.byte_at(self, address: Int) -> LentByte? {
-  ledger.byte_at(@loans, @pool, address)
-}
-
-// Whether the device's addresses stand for what they did, apart from these.
-pub spec fn Device.is_same_outside(self, before: Device, start: Int, size: Int) -> Bool {
-  every address: i128 {
-    start <= address < start + size or @byte_at(address) == before.byte_at(address)
-  }
-}
-
-// Whether the device has these buffers end to end from an address, with what they hold now. Their
-// whole pages are in place, and the rest is bounced.
-pub spec fn Device.shows(
-  self,
-  start: Int,
-  buffers: [Buffer],
-  access: Access,
-  memory: [u8],
-) -> Bool {
-  homes = addresses_of(buffers)
-  homes.size == total_size(buffers) and every address in start..start + homes.size {
-    @byte_at(address) is some(byte)
-      and byte.home == homes[address - start]
-      and byte.access == access
-      and (byte.stand_in is :in_place) == is_in_whole_page(homes, address - start)
-      and byte.is_fresh(memory)
-  }
-}
-
-proof fn loan_is_shown(
-  device: Device,
-  mapping: Mapping,
-  buffers: [Buffer],
-  access: Access,
-  memory: [u8],
-) {
-  require are_well_formed(buffers) and mapping.size == total_size(buffers)
-  require device.has_fresh(mapping, access, memory)
-    and device.loan_in(mapping.slot) is some(loan)
-    and every offset in 0..mapping.size {
-      addresses_of(buffers).get(offset) == loan.shape.home_of(offset)
-    }
-
-  claim device.shows(mapping.address, buffers, access, memory)
-
-  addresses_are_the_bytes(buffers)
-  if device.loan_in(mapping.slot) is some(loan) {
-    whole_pages_are_in_place(loan, device.pool, addresses_of(buffers))
-  }
-
-  ledger.loan_has_its_bytes(device.loans, device.pool, mapping.slot)
-}
-
-spec fn Device.has_fresh(self, mapping: Mapping, access: Access, memory: [u8]) -> Bool {
-  @has(mapping)
-    and @loan_in(mapping.slot) is some(loan)
-    and loan.access == access
-    and loan.is_fresh(@pool, memory)
-}
-
-// Whether a Mapping names one of the device's loans.
-pub spec fn Device.has(self, mapping: Mapping) -> Bool {
-  mapping.device == @id
-    and @loan_in(mapping.slot) is some(loan)
-    and loan.serial == mapping.serial
-    and loan.address() == mapping.address
-    and loan.shape.size() == mapping.size
-}
-
-// Whether first..end are the device's pages that a mapping has.
-spec fn Device.has_pages(self, mapping: Mapping, first: Int, end: Int) -> Bool {
-  @loan_in(mapping.slot) is some(loan)
-    and first == loan.first_page
-    and end == first + loan.shape.device_pages()
-}
-
-// Whether a Mapping names a loan that the device once had.
-pub spec fn Device.has_ended(self, mapping: Mapping) -> Bool {
-  mapping.serial < @next_serial and @loan_in(mapping.slot)?.serial != mapping.serial
-}
-
-pub spec fn Device.keeps_mappings(self, before: Device) -> Bool {
-  every mapping: Mapping { not before.has(mapping) or @has(mapping) }
-}
-
-pub spec fn Device.keeps_ended(self, before: Device) -> Bool {
-  every mapping: Mapping { not before.has_ended(mapping) or @has_ended(mapping) }
-}
-
-// Whether this mapping has ended, and the device still has its others.
-pub spec fn Device.has_lost_only(self, before: Device, mapping: Mapping) -> Bool {
-  @has_ended(mapping) and every other: Mapping {
-    if before.has(other) and other.address != mapping.address { @has(other) }
-  }
-}
-
-// Whether the device has written this value to one of a mapping's stand-ins for this byte of
-// memory.
-pub spec fn Device.owes(self, mapping: Mapping, at: Int, value: u8) -> Bool {
-  any address in mapping.address..mapping.address + mapping.size {
-    owes(@byte_at(address), at, value)
-  }
-}
-
-// Whether memory has gained all that the device wrote to a mapping's stand-ins, and nothing else. A
-// byte that the mapping lists twice gets one of the values that were written for it.
-pub spec fn Device.is_copied_back(self, mapping: Mapping, before: [u8], after: [u8]) -> Bool {
-  after.size == before.size
-    and (every at, value in after { value == before[at] or @owes(mapping, at, value) })
-    and every address in mapping.address..mapping.address + mapping.size {
-      if @byte_at(address) is some(byte) and byte.stand_in is :written(_) {
-        after.get(byte.home) is some(value) and @owes(mapping, byte.home, value)
-      }
-    }
-}
-
-proof fn loan_is_copied_back(device: Device, mapping: Mapping, before: [u8], after: [u8]) {
-  require device.loan_in(mapping.slot) is some(loan)
-    and loan.is_copied_back(device.pool, before, after)
-  claim if device.has(mapping) { device.is_copied_back(mapping, before, after) }
-
-  ledger.loan_has_its_bytes(device.loans, device.pool, mapping.slot)
-}
-
-// Whether a mapping has the bytes that it had, and its stand-ins hold what the buffers do now.
-pub spec fn Device.has_refreshed(self, before: Device, mapping: Mapping, memory: [u8]) -> Bool {
-  every address in mapping.address..mapping.address + mapping.size {
-    @byte_at(address) is some(byte)
-      and before.byte_at(address) is some(earlier)
-      and byte.has_same_terms(earlier)
-      and byte.is_fresh(memory)
-  }
-}
-
-// Whether the device has been lent each of these addresses, for use in this direction.
-pub spec fn Device.permits(self, direction: Direction, start: Int, size: Int) -> Bool {
-  ledger.are_permitted(@loans, @pool, direction, start, size)
-}
-
-// Whether these are the values of the bytes that the device has from an address on.
-pub spec fn Device.sees(self, memory: [u8], start: Int, values: [u8]) -> Bool {
-  every i, value in values {
-    @byte_at(start + i) is some(byte) and byte.shows(memory, value)
-  }
-}
-
-pub spec fn Device.snapshot(self, memory: [u8]) -> Snapshot {
-  Snapshot { loans: @loans, pool: @pool, memory }
-}
-
-// Whether the device has the same loans, with the same bytes in their stand-ins.
-pub spec fn Device.has_same_bytes(self, before: Device) -> Bool {
-  identical(@loans, before.loans) and identical(@pool, before.pool)
-}
-
-proof fn table_shows_lent_bytes(device: Device, memory: [u8], start: u64, values: [u8]) {
-  require every i, value in values { device.may_have_read(memory, start + i, value) }
-  claim device.sees(memory, start, values)
-
-  prove every i, value in values {
-    device.byte_at(start + i) is some(byte) and byte.shows(memory, value)
-  } by {
-    ledger.place_is_lent_byte(device.space, device.loans, device.pool, :read, start + i)
-  }
-}
-
-// Whether none of these addresses is mapped.
-pub spec fn Device.has_none_of(self, start: Int, size: Int) -> Bool {
-  every address in start..start + size { @byte_at(address) is none }
-}
-
-// Whether a byte of memory is in a buffer that the device has on loan, for use in this direction.
-pub spec fn Device.holds(self, at: Int, direction: Direction) -> Bool {
-  is_lent(@loans, at, direction)
-}
-
-pub spec fn Device.is_within(self, memory: [u8]) -> Bool { ledger.are_within(@loans, memory.size) }
-
-// How many of the buffers that the device has on loan have a byte in this page of memory.
-pub spec fn Device.loans_on(self, page: Int) -> Int {
-  @loans.sum(held => if held is some(loan) { loan.shape.count_on(page) } else { 0 })
-}
-
-// Whether one of the device's addresses stands for a byte in this page of memory.
-pub spec fn Device.has_byte_of(self, page: Int) -> Bool {
-  any address: i128 {
-    @byte_at(address) is some(byte) and is_in_page(byte.home, page)
-  }
-}
-
-pub proof fn counted_page_has_a_lent_byte(device: Device, page: Int) {
-  claim (device.loans_on(page) > 0) == device.has_byte_of(page)
-
-  prove every slot, held in device.loans {
-    if held is some(loan) {
-      loan.shape.count_on(page) == 0 or (loan.shape.count_on(page) > 0 and device.has_byte_of(page))
-    }
-  } by {
-    if held is some(loan) {
-      count_follows_homes(loan.shape, page)
-      if range_list(0, loan.shape.size())
-            .first_where(offset => is_in_page(loan.shape.home_of(offset), page))
-          is some(offset) {
-        ledger.byte_is_in_one_loan(device.loans, device.pool, slot, loan.address() + offset)
-      }
-    }
-  }
-
-  prove every address: i128 {
-    if device.byte_at(address) is some(byte) and is_in_page(byte.home, page) {
-      device.loans_on(page) > 0
-    }
-  } by {
-    slot = ledger.slot_of(device.loans, address)
-    ledger.byte_is_in_one_loan(device.loans, device.pool, slot, address)
-    if device.loan_in(slot) is some(loan) {
-      count_follows_homes(loan.shape, page)
-      prove loan.shape.count_on(page) > 0
-    }
-  }
-}
-
-// Whether the device remembers a translation that leads to this page of memory.
-pub spec fn Device.remembers_way_to(self, target: Int) -> Bool {
-  any page: Size {
-    entry = @space.entry(page)
-    @space.remembers(page)
-      and if entry.is_in_place() {
-        entry.page() == target
-      } else {
-        entry.is_via_loan() and @loan_in(entry.slot()) is some(loan) and loan.shape.reaches(target)
-      }
-  }
-}
-
-pub proof fn unlent_page_is_out_of_reach(device: Device, page: Int) {
-  claim device.loans_on(page) >= 0
-  claim if device.loans_on(page) == 0 { not device.remembers_way_to(page) }
-}
-
-// Whether this mapping's loan is gone, and the others are as they were.
-pub spec fn Device.has_only_ended(self, before: Device, mapping: Mapping) -> Bool {
-  every slot in 0..max(@loans.size, before.loans.size) {
-    is_ended = slot == mapping.slot and before.loan_in(slot)?.serial == mapping.serial
-    identical(@loan_in(slot), if is_ended { none } else { before.loan_in(slot) })
-  }
-}
-
-spec fn Device.loan_in(self, slot: Int) -> Loan? { ledger.loan_in(@loans, slot) }
-
-// Whether the device has no byte in any of the pages that these addresses are in.
-pub spec fn Device.has_room(self, start: Int, size: Int) -> Bool {
-  first = start - start % page_size
-  @has_none_of(first, (start + size).ceil_div(page_size) * page_size - first)
-}
-
-// Whether a mapping is valid.
-pub spec fn Device.can_map(self, memory: [u8], address: Int, buffers: [Buffer]) -> Bool {
-  size = total_size(buffers)
-  (every buffer in buffers { buffer.is_inside(memory) })
-    and size > 0
-    and address + size <= 1 << 64
-    and @has_room(address, size)
-}
-
-// Whether an error is true of a mapping.
-pub spec fn Device.is_reason(
-  self,
-  error: MapError,
-  memory: [u8],
-  address: Int,
-  buffers: [Buffer],
-) -> Bool {
-  size = total_size(buffers)
-  match error {
-    :outside_memory(index) => buffers.get(index) is some(buffer) and not buffer.is_inside(memory)
-    :empty => size == 0
-    :past_last_address => address + size > 1 << 64
-    :address_in_use => not @has_room(address, size)
-  }
-}
-
-// Whether the memory changed only in bytes that were lent to the device for writing.
-pub spec fn Device.may_have_made(self, before: [u8], after: [u8]) -> Bool {
-  after.size == before.size
-    and every at in 0..after.size { after[at] == before[at] or @holds(at, :write) }
-}
-
-// Whether a byte that was read at one of the device's addresses came from where the page table
-// says, which is a bounce page or a byte that was lent for reading.
-pub spec fn Device.may_have_read(self, memory: [u8], address: Int, value: u8) -> Bool {
-  ledger.reads_as(@space, @loans, memory, @pool, address, value)
-}
-
-// Whether a fault describes this transfer, its first bad byte, and what's wrong with that byte.
-pub spec fn Device.is_fault(
-  self,
-  fault: Fault,
-  direction: Direction,
-  address: Int,
-  size: Int,
-) -> Bool {
-  byte = @byte_at(address + fault.offset)
-  fault.device == @id
-    and fault.direction == direction
-    and fault.address == address
-    and fault.offset < fault.size == size
-    and @permits(direction, address, fault.offset)
-    and not permits(byte, direction)
-    and (byte is none) == (fault.reason == :not_mapped)
-}
-
-proof fn stray_is_fault(
-  device: Device,
-  stray: Stray,
-  direction: Direction,
-  address: u64,
-  size: Size,
-) {
-  require stray.is_true_of(device.space, device.loans, direction, address, size)
-
-  spec fault = Fault {
-    device: device.id,
-    direction,
-    address,
-    size,
-    offset: stray.offset,
-    reason: stray.reason,
-  }
-
-  claim device.is_fault(fault, direction, address, size)
-
-  ledger.allowed_is_permitted(
-    device.space, device.loans, device.pool, direction, address, stray.offset,
-  )
-  ledger.place_is_lent_byte(device.space, device.loans, device.pool, :read, address + stray.offset)
-  ledger.place_is_lent_byte(device.space, device.loans, device.pool, :write, address + stray.offset)
-}
-
-pub spec fn Device.fault_log(self) -> FaultLog { @faults }
-
-pub spec fn Device.has_same_faults(self, before: Device) -> Bool {
-  identical(@faults, before.faults) and @max_faults == before.max_faults
-}
-
-// Whether the log has gained this fault, or counted it as dropped because the records were full.
-pub spec fn Device.has_recorded(self, before: Device, fault: Fault) -> Bool {
-  is_full = before.max_faults is some(limit) and before.faults.records.size >= limit
-  @max_faults == before.max_faults
-    and @faults.dropped == before.faults.dropped + Int(is_full)
-    and @faults.records
-      == if is_full { before.faults.records } else { before.faults.records + [fault] }
-}
 
 pub fn Device.new(number: Size, max_faults: Size?) -> Device {
   claim every address: i128 { result.byte_at(address) is none }

@@ -1,4 +1,6 @@
 // The simulated machine's memory, and which of its pages are on loan.
+part proofs/memory
+
 import ./translation { page_size }
 
 // A Translation numbers pages in 32 bits, which is enough for 16 TiB.
@@ -66,30 +68,8 @@ pub spec fn addresses_of(buffers: [Buffer]) -> [Int] {
   buffers.flat_map(buffer => range_list(buffer.address, buffer.address + buffer.size))
 }
 
-pub proof fn addresses_are_the_bytes(buffers: [Buffer]) {
-  require are_well_formed(buffers)
-  claim addresses_of(buffers).size == total_size(buffers)
-}
-
 pub spec fn is_in_page(at: Int, page: Int) -> Bool {
   page * page_size <= at < (page + 1) * page_size
-}
-
-pub proof fn counted_pages_have_bytes(buffers: [Buffer], page: Int) {
-  require are_well_formed(buffers)
-  claim (count_on(buffers, page) > 0) == any at in addresses_of(buffers) { is_in_page(at, page) }
-
-  if buffers.last() is some(last) {
-    rest = buffers[..buffers.size - 1]
-    counted_pages_have_bytes(rest, page)
-    prove addresses_of(buffers)
-      == addresses_of(rest) + range_list(last.address, last.address + last.size)
-    prove count_on(buffers, page) == count_on(rest, page) + Int(last.touches(page))
-    if last.touches(page) {
-      first = max(last.address, page * page_size)
-      prove addresses_of(buffers)[addresses_of(rest).size + first - last.address] == first
-    }
-  }
 }
 
 // Whether the address at this offset comes in order with all the others of its page.
@@ -107,46 +87,6 @@ pub spec fn are_joined(buffers: [Buffer]) -> Bool {
   every index, buffer in buffers {
     buffer.size > 0
       and (index == 0 or buffers[index - 1].address + buffers[index - 1].size != buffer.address)
-  }
-}
-
-proof fn addresses_of_one(buffers: [Buffer], index: Int) {
-  require are_well_formed(buffers) and 0 <= index < buffers.size
-
-  spec first = total_size(buffers[..index])
-  spec buffer = buffers[index]
-  claim 0 <= first
-    and first + buffer.size == total_size(buffers[..index + 1]) <= addresses_of(buffers).size
-  claim every offset in first..first + buffer.size {
-    addresses_of(buffers)[offset] == buffer.address + offset - first
-  }
-
-  addresses_are_the_bytes(buffers[..index])
-  prove addresses_of(buffers)
-    == addresses_of(buffers[..index])
-      + range_list(buffer.address, buffer.address + buffer.size)
-      + addresses_of(buffers[index + 1..])
-}
-
-// Once buffers are joined, a page can only be whole within one of them.
-pub proof fn whole_pages_of_one(buffers: [Buffer], index: Int) {
-  require are_well_formed(buffers) and are_joined(buffers) and 0 <= index < buffers.size
-
-  spec first = total_size(buffers[..index])
-  spec buffer = buffers[index]
-  spec addresses = addresses_of(buffers)
-  claim every offset in first..first + buffer.size {
-    is_in_whole_page(addresses, offset)
-      == buffer.has_whole((buffer.address + offset - first) / page_size)
-  } by {
-    end = first + buffer.size
-    addresses_are_the_bytes(buffers)
-    addresses_of_one(buffers, index)
-    if index > 0 { addresses_of_one(buffers, index - 1) }
-    if index + 1 < buffers.size { addresses_of_one(buffers, index + 1) }
-    prove first == 0 or addresses[first - 1] != buffer.address - 1
-    prove end == addresses.size or addresses[end] != buffer.address + buffer.size
-    unfold is_in_whole_page(addresses, offset)
   }
 }
 

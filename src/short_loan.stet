@@ -1,5 +1,7 @@
 // A mapping of one or two buffers that come to less than a page, such as a packet and its header.
 // All of its bytes are bounced, and it needs no memory but its block of the pool.
+part proofs/short_loan
+
 import ./bounce { BouncePool, no_block }
 import ./entry { Entry }
 import ./memory {
@@ -165,16 +167,6 @@ pub spec fn ShortLoan.is_copied_back(self, pool: BouncePool, before: [u8], after
 
 pub spec fn ShortLoan.count_on(self, page: Int) -> Int {
   Int(@first.buffer().touches(page)) + Int(@second.buffer().touches(page))
-}
-
-pub proof fn count_follows_homes(short: ShortLoan, page: Int) {
-  claim (short.count_on(page) > 0)
-    == any offset in 0..short.size() { is_in_page(short.home_of(offset), page) }
-
-  in_first = max(page * page_size - short.first.address(), 0)
-  in_second = short.first.size + max(page * page_size - short.second.address(), 0)
-  prove not short.first.buffer().touches(page) or is_in_page(short.home_of(in_first), page)
-  prove not short.second.buffer().touches(page) or is_in_page(short.home_of(in_second), page)
 }
 
 // Whether the two differ only in their stages. Entries may lead straight to a block that's

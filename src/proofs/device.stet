@@ -1,0 +1,116 @@
+// Lemmas that turn what's known of a device's loans into the words of its claims.
+part of device
+
+proof fn loan_is_shown(
+  device: Device,
+  mapping: Mapping,
+  buffers: [Buffer],
+  access: Access,
+  memory: [u8],
+) {
+  require are_well_formed(buffers) and mapping.size == total_size(buffers)
+  require device.has_fresh(mapping, access, memory)
+    and device.loan_in(mapping.slot) is some(loan)
+    and every offset in 0..mapping.size {
+      addresses_of(buffers).get(offset) == loan.shape.home_of(offset)
+    }
+
+  claim device.shows(mapping.address, buffers, access, memory)
+
+  addresses_are_the_bytes(buffers)
+  if device.loan_in(mapping.slot) is some(loan) {
+    whole_pages_are_in_place(loan, device.pool, addresses_of(buffers))
+  }
+
+  ledger.loan_has_its_bytes(device.loans, device.pool, mapping.slot)
+}
+
+spec fn Device.has_fresh(self, mapping: Mapping, access: Access, memory: [u8]) -> Bool {
+  @has(mapping)
+    and @loan_in(mapping.slot) is some(loan)
+    and loan.access == access
+    and loan.is_fresh(@pool, memory)
+}
+
+proof fn loan_is_copied_back(device: Device, mapping: Mapping, before: [u8], after: [u8]) {
+  require device.loan_in(mapping.slot) is some(loan)
+    and loan.is_copied_back(device.pool, before, after)
+  claim if device.has(mapping) { device.is_copied_back(mapping, before, after) }
+
+  ledger.loan_has_its_bytes(device.loans, device.pool, mapping.slot)
+}
+
+proof fn table_shows_lent_bytes(device: Device, memory: [u8], start: u64, values: [u8]) {
+  require every i, value in values { device.may_have_read(memory, start + i, value) }
+  claim device.sees(memory, start, values)
+
+  prove every i, value in values {
+    device.byte_at(start + i) is some(byte) and byte.shows(memory, value)
+  } by {
+    ledger.place_is_lent_byte(device.space, device.loans, device.pool, :read, start + i)
+  }
+}
+
+pub proof fn counted_page_has_a_lent_byte(device: Device, page: Int) {
+  claim (device.loans_on(page) > 0) == device.has_byte_of(page)
+
+  prove every slot, held in device.loans {
+    if held is some(loan) {
+      loan.shape.count_on(page) == 0 or (loan.shape.count_on(page) > 0 and device.has_byte_of(page))
+    }
+  } by {
+    if held is some(loan) {
+      count_follows_homes(loan.shape, page)
+      if range_list(0, loan.shape.size())
+            .first_where(offset => is_in_page(loan.shape.home_of(offset), page))
+          is some(offset) {
+        ledger.byte_is_in_one_loan(device.loans, device.pool, slot, loan.address() + offset)
+      }
+    }
+  }
+
+  prove every address: i128 {
+    if device.byte_at(address) is some(byte) and is_in_page(byte.home, page) {
+      device.loans_on(page) > 0
+    }
+  } by {
+    slot = ledger.slot_of(device.loans, address)
+    ledger.byte_is_in_one_loan(device.loans, device.pool, slot, address)
+    if device.loan_in(slot) is some(loan) {
+      count_follows_homes(loan.shape, page)
+      prove loan.shape.count_on(page) > 0
+    }
+  }
+}
+
+pub proof fn unlent_page_is_out_of_reach(device: Device, page: Int) {
+  claim device.loans_on(page) >= 0
+  claim if device.loans_on(page) == 0 { not device.remembers_way_to(page) }
+}
+
+proof fn stray_is_fault(
+  device: Device,
+  stray: Stray,
+  direction: Direction,
+  address: u64,
+  size: Size,
+) {
+  require stray.is_true_of(device.space, device.loans, direction, address, size)
+
+  spec fault = Fault {
+    device: device.id,
+    direction,
+    address,
+    size,
+    offset: stray.offset,
+    reason: stray.reason,
+  }
+
+  claim device.is_fault(fault, direction, address, size)
+
+  ledger.allowed_is_permitted(
+    device.space, device.loans, device.pool, direction, address, stray.offset,
+  )
+  ledger.place_is_lent_byte(device.space, device.loans, device.pool, :read, address + stray.offset)
+  ledger.place_is_lent_byte(device.space, device.loans, device.pool, :write, address + stray.offset)
+}

@@ -1,0 +1,12 @@
+// Lemmas about a short loan.
+part of short_loan
+
+pub proof fn count_follows_homes(short: ShortLoan, page: Int) {
+  claim (short.count_on(page) > 0)
+    == any offset in 0..short.size() { is_in_page(short.home_of(offset), page) }
+
+  in_first = max(page * page_size - short.first.address(), 0)
+  in_second = short.first.size + max(page * page_size - short.second.address(), 0)
+  prove not short.first.buffer().touches(page) or is_in_page(short.home_of(in_first), page)
+  prove not short.second.buffer().touches(page) or is_in_page(short.home_of(in_second), page)
+}
