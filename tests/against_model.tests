@@ -56,7 +56,7 @@ fn Trial.lend(edit self, device: Int, address: u64, buffers: [Buffer], access: A
 
   expect refusal is none
   expect mapping.bounced_size == @model.loans.last()?.bounced_size()
-  expect @gate.bounce_pages_in_use(@ids[device]) == @model.bounce_pages(device)
+  @compare_loans(device)
   @live.push(mapping)
   @targets.push(mapping)
 }
@@ -112,9 +112,15 @@ fn Trial.sync(edit self, index: Int) {
 }
 
 fn Trial.unmap(edit self, index: Int) {
-  @gate.unmap(@live.remove(index))
+  mapping = @live.remove(index)
+  @gate.unmap(mapping)
   @model.unmap(index)
+  @compare_loans(mapping.device.number)
+}
+
+fn Trial.compare_loans(self, device: Int) {
   expect lent_pages(@gate) == @model.lent_pages()
+  expect @gate.bounce_pages_in_use(@ids[device]) == @model.bounce_pages(device)
 }
 
 fn Trial.new(seed: u64) -> Trial {

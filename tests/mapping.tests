@@ -1,4 +1,4 @@
-import gatekeeper { MapError, NotMapped, page_size }
+import gatekeeper { Access, Buffer, MapError, NotMapped, page_size }
 import ./helpers { lent_pages, machine, memory_pages, span, whole_page }
 
 test "whole pages are never bounced, wherever the device sees them" {
@@ -87,4 +87,25 @@ test "a page that's lent hundreds of times is handed back by the last" {
   }
 
   expect lent_pages(gate).is_empty()
+}
+
+// No claim rules out a panic in these three calls, so they get numbers of every size.
+test "map, sync and unmap don't panic, whatever a driver asks for" (
+  address: u64,
+  likely: List<(u16, u8)>,
+  wild: Buffer?,
+  access: Access,
+) {
+  var (gate, nic) = machine()
+  var buffers = likely.map(((at, size)) => span(at / 3, Int(size) * 33))
+  if wild is some(buffer) { buffers.push(buffer) }
+  mapping = gate.map(nic, address, buffers, access) catch _ {
+    expect lent_pages(gate).is_empty()
+    return
+  }
+
+  if access != :read_only { gate.device_write(nic, address + u64(mapping.size - 1), ".") }
+  gate.sync(mapping)
+  gate.unmap(mapping)
+  expect lent_pages(gate).is_empty() and gate.bounce_pages_in_use(nic) == 0
 }

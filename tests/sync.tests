@@ -1,4 +1,4 @@
-import gatekeeper { NotMapped }
+import gatekeeper { NotMapped, page_size }
 import ./helpers { machine, seen_by, span }
 
 test "a sync exchanges both sides' changes, and the device wins a tie" {
@@ -63,4 +63,14 @@ test "a transfer can run from one receive buffer into the next" {
   gate.device_write(nic, 4094, "abcd")
   for mapping in mappings { gate.unmap(mapping) }
   expect gate.memory()[10..17] == ".ab.cd.".bytes
+}
+
+test "a byte that a mapping lists twice gets what was written at the later address" {
+  var (gate, nic) = machine()
+  size = each(4, page_size)
+  count = each(2, 3)
+  mapping = gate.map(nic, 0, List.filled(count, span(page_size, size)), :write_only)
+  gate.device_write(nic, 0, List.filled_by(count * size, i => u8(i / size)))
+  gate.unmap(mapping)
+  expect gate.memory()[page_size..page_size + size] == List.filled(size, u8(count - 1))
 }
