@@ -239,7 +239,6 @@ pub fn BouncePool.collect(edit self, at: Size, edit into: [u8]) {
   end = at + into.size
   var start = skip_bits(@written, at, end, 0)
   while start < end {
-    invariant at <= start <= end and @bytes == old @bytes and @has_same_blocks(old self)
     invariant every i: Int {
       @is_marked(i) == ((old self).is_marked(i) and not at <= i < start)
     }

@@ -349,6 +349,8 @@ pub fn Device.unmap(edit self, edit memory: Memory, mapping: Mapping) fails NotM
     // This has to come first. A remembered translation would outlive the loan.
     @space.revoke(loan.first_page, loan.first_page + short.device_pages())
     if allows(loan.access, :write) { short.copy_back(edit memory.bytes, edit @pool) }
+
+    // That did all that `Loan.copy_back` would have.
     proof shape_is_copied_back(earlier, old @pool, old memory.bytes, memory.bytes)
     short.release(edit @pool)
     @bounce_pages_in_use -= short.device_pages()
@@ -390,7 +392,6 @@ pub fn Device.sync(edit self, edit memory: Memory, mapping: Mapping) fails NotMa
   claim if (old self).has_ended(mapping) { fails }
   claim if fails { identical(self, old self) and identical(memory, old memory) }
 
-  proof ledger.loan_fits(@loans, @pool, mapping.slot)
   proof ledger.loan_has_its_bytes(@loans, @pool, mapping.slot)
   some(some(loan)) = edit @loans.get(mapping.slot) else fail NotMapped {}
   if loan.serial != mapping.serial { fail NotMapped {} }

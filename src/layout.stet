@@ -175,9 +175,7 @@ pub fn lay_out(buffers: [Buffer], start: Offset, access: Access, block: Size) ->
   for index, buffer in buffers {
     invariant layout.is_orderly() and layout.open.access == access and layout.open.start <= start
     invariant layout.position() == start + total_size(buffers[..index])
-    invariant layout.bounced_size() == total_partial_size(buffers[..index])
     invariant layout.next_at == block + layout.bounced_size() and layout.follows_plan()
-    invariant layout.plan.start == start and layout.plan.block == block
     invariant layout.plan.homes == addresses_of(buffers[..index])
     invariant if are_joined(buffers) {
       has_whole_pages_in_place(

@@ -99,6 +99,7 @@ pub fn MixedLoan.new(
   buffers = join_neighbors(pieces)
   proof memory.addresses_are_the_bytes(buffers)
   bounced_size = buffers.sum(buffer => buffer.bounced_size())
+  prove bounced_size == total_partial_size(buffers)  // So the layout fills the block exactly.
   block = if bounced_size > 0 { pool.allocate(bounced_size) } else { 0 }
   layout = lay_out(buffers, start, access, block)
   MixedLoan {
@@ -133,7 +134,6 @@ pub fn MixedLoan.copy_in(self, memory: [u8], edit pool: BouncePool) {
 
   for index, piece in @bounced {
     invariant @is_copied_in(memory, pool, @plan.edge(@bounced, index))
-    invariant pool.has_same_blocks(old pool)
     invariant every at: Int {
       pool.is_marked(at) == (old pool).is_marked(at)
         and (@plan.block <= at < @plan.block_end() or pool.byte_at(at) == (old pool).byte_at(at))
@@ -155,7 +155,6 @@ pub fn MixedLoan.copy_back(self, edit memory: [u8], edit pool: BouncePool) {
 
     invariant @is_copied_back(old pool, old memory, memory, done)
 
-    invariant pool.has_same_blocks(old pool) and pool.contents() == (old pool).contents()
     invariant every at: Int {
       pool.is_marked(at) == ((old pool).is_marked(at) and not @plan.block <= at < done)
     }

@@ -69,8 +69,6 @@ pub fn PageTable.is_vacant(self, first: Size, end: Size) -> Bool {
     at = page % leaf_size
     leaf = @leaf_of(page)
     prove every i, entry in @leaves[leaf][at..at + count] { entry == @at(page + i) }
-    prove are_vacant(@leaves[leaf][at..at + count])
-      or any other in first..end { @at(other) != vacant }
     if not are_vacant(@leaves[leaf][at..at + count]) { return false }
     page += count
   }

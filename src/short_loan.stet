@@ -264,6 +264,12 @@ pub inline fn ShortLoan.write(edit self, offset: Size, bytes: [u8], edit pool: B
     :marked(block) => return pool.write(block + offset, bytes)
   }
 
+  // From here on, a new block is like any other that's being filled.
+  prove every at in block..block + @size() { not pool.is_marked(at) and pool.is_in_use(at) }
+  prove every i in 0..@size() {
+    (old self).written_at(old pool, i) == if i < filled { pool.byte_at(block + i) } else { none }
+  }
+
   if offset <= filled {
     @stage = :filled(block, max(filled, u16(offset + bytes.size)))
     pool.fill(block + offset, bytes)

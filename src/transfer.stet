@@ -118,7 +118,6 @@ fn read_runs(
   check(edit space, loans, :read, address, into.size)
   var done = 0
   while done < into.size {
-    invariant 0 <= done <= into.size and space.has_same_table(old space)
     invariant every i in 0..done {
       reads_as(old space, loans, memory, pool, address + i, into[i])
     }
@@ -284,12 +283,12 @@ fn write_runs(
   }
 
   check(edit space, loans, :write, address, bytes.size)
-  proof ledger.nothing_is_written(before, address, bytes)
   var done = 0
   while done < bytes.size {
     invariant space.has_same_table(old space) and have_same_terms(loans, old loans)
     invariant own_the_blocks(loans, pool)
-    invariant 0 <= done <= bytes.size
+
+    // The runs so far add up to a write of the first `done` bytes.
     invariant Snapshot { loans, pool, memory }.has_written(before, address, bytes, 0, done)
 
     run = next_run(edit space, loans, :write, address, done, bytes.size)
@@ -310,7 +309,6 @@ fn write_runs(
         pool.write(run.at, source)
       }
       :loan(slot) => {
-        proof ledger.loan_fits(loans, pool, slot)
         some(Loan { shape: :short(short), .. }) =
           edit loans[slot] else panic("only a short loan sees its writes")
         short.write(run.at, source, edit pool)

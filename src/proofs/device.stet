@@ -21,8 +21,6 @@ proof fn loan_is_shown(
   if device.loan_in(mapping.slot) is some(loan) {
     whole_pages_are_in_place(loan, device.pool, addresses_of(buffers))
   }
-
-  ledger.loan_has_its_bytes(device.loans, device.pool, mapping.slot)
 }
 
 spec fn Device.has_fresh(self, mapping: Mapping, access: Access, memory: [u8]) -> Bool {
@@ -72,13 +70,6 @@ pub proof fn counted_page_has_a_lent_byte(device: Device, page: Int) {
   prove every address: i128 {
     if device.byte_at(address) is some(byte) and is_in_page(byte.home, page) {
       device.loans_on(page) > 0
-    }
-  } by {
-    slot = ledger.slot_of(device.loans, address)
-    ledger.byte_is_in_one_loan(device.loans, device.pool, slot, address)
-    if device.loan_in(slot) is some(loan) {
-      count_follows_homes(loan.shape, page)
-      prove loan.shape.count_on(page) > 0
     }
   }
 }

@@ -24,8 +24,6 @@ pub proof fn adding_keeps_on_loan(
   claim is_on_loan(space, loans)
 
   prove every page: Size { not (loan.covers(page) and is_covered(old_loans, page)) }
-  prove are_apart(loans)
-  prove every page: Size { space.entry(page) == vacant or is_covered(loans, page) }
 }
 
 pub proof fn loan_fits(loans: [Loan?], pool: BouncePool, slot: Int) {
@@ -43,8 +41,6 @@ pub proof fn byte_is_in_one_loan(loans: [Loan?], pool: BouncePool, slot: Int, ad
 
   claim (byte_at(loans, pool, address) is not none)
     == is_in_slot(loans, slot_of(loans, address), address)
-
-  unfold byte_at(loans, pool, address)
 }
 
 pub proof fn loan_has_its_bytes(loans: [Loan?], pool: BouncePool, slot: Int) {
@@ -52,14 +48,6 @@ pub proof fn loan_has_its_bytes(loans: [Loan?], pool: BouncePool, slot: Int) {
   claim if loan_in(loans, slot) is some(loan) {
     every address in loan.address()..loan.end() {
       byte_at(loans, pool, address) == loan.byte_at(pool, address)
-    }
-  }
-
-  if loan_in(loans, slot) is some(loan) {
-    prove every address in loan.address()..loan.end() {
-      byte_at(loans, pool, address) == loan.byte_at(pool, address)
-    } by {
-      byte_is_in_one_loan(loans, pool, slot, address)
     }
   }
 }
@@ -144,12 +132,7 @@ pub proof fn table_follows_loans(
     }
 
   page = address / page_size
-  if loan_in(loans, slot) is some(loan) {
-    prove page < page_limit
-    prove loan.explains(slot, page, space.entry(page))
-  } else {
-    prove page >= 1 << 56 or space.entry(page) == vacant
-  }
+  if loan_in(loans, slot) is some(loan) { prove loan.explains(slot, page, space.entry(page)) }
 }
 
 // An entry leads to nothing outside memory, the pool or the list of loans.
@@ -196,7 +179,6 @@ pub proof fn place_is_lent_byte(
   }
 
   table_follows_loans(space, loans, direction, address)
-  loan_fits(loans, pool, slot_of(loans, address))
   unfold byte_at(loans, pool, address)
 }
 
@@ -231,12 +213,6 @@ pub proof fn vacant_is_unmapped(
   require is_on_loan(space, loans)
   claim (every page in first..end { space.entry(page) == vacant })
     == every address in first * page_size..end * page_size { byte_at(loans, pool, address) is none }
-
-  prove every address in first * page_size..end * page_size {
-    byte_at(loans, pool, address) is none or space.entry(address / page_size) != vacant
-  } by {
-    byte_is_in_one_loan(loans, pool, slot_of(loans, address), address)
-  }
 
   prove every page in first..end {
     space.entry(page) == vacant or any address in first * page_size..end * page_size {

@@ -7,12 +7,6 @@ pub proof fn whole_pages_are_in_place(loan: Loan, pool: BouncePool, homes: [Int]
   claim every address in loan.address()..loan.end() {
     (lands_on(loan.byte_at(pool, address)) is not none)
       == is_in_whole_page(homes, address - loan.address())
-  } by {
-    if loan.shape is :mixed(mixed) {
-      prove homes == mixed.plan.homes
-    } else {
-      unfold is_in_whole_page(homes, address - loan.address())
-    }
   }
 }
 
@@ -28,7 +22,6 @@ pub proof fn count_follows_homes(shape: Shape, page: Int) {
     prove every index, each in pages { shape.home_of(index * page_size) == each * page_size }
   } else if shape is :mixed(mixed) {
     counted_pages_have_bytes(mixed.buffers, page)
-    prove every offset, home in mixed.plan.homes { shape.home_of(offset) == home }
   }
 }
 
@@ -76,14 +69,6 @@ pub proof fn shape_is_copied_back(loan: Loan, pool: BouncePool, before: [u8], af
     }
 
   claim loan.is_copied_back(pool, before, after)
-
-  if loan.shape is :short(short) {
-    prove every offset in 0..short.size() {
-      short.written_at(pool, offset) is none
-        or (short.written_at(pool, offset) is some(value)
-          and owes(loan.byte_at(pool, loan.address() + offset), short.home_of(offset), value))
-    }
-  }
 
   if loan.shape is :mixed(mixed) {
     prove every at in mixed.plan.block..mixed.plan.block_end() {

@@ -13,9 +13,6 @@ pub proof fn counted_pages_have_bytes(buffers: [Buffer], page: Int) {
   if buffers.last() is some(last) {
     rest = buffers[..buffers.size - 1]
     counted_pages_have_bytes(rest, page)
-    prove addresses_of(buffers)
-      == addresses_of(rest) + range_list(last.address, last.address + last.size)
-    prove count_on(buffers, page) == count_on(rest, page) + Int(last.touches(page))
     if last.touches(page) {
       first = max(last.address, page * page_size)
       prove addresses_of(buffers)[addresses_of(rest).size + first - last.address] == first
@@ -35,10 +32,6 @@ proof fn addresses_of_one(buffers: [Buffer], index: Int) {
   }
 
   addresses_are_the_bytes(buffers[..index])
-  prove addresses_of(buffers)
-    == addresses_of(buffers[..index])
-      + range_list(buffer.address, buffer.address + buffer.size)
-      + addresses_of(buffers[index + 1..])
 }
 
 // Once buffers are joined, a page can only be whole within one of them.
@@ -59,6 +52,5 @@ pub proof fn whole_pages_of_one(buffers: [Buffer], index: Int) {
     if index + 1 < buffers.size { addresses_of_one(buffers, index + 1) }
     prove first == 0 or addresses[first - 1] != buffer.address - 1
     prove end == addresses.size or addresses[end] != buffer.address + buffer.size
-    unfold is_in_whole_page(addresses, offset)
   }
 }

@@ -19,7 +19,6 @@ pub proof fn run_in_page_is_lent(
   claim leads_to(loans, direction, address, run)
 
   slot = slot_of(loans, address)
-  table_follows_loans(space, loans, direction, address)
   prove every byte in address..address + run.size {
     loan_in(loans, slot) is some(loan) and loan.place_at(slot, byte) == run.place_at(byte - address)
   } by {
@@ -39,7 +38,6 @@ pub proof fn first_run_is_lent(space: AddressSpace, loans: [Loan?], address: u64
   claim leads_to(loans, :write, address, run)
 
   table_follows_loans(space, loans, :write, address)
-  if run.size > 0 { run_in_page_is_lent(space, loans, :write, address, run) }
 }
 
 // A bounced entry leads where its loan does, even past the end of its page.
@@ -107,10 +105,6 @@ pub proof fn run_is_in_bounds(
   }
 }
 
-pub proof fn nothing_is_written(state: Snapshot, address: u64, bytes: [u8]) {
-  claim state.has_written(state, address, bytes, 0, 0)
-}
-
 // One run after another adds up to a write of both.
 pub proof fn writes_add_up(
   first: Snapshot,
@@ -124,11 +118,6 @@ pub proof fn writes_add_up(
   require middle.has_written(first, address, bytes, 0, done)
   require last.has_written(middle, address, bytes, done, end)
   claim last.has_written(first, address, bytes, 0, end)
-
-  unfold middle.has_written(first, address, bytes, 0, done)
-  unfold last.has_written(middle, address, bytes, done, end)
-  unfold last.has_written(first, address, bytes, 0, end)
-  prove every each in address + done..address + end { middle.byte_at(each) == first.byte_at(each) }
 }
 
 pub proof fn run_in_memory_is_written(
@@ -158,8 +147,6 @@ pub proof fn run_in_memory_is_written(
   start = address + done
   prove every each in start..start + run.size {
     lands_on(before.byte_at(each)) == run.at + each - start
-  } by {
-    byte_is_in_one_loan(before.loans, before.pool, slot_of(before.loans, start), each)
   }
 
   prove every at in run.at..run.at + run.size {
@@ -267,5 +254,4 @@ proof fn stand_ins_are_written(
 
   one_loan_changes(before.loans, before.pool, after.loans, after.pool, slot)
   loan_has_its_bytes(before.loans, before.pool, slot)
-  unfold after.has_written(before, address, bytes, done, done + size)
 }
