@@ -72,6 +72,7 @@ pub fn Gatekeeper.attach(edit self, max_faults: Size? = none) -> DeviceId {
   claim @devices.size == result.number + 1
     and identical(@devices[..result.number], (old @devices)[..])
   claim every address: i128 { @device(result).byte_at(address) is none }
+  claim @device(result).has_no_faults() and @device(result).fault_limit() == max_faults
 
   attached = Device.new(@devices.size, max_faults)
   id = attached.id
@@ -224,7 +225,8 @@ pub fn Gatekeeper.device_write(edit self, id: DeviceId, address: u64, bytes: [u8
 // Returns the faults that a device has caused since the last call, and clears them.
 pub fn Gatekeeper.take_faults(edit self, id: DeviceId) -> FaultLog {
   claim identical(result, (old self).device(id).fault_log())
-  claim identical(@device(id).fault_log(), FaultLog {})
+  claim @device(id).has_no_faults()
+    and @device(id).fault_limit() == (old self).device(id).fault_limit()
   claim @memory() == (old self).memory() and @others_are_unchanged(old self, id)
   claim @device(id).has_same_bytes((old self).device(id))
 

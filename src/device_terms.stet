@@ -241,6 +241,10 @@ pub spec fn Device.is_fault(
 
 pub spec fn Device.fault_log(self) -> FaultLog { @faults }
 
+pub spec fn Device.fault_limit(self) -> Size? { @max_faults }
+
+pub spec fn Device.has_no_faults(self) -> Bool { identical(@faults, FaultLog {}) }
+
 pub spec fn Device.has_same_faults(self, before: Device) -> Bool {
   identical(@faults, before.faults) and @max_faults == before.max_faults
 }
