@@ -76,28 +76,63 @@ A memory of up to 2 GiB is claimed from the host when it's made, which takes 0.2
 that it gets huge pages. A larger one is claimed as it's used, and is slower to reach.
 
 ## What's proved
-- A device's write changes only bytes of memory that are lent to that device for writing. So does
-  copying back, at a `sync` or an `unmap`.
-- Each byte that a device reads comes from a byte of memory that's lent to it for reading, or from
-  its own bounce pages. What those pages show it is only tested.
-- `map` lends exactly the buffers that it's given, with the access that it's given, and `unmap` ends
-  exactly that loan. A refused `map` changes nothing.
-- Whole, aligned pages aren't bounced: a mapping bounces no more bytes than its buffers have in
-  partial pages.
-- A device never remembers a translation that its page table has lost. `unmap` clears a mapping's
-  translations before it hands anything back, and once `is_page_lent` is false, no device remembers
-  a translation to that page.
-- A transfer fails only if the page table forbids one of its bytes. It then moves nothing, and adds
-  one fault to the device's records, or to its count of dropped ones.
+The claims on each call are in gatekeeper.stet. They say what each of a device's addresses stands
+for, byte by byte, in words that src/device_terms.stet, src/lent_byte.stet and `Snapshot` in
+src/ledger.stet define. So they cover bounced bytes as well as those that are mapped in place.
+
+- **Mapping.** `map` accepts every valid mapping: its buffers are in memory and have a byte, it
+  doesn't run past the last address, and it shares no device page with another. Any other is refused
+  for a reason that's true of it, and changes nothing.
+- The buffers then appear end to end at the chosen address, with the given access and with what
+  they hold. No other address, and no other device, is affected.
+- Whole, aligned pages are mapped in place, and every other byte is bounced.
+- **Transfers.** A read or a write succeeds exactly when each of its bytes is lent to that device
+  for that use. A new device has none.
+- A read gives each lent byte's own value. For a bounced byte, that's what the buffer held at the
+  last `map` or `sync`, or what the device has written to it since. It's never a neighbor's, or one
+  that an earlier mapping left behind.
+- A write changes just the bytes that its addresses stand for.
+- A stray transfer moves nothing. Its fault names the first bad byte and what's wrong with it, and
+  is kept until it's taken, or is counted as dropped if there are `max_faults` already.
+- No transfer can cause a panic, unless its `DeviceId` is another `Gatekeeper`'s or the count of
+  dropped faults reaches 2^63.
+- **Copying back.** What a device wrote to a mapping's bounced bytes reaches its buffers at the next
+  `sync` or `unmap`. Those change no other byte of memory, so a buffer only gets what was written
+  during its own loan, and gets that once.
+- **Handing back.** A mapping lasts until it's unmapped. Its addresses then lead nowhere, and it's
+  refused by every later `sync` or `unmap`.
+- `is_page_lent` is true exactly while some device has a byte of that page.
+- A device never remembers a translation that its page table has lost, and once `is_page_lent` is
+  false, no device remembers a translation to that page. Within `unmap`, the mapping's translations
+  are cleared before anything is handed back.
+- **The bounce pool.** Its blocks never overlap. Each one that's in use belongs to one mapping, and
+  is released at its `unmap` with no marks of writing left.
+
+### Where the proofs stop
+- Apart from the claim that transfers don't panic, they're about calls that return. No loop is
+  proved to end, and nothing is proved about time or about running out of the host's memory.
+- `sync` and `unmap` are described for a `Mapping` that this `Gatekeeper` made.
+- `stet prove` reports three conditions:
+  - *"If the code that importers hand over keeps to it"* is about the two `claim before` lines of
+    `Device.unmap`, on the order of its steps. They don't cover closures or providers that an
+    importer passes in. `unmap` takes no closure and uses no port, so today there are none.
+  - *"Only for the closures and arguments that this program passes"* is about
+    `AddressSpace.insert` and `PageTable.insert`, and the claims that rest on them, which include
+    those on the `Gatekeeper` type. They're proved for the one closure that `map` passes. An
+    importer can't call those two.
+  - *"Assumed that the claim and the code that it calls return"* is about the same two functions.
+    Their claims call that closure, as they do themselves, and say nothing if it panics.
 
 ## What's only tested
-- Every transfer that the page table forbids does fail.
-- The buffers appear end to end at the chosen address, and the range stops at their last byte.
-- A bounce page shows a device only its mapping's bytes. What it writes reaches the right place in
-  the buffer, and copying back leaves the buffer's other bytes alone.
-- Which mappings are refused, what a fault record says, and that every page does get handed back.
+- `map`, `sync` and `unmap` don't panic. Their indexes and sums are checked at run time, and would
+  panic if the package had a bug.
+- Which reason a refusal gives, if several are true.
+- Which value a bounced byte gets, if a mapping lists it twice and the device writes both. That it
+  gets one of them is proved.
+- The counts in `bounce_pages_in_use` and `Mapping.bounced_size`. That the second is no more than
+  the buffers have in partial pages is proved.
+- A new memory is all zeros, a released block is used again, and errors have the right messages.
 
-The tests compare all of that with a byte-by-byte model, on random runs and on a card's and a disk's
-everyday work. test/large.stet tries a 1 GiB mapping and 200,000 small ones, and test/load.sh checks
-the whole load's answer. The proofs are about calls that return. Some of the package's own indexes
-and sums are checked at run time, and would panic if it had a bug.
+The tests also compare the whole package with a byte-by-byte model, on random runs and on a card's
+and a disk's everyday work. test/large.stet tries a 1 GiB mapping and 200,000 small ones, and
+test/load.sh checks the whole load's answer.
