@@ -109,8 +109,8 @@ src/ledger.stet define. So they cover bounced bytes as well as those that are ma
   is released at its `unmap` with no marks of writing left.
 
 ### Where the proofs stop
-- Apart from the claim that transfers don't panic, they're about calls that return. No loop is
-  proved to end, and nothing is proved about time or about running out of the host's memory.
+- Apart from the claim that transfers don't panic, they're about calls that return. None says
+  that a call ends, or covers its time or running out of the host's memory.
 - `sync` and `unmap` are described for a `Mapping` that this `Gatekeeper` made.
 - `stet prove` reports three conditions:
   - *"If the code that importers hand over keeps to it"* is about the two `claim before` lines of
