@@ -44,6 +44,30 @@ test "a stale mapping can't end the one that took its address" {
   expect lent_pages(gate) == [1]
 }
 
+test "another machine's mapping can't end or sync one at a different address" {
+  var (other, other_nic) = machine()
+  foreign = other.map(other_nic, 0x1000, [span(0, 10)], :read_write)
+  var (gate, nic) = machine()
+  own = gate.map(nic, 0x9000, [span(page_size, 10)], :read_write)
+  gate.device_write(nic, own.address, "half")
+
+  expect gate.sync(foreign) fails NotMapped {}
+  expect gate.unmap(foreign) fails NotMapped {}
+  expect lent_pages(gate) == [1] and gate.memory()[page_size] == '.'
+  expect gate.unmap(own) succeeds
+}
+
+test "a mapping that was undone by restoring a saved machine can't end a later one" {
+  var (gate, nic) = machine()
+  saved = copy gate
+  undone = gate.map(nic, 0x1000, [whole_page(1)], :read_write)
+  gate = saved
+  _ = gate.map(nic, 0x9000, [whole_page(2)], :read_write)
+
+  expect gate.unmap(undone) fails NotMapped {}
+  expect lent_pages(gate) == [2]
+}
+
 test "a refused mapping says why, and lends nothing" {
   var (gate, nic) = machine()
   _ = gate.map(nic, 0x5000, [span(0, 10)], :read_only)
