@@ -142,7 +142,7 @@ pub fn Gatekeeper.unmap(edit self, mapping: Mapping) fails NotMapped {
   }
 
   claim if before.has(mapping) { @device(mapping.device).has_lost_only(before, mapping) }
-  claim if before.has_ended(mapping) { fails }
+  claim succeeds == before.has(mapping)
   claim if fails { identical(self, old self) }
 
   @devices[mapping.device.number].unmap(edit @ram, mapping)
@@ -163,7 +163,7 @@ pub fn Gatekeeper.sync(edit self, mapping: Mapping) fails NotMapped {
       and @device(mapping.device).is_same_outside(before, mapping.address, mapping.size)
   }
 
-  claim if before.has_ended(mapping) { fails }
+  claim succeeds == before.has(mapping)
   claim if fails { identical(self, old self) }
 
   @devices[mapping.device.number].sync(edit @ram, mapping)

@@ -306,6 +306,7 @@ inline fn take_slot(edit loans: List<Loan?>, edit free_slots: List<Size>) -> Siz
 }
 
 pub fn Device.unmap(edit self, edit memory: Memory, mapping: Mapping) fails NotMapped {
+  proved require mapping.device == @id
   claim (old self).may_have_made(old memory.bytes, memory.bytes)
   claim every page: Int {
     memory.loans_on(page) - (old memory).loans_on(page)
@@ -322,7 +323,7 @@ pub fn Device.unmap(edit self, edit memory: Memory, mapping: Mapping) fails NotM
   }
 
   claim if (old self).has(mapping) { @has_lost_only(old self, mapping) }
-  claim if (old self).has_ended(mapping) { fails }
+  claim succeeds == (old self).has(mapping)
   claim if fails { identical(self, old self) and identical(memory, old memory) }
 
   // Nothing is handed back or released until the device has forgotten all of the mapping's pages.
@@ -379,6 +380,7 @@ fn end_long(edit loan: Loan, edit space: AddressSpace, edit pool: BouncePool, ed
 }
 
 pub fn Device.sync(edit self, edit memory: Memory, mapping: Mapping) fails NotMapped {
+  proved require mapping.device == @id
   claim (old self).may_have_made(old memory.bytes, memory.bytes)
     and have_same_terms(@loans, old @loans)
 
@@ -389,7 +391,7 @@ pub fn Device.sync(edit self, edit memory: Memory, mapping: Mapping) fails NotMa
       and @is_same_outside(old self, mapping.address, mapping.size)
   }
 
-  claim if (old self).has_ended(mapping) { fails }
+  claim succeeds == (old self).has(mapping)
   claim if fails { identical(self, old self) and identical(memory, old memory) }
 
   proof ledger.loan_has_its_bytes(@loans, @pool, mapping.slot)
