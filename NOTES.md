@@ -43,5 +43,7 @@
 - Bounce pages are made as they're needed, outside the owner's memory, and only their mapped bytes
   take up room. `bounce_pages_in_use` counts the device's pages that have a bounced byte. A device
   keeps its spare room for later mappings of about the same size.
-- A `DeviceId` or a `Mapping` means something only to the `Gatekeeper` that made it. Another may
-  panic, or take it for one of its own.
+- A `DeviceId` is only a number. Another `Gatekeeper` takes it for its own device of that number,
+  and panics if it has none. The same goes for a `Mapping`'s device.
+- Another `Gatekeeper`'s `Mapping` fails with `NotMapped`, unless this one has its twin: a mapping
+  with the same device number, address and size, made after as many others on that device.

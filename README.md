@@ -101,6 +101,8 @@ src/ledger.stet define. So they cover bounced bytes as well as those that are ma
   during its own loan, and gets that once.
 - **Handing back.** A mapping lasts until it's unmapped. Its addresses then lead nowhere, and it's
   refused by every later `sync` or `unmap`.
+- `sync` and `unmap` never act on a mapping whose device number, address or size differs from that
+  of the `Mapping` that they're given, even if it came from another `Gatekeeper`.
 - `is_page_lent` is true exactly while some device has a byte of that page.
 - A device never remembers a translation that its page table has lost, and once `is_page_lent` is
   false, no device remembers a translation to that page. Within `unmap`, the mapping's translations
@@ -111,7 +113,6 @@ src/ledger.stet define. So they cover bounced bytes as well as those that are ma
 ### Where the proofs stop
 - Apart from the claim that transfers don't panic, they're about calls that return. None says
   that a call ends, or covers its time or running out of the host's memory.
-- `sync` and `unmap` are described for a `Mapping` that this `Gatekeeper` made.
 - `stet prove` reports three conditions:
   - *"If the code that importers hand over keeps to it"* is about the two `claim before` lines of
     `Device.unmap`, on the order of its steps. They don't cover closures or providers that an

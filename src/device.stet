@@ -33,6 +33,12 @@ pub type Mapping {
 
 pub Mapping is Equal
 
+// The serial alone won't do, since another Gatekeeper, or a copy of this one, gives out the same
+// serials.
+inline fn Mapping.names(self, loan: Loan) -> Bool {
+  loan.serial == @serial and loan.has_range(@address, @size)
+}
+
 // `outside_memory` holds the buffer's index in the list.
 pub type MapError = outside_memory(Size) | empty | past_last_address | address_in_use
 
@@ -343,7 +349,7 @@ pub fn Device.unmap(edit self, edit memory: Memory, mapping: Mapping) fails NotM
 
   proof ledger.loan_fits(@loans, @pool, mapping.slot)
   some(some(loan)) = edit @loans.get(mapping.slot) else fail NotMapped {}
-  if loan.serial != mapping.serial { fail NotMapped {} }
+  if not mapping.names(loan) { fail NotMapped {} }
 
   spec earlier = loan
   if edit loan.shape is :short(short) {
@@ -396,7 +402,7 @@ pub fn Device.sync(edit self, edit memory: Memory, mapping: Mapping) fails NotMa
 
   proof ledger.loan_has_its_bytes(@loans, @pool, mapping.slot)
   some(some(loan)) = edit @loans.get(mapping.slot) else fail NotMapped {}
-  if loan.serial != mapping.serial { fail NotMapped {} }
+  if not mapping.names(loan) { fail NotMapped {} }
 
   // In the other order, the owner's bytes would overwrite the device's.
   loan.copy_back(edit memory.bytes, edit @pool)

@@ -175,7 +175,7 @@ pub spec fn Device.has_lost_only(self, before: Device, mapping: Mapping) -> Bool
 // Whether this mapping's loan is gone, and the others are as they were.
 pub spec fn Device.has_only_ended(self, before: Device, mapping: Mapping) -> Bool {
   every slot in 0..max(@loans.size, before.loans.size) {
-    is_ended = slot == mapping.slot and before.loan_in(slot)?.serial == mapping.serial
+    is_ended = slot == mapping.slot and before.has(mapping)
     identical(@loan_in(slot), if is_ended { none } else { before.loan_in(slot) })
   }
 }

@@ -40,7 +40,7 @@ pub fn long_shape_of(
   proof memory.addresses_are_the_bytes(buffers)
   if start > 0
       or buffers.any(buffer => buffer.address % page_size != 0 or buffer.size % page_size != 0) {
-    return :mixed(Box.of(MixedLoan.new(buffers, start, access, edit pool)))
+    return :mixed(Box.of(MixedLoan.new(buffers, size, start, access, edit pool)))
   }
 
   :aligned(pages_of(buffers, size))
@@ -276,6 +276,18 @@ pub spec fn Loan.has_same_terms(self, other: Loan) -> Bool {
     } else {
       identical(@shape, other.shape)
     }
+}
+
+// Whether the device has the loan's bytes at just these addresses.
+pub inline fn Loan.has_range(self, address: u64, size: Size) -> Bool {
+  claim result == (@address() == address and @shape.size() == size)
+
+  start = address % page_size
+  @first_page == address / page_size and match @shape {
+    :short(short) => short.start == start and short.size() == size
+    :aligned(pages) => start == 0 and pages.size * page_size == size
+    :mixed(mixed) => mixed.start == start and mixed.size == size
+  }
 }
 
 pub inline fn Loan.end_page(self) -> Size {

@@ -7,8 +7,11 @@ import ./memory {
 }
 import ./translation { Access, Offset, Run, Translation, page_size, place_in }
 
-// `translations` has an item for each of the device's pages.
+// The first byte is at `start` in the device's first page, and `translations` has an item for each
+// of the device's pages.
 pub type MixedLoan {
+  pub readonly start: Offset,
+  pub readonly size: Size,
   pub readonly buffers: List<Buffer>,
   pub readonly translations: List<Translation>,
   pub readonly bounced_size: Size,
@@ -18,6 +21,7 @@ pub type MixedLoan {
 }
   // The device sees the buffers end to end, and each stand-in is copied to and from its own byte.
   claim @plan.homes == addresses_of(@buffers) and @plan.positions.size == @bounced_size
+  claim @plan.start == @start and @plan.homes.size == @size
   claim are_well_formed(@buffers) and 0 <= @plan.block and Size.of(@plan.block_end()) is not none
   claim 0 <= @plan.start < page_size and @plan.start < @plan.end()
   claim @translations.size == @plan.end().ceil_div(page_size)
@@ -83,11 +87,12 @@ pub spec fn MixedLoan.is_copied_back(
 
 pub fn MixedLoan.new(
   pieces: [Buffer],
+  size: Size,
   start: Offset,
   access: Access,
   edit pool: BouncePool,
 ) -> MixedLoan {
-  proved require are_well_formed(pieces) and total_size(pieces) > 0
+  proved require are_well_formed(pieces) and size == total_size(pieces) > 0
   require start < page_size
   claim every at: Int { have_byte(result.buffers, at) == have_byte(pieces, at) }
   claim result.translations.size == (start + total_size(pieces)).ceil_div(page_size)
@@ -103,6 +108,8 @@ pub fn MixedLoan.new(
   block = if bounced_size > 0 { pool.allocate(bounced_size) } else { 0 }
   layout = lay_out(buffers, start, access, block)
   MixedLoan {
+    start,
+    size,
     buffers,
     bounced_size,
     bounce_pages: layout.bounce_pages,

@@ -57,6 +57,17 @@ test "another machine's mapping can't end or sync one at a different address" {
   expect gate.unmap(own) succeeds
 }
 
+test "another machine's mapping can't end one whose range differs by a byte" {
+  // These are a short mapping, an aligned one and a mixed one.
+  size = each(10, page_size, page_size + 10)
+  (shift, extra) = each((u64(1), 0), (0, 1))
+  var (other, other_nic) = machine()
+  foreign = other.map(other_nic, shift, [span(0, size + extra)], :read_only)
+  var (gate, nic) = machine()
+  _ = gate.map(nic, 0, [span(0, size)], :read_only)
+  expect gate.unmap(foreign) fails NotMapped {}
+}
+
 test "a mapping that was undone by restoring a saved machine can't end a later one" {
   var (gate, nic) = machine()
   saved = copy gate
