@@ -109,10 +109,11 @@ src/ledger.stet define. So they cover bounced bytes as well as those that are ma
   are cleared before anything is handed back.
 - **The bounce pool.** Its blocks never overlap. Each one that's in use belongs to one mapping, and
   is released at its `unmap` with no marks of writing left.
+- **Ending.** No call loops forever.
 
 ### Where the proofs stop
-- Apart from the claim that transfers don't panic, they're about calls that return. None says
-  that a call ends, or covers its time or running out of the host's memory.
+- Apart from the claims that calls end and that transfers don't panic, they're about calls that
+  return. None covers a call's time, or running out of the host's memory.
 - `stet prove` reports three conditions:
   - *"If the code that importers hand over keeps to it"* is about the two `claim before` lines of
     `Device.unmap`, on the order of its steps. They don't cover closures or providers that an

@@ -57,6 +57,7 @@ pub type Gatekeeper { ram: Memory, devices: List<Device> }
 
 // The memory has this many pages, and starts as zeros.
 pub fn Gatekeeper.new(pages: PageCount) -> Gatekeeper {
+  claim terminates
   claim result.memory().size == pages * page_size and result.devices.is_empty()
 
   Gatekeeper { ram: Memory.new(pages), devices: [] }
@@ -68,6 +69,7 @@ pub fn Gatekeeper.memory(self) -> edit [u8] { @ram.bytes[..] }
 // Adds a device with an empty page table, so that it can't reach anything yet. Its fault records
 // are kept until they're taken, so set `max_faults` if it might stray without end.
 pub fn Gatekeeper.attach(edit self, max_faults: Size? = none) -> DeviceId {
+  claim terminates
   claim result.number == (old @devices).size and @memory() == (old self).memory()
   claim @devices.size == result.number + 1
     and identical(@devices[..result.number], (old @devices)[..])
@@ -89,6 +91,8 @@ pub fn Gatekeeper.map(
   buffers: [Buffer],
   access: Access,
 ) -> Mapping fails MapError {
+  claim terminates
+
   // Every valid mapping is accepted. Any other is refused for a true reason, and changes nothing.
   claim succeeds == (old self).device(id).can_map((old self).memory(), address, buffers)
   claim if fails error {
@@ -126,6 +130,7 @@ pub fn Gatekeeper.map(
 // Ends a mapping. The device forgets its translations, what it wrote to bounce pages is copied
 // back, and then the buffers are their owner's again.
 pub fn Gatekeeper.unmap(edit self, mapping: Mapping) fails NotMapped {
+  claim terminates
   claim (old self).device(mapping.device).may_have_made((old self).memory(), @memory())
   claim @others_are_unchanged(old self, mapping.device)
   claim if succeeds {
@@ -152,6 +157,7 @@ pub fn Gatekeeper.unmap(edit self, mapping: Mapping) fails NotMapped {
 // what the device has written, and the device gets what the owner has. If both wrote the same byte,
 // the device's is kept.
 pub fn Gatekeeper.sync(edit self, mapping: Mapping) fails NotMapped {
+  claim terminates
   claim (old self).device(mapping.device).may_have_made((old self).memory(), @memory())
   claim @others_are_unchanged(old self, mapping.device)
 
@@ -171,6 +177,8 @@ pub fn Gatekeeper.sync(edit self, mapping: Mapping) fails NotMapped {
 
 // A device fills `into` from its own addresses. If any byte is out of its reach, none is read.
 pub fn Gatekeeper.device_read(edit self, id: DeviceId, address: u64, edit into: [u8]) fails Fault {
+  claim terminates
+
   // No transfer can cause a panic. The only check that's left here is of the DeviceId.
   claim never panics except [Gatekeeper.device_read, device.count_dropped]
   claim @memory() == (old self).memory() and @others_are_unchanged(old self, id)
@@ -199,6 +207,8 @@ pub fn Gatekeeper.device_read(edit self, id: DeviceId, address: u64, edit into: 
 
 // A device writes at its own addresses. If any byte is out of its reach, none is written.
 pub fn Gatekeeper.device_write(edit self, id: DeviceId, address: u64, bytes: [u8]) fails Fault {
+  claim terminates
+
   // No transfer can cause a panic. The only check that's left here is of the DeviceId.
   claim never panics except [Gatekeeper.device_write, device.count_dropped]
   claim (old self).device(id).may_have_made((old self).memory(), @memory())
@@ -224,6 +234,7 @@ pub fn Gatekeeper.device_write(edit self, id: DeviceId, address: u64, bytes: [u8
 
 // Returns the faults that a device has caused since the last call, and clears them.
 pub fn Gatekeeper.take_faults(edit self, id: DeviceId) -> FaultLog {
+  claim terminates
   claim identical(result, (old self).device(id).fault_log())
   claim @device(id).has_no_faults()
     and @device(id).fault_limit() == (old self).device(id).fault_limit()
@@ -235,6 +246,7 @@ pub fn Gatekeeper.take_faults(edit self, id: DeviceId) -> FaultLog {
 
 // Whether a mapping has any byte of this page of memory, in place or by way of a bounce page.
 pub fn Gatekeeper.is_page_lent(self, page: Int) -> Bool {
+  claim terminates
   claim result == any each in @devices { each.has_byte_of(page) }
 
   // Once a page has been handed back, no device remembers a translation to it.
