@@ -94,8 +94,6 @@ src/ledger.stet define. So they cover bounced bytes as well as those that are ma
 - A write changes just the bytes that its addresses stand for.
 - A stray transfer moves nothing. Its fault names the first bad byte and what's wrong with it, and
   is kept until it's taken, or is counted as dropped if there are `max_faults` already.
-- No transfer can cause a panic, unless its `DeviceId` is another `Gatekeeper`'s or the count of
-  dropped faults reaches 2^63.
 - **Copying back.** What a device wrote to a mapping's bounced bytes reaches its buffers at the next
   `sync` or `unmap`. Those change no other byte of memory, so a buffer only gets what was written
   during its own loan, and gets that once.
@@ -109,11 +107,12 @@ src/ledger.stet define. So they cover bounced bytes as well as those that are ma
   are cleared before anything is handed back.
 - **The bounce pool.** Its blocks never overlap. Each one that's in use belongs to one mapping, and
   is released at its `unmap` with no marks of writing left.
-- **Ending.** No call loops forever.
+- **Ending.** No call loops forever. No transfer or `sync` can panic, unless it names a device that
+  this `Gatekeeper` doesn't have, or the count of dropped faults reaches 2^63.
 
 ### Where the proofs stop
-- Apart from the claims that calls end and that transfers don't panic, they're about calls that
-  return. None covers a call's time, or running out of the host's memory.
+- Apart from those under Ending, the claims are about calls that return. None covers a call's time,
+  or running out of the host's memory.
 - `stet prove` reports three conditions:
   - *"If the code that importers hand over keeps to it"* is about the two `claim before` lines of
     `Device.unmap`, on the order of its steps. They don't cover closures or providers that an
@@ -126,7 +125,7 @@ src/ledger.stet define. So they cover bounced bytes as well as those that are ma
     Their claims call that closure, as they do themselves, and say nothing if it panics.
 
 ## What's only tested
-- `map`, `sync` and `unmap` don't panic. Their indexes and sums are checked at run time, and would
+- `map` and `unmap` don't panic. Their indexes and sums are checked at run time, and would
   panic if the package had a bug.
 - Which reason a refusal gives, if several are true.
 - Which value a bounced byte gets, if a mapping lists it twice and the device writes both. That it

@@ -193,7 +193,8 @@ pub fn BouncePool.fill(edit self, at: Size, bytes: [u8]) {
 }
 
 pub fn BouncePool.read(self, at: Size, edit into: [u8]) {
-  claim at + into.size <= @contents().size
+  require at + into.size <= @bytes.size
+  claim never panics
   claim every i, byte in into { byte == @byte_at(at + i) }
 
   into.copy_from(@bytes[at..at + into.size])
@@ -227,6 +228,8 @@ pub inline fn BouncePool.mark(edit self, at: Size, size: Size) {
 // Copies out the bytes that the device has written since they were last collected, and leaves the
 // rest of `into` alone.
 pub fn BouncePool.collect(edit self, at: Size, edit into: [u8]) {
+  proved require at + into.size <= @contents().size
+  claim never panics
   claim @has_same_blocks(old self) and @contents() == (old self).contents()
   claim every i: Int {
     @is_marked(i) == ((old self).is_marked(i) and not at <= i < at + into.size)
@@ -292,7 +295,8 @@ fn blend(word: u64, pattern: u64, mask: u64) -> u64 { (word & ~mask) | (pattern 
 
 // Returns the first position in start..end whose bit differs from `pattern`, or else `end`.
 fn skip_bits(words: [u64], start: Size, end: Size, pattern: u64) -> Size {
-  proved require start <= end and (pattern == 0 or pattern == u64.max_value())
+  proved require start <= end <= words.size * word_size
+  proved require pattern == 0 or pattern == u64.max_value()
   claim start <= result <= end
   claim every i in start..result { is_set(words, i) == (pattern != 0) }
   claim result == end or is_set(words, result) != (pattern != 0)

@@ -190,7 +190,9 @@ inline fn Device.map_short(
   take short: ShortLoan,
   access: Access,
 ) -> Mapping fails MapError {
-  proved require short.is_unused() and short.start == address % page_size
+  proved require short.is_unused()
+    and short.start == address % page_size
+    and short.is_inside(memory.bytes)
   spec size = old short.size()
   claim if fails :past_last_address {
     address + size > 1 << 64
@@ -312,7 +314,7 @@ inline fn take_slot(edit loans: List<Loan?>, edit free_slots: List<Size>) -> Siz
 }
 
 pub fn Device.unmap(edit self, edit memory: Memory, mapping: Mapping) fails NotMapped {
-  proved require mapping.device == @id
+  proved require mapping.device == @id and @is_within(memory.bytes)
   claim (old self).may_have_made(old memory.bytes, memory.bytes)
   claim every page: Int {
     memory.loans_on(page) - (old memory).loans_on(page)
@@ -374,7 +376,7 @@ pub fn Device.unmap(edit self, edit memory: Memory, mapping: Mapping) fails NotM
 }
 
 fn end_long(edit loan: Loan, edit space: AddressSpace, edit pool: BouncePool, edit memory: Memory) {
-  proved require loan.fits(pool)
+  proved require loan.fits(pool) and loan.shape.is_inside(memory.bytes)
   claim (old loan).is_copied_back(old pool, old memory.bytes, memory.bytes)
   claim pool.has_only_changed(old pool, (old loan).shape.block(), no_block)
 
@@ -386,7 +388,8 @@ fn end_long(edit loan: Loan, edit space: AddressSpace, edit pool: BouncePool, ed
 }
 
 pub fn Device.sync(edit self, edit memory: Memory, mapping: Mapping) fails NotMapped {
-  proved require mapping.device == @id
+  proved require mapping.device == @id and @is_within(memory.bytes)
+  claim never panics
   claim (old self).may_have_made(old memory.bytes, memory.bytes)
     and have_same_terms(@loans, old @loans)
 

@@ -101,6 +101,10 @@ pub spec fn Shape.has(self, at: Int) -> Bool {
   }
 }
 
+pub spec fn Shape.is_inside(self, memory: [u8]) -> Bool {
+  every at: Int { 0 <= at < memory.size or not @has(at) }
+}
+
 // Where the first byte is, in the device's first page.
 pub spec fn Shape.start(self) -> Int {
   match self {
@@ -394,7 +398,7 @@ pub inline fn Loan.run_from(self, slot: Size, page: Size, offset: Size) -> Run? 
 
 // Gives the device the owner's bytes, if it may read them.
 pub inline fn Loan.copy_in(self, memory: [u8], edit pool: BouncePool) {
-  proved require @fits(pool) and @owes_nothing(pool)
+  proved require @fits(pool) and @owes_nothing(pool) and @shape.is_inside(memory)
   claim @fits(pool) and pool.has_only_changed(old pool, @shape.block(), @shape.block())
   claim @is_fresh(pool, memory)
 
@@ -408,7 +412,7 @@ pub inline fn Loan.copy_in(self, memory: [u8], edit pool: BouncePool) {
 
 // Gives the owner what the device has written since the last call.
 pub inline fn Loan.copy_back(edit self, edit memory: [u8], edit pool: BouncePool) {
-  proved require @fits(pool)
+  proved require @fits(pool) and @shape.is_inside(memory)
   claim @has_same_terms(old self) and @shape.block() == (old @shape).block()
   claim @fits(pool) and pool.has_only_changed(old pool, @shape.block(), @shape.block())
   claim pool.has_no_marks(@shape.block())

@@ -47,6 +47,10 @@ pub spec fn MixedLoan.fits(self, pool: BouncePool) -> Bool {
   pool.size_of(@block()) == @bounced_size
 }
 
+pub spec fn MixedLoan.is_inside(self, memory: [u8]) -> Bool {
+  every at: Int { 0 <= at < memory.size or not have_byte(@buffers, at) }
+}
+
 // The address in memory of the byte whose stand-in is here in the pool.
 pub spec fn MixedLoan.home_behind(self, stand_in: Int) -> Int {
   @plan.home_of(@plan.position_of(stand_in))
@@ -134,7 +138,8 @@ pub fn MixedLoan.run_from(self, index: Int, offset: Size) -> Run? {
 }
 
 pub fn MixedLoan.copy_in(self, memory: [u8], edit pool: BouncePool) {
-  proved require @fits(pool)
+  proved require @fits(pool) and @is_inside(memory)
+  claim never panics
   claim @fits(pool) and pool.has_only_changed(old pool, @block(), @block())
   claim every at: Int { pool.is_marked(at) == (old pool).is_marked(at) }
   claim @is_copied_in(memory, pool, @plan.block_end())
@@ -146,12 +151,14 @@ pub fn MixedLoan.copy_in(self, memory: [u8], edit pool: BouncePool) {
         and (@plan.block <= at < @plan.block_end() or pool.byte_at(at) == (old pool).byte_at(at))
     }
 
+    prove have_byte(@buffers, piece.address + piece.size - 1)
     pool.fill(piece.at, memory[piece.address..piece.address + piece.size])
   }
 }
 
 pub fn MixedLoan.copy_back(self, edit memory: [u8], edit pool: BouncePool) {
-  proved require @fits(pool)
+  proved require @fits(pool) and @is_inside(memory)
+  claim never panics
   claim @fits(pool) and pool.has_only_changed(old pool, @block(), @block())
   claim pool.has_no_marks(@block())
   claim @is_copied_back(old pool, old memory, memory, @plan.block_end())
@@ -166,6 +173,7 @@ pub fn MixedLoan.copy_back(self, edit memory: [u8], edit pool: BouncePool) {
       pool.is_marked(at) == ((old pool).is_marked(at) and not @plan.block <= at < done)
     }
 
+    prove have_byte(@buffers, piece.address + piece.size - 1)
     pool.collect(piece.at, edit memory[piece.address..piece.address + piece.size])
   }
 }

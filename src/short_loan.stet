@@ -12,7 +12,7 @@ import ./translation { Access, Offset, Place, Run, page_size }
 
 // A buffer in half the room. It has bytes in at most two pages.
 type Piece { page: u32 = 0, offset: Offset = 0, size: Offset = 0 }
-  claim @offset < page_size and @size < page_size
+  claim @offset < page_size and @size < page_size and (@size > 0 or @address() == 0)
 
 // Returns none unless the buffer is in memory, has a byte, and is smaller than a page.
 inline fn Piece.of(buffer: Buffer, memory: Memory) -> Piece? {
@@ -59,7 +59,10 @@ pub inline fn ShortLoan.of(buffers: [Buffer], start: Offset, memory: Memory) -> 
     every buffer in buffers { buffer.is_inside(memory.bytes) }
   }
 
-  claim if result is some(short) { short.is_unused() and short.start == start }
+  claim if result is some(short) {
+    short.is_unused() and short.start == start and short.is_inside(memory.bytes)
+  }
+
   claim if result is some(short) {
     every offset in 0..short.size() { addresses_of(buffers).get(offset) == short.home_of(offset) }
   }
@@ -104,6 +107,10 @@ pub inline fn ShortLoan.prefetch(self, memory: [u8], start: Size, end: Size) {
 
 pub spec fn ShortLoan.has(self, at: Int) -> Bool {
   @first.buffer().has(at) or @second.buffer().has(at)
+}
+
+pub spec fn ShortLoan.is_inside(self, memory: [u8]) -> Bool {
+  every at: Int { 0 <= at < memory.size or not @has(at) }
 }
 
 // The address in memory of the byte at an offset in the mapping.
@@ -281,13 +288,15 @@ pub inline fn ShortLoan.write(edit self, offset: Size, bytes: [u8], edit pool: B
 }
 
 pub inline fn ShortLoan.copy_in(self, memory: [u8], edit pool: BouncePool) {
-  proved require @fits(pool)
+  proved require @fits(pool) and @is_marked() and @is_inside(memory)
+  claim never panics
   claim @fits(pool) and pool.has_only_changed(old pool, @block(), @block())
   claim every at: Int { pool.is_marked(at) == (old pool).is_marked(at) }
   claim every offset in 0..@size() {
     memory.get(@home_of(offset)) == pool.byte_at(@block() + offset)
   }
 
+  proof pieces_are_inside(self, memory)
   :marked(block) = @stage else panic("a loan that can be read has a block from the start")
   pool.fill(block, memory[@first.address()..@first.end()])
   if @second.size > 0 {
@@ -296,7 +305,8 @@ pub inline fn ShortLoan.copy_in(self, memory: [u8], edit pool: BouncePool) {
 }
 
 pub inline fn ShortLoan.copy_back(edit self, edit memory: [u8], edit pool: BouncePool) {
-  proved require @fits(pool)
+  proved require @fits(pool) and @is_inside(memory)
+  claim never panics
   claim @has_same_terms(old self) and @block() == (old self).block()
   claim @fits(pool) and pool.has_only_changed(old pool, @block(), @block())
   claim pool.has_no_marks(@block())
@@ -304,6 +314,7 @@ pub inline fn ShortLoan.copy_back(edit self, edit memory: [u8], edit pool: Bounc
   claim (old self).is_copied_back(old pool, old memory, memory)
   claim every offset in 0..@size() { @written_at(pool, offset) is none }
 
+  proof pieces_are_inside(self, memory)
   match @stage {
     :unused => {}
     :filled(block, filled) => {

@@ -10,3 +10,11 @@ pub proof fn count_follows_homes(short: ShortLoan, page: Int) {
   prove not short.first.buffer().touches(page) or is_in_page(short.home_of(in_first), page)
   prove not short.second.buffer().touches(page) or is_in_page(short.home_of(in_second), page)
 }
+
+proof fn pieces_are_inside(short: ShortLoan, memory: [u8]) {
+  require short.is_inside(memory)
+  claim short.first.end() <= memory.size and short.second.end() <= memory.size
+
+  prove short.first.size == 0 or short.has(short.first.end() - 1)
+  prove short.second.size == 0 or short.has(short.second.end() - 1)
+}
