@@ -107,8 +107,8 @@ src/ledger.stet define. So they cover bounced bytes as well as those that are ma
   are cleared before anything is handed back.
 - **The bounce pool.** Its blocks never overlap. Each one that's in use belongs to one mapping, and
   is released at its `unmap` with no marks of writing left.
-- **Ending.** No call loops forever. No transfer or `sync` can panic, unless it names a device that
-  this `Gatekeeper` doesn't have, or the count of dropped faults reaches 2^63.
+- **Ending.** No call loops forever. No transfer, `sync` or `unmap` can panic, unless it names a
+  device that this `Gatekeeper` doesn't have, or the count of dropped faults reaches 2^63.
 
 ### Where the proofs stop
 - Apart from those under Ending, the claims are about calls that return. None covers a call's time,
@@ -125,8 +125,8 @@ src/ledger.stet define. So they cover bounced bytes as well as those that are ma
     Their claims call that closure, as they do themselves, and say nothing if it panics.
 
 ## What's only tested
-- `map` and `unmap` don't panic. Their indexes and sums are checked at run time, and would
-  panic if the package had a bug.
+- `map` doesn't panic. Its indexes and sums are checked at run time, and would panic if the package
+  had a bug.
 - Which reason a refusal gives, if several are true.
 - Which value a bounced byte gets, if a mapping lists it twice and the device writes both. That it
   gets one of them is proved.

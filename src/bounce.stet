@@ -36,6 +36,7 @@ pub type BouncePool {
     0 <= at
       and at + room_in(block.class) <= @end
       and block.size <= room_in(block.class)
+      and block.class < @spare.size
       and (block.size == 0 or class_of(block.size) == block.class)
   }
 

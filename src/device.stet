@@ -111,6 +111,9 @@ pub type Device {
   // Whatever is in the page table, and so whatever the device remembers, is still on loan.
   claim is_on_loan(@space, @loans)
 
+  claim @bounce_pages_in_use
+    == @loans.sum(held => if held is some(loan) { loan.bounce_pages() } else { 0 })
+
   // No two mappings share a byte of the bounce pool, and none that has ended still holds any.
   claim own_the_blocks(@loans, @pool)
 
@@ -315,6 +318,8 @@ inline fn take_slot(edit loans: List<Loan?>, edit free_slots: List<Size>) -> Siz
 
 pub fn Device.unmap(edit self, edit memory: Memory, mapping: Mapping) fails NotMapped {
   proved require mapping.device == @id and @is_within(memory.bytes)
+  proved require every page: Int { @loans_on(page) <= memory.loans_on(page) }
+  claim never panics
   claim (old self).may_have_made(old memory.bytes, memory.bytes)
   claim every page: Int {
     memory.loans_on(page) - (old memory).loans_on(page)
@@ -354,6 +359,7 @@ pub fn Device.unmap(edit self, edit memory: Memory, mapping: Mapping) fails NotM
   if not mapping.names(loan) { fail NotMapped {} }
 
   spec earlier = loan
+  prove every page: Int { 0 <= earlier.shape.count_on(page) <= memory.loans_on(page) }
   if edit loan.shape is :short(short) {
     // This has to come first. A remembered translation would outlive the loan.
     @space.revoke(loan.first_page, loan.first_page + short.device_pages())
@@ -377,6 +383,9 @@ pub fn Device.unmap(edit self, edit memory: Memory, mapping: Mapping) fails NotM
 
 fn end_long(edit loan: Loan, edit space: AddressSpace, edit pool: BouncePool, edit memory: Memory) {
   proved require loan.fits(pool) and loan.shape.is_inside(memory.bytes)
+  proved require loan.first_page + loan.shape.device_pages() <= page_limit
+  proved require every page: Int { loan.shape.count_on(page) <= memory.loans_on(page) }
+  claim never panics
   claim (old loan).is_copied_back(old pool, old memory.bytes, memory.bytes)
   claim pool.has_only_changed(old pool, (old loan).shape.block(), no_block)
 

@@ -319,7 +319,9 @@ pub inline fn Loan.bounce_pages(self) -> Size {
 }
 
 // Counts the loan in each page of memory that it has a byte in.
-pub fn Loan.count(self, edit memory: Memory, change: Change) {
+pub inline fn Loan.count(self, edit memory: Memory, change: Change) {
+  proved require @shape.is_inside(memory.bytes)
+  proved require every page: Int { memory.can_count(page, change, @shape.count_on(page)) }
   claim memory.bytes == old memory.bytes
   claim every page: Int {
     memory.loans_on(page) == (old memory).loans_on(page) + change.step * @shape.count_on(page)

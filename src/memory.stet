@@ -141,8 +141,14 @@ pub table Change | step: Int {
   hand_back      | -1
 }
 
+// Whether this many loans of a page can be counted, without handing back one that was never lent.
+pub spec fn Memory.can_count(self, page: Int, change: Change, loans: Int) -> Bool {
+  change == :lend or loans <= @loans_on(page)
+}
+
 // Counts one buffer's loan in one page.
 pub inline fn Memory.count(edit self, page: Size, change: Change) {
+  proved require @can_count(page, change, 1)
   claim @bytes == old @bytes
   claim every other: Int {
     @loans_on(other) == (old self).loans_on(other) + if other == page { change.step } else { 0 }
@@ -151,31 +157,71 @@ pub inline fn Memory.count(edit self, page: Size, change: Change) {
   match change {
     :lend if @counts[page] < max_count => @counts[page] += 1
     :lend => @excess[page] += 1
-    :hand_back if @counts[page] == max_count and @excess[page] > 0 => @excess[page] -= 1
-    :hand_back => @counts[page] -= 1
+    :hand_back => @hand_back(page)
   }
 }
 
-pub fn Memory.count_pages(edit self, pages: [u32], change: Change) {
+inline fn Memory.hand_back(edit self, page: Size) {
+  proved require @loans_on(page) > 0
+  claim never panics
+  claim @bytes == old @bytes
+  claim every other: Int {
+    @loans_on(other) == (old self).loans_on(other) - Int(other == page)
+  }
+
+  if @counts[page] == max_count and @excess[page] > 0 {
+    @excess[page] -= 1
+  } else {
+    @counts[page] -= 1
+  }
+}
+
+pub inline fn Memory.count_pages(edit self, pages: [u32], change: Change) {
+  proved require every page: Int { @can_count(page, change, pages.count(each => each == page)) }
   claim @bytes == old @bytes
   claim every page: Int {
     @loans_on(page) == (old self).loans_on(page) + change.step * pages.count(each => each == page)
   }
 
-  for page in pages { @count(page, change) }
+  for index, page in pages {
+    invariant every other: Int {
+      @loans_on(other)
+        == (old self).loans_on(other) + change.step * pages[..index].count(each => each == other)
+    }
+
+    prove pages[..index].count(each => each == page) < pages.count(each => each == page)
+    prove change == :lend or @loans_on(page) > 0
+    @count(page, change)
+  }
 }
 
-// The buffers have to be in memory.
-pub fn Memory.count_buffers(edit self, buffers: [Buffer], change: Change) {
+pub inline fn Memory.count_buffers(edit self, buffers: [Buffer], change: Change) {
+  proved require every at: Int { 0 <= at < @bytes.size or not have_byte(buffers, at) }
+  proved require every page: Int { @can_count(page, change, count_on(buffers, page)) }
   claim @bytes == old @bytes
   claim every page: Int {
     @loans_on(page) == (old self).loans_on(page) + change.step * count_on(buffers, page)
   }
 
-  for buffer in buffers { @count_buffer(buffer, change) }
+  for index, buffer in buffers {
+    invariant @bytes == old @bytes
+    invariant every page: Int {
+      @loans_on(page) == (old self).loans_on(page) + change.step * count_on(buffers[..index], page)
+    }
+
+    prove every page: Int {
+      if buffer.touches(page) { count_on(buffers[..index], page) < count_on(buffers, page) }
+    }
+
+    prove buffer.size <= 0 or have_byte(buffers, buffer.address)
+    prove not have_byte(buffers, @bytes.size) and not buffer.has(@bytes.size)
+    @count_buffer(buffer, change)
+  }
 }
 
-fn Memory.count_buffer(edit self, buffer: Buffer, change: Change) {
+inline fn Memory.count_buffer(edit self, buffer: Buffer, change: Change) {
+  proved require buffer.size <= 0 or buffer.is_inside(@bytes)
+  proved require every page: Int { not buffer.touches(page) or @can_count(page, change, 1) }
   claim @bytes == old @bytes
   claim every page: Int {
     @loans_on(page)
@@ -183,7 +229,16 @@ fn Memory.count_buffer(edit self, buffer: Buffer, change: Change) {
   }
 
   if buffer.size <= 0 { return }
-  for page in buffer.address / page_size..buffer.end().ceil_div(page_size) { @count(page, change) }
+  first = buffer.address / page_size
+  for page in first..buffer.end().ceil_div(page_size) {
+    invariant every other: Int {
+      @loans_on(other)
+        == (old self).loans_on(other) + if first <= other < page { change.step } else { 0 }
+    }
+
+    prove buffer.touches(page) and (change == :lend or @loans_on(page) > 0)
+    @count(page, change)
+  }
 }
 
 // Drops the empty buffers, and joins each of the others to the one before it if it starts where

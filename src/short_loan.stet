@@ -26,6 +26,10 @@ fn Piece.address(self) -> Size { Int(@page) * page_size + @offset }
 fn Piece.end(self) -> Size { @address() + @size }
 
 inline fn Piece.count(self, edit memory: Memory, change: Change) {
+  proved require every page: Int {
+    not @buffer().touches(page) or memory.can_count(page, change, 1)
+  }
+
   if @size > 0 { memory.count(@page, change) }
   if @offset + @size > page_size { memory.count(Int(@page) + 1, change) }
 }
@@ -209,6 +213,7 @@ pub fn ShortLoan.has_two_pages(self) -> Bool { @start + @size() > page_size }
 pub fn ShortLoan.device_pages(self) -> Size { 1 + Int(@has_two_pages()) }
 
 pub inline fn ShortLoan.count(self, edit memory: Memory, change: Change) {
+  proved require every page: Int { memory.can_count(page, change, @count_on(page)) }
   claim memory.bytes == old memory.bytes
   claim every page: Int {
     memory.loans_on(page) == (old memory).loans_on(page) + change.step * @count_on(page)

@@ -124,7 +124,7 @@ test "a page that's lent hundreds of times is handed back by the last" {
   expect lent_pages(gate).is_empty()
 }
 
-// No claim rules out a panic in these three calls, so they get numbers of every size.
+// No claim rules out a panic in map, so it gets numbers of every size.
 test "map, sync and unmap don't panic, whatever a driver asks for" (
   address: u64,
   likely: List<(u16, u8)>,
