@@ -176,6 +176,8 @@ pub fn lay_out(buffers: [Buffer], start: Offset, access: Access, block: Size) ->
     invariant layout.is_orderly() and layout.open.access == access and layout.open.start <= start
     invariant layout.position() == start + total_size(buffers[..index])
     invariant layout.next_at == block + layout.bounced_size() and layout.follows_plan()
+
+    // The buffers so far are end to end.
     invariant layout.plan.homes == addresses_of(buffers[..index])
     invariant if are_joined(buffers) {
       has_whole_pages_in_place(

@@ -22,7 +22,6 @@ pub proof fn run_in_page_is_lent(
   prove every byte in address..address + run.size {
     loan_in(loans, slot) is some(loan) and loan.place_at(slot, byte) == run.place_at(byte - address)
   } by {
-    prove slot_of(loans, byte) == slot
     table_follows_loans(space, loans, direction, byte)
   }
 }
@@ -70,7 +69,6 @@ pub proof fn run_is_in_block(loans: [Loan?], pool: BouncePool, address: Int, run
   }
 
   slot = slot_of(loans, address)
-  loan_fits(loans, pool, slot)
   if loan_in(loans, slot) is some(loan) {
     prove every at in run.at..run.at + run.size {
       loan.place_at(slot, address + at - run.at) == :in_pool(at)
@@ -152,8 +150,6 @@ pub proof fn run_in_memory_is_written(
   prove every at in run.at..run.at + run.size {
     lands_on(before.byte_at(start + at - run.at)) == at
   }
-
-  unfold after.has_written(before, address, bytes, done, done + run.size)
 }
 
 pub proof fn run_in_pool_is_written(
