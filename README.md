@@ -80,6 +80,7 @@ The claims on each call are in gatekeeper.stet. They say what each of a device's
 for, byte by byte, in words that src/device_terms.stet, src/lent_byte.stet and `Snapshot` in
 src/ledger.stet define. So they cover bounced bytes as well as those that are mapped in place.
 
+- **Starting.** A new memory is all zeros.
 - **Mapping.** `map` accepts every valid mapping: its buffers are in memory and have a byte, it
   doesn't run past the last address, and it shares no device page with another. Any other is refused
   for a reason that's true of it, and changes nothing.
@@ -132,7 +133,7 @@ src/ledger.stet define. So they cover bounced bytes as well as those that are ma
   gets one of them is proved.
 - The counts in `bounce_pages_in_use` and `Mapping.bounced_size`. That the second is no more than
   the buffers have in partial pages is proved.
-- A new memory is all zeros, a released block is used again, and errors have the right messages.
+- A released block is used again, and errors have the right messages.
 
 The tests also compare the whole package with a byte-by-byte model, on random runs and on a card's
 and a disk's everyday work. test/large.stet tries a 1 GiB mapping and 200,000 small ones, and

@@ -59,6 +59,7 @@ pub type Gatekeeper { ram: Memory, devices: List<Device> }
 pub fn Gatekeeper.new(pages: PageCount) -> Gatekeeper {
   claim terminates
   claim result.memory().size == pages * page_size and result.devices.is_empty()
+  claim every byte in result.memory() { byte == 0 }
 
   Gatekeeper { ram: Memory.new(pages), devices: [] }
 }

@@ -58,6 +58,7 @@ pub inline fn AddressSpace.translate(edit self, page: Size) -> Entry {
 }
 
 pub fn AddressSpace.remembers(self, page: Size) -> Bool {
+  claim result == any cached in @cache { cached.page == page }
   claim if result { @entry(page) != vacant }
 
   @cache[page % cache_size].page == page
