@@ -35,7 +35,8 @@
 - Only the bounced bytes that a device wrote are copied back. They replace whatever the owner, or
   another mapping, has put in the same bytes since the last sync.
 - One mapping may list a byte twice. If it's bounced both times and the device writes both, the one
-  at the later address is kept.
+  at the later address is kept. If one is bounced and the other in place, the bounced one is kept,
+  whichever was written last.
 - Syncing or unmapping a mapping that has ended fails with `NotMapped`, even if its address has been
   mapped again.
 - A fault doesn't disable the device. Its records are kept until they're taken, without limit unless

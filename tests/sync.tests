@@ -74,3 +74,12 @@ test "a byte that a mapping lists twice gets what was written at the later addre
   gate.unmap(mapping)
   expect gate.memory()[page_size..page_size + size] == List.filled(size, u8(count - 1))
 }
+
+test "a byte that a mapping has both bounced and in place gets what was bounced" {
+  var (gate, nic) = machine()
+  mapping = gate.map(nic, 0, [span(0, 1), span(0, page_size)], :write_only)
+  gate.device_write(nic, 0, "BP")
+  expect gate.memory()[0] == 'P'
+  gate.unmap(mapping)
+  expect gate.memory()[0] == 'B'
+}
