@@ -10,6 +10,21 @@
   The package has no allocator, so it's the owner who must not reuse a lent buffer.
 - **May the same bytes be lent twice,** to one device or to several? They may, as when a camera and
   an encoder share a frame. A page is handed back when its last mapping ends.
+- **Should one `Gatekeeper` always refuse another's `DeviceId` or `Mapping`?** It can't tell them
+  from its own when all that they hold is the same (see the last two rules below). That would take
+  a name from the caller, or a random one, which every importer would have to grant. A copy would
+  share it, unless copying were forbidden too.
+- **May a driver be hostile?** It's trusted here, and devices aren't. So nothing limits what it
+  costs the host:
+  - Addresses can be chosen to collide in the page table's hash. 50,000 mappings that are
+    1,134,903,170 × 256 KiB apart take over 4 s in all, where 256 KiB apart they take 13 ms. A
+    secret seed for the hash would prevent that.
+  - A mapping may list the same memory any number of times. If that comes to 2^63 bytes, `map`
+    panics, and far smaller ones can use up the host's memory. A limit on a mapping's size, with
+    an error of its own, would prevent that.
+- **Should fault records have a limit by default?** They don't, so that none is lost. But each takes
+  40 bytes, so a device that keeps straying can fill the host's memory unless the driver takes them
+  or sets `max_faults`.
 
 ## Rules that must always hold
 1. A device never reads or changes a byte that wasn't lent to it, and only uses a lent byte in the

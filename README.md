@@ -73,7 +73,9 @@ pages, and for one or two buffers that come to less than a page.
 | Write 1 MiB (a plain copy takes 44 µs) | 48 µs |
 
 A memory of up to 2 GiB is claimed from the host when it's made, which takes 0.2 s for each GiB, so
-that it gets huge pages. A larger one is claimed as it's used, and is slower to reach.
+that it gets huge pages. A larger one is claimed as it's used, and is slower to reach. The host
+still has to agree to its whole size, and `Gatekeeper.new` stops the program if it doesn't. By
+default, Linux refuses more than its memory and swap together.
 
 ## What's proved
 The claims on each call are in gatekeeper.stet. They say what each of a device's addresses stands
@@ -126,8 +128,8 @@ src/ledger.stet define. So they cover bounced bytes as well as those that are ma
     Their claims call that closure, as they do themselves, and say nothing if it panics.
 
 ## What's only tested
-- `map` doesn't panic. Its indexes and sums are checked at run time, and would panic if the package
-  had a bug.
+- `map` doesn't panic, short of buffers that add up to far more than a host could map (see
+  NOTES.md). Its indexes and sums are checked at run time.
 - Which reason a refusal gives, if several are true.
 - Which value a bounced byte gets, if a mapping lists it twice and the device writes both. That it
   gets one of them is proved.

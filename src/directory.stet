@@ -30,7 +30,8 @@ spec fn are_chained(numbers: [Int], links: [u32], heads: [u32], end: Int) -> Boo
     }
 }
 
-// This is Fibonacci hashing, which spreads evenly spaced numbers with few collisions.
+// This is Fibonacci hashing, which spreads most runs of evenly spaced numbers with few collisions.
+// The worst spacings are large Fibonacci numbers.
 fn bucket_of(number: Int, buckets: Size) -> Size {
   claim if buckets > 0 { result < buckets }
 

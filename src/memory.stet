@@ -116,7 +116,7 @@ pub fn Memory.new(pages: PageCount) -> Memory {
 
 // Zeros that are written into reserved room get the host's huge pages, which make scattered
 // transfers much faster. Those of `List.filled` get small pages, but cost nothing until they're
-// used, so that a simulated machine can be larger than its host.
+// used, so that a large machine takes only as much of its host as it touches.
 fn zeros(size: Size) -> List<u8> {
   if size > max_eager_size { return List.filled(size, u8(0)) }
   var bytes = List<u8>()
