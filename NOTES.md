@@ -1,30 +1,7 @@
 # Notes
 
 ## Open questions about the spec
-- **Is a whole page still mapped without copying when it doesn't start on a page boundary of the
-  device's range,** as when it follows a 100-byte header? The spec says "always", so it is. One
-  device page can therefore show parts of two pages of memory, which most hardware can't do. A
-  driver that works here may need stricter alignment on a real machine.
-- **What does "handed back" forbid before it happens?** Here it forbids nothing: a page is reported
-  as lent until it's handed back, and its owner can use it meanwhile, as a descriptor ring needs.
-  The package has no allocator, so it's the owner who must not reuse a lent buffer.
-- **May the same bytes be lent twice,** to one device or to several? They may, as when a camera and
-  an encoder share a frame. A page is handed back when its last mapping ends.
-- **Should one `Gatekeeper` always refuse another's `DeviceId` or `Mapping`?** It can't tell them
-  from its own when all that they hold is the same (see the last two rules below). That would take
-  a name from the caller, or a random one, which every importer would have to grant. A copy would
-  share it, unless copying were forbidden too.
-- **May a driver be hostile?** It's trusted here, and devices aren't. So nothing limits what it
-  costs the host:
-  - Addresses can be chosen to collide in the page table's hash. 50,000 mappings that are
-    1,134,903,170 × 256 KiB apart take over 4 s in all, where 256 KiB apart they take 13 ms. A
-    secret seed for the hash would prevent that.
-  - A mapping may list the same memory any number of times. If that comes to 2^63 bytes, `map`
-    panics, and far smaller ones can use up the host's memory. A limit on a mapping's size, with
-    an error of its own, would prevent that.
-- **Should fault records have a limit by default?** They don't, so that none is lost. But each takes
-  40 bytes, so a device that keeps straying can fill the host's memory unless the driver takes them
-  or sets `max_faults`.
+None.
 
 ## Rules that must always hold
 1. A device never reads or changes a byte that wasn't lent to it, and only uses a lent byte in the
@@ -34,8 +11,11 @@
 4. The device sees the buffers end to end, in order, starting at the address that the driver chose.
 5. What a device wrote reaches the buffer by the time it's unmapped, and copying it back overwrites
    nothing else.
-6. A stray transfer moves no bytes and leaves a fault record.
+6. A stray transfer moves no bytes. It's either recorded or counted as dropped, and never both.
 7. A refused mapping changes nothing.
+8. Unless its driver chose another limit, a device never has more than 1,024 fault records waiting.
+9. Mappings that have ended don't pile up. Mapping and unmapping the same buffers over and over
+   doesn't use more and more of the host's memory.
 
 ## Other rules
 - A device's addresses have 64 bits. A range may end at the last one, and never wraps around to 0.
@@ -43,23 +23,39 @@
 - A page of a device's addresses belongs to one mapping at a time, even if that fills only part of
   it. The rest of the page is a fault to touch.
 - One transfer may cross from a mapping into the next, if no byte between them is unmapped.
+- A whole page is mapped in place even if it doesn't start on a page boundary of the device's range,
+  as when it follows a 100-byte header. One device page can therefore show parts of two pages of
+  memory, which most hardware can't do, so a real machine may need stricter alignment.
 - Buffers that follow each other both in the list and in memory count as one, so a page that they
   cover between them is whole. A page whose pieces are listed in another order is bounced.
 - An empty buffer is skipped, though its address has to be in memory. A mapping with no bytes is
   refused. An empty transfer succeeds at any address.
+- The owner may use a page while it's lent, as a descriptor ring needs. The package has no
+  allocator, so it's the owner who must not reuse a lent buffer.
+- The same bytes may be lent twice, to one device or to several. A page is handed back when its last
+  mapping ends.
 - Only the bounced bytes that a device wrote are copied back. They replace whatever the owner, or
   another mapping, has put in the same bytes since the last sync.
 - One mapping may list a byte twice. If it's bounced both times and the device writes both, the one
   at the later address is kept. If one is bounced and the other in place, the bounced one is kept,
   whichever was written last.
 - Syncing or unmapping a mapping that has ended fails with `NotMapped`, even if its address has been
-  mapped again.
-- A fault doesn't disable the device. Its records are kept until they're taken, without limit unless
-  `max_faults` is set. Then the earliest are kept, and the rest are counted.
+  mapped again. Whatever its cause, `NotMapped` says "the device has no such mapping".
+- A fault doesn't disable the device, and each stray transfer fails with its own fault, even if
+  there's no room for its record.
 - Bounce pages are made as they're needed, outside the owner's memory, and only their mapped bytes
   take up room. `bounce_pages_in_use` counts the device's pages that have a bounced byte. A device
   keeps its spare room for later mappings of about the same size.
+- A `DeviceId` or a `Mapping` is for the `Gatekeeper` that it came from. It holds no name or random
+  number to tell one `Gatekeeper` from another.
 - A `DeviceId` is only a number. Another `Gatekeeper` takes it for its own device of that number,
   and panics if it has none. The same goes for a `Mapping`'s device.
 - Another `Gatekeeper`'s `Mapping` fails with `NotMapped`, unless this one has its twin: a mapping
   with the same device number, address and size, made after as many others on that device.
+- Devices aren't trusted, but the driver is, since it can use all of memory anyway. So nothing
+  limits what it costs the host:
+  - The page table's hash has no secret, and addresses can be chosen to collide in it. 50,000
+    mappings that are 1,134,903,170 × 256 KiB apart take over 4 s in all, where 256 KiB apart they
+    take 13 ms.
+  - A mapping's size has no limit, and it may list the same memory any number of times. If that
+    comes to 2^63 bytes, `map` panics, and far smaller ones can use up the host's memory.
