@@ -36,16 +36,21 @@ fn main() {
 |-|-|
 | `Gatekeeper.new(pages)` | Makes a machine with that much zeroed memory. |
 | `memory()` | Returns the owner's view of memory, to read or change in place. |
-| `attach(max_faults = none)` | Adds a device, which can't reach anything yet. |
+| `attach(max_faults = 1024)` | Adds a device, which can't reach anything yet. |
 | `map(device, address, buffers, access)` | Lends buffers as `:read_only`, `:write_only` or `:read_write`, or fails with a `MapError`. Nothing has to be aligned. |
 | `sync(mapping)` | Brings the bounced bytes up to date, in both directions. |
 | `unmap(mapping)` | Clears the device's translations, copies back what it wrote, and hands the pages back. |
 | `device_read(device, address, edit into)`, `device_write(device, address, bytes)` | Makes a transfer as the device, or fails with a `Fault` and moves nothing. |
-| `take_faults(device)` | Returns the device's fault records, and clears them. |
+| `take_faults(device)` | Returns the device's fault records and how many were dropped, and clears both. |
 | `is_page_lent(page)`, `bounce_pages_in_use(device)` | Say what's still on loan. |
 
 Bounced bytes cross only at `map`, `sync` and `unmap`. So call `sync` or `unmap` before you read
 what a device wrote, and `sync` after you change a buffer that it will read.
+
+By default a device keeps at most 1,024 fault records. The earliest are kept, later ones are counted
+as dropped, and taking the records makes room again. Give `attach` any other `max_faults`, or
+`max_faults: none` for no limit. A record takes 40 bytes, so with no limit a device that keeps
+straying can fill the host's memory.
 
 Whoever holds the `Gatekeeper` can use all of memory, so give a device's code only closures that
 make its transfers, as demo/main.stet does:

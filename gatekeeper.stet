@@ -68,8 +68,9 @@ pub fn Gatekeeper.new(pages: PageCount) -> Gatekeeper {
 pub fn Gatekeeper.memory(self) -> edit [u8] { @ram.bytes[..] }
 
 // Adds a device with an empty page table, so that it can't reach anything yet. Its fault records
-// are kept until they're taken, so set `max_faults` if it might stray without end.
-pub fn Gatekeeper.attach(edit self, max_faults: Size? = none) -> DeviceId {
+// are kept until they're taken. Once `max_faults` are waiting, later faults are only counted. With
+// `max_faults: none` there's no limit, so a device that keeps straying can fill the host's memory.
+pub fn Gatekeeper.attach(edit self, max_faults: Size? = 1024) -> DeviceId {
   claim terminates
   claim result.number == (old @devices).size and @memory() == (old self).memory()
   claim @devices.size == result.number + 1
