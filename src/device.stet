@@ -56,7 +56,7 @@ MapError is Shown {
 pub data NotMapped {}
 
 NotMapped is Shown {
-  fn text(self) -> Text { "the mapping has already been unmapped" }
+  fn text(self) -> Text { "the device has no such mapping" }
 }
 
 // A transfer that was refused. None of its bytes moved.

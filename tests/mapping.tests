@@ -1,4 +1,4 @@
-import gatekeeper { Access, Buffer, MapError, NotMapped, page_size }
+import gatekeeper { Access, Buffer, Gatekeeper, MapError, NotMapped, page_size }
 import ./helpers { lent_pages, machine, memory_pages, span, whole_page }
 
 test "whole pages are never bounced, wherever the device sees them" {
@@ -57,6 +57,25 @@ test "another machine's mapping can't end or sync one at a different address" {
   expect gate.unmap(own) succeeds
 }
 
+// The message of the failure that a call ends in.
+fn refusal_of(call: fn() fails NotMapped) -> Text? {
+  call() catch error { return "{error}" }
+  none
+}
+
+test "a live mapping from another machine is refused in the same words as one that has ended" {
+  var a = Gatekeeper.new(16), b = Gatekeeper.new(16)
+  mapping = a.map(a.attach(), 0x1000, [whole_page(0)], :read_write)
+  _ = b.map(b.attach(), 0x9000, [whole_page(1)], :read_write)
+
+  expect refusal_of(() => b.sync(mapping)) == "the device has no such mapping"
+  expect refusal_of(() => b.unmap(mapping)) == "the device has no such mapping"
+  expect a.is_page_lent(0) and b.is_page_lent(1)
+
+  a.unmap(mapping)
+  expect refusal_of(() => a.unmap(mapping)) == "the device has no such mapping"
+}
+
 test "another machine's mapping can't end one whose range differs by a byte" {
   // These are a short mapping, an aligned one and a mixed one.
   size = each(10, page_size, page_size + 10)
@@ -109,7 +128,7 @@ test "each refusal has a message" {
     "the range shares a device page with another mapping",
   ]
 
-  expect "{NotMapped {}}" == "the mapping has already been unmapped"
+  expect "{NotMapped {}}" == "the device has no such mapping"
 }
 
 test "a page that's lent hundreds of times is handed back by the last" {
