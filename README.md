@@ -141,6 +141,8 @@ src/ledger.stet define. So they cover bounced bytes as well as those that are ma
 - The counts in `bounce_pages_in_use` and `Mapping.bounced_size`. That the second is no more than
   the buffers have in partial pages is proved.
 - A released block is used again, and errors have the right messages.
+- Mapping and unmapping the same buffers over and over doesn't use more and more of the host's
+  memory. The tests count the bytes that are allocated, for each shape of mapping and each access.
 
 The tests also compare the whole package with a byte-by-byte model, on random runs and on a card's
 and a disk's everyday work. test/large.stet tries a 1 GiB mapping and 200,000 small ones, and

@@ -1,0 +1,46 @@
+// Mappings that have ended don't pile up in the host's memory.
+import gatekeeper { Access, Buffer, DeviceId, Gatekeeper, page_size }
+import sim
+import ./helpers { machine, span, whole_page }
+
+test "mapping and unmapping a packet takes no more memory after the first ten times" {
+  var gate = Gatekeeper.new(16)
+  nic = gate.attach()
+  packet = [span(100, 1500)]
+  for _ in 0..10 { gate.unmap(gate.map(nic, 0x8000, packet, :write_only)) }
+
+  allocated = sim.bytes_allocated(() => {
+    for _ in 0..10_000 { gate.unmap(gate.map(nic, 0x8000, packet, :write_only)) }
+  })
+
+  expect allocated == 0
+}
+
+// Has two mappings of the buffers at once, and ends the older first. The device writes if it may,
+// since a receive buffer gets no room in the bounce pool until then.
+fn lend_twice(edit gate: Gatekeeper, id: DeviceId, buffers: [Buffer], access: Access) {
+  mappings = [gate.map(id, 0x8000, buffers, access), gate.map(id, 1 << 40, buffers, access)]
+  for mapping in mappings {
+    if access != :read_only { gate.device_write(id, mapping.address, "data") }
+  }
+
+  for mapping in mappings { gate.unmap(mapping) }
+}
+
+// A mapping that isn't short allocates lists of its own, which end with it. Anything that grew from
+// one round to the next would be allocated on top of those.
+test "no shape of mapping allocates more in later rounds" {
+  var (gate, nic) = machine()
+
+  // These are a short mapping, an aligned one and a mixed one.
+  buffers = [each(span(100, 1500), whole_page(1), span(100, 2 * page_size))]
+  access = each(Access.all)
+  for _ in 0..10 { lend_twice(edit gate, nic, buffers, access) }
+
+  in_one = sim.bytes_allocated(() => lend_twice(edit gate, nic, buffers, access))
+  in_many = sim.bytes_allocated(() => {
+    for _ in 0..1000 { lend_twice(edit gate, nic, buffers, access) }
+  })
+
+  expect in_many == 1000 * in_one
+}
