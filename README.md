@@ -101,12 +101,15 @@ src/ledger.stet define. So they cover bounced bytes as well as those that are ma
   that an earlier mapping left behind.
 - A write changes just the bytes that its addresses stand for.
 - A stray transfer moves nothing. Its fault names the first bad byte and what's wrong with it, and
-  is kept until it's taken, or is counted as dropped if there are `max_faults` already.
+  is kept until it's taken, or is counted as dropped if there are `max_faults` already, but never
+  both. So a device never has more than `max_faults` records waiting.
 - **Copying back.** What a device wrote to a mapping's bounced bytes reaches its buffers at the next
   `sync` or `unmap`. Those change no other byte of memory, so a buffer only gets what was written
   during its own loan, and gets that once.
 - **Handing back.** A mapping lasts until it's unmapped. Its addresses then lead nowhere, and it's
   refused by every later `sync` or `unmap`.
+- A device's list of mappings never has more slots than the most mappings that it has had at once.
+  That nothing else piles up in the host's memory is only tested.
 - `sync` and `unmap` never act on a mapping whose device number, address or size differs from that
   of the `Mapping` that they're given, even if it came from another `Gatekeeper`.
 - `is_page_lent` is true exactly while some device has a byte of that page.
@@ -135,6 +138,7 @@ src/ledger.stet define. So they cover bounced bytes as well as those that are ma
 ## What's only tested
 - `map` doesn't panic, short of buffers that add up to far more than a host could map (see
   NOTES.md). Its indexes and sums are checked at run time.
+- `max_faults` is 1,024 if it's left out.
 - Which reason a refusal gives, if several are true.
 - Which value a bounced byte gets, if a mapping lists it twice and the device writes both. That it
   gets one of them is proved.

@@ -108,6 +108,10 @@ pub type Device {
     every j in 0..i { @free_slots[i] != @free_slots[j] }
   }
 
+  // Ended mappings don't pile up. Every empty slot can be used again, and is before one is added.
+  claim every slot, held in @loans { held is not none or @free_slots.has(slot) }
+  claim every pub method { @adds_no_needless_slot(old self) }
+
   // Whatever is in the page table, and so whatever the device remembers, is still on loan.
   claim is_on_loan(@space, @loans)
 
@@ -116,6 +120,9 @@ pub type Device {
 
   // No two mappings share a byte of the bounce pool, and none that has ended still holds any.
   claim own_the_blocks(@loans, @pool)
+
+  // However much a device strays, no more records are waiting than its limit allows.
+  claim if @max_faults is some(limit) { @faults.records.size <= limit }
 
   // A mapping lasts until it's unmapped, and then never comes back.
   claim every pub method except [unmap] { @keeps_mappings(old self) }

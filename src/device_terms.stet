@@ -180,6 +180,11 @@ pub spec fn Device.has_only_ended(self, before: Device, mapping: Mapping) -> Boo
   }
 }
 
+// Whether the device has no more slots than before, or else has a live mapping in every one.
+spec fn Device.adds_no_needless_slot(self, before: Device) -> Bool {
+  @loans.size <= before.loans.size or every held in @loans { held is not none }
+}
+
 // What memory is on loan, going by the buffers and the page table.
 
 // Whether a byte of memory is in a buffer that the device has on loan, for use in this direction.
