@@ -9,13 +9,18 @@ None.
 2. A whole, aligned page is never copied.
 3. A page isn't handed back to its owner while a device remembers a translation to it.
 4. The device sees the buffers end to end, in order, starting at the address that the driver chose.
-5. What a device wrote reaches the buffer by the time it's unmapped, and copying it back overwrites
-   nothing else.
+5. What a device wrote reaches the buffer by the time that its mapping ends, and copying it back
+   overwrites nothing else.
 6. A stray transfer moves no bytes. It's either recorded or counted as dropped, and never both.
 7. A refused mapping changes nothing.
 8. Unless its driver chose another limit, a device never has more than 1,024 fault records waiting.
 9. Mappings that have ended don't pile up. Mapping and unmapping the same buffers over and over
    doesn't use more and more of the host's memory.
+10. Once memory has been reclaimed, no device can read or change it until it's lent again, not even
+    by a later copying back.
+11. A device that has been reset holds nothing until it's lent more, and a detached one never holds
+    anything again.
+12. `list` and `holders` give every mapping that they should, and no other.
 
 ## Other rules
 - A device's addresses have 64 bits. A range may end at the last one, and never wraps around to 0.
@@ -41,6 +46,10 @@ None.
   whichever was written last.
 - Syncing or unmapping a mapping that has ended fails with `NotMapped`, even if its address has been
   mapped again. Whatever its cause, `NotMapped` says "the device has no such mapping".
+- An empty range is inside memory if it starts anywhere from 0 to the memory's size.
+- Each transfer of a detached device, unless it's empty, has the reason `:detached`, wherever it's
+  aimed. Records from before the detach keep their reasons, and still count towards the limit.
+- A reset device keeps its spare room for later mappings, as it would after unmapping each one.
 - A fault doesn't disable the device, and each stray transfer fails with its own fault, even if
   there's no room for its record.
 - Bounce pages are made as they're needed, outside the owner's memory, and only their mapped bytes
