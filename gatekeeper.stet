@@ -19,6 +19,7 @@ pub type Buffer = memory.Buffer
 pub type PageCount = memory.PageCount
 pub type DeviceId = device.DeviceId
 pub type Mapping = device.Mapping
+pub type Holding = device.Holding
 pub type MapError = device.MapError
 pub type NotMapped = device.NotMapped
 pub type Fault = device.Fault
@@ -178,6 +179,9 @@ pub fn Gatekeeper.sync(edit self, mapping: Mapping) fails NotMapped {
 
   @devices[mapping.device.number].sync(edit @ram, mapping)
 }
+
+// Returns a device's live mappings, in order of address.
+pub fn Gatekeeper.list(self, id: DeviceId) -> List<Holding> { @devices[id.number].list() }
 
 // A device fills `into` from its own addresses. If any byte is out of its reach, none is read.
 pub fn Gatekeeper.device_read(edit self, id: DeviceId, address: u64, edit into: [u8]) fails Fault {

@@ -39,6 +39,10 @@ inline fn Mapping.names(self, loan: Loan) -> Bool {
   loan.serial == @serial and loan.has_range(@address, @size)
 }
 
+// A live mapping, and what it lends. Its buffers are in order, with the empty ones left out, and
+// those that follow each other in memory too are joined.
+pub data Holding { mapping: Mapping, access: Access, buffers: List<Buffer> }
+
 // `outside_memory` holds the buffer's index in the list.
 pub type MapError = outside_memory(Size) | empty | past_last_address | address_in_use
 
@@ -428,6 +432,27 @@ pub fn Device.sync(edit self, edit memory: Memory, mapping: Mapping) fails NotMa
   proof loan_is_copied_back(old self, mapping, old memory.bytes, memory.bytes)
   loan.copy_in(memory.bytes, edit @pool)
   proof ledger.one_loan_changes(old @loans, old @pool, @loans, @pool, mapping.slot)
+}
+
+// The live mappings, in order of address.
+pub fn Device.list(self) -> List<Holding> {
+  var found = List<Holding>()
+  for slot, held in @loans {
+    if held is some(loan) { found.push(@holding(slot, loan)) }
+  }
+
+  found.sort_by(holding => holding.mapping.address)
+  found
+}
+
+fn Device.holding(self, slot: Size, loan: Loan) -> Holding {
+  (address, size) = loan.range()
+  bounced_size = loan.shape.bounced_size()
+  Holding {
+    mapping: Mapping { device: @id, address, size, bounced_size, slot, serial: loan.serial },
+    access: loan.access,
+    buffers: loan.shape.buffers(),
+  }
 }
 
 pub fn Device.read(edit self, memory: Memory, address: u64, edit into: [u8]) fails Fault {

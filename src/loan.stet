@@ -6,7 +6,8 @@ import ./entry { Entry, vacant }
 import ./lent_byte { LentByte, StandIn, after_write, lands_on, owes }
 import ./memory {
   Buffer, Change, Memory, addresses_of, are_well_formed, count_on, have_byte, have_whole,
-  is_in_page, is_in_whole_page, counted_pages_have_bytes, total_partial_size, total_size,
+  is_in_page, is_in_whole_page, counted_pages_have_bytes, join_neighbors, total_partial_size,
+  total_size,
 }
 import ./mixed_loan { MixedLoan }
 import ./short_loan { ShortLoan }
@@ -292,6 +293,40 @@ pub inline fn Loan.has_range(self, address: u64, size: Size) -> Bool {
     :aligned(pages) => start == 0 and pages.size * page_size == size
     :mixed(mixed) => mixed.start == start and mixed.size == size
   }
+}
+
+// The device's address for the first byte, and how many bytes there are.
+pub fn Loan.range(self) -> (u64, Size) {
+  (start, size): (Int, Int) = match @shape {
+    :short(short) => (short.start, short.size())
+    :aligned(pages) => (0, pages.size * page_size)
+    :mixed(mixed) => (mixed.start, mixed.size)
+  }
+
+  (u64(@first_page) * page_size + u64(start), size)
+}
+
+// The buffers in order, with the empty ones left out and neighbors joined.
+pub fn Shape.buffers(self) -> List<Buffer> {
+  match self {
+    :short(short) => join_neighbors(short.buffers())
+    :aligned(pages) => buffers_of(pages)
+    :mixed(mixed) => mixed.buffers
+  }
+}
+
+fn buffers_of(pages: [u32]) -> List<Buffer> {
+  var buffers = List<Buffer>()
+  for page in pages {
+    address = Int(page) * page_size
+    if edit buffers.last() is some(last) and last.end() == address {
+      last.size += page_size
+    } else {
+      buffers.push(Buffer { address, size: page_size })
+    }
+  }
+
+  buffers
 }
 
 pub inline fn Loan.end_page(self) -> Size {

@@ -208,6 +208,14 @@ pub spec fn ShortLoan.fits(self, pool: BouncePool) -> Bool {
 
 pub fn ShortLoan.size(self) -> Size { Int(@first.size) + @second.size }
 
+// The second is empty if the loan has only one.
+pub fn ShortLoan.buffers(self) -> [Buffer; 2] {
+  [
+    Buffer { address: @first.address(), size: @first.size },
+    Buffer { address: @second.address(), size: @second.size },
+  ]
+}
+
 pub fn ShortLoan.has_two_pages(self) -> Bool { @start + @size() > page_size }
 
 pub fn ShortLoan.device_pages(self) -> Size { 1 + Int(@has_two_pages()) }

@@ -1,5 +1,7 @@
 // A driver and two unruly devices act at random, on both the package and the model.
-import gatekeeper { Access, Buffer, DeviceId, Direction, Fault, Gatekeeper, Mapping, page_size }
+import gatekeeper {
+  Access, Buffer, DeviceId, Direction, Fault, Gatekeeper, Holding, Mapping, page_size,
+}
 import random { Rng }
 import ./helpers { lent_pages, machine, memory_pages, pattern, seen_by, span, whole_page }
 import ./model { Model }
@@ -56,9 +58,9 @@ fn Trial.lend(edit self, device: Int, address: u64, buffers: [Buffer], access: A
 
   expect refusal is none
   expect mapping.bounced_size == @model.loans.last()?.bounced_size()
-  @compare_loans(device)
   @live.push(mapping)
   @targets.push(mapping)
+  @compare_loans(device)
 }
 
 // Aims at a mapping that may have ended or be another device's, and sometimes misses its edge.
@@ -121,6 +123,16 @@ fn Trial.unmap(edit self, index: Int) {
 fn Trial.compare_loans(self, device: Int) {
   expect lent_pages(@gate) == @model.lent_pages()
   expect @gate.bounce_pages_in_use(@ids[device]) == @model.bounce_pages(device)
+  expect @gate.list(@ids[device]) == @holdings(@model.list(device))
+}
+
+// The entries for the model's loans at these indexes.
+fn Trial.holdings(self, indexes: [Int]) -> List<Holding> {
+  indexes.map(index => Holding {
+    mapping: @live[index],
+    access: @model.loans[index].access,
+    buffers: @model.loans[index].buffers(),
+  })
 }
 
 fn Trial.new(seed: u64) -> Trial {

@@ -10,6 +10,14 @@ pub fn machine() -> (Gatekeeper, DeviceId) {
   (gate, id)
 }
 
+// A machine with two devices, and 16 pages of zeros.
+pub fn two_devices() -> (Gatekeeper, DeviceId, DeviceId) {
+  var gate = Gatekeeper.new(16)
+  nic = gate.attach()
+  disk = gate.attach()
+  (gate, nic, disk)
+}
+
 pub fn span(address: Int, size: Int) -> Buffer { Buffer { address, size } }
 
 pub fn whole_page(page: Int) -> Buffer { span(page * page_size, page_size) }

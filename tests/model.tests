@@ -13,6 +13,20 @@ fn Loan.end(self) -> i128 { @start + @bytes.size }
 
 pub fn Loan.bounced_size(self) -> Int { @bytes.count(byte => not byte.is_in_place) }
 
+// Each run of bytes that follow each other in memory is one buffer.
+pub fn Loan.buffers(self) -> List<Buffer> {
+  var buffers = List<Buffer>()
+  for index, byte in @bytes {
+    if index == 0 or @bytes[index - 1].address + 1 != byte.address {
+      buffers.push(Buffer { address: byte.address, size: 0 })
+    }
+
+    buffers[buffers.size - 1].size += 1
+  }
+
+  buffers
+}
+
 pub data Model { memory: List<u8>, loans: List<Loan> = [] }
 
 // Returns why the mapping is refused, or else adds it at the end of `loans`.
@@ -78,6 +92,16 @@ pub fn Model.unmap(edit self, index: Int) {
   @sync(index)
   @loans.remove(index)
 }
+
+// The indexes of the wanted loans, in order of device number and then of address.
+fn Model.select(self, is_wanted: fn(Loan) -> Bool) -> List<Int> {
+  List
+    .filled_by(@loans.size, index => index)
+    .filter(index => is_wanted(@loans[index]))
+    .sorted_by(index => (@loans[index].device, @loans[index].start))
+}
+
+pub fn Model.list(self, device: Int) -> List<Int> { @select(loan => loan.device == device) }
 
 // Which loan has a device's address, and which of its bytes that is.
 fn Model.find(self, device: Int, address: i128) -> (Int, Int)? {

@@ -1,0 +1,44 @@
+// Finding out who has what.
+import gatekeeper { Buffer, Holding, NotMapped, page_size }
+import ./helpers { span, two_devices, whole_page }
+
+test "a device's list has its live mappings in order of address, and they can be used" {
+  var (gate, nic, disk) = two_devices()
+  top = gate.map(nic, 0xffff_ffff_ffff_f000, [whole_page(5)], :read_write)
+  pieces = [span(100, 6), span(0, 0), span(106, 4), span(32768, 4096)]
+  middle = gate.map(nic, 0x9000, pieces, :read_only)
+  low = gate.map(nic, 0x2000, [whole_page(3), whole_page(4)], :write_only)
+  gate.unmap(gate.map(nic, 0x5000, [whole_page(6)], :read_write))
+
+  listed = gate.list(nic)
+  expect listed == [
+    Holding { mapping: low, access: :write_only, buffers: [span(12288, 8192)] },
+    Holding { mapping: middle, access: :read_only, buffers: [span(100, 10), span(32768, 4096)] },
+    Holding { mapping: top, access: :read_write, buffers: [span(20480, 4096)] },
+  ]
+  expect gate.list(disk).is_empty()
+
+  gate.unmap(listed[0].mapping)
+  expect gate.unmap(low) fails NotMapped {}
+}
+
+fn listed_buffers(buffers: [Buffer]) -> List<Buffer> {
+  var (gate, nic, _) = two_devices()
+  mapping = gate.map(nic, each(u64(0), 4090), buffers, :read_write)
+  [only] = gate.list(nic) else panic("there's one mapping")
+  expect only.mapping == mapping
+  only.buffers
+}
+
+test "small buffers are joined if they follow each other both in the list and in memory" {
+  expect listed_buffers([span(100, 6), span(106, 4)]) == [span(100, 10)]
+  expect listed_buffers([span(106, 4), span(100, 6)]) == [span(106, 4), span(100, 6)]
+  expect listed_buffers([span(0, 6), span(0, 6)]) == [span(0, 6), span(0, 6)]
+  expect listed_buffers([span(7, 0), span(0, 6)]) == [span(0, 6)]
+}
+
+test "so are whole pages" {
+  pages = [whole_page(2), span(0, 0), span(3 * page_size, 2 * page_size), whole_page(1)]
+  expect listed_buffers(pages) == [span(2 * page_size, 3 * page_size), whole_page(1)]
+  expect listed_buffers([whole_page(1), whole_page(1)]) == [whole_page(1), whole_page(1)]
+}
