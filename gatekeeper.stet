@@ -27,6 +27,12 @@ pub type FaultLog = device.FaultLog
 pub type FaultReason = transfer.FaultReason
 pub type Direction = translation.Direction
 
+pub data OutsideMemory {}
+
+OutsideMemory is Shown {
+  fn text(self) -> Text { "the range isn't inside memory" }
+}
+
 // A machine's memory, and the devices that are attached to it. Use a DeviceId or a Mapping only
 // with the Gatekeeper that it came from.
 pub type Gatekeeper { ram: Memory, devices: List<Device> }
@@ -181,7 +187,22 @@ pub fn Gatekeeper.sync(edit self, mapping: Mapping) fails NotMapped {
 }
 
 // Returns a device's live mappings, in order of address.
-pub fn Gatekeeper.list(self, id: DeviceId) -> List<Holding> { @devices[id.number].list() }
+pub fn Gatekeeper.list(self, id: DeviceId) -> List<Holding> {
+  @devices[id.number].holders(Buffer { address: 0, size: @ram.bytes.size })
+}
+
+// Returns the live mappings that have a byte of this range of memory, whether in place or bounced,
+// in order of device number and then of address. If any page of the range is lent, this looks at
+// every mapping, and otherwise at none.
+pub fn Gatekeeper.holders(self, start: Int, size: Int) -> List<Holding> fails OutsideMemory {
+  range = Buffer { address: start, size }
+  if not @ram.contains(range) { fail OutsideMemory {} }
+  if not @ram.has_lent_page_in(range) { return [] }
+
+  var found = List<Holding>()
+  for each in @devices { found.append(each.holders(range)) }
+  found
+}
 
 // A device fills `into` from its own addresses. If any byte is out of its reach, none is read.
 pub fn Gatekeeper.device_read(edit self, id: DeviceId, address: u64, edit into: [u8]) fails Fault {

@@ -434,11 +434,11 @@ pub fn Device.sync(edit self, edit memory: Memory, mapping: Mapping) fails NotMa
   proof ledger.one_loan_changes(old @loans, old @pool, @loans, @pool, mapping.slot)
 }
 
-// The live mappings, in order of address.
-pub fn Device.list(self) -> List<Holding> {
+// The live mappings that have a byte in this range of memory, in order of address.
+pub fn Device.holders(self, range: Buffer) -> List<Holding> {
   var found = List<Holding>()
   for slot, held in @loans {
-    if held is some(loan) { found.push(@holding(slot, loan)) }
+    if held is some(loan) and loan.shape.overlaps(range) { found.push(@holding(slot, loan)) }
   }
 
   found.sort_by(holding => holding.mapping.address)

@@ -306,6 +306,17 @@ pub fn Loan.range(self) -> (u64, Size) {
   (u64(@first_page) * page_size + u64(start), size)
 }
 
+// Whether one of the buffers has a byte in this range of memory.
+pub fn Shape.overlaps(self, range: Buffer) -> Bool {
+  match self {
+    :short(short) => short.buffers().any(buffer => buffer.overlaps(range))
+    :aligned(pages) => pages.any(page => whole_page(page).overlaps(range))
+    :mixed(mixed) => mixed.buffers.any(buffer => buffer.overlaps(range))
+  }
+}
+
+fn whole_page(page: u32) -> Buffer { Buffer { address: Int(page) * page_size, size: page_size } }
+
 // The buffers in order, with the empty ones left out and neighbors joined.
 pub fn Shape.buffers(self) -> List<Buffer> {
   match self {
@@ -318,11 +329,11 @@ pub fn Shape.buffers(self) -> List<Buffer> {
 fn buffers_of(pages: [u32]) -> List<Buffer> {
   var buffers = List<Buffer>()
   for page in pages {
-    address = Int(page) * page_size
-    if edit buffers.last() is some(last) and last.end() == address {
+    buffer = whole_page(page)
+    if edit buffers.last() is some(last) and last.end() == buffer.address {
       last.size += page_size
     } else {
-      buffers.push(Buffer { address, size: page_size })
+      buffers.push(buffer)
     }
   }
 

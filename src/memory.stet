@@ -16,6 +16,11 @@ pub data Buffer { address: Int, size: Int }
 
 pub fn Buffer.end(self) -> Int { @address + @size }
 
+// Whether the two have a byte in common.
+pub fn Buffer.overlaps(self, other: Buffer) -> Bool {
+  max(@address, other.address) < min(@end(), other.end())
+}
+
 pub spec fn Buffer.has(self, address: Int) -> Bool { @address <= address < @address + @size }
 
 pub spec fn Buffer.has_whole(self, page: Int) -> Bool {
@@ -133,6 +138,12 @@ pub fn Memory.is_lent(self, page: Int) -> Bool {
   claim result == (@loans_on(page) > 0)
 
   @counts.get(page) is some(count) and count > 0
+}
+
+// Whether a range has a byte in any page that's lent.
+pub fn Memory.has_lent_page_in(self, range: Buffer) -> Bool {
+  if range.size == 0 { return false }
+  @counts[range.address / page_size..range.end().ceil_div(page_size)].any(count => count > 0)
 }
 
 // Whether a buffer is being lent or handed back, and what that adds to a count of loans.

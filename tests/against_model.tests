@@ -1,6 +1,7 @@
 // A driver and two unruly devices act at random, on both the package and the model.
 import gatekeeper {
-  Access, Buffer, DeviceId, Direction, Fault, Gatekeeper, Holding, Mapping, page_size,
+  Access, Buffer, DeviceId, Direction, Fault, Gatekeeper, Holding, Mapping, OutsideMemory,
+  page_size,
 }
 import random { Rng }
 import ./helpers { lent_pages, machine, memory_pages, pattern, seen_by, span, whole_page }
@@ -120,6 +121,24 @@ fn Trial.unmap(edit self, index: Int) {
   @compare_loans(mapping.device.number)
 }
 
+// A range of memory that often starts or ends at the edge of a lent buffer, and may be outside.
+fn Trial.range(edit self) -> Buffer {
+  size = [0, 1, 1, 2, @offset(), page_size, @rng.below(3 * page_size)][@rng.below(7)]
+  anywhere = @rng.below(memory_pages) * page_size + @offset()
+  buffer = @rng.choice(@model.loans.flat_map(loan => loan.buffers())) else span(anywhere, 0)
+  start = [anywhere, buffer.address - size, buffer.end() - 1][@rng.below(3)]
+  span(start + @rng.below(2), size)
+}
+
+fn Trial.compare_holders(edit self) {
+  Buffer { address, size } = @range()
+  if @model.holders(address, size) is some(indexes) {
+    expect @gate.holders(address, size) == @holdings(indexes)
+  } else {
+    expect @gate.holders(address, size) fails OutsideMemory {}
+  }
+}
+
 fn Trial.compare_loans(self, device: Int) {
   expect lent_pages(@gate) == @model.lent_pages()
   expect @gate.bounce_pages_in_use(@ids[device]) == @model.bounce_pages(device)
@@ -155,6 +174,7 @@ fn run_trial(seed: u64, steps: Int) -> Trial {
       else => trial.unmap(trial.rng.below(trial.live.size))
     }
 
+    trial.compare_holders()
     expect trial.gate.memory() == trial.model.memory
   }
 

@@ -1,4 +1,4 @@
-import gatekeeper { Buffer, DeviceId, Gatekeeper, page_size }
+import gatekeeper { Buffer, DeviceId, Gatekeeper, Holding, Mapping, page_size }
 
 pub const memory_pages = 8
 
@@ -25,6 +25,8 @@ pub fn whole_page(page: Int) -> Buffer { span(page * page_size, page_size) }
 pub fn lent_pages(gate: Gatekeeper) -> List<Int> {
   List.filled_by(memory_pages, page => page).filter(page => gate.is_page_lent(page))
 }
+
+pub fn mappings_of(entries: [Holding]) -> List<Mapping> { entries.map(entry => entry.mapping) }
 
 // Bytes that don't repeat from one page to the next.
 pub fn pattern(size: Size, seed: Int = 0) -> List<u8> {

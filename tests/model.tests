@@ -103,6 +103,12 @@ fn Model.select(self, is_wanted: fn(Loan) -> Bool) -> List<Int> {
 
 pub fn Model.list(self, device: Int) -> List<Int> { @select(loan => loan.device == device) }
 
+// Returns none if the range isn't inside memory.
+pub fn Model.holders(self, start: Int, size: Int) -> List<Int>? {
+  if start < 0 or size < 0 or start + size > @memory.size { return none }
+  @select(loan => loan.bytes.any(byte => start <= byte.address < start + size))
+}
+
 // Which loan has a device's address, and which of its bytes that is.
 fn Model.find(self, device: Int, address: i128) -> (Int, Int)? {
   index =
