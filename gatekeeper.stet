@@ -42,8 +42,8 @@ pub type Gatekeeper { ram: Memory, devices: List<Device> }
     @ram.loans_on(page) == @devices.sum(each => each.loans_on(page))
   }
 
-  // A mapping lasts until it's unmapped, and then never comes back.
-  claim every pub method except [memory, unmap] {
+  // A mapping lasts until it's unmapped or taken back, and then never comes back.
+  claim every pub method except [memory, unmap, reclaim] {
     every number, before in old @devices {
       @devices.get(number) is some(now) and now.keeps_mappings(before)
     }
@@ -202,6 +202,21 @@ pub fn Gatekeeper.holders(self, start: Int, size: Int) -> List<Holding> fails Ou
   var found = List<Holding>()
   for each in @devices { found.append(each.holders(range)) }
   found
+}
+
+// Ends the mappings that `holders` gives, each of them whole, and returns those entries. It's the
+// same as unmapping each in that order, so the later one's value is kept if two have written the
+// same bounced byte.
+pub fn Gatekeeper.reclaim(edit self, start: Int, size: Int) -> List<Holding> fails OutsideMemory {
+  found = @holders(start, size)
+  @unmap_all(found)
+  found
+}
+
+fn Gatekeeper.unmap_all(edit self, entries: [Holding]) {
+  for entry in entries {
+    @unmap(entry.mapping) catch _ { panic("the entries are live, and each is listed once") }
+  }
 }
 
 // A device fills `into` from its own addresses. If any byte is out of its reach, none is read.

@@ -1,7 +1,7 @@
 // A driver and two unruly devices act at random, on both the package and the model.
 import gatekeeper {
-  Access, Buffer, DeviceId, Direction, Fault, Gatekeeper, Holding, Mapping, OutsideMemory,
-  page_size,
+  Access, Buffer, DeviceId, Direction, Fault, Gatekeeper, Holding, Mapping, NotMapped,
+  OutsideMemory, page_size,
 }
 import random { Rng }
 import ./helpers { lent_pages, machine, memory_pages, pattern, seen_by, span, whole_page }
@@ -21,6 +21,7 @@ type Trial {
   targets: List<Mapping> = [],
   transfers: Int = 0,
   faults: Int = 0,
+  taken_back: Int = 0,
 }
 
 // A number below a page's size, which is often at an edge.
@@ -139,6 +140,25 @@ fn Trial.compare_holders(edit self) {
   }
 }
 
+fn Trial.reclaim(edit self) {
+  Buffer { address, size } = @range()
+  if @model.holders(address, size) is some(indexes) {
+    @take_back(indexes, @gate.reclaim(address, size))
+  } else {
+    expect @gate.reclaim(address, size) fails OutsideMemory {}
+  }
+}
+
+// The package has ended these entries, and the model is to end the loans at these indexes.
+fn Trial.take_back(edit self, indexes: [Int], ended: [Holding]) {
+  expect ended == @holdings(indexes)
+  @model.take_back(indexes)
+  for index in reverse indexes.sorted() { @live.remove(index) }
+  for entry in ended { expect @gate.sync(entry.mapping) fails NotMapped {} }
+  for id in @ids { @compare_loans(id.number) }
+  @taken_back += ended.size
+}
+
 fn Trial.compare_loans(self, device: Int) {
   expect lent_pages(@gate) == @model.lent_pages()
   expect @gate.bounce_pages_in_use(@ids[device]) == @model.bounce_pages(device)
@@ -165,12 +185,13 @@ fn Trial.new(seed: u64) -> Trial {
 fn run_trial(seed: u64, steps: Int) -> Trial {
   var trial = Trial.new(seed)
   for _ in 0..steps {
-    match if trial.live.is_empty() { 0 } else { trial.rng.below(12) } {
+    match if trial.live.is_empty() { 0 } else { trial.rng.below(13) } {
       0..=2 => trial.map()
       3..=5 => trial.transfer(:read)
       6..=8 => trial.transfer(:write)
       9 => trial.write_as_owner()
       10 => trial.sync(trial.rng.below(trial.live.size))
+      11 => trial.reclaim()
       else => trial.unmap(trial.rng.below(trial.live.size))
     }
 
@@ -197,6 +218,7 @@ test "a long run agrees with the model, and has plenty of good and stray transfe
   set_time_limit(120s)
   trial = run_trial(1, 2000)
   expect trial.transfers > 200 and trial.faults > 200 and trial.targets.size > 100
+  expect trial.taken_back > 50
 }
 
 // Moves the bytes of the mapping at an address, up to `limit` and a page at a time, and unmaps it.

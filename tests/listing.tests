@@ -56,7 +56,8 @@ test "the holders of a range have a byte of it, and come in order of device and 
 
   (start, size) = each((-1, 2), (5, -1), (1, 65536), (65537, 0), (1, Int.max_value()))
   expect gate.holders(start, size) fails OutsideMemory {}
-  expect gate.holders(65536, 0).is_empty()
+  expect gate.reclaim(start, size) fails OutsideMemory {}
+  expect gate.holders(65536, 0).is_empty() and gate.reclaim(65536, 0).is_empty()
   expect mappings_of(gate.list(nic) + gate.list(disk)) == [low, high, disks]
   expect "{OutsideMemory {}}" == "the range isn't inside memory"
 }

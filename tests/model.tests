@@ -93,6 +93,12 @@ pub fn Model.unmap(edit self, index: Int) {
   @loans.remove(index)
 }
 
+// Ends the loans at these indexes, in this order.
+pub fn Model.take_back(edit self, indexes: [Int]) {
+  for index in indexes { @sync(index) }
+  for index in reverse indexes.sorted() { @loans.remove(index) }
+}
+
 // The indexes of the wanted loans, in order of device number and then of address.
 fn Model.select(self, is_wanted: fn(Loan) -> Bool) -> List<Int> {
   List

@@ -1,0 +1,55 @@
+// Ending loans without the mappings that they were made with.
+import gatekeeper { Access, Fault, NotMapped, page_size }
+import ./helpers { mappings_of, seen_by, span, two_devices, whole_page }
+
+test "reclaiming one byte ends the whole of its mapping, and leaves a neighbor's alone" {
+  var (gate, nic, disk) = two_devices()
+  packet = gate.map(nic, 0x8000, [span(100, 6), whole_page(8)], :read_write)
+  gate.device_write(nic, 0x8000, "HEADERbody")
+  neighbor = gate.map(disk, 0x1000, [span(106, 4)], :read_write)
+  gate.device_write(disk, 0x1000, "next")
+
+  expect mappings_of(gate.reclaim(36863, 1)) == [packet]
+  expect gate.memory()[100..110] == "HEADER".bytes + [0, 0, 0, 0]
+  expect gate.memory()[32768..32772] == "body".bytes
+  expect not gate.is_page_lent(8) and gate.is_page_lent(0)
+  expect seen_by(edit gate, nic, 0x8006, 1) fails Fault { reason: :not_mapped, .. }
+  expect gate.reclaim(36863, 1).is_empty()
+
+  gate.sync(neighbor)
+  expect gate.memory()[106..110] == "next".bytes
+}
+
+test "where reclaimed mappings wrote the same bounced byte, the later entry's value is kept" {
+  var (gate, nic, disk) = two_devices()
+  disks = gate.map(disk, 0x1000, [span(100, 4)], :read_write)
+  high = gate.map(nic, 0x9000, [span(100, 4)], :read_write)
+  low = gate.map(nic, 0x2000, [span(100, 4)], :read_write)
+  gate.device_write(disk, 0x1000, "C")
+  gate.device_write(nic, 0x9000, "BB")
+  gate.device_write(nic, 0x2000, "AAA")
+  gate.memory()[103] = 'z'
+
+  expect mappings_of(gate.reclaim(103, 1)) == [low, high, disks]
+  expect gate.memory()[100..104] == "CBAz".bytes
+  expect not gate.is_page_lent(0)
+  expect gate.bounce_pages_in_use(nic) == 0 and gate.bounce_pages_in_use(disk) == 0
+}
+
+test "reclaimed memory is out of reach, even once its address has been mapped again" {
+  var (gate, nic, _) = two_devices()
+  buffer = each(span(100, 6), whole_page(1), span(100, 2 * page_size))
+  stale = gate.map(nic, 0x8000, [buffer], each(Access.write_only, :read_write))
+  gate.device_write(nic, 0x8000, "device")
+  expect mappings_of(gate.reclaim(buffer.address, 1)) == [stale]
+
+  gate.memory()[buffer.address..][..6].copy_from("secret")
+  expect gate.device_write(nic, 0x8000, "device") fails Fault { reason: :not_mapped, .. }
+  fresh = gate.map(nic, 0x8000, [span(buffer.address + 8 * page_size, buffer.size)], :read_write)
+  expect seen_by(edit gate, nic, 0x8000, 6) == [0, 0, 0, 0, 0, 0]
+  expect gate.sync(stale) fails NotMapped {}
+  expect gate.unmap(stale) fails NotMapped {}
+
+  gate.unmap(fresh)
+  expect gate.memory()[buffer.address..][..6] == "secret".bytes
+}
