@@ -43,7 +43,7 @@ pub type Gatekeeper { ram: Memory, devices: List<Device> }
   }
 
   // A mapping lasts until it's unmapped or taken back, and then never comes back.
-  claim every pub method except [memory, unmap, reclaim] {
+  claim every pub method except [memory, unmap, reclaim, reset] {
     every number, before in old @devices {
       @devices.get(number) is some(now) and now.keeps_mappings(before)
     }
@@ -209,6 +209,14 @@ pub fn Gatekeeper.holders(self, start: Int, size: Int) -> List<Holding> fails Ou
 // same bounced byte.
 pub fn Gatekeeper.reclaim(edit self, start: Int, size: Int) -> List<Holding> fails OutsideMemory {
   found = @holders(start, size)
+  @unmap_all(found)
+  found
+}
+
+// Unmaps each of a device's mappings in order of address, and returns what `list` would have. The
+// device stays attached, and keeps its faults.
+pub fn Gatekeeper.reset(edit self, id: DeviceId) -> List<Holding> {
+  found = @list(id)
   @unmap_all(found)
   found
 }

@@ -149,6 +149,10 @@ fn Trial.reclaim(edit self) {
   }
 }
 
+fn Trial.reset(edit self, device: Int) {
+  @take_back(@model.list(device), @gate.reset(@ids[device]))
+}
+
 // The package has ended these entries, and the model is to end the loans at these indexes.
 fn Trial.take_back(edit self, indexes: [Int], ended: [Holding]) {
   expect ended == @holdings(indexes)
@@ -191,6 +195,7 @@ fn run_trial(seed: u64, steps: Int) -> Trial {
       6..=8 => trial.transfer(:write)
       9 => trial.write_as_owner()
       10 => trial.sync(trial.rng.below(trial.live.size))
+      11 if trial.rng.below(4) == 0 => trial.reset(trial.rng.below(2))
       11 => trial.reclaim()
       else => trial.unmap(trial.rng.below(trial.live.size))
     }

@@ -53,3 +53,47 @@ test "reclaimed memory is out of reach, even once its address has been mapped ag
   gate.unmap(fresh)
   expect gate.memory()[buffer.address..][..6] == "secret".bytes
 }
+
+test "a reset ends one device's mappings for good, and keeps its faults" {
+  var (gate, nic, disk) = two_devices()
+  page = gate.map(nic, 0x8000, [whole_page(3)], :read_write)
+  _ = gate.map(disk, 0x8000, [whole_page(3)], :read_write)
+  header = gate.map(nic, 0x1000, [span(100, 6)], :read_write)
+  gate.device_write(nic, 0x1000, "HEADER")
+  _ = seen_by(edit gate, nic, 0x8000, 1)
+  expect gate.device_write(nic, 0, "x") fails Fault { .. }
+
+  listed = gate.list(nic)
+  expect gate.reset(nic) == listed and mappings_of(listed) == [header, page]
+  expect gate.memory()[100..106] == "HEADER".bytes
+  expect not gate.is_page_lent(0) and gate.is_page_lent(3)
+  expect seen_by(edit gate, nic, 0x8000, 1) fails Fault { reason: :not_mapped, .. }
+  expect seen_by(edit gate, disk, 0x8000, 1) == [0]
+
+  new_page = gate.map(nic, 0x8000, [whole_page(3)], :read_write)
+  new_header = gate.map(nic, 0x1000, [span(100, 6)], :read_write)
+  for stale in [page, header] {
+    expect gate.sync(stale) fails NotMapped {}
+    expect gate.unmap(stale) fails NotMapped {}
+  }
+
+  expect mappings_of(gate.list(nic)) == [new_header, new_page]
+  log = gate.take_faults(nic)
+  expect log.records.map(fault => (fault.direction, fault.address))
+    == [(:write, 0), (:read, 0x8000)]
+  expect log.dropped == 0
+}
+
+test "a reset keeps the count of dropped faults, and the limit" {
+  var (gate, _, _) = two_devices()
+  nic = gate.attach(max_faults: 1)
+  for _ in 0..2 {
+    gate.device_write(nic, 0, "x") catch _ {}
+  }
+
+  expect gate.reset(nic).is_empty()
+
+  gate.device_write(nic, 0, "x") catch _ {}
+  log = gate.take_faults(nic)
+  expect log.records.size == 1 and log.dropped == 2
+}
