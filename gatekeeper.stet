@@ -43,7 +43,7 @@ pub type Gatekeeper { ram: Memory, devices: List<Device> }
   }
 
   // A mapping lasts until it's unmapped or taken back, and then never comes back.
-  claim every pub method except [memory, unmap, reclaim, reset] {
+  claim every pub method except [memory, unmap, reclaim, reset, detach] {
     every number, before in old @devices {
       @devices.get(number) is some(now) and now.keeps_mappings(before)
     }
@@ -218,6 +218,14 @@ pub fn Gatekeeper.reclaim(edit self, start: Int, size: Int) -> List<Holding> fai
 pub fn Gatekeeper.reset(edit self, id: DeviceId) -> List<Holding> {
   found = @list(id)
   @unmap_all(found)
+  found
+}
+
+// Resets a device, which is then gone for good. Nothing more can be lent to it, and its number is
+// never used again. Its transfers are still faults, whose records can be taken.
+pub fn Gatekeeper.detach(edit self, id: DeviceId) -> List<Holding> {
+  found = @reset(id)
+  @devices[id.number].detach()
   found
 }
 

@@ -44,7 +44,7 @@ inline fn Mapping.names(self, loan: Loan) -> Bool {
 pub data Holding { mapping: Mapping, access: Access, buffers: List<Buffer> }
 
 // `outside_memory` holds the buffer's index in the list.
-pub type MapError = outside_memory(Size) | empty | past_last_address | address_in_use
+pub type MapError = outside_memory(Size) | empty | past_last_address | address_in_use | detached
 
 MapError is Shown {
   fn text(self) -> Text {
@@ -53,6 +53,7 @@ MapError is Shown {
       :empty => "there are no bytes to map"
       :past_last_address => "the range would run past the last 64-bit address"
       :address_in_use => "the range shares a device page with another mapping"
+      :detached => "the device has been detached"
     }
   }
 }
@@ -78,11 +79,12 @@ Fault is Shown {
   fn text(self) -> Text {
     attempt = "{@direction.name} {@size.with_noun("byte", "bytes")} at 0x{@address.hex(1)}"
     problem = match @reason {
-      :not_mapped => "isn't mapped"
-      :not_permitted => "wasn't lent for that"
+      :not_mapped => "byte {@offset} isn't mapped"
+      :not_permitted => "byte {@offset} wasn't lent for that"
+      :detached => "it has been detached"
     }
 
-    "device {@device.number} tried to {attempt}, but byte {@offset} {problem}"
+    "device {@device.number} tried to {attempt}, but {problem}"
   }
 }
 
@@ -102,6 +104,7 @@ pub type Device {
   pub readonly bounce_pages_in_use: Int = 0,
   faults: FaultLog = FaultLog {},
   max_faults: Size?,
+  pub readonly is_detached: Bool = false,
 }
   claim every held in @loans {
     if held is some(loan) { loan.serial < @next_serial }
@@ -127,6 +130,10 @@ pub type Device {
 
   // However much a device strays, no more records are waiting than its limit allows.
   claim if @max_faults is some(limit) { @faults.records.size <= limit }
+
+  // A detached device never holds anything again.
+  claim if @is_detached { @loans.is_empty() }
+  claim every pub method except [detach] { @is_detached == old @is_detached }
 
   // A mapping lasts until it's unmapped, and then never comes back.
   claim every pub method except [unmap] { @keeps_mappings(old self) }
@@ -187,6 +194,7 @@ pub fn Device.map(
     }
   }
 
+  if @is_detached { fail :detached }
   if ShortLoan.of(pieces, u16(address % page_size), memory) is some(short) {
     mapping = @map_short(edit memory, address, short, access)
     proof loan_is_shown(self, mapping, pieces, access, memory.bytes)
@@ -204,6 +212,7 @@ inline fn Device.map_short(
   take short: ShortLoan,
   access: Access,
 ) -> Mapping fails MapError {
+  proved require not @is_detached
   proved require short.is_unused()
     and short.start == address % page_size
     and short.is_inside(memory.bytes)
@@ -271,6 +280,7 @@ fn Device.map_long(
   pieces: [Buffer],
   access: Access,
 ) -> Mapping fails MapError {
+  proved require not @is_detached
   claim succeeds == (old self).can_map(old memory.bytes, address, pieces)
   claim if fails error {
     (old self).is_reason(error, old memory.bytes, address, pieces)
@@ -434,6 +444,17 @@ pub fn Device.sync(edit self, edit memory: Memory, mapping: Mapping) fails NotMa
   proof ledger.one_loan_changes(old @loans, old @pool, @loans, @pool, mapping.slot)
 }
 
+// Gives up all of the device's room, which has to be free of mappings.
+pub fn Device.detach(edit self) {
+  self = Device {
+    id: @id,
+    next_serial: @next_serial,
+    faults: replace(edit @faults, FaultLog {}),
+    max_faults: @max_faults,
+    is_detached: true,
+  }
+}
+
 // The live mappings that have a byte in this range of memory, in order of address.
 pub fn Device.holders(self, range: Buffer) -> List<Holding> {
   var found = List<Holding>()
@@ -528,7 +549,7 @@ fn Device.record(edit self, direction: Direction, address: u64, size: Size, stra
     address,
     size,
     offset: stray.offset,
-    reason: stray.reason,
+    reason: if @is_detached { :detached } else { stray.reason },
   }
 
   if @max_faults is some(limit) and @faults.records.size >= limit {

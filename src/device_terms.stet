@@ -109,13 +109,14 @@ pub spec fn Device.has_room(self, start: Int, size: Int) -> Bool {
 // Whether a mapping is valid.
 pub spec fn Device.can_map(self, memory: [u8], address: Int, buffers: [Buffer]) -> Bool {
   size = total_size(buffers)
-  (every buffer in buffers { buffer.is_inside(memory) })
+  not @is_detached
+    and (every buffer in buffers { buffer.is_inside(memory) })
     and size > 0
     and address + size <= 1 << 64
     and @has_room(address, size)
 }
 
-// Whether an error is true of a mapping.
+// Whether an error is true of a mapping. Being detached comes ahead of any other reason.
 pub spec fn Device.is_reason(
   self,
   error: MapError,
@@ -124,11 +125,13 @@ pub spec fn Device.is_reason(
   buffers: [Buffer],
 ) -> Bool {
   size = total_size(buffers)
+  if @is_detached { return error == :detached }
   match error {
     :outside_memory(index) => buffers.get(index) is some(buffer) and not buffer.is_inside(memory)
     :empty => size == 0
     :past_last_address => address + size > 1 << 64
     :address_in_use => not @has_room(address, size)
+    :detached => false
   }
 }
 
@@ -241,7 +244,11 @@ pub spec fn Device.is_fault(
     and fault.offset < fault.size == size
     and @permits(direction, address, fault.offset)
     and not permits(byte, direction)
-    and (byte is none) == (fault.reason == :not_mapped)
+    and match fault.reason {
+      :not_mapped => not @is_detached and byte is none
+      :not_permitted => not @is_detached and byte is not none
+      :detached => @is_detached and fault.offset == 0
+    }
 }
 
 pub spec fn Device.fault_log(self) -> FaultLog { @faults }

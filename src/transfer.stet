@@ -16,7 +16,8 @@ import ./translation { Direction, Run, page_size }
 // A device that moves more than this at once is taken to be working through its mapping in order.
 const max_plain_size = page_size / 2
 
-pub type FaultReason = not_mapped | not_permitted
+// A detached device has nothing mapped, so this module finds `not_mapped`, and Device changes that.
+pub type FaultReason = not_mapped | not_permitted | detached
 
 // Why a transfer can't go ahead, and how far into it the first bad byte is.
 pub data Stray { reason: FaultReason, offset: Size }
@@ -44,7 +45,8 @@ spec fn FaultReason.is_true_of(
 ) -> Bool {
   is_mapped = place_of(space, loans, :read, address) != :forbidden
     or place_of(space, loans, :write, address) != :forbidden
-  place_of(space, loans, direction, address) == :forbidden and is_mapped == (self == :not_permitted)
+  place_of(space, loans, direction, address) == :forbidden
+    and self == if is_mapped { :not_permitted } else { :not_mapped }
 }
 
 pub inline fn read(

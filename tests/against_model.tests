@@ -17,11 +17,17 @@ type Trial {
   gate: Gatekeeper,
   model: Model,
   ids: List<DeviceId>,
+  attached: List<Int> = [0, 1],
   live: List<Mapping> = [],
   targets: List<Mapping> = [],
   transfers: Int = 0,
   faults: Int = 0,
   taken_back: Int = 0,
+}
+
+// The number of a device, which is usually one that's still attached.
+fn Trial.device(edit self) -> Int {
+  if @rng.below(8) == 0 { @rng.below(@ids.size) } else { @attached[@rng.below(2)] }
 }
 
 // A number below a page's size, which is often at an edge.
@@ -46,7 +52,7 @@ fn Trial.map(edit self) {
     }
   }
 
-  device = @rng.below(2)
+  device = @device()
   address = first_pages[@rng.below(first_pages.size)] * page_size + u64(@offset())
   @lend(device, address, buffers, Access.all[@rng.below(3)])
 }
@@ -68,7 +74,7 @@ fn Trial.lend(edit self, device: Int, address: u64, buffers: [Buffer], access: A
 // Aims at a mapping that may have ended or be another device's, and sometimes misses its edge.
 fn Trial.transfer(edit self, direction: Direction) {
   target = @rng.choice(if @rng.below(4) == 0 { @targets } else { @live }) else return
-  id = if @rng.below(8) == 0 { @ids[@rng.below(2)] } else { target.device }
+  id = if @rng.below(8) == 0 { @ids[@device()] } else { target.device }
   from = [-1, 0, 0, @rng.below(target.size), @rng.below(target.size)][@rng.below(5)]
   left = target.size - from
   size = [left + 1, left, left, @rng.below(left), min(left, 70)][@rng.below(5)]
@@ -153,6 +159,16 @@ fn Trial.reset(edit self, device: Int) {
   @take_back(@model.list(device), @gate.reset(@ids[device]))
 }
 
+// A new device takes the place of the one that's detached, which keeps acting now and then.
+fn Trial.detach(edit self, device: Int) {
+  @take_back(@model.list(device), @gate.detach(@ids[device]))
+  @model.detached.add(device)
+  if @attached.find(device) is some(place) {
+    @attached[place] = @ids.size
+    @ids.push(@gate.attach())
+  }
+}
+
 // The package has ended these entries, and the model is to end the loans at these indexes.
 fn Trial.take_back(edit self, indexes: [Int], ended: [Holding]) {
   expect ended == @holdings(indexes)
@@ -195,8 +211,11 @@ fn run_trial(seed: u64, steps: Int) -> Trial {
       6..=8 => trial.transfer(:write)
       9 => trial.write_as_owner()
       10 => trial.sync(trial.rng.below(trial.live.size))
-      11 if trial.rng.below(4) == 0 => trial.reset(trial.rng.below(2))
-      11 => trial.reclaim()
+      11 => match trial.rng.below(8) {
+        0 => trial.reset(trial.device())
+        1 => trial.detach(trial.device())
+        else => trial.reclaim()
+      }
       else => trial.unmap(trial.rng.below(trial.live.size))
     }
 
@@ -223,7 +242,7 @@ test "a long run agrees with the model, and has plenty of good and stray transfe
   set_time_limit(120s)
   trial = run_trial(1, 2000)
   expect trial.transfers > 200 and trial.faults > 200 and trial.targets.size > 100
-  expect trial.taken_back > 50
+  expect trial.taken_back > 50 and trial.model.detached.size > 5
 }
 
 // Moves the bytes of the mapping at an address, up to `limit` and a page at a time, and unmaps it.

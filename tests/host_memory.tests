@@ -44,3 +44,23 @@ test "no shape of mapping allocates more in later rounds" {
 
   expect in_many == 1000 * in_one
 }
+
+// A copy allocates room for all that the original has in its lists.
+fn bytes_in(gate: Gatekeeper) -> Int {
+  var copies = List<Gatekeeper>()
+  sim.bytes_allocated(() => copies.push(gate))
+}
+
+test "a detached device holds no more than a new one" {
+  var (gate, nic) = machine()
+  when_new = bytes_in(gate)
+  for i in 0..1000 {
+    buffer = [span(100, 1500), whole_page(1), span(100, 2 * page_size)][i % 3]
+    _ = gate.map(nic, u64(i) << 30, [buffer], :read_write)
+  }
+
+  _ = gate.reset(nic)
+  expect bytes_in(gate) > when_new
+  _ = gate.detach(nic)
+  expect bytes_in(gate) == when_new
+}

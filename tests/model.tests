@@ -27,7 +27,7 @@ pub fn Loan.buffers(self) -> List<Buffer> {
   buffers
 }
 
-pub data Model { memory: List<u8>, loans: List<Loan> = [] }
+pub data Model { memory: List<u8>, loans: List<Loan> = [], detached: Set<Int> = Set() }
 
 // Returns why the mapping is refused, or else adds it at the end of `loans`.
 pub fn Model.map(
@@ -37,6 +37,7 @@ pub fn Model.map(
   buffers: [Buffer],
   access: Access,
 ) -> MapError? {
+  if @detached.has(device) { return :detached }
   var bytes = List<LentByte>()
   for index, buffer in buffers {
     end = buffer.address + buffer.size
@@ -130,6 +131,7 @@ pub fn Model.objection(
   start: u64,
   size: Int,
 ) -> (Int, FaultReason)? {
+  if size > 0 and @detached.has(device) { return (0, :detached) }
   forbidding = if direction == :read { Access.write_only } else { :read_only }
   for offset in 0..size {
     (index, _) = @find(device, i128(start) + offset) else return (offset, :not_mapped)

@@ -1,5 +1,5 @@
 // Ending loans without the mappings that they were made with.
-import gatekeeper { Access, Fault, NotMapped, page_size }
+import gatekeeper { Access, Fault, FaultLog, MapError, NotMapped, page_size }
 import ./helpers { mappings_of, seen_by, span, two_devices, whole_page }
 
 test "reclaiming one byte ends the whole of its mapping, and leaves a neighbor's alone" {
@@ -96,4 +96,57 @@ test "a reset keeps the count of dropped faults, and the limit" {
   gate.device_write(nic, 0, "x") catch _ {}
   log = gate.take_faults(nic)
   expect log.records.size == 1 and log.dropped == 2
+}
+
+test "a detached device is gone for good, but its faults are still recorded" {
+  var (gate, _, _) = two_devices()
+  card = gate.attach(max_faults: 1)
+  header = gate.map(card, 0x8000, [span(100, 6)], :read_write)
+  gate.device_write(card, 0x8000, "HEADER")
+  expect mappings_of(gate.detach(card)) == [header]
+  expect gate.memory()[100..106] == "HEADER".bytes
+
+  fault = Fault {
+    device: card,
+    direction: :write,
+    address: 0x8000,
+    size: 5,
+    offset: 0,
+    reason: :detached,
+  }
+
+  var failures = List<Fault>()
+  gate.device_write(card, 0x8000, "stray") catch failure { failures.push(failure) }
+  expect failures == [fault]
+  expect "{fault}" == "device 2 tried to write 5 bytes at 0x8000, but it has been detached"
+  expect seen_by(edit gate, card, 0, 1) fails Fault { offset: 0, reason: :detached, .. }
+  gate.device_write(card, 0x8000, "")
+
+  expect gate.map(card, 0x8000, [whole_page(3)], :read_write) fails :detached
+  expect gate.map(card, 0x8000, [], :read_write) fails :detached
+  expect gate.map(card, 0x8000, [span(100, 6)], :read_write) fails :detached
+  expect gate.map(card, 0x8000, [span(-1, 6)], :read_write) fails :detached
+  expect "{MapError.detached}" == "the device has been detached"
+  expect not gate.is_page_lent(3)
+  expect gate.unmap(header) fails NotMapped {}
+  expect gate.sync(header) fails NotMapped {}
+  expect gate.take_faults(card) == FaultLog { records: [fault], dropped: 1 }
+
+  expect gate.list(card).is_empty() and gate.reset(card).is_empty() and gate.detach(card).is_empty()
+  expect gate.map(card, 0x8000, [whole_page(3)], :read_write) fails :detached
+  expect gate.attach().number == 3
+}
+
+test "detaching keeps the faults from before" {
+  var (gate, _, _) = two_devices()
+  card = gate.attach(max_faults: 1)
+  for _ in 0..2 {
+    gate.device_write(card, 0, "x") catch _ {}
+  }
+
+  _ = gate.detach(card)
+
+  gate.device_write(card, 0, "x") catch _ {}
+  log = gate.take_faults(card)
+  expect log.records.map(fault => fault.reason) == [:not_mapped] and log.dropped == 2
 }

@@ -94,7 +94,7 @@ proof fn stray_is_fault(
     address,
     size,
     offset: stray.offset,
-    reason: stray.reason,
+    reason: if device.is_detached { :detached } else { stray.reason },
   }
 
   claim device.is_fault(fault, direction, address, size)
