@@ -1,0 +1,81 @@
+// Times the calls that find and take back mappings, with 200,000 of them live.
+import gatekeeper { Buffer, DeviceId, Gatekeeper, page_size }
+
+const count = 200_000
+
+data Wrong { what: Text }
+
+fn ensure(holds: Bool, what: Str) {
+  if not holds { fail Wrong { what } }
+}
+
+fn timed<T, E>(name: Str, call: fn() -> T fails E) -> T fails E | Wrong {
+  start = Clock.monotonic()
+  answer = call()
+  took = Clock.monotonic() - start
+  Console.print("{name}: {took.ms()} ms")
+  ensure(took < 1s, "{name} took {took}")
+  answer
+}
+
+fn take_back_small_buffers() {
+  var gate = Gatekeeper.new(16)
+  nic = gate.attach()
+  for i in reverse 0..count {
+    _ = gate.map(
+      nic,
+      u64(i * page_size),
+      [Buffer { address: 16 * (i % 256), size: 16 }],
+      :read_write,
+    )
+  }
+
+  listed = timed("list", () => gate.list(nic))
+  ensure(listed.size == count, "the list has the wrong size")
+  for i, entry in listed {
+    ensure(entry.mapping.address == u64(i * page_size), "the list is out of order")
+  }
+
+  timed("reclaim a free page a million times", () => {
+    for _ in 0..1_000_000 {
+      ensure(gate.reclaim(page_size, page_size).is_empty(), "a free page has a holder")
+    }
+  })
+
+  ensure(timed("holders", () => gate.holders(0, page_size)) == listed, "page 0 has other holders")
+  ensure(timed("reclaim", () => gate.reclaim(0, 1)).size == 782, "reclaim ended the wrong number")
+  ensure(timed("detach", () => gate.detach(nic)).size == 199_218, "detach ended the wrong number")
+  ensure(not gate.is_page_lent(0), "page 0 is still lent")
+}
+
+// The mappings are of every shape and in no order, and each has something to copy back.
+fn lend_scattered(edit gate: Gatekeeper, ids: [DeviceId]) {
+  shapes = [
+    Buffer { address: 100, size: 1500 },
+    Buffer { address: page_size, size: 8 * page_size },
+    Buffer { address: page_size - 100, size: page_size + 200 },
+  ]
+
+  for i in 0..count {
+    id = ids[i % ids.size]
+    mapping = gate.map(id, u64(i * 7919 % count) << 16, [shapes[i % 3]], :read_write)
+    gate.device_write(id, mapping.address, "data")
+  }
+}
+
+fn take_back_every_shape() {
+  var gate = Gatekeeper.new(16)
+  ids = List.filled_by(1000, _ => gate.attach())
+  lend_scattered(edit gate, ids[..1])
+  ensure(timed("reset", () => gate.reset(ids[0])).size == count, "reset ended the wrong number")
+
+  lend_scattered(edit gate, ids)
+  ended = timed("reclaim all from 1,000 devices", () => gate.reclaim(0, 16 * page_size))
+  ensure(ended.size == count, "reclaim ended the wrong number")
+  for page in 0..16 { ensure(not gate.is_page_lent(page), "a page is still lent") }
+}
+
+fn main() {
+  take_back_small_buffers()
+  take_back_every_shape()
+}
