@@ -6,7 +6,9 @@
 
 pub module
 
-import ./src/device { Device }
+part src/proofs/gatekeeper
+
+import ./src/device { Device, are_in_order, is_listed }
 import ./src/ledger { Snapshot }
 import ./src/memory { Memory, have_byte, max_memory_size, total_partial_size, total_size }
 import ./src/transfer
@@ -55,6 +57,13 @@ pub type Gatekeeper { ram: Memory, devices: List<Device> }
     }
   }
 
+  // Only `detach` detaches a device, and nothing brings it back.
+  claim every pub method except [memory, detach] {
+    every number, before in old @devices {
+      @devices.get(number) is some(now) and now.is_detached == before.is_detached
+    }
+  }
+
   // A fault record is kept until it's taken.
   claim every pub method except [memory, device_read, device_write, take_faults] {
     every number, before in old @devices {
@@ -83,6 +92,7 @@ pub fn Gatekeeper.attach(edit self, max_faults: Size? = 1024) -> DeviceId {
   claim @devices.size == result.number + 1
     and identical(@devices[..result.number], (old @devices)[..])
   claim every address: i128 { @device(result).byte_at(address) is none }
+  claim not @device(result).is_detached
   claim @device(result).has_no_faults() and @device(result).fault_limit() == max_faults
 
   attached = Device.new(@devices.size, max_faults)
@@ -188,6 +198,16 @@ pub fn Gatekeeper.sync(edit self, mapping: Mapping) fails NotMapped {
 
 // Returns a device's live mappings, in order of address.
 pub fn Gatekeeper.list(self, id: DeviceId) -> List<Holding> {
+  claim terminates
+  claim @is_list_of(result, id)
+
+  prove every mapping: Mapping {
+    @device(id).has(mapping)
+      == @device(id).lends(mapping, Buffer { address: 0, size: @ram.bytes.size })
+  } by {
+    device.mapping_lends_memory(@device(id), mapping, @ram.bytes)
+  }
+
   @devices[id.number].holders(Buffer { address: 0, size: @ram.bytes.size })
 }
 
@@ -195,12 +215,33 @@ pub fn Gatekeeper.list(self, id: DeviceId) -> List<Holding> {
 // in order of device number and then of address. If any page of the range is lent, this looks at
 // every mapping, and otherwise at none.
 pub fn Gatekeeper.holders(self, start: Int, size: Int) -> List<Holding> fails OutsideMemory {
+  claim terminates
+  claim succeeds == Buffer { address: start, size }.is_inside(@memory())
+  claim if succeeds { @are_holders_of(result, Buffer { address: start, size }) }
+
   range = Buffer { address: start, size }
   if not @ram.contains(range) { fail OutsideMemory {} }
-  if not @ram.has_lent_page_in(range) { return [] }
+  if not @ram.has_lent_page_in(range) {
+    proof unlent_range_has_no_holders(self, range)
+    return []
+  }
 
   var found = List<Holding>()
-  for each in @devices { found.append(each.holders(range)) }
+  for number, each in @devices {
+    invariant are_in_order(found)
+    invariant every entry in found {
+      entry.mapping.device.number < number
+        and @is_described_by(entry)
+        and @lends(entry.mapping, range)
+    }
+
+    invariant every mapping: Mapping {
+      if mapping.device.number < number and @lends(mapping, range) { is_listed(found, mapping) }
+    }
+
+    found.append(each.holders(range))
+  }
+
   found
 }
 
@@ -208,30 +249,65 @@ pub fn Gatekeeper.holders(self, start: Int, size: Int) -> List<Holding> fails Ou
 // same as unmapping each in that order, so the later one's value is kept if two have written the
 // same bounced byte.
 pub fn Gatekeeper.reclaim(edit self, start: Int, size: Int) -> List<Holding> fails OutsideMemory {
+  claim terminates
+
+  spec range = Buffer { address: start, size }
+  claim succeeds == range.is_inside((old self).memory())
+  claim if succeeds {
+    (old self).are_holders_of(result, range) and @has_taken_back(old self, result)
+  } else {
+    identical(self, old self)
+  }
+
+  // No device has a way to the range, or a stand-in that could be copied back to it.
+  claim if succeeds {
+    every each in @devices { each.has_nothing_in(range) }
+  }
+
   found = @holders(start, size)
   @unmap_all(found)
+  proof reclaimed_range_is_out_of_reach(old self, self, found, range)
   found
 }
 
 // Unmaps each of a device's mappings in order of address, and returns what `list` would have. The
 // device stays attached, and keeps its faults.
 pub fn Gatekeeper.reset(edit self, id: DeviceId) -> List<Holding> {
+  claim terminates
+  claim (old self).is_list_of(result, id) and @has_taken_back(old self, result)
+  claim @device(id).has_nothing() and @others_are_unchanged(old self, id)
+
   found = @list(id)
   @unmap_all(found)
+  proof reset_device_has_nothing(old self, self, found, id)
   found
 }
 
 // Resets a device, which is then gone for good. Nothing more can be lent to it, and its number is
 // never used again. Its transfers are still faults, whose records can be taken.
 pub fn Gatekeeper.detach(edit self, id: DeviceId) -> List<Holding> {
+  claim terminates
+  claim (old self).is_list_of(result, id) and @has_taken_back(old self, result)
+  claim @device(id).has_nothing() and @others_are_unchanged(old self, id)
+  claim @device(id).is_detached
+
   found = @reset(id)
   @devices[id.number].detach()
   found
 }
 
 fn Gatekeeper.unmap_all(edit self, entries: [Holding]) {
-  for entry in entries {
+  proved require are_in_order(entries) and every entry in entries { @has(entry.mapping) }
+  claim @has_taken_back(old self, entries) and @has_only_lost_mappings(old self, entries)
+
+  for index, entry in entries {
+    invariant @has_taken_back(old self, entries[..index])
+    invariant @has_only_lost_mappings(old self, entries[..index])
+
+    spec earlier = self
+    prove @has(entry.mapping)
     @unmap(entry.mapping) catch _ { panic("the entries are live, and each is listed once") }
+    proof one_more_is_taken_back(old self, earlier, self, entries, index)
   }
 }
 
@@ -343,5 +419,89 @@ spec fn Gatekeeper.snapshot(self, id: DeviceId) -> Snapshot { @device(id).snapsh
 spec fn Gatekeeper.others_are_unchanged(self, before: Gatekeeper, id: DeviceId) -> Bool {
   @devices.size == before.devices.size and every number, other in @devices {
     number == id.number or identical(other, before.devices[number])
+  }
+}
+
+spec fn Gatekeeper.has(self, mapping: Mapping) -> Bool {
+  @devices.get(mapping.device.number) is some(holder) and holder.has(mapping)
+}
+
+spec fn Gatekeeper.lends(self, mapping: Mapping, range: Buffer) -> Bool {
+  @devices.get(mapping.device.number) is some(holder) and holder.lends(mapping, range)
+}
+
+spec fn Gatekeeper.is_described_by(self, entry: Holding) -> Bool {
+  @devices.get(entry.mapping.device.number) is some(holder) and holder.is_described_by(entry)
+}
+
+// Whether these are all of a device's mappings, in order.
+spec fn Gatekeeper.is_list_of(self, entries: [Holding], id: DeviceId) -> Bool {
+  are_in_order(entries)
+    and (every entry in entries { @is_described_by(entry) and entry.mapping.device == id })
+    and every mapping: Mapping {
+      if @has(mapping) and mapping.device == id { is_listed(entries, mapping) }
+    }
+}
+
+// Whether these are all of the mappings that have a byte of a range, in order.
+spec fn Gatekeeper.are_holders_of(self, entries: [Holding], range: Buffer) -> Bool {
+  are_in_order(entries)
+    and (every entry in entries { @is_described_by(entry) and @lends(entry.mapping, range) })
+    and every mapping: Mapping {
+      if @lends(mapping, range) { is_listed(entries, mapping) }
+    }
+}
+
+// Whether just these mappings have ended, as if each had been unmapped in turn.
+spec fn Gatekeeper.has_taken_back(self, before: Gatekeeper, entries: [Holding]) -> Bool {
+  @devices.size == before.devices.size
+    and @has_ended_just(before, entries)
+    and @has_lost_bytes_of(before, entries)
+    and before.is_copied_back(entries, @ram.bytes)
+}
+
+spec fn Gatekeeper.has_ended_just(self, before: Gatekeeper, entries: [Holding]) -> Bool {
+  (every entry in entries { @device(entry.mapping.device).has_ended(entry.mapping) })
+    and every mapping: Mapping {
+      @has(mapping) == (before.has(mapping) and not is_listed(entries, mapping))
+    }
+}
+
+spec fn Gatekeeper.has_lost_bytes_of(self, before: Gatekeeper, entries: [Holding]) -> Bool {
+  every number, now in @devices {
+    before.devices.get(number) is some(was) and now.has_lost_bytes_of(was, entries)
+  }
+}
+
+// Whether memory has gained what was written to these mappings' stand-ins, and nothing else. If
+// several have written a byte, it has the last one's value.
+spec fn Gatekeeper.is_copied_back(self, entries: [Holding], after: [u8]) -> Bool {
+  after.size == @ram.bytes.size and every at, value in after {
+    if @last_writer(entries, at) is some(mapping) {
+      @owes(mapping, at, value)
+    } else {
+      value == @ram.bytes[at]
+    }
+  }
+}
+
+spec fn Gatekeeper.last_writer(self, entries: [Holding], at: Int) -> Mapping? {
+  last = try entries.last()
+  if any value: u8 { @owes(last.mapping, at, value) } { return last.mapping }
+  @last_writer(entries[..entries.size - 1], at)
+}
+
+spec fn Gatekeeper.owes(self, mapping: Mapping, at: Int, value: u8) -> Bool {
+  @devices.get(mapping.device.number) is some(holder) and holder.owes(mapping, at, value)
+}
+
+// Whether each device has kept all but its mappings, and those without an entry are untouched.
+spec fn Gatekeeper.has_only_lost_mappings(self, before: Gatekeeper, entries: [Holding]) -> Bool {
+  every number, was in before.devices {
+    @devices.get(number) is some(now)
+      and now.keeps_ended(was)
+      and now.has_same_faults(was)
+      and now.is_detached == was.is_detached
+      and (identical(now, was) or any entry in entries { entry.mapping.device.number == number })
   }
 }

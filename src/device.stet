@@ -7,11 +7,12 @@ import ./entry { Entry, vacant }
 import ./ledger { Snapshot, have_same_terms, is_allowed, is_lent, is_on_loan, own_the_blocks }
 import ./lent_byte { LentByte, owes, permits }
 import ./loan {
-  Loan, count_follows_homes, long_shape_of, shape_is_copied_back, whole_pages_are_in_place,
+  Loan, buffers_have_the_homes, count_follows_homes, held_page_is_counted, long_shape_of,
+  shape_is_copied_back, whole_pages_are_in_place,
 }
 import ./memory {
-  Buffer, Memory, addresses_are_the_bytes, addresses_of, are_well_formed, have_byte, is_in_page,
-  is_in_whole_page, total_partial_size, total_size,
+  Buffer, Memory, addresses_are_the_bytes, addresses_of, are_joined, are_well_formed, have_byte,
+  is_in_page, is_in_whole_page, total_partial_size, total_size,
 }
 import ./short_loan { ShortLoan }
 import ./transfer { FaultReason, Stray }
@@ -108,6 +109,12 @@ pub type Device {
 }
   claim every held in @loans {
     if held is some(loan) { loan.serial < @next_serial }
+  }
+
+  claim every held in @loans {
+    if held is some(loan) {
+      loan.shape.size() > 0 and Size.of(loan.shape.size()) is not none
+    }
   }
 
   claim every slot in @free_slots { slot < @loans.size and @loans[slot] is none }
@@ -444,8 +451,13 @@ pub fn Device.sync(edit self, edit memory: Memory, mapping: Mapping) fails NotMa
   proof ledger.one_loan_changes(old @loans, old @pool, @loans, @pool, mapping.slot)
 }
 
-// Gives up all of the device's room, which has to be free of mappings.
+// Starts again as a new device, to give the host back all of the room that mappings took.
 pub fn Device.detach(edit self) {
+  proved require @has_nothing()
+  claim @is_detached and @has_nothing() and @id == old @id
+  claim every page: Int { @loans_on(page) == (old self).loans_on(page) }
+
+  proof empty_device_has_no_loans(self)
   self = Device {
     id: @id,
     next_serial: @next_serial,
@@ -457,8 +469,26 @@ pub fn Device.detach(edit self) {
 
 // The live mappings that have a byte in this range of memory, in order of address.
 pub fn Device.holders(self, range: Buffer) -> List<Holding> {
+  claim are_in_order(result)
+  claim every entry in result { @is_described_by(entry) and @lends(entry.mapping, range) }
+  claim every mapping: Mapping {
+    if @lends(mapping, range) { is_listed(result, mapping) }
+  }
+
   var found = List<Holding>()
   for slot, held in @loans {
+    invariant every entry in found {
+      entry.mapping.slot < slot and @is_described_by(entry) and @lends(entry.mapping, range)
+    }
+
+    invariant every i in 0..found.size {
+      every j in 0..i { found[i].mapping.address != found[j].mapping.address }
+    }
+
+    invariant every mapping: Mapping {
+      if mapping.slot < slot and @lends(mapping, range) { is_listed(found, mapping) }
+    }
+
     if held is some(loan) and loan.shape.overlaps(range) { found.push(@holding(slot, loan)) }
   }
 
@@ -467,6 +497,10 @@ pub fn Device.holders(self, range: Buffer) -> List<Holding> {
 }
 
 fn Device.holding(self, slot: Size, loan: Loan) -> Holding {
+  proved require identical(@loan_in(slot), loan)
+  claim result.mapping.slot == slot and @is_described_by(result)
+
+  proof ledger.loan_has_its_bytes(@loans, @pool, slot)
   (address, size) = loan.range()
   bounced_size = loan.shape.bounced_size()
   Holding {

@@ -14,6 +14,18 @@ pub spec fn Device.has_none_of(self, start: Int, size: Int) -> Bool {
   every address in start..start + size { @byte_at(address) is none }
 }
 
+// Whether no address at all is mapped.
+pub spec fn Device.has_nothing(self) -> Bool {
+  every address: i128 { @byte_at(address) is none }
+}
+
+// Whether none of the device's addresses stands for a byte in this range of memory.
+pub spec fn Device.has_nothing_in(self, range: Buffer) -> Bool {
+  every address: i128 {
+    if @byte_at(address) is some(byte) { not range.has(byte.home) }
+  }
+}
+
 // Whether the device's addresses stand for what they did, apart from these.
 pub spec fn Device.is_same_outside(self, before: Device, start: Int, size: Int) -> Bool {
   every address: i128 {
@@ -186,6 +198,61 @@ pub spec fn Device.has_only_ended(self, before: Device, mapping: Mapping) -> Boo
 // Whether the device has no more slots than before, or else has a live mapping in every one.
 spec fn Device.adds_no_needless_slot(self, before: Device) -> Bool {
   @loans.size <= before.loans.size or every held in @loans { held is not none }
+}
+
+// The entries that describe mappings.
+
+// Whether an entry is of a live mapping, and says what each of its addresses stands for.
+pub spec fn Device.is_described_by(self, entry: Holding) -> Bool {
+  @has(entry.mapping) and are_joined(entry.buffers) and @has_bytes_of(entry)
+}
+
+spec fn Device.has_bytes_of(self, entry: Holding) -> Bool {
+  opaque
+  homes = addresses_of(entry.buffers)
+  start = entry.mapping.address
+  homes.size == entry.mapping.size and every address in start..start + homes.size {
+    @byte_at(address) is some(byte)
+      and byte.home == homes[address - start]
+      and byte.access == entry.access
+  }
+}
+
+// Whether the device has a mapping, and one of its buffers has a byte in this range of memory.
+pub spec fn Device.lends(self, mapping: Mapping, range: Buffer) -> Bool {
+  @has(mapping) and @loan_in(mapping.slot) is some(loan) and loan.shape.has_part_of(range)
+}
+
+// Whether an entry has this mapping's device and address, as no other live mapping does.
+pub spec fn is_listed(entries: [Holding], mapping: Mapping) -> Bool {
+  any entry in entries {
+    entry.mapping.device == mapping.device and entry.mapping.address == mapping.address
+  }
+}
+
+pub spec fn Mapping.covers(self, address: Int) -> Bool { @address <= address < @address + @size }
+
+// Whether the device's addresses stand for what they did, except that those of its entries lead
+// nowhere.
+pub spec fn Device.has_lost_bytes_of(self, before: Device, entries: [Holding]) -> Bool {
+  every address: i128 {
+    is_lost = any entry in entries {
+      entry.mapping.device == @id and entry.mapping.covers(address)
+    }
+
+    @byte_at(address) == if is_lost { none } else { before.byte_at(address) }
+  }
+}
+
+// Whether the entries are in order of device number and then of address, with none repeated.
+pub spec fn are_in_order(entries: [Holding]) -> Bool {
+  every i in 0..entries.size {
+    every j in 0..i { entries[j].mapping.is_before(entries[i].mapping) }
+  }
+}
+
+spec fn Mapping.is_before(self, other: Mapping) -> Bool {
+  @device.number < other.device.number or (@device == other.device and @address < other.address)
 }
 
 // What memory is on loan, going by the buffers and the page table.

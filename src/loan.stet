@@ -5,9 +5,9 @@ import ./bounce { BouncePool, no_block }
 import ./entry { Entry, vacant }
 import ./lent_byte { LentByte, StandIn, after_write, lands_on, owes }
 import ./memory {
-  Buffer, Change, Memory, addresses_of, are_well_formed, count_on, have_byte, have_whole,
-  is_in_page, is_in_whole_page, counted_pages_have_bytes, join_neighbors, total_partial_size,
-  total_size,
+  Buffer, Change, Memory, addresses_of, are_joined, are_well_formed, count_on, have_byte,
+  have_whole, is_in_page, is_in_whole_page, counted_pages_have_bytes, join_neighbors,
+  total_partial_size, total_size,
 }
 import ./mixed_loan { MixedLoan }
 import ./short_loan { ShortLoan }
@@ -100,6 +100,10 @@ pub spec fn Shape.has(self, at: Int) -> Bool {
     :aligned(pages) => have_page_with(pages, at)
     :mixed(mixed) => have_byte(mixed.buffers, at)
   }
+}
+
+pub spec fn Shape.has_part_of(self, range: Buffer) -> Bool {
+  any at in range.address..range.address + range.size { @has(at) }
 }
 
 pub spec fn Shape.is_inside(self, memory: [u8]) -> Bool {
@@ -297,6 +301,8 @@ pub inline fn Loan.has_range(self, address: u64, size: Size) -> Bool {
 
 // The device's address for the first byte, and how many bytes there are.
 pub fn Loan.range(self) -> (u64, Size) {
+  claim result.0 == @address() and result.1 == @shape.size()
+
   (start, size): (Int, Int) = match @shape {
     :short(short) => (short.start, short.size())
     :aligned(pages) => (0, pages.size * page_size)
@@ -308,6 +314,8 @@ pub fn Loan.range(self) -> (u64, Size) {
 
 // Whether one of the buffers has a byte in this range of memory.
 pub fn Shape.overlaps(self, range: Buffer) -> Bool {
+  claim result == @has_part_of(range)
+
   match self {
     :short(short) => short.buffers().any(buffer => buffer.overlaps(range))
     :aligned(pages) => pages.any(page => whole_page(page).overlaps(range))
@@ -319,6 +327,8 @@ fn whole_page(page: u32) -> Buffer { Buffer { address: Int(page) * page_size, si
 
 // The buffers in order, with the empty ones left out and neighbors joined.
 pub fn Shape.buffers(self) -> List<Buffer> {
+  claim are_joined(result) and @has_homes(addresses_of(result))
+
   match self {
     :short(short) => join_neighbors(short.buffers())
     :aligned(pages) => buffers_of(pages)
@@ -327,14 +337,23 @@ pub fn Shape.buffers(self) -> List<Buffer> {
 }
 
 fn buffers_of(pages: [u32]) -> List<Buffer> {
+  claim are_joined(result) and addresses_of(result).size == pages.size * page_size
+  claim every offset, at in addresses_of(result) { at == byte_in(pages, offset) }
+
   var buffers = List<Buffer>()
-  for page in pages {
+  for index, page in pages {
+    invariant are_joined(buffers) and addresses_of(buffers).size == index * page_size
+    invariant every offset, at in addresses_of(buffers) { at == byte_in(pages, offset) }
+
+    spec earlier = addresses_of(buffers)
     buffer = whole_page(page)
     if edit buffers.last() is some(last) and last.end() == buffer.address {
       last.size += page_size
     } else {
       buffers.push(buffer)
     }
+
+    prove addresses_of(buffers) == earlier + range_list(buffer.address, buffer.address + page_size)
   }
 
   buffers

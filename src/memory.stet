@@ -18,6 +18,13 @@ pub fn Buffer.end(self) -> Int { @address + @size }
 
 // Whether the two have a byte in common.
 pub fn Buffer.overlaps(self, other: Buffer) -> Bool {
+  claim result == any at: Int { @has(at) and other.has(at) }
+
+  spec first = max(@address, other.address)
+  prove if first < min(@address + @size, other.address + other.size) {
+    @has(first) and other.has(first)
+  }
+
   max(@address, other.address) < min(@end(), other.end())
 }
 
@@ -142,7 +149,9 @@ pub fn Memory.is_lent(self, page: Int) -> Bool {
 
 // Whether a range has a byte in any page that's lent.
 pub fn Memory.has_lent_page_in(self, range: Buffer) -> Bool {
-  if range.size == 0 { return false }
+  claim result == any page: Int { range.touches(page) and @loans_on(page) > 0 }
+
+  if range.size <= 0 { return false }
   @counts[range.address / page_size..range.end().ceil_div(page_size)].any(count => count > 0)
 }
 

@@ -2,8 +2,8 @@
 import ./bounce { BouncePool, no_block }
 import ./layout { Bounced, Plan, are_remnants, has_whole_pages_in_place, lay_out }
 import ./memory {
-  Buffer, addresses_of, are_well_formed, have_byte, have_whole, join_neighbors, total_partial_size,
-  total_size,
+  Buffer, addresses_of, are_joined, are_well_formed, have_byte, have_whole, join_neighbors,
+  total_partial_size, total_size,
 }
 import ./translation { Access, Offset, Run, Translation, page_size, place_in }
 
@@ -23,6 +23,7 @@ pub type MixedLoan {
   claim @plan.homes == addresses_of(@buffers) and @plan.positions.size == @bounced_size
   claim @plan.start == @start and @plan.homes.size == @size
   claim are_well_formed(@buffers) and 0 <= @plan.block and Size.of(@plan.block_end()) is not none
+  claim are_joined(@buffers)
   claim 0 <= @plan.start < page_size and @plan.start < @plan.end()
   claim @translations.size == @plan.end().ceil_div(page_size)
   claim @plan.is_met_by(@translations) and @plan.is_copied_by(@bounced)

@@ -210,6 +210,10 @@ pub fn ShortLoan.size(self) -> Size { Int(@first.size) + @second.size }
 
 // The second is empty if the loan has only one.
 pub fn ShortLoan.buffers(self) -> [Buffer; 2] {
+  claim every at: Int { have_byte(result, at) == @has(at) }
+  claim addresses_of(result).size == @size()
+  claim every offset, home in addresses_of(result) { home == @home_of(offset) }
+
   [
     Buffer { address: @first.address(), size: @first.size },
     Buffer { address: @second.address(), size: @second.size },

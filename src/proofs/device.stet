@@ -105,3 +105,85 @@ proof fn stray_is_fault(
   ledger.place_is_lent_byte(device.space, device.loans, device.pool, :read, address + stray.offset)
   ledger.place_is_lent_byte(device.space, device.loans, device.pool, :write, address + stray.offset)
 }
+
+// No two of a device's mappings share an address.
+pub proof fn mappings_are_apart(device: Device, a: Mapping, b: Mapping) {
+  require device.has(a) and device.has(b)
+  claim a.size > 0
+  claim if a.address == b.address {
+    a.size == b.size
+  } else {
+    a.address + a.size <= b.address or b.address + b.size <= a.address
+  }
+
+  claim (a.address == b.address) == (a.slot == b.slot)
+
+  ledger.byte_is_in_one_loan(device.loans, device.pool, a.slot, max(a.address, b.address))
+  ledger.byte_is_in_one_loan(device.loans, device.pool, b.slot, max(a.address, b.address))
+}
+
+pub proof fn mapping_lends_memory(device: Device, mapping: Mapping, memory: [u8]) {
+  require device.is_within(memory)
+  claim device.has(mapping) == device.lends(mapping, Buffer { address: 0, size: memory.size })
+
+  if device.loan_in(mapping.slot) is some(loan) {
+    // Any of its bytes would do, but `is_within` only covers those whose addresses fit an Int.
+    at = if loan.shape is :mixed(mixed) { mixed.buffers[0].address } else { loan.shape.home_of(0) }
+    prove loan.shape.has(at)
+    prove device.holds(at, :read) or device.holds(at, :write)
+    prove 0 <= at < memory.size
+  }
+}
+
+pub proof fn lent_range_has_a_counted_page(device: Device, mapping: Mapping, range: Buffer) {
+  require device.lends(mapping, range)
+  require range.address >= 0
+  claim any page: Int { range.touches(page) and device.loans_on(page) > 0 }
+
+  if device.loan_in(mapping.slot) is some(loan) {
+    prove every at in range.address..range.address + range.size {
+      if loan.shape.has(at) {
+        range.touches(at / page_size) and device.loans_on(at / page_size) > 0
+      }
+    } by {
+      held_page_is_counted(loan.shape, at)
+    }
+  }
+}
+
+// Each mapped address belongs to a mapping, which has the byte that it stands for.
+pub proof fn byte_has_a_mapping(device: Device, address: Int, range: Buffer) {
+  claim if device.byte_at(address) is some(byte) {
+    any mapping: Mapping {
+      device.has(mapping)
+        and mapping.covers(address)
+        and (not range.has(byte.home) or device.lends(mapping, range))
+    }
+  }
+
+  slot = ledger.slot_of(device.loans, address)
+  ledger.byte_is_in_one_loan(device.loans, device.pool, slot, address)
+  if device.byte_at(address) is some(byte) and device.loan_in(slot) is some(loan) {
+    buffers_have_the_homes(loan.shape, byte.home)
+    mapping = Mapping {
+      device: device.id,
+      address: u64(loan.address()),
+      size: loan.shape.size(),
+      bounced_size: 0,
+      slot,
+      serial: loan.serial,
+    }
+
+    prove device.has(mapping) and mapping.covers(address)
+    prove not range.has(byte.home) or device.lends(mapping, range)
+  }
+}
+
+proof fn empty_device_has_no_loans(device: Device) {
+  require device.has_nothing()
+  claim every slot, held in device.loans { held is none } by {
+    if held is some(loan) {
+      ledger.byte_is_in_one_loan(device.loans, device.pool, slot, loan.address())
+    }
+  }
+}

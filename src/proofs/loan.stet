@@ -79,3 +79,27 @@ pub proof fn shape_is_copied_back(loan: Loan, pool: BouncePool, before: [u8], af
     }
   }
 }
+
+// A loan's buffers have just the bytes that its addresses stand for.
+pub proof fn buffers_have_the_homes(shape: Shape, at: Int) {
+  claim shape.has(at) == any offset in 0..shape.size() { shape.home_of(offset) == at }
+
+  if shape is :short(short) {
+    short_loan.buffers_have_the_homes(short, at)
+  } else if shape is :aligned(pages) {
+    prove every index, page in pages {
+      if is_in_page(at, page) {
+        shape.home_of(index * page_size + at - page * page_size) == at
+      }
+    }
+  } else if shape is :mixed(mixed) {
+    memory.buffers_have_their_addresses(mixed.buffers, at)
+  }
+}
+
+pub proof fn held_page_is_counted(shape: Shape, at: Int) {
+  claim if shape.has(at) { shape.count_on(at.floor_div(page_size)) > 0 }
+
+  buffers_have_the_homes(shape, at)
+  count_follows_homes(shape, at.floor_div(page_size))
+}

@@ -54,3 +54,16 @@ pub proof fn whole_pages_of_one(buffers: [Buffer], index: Int) {
     prove end == addresses.size or addresses[end] != buffer.address + buffer.size
   }
 }
+
+pub proof fn buffers_have_their_addresses(buffers: [Buffer], at: Int) {
+  require are_well_formed(buffers)
+  claim have_byte(buffers, at) == addresses_of(buffers).has(at)
+
+  if buffers.last() is some(last) {
+    rest = buffers[..buffers.size - 1]
+    buffers_have_their_addresses(rest, at)
+    if last.has(at) {
+      prove addresses_of(buffers)[addresses_of(rest).size + at - last.address] == at
+    }
+  }
+}

@@ -18,3 +18,11 @@ proof fn pieces_are_inside(short: ShortLoan, memory: [u8]) {
   prove short.first.size == 0 or short.has(short.first.end() - 1)
   prove short.second.size == 0 or short.has(short.second.end() - 1)
 }
+
+pub proof fn buffers_have_the_homes(short: ShortLoan, at: Int) {
+  claim short.has(at) == any offset in 0..short.size() { short.home_of(offset) == at }
+
+  prove not short.first.buffer().has(at) or short.home_of(at - short.first.address()) == at
+  prove not short.second.buffer().has(at)
+    or short.home_of(short.first.size + at - short.second.address()) == at
+}
