@@ -40,6 +40,7 @@ OutsideMemory is Shown {
 pub type Gatekeeper { ram: Memory, devices: List<Device> }
   claim every number, each in @devices { each.id.number == number }
   claim @ram.bytes.size <= max_memory_size and every each in @devices { each.is_within(@ram.bytes) }
+  claim @ram.counts_every_page()
   claim every page: Int {
     @ram.loans_on(page) == @devices.sum(each => each.loans_on(page))
   }
@@ -199,6 +200,7 @@ pub fn Gatekeeper.sync(edit self, mapping: Mapping) fails NotMapped {
 // Returns a device's live mappings, in order of address.
 pub fn Gatekeeper.list(self, id: DeviceId) -> List<Holding> {
   claim terminates
+  claim never panics except [Gatekeeper.list]  // The only check that's left is of the DeviceId.
   claim @is_list_of(result, id)
 
   prove every mapping: Mapping {
@@ -216,6 +218,7 @@ pub fn Gatekeeper.list(self, id: DeviceId) -> List<Holding> {
 // every mapping, and otherwise at none.
 pub fn Gatekeeper.holders(self, start: Int, size: Int) -> List<Holding> fails OutsideMemory {
   claim terminates
+  claim never panics
   claim succeeds == Buffer { address: start, size }.is_inside(@memory())
   claim if succeeds { @are_holders_of(result, Buffer { address: start, size }) }
 
@@ -250,6 +253,7 @@ pub fn Gatekeeper.holders(self, start: Int, size: Int) -> List<Holding> fails Ou
 // same bounced byte.
 pub fn Gatekeeper.reclaim(edit self, start: Int, size: Int) -> List<Holding> fails OutsideMemory {
   claim terminates
+  claim never panics except [Gatekeeper.unmap]  // Its only check is of the DeviceId.
 
   spec range = Buffer { address: start, size }
   claim succeeds == range.is_inside((old self).memory())
@@ -274,6 +278,7 @@ pub fn Gatekeeper.reclaim(edit self, start: Int, size: Int) -> List<Holding> fai
 // device stays attached, and keeps its faults.
 pub fn Gatekeeper.reset(edit self, id: DeviceId) -> List<Holding> {
   claim terminates
+  claim never panics except [Gatekeeper.list, Gatekeeper.unmap]  // They check the DeviceId.
   claim (old self).is_list_of(result, id) and @has_taken_back(old self, result)
   claim @device(id).has_nothing() and @others_are_unchanged(old self, id)
 
@@ -287,6 +292,7 @@ pub fn Gatekeeper.reset(edit self, id: DeviceId) -> List<Holding> {
 // never used again. Its transfers are still faults, whose records can be taken.
 pub fn Gatekeeper.detach(edit self, id: DeviceId) -> List<Holding> {
   claim terminates
+  claim never panics except [Gatekeeper.list, Gatekeeper.unmap]  // They check the DeviceId.
   claim (old self).is_list_of(result, id) and @has_taken_back(old self, result)
   claim @device(id).has_nothing() and @others_are_unchanged(old self, id)
   claim @device(id).is_detached
@@ -298,6 +304,7 @@ pub fn Gatekeeper.detach(edit self, id: DeviceId) -> List<Holding> {
 
 fn Gatekeeper.unmap_all(edit self, entries: [Holding]) {
   proved require are_in_order(entries) and every entry in entries { @has(entry.mapping) }
+  claim never panics except [Gatekeeper.unmap]  // Its only check is of the DeviceId.
   claim @has_taken_back(old self, entries) and @has_only_lost_mappings(old self, entries)
 
   for index, entry in entries {

@@ -12,7 +12,7 @@ import ./loan {
 }
 import ./memory {
   Buffer, Memory, addresses_are_the_bytes, addresses_of, are_joined, are_well_formed, have_byte,
-  is_in_page, is_in_whole_page, total_partial_size, total_size,
+  is_in_page, is_in_whole_page, max_memory_size, total_partial_size, total_size,
 }
 import ./short_loan { ShortLoan }
 import ./transfer { FaultReason, Stray }
@@ -469,6 +469,8 @@ pub fn Device.detach(edit self) {
 
 // The live mappings that have a byte in this range of memory, in order of address.
 pub fn Device.holders(self, range: Buffer) -> List<Holding> {
+  proved require range.address >= 0 and 0 <= range.size <= max_memory_size - range.address
+  claim never panics
   claim are_in_order(result)
   claim every entry in result { @is_described_by(entry) and @lends(entry.mapping, range) }
   claim every mapping: Mapping {

@@ -314,6 +314,8 @@ pub fn Loan.range(self) -> (u64, Size) {
 
 // Whether one of the buffers has a byte in this range of memory.
 pub fn Shape.overlaps(self, range: Buffer) -> Bool {
+  proved require range.address >= 0 and 0 <= range.size <= Int.max_value() - range.address
+  claim never panics
   claim result == @has_part_of(range)
 
   match self {

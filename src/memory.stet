@@ -118,6 +118,8 @@ pub spec fn Memory.loans_on(self, page: Int) -> Int {
   if 0 <= page < @counts.size { @counts[page] + @excess[page] } else { 0 }
 }
 
+pub spec fn Memory.counts_every_page(self) -> Bool { @counts.size * page_size == @bytes.size }
+
 pub fn Memory.new(pages: PageCount) -> Memory {
   Memory {
     bytes: zeros(pages * page_size),

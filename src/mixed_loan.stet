@@ -24,6 +24,7 @@ pub type MixedLoan {
   claim @plan.start == @start and @plan.homes.size == @size
   claim are_well_formed(@buffers) and 0 <= @plan.block and Size.of(@plan.block_end()) is not none
   claim are_joined(@buffers)
+  claim every buffer in @buffers { buffer.address + buffer.size <= Int.max_value() }
   claim 0 <= @plan.start < page_size and @plan.start < @plan.end()
   claim @translations.size == @plan.end().ceil_div(page_size)
   claim @plan.is_met_by(@translations) and @plan.is_copied_by(@bounced)
