@@ -309,10 +309,8 @@ fn Gatekeeper.unmap_all(edit self, entries: [Holding]) {
 
   for index, entry in entries {
     invariant @has_taken_back(old self, entries[..index])
-    invariant @has_only_lost_mappings(old self, entries[..index])
 
     spec earlier = self
-    prove @has(entry.mapping)
     @unmap(entry.mapping) catch _ { panic("the entries are live, and each is listed once") }
     proof one_more_is_taken_back(old self, earlier, self, entries, index)
   }

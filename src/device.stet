@@ -533,6 +533,7 @@ pub fn Device.read(edit self, memory: Memory, address: u64, edit into: [u8]) fai
 
   claim @faults.total() == (old @faults).total() + Int(fails)
 
+  // The transfer goes by the page table, and the claims by what was lent.
   proof ledger.allowed_is_permitted(@space, @loans, @pool, :read, address, into.size)
   transfer.read(edit @space, @loans, memory.bytes, @pool, address, edit into) catch stray {
     proof stray_is_fault(old self, stray, :read, address, into.size)

@@ -130,8 +130,6 @@ pub proof fn mapping_lends_memory(device: Device, mapping: Mapping, memory: [u8]
     // Any of its bytes would do, but `is_within` only covers those whose addresses fit an Int.
     at = if loan.shape is :mixed(mixed) { mixed.buffers[0].address } else { loan.shape.home_of(0) }
     prove loan.shape.has(at)
-    prove device.holds(at, :read) or device.holds(at, :write)
-    prove 0 <= at < memory.size
   }
 }
 

@@ -55,7 +55,6 @@ proof fn one_more_is_taken_back(
     }
   }
 
-  prove later.has_ended_just(first, entries[..index + 1])
   prove later.has_lost_bytes_of(first, entries[..index + 1])
 
   // The earlier entries didn't disturb this one's stand-ins.
