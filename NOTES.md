@@ -49,6 +49,8 @@ None.
 - An empty range is inside memory if it starts anywhere from 0 to the memory's size.
 - Each transfer of a detached device, unless it's empty, has the reason `:detached`, wherever it's
   aimed. Records from before the detach keep their reasons, and still count towards the limit.
+- If a range has any page that's lent, `holders` and `reclaim` look at every mapping, even if none
+  has a byte of the range itself.
 - A reset device keeps its spare room for later mappings, as it would after unmapping each one.
 - A fault doesn't disable the device, and each stray transfer fails with its own fault, even if
   there's no room for its record.
@@ -65,6 +67,6 @@ None.
   limits what it costs the host:
   - The page table's hash has no secret, and addresses can be chosen to collide in it. 50,000
     mappings that are 1,134,903,170 × 256 KiB apart take over 4 s in all, where 256 KiB apart they
-    take 13 ms.
+    take 13 ms. Ending them is slowed too, by `unmap` or by taking them back.
   - A mapping's size has no limit, and it may list the same memory any number of times. If that
     comes to 2^63 bytes, `map` panics, and far smaller ones can use up the host's memory.

@@ -40,12 +40,17 @@ fn main() {
 | `map(device, address, buffers, access)` | Lends buffers as `:read_only`, `:write_only` or `:read_write`, or fails with a `MapError`. Nothing has to be aligned. |
 | `sync(mapping)` | Brings the bounced bytes up to date, in both directions. |
 | `unmap(mapping)` | Clears the device's translations, copies back what it wrote, and hands the pages back. |
+| `list(device)` | Returns the device's live mappings in order of address. Each entry is a `Holding`, with the `mapping`, its `access` and its `buffers`. |
+| `holders(start, size)` | Returns an entry for each mapping that has a byte of that range of memory, in order of device number and then of address, or fails with `OutsideMemory`. |
+| `reclaim(start, size)` | Unmaps each of those in that order, whole, and returns their entries. |
+| `reset(device)` | Unmaps each of the device's mappings in order, and returns their entries. The device stays attached, and keeps its faults. |
+| `detach(device)` | Resets the device, and frees all that it had but its fault records. Nothing can be mapped to it again, and its transfers are faults. |
 | `device_read(device, address, edit into)`, `device_write(device, address, bytes)` | Makes a transfer as the device, or fails with a `Fault` and moves nothing. |
 | `take_faults(device)` | Returns the device's fault records and how many were dropped, and clears both. |
 | `is_page_lent(page)`, `bounce_pages_in_use(device)` | Say what's still on loan. |
 
-Bounced bytes cross only at `map`, `sync` and `unmap`. So call `sync` or `unmap` before you read
-what a device wrote, and `sync` after you change a buffer that it will read.
+Bounced bytes cross only at `map` and `sync`, and when their mapping ends. So call `sync` or `unmap`
+before you read what a device wrote, and `sync` after you change a buffer that it will read.
 
 By default a device keeps at most 1,024 fault records. The earliest are kept, later ones are counted
 as dropped, and taking the records makes room again. Give `attach` any other `max_faults`, or
@@ -56,6 +61,45 @@ Whoever holds the `Gatekeeper` can use all of memory, so give a device's code on
 make its transfers, as demo/main.stet does:
 
     stet build demo/main.stet -o tmp/demo && tmp/demo
+
+## Recovering from a hung device
+A driver needs no record of its own of what it has lent. `reset` takes everything back, and its
+entries say what to lend again once the device has restarted, or what to free.
+
+```stet
+import local/gatekeeper { Buffer, Gatekeeper }
+
+fn main() {
+  var gate = Gatekeeper.new(16)
+  nic = gate.attach()
+  _ = gate.map(nic, 0x8000, [Buffer { address: 100, size: 6 }], :write_only)
+  gate.device_write(nic, 0x8000, "HEA")  // The card hangs partway through a packet.
+
+  // What it wrote is copied back, and it can reach nothing more.
+  ended = gate.reset(nic)
+  Console.print(gate.memory()[100..103].utf8_lossy())
+
+  // The old mappings are refused from now on, so use the ones that `map` returns, or `list`.
+  for entry in ended {
+    _ = gate.map(nic, entry.mapping.address, entry.buffers, entry.access)
+  }
+
+  // If the card hangs again or is unplugged, give it up for good.
+  for entry in gate.detach(nic) {
+    for buffer in entry.buffers {
+      Console.print("{buffer.size} bytes at {buffer.address} are back")
+    }
+  }
+
+  gate.device_write(nic, 0x8000, "stray") catch fault { Console.print("{fault}") }
+}
+```
+
+    HEA
+    6 bytes at 100 are back
+    device 0 tried to write 5 bytes at 0x8000, but it has been detached
+
+Another device may have been lent the same bytes, so call `reclaim` on memory before you reuse it.
 
 ## Speed
 bench/load.stet has a network card, a disk and an accelerator share 1 GiB of memory, and make 57
@@ -77,6 +121,18 @@ pages, and for one or two buffers that come to less than a page.
 | Read or write 64 bytes, with a remembered translation | 7 ns |
 | Write 1 MiB (a plain copy takes 44 µs) | 48 µs |
 
+These are from test/many_mappings.stet, with 200,000 live mappings. `holders` and `reclaim` look at
+no mapping if none of the range's pages is lent. If one is, they look at the buffers of every
+mapping, since an index would slow `map` and `unmap`. Larger mappings take longer: with 1 MiB in
+each of the 200,000, `list` takes 0.25 s and `detach` 0.9 s.
+
+| Job | Time |
+|-|-:|
+| Reclaim a page that isn't lent | 6 ns |
+| Reclaim a byte that 782 of the mappings have | 2 ms |
+| List them, or detach their device, if they're of 16 bytes | 25 ms |
+| Reset a device whose mappings are of every shape, and have been written to | 160 ms |
+
 A memory of up to 2 GiB is claimed from the host when it's made, which takes 0.2 s for each GiB, so
 that it gets huge pages. A larger one is claimed as it's used, and is slower to reach. The host
 still has to agree to its whole size, and `Gatekeeper.new` stops the program if it doesn't. By
@@ -88,9 +144,9 @@ for, byte by byte, in words that src/device_terms.stet, src/lent_byte.stet and `
 src/ledger.stet define. So they cover bounced bytes as well as those that are mapped in place.
 
 - **Starting.** A new memory is all zeros.
-- **Mapping.** `map` accepts every valid mapping: its buffers are in memory and have a byte, it
-  doesn't run past the last address, and it shares no device page with another. Any other is refused
-  for a reason that's true of it, and changes nothing.
+- **Mapping.** `map` accepts every valid mapping: its device isn't detached, its buffers are in
+  memory and have a byte, it doesn't run past the last address, and it shares no device page with
+  another. Any other is refused for a reason that's true of it, and changes nothing.
 - The buffers then appear end to end at the chosen address, with the given access and with what
   they hold. No other address, and no other device, is affected.
 - Whole, aligned pages are mapped in place, and every other byte is bounced.
@@ -106,8 +162,8 @@ src/ledger.stet define. So they cover bounced bytes as well as those that are ma
 - **Copying back.** What a device wrote to a mapping's bounced bytes reaches its buffers at the next
   `sync` or `unmap`. Those change no other byte of memory, so a buffer only gets what was written
   during its own loan, and gets that once.
-- **Handing back.** A mapping lasts until it's unmapped. Its addresses then lead nowhere, and it's
-  refused by every later `sync` or `unmap`.
+- **Handing back.** A mapping lasts until it's unmapped or taken back. Its addresses then lead
+  nowhere, and it's refused by every later `sync` or `unmap`.
 - A device's list of mappings never has more slots than the most mappings that it has had at once.
   That nothing else piles up in the host's memory is only tested.
 - `sync` and `unmap` never act on a mapping whose device number, address or size differs from that
@@ -116,10 +172,25 @@ src/ledger.stet define. So they cover bounced bytes as well as those that are ma
 - A device never remembers a translation that its page table has lost, and once `is_page_lent` is
   false, no device remembers a translation to that page. Within `unmap`, the mapping's translations
   are cleared before anything is handed back.
+- **Listing.** `list` gives each of a device's live mappings once, in order, and no other. `holders`
+  does the same for those that have a byte of the range. An entry has its mapping's access, and its
+  buffers are the bytes that the mapping's addresses stand for, in order. None is empty, and none
+  starts where the one before it ends.
+- `holders` and `reclaim` refuse just the ranges that aren't inside memory, and then change nothing.
+- **Taking back.** `reclaim`, `reset` and `detach` return what `holders` or `list` would have, and
+  end just those mappings. Memory gains what was written to their bounced bytes and nothing else,
+  and the later entry's value wins. Other mappings, and every device's faults and limit, are as they
+  were.
+- After `reclaim`, no address of any device stands for a byte of the range, in place or bounced. So
+  by the rules above, nothing can read it, write it or copy back to it until it's mapped again.
+- After `reset` or `detach`, the device has nothing mapped. A detached device stays detached, and
+  never has a mapping again. `:detached` is the reason for each of its refusals and faults, and for
+  no other device's, and its number isn't used again.
 - **The bounce pool.** Its blocks never overlap. Each one that's in use belongs to one mapping, and
   is released at its `unmap` with no marks of writing left.
-- **Ending.** No call loops forever. No transfer, `sync` or `unmap` can panic, unless it names a
-  device that this `Gatekeeper` doesn't have, or the count of dropped faults reaches 2^63.
+- **Ending.** No call loops forever. No transfer can panic, and nor can `sync`, `unmap`, `list`,
+  `holders`, `reclaim`, `reset` or `detach`, unless it names a device that this `Gatekeeper` doesn't
+  have, or the count of dropped faults reaches 2^63.
 
 ### Where the proofs stop
 - Apart from those under Ending, the claims are about calls that return. None covers a call's time,
@@ -139,7 +210,11 @@ src/ledger.stet define. So they cover bounced bytes as well as those that are ma
 - `map` doesn't panic, short of buffers that add up to far more than a host could map (see
   NOTES.md). Its indexes and sums are checked at run time.
 - `max_faults` is 1,024 if it's left out.
-- Which reason a refusal gives, if several are true.
+- Which reason a refusal gives, if several are true and the device isn't detached.
+- An entry's mapping has the same `bounced_size` as the original.
+- A detached device holds no more of the host's memory than a new one, apart from its faults.
+- With 200,000 live mappings, listing or taking them back takes under a second, and so does
+  reclaiming a page that isn't lent a million times.
 - Which value a bounced byte gets, if a mapping lists it twice and the device writes both. That it
   gets one of them is proved.
 - The counts in `bounce_pages_in_use` and `Mapping.bounced_size`. That the second is no more than
