@@ -21,6 +21,9 @@ None.
 11. A device that has been reset holds nothing until it's lent more, and a detached one never holds
     anything again.
 12. `list` and `holders` give every mapping that they should, and no other.
+13. A mapping keeps its address and its buffers for as long as it lives, whatever access it's given.
+14. Setting one mapping's access leaves every other mapping as it was, even one that has the same
+    bytes.
 
 ## Other rules
 - A device's addresses have 64 bits. A range may end at the last one, and never wraps around to 0.
@@ -44,8 +47,13 @@ None.
 - One mapping may list a byte twice. If it's bounced both times and the device writes both, the one
   at the later address is kept. If one is bounced and the other in place, the bounced one is kept,
   whichever was written last.
-- Syncing or unmapping a mapping that has ended fails with `NotMapped`, even if its address has been
-  mapped again. Whatever its cause, `NotMapped` says "the device has no such mapping".
+- Setting a mapping's access changes no byte of memory, and loses none that the device wrote. Those
+  are copied back at the next sync or when the mapping ends, even if it's read only by then.
+- When a write-only mapping becomes readable, the bounced bytes that its device hasn't written since
+  the last sync get what the buffers hold at that moment. No other change of access copies anything.
+- Syncing, unmapping or setting the access of a mapping that has ended fails with `NotMapped`, even
+  if its address has been mapped again. Whatever its cause, `NotMapped` says "the device has no such
+  mapping".
 - An empty range is inside memory if it starts anywhere from 0 to the memory's size.
 - Each transfer of a detached device, unless it's empty, has the reason `:detached`, wherever it's
   aimed. Records from before the detach keep their reasons, and still count towards the limit.
