@@ -315,12 +315,7 @@ fn Device.map_long(
 
   serial = @next_serial
   @next_serial += 1
-  loan = Loan {
-    serial,
-    first_page,
-    access,
-    shape: long_shape_of(pieces, size, start, access, edit @pool),
-  }
+  loan = Loan { serial, first_page, access, shape: long_shape_of(pieces, size, start, edit @pool) }
 
   loan.copy_in(memory.bytes, edit @pool)
   loan.count(edit memory, :lend)

@@ -4,7 +4,7 @@ import ./memory {
   Buffer, addresses_of, are_joined, are_well_formed, is_in_whole_page, total_partial_size,
   total_size,
 }
-import ./translation { Access, Offset, Place, Translation, page_size, place_in }
+import ./translation { Offset, Place, Translation, page_size, place_in }
 
 // Part of a buffer, and the position of its stand-in in the bounce pool.
 pub data Bounced { address: Size, size: Size, at: Size }
@@ -108,7 +108,7 @@ spec fn Layout.position(self) -> Int { @entries.size * page_size + @open.end }
 spec fn Layout.place_at(self, position: Int) -> Place { place_in(@entries + [@open], position) }
 
 // The open entry has room, and any stand-ins that it has were the last to be given out. Only the
-// first entry can start late, and all have the same access.
+// first entry can start late.
 spec fn Layout.is_orderly(self) -> Bool {
   @open.start <= @open.end < page_size
     and (@entries.is_empty() or @open.start == 0)
@@ -116,14 +116,11 @@ spec fn Layout.is_orderly(self) -> Bool {
     and @open.tail_start == page_size
     and (@open.end == max(@open.start, @open.lead_end)
       or @open.bounce_at + @open.end - max(@open.start, @open.lead_end) == @next_at)
-    and every entry in @entries { entry.access == @open.access and entry.has_whole_lead() }
+    and every entry in @entries { entry.has_whole_lead() }
 }
 
 spec fn Layout.has_advanced(self, before: Layout, size: Int) -> Bool {
-  @is_orderly()
-    and @position() == before.position() + size
-    and @open.access == before.open.access
-    and @open.start <= before.open.start
+  @is_orderly() and @position() == before.position() + size and @open.start <= before.open.start
 }
 
 spec fn Layout.follows_plan(self) -> Bool {
@@ -142,11 +139,11 @@ spec fn Plan.has_gained(self, before: Plan, start: Int, end: Int) -> Bool {
 
 // The first byte goes at `start` in the first page, and the stand-ins go end to end from `block`.
 // The buffers have to be in memory.
-pub fn lay_out(buffers: [Buffer], start: Offset, access: Access, block: Size) -> Layout {
+pub fn lay_out(buffers: [Buffer], start: Offset, block: Size) -> Layout {
   require start < page_size
   proved require are_well_formed(buffers) and total_size(buffers) > 0
   claim result.entries.size == (start + total_size(buffers)).ceil_div(page_size)
-  claim every entry in result.entries { entry.access == access and entry.has_whole_lead() }
+  claim every entry in result.entries { entry.has_whole_lead() }
   claim every page: Int {
     if result.reaches(page) { memory.have_whole(buffers, page) }
   }
@@ -166,14 +163,14 @@ pub fn lay_out(buffers: [Buffer], start: Offset, access: Access, block: Size) ->
   }
 
   var layout = Layout {
-    open: Translation { access, start, end: start },
+    open: Translation { start, end: start },
     next_at: block,
     plan: proof_only(Plan { start, block }),
   }
 
   layout.entries.reserve(buffers.size + 1)
   for index, buffer in buffers {
-    invariant layout.is_orderly() and layout.open.access == access and layout.open.start <= start
+    invariant layout.is_orderly() and layout.open.start <= start
     invariant layout.position() == start + total_size(buffers[..index])
     invariant layout.next_at == block + layout.bounced_size() and layout.follows_plan()
 
@@ -295,18 +292,12 @@ fn Layout.add_whole_pages(edit self, first: Size, end: Size) {
     Plan { ..@plan, homes: @plan.homes + range_list(first * page_size, end * page_size) }
   )
 
-  access = @open.access
   shift = @open.end
   if shift == 0 {
     for page in first..end {
       invariant @has_added_in_place(old self, first, page)
 
-      @entries.push(Translation {
-        access,
-        end: page_size,
-        lead_end: page_size,
-        lead_page: u32(page),
-      })
+      @entries.push(Translation { end: page_size, lead_end: page_size, lead_page: u32(page) })
     }
 
     return
@@ -317,7 +308,7 @@ fn Layout.add_whole_pages(edit self, first: Size, end: Size) {
     invariant @has_added_in_place(old self, first, page) and @open.end == shift
 
     @entries.push(Translation { ..@open, end: page_size, tail_start: shift, tail_page: u32(page) })
-    @open = Translation { access, end: shift, lead_end: shift, lead_page: u32(page) }
+    @open = Translation { end: shift, lead_end: shift, lead_page: u32(page) }
   }
 }
 
@@ -334,5 +325,5 @@ spec fn Layout.has_added_in_place(self, before: Layout, first: Int, end: Int) ->
 
 fn Layout.close_entry(edit self) {
   @entries.push(@open)
-  @open = Translation { access: @open.access }
+  @open = Translation {}
 }

@@ -1,15 +1,13 @@
 fn layout_of(start: Offset, pieces: [(Int, Int)]) -> Layout {
   buffers = pieces.map(((address, size)) => Buffer { address, size })
-  lay_out(buffers, start, :read_write, 0)
+  lay_out(buffers, start, 0)
 }
-
-const blank = Translation { access: :read_write }
 
 test "aligned pages get an entry each, and nothing is bounced" {
   layout = layout_of(0, [(5 * page_size, 2 * page_size), (page_size, page_size)])
   expect layout.bounced.is_empty()
   expect layout.entries == [u32(5), 6, 1].map(lead_page => {
-    Translation { ..blank, end: page_size, lead_end: page_size, lead_page }
+    Translation { end: page_size, lead_end: page_size, lead_page }
   })
 }
 
@@ -21,9 +19,9 @@ test "only the two ends of an unaligned buffer are bounced" {
   ]
 
   expect layout.entries == [
-    Translation { ..blank, start: 4000, end: page_size },
-    Translation { ..blank, end: page_size, lead_end: page_size, lead_page: 1 },
-    Translation { ..blank, end: 10, bounce_at: 96 },
+    Translation { start: 4000, end: page_size },
+    Translation { end: page_size, lead_end: page_size, lead_page: 1 },
+    Translation { end: 10, bounce_at: 96 },
   ]
 }
 
@@ -31,9 +29,8 @@ test "whole pages stay in place when small buffers push them off a boundary" {
   layout = layout_of(0, [(10, 100), (3 * page_size, page_size), (500, 7), (page_size, page_size)])
   expect layout.bounced.map(piece => (piece.address, piece.size)) == [(10, 100), (500, 7)]
   expect layout.entries == [
-    Translation { ..blank, end: page_size, tail_start: 100, tail_page: 3 },
+    Translation { end: page_size, tail_start: 100, tail_page: 3 },
     Translation {
-      ..blank,
       end: page_size,
       lead_end: 100,
       lead_page: 3,
@@ -41,7 +38,7 @@ test "whole pages stay in place when small buffers push them off a boundary" {
       tail_start: 107,
       tail_page: 1,
     },
-    Translation { ..blank, end: 107, lead_end: 107, lead_page: 1 },
+    Translation { end: 107, lead_end: 107, lead_page: 1 },
   ]
 }
 

@@ -22,13 +22,7 @@ pub data Loan { serial: Int, first_page: Size, access: Access, shape: Shape }
 
 // The shape of a mapping that isn't short. The buffers have to be in memory, and to have `size`
 // bytes between them, which can't be none.
-pub fn long_shape_of(
-  buffers: [Buffer],
-  size: Size,
-  start: Offset,
-  access: Access,
-  edit pool: BouncePool,
-) -> Shape {
+pub fn long_shape_of(buffers: [Buffer], size: Size, start: Offset, edit pool: BouncePool) -> Shape {
   proved require are_well_formed(buffers) and size == total_size(buffers) > 0
   claim every at: Int { result.has(at) == have_byte(buffers, at) }
   claim result.device_pages() == (start + size).ceil_div(page_size)
@@ -41,7 +35,7 @@ pub fn long_shape_of(
   proof memory.addresses_are_the_bytes(buffers)
   if start > 0
       or buffers.any(buffer => buffer.address % page_size != 0 or buffer.size % page_size != 0) {
-    return :mixed(Box.of(MixedLoan.new(buffers, size, start, access, edit pool)))
+    return :mixed(Box.of(MixedLoan.new(buffers, size, start, edit pool)))
   }
 
   :aligned(pages_of(buffers, size))

@@ -5,7 +5,7 @@ import ./memory {
   Buffer, addresses_of, are_joined, are_well_formed, have_byte, have_whole, join_neighbors,
   total_partial_size, total_size,
 }
-import ./translation { Access, Offset, Run, Translation, page_size, place_in }
+import ./translation { Offset, Run, Translation, page_size, place_in }
 
 // The first byte is at `start` in the device's first page, and `translations` has an item for each
 // of the device's pages.
@@ -95,7 +95,6 @@ pub fn MixedLoan.new(
   pieces: [Buffer],
   size: Size,
   start: Offset,
-  access: Access,
   edit pool: BouncePool,
 ) -> MixedLoan {
   proved require are_well_formed(pieces) and size == total_size(pieces) > 0
@@ -112,7 +111,7 @@ pub fn MixedLoan.new(
   bounced_size = buffers.sum(buffer => buffer.bounced_size())
   prove bounced_size == total_partial_size(buffers)  // So the layout fills the block exactly.
   block = if bounced_size > 0 { pool.allocate(bounced_size) } else { 0 }
-  layout = lay_out(buffers, start, access, block)
+  layout = lay_out(buffers, start, block)
   MixedLoan {
     start,
     size,

@@ -29,7 +29,6 @@ pub table allows(access: Access, direction: Direction) -> Bool {
 //
 // An aligned page is all lead. Only the offsets in start..end are mapped.
 pub data Translation {
-  access: Access,
   start: Offset = 0,
   end: Offset = 0,
   lead_end: Offset = 0,
