@@ -193,6 +193,19 @@ pub fn BouncePool.fill(edit self, at: Size, bytes: [u8]) {
   @bytes[at..at + bytes.size].copy_from(bytes)
 }
 
+// The same, but it leaves the bytes that the device has written and that have yet to be collected.
+pub fn BouncePool.fill_unwritten(edit self, at: Size, bytes: [u8]) {
+  proved require at + bytes.size <= @contents().size
+
+  end = at + bytes.size
+  var start = skip_bits(@written, at, end, u64.max_value())
+  while start < end {
+    stop = skip_bits(@written, start, end, 0)
+    @fill(start, bytes[start - at..stop - at])
+    start = skip_bits(@written, stop, end, u64.max_value())
+  }
+}
+
 pub fn BouncePool.read(self, at: Size, edit into: [u8]) {
   require at + into.size <= @bytes.size
   claim never panics

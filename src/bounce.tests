@@ -42,6 +42,21 @@ test "only what the device wrote is collected, and only once" {
   expect buffer == "--------".bytes
 }
 
+test "filling in around what the device wrote loses none of it, and marks nothing more" {
+  var pool = BouncePool.new(), buffer = copy "........".bytes
+  _ = pool.allocate(512)
+  pool.fill(59, "<oldbytes>")
+  (offset, size) = each((0, 0), (0, 3), (3, 2), (5, 3), (0, 8))
+  pool.write(60 + offset, List.filled(size, u8('W')))
+  pool.fill_unwritten(60, "abcdefgh")
+
+  var expected = copy "<abcdefgh>".bytes
+  expected[1 + offset..][..size].fill('W')
+  expect pool.bytes[59..69] == expected
+  pool.collect(60, edit buffer)
+  expect buffer == expected[1..9].map(byte => if byte == 'W' { byte } else { '.' })
+}
+
 type Step = write(u8, u8) | collect(u8, u8)
 
 test "it agrees with a list of the bytes that are waiting" (steps: List<Step>) {
