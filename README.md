@@ -39,6 +39,7 @@ fn main() {
 | `attach(max_faults = 1024)` | Adds a device, which can't reach anything yet. |
 | `map(device, address, buffers, access)` | Lends buffers as `:read_only`, `:write_only` or `:read_write`, or fails with a `MapError`. Nothing has to be aligned. |
 | `sync(mapping)` | Brings the bounced bytes up to date, in both directions. |
+| `set_access(mapping, access)` | Gives the whole mapping another access. It's still the same mapping, so every copy of it stays usable. |
 | `unmap(mapping)` | Clears the device's translations, copies back what it wrote, and hands the pages back. |
 | `list(device)` | Returns the device's live mappings in order of address. Each entry is a `Holding`, with the `mapping`, its `access` and its `buffers`. |
 | `holders(start, size)` | Returns an entry for each mapping that has a byte of that range of memory, in order of device number and then of address, or fails with `OutsideMemory`. |

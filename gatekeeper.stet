@@ -152,7 +152,7 @@ pub fn Gatekeeper.map(
 pub fn Gatekeeper.unmap(edit self, mapping: Mapping) fails NotMapped {
   claim terminates
   claim never panics except [Gatekeeper.unmap]  // The only check that's left is of the DeviceId.
-  claim (old self).device(mapping.device).may_have_made((old self).memory(), @memory())
+  claim (old self).device(mapping.device).may_have_copied_back((old self).memory(), @memory())
   claim @others_are_unchanged(old self, mapping.device)
   claim if succeeds {
     @device(mapping.device).has_only_ended((old self).device(mapping.device), mapping)
@@ -180,7 +180,7 @@ pub fn Gatekeeper.unmap(edit self, mapping: Mapping) fails NotMapped {
 pub fn Gatekeeper.sync(edit self, mapping: Mapping) fails NotMapped {
   claim terminates
   claim never panics except [Gatekeeper.sync]  // The only check that's left is of the DeviceId.
-  claim (old self).device(mapping.device).may_have_made((old self).memory(), @memory())
+  claim (old self).device(mapping.device).may_have_copied_back((old self).memory(), @memory())
   claim @others_are_unchanged(old self, mapping.device)
 
   spec before = (old self).device(mapping.device)
@@ -195,6 +195,13 @@ pub fn Gatekeeper.sync(edit self, mapping: Mapping) fails NotMapped {
   claim if fails { identical(self, old self) }
 
   @devices[mapping.device.number].sync(edit @ram, mapping)
+}
+
+// Gives the whole of a mapping another access, and changes no byte of memory. What the device has
+// written is still copied back later, even if the mapping is read only by then. If it was write
+// only, the device's other bounced bytes get what the buffers hold now.
+pub fn Gatekeeper.set_access(edit self, mapping: Mapping, access: Access) fails NotMapped {
+  @devices[mapping.device.number].set_access(@ram, mapping, access)
 }
 
 // Returns a device's live mappings, in order of address.

@@ -272,8 +272,8 @@ inline fn Device.map_short(
 
   serial = @next_serial
   @next_serial += 1
-  @loans[slot] = Loan { serial, first_page, access, shape: :short(short) }
-  spec added = Loan { serial, first_page, access, shape: :short(short) }
+  @loans[slot] = Loan.new(serial, first_page, access, :short(short))
+  spec added = Loan.new(serial, first_page, access, :short(short))
   proof ledger.adding_keeps_on_loan(old @space, old @loans, @space, @loans, slot, added)
   if allows(access, :read) { short.copy_in(memory.bytes, edit @pool) }
   proof ledger.one_loan_changes(old @loans, old @pool, @loans, @pool, slot)
@@ -315,8 +315,7 @@ fn Device.map_long(
 
   serial = @next_serial
   @next_serial += 1
-  loan = Loan { serial, first_page, access, shape: long_shape_of(pieces, size, start, edit @pool) }
-
+  loan = Loan.new(serial, first_page, access, long_shape_of(pieces, size, start, edit @pool))
   loan.copy_in(memory.bytes, edit @pool)
   loan.count(edit memory, :lend)
   @bounce_pages_in_use += loan.bounce_pages()
@@ -343,7 +342,7 @@ pub fn Device.unmap(edit self, edit memory: Memory, mapping: Mapping) fails NotM
   proved require mapping.device == @id and @is_within(memory.bytes)
   proved require every page: Int { @loans_on(page) <= memory.loans_on(page) }
   claim never panics
-  claim (old self).may_have_made(old memory.bytes, memory.bytes)
+  claim (old self).may_have_copied_back(old memory.bytes, memory.bytes)
   claim every page: Int {
     memory.loans_on(page) - (old memory).loans_on(page)
       == @loans_on(page) - (old self).loans_on(page)
@@ -386,7 +385,7 @@ pub fn Device.unmap(edit self, edit memory: Memory, mapping: Mapping) fails NotM
   if edit loan.shape is :short(short) {
     // This has to come first. A remembered translation would outlive the loan.
     @space.revoke(loan.first_page, loan.first_page + short.device_pages())
-    if allows(loan.access, :write) { short.copy_back(edit memory.bytes, edit @pool) }
+    if loan.has_been_writable { short.copy_back(edit memory.bytes, edit @pool) }
 
     // That did all that `Loan.copy_back` would have.
     proof shape_is_copied_back(earlier, old @pool, old memory.bytes, memory.bytes)
@@ -422,7 +421,7 @@ fn end_long(edit loan: Loan, edit space: AddressSpace, edit pool: BouncePool, ed
 pub fn Device.sync(edit self, edit memory: Memory, mapping: Mapping) fails NotMapped {
   proved require mapping.device == @id and @is_within(memory.bytes)
   claim never panics
-  claim (old self).may_have_made(old memory.bytes, memory.bytes)
+  claim (old self).may_have_copied_back(old memory.bytes, memory.bytes)
     and have_same_terms(@loans, old @loans)
 
   claim if (old self).has(mapping) {
@@ -444,6 +443,20 @@ pub fn Device.sync(edit self, edit memory: Memory, mapping: Mapping) fails NotMa
   proof loan_is_copied_back(old self, mapping, old memory.bytes, memory.bytes)
   loan.copy_in(memory.bytes, edit @pool)
   proof ledger.one_loan_changes(old @loans, old @pool, @loans, @pool, mapping.slot)
+}
+
+pub fn Device.set_access(edit self, memory: Memory, mapping: Mapping, access: Access)
+    fails NotMapped {
+  proved require mapping.device == @id and @is_within(memory.bytes)
+
+  some(some(loan)) = edit @loans.get(mapping.slot) else fail NotMapped {}
+  if not mapping.names(loan) { fail NotMapped {} }
+  if access == loan.access { return }
+
+  // The entries have the old access, and so do any that the device remembers.
+  @space.revoke(loan.first_page, loan.end_page())
+  loan.set_access(access, memory.bytes, edit @pool)
+  @space.insert(loan.first_page, loan.end_page(), index => loan.entry_at(mapping.slot, index))
 }
 
 // Starts again as a new device, to give the host back all of the room that mappings took.

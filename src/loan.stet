@@ -17,8 +17,19 @@ import ./translation { Access, Direction, Offset, Place, Run, allows, page_size,
 // lists a whole page of memory for each of the device's pages.
 pub type Shape = short(ShortLoan) | aligned(List<u32>) | mixed(Box<MixedLoan>)
 
-// It has the device's pages from `first_page` on.
-pub data Loan { serial: Int, first_page: Size, access: Access, shape: Shape }
+// It has the device's pages from `first_page` on. A loan that's read only may still have bytes to
+// copy back, if it `has_been_writable`.
+pub data Loan {
+  serial: Int,
+  first_page: Size,
+  access: Access,
+  has_been_writable: Bool,
+  shape: Shape,
+}
+
+pub inline fn Loan.new(serial: Int, first_page: Size, access: Access, take shape: Shape) -> Loan {
+  Loan { serial, first_page, access, has_been_writable: allows(access, :write), shape }
+}
 
 // The shape of a mapping that isn't short. The buffers have to be in memory, and to have `size`
 // bytes between them, which can't be none.
@@ -192,7 +203,7 @@ pub spec fn Shape.fits(self, pool: BouncePool) -> Bool {
 // Whether the pool has the loan's block, in a state that suits its access.
 pub spec fn Loan.fits(self, pool: BouncePool) -> Bool {
   @shape.fits(pool)
-    and (allows(@access, :write) or pool.has_no_marks(@shape.block()))
+    and (@has_been_writable or (not allows(@access, :write) and pool.has_no_marks(@shape.block())))
     and if allows(@access, :read) and @shape is :short(short) { short.is_marked() } else { true }
 }
 
@@ -274,6 +285,7 @@ pub spec fn Loan.has_same_terms(self, other: Loan) -> Bool {
   @serial == other.serial
     and @first_page == other.first_page
     and @access == other.access
+    and @has_been_writable == other.has_been_writable
     and if @shape is :short(short) and other.shape is :short(others) {
       short.has_same_terms(others)
     } else {
@@ -481,10 +493,10 @@ pub inline fn Loan.copy_back(edit self, edit memory: [u8], edit pool: BouncePool
   claim pool.has_no_marks(@shape.block())
   claim (old self).is_copied_back(old pool, old memory, memory) and @owes_nothing(pool)
   claim every at in 0..memory.size {
-    memory[at] == (old memory)[at] or (allows(@access, :write) and @shape.has(at))
+    memory[at] == (old memory)[at] or (@has_been_writable and @shape.has(at))
   }
 
-  if not allows(@access, :write) { return }
+  if not @has_been_writable { return }
   match edit @shape {
     :short(short) => short.copy_back(edit memory, edit pool)
     :aligned(_) => {}
@@ -492,6 +504,23 @@ pub inline fn Loan.copy_back(edit self, edit memory: [u8], edit pool: BouncePool
   }
 
   proof shape_is_copied_back(old self, old pool, old memory, memory)
+}
+
+// The caller has to give the loan's pages new entries.
+pub fn Loan.set_access(edit self, access: Access, memory: [u8], edit pool: BouncePool) {
+  proved require @fits(pool) and @shape.is_inside(memory)
+
+  // Nothing is copied in while a loan is write only, so its block may have another's old bytes.
+  if allows(access, :read) and not allows(@access, :read) {
+    match edit @shape {
+      :short(short) => short.make_readable(memory, edit pool)
+      :aligned(_) => {}
+      :mixed(mixed) => mixed.make_readable(memory, edit pool)
+    }
+  }
+
+  @access = access
+  if allows(access, :write) { @has_been_writable = true }
 }
 
 pub inline fn Loan.release(self, edit pool: BouncePool) {

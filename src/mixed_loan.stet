@@ -157,6 +157,15 @@ pub fn MixedLoan.copy_in(self, memory: [u8], edit pool: BouncePool) {
   }
 }
 
+// Gets a loan ready to be read after it could only be written, and keeps what the device wrote.
+pub fn MixedLoan.make_readable(self, memory: [u8], edit pool: BouncePool) {
+  proved require @fits(pool) and @is_inside(memory)
+
+  for piece in @bounced {
+    pool.fill_unwritten(piece.at, memory[piece.address..piece.address + piece.size])
+  }
+}
+
 pub fn MixedLoan.copy_back(self, edit memory: [u8], edit pool: BouncePool) {
   proved require @fits(pool) and @is_inside(memory)
   claim never panics

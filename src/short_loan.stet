@@ -48,7 +48,8 @@ spec fn Piece.buffer(self) -> Buffer { Buffer { address: @address(), size: @size
 //
 // One that it can only write starts as `unused`, and gets a block at the first write. That's likely
 // to be one that was just released, and so is still in the host's cache. While the device fills it
-// from the front, as it does a packet, it's enough to keep how many bytes it has `filled`.
+// from the front, as it does a packet, it's enough to keep how many bytes it has `filled`. It moves
+// on to `marked` if the device skips ahead, or is allowed to read.
 type Stage = unused | filled(Size, Offset) | marked(Size)
 
 // The first byte is at `start` in the device's first page.
@@ -319,6 +320,24 @@ pub inline fn ShortLoan.copy_in(self, memory: [u8], edit pool: BouncePool) {
   if @second.size > 0 {
     pool.fill(block + @first.size, memory[@second.address()..@second.end()])
   }
+}
+
+// Gets a loan ready to be read after it could only be written, and keeps what the device wrote.
+pub fn ShortLoan.make_readable(edit self, memory: [u8], edit pool: BouncePool) {
+  proved require @fits(pool) and @is_inside(memory)
+
+  block = match @stage {
+    :unused => pool.allocate(@size())
+    :filled(block, filled) => {
+      pool.mark(block, filled)
+      block
+    }
+    :marked(block) => block
+  }
+
+  @stage = :marked(block)
+  pool.fill_unwritten(block, memory[@first.address()..@first.end()])
+  pool.fill_unwritten(block + @first.size, memory[@second.address()..@second.end()])
 }
 
 pub inline fn ShortLoan.copy_back(edit self, edit memory: [u8], edit pool: BouncePool) {
