@@ -195,7 +195,7 @@ pub fn BouncePool.fill(edit self, at: Size, bytes: [u8]) {
 
 // The same, but it leaves the bytes that the device has written and that have yet to be collected.
 pub fn BouncePool.fill_unwritten(edit self, at: Size, bytes: [u8]) {
-  proved require at + bytes.size <= @contents().size
+  require at + bytes.size <= @bytes.size
 
   end = at + bytes.size
   var start = skip_bits(@written, at, end, u64.max_value())
