@@ -23,6 +23,7 @@ type Trial {
   transfers: Int = 0,
   faults: Int = 0,
   taken_back: Int = 0,
+  changes_of_access: Int = 0,
 }
 
 // The number of a device, which is usually one that's still attached.
@@ -119,6 +120,21 @@ fn Trial.write_as_owner(edit self) {
 fn Trial.sync(edit self, index: Int) {
   @gate.sync(@live[index])
   @model.sync(index)
+}
+
+// Aims at a mapping that may have ended.
+fn Trial.set_access(edit self) {
+  mapping = @rng.choice(if @rng.below(4) == 0 { @targets } else { @live }) else return
+  access = Access.all[@rng.below(3)]
+  if @live.find(mapping) is some(index) {
+    @changes_of_access += Int(access != @model.loans[index].access)
+    @gate.set_access(mapping, access)
+    @model.set_access(index, access)
+  } else {
+    expect @gate.set_access(mapping, access) fails NotMapped {}
+  }
+
+  @compare_loans(mapping.device.number)
 }
 
 fn Trial.unmap(edit self, index: Int) {
@@ -219,6 +235,7 @@ fn run_trial(seed: u64, steps: Int) -> Trial {
       else => trial.unmap(trial.rng.below(trial.live.size))
     }
 
+    if trial.rng.below(3) == 0 { trial.set_access() }
     trial.compare_holders()
     expect trial.gate.memory() == trial.model.memory
   }
@@ -242,7 +259,28 @@ test "a long run agrees with the model, and has plenty of good and stray transfe
   set_time_limit(120s)
   trial = run_trial(1, 2000)
   expect trial.transfers > 200 and trial.faults > 200 and trial.targets.size > 100
-  expect trial.taken_back > 50 and trial.model.detached.size > 5
+  expect trial.taken_back > 50 and trial.model.detached.size > 5 and trial.changes_of_access > 200
+}
+
+// In the runs above, few mappings last through several changes of access with writes between them.
+test "one mapping whose access keeps changing agrees with the model" (seed: u64) {
+  set_time_limit(120s)
+  var trial = Trial.new(seed)
+  while trial.live.is_empty() { trial.map() }
+  for _ in 0..30 {
+    match trial.rng.below(8) {
+      0..=2 => trial.set_access()
+      3 | 4 => trial.transfer(:write)
+      5 => trial.transfer(:read)
+      6 => trial.write_as_owner()
+      else => trial.sync(0)
+    }
+
+    expect trial.gate.memory() == trial.model.memory
+  }
+
+  trial.unmap(0)
+  expect trial.gate.memory() == trial.model.memory
 }
 
 // Moves the bytes of the mapping at an address, up to `limit` and a page at a time, and unmaps it.

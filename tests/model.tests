@@ -89,6 +89,17 @@ pub fn Model.sync(edit self, index: Int) {
   }
 }
 
+pub fn Model.set_access(edit self, index: Int, access: Access) {
+  edit loan = @loans[index]
+  if loan.access == :write_only and access != :write_only {
+    for edit byte in loan.bytes {
+      if not byte.is_written { byte.stand_in = @memory[byte.address] }
+    }
+  }
+
+  loan.access = access
+}
+
 pub fn Model.unmap(edit self, index: Int) {
   @sync(index)
   @loans.remove(index)
