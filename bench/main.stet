@@ -29,6 +29,16 @@ fn measure_mapping(
   })
 }
 
+// Every other call makes the mapping readable, which is the costly way.
+fn measure_access(edit gate: Gatekeeper, nic: DeviceId, name: Str, calls: Int, buffers: [Buffer]) {
+  mapping = gate.map(nic, 1 << 50, buffers, :read_only)
+  measure("set the access of {name}", calls, number => {
+    gate.set_access(mapping, if number % 2 == 0 { :write_only } else { :read_only })
+  })
+
+  gate.unmap(mapping)
+}
+
 // Multiplying by an odd number visits every page once, out of order.
 fn scattered_pages(count: Size) -> List<Buffer> {
   List.filled_by(count, i => Buffer {
@@ -105,4 +115,13 @@ fn main() {
 
   measure("write 1 MiB", 500, _ => gate.device_write(nic, 0, large))
   measure("copy 1 MiB with no gatekeeper", 500, _ => gate.memory()[..large.size].copy_from(large))
+
+  measure_access(edit gate, nic, "one page", 1_000_000, scattered_pages(1))
+  measure_access(edit gate, nic, "1,500 bounced bytes", 1_000_000, packet)
+  measure_access(edit gate, nic, "1 GiB", 10, everything)
+  for i in 0..200_000 {
+    _ = gate.map(nic, u64((1 << 42) + (i << 16)), packet, :write_only)
+  }
+
+  measure_access(edit gate, nic, "one page, among 200,000 mappings", 1_000_000, scattered_pages(1))
 }

@@ -29,6 +29,10 @@ fn fill_one_large_mapping(edit gate: Gatekeeper) {
     gate.device_write(disk, mapping.address + u64(header.size + index * page_size), block)
   }
 
+  gate.set_access(mapping, :read_only)
+  gate.device_read(disk, mapping.address + u64(mapping.size - page_size), edit block)
+  ensure(block.le32(0) == u32(count - 1), "the device can't read back its last page")
+
   gate.unmap(mapping)
   for index, page in pages {
     bytes = gate.memory()[page.address..page.end()]

@@ -1,5 +1,5 @@
-// Times the calls that find and take back mappings, with 200,000 of them live.
-import gatekeeper { Buffer, DeviceId, Gatekeeper, page_size }
+// Times the calls that find, change and take back mappings, with 200,000 of them live.
+import gatekeeper { Access, Buffer, DeviceId, Gatekeeper, page_size }
 
 const count = 200_000
 
@@ -75,7 +75,23 @@ fn take_back_every_shape() {
   for page in 0..16 { ensure(not gate.is_page_lent(page), "a page is still lent") }
 }
 
+// A call that looked at every mapping would take minutes over this.
+fn set_every_access() {
+  var gate = Gatekeeper.new(16)
+  nic = gate.attach()
+  lend_scattered(edit gate, [nic])
+  listed = gate.list(nic)
+  for access in [Access.write_only, :read_only] {
+    timed("set each to {access.name}", () => {
+      for entry in listed { gate.set_access(entry.mapping, access) }
+    })
+
+    ensure(gate.list(nic).all(entry => entry.access == access), "a mapping has its old access")
+  }
+}
+
 fn main() {
   take_back_small_buffers()
   take_back_every_shape()
+  set_every_access()
 }

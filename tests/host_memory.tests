@@ -45,6 +45,19 @@ test "no shape of mapping allocates more in later rounds" {
   expect in_many == 1000 * in_one
 }
 
+test "changing an access over and over takes no more memory after the first round" {
+  var (gate, nic) = machine()
+  buffer = each(span(100, 1500), whole_page(1), span(100, 2 * page_size))
+  mapping = gate.map(nic, 0x8000, [buffer], each(Access.all))
+  for access in Access.all { gate.set_access(mapping, access) }
+
+  allocated = sim.bytes_allocated(() => {
+    for i in 0..1000 { gate.set_access(mapping, Access.all[i % 3]) }
+  })
+
+  expect allocated == 0
+}
+
 // A copy allocates room for all that the original has in its lists.
 fn bytes_in(gate: Gatekeeper) -> Int {
   var copies = List<Gatekeeper>()
