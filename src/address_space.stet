@@ -90,6 +90,18 @@ pub inline fn AddressSpace.insert_page(edit self, page: Size, entry: Entry) {
   @pages.set(page, entry)
 }
 
+// Gives the pages in first..end other entries, and makes the device forget the old ones.
+pub fn AddressSpace.replace(edit self, first: Size, end: Size, entry_at: pure fn(Size) -> Entry) {
+  proved require every page in first..end { @entry(page) != vacant }
+  claim every page: Size {
+    @entry(page)
+      == if first <= page < end { entry_at(page - first) } else { (old self).entry(page) }
+  }
+
+  @forget(first, end)
+  @pages.replace(first, end, entry_at)
+}
+
 // Removes the pages in first..end from the table, and makes the device forget them.
 pub inline fn AddressSpace.revoke(edit self, first: Size, end: Size) {
   claim every page in first..end { not @remembers(page) }
@@ -115,7 +127,12 @@ fn AddressSpace.revoke_many(edit self, first: Size, end: Size) {
     @entry(page) == if first <= page < end { vacant } else { (old self).entry(page) }
   }
 
+  @forget(first, end)
   @pages.remove(first, end)
+}
+
+inline fn AddressSpace.forget(edit self, first: Size, end: Size) {
+  claim @has_same_table(old self) and every cached in @cache { not first <= cached.page < end }
 
   // However long the range is, its first cache_size pages visit every slot.
   for page in first..min(end, first + cache_size) {

@@ -25,6 +25,20 @@ test "pages that share a slot aren't confused" {
   expect space.translate(2 * cache_size + 1) == vacant
 }
 
+test "replacing changes the pages in the range, even if they're remembered, and no others" {
+  size = each(1, 2, cache_size, 3 * cache_size)
+  first = 7
+  end = first + size
+  page = each(first - 1, first, end - 1, end)
+  var space = space_with(end + 1)
+  _ = space.translate(page)
+  space.replace(first, end, i => Entry.in_place(:read_only, u32(first + i)))
+  is_kept = not first <= page < end
+  expect space.remembers(page) == is_kept
+  expect space.translate(page)
+    == Entry.in_place(if is_kept { :read_write } else { :read_only }, u32(page))
+}
+
 test "revoking forgets the pages in the range, and no others" {
   size = each(1, 2, 5, cache_size - 1, cache_size, cache_size + 1, 3 * cache_size)
   first = 7

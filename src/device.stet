@@ -453,10 +453,8 @@ pub fn Device.set_access(edit self, memory: Memory, mapping: Mapping, access: Ac
   if not mapping.names(loan) { fail NotMapped {} }
   if access == loan.access { return }
 
-  // The entries have the old access, and so do any that the device remembers.
-  @space.revoke(loan.first_page, loan.end_page())
   loan.set_access(access, memory.bytes, edit @pool)
-  @space.insert(loan.first_page, loan.end_page(), index => loan.entry_at(mapping.slot, index))
+  @space.replace(loan.first_page, loan.end_page(), index => loan.entry_at(mapping.slot, index))
 }
 
 // Starts again as a new device, to give the host back all of the room that mappings took.

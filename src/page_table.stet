@@ -92,6 +92,23 @@ pub fn PageTable.insert(edit self, first: Size, end: Size, entry_at: pure fn(Siz
   }
 }
 
+// The same, for pages that all have an entry already. It never adds a leaf, and so never sweeps.
+pub fn PageTable.replace(edit self, first: Size, end: Size, entry_at: pure fn(Size) -> Entry) {
+  proved require every page in first..end { @at(page) != vacant }
+  claim every other: Size {
+    @at(other) == if first <= other < end { entry_at(other - first) } else { (old self).at(other) }
+  }
+
+  var page = first
+  while page < end {
+    count = pages_in_leaf(page, end)
+    at = page % leaf_size
+    leaf = @leaf_of(page)
+    for i, edit entry in @leaves[leaf][at..at + count] { entry = entry_at(page - first + i) }
+    page += count
+  }
+}
+
 pub inline fn PageTable.set(edit self, page: Size, entry: Entry) {
   claim every other: Size {
     @at(other) == if other == page { entry } else { (old self).at(other) }
