@@ -196,10 +196,22 @@ pub fn BouncePool.fill(edit self, at: Size, bytes: [u8]) {
 // The same, but it leaves the bytes that the device has written and that have yet to be collected.
 pub fn BouncePool.fill_unwritten(edit self, at: Size, bytes: [u8]) {
   require at + bytes.size <= @bytes.size
+  claim never panics
+  claim @has_same_blocks(old self)
+  claim every i: Int { @is_marked(i) == (old self).is_marked(i) }
+  claim every i: Int {
+    is_filled = at <= i < at + bytes.size and not (old self).is_marked(i)
+    @byte_at(i) == if is_filled { bytes[i - at] } else { (old self).byte_at(i) }
+  }
 
   end = at + bytes.size
   var start = skip_bits(@written, at, end, u64.max_value())
   while start < end {
+    invariant at <= start <= end and every i: Int {
+      is_filled = at <= i < start and not (old self).is_marked(i)
+      @byte_at(i) == if is_filled { bytes[i - at] } else { (old self).byte_at(i) }
+    }
+
     stop = skip_bits(@written, start, end, 0)
     @fill(start, bytes[start - at..stop - at])
     start = skip_bits(@written, stop, end, u64.max_value())

@@ -201,6 +201,11 @@ pub fn Device.map(
     }
   }
 
+  claim every at: Int {
+    is_granted = succeeds and access != :read_only and have_byte(pieces, at)
+    @could_have_written(at) == ((old self).could_have_written(at) or is_granted)
+  }
+
   if @is_detached { fail :detached }
   if ShortLoan.of(pieces, u16(address % page_size), memory) is some(short) {
     mapping = @map_short(edit memory, address, short, access)
@@ -448,13 +453,30 @@ pub fn Device.sync(edit self, edit memory: Memory, mapping: Mapping) fails NotMa
 pub fn Device.set_access(edit self, memory: Memory, mapping: Mapping, access: Access)
     fails NotMapped {
   proved require mapping.device == @id and @is_within(memory.bytes)
+  claim never panics
+  claim @is_within(memory.bytes) and @bounce_pages_in_use == old @bounce_pages_in_use
+  claim every page: Int { @loans_on(page) == (old self).loans_on(page) }
+  claim every other: Mapping { @has(other) == (old self).has(other) }
+  claim if succeeds {
+    @has_set_access(old self, mapping, access, memory.bytes)
+      and @is_same_outside(old self, mapping.address, mapping.size)
+  }
 
+  claim succeeds == (old self).has(mapping)
+  claim if fails or (old self).byte_at(mapping.address)?.access == access {
+    identical(self, old self)
+  }
+
+  proof ledger.loan_fits(@loans, @pool, mapping.slot)
+  proof ledger.loan_has_its_bytes(@loans, @pool, mapping.slot)
   some(some(loan)) = edit @loans.get(mapping.slot) else fail NotMapped {}
   if not mapping.names(loan) { fail NotMapped {} }
   if access == loan.access { return }
 
   loan.set_access(access, memory.bytes, edit @pool)
   @space.replace(loan.first_page, loan.end_page(), index => loan.entry_at(mapping.slot, index))
+  proof ledger.changing_keeps_on_loan(old @space, old @loans, @space, @loans, mapping.slot)
+  proof ledger.one_loan_changes(old @loans, old @pool, @loans, @pool, mapping.slot)
 }
 
 // Starts again as a new device, to give the host back all of the room that mappings took.

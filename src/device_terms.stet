@@ -103,6 +103,21 @@ pub spec fn Device.has_refreshed(self, before: Device, mapping: Mapping, memory:
   }
 }
 
+// Whether a mapping has the bytes that it had, each with this access.
+pub spec fn Device.has_set_access(
+  self,
+  before: Device,
+  mapping: Mapping,
+  access: Access,
+  memory: [u8],
+) -> Bool {
+  every address in mapping.address..mapping.address + mapping.size {
+    @byte_at(address) is some(byte)
+      and before.byte_at(address) is some(earlier)
+      and byte.has_new_access(earlier, access, memory)
+  }
+}
+
 // Whether one of the device's addresses stands for a byte in this page of memory.
 pub spec fn Device.has_byte_of(self, page: Int) -> Bool {
   any address: i128 {

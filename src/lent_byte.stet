@@ -42,6 +42,16 @@ pub spec fn LentByte.has_same_terms(self, other: LentByte) -> Bool {
     and (@stand_in is :in_place) == (other.stand_in is :in_place)
 }
 
+// Whether this is what a byte becomes when its mapping is given an access. What the device wrote is
+// kept, and a stand-in that was blank shows nothing but what its own buffer holds.
+pub spec fn LentByte.has_new_access(self, earlier: LentByte, access: Access, memory: [u8]) -> Bool {
+  @home == earlier.home and @access == access and match earlier.stand_in {
+    :blank => @stand_in is not :in_place and @is_fresh(memory)
+    :copied(_) if access == :write_only => @stand_in is :blank
+    :in_place | :copied(_) | :written(_) => @stand_in == earlier.stand_in
+  }
+}
+
 pub spec fn after_write(byte: LentByte?, value: u8) -> LentByte? {
   lent = try byte
   if lent.stand_in is :in_place { lent } else { LentByte { ..lent, stand_in: :written(value) } }

@@ -286,11 +286,15 @@ pub spec fn Loan.has_same_terms(self, other: Loan) -> Bool {
     and @first_page == other.first_page
     and @access == other.access
     and @has_been_writable == other.has_been_writable
-    and if @shape is :short(short) and other.shape is :short(others) {
-      short.has_same_terms(others)
-    } else {
-      identical(@shape, other.shape)
-    }
+    and @shape.has_same_terms(other.shape)
+}
+
+pub spec fn Shape.has_same_terms(self, other: Shape) -> Bool {
+  if self is :short(short) and other is :short(others) {
+    short.has_same_terms(others)
+  } else {
+    identical(self, other)
+  }
 }
 
 // Whether the device has the loan's bytes at just these addresses.
@@ -509,6 +513,16 @@ pub inline fn Loan.copy_back(edit self, edit memory: [u8], edit pool: BouncePool
 // The caller has to give the loan's pages new entries.
 pub fn Loan.set_access(edit self, access: Access, memory: [u8], edit pool: BouncePool) {
   proved require @fits(pool) and @shape.is_inside(memory)
+  claim never panics
+  claim @access == access and @serial == old @serial and @first_page == old @first_page
+  claim @has_been_writable == (old @has_been_writable or allows(access, :write))
+  claim @shape.has_same_terms(old @shape)
+  claim @fits(pool) and pool.has_only_changed(old pool, (old @shape).block(), @shape.block())
+  claim every address in @address()..@end() {
+    @byte_at(pool, address) is some(byte)
+      and (old self).byte_at(old pool, address) is some(earlier)
+      and byte.has_new_access(earlier, access, memory)
+  }
 
   // Nothing is copied in while a loan is write only, so its block may have another's old bytes.
   if allows(access, :read) and not allows(@access, :read) {

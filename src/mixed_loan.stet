@@ -72,6 +72,13 @@ pub spec fn MixedLoan.is_copied_in(self, memory: [u8], pool: BouncePool, end: In
   }
 }
 
+// The same, for just the stand-ins that the device hasn't written.
+pub spec fn MixedLoan.is_filled_in(self, memory: [u8], pool: BouncePool, end: Int) -> Bool {
+  every stand_in in @plan.block..end {
+    pool.is_marked(stand_in) or memory.get(@home_behind(stand_in)) == pool.byte_at(stand_in)
+  }
+}
+
 // Whether memory has gained what the device wrote to the stand-ins before `end`, and nothing that
 // it didn't write.
 pub spec fn MixedLoan.is_copied_back(
@@ -160,8 +167,20 @@ pub fn MixedLoan.copy_in(self, memory: [u8], edit pool: BouncePool) {
 // Gets a loan ready to be read after it could only be written, and keeps what the device wrote.
 pub fn MixedLoan.make_readable(self, memory: [u8], edit pool: BouncePool) {
   proved require @fits(pool) and @is_inside(memory)
+  claim never panics
+  claim @fits(pool) and pool.has_only_changed(old pool, @block(), @block())
+  claim every at: Int { pool.written_at(at) == (old pool).written_at(at) }
+  claim @is_filled_in(memory, pool, @plan.block_end())
 
-  for piece in @bounced {
+  for index, piece in @bounced {
+    invariant @is_filled_in(memory, pool, @plan.edge(@bounced, index))
+    invariant every at: Int {
+      is_open = @plan.block <= at < @plan.block_end() and not (old pool).is_marked(at)
+      pool.is_marked(at) == (old pool).is_marked(at)
+        and (is_open or pool.byte_at(at) == (old pool).byte_at(at))
+    }
+
+    prove have_byte(@buffers, piece.address + piece.size - 1)
     pool.fill_unwritten(piece.at, memory[piece.address..piece.address + piece.size])
   }
 }

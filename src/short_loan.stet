@@ -325,7 +325,16 @@ pub inline fn ShortLoan.copy_in(self, memory: [u8], edit pool: BouncePool) {
 // Gets a loan ready to be read after it could only be written, and keeps what the device wrote.
 pub fn ShortLoan.make_readable(edit self, memory: [u8], edit pool: BouncePool) {
   proved require @fits(pool) and @is_inside(memory)
+  claim never panics
+  claim @has_same_terms(old self) and @is_marked()
+  claim @fits(pool) and pool.has_only_changed(old pool, (old self).block(), @block())
+  claim every offset in 0..@size() {
+    written = (old self).written_at(old pool, offset)
+    @written_at(pool, offset) == written
+      and (written is not none or memory.get(@home_of(offset)) == pool.byte_at(@block() + offset))
+  }
 
+  proof pieces_are_inside(self, memory)
   block = match @stage {
     :unused => pool.allocate(@size())
     :filled(block, filled) => {

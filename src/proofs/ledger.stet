@@ -26,6 +26,30 @@ pub proof fn adding_keeps_on_loan(
   prove every page: Size { not (loan.covers(page) and is_covered(old_loans, page)) }
 }
 
+// A loan can change, if it keeps its pages and they get entries to match.
+pub proof fn changing_keeps_on_loan(
+  old_space: AddressSpace,
+  old_loans: [Loan?],
+  space: AddressSpace,
+  loans: [Loan?],
+  slot: Size,
+) {
+  require is_on_loan(old_space, old_loans) and differ_only_in(loans, old_loans, slot)
+  require loan_in(old_loans, slot) is some(earlier)
+    and loan_in(loans, slot) is some(loan)
+    and loan.first_page == earlier.first_page
+    and loan.shape.device_pages() == earlier.shape.device_pages()
+    and every page: Size {
+      if loan.covers(page) {
+        loan.explains(slot, page, space.entry(page))
+      } else {
+        space.entry(page) == old_space.entry(page)
+      }
+    }
+
+  claim is_on_loan(space, loans)
+}
+
 pub proof fn loan_fits(loans: [Loan?], pool: BouncePool, slot: Int) {
   require own_the_blocks(loans, pool)
   claim if loan_in(loans, slot) is some(loan) { loan.fits(pool) }
