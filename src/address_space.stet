@@ -136,7 +136,6 @@ inline fn AddressSpace.forget(edit self, first: Size, end: Size) {
 
   // However long the range is, its first cache_size pages visit every slot.
   for page in first..min(end, first + cache_size) {
-    invariant every slot in 0..cache_size { is_current(@cache[slot], slot, old @pages) }
     invariant every slot in 0..cache_size {
       if first <= @cache[slot].page < end {
         first + (@cache[slot].page - first) % cache_size >= page

@@ -207,11 +207,6 @@ pub fn BouncePool.fill_unwritten(edit self, at: Size, bytes: [u8]) {
   end = at + bytes.size
   var start = skip_bits(@written, at, end, u64.max_value())
   while start < end {
-    invariant at <= start <= end and every i: Int {
-      is_filled = at <= i < start and not (old self).is_marked(i)
-      @byte_at(i) == if is_filled { bytes[i - at] } else { (old self).byte_at(i) }
-    }
-
     stop = skip_bits(@written, start, end, 0)
     @fill(start, bytes[start - at..stop - at])
     start = skip_bits(@written, stop, end, u64.max_value())
