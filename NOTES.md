@@ -51,6 +51,8 @@ None.
   are copied back at the next sync or when the mapping ends, even if it's read only by then.
 - When a write-only mapping becomes readable, the bounced bytes that its device hasn't written since
   the last sync get what the buffers hold at that moment. No other change of access copies anything.
+- A small write-only mapping takes its room in the bounce pool when it's first written or made
+  readable, so either of those can be the call that makes the pool grow.
 - Syncing, unmapping or setting the access of a mapping that has ended fails with `NotMapped`, even
   if its address has been mapped again. Whatever its cause, `NotMapped` says "the device has no such
   mapping".

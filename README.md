@@ -50,8 +50,14 @@ fn main() {
 | `take_faults(device)` | Returns the device's fault records and how many were dropped, and clears both. |
 | `is_page_lent(page)`, `bounce_pages_in_use(device)` | Say what's still on loan. |
 
-Bounced bytes cross only at `map` and `sync`, and when their mapping ends. So call `sync` or `unmap`
-before you read what a device wrote, and `sync` after you change a buffer that it will read.
+Bounced bytes reach the device at `map` and `sync`, and their owner at `sync` and when their mapping
+ends. So call `sync` or `unmap` before you read what a device wrote, and `sync` after you change a
+buffer that it will read.
+
+`set_access` changes no byte of memory. What the device wrote is still copied back later, even if
+the mapping is read only by then, so to freeze a table that it has set up, make it read only and
+then `sync`. When a write-only mapping becomes readable, the device sees what it has written, and
+elsewhere what the buffers hold at that moment.
 
 By default a device keeps at most 1,024 fault records. The earliest are kept, later ones are counted
 as dropped, and taking the records makes room again. Give `attach` any other `max_faults`, or
@@ -119,6 +125,8 @@ pages, and for one or two buffers that come to less than a page.
 | Map and unmap three small buffers | 170 ns |
 | Map and unmap 1 GiB, as one buffer | 0.8 ms |
 | Map and unmap 1 GiB, as 262,144 scattered pages | 2 ms |
+| Set the access of one page, alone or among 200,000 mappings | 20 ns |
+| Set the access of 1 GiB | 0.2 ms |
 | Read or write 64 bytes, with a remembered translation | 7 ns |
 | Write 1 MiB (a plain copy takes 44 µs) | 48 µs |
 
@@ -154,8 +162,9 @@ src/ledger.stet define. So they cover bounced bytes as well as those that are ma
 - **Transfers.** A read or a write succeeds exactly when each of its bytes is lent to that device
   for that use. A new device has none.
 - A read gives each lent byte's own value. For a bounced byte, that's what the buffer held at the
-  last `map` or `sync`, or what the device has written to it since. It's never a neighbor's, or one
-  that an earlier mapping left behind.
+  last `map` or `sync`, or when its mapping last became readable if that was later, unless the
+  device has written to it since that `map` or `sync`. It's never a neighbor's, or one that an
+  earlier mapping left behind.
 - A write changes just the bytes that its addresses stand for.
 - A stray transfer moves nothing. Its fault names the first bad byte and what's wrong with it, and
   is kept until it's taken, or is counted as dropped if there are `max_faults` already, but never
@@ -163,12 +172,18 @@ src/ledger.stet define. So they cover bounced bytes as well as those that are ma
 - **Copying back.** What a device wrote to a mapping's bounced bytes reaches its buffers at the next
   `sync` or `unmap`. Those change no other byte of memory, so a buffer only gets what was written
   during its own loan, and gets that once.
+- **Setting access.** `set_access` succeeds for just the mappings that `sync` does. Each of the
+  mapping's bytes then has the new access, which is what the rules on transfers and entries go by.
+  If it fails, or the mapping has that access already, nothing changes.
+- Each address stands for the same byte of memory as before, in place or bounced as before, and
+  keeps what the device wrote to it. No mapping ends. Every other mapping is as it was, and so are
+  memory, the pages that are lent, `bounce_pages_in_use` and the fault records.
 - **Handing back.** A mapping lasts until it's unmapped or taken back. Its addresses then lead
-  nowhere, and it's refused by every later `sync` or `unmap`.
+  nowhere, and it's refused by every later `sync`, `unmap` or `set_access`.
 - A device's list of mappings never has more slots than the most mappings that it has had at once.
   That nothing else piles up in the host's memory is only tested.
-- `sync` and `unmap` never act on a mapping whose device number, address or size differs from that
-  of the `Mapping` that they're given, even if it came from another `Gatekeeper`.
+- `sync`, `unmap` and `set_access` never act on a mapping whose device number, address or size
+  differs from that of the `Mapping` that they're given, even if it came from another `Gatekeeper`.
 - `is_page_lent` is true exactly while some device has a byte of that page.
 - A device never remembers a translation that its page table has lost, and once `is_page_lent` is
   false, no device remembers a translation to that page. Within `unmap`, the mapping's translations
@@ -190,8 +205,8 @@ src/ledger.stet define. So they cover bounced bytes as well as those that are ma
 - **The bounce pool.** Its blocks never overlap. Each one that's in use belongs to one mapping, and
   is released at its `unmap` with no marks of writing left.
 - **Ending.** No call loops forever. No transfer can panic, and nor can `sync`, `unmap`, `list`,
-  `holders`, `reclaim`, `reset` or `detach`, unless it names a device that this `Gatekeeper` doesn't
-  have, or the count of dropped faults reaches 2^63.
+  `holders`, `reclaim`, `reset`, `detach` or `set_access`, unless it names a device that this
+  `Gatekeeper` doesn't have, or the count of dropped faults reaches 2^63.
 
 ### Where the proofs stop
 - Apart from those under Ending, the claims are about calls that return. None covers a call's time,
@@ -200,19 +215,21 @@ src/ledger.stet define. So they cover bounced bytes as well as those that are ma
   - *"If the code that importers hand over keeps to it"* is about the two `claim before` lines of
     `Device.unmap`, on the order of its steps. They don't cover closures or providers that an
     importer passes in. `unmap` takes no closure and uses no port, so today there are none.
-  - *"Only for the closures and arguments that this program passes"* is about
-    `AddressSpace.insert` and `PageTable.insert`, and the claims that rest on them, which include
-    those on the `Gatekeeper` type. They're proved for the one closure that `map` passes. An
-    importer can't call those two.
-  - *"Assumed that the claim and the code that it calls return"* is about the same two functions.
-    Their claims call that closure, as they do themselves, and say nothing if it panics.
+  - *"Only for the closures and arguments that this program passes"* is about `insert` and `replace`
+    in `AddressSpace` and `PageTable`, and the claims that rest on them, which include those on the
+    `Gatekeeper` type. They're proved for the closures that `map` and `set_access` pass. An importer
+    can't call those four.
+  - *"Assumed that the claim and the code that it calls return"* is about the same four functions.
+    Their claims call the closure, as they do themselves, and say nothing if it panics.
 
 ## What's only tested
 - `map` doesn't panic, short of buffers that add up to far more than a host could map (see
   NOTES.md). Its indexes and sums are checked at run time.
 - `max_faults` is 1,024 if it's left out.
 - Which reason a refusal gives, if several are true and the device isn't detached.
-- An entry's mapping has the same `bounced_size` as the original.
+- An entry's mapping has the same `bounced_size` as the original, before and after `set_access`.
+- `set_access` takes no longer for there being more mappings, and calling it over and over doesn't
+  use more and more of the host's memory.
 - A detached device holds no more of the host's memory than a new one, apart from its faults.
 - With 200,000 live mappings, listing or taking them back takes under a second, and so does
   reclaiming a page that isn't lent a million times.
