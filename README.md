@@ -148,79 +148,100 @@ still has to agree to its whole size, and `Gatekeeper.new` stops the program if 
 default, Linux refuses more than its memory and swap together.
 
 ## What's proved
-The claims on each call are in gatekeeper.stet. They say what each of a device's addresses stands
-for, byte by byte, in words that src/device_terms.stet, src/lent_byte.stet and `Snapshot` in
-src/ledger.stet define. So they cover bounced bytes as well as those that are mapped in place.
+These rules hold byte by byte, for bounced bytes as well as those that are mapped in place. The
+claims on each call are in gatekeeper.stet, and their terms are defined in src/device_terms.stet,
+src/lent_byte.stet and src/ledger.stet.
 
-- **Starting.** A new memory is all zeros.
-- **Mapping.** `map` accepts every valid mapping: its device isn't detached, its buffers are in
-  memory and have a byte, it doesn't run past the last address, and it shares no device page with
-  another. Any other is refused for a reason that's true of it, and changes nothing.
-- The buffers then appear end to end at the chosen address, with the given access and with what
-  they hold. No other address, and no other device, is affected.
-- Whole, aligned pages are mapped in place, and every other byte is bounced.
-- **Transfers.** A read or a write succeeds exactly when each of its bytes is lent to that device
-  for that use. A new device has none.
-- A read gives each lent byte's own value. For a bounced byte, that's what the buffer held at the
-  last `map` or `sync`, or when its mapping last became readable if that was later, unless the
-  device has written to it since that `map` or `sync`. It's never a neighbor's, or one that an
-  earlier mapping left behind.
-- A write changes just the bytes that its addresses stand for.
-- A stray transfer moves nothing. Its fault names the first bad byte and what's wrong with it, and
-  is kept until it's taken, or is counted as dropped if there are `max_faults` already, but never
-  both. So a device never has more than `max_faults` records waiting.
-- **Copying back.** What a device wrote to a mapping's bounced bytes reaches its buffers at the next
-  `sync` or `unmap`. Those change no other byte of memory, so a buffer only gets what was written
-  during its own loan, and gets that once.
-- **Setting access.** `set_access` succeeds for just the mappings that `sync` does. Each of the
-  mapping's bytes then has the new access, which is what the rules on transfers and entries go by.
-  If it fails, or the mapping has that access already, nothing changes.
-- Each address stands for the same byte of memory as before, in place or bounced as before, and
-  keeps what the device wrote to it. No mapping ends. Every other mapping is as it was, and so are
-  memory, the pages that are lent, `bounce_pages_in_use` and the fault records.
-- **Handing back.** A mapping lasts until it's unmapped or taken back. Its addresses then lead
-  nowhere, and it's refused by every later `sync`, `unmap` or `set_access`.
-- A device's list of mappings never has more slots than the most mappings that it has had at once.
-  That nothing else piles up in the host's memory is only tested.
-- `sync`, `unmap` and `set_access` never act on a mapping whose device number, address or size
-  differs from that of the `Mapping` that they're given, even if it came from another `Gatekeeper`.
+**Starting**
+- A new memory is all zeros, and a new device can reach nothing.
+
+**Mapping**
+- `map` accepts every valid mapping: its device isn't detached, its buffers are in memory and aren't
+  all empty, it doesn't run past the last address, and it shares no page of the device's addresses
+  with another. Any other is refused for a reason that's true of it, and changes nothing.
+- The buffers then appear end to end at the chosen address, with the given access. No other address,
+  and no other device, is affected.
+- A whole, aligned page is mapped in place if its bytes are listed together and in order. Every
+  other byte is bounced.
+
+**Transfers**
+- A read or a write succeeds exactly when each of its bytes is lent to that device for that use.
+- A read gives the lent bytes, and never a neighbor's or what an earlier mapping left behind.
+- A bounced byte is read from a copy, which is taken at `map`, at `sync`, and when a write-only
+  mapping becomes readable. But if the device has written the byte since the last `sync`, it reads
+  what it wrote.
+- A write changes just the bytes that are mapped at its addresses.
+- A stray transfer moves nothing. Its fault names the first bad byte and what's wrong with it.
+- Each fault is either kept until it's taken or, if `max_faults` are waiting, counted as dropped.
+  So a device never has more records waiting than that.
+
+**Copying back**
+- What a device wrote to a mapping's bounced bytes reaches its buffers at the next `sync` or
+  `unmap`, and only once. That's so even if the mapping is read only by then, and it replaces
+  whatever has been put in those bytes since.
+- `sync` and `unmap` change no other byte of memory, so they never copy back what an earlier
+  mapping left behind.
+
+**Setting access**
+- `set_access` succeeds for just the mappings that `sync` does, and the whole mapping then has the
+  new access. If it fails, or the mapping has that access already, nothing changes.
+- The mapping keeps its address and its buffers, the same bytes are bounced, and nothing that the
+  device wrote is lost.
+- Every other mapping is as it was. So are memory, the pages that are lent, `bounce_pages_in_use`
+  and the fault records.
+
+**Handing back**
+- A mapping lasts until it's unmapped or taken back. Its addresses are then unmapped, and every
+  later `sync`, `unmap` or `set_access` refuses it.
+- Those three only act on a mapping with the same device number, address and size as the `Mapping`
+  that they're given. One from another `Gatekeeper` can match, so it isn't always refused.
 - `is_page_lent` is true exactly while some device has a byte of that page.
-- A device never remembers a translation that its page table has lost, and once `is_page_lent` is
-  false, no device remembers a translation to that page. Within `unmap`, the mapping's translations
-  are cleared before anything is handed back.
-- **Listing.** `list` gives each of a device's live mappings once, in order, and no other. `holders`
-  does the same for those that have a byte of the range. An entry has its mapping's access, and its
-  buffers are the bytes that the mapping's addresses stand for, in order. None is empty, and none
-  starts where the one before it ends.
+- A device never remembers a translation that its page table no longer has. `unmap` clears a
+  mapping's translations before it hands any page back, and once `is_page_lent` is false, no device
+  remembers a translation to that page.
+
+**Listing**
+- `list` gives each of a device's live mappings once, in order, and no other. `holders` does the
+  same for the mappings that have a byte of the range.
+- An entry has its mapping's current access, and its buffers in order, with empty ones left out and
+  neighbors joined.
 - `holders` and `reclaim` refuse just the ranges that aren't inside memory, and then change nothing.
-- **Taking back.** `reclaim`, `reset` and `detach` return what `holders` or `list` would have, and
-  end just those mappings. Memory gains what was written to their bounced bytes and nothing else,
-  and the later entry's value wins. Other mappings, and every device's faults and limit, are as they
-  were.
-- After `reclaim`, no address of any device stands for a byte of the range, in place or bounced. So
-  by the rules above, nothing can read it, write it or copy back to it until it's mapped again.
-- After `reset` or `detach`, the device has nothing mapped. A detached device stays detached, and
-  never has a mapping again. `:detached` is the reason for each of its refusals and faults, and for
-  no other device's, and its number isn't used again.
-- **The bounce pool.** Its blocks never overlap. Each one that's in use belongs to one mapping, and
-  is released at its `unmap` with no marks of writing left.
-- **Ending.** No call loops forever. No transfer can panic, and nor can `sync`, `unmap`, `list`,
-  `holders`, `reclaim`, `reset`, `detach` or `set_access`, unless it names a device that this
-  `Gatekeeper` doesn't have, or the count of dropped faults reaches 2^63.
+
+**Taking back**
+- `reclaim`, `reset` and `detach` return what `holders` or `list` would have, and end just those
+  mappings. Other mappings, and every device's faults and limit, are as they were.
+- Memory gets what was written to those mappings' bounced bytes, and nothing else. If two wrote the
+  same byte, the later entry's value is kept.
+- After `reclaim`, no device can read the range, write it or have anything copied back to it, until
+  it's mapped again.
+- After `reset` or `detach`, the device has nothing mapped.
+- A detached device stays detached, never has a mapping again, and its number isn't used again.
+  `:detached` is the reason for each of its later refusals and faults, and for no other device's.
+
+**The host's memory**
+- No two mappings share room in the bounce pages, and a mapping's room is released when it ends.
+- A device's table of mappings only grows when it's full of live ones, so those that have ended
+  don't pile up in it. That nothing else piles up is only tested.
+
+**Finishing**
+- No call loops forever.
+- `holders` never panics.
+- Transfers, `sync`, `unmap`, `set_access`, `list`, `reclaim`, `reset` and `detach` can't panic once
+  they've found their device, unless its count of dropped faults reaches 2^63. Finding the device
+  is only tested, and panics if this `Gatekeeper` has none of that number.
 
 ### Where the proofs stop
-- Apart from those under Ending, the claims are about calls that return. None covers a call's time,
-  or running out of the host's memory.
-- `stet prove` reports three conditions:
-  - *"If the code that importers hand over keeps to it"* is about the two `claim before` lines of
-    `Device.unmap`, on the order of its steps. They don't cover closures or providers that an
-    importer passes in. `unmap` takes no closure and uses no port, so today there are none.
+- Apart from those under Finishing, the rules are about calls that return. None covers a call's
+  time, or running out of the host's memory.
+- `stet prove` reports three conditions. None of them asks anything of a program that imports the
+  package:
+  - *"If the code that importers hand over keeps to it"* is about the order of `unmap`'s steps.
+    `unmap` takes no closure and uses no port, so it runs none of an importer's code.
   - *"Only for the closures and arguments that this program passes"* is about `insert` and `replace`
-    in `AddressSpace` and `PageTable`, and the claims that rest on them, which include those on the
-    `Gatekeeper` type. They're proved for the closures that `map` and `set_access` pass. An importer
-    can't call those four.
+    in `AddressSpace` and `PageTable`, and the claims that rest on them. They're proved for the
+    closures that `map` and `set_access` pass, and an importer can't pass any other.
   - *"Assumed that the claim and the code that it calls return"* is about the same four functions.
-    Their claims call the closure, as they do themselves, and say nothing if it panics.
+    Their claims say nothing of a call in which that closure panics.
 
 ## What's only tested
 - `map` doesn't panic, short of buffers that add up to far more than a host could map (see
@@ -232,12 +253,14 @@ src/ledger.stet define. So they cover bounced bytes as well as those that are ma
   use more and more of the host's memory.
 - A detached device holds no more of the host's memory than a new one, apart from its faults.
 - With 200,000 live mappings, listing or taking them back takes under a second, and so does
-  reclaiming a page that isn't lent a million times.
+  reclaiming a page that isn't lent a million times. The test's mappings have up to 8 pages, and
+  one write at most. It can take longer if each has several MiB, or hundreds of scattered writes
+  to copy back.
 - Which value a bounced byte gets, if a mapping lists it twice and the device writes both. That it
   gets one of them is proved.
 - The counts in `bounce_pages_in_use` and `Mapping.bounced_size`. That the second is no more than
   the buffers have in partial pages is proved.
-- A released block is used again, and errors have the right messages.
+- Released room in the bounce pages is used again, and errors have the right messages.
 - Mapping and unmapping the same buffers over and over doesn't use more and more of the host's
   memory. The tests count the bytes that are allocated, for each shape of mapping and each access.
 
