@@ -162,3 +162,51 @@ test "the owner's bytes are copied in only when a mapping becomes readable, and 
   gate.unmap(mapping)
   expect gate.memory()[100] == 'B'
 }
+
+test "a mapping that has been made read only doesn't overwrite the owner's newer bytes" {
+  var (gate, nic, _) = two_devices()
+  mapping = gate.map(nic, 0x8000, [span(4096, each(6, page_size))], :write_only)
+  gate.device_write(nic, 0x8000, "DEVICE")
+  gate.set_access(mapping, :read_only)
+  expect gate.memory()[4096..4102] == "DEVICE".bytes
+
+  gate.memory()[4096..4102].copy_from("OWNER!")
+  gate.sync(mapping)
+  expect gate.memory()[4096..4102] == "OWNER!".bytes
+  expect seen_by(edit gate, nic, 0x8000, 6) == "OWNER!".bytes
+}
+
+test "ending a read-only mapping doesn't overwrite what another device wrote later" {
+  var (gate, nic, disk) = two_devices()
+  first = gate.map(nic, 0x1000, [span(100, 6)], :read_write)
+  second = gate.map(disk, 0x1000, [span(100, 6)], :read_write)
+  gate.device_write(nic, 0x1000, "first!")
+  gate.set_access(first, :read_only)
+  gate.device_write(disk, 0x1000, "second")
+  gate.unmap(second)
+  _ = gate.reset(nic)
+  expect gate.memory()[100..106] == "second".bytes
+}
+
+test "only turning read only copies back, and only what was written, and only once" {
+  var (gate, nic, _) = two_devices()
+  gate.memory()[100..106].copy_from("abcdef")
+  mapping = gate.map(nic, 0x1000, [span(100, 6)], :read_write)
+  gate.device_write(nic, 0x1002, "XY")
+  gate.memory()[100] = 'z'
+  gate.set_access(mapping, :write_only)
+  gate.set_access(mapping, :read_write)
+  expect gate.memory()[100..106] == "zbcdef".bytes
+  expect seen_by(edit gate, nic, 0x1000, 6) == "zbXYef".bytes
+
+  gate.memory()[105] = 'q'
+  gate.set_access(mapping, :read_only)
+  expect gate.memory()[100..106] == "zbXYeq".bytes
+  expect seen_by(edit gate, nic, 0x1000, 6) == "zbXYef".bytes
+  expect gate.bounce_pages_in_use(nic) == 1
+
+  gate.memory()[102] = '!'
+  gate.set_access(mapping, :read_write)
+  gate.unmap(mapping)
+  expect gate.memory()[100..106] == "zb!Yeq".bytes
+}
