@@ -347,7 +347,7 @@ pub fn Device.unmap(edit self, edit memory: Memory, mapping: Mapping) fails NotM
   proved require mapping.device == @id and @is_within(memory.bytes)
   proved require every page: Int { @loans_on(page) <= memory.loans_on(page) }
   claim never panics
-  claim (old self).may_have_copied_back(old memory.bytes, memory.bytes)
+  claim (old self).may_have_made(old memory.bytes, memory.bytes)
   claim every page: Int {
     memory.loans_on(page) - (old memory).loans_on(page)
       == @loans_on(page) - (old self).loans_on(page)
@@ -426,7 +426,7 @@ fn end_long(edit loan: Loan, edit space: AddressSpace, edit pool: BouncePool, ed
 pub fn Device.sync(edit self, edit memory: Memory, mapping: Mapping) fails NotMapped {
   proved require mapping.device == @id and @is_within(memory.bytes)
   claim never panics
-  claim (old self).may_have_copied_back(old memory.bytes, memory.bytes)
+  claim (old self).may_have_made(old memory.bytes, memory.bytes)
     and have_same_terms(@loans, old @loans)
 
   claim if (old self).has(mapping) {

@@ -81,6 +81,10 @@ pub spec fn Device.owes(self, mapping: Mapping, at: Int, value: u8) -> Bool {
   }
 }
 
+pub spec fn Device.is_read_only(self, mapping: Mapping) -> Bool {
+  @has(mapping) and @byte_at(mapping.address)?.access == :read_only
+}
+
 // Whether memory has gained all that the device wrote to a mapping's stand-ins, and nothing else. A
 // byte that the mapping lists twice gets one of the values that were written for it.
 pub spec fn Device.is_copied_back(self, mapping: Mapping, before: [u8], after: [u8]) -> Bool {
@@ -306,12 +310,6 @@ pub spec fn Device.may_have_made(self, before: [u8], after: [u8]) -> Bool {
 // Whether a byte of memory is in a buffer that the device has on loan, and may write or once could.
 pub spec fn Device.could_have_written(self, at: Int) -> Bool {
   ledger.has_been_writable(@loans, at)
-}
-
-// Whether the memory changed only in bytes that the device could have written.
-pub spec fn Device.may_have_copied_back(self, before: [u8], after: [u8]) -> Bool {
-  after.size == before.size
-    and every at in 0..after.size { after[at] == before[at] or @could_have_written(at) }
 }
 
 // Whether a byte that was read at one of the device's addresses came from where the page table

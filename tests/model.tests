@@ -97,6 +97,13 @@ pub fn Model.set_access(edit self, index: Int, access: Access) {
     }
   }
 
+  if access == :read_only {
+    for edit byte in loan.bytes {
+      if byte.is_written { @memory[byte.address] = byte.stand_in }
+      byte.is_written = false
+    }
+  }
+
   loan.access = access
 }
 

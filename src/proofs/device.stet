@@ -38,6 +38,13 @@ proof fn loan_is_copied_back(device: Device, mapping: Mapping, before: [u8], aft
   ledger.loan_has_its_bytes(device.loans, device.pool, mapping.slot)
 }
 
+pub proof fn only_writable_mappings_owe(device: Device, mapping: Mapping, at: Int, value: u8) {
+  claim if device.is_read_only(mapping) { not device.owes(mapping, at, value) }
+
+  ledger.loan_fits(device.loans, device.pool, mapping.slot)
+  ledger.loan_has_its_bytes(device.loans, device.pool, mapping.slot)
+}
+
 proof fn table_shows_lent_bytes(device: Device, memory: [u8], start: u64, values: [u8]) {
   require every i, value in values { device.may_have_read(memory, start + i, value) }
   claim device.sees(memory, start, values)
