@@ -23,7 +23,9 @@ None.
 12. `list` and `holders` give every mapping that they should, and no other.
 13. A mapping keeps its address and its buffers for as long as it lives, whatever access it's given.
 14. Setting one mapping's access leaves every other mapping as it was, even one that has the same
-    bytes.
+    bytes. But one that has them in place sees whatever is copied back.
+15. A mapping never changes a byte of memory while it's read only, not even when it's synced or
+    ended, and nothing that its device wrote before is lost.
 
 ## Other rules
 - A device's addresses have 64 bits. A range may end at the last one, and never wraps around to 0.
@@ -47,10 +49,11 @@ None.
 - One mapping may list a byte twice. If it's bounced both times and the device writes both, the one
   at the later address is kept. If one is bounced and the other in place, the bounced one is kept,
   whichever was written last.
-- Setting a mapping's access changes no byte of memory, and loses none that the device wrote. Those
-  are copied back at the next sync or when the mapping ends, even if it's read only by then.
-- When a write-only mapping becomes readable, the bounced bytes that its device hasn't written since
-  the last sync get what the buffers hold at that moment. No other change of access copies anything.
+- When a write-only mapping becomes readable, its bounced bytes get what the buffers hold, apart
+  from those that its device has written and that have yet to be copied back. If it's turning read
+  only, that comes before the copying back, which matters if it lists a byte twice.
+- Once turning read only has copied a byte back, it no longer counts as written. The device still
+  reads what it wrote until the next sync, or until the mapping has been write only again.
 - A small write-only mapping takes its room in the bounce pool when it's first written or made
   readable, so either of those can be the call that makes the pool grow.
 - Syncing, unmapping or setting the access of a mapping that has ended fails with `NotMapped`, even

@@ -50,14 +50,14 @@ fn main() {
 | `take_faults(device)` | Returns the device's fault records and how many were dropped, and clears both. |
 | `is_page_lent(page)`, `bounce_pages_in_use(device)` | Say what's still on loan. |
 
-Bounced bytes reach the device at `map` and `sync`, and their owner at `sync` and when their mapping
-ends. So call `sync` or `unmap` before you read what a device wrote, and `sync` after you change a
-buffer that it will read.
+Bounced bytes reach the device at `map` and `sync`. They reach their owner at `sync`, when their
+mapping turns read only, and when it ends. So call `sync` or `unmap` before you read what a device
+wrote, and `sync` after you change a buffer that it will read.
 
-`set_access` changes no byte of memory. What the device wrote is still copied back later, even if
-the mapping is read only by then, so to freeze a table that it has set up, make it read only and
-then `sync`. When a write-only mapping becomes readable, the device sees what it has written, and
-elsewhere what the buffers hold at that moment.
+When `set_access` makes a mapping read only, what the device has written is copied back there and
+then, and the mapping changes no more memory while it stays read only. No other change of access
+touches memory. When a write-only mapping becomes readable, the device sees what it has written, and
+elsewhere what the buffers held at that moment.
 
 By default a device keeps at most 1,024 fault records. The earliest are kept, later ones are counted
 as dropped, and taking the records makes room again. Give `attach` any other `max_faults`, or
@@ -168,8 +168,8 @@ src/lent_byte.stet and src/ledger.stet.
 - A read or a write succeeds exactly when each of its bytes is lent to that device for that use.
 - A read gives the lent bytes, and never a neighbor's or what an earlier mapping left behind.
 - A bounced byte is read from a copy, which is taken at `map`, at `sync`, and when a write-only
-  mapping becomes readable. But if the device has written the byte since the last `sync`, it reads
-  what it wrote.
+  mapping becomes readable. But the device reads what it has written to the byte since, and
+  becoming readable keeps a write that has yet to be copied back.
 - A write changes just the bytes that are mapped at its addresses.
 - A stray transfer moves nothing. Its fault names the first bad byte and what's wrong with it.
 - Each fault is either kept until it's taken or, if `max_faults` are waiting, counted as dropped.
@@ -177,18 +177,20 @@ src/lent_byte.stet and src/ledger.stet.
 
 **Copying back**
 - What a device wrote to a mapping's bounced bytes reaches its buffers at the next `sync` or
-  `unmap`, and only once. That's so even if the mapping is read only by then, and it replaces
-  whatever has been put in those bytes since.
-- `sync` and `unmap` change no other byte of memory, so they never copy back what an earlier
-  mapping left behind.
+  `unmap`, or when the mapping turns read only, and only once. It replaces whatever has been put in
+  those bytes since.
+- Those calls change no other byte of memory, so they never copy back what an earlier mapping left
+  behind.
+- A read-only mapping has nothing to copy back, so syncing or ending it changes no byte of memory.
 
 **Setting access**
 - `set_access` succeeds for just the mappings that `sync` does, and the whole mapping then has the
   new access. If it fails, or the mapping has that access already, nothing changes.
 - The mapping keeps its address and its buffers, the same bytes are bounced, and nothing that the
   device wrote is lost.
-- Every other mapping is as it was. So are memory, the pages that are lent, `bounce_pages_in_use`
-  and the fault records.
+- Memory changes only if the mapping turns read only.
+- Every other mapping is as it was, though one that has bytes in place sees what's copied back to
+  them. So are the pages that are lent, `bounce_pages_in_use` and the fault records.
 
 **Handing back**
 - A mapping lasts until it's unmapped or taken back. Its addresses are then unmapped, and every

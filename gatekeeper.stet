@@ -144,13 +144,6 @@ pub fn Gatekeeper.map(
     }
   }
 
-  // Only a mapping that's writable lets anything be copied back to them.
-  claim every at: Int {
-    is_granted = succeeds and access != :read_only and have_byte(buffers, at)
-    @device(id).could_have_written(at)
-      == ((old self).device(id).could_have_written(at) or is_granted)
-  }
-
   @devices[id.number].map(edit @ram, address, buffers, access)
 }
 
@@ -204,30 +197,41 @@ pub fn Gatekeeper.sync(edit self, mapping: Mapping) fails NotMapped {
   @devices[mapping.device.number].sync(edit @ram, mapping)
 }
 
-// Gives the whole of a mapping another access, and changes no byte of memory. What the device has
-// written is still copied back later, even if the mapping is read only by then. If it was write
-// only, the device's other bounced bytes get what the buffers hold now.
+// Gives the whole of a mapping another access. If that makes it read only, what the device has
+// written to its bounced bytes is copied back. If it was write only, the device's other bounced
+// bytes get what the buffers held.
 pub fn Gatekeeper.set_access(edit self, mapping: Mapping, access: Access) fails NotMapped {
   claim terminates
   claim never panics except [Gatekeeper.set_access]  // It checks the DeviceId.
-  claim identical(@ram, old @ram) and @others_are_unchanged(old self, mapping.device)
+  claim every page: Int { @ram.loans_on(page) == (old @ram).loans_on(page) }
+  claim @others_are_unchanged(old self, mapping.device)
 
   spec before = (old self).device(mapping.device)
   claim @device(mapping.device).bounce_pages_in_use == before.bounce_pages_in_use
   claim if succeeds {
-    @device(mapping.device).has_set_access(before, mapping, access, @memory())
+    @device(mapping.device).has_set_access(before, mapping, access, (old self).memory())
       and @device(mapping.device).is_same_outside(before, mapping.address, mapping.size)
+  }
+
+  claim if succeeds and access == :read_only {
+    before.is_copied_back(mapping, (old self).memory(), @memory())
+  } else {
+    @memory() == (old self).memory()
   }
 
   claim succeeds == before.has(mapping)
   claim if fails or before.byte_at(mapping.address)?.access == access { identical(self, old self) }
 
-  // Every mapping keeps its address and its buffers, and nothing that was written is lost.
+  // Every mapping keeps its address and its buffers. Nothing that was written is lost, since it's
+  // either still owed or has just been copied back.
   claim every other: Mapping { @has(other) == (old self).has(other) }
   claim every address: i128 {
     (now, was) = (@device(mapping.device).byte_at(address), before.byte_at(address))
+    is_copied_back = succeeds and access == :read_only and mapping.covers(address)
     now?.home == was?.home
-      and (was?.stand_in is not some(:written(_)) or now?.stand_in == was?.stand_in)
+      and (was?.stand_in is not some(:written(_))
+        or now?.stand_in == was?.stand_in
+        or is_copied_back)
   }
 
   // The device's other mappings are as they were, even those that have the same bytes.
@@ -243,7 +247,7 @@ pub fn Gatekeeper.set_access(edit self, mapping: Mapping, access: Access) fails 
     }
   }
 
-  @devices[mapping.device.number].set_access(@ram, mapping, access)
+  @devices[mapping.device.number].set_access(edit @ram.bytes, mapping, access)
 }
 
 // Returns a device's live mappings, in order of address.
@@ -464,7 +468,12 @@ pub fn Gatekeeper.bounce_pages_in_use(self, id: DeviceId) -> Int {
 
 // Whichever call syncs or ends a mapping, memory gains only what that mapping owes. One that's read
 // only owes nothing, so it can't overwrite newer bytes.
-proof fn read_only_mapping_owes_nothing(gate: Gatekeeper, mapping: Mapping, at: Int, value: u8) {
+pub proof fn read_only_mapping_owes_nothing(
+  gate: Gatekeeper,
+  mapping: Mapping,
+  at: Int,
+  value: u8,
+) {
   claim if gate.device(mapping.device).is_read_only(mapping) { not gate.owes(mapping, at, value) }
 
   device.only_writable_mappings_owe(gate.device(mapping.device), mapping, at, value)

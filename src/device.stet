@@ -201,11 +201,6 @@ pub fn Device.map(
     }
   }
 
-  claim every at: Int {
-    is_granted = succeeds and access != :read_only and have_byte(pieces, at)
-    @could_have_written(at) == ((old self).could_have_written(at) or is_granted)
-  }
-
   if @is_detached { fail :detached }
   if ShortLoan.of(pieces, u16(address % page_size), memory) is some(short) {
     mapping = @map_short(edit memory, address, short, access)
@@ -277,8 +272,8 @@ inline fn Device.map_short(
 
   serial = @next_serial
   @next_serial += 1
-  @loans[slot] = Loan.new(serial, first_page, access, :short(short))
-  spec added = Loan.new(serial, first_page, access, :short(short))
+  @loans[slot] = Loan { serial, first_page, access, shape: :short(short) }
+  spec added = Loan { serial, first_page, access, shape: :short(short) }
   proof ledger.adding_keeps_on_loan(old @space, old @loans, @space, @loans, slot, added)
   if allows(access, :read) { short.copy_in(memory.bytes, edit @pool) }
   proof ledger.one_loan_changes(old @loans, old @pool, @loans, @pool, slot)
@@ -320,7 +315,7 @@ fn Device.map_long(
 
   serial = @next_serial
   @next_serial += 1
-  loan = Loan.new(serial, first_page, access, long_shape_of(pieces, size, start, edit @pool))
+  loan = Loan { serial, first_page, access, shape: long_shape_of(pieces, size, start, edit @pool) }
   loan.copy_in(memory.bytes, edit @pool)
   loan.count(edit memory, :lend)
   @bounce_pages_in_use += loan.bounce_pages()
@@ -390,7 +385,7 @@ pub fn Device.unmap(edit self, edit memory: Memory, mapping: Mapping) fails NotM
   if edit loan.shape is :short(short) {
     // This has to come first. A remembered translation would outlive the loan.
     @space.revoke(loan.first_page, loan.first_page + short.device_pages())
-    if loan.has_been_writable { short.copy_back(edit memory.bytes, edit @pool) }
+    if allows(loan.access, :write) { short.copy_back(edit memory.bytes, edit @pool) }
 
     // That did all that `Loan.copy_back` would have.
     proof shape_is_copied_back(earlier, old @pool, old memory.bytes, memory.bytes)
@@ -450,21 +445,27 @@ pub fn Device.sync(edit self, edit memory: Memory, mapping: Mapping) fails NotMa
   proof ledger.one_loan_changes(old @loans, old @pool, @loans, @pool, mapping.slot)
 }
 
-pub fn Device.set_access(edit self, memory: Memory, mapping: Mapping, access: Access)
+pub fn Device.set_access(edit self, edit memory: [u8], mapping: Mapping, access: Access)
     fails NotMapped {
-  proved require mapping.device == @id and @is_within(memory.bytes)
+  proved require mapping.device == @id and @is_within(memory)
   claim never panics
-  claim @is_within(memory.bytes) and @bounce_pages_in_use == old @bounce_pages_in_use
+  claim @is_within(memory) and @bounce_pages_in_use == old @bounce_pages_in_use
   claim every page: Int { @loans_on(page) == (old self).loans_on(page) }
   claim every other: Mapping { @has(other) == (old self).has(other) }
   claim if succeeds {
-    @has_set_access(old self, mapping, access, memory.bytes)
+    @has_set_access(old self, mapping, access, old memory)
       and @is_same_outside(old self, mapping.address, mapping.size)
+  }
+
+  claim if succeeds and access == :read_only {
+    (old self).is_copied_back(mapping, old memory, memory)
+  } else {
+    memory == old memory
   }
 
   claim succeeds == (old self).has(mapping)
   claim if fails or (old self).byte_at(mapping.address)?.access == access {
-    identical(self, old self)
+    identical(self, old self) and memory == old memory
   }
 
   proof ledger.loan_fits(@loans, @pool, mapping.slot)
@@ -473,7 +474,8 @@ pub fn Device.set_access(edit self, memory: Memory, mapping: Mapping, access: Ac
   if not mapping.names(loan) { fail NotMapped {} }
   if access == loan.access { return }
 
-  loan.set_access(access, memory.bytes, edit @pool)
+  loan.set_access(access, edit memory, edit @pool)
+  proof if access == :read_only { loan_is_copied_back(old self, mapping, old memory, memory) }
   @space.replace(loan.first_page, loan.end_page(), index => loan.entry_at(mapping.slot, index))
   proof ledger.changing_keeps_on_loan(old @space, old @loans, @space, @loans, mapping.slot)
   proof ledger.one_loan_changes(old @loans, old @pool, @loans, @pool, mapping.slot)

@@ -307,11 +307,6 @@ pub spec fn Device.may_have_made(self, before: [u8], after: [u8]) -> Bool {
     and every at in 0..after.size { after[at] == before[at] or @holds(at, :write) }
 }
 
-// Whether a byte of memory is in a buffer that the device has on loan, and may write or once could.
-pub spec fn Device.could_have_written(self, at: Int) -> Bool {
-  ledger.has_been_writable(@loans, at)
-}
-
 // Whether a byte that was read at one of the device's addresses came from where the page table
 // says, which is a bounce page or a byte that was lent for reading.
 pub spec fn Device.may_have_read(self, memory: [u8], address: Int, value: u8) -> Bool {

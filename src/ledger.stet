@@ -34,13 +34,6 @@ pub spec fn is_lent(loans: [Loan?], at: Int, direction: Direction) -> Bool {
   }
 }
 
-// Whether a byte of memory is in a loan that can be written, or could be at some time.
-pub spec fn has_been_writable(loans: [Loan?], at: Int) -> Bool {
-  any held in loans {
-    held is some(loan) and loan.has_been_writable and loan.shape.has(at)
-  }
-}
-
 // Whether all that's on loan is in a memory of this many bytes.
 pub spec fn are_within(loans: [Loan?], size: Int) -> Bool {
   size <= max_memory_size and every at: Int {

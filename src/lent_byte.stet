@@ -3,8 +3,9 @@
 import ./translation { Access, Direction }
 
 // A byte that's `in_place` is reached in memory. Any other is bounced, and the device has a
-// stand-in for it. That holds what the device has `written` since the last sync, or else what was
-// `copied` from the buffer. It's `blank` if the device hasn't written it and may not read it.
+// stand-in for it. That holds what the device has `written` and has yet to be copied back, or else
+// what was last `copied` from or to the buffer. It's `blank` if it isn't written and the device may
+// not read it.
 pub spec type StandIn = in_place | blank | copied(u8) | written(u8)
 
 // `home` is the byte's address in memory.
@@ -43,11 +44,13 @@ pub spec fn LentByte.has_same_terms(self, other: LentByte) -> Bool {
 }
 
 // Whether this is what a byte becomes when its mapping is given an access. What the device wrote is
-// kept, and a stand-in that was blank shows nothing but what its own buffer holds.
+// kept, though a read-only byte no longer owes it to memory. A stand-in that was blank shows
+// nothing but what its own buffer held.
 pub spec fn LentByte.has_new_access(self, earlier: LentByte, access: Access, memory: [u8]) -> Bool {
   @home == earlier.home and @access == access and match earlier.stand_in {
     :blank => @stand_in is not :in_place and @is_fresh(memory)
     :copied(_) if access == :write_only => @stand_in is :blank
+    :written(value) if access == :read_only => @stand_in == :copied(value)
     :in_place | :copied(_) | :written(_) => @stand_in == earlier.stand_in
   }
 }

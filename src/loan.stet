@@ -17,19 +17,8 @@ import ./translation { Access, Direction, Offset, Place, Run, allows, page_size,
 // lists a whole page of memory for each of the device's pages.
 pub type Shape = short(ShortLoan) | aligned(List<u32>) | mixed(Box<MixedLoan>)
 
-// It has the device's pages from `first_page` on. A loan that's read only may still have bytes to
-// copy back, if it `has_been_writable`.
-pub data Loan {
-  serial: Int,
-  first_page: Size,
-  access: Access,
-  has_been_writable: Bool,
-  shape: Shape,
-}
-
-pub inline fn Loan.new(serial: Int, first_page: Size, access: Access, take shape: Shape) -> Loan {
-  Loan { serial, first_page, access, has_been_writable: allows(access, :write), shape }
-}
+// It has the device's pages from `first_page` on.
+pub data Loan { serial: Int, first_page: Size, access: Access, shape: Shape }
 
 // The shape of a mapping that isn't short. The buffers have to be in memory, and to have `size`
 // bytes between them, which can't be none.
@@ -203,7 +192,7 @@ pub spec fn Shape.fits(self, pool: BouncePool) -> Bool {
 // Whether the pool has the loan's block, in a state that suits its access.
 pub spec fn Loan.fits(self, pool: BouncePool) -> Bool {
   @shape.fits(pool)
-    and (@has_been_writable or (not allows(@access, :write) and pool.has_no_marks(@shape.block())))
+    and (allows(@access, :write) or pool.has_no_marks(@shape.block()))
     and if allows(@access, :read) and @shape is :short(short) { short.is_marked() } else { true }
 }
 
@@ -285,7 +274,6 @@ pub spec fn Loan.has_same_terms(self, other: Loan) -> Bool {
   @serial == other.serial
     and @first_page == other.first_page
     and @access == other.access
-    and @has_been_writable == other.has_been_writable
     and @shape.has_same_terms(other.shape)
 }
 
@@ -494,13 +482,13 @@ pub inline fn Loan.copy_back(edit self, edit memory: [u8], edit pool: BouncePool
   proved require @fits(pool) and @shape.is_inside(memory)
   claim @has_same_terms(old self) and @shape.block() == (old @shape).block()
   claim @fits(pool) and pool.has_only_changed(old pool, @shape.block(), @shape.block())
-  claim pool.has_no_marks(@shape.block())
+  claim pool.has_no_marks(@shape.block()) and pool.contents() == (old pool).contents()
   claim (old self).is_copied_back(old pool, old memory, memory) and @owes_nothing(pool)
   claim every at in 0..memory.size {
-    memory[at] == (old memory)[at] or (@has_been_writable and @shape.has(at))
+    memory[at] == (old memory)[at] or (allows(@access, :write) and @shape.has(at))
   }
 
-  if not @has_been_writable { return }
+  if not allows(@access, :write) { return }
   match edit @shape {
     :short(short) => short.copy_back(edit memory, edit pool)
     :aligned(_) => {}
@@ -511,17 +499,22 @@ pub inline fn Loan.copy_back(edit self, edit memory: [u8], edit pool: BouncePool
 }
 
 // The caller has to give the loan's pages new entries.
-pub fn Loan.set_access(edit self, access: Access, memory: [u8], edit pool: BouncePool) {
+pub fn Loan.set_access(edit self, access: Access, edit memory: [u8], edit pool: BouncePool) {
   proved require @fits(pool) and @shape.is_inside(memory)
   claim never panics
   claim @access == access and @serial == old @serial and @first_page == old @first_page
-  claim @has_been_writable == (old @has_been_writable or allows(access, :write))
   claim @shape.has_same_terms(old @shape)
   claim @fits(pool) and pool.has_only_changed(old pool, (old @shape).block(), @shape.block())
   claim every address in @address()..@end() {
     @byte_at(pool, address) is some(byte)
       and (old self).byte_at(old pool, address) is some(earlier)
-      and byte.has_new_access(earlier, access, memory)
+      and byte.has_new_access(earlier, access, old memory)
+  }
+
+  claim if access == :read_only {
+    (old self).is_copied_back(old pool, old memory, memory)
+  } else {
+    memory == old memory
   }
 
   // Nothing is copied in while a loan is write only, so its block may have another's old bytes.
@@ -533,8 +526,9 @@ pub fn Loan.set_access(edit self, access: Access, memory: [u8], edit pool: Bounc
     }
   }
 
+  // This comes second, since it clears the marks that keep the device's bytes from being filled in.
+  if access == :read_only { @copy_back(edit memory, edit pool) }
   @access = access
-  if allows(access, :write) { @has_been_writable = true }
 }
 
 pub inline fn Loan.release(self, edit pool: BouncePool) {

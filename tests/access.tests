@@ -109,18 +109,20 @@ test "what a device remembers doesn't let it keep its old access" {
   gate.device_write(nic, address, "c")
 }
 
-test "what a device wrote reaches a mapping's buffer even if it's read only by then" {
+test "what a device wrote reaches its buffer as the mapping turns read only, and never again" {
   var (gate, nic) = machine()
   buffer = span(100, each(6, 2 * page_size))
   mapping = gate.map(nic, 0, [buffer], each(:write_only, :read_write))
   at = each(0, 2)
   gate.device_write(nic, u64(at), "new")
   gate.set_access(mapping, :read_only)
-  expect gate.memory().all(byte => byte == '.')
 
   var expected = copy "......".bytes
   expected[at..at + 3].copy_from("new")
   expect seen_by(edit gate, nic, 0, 6) == expected
+  expect gate.memory()[100..106] == expected
+
+  gate.memory()[100..106].fill('.')
   match each(0..5) {
     0 => gate.sync(mapping)
     1 => gate.unmap(mapping)
@@ -129,7 +131,15 @@ test "what a device wrote reaches a mapping's buffer even if it's read only by t
     else => _ = gate.detach(nic)
   }
 
-  expect gate.memory()[100..106] == expected
+  expect gate.memory().all(byte => byte == '.')
+}
+
+test "a byte that's listed twice reads as it did before it was copied back" {
+  var (gate, nic) = machine()
+  mapping = gate.map(nic, 0, List.filled(each(2, 3), span(100, 1)), :write_only)
+  gate.device_write(nic, 0, "a")
+  gate.set_access(mapping, :read_only)
+  expect gate.memory()[100] == 'a' and seen_by(edit gate, nic, 0, 2) == "a.".bytes
 }
 
 test "a mapping that becomes readable shows its own buffer, and not what its block held before" {

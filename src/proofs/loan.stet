@@ -58,7 +58,7 @@ pub proof fn block_is_written(
 // What the shapes say of copying back, in terms of the device's addresses.
 pub proof fn shape_is_copied_back(loan: Loan, pool: BouncePool, before: [u8], after: [u8]) {
   require loan.fits(pool)
-    and if loan.has_been_writable {
+    and if allows(loan.access, :write) {
       match loan.shape {
         :short(short) => short.is_copied_back(pool, before, after)
         :aligned(_) => after == before
