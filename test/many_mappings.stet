@@ -1,22 +1,8 @@
 // Times the calls that find, change and take back mappings, with 200,000 of them live.
 import gatekeeper { Access, Buffer, DeviceId, Gatekeeper, page_size }
+import ./timing { ensure, timed }
 
 const count = 200_000
-
-data Wrong { what: Text }
-
-fn ensure(holds: Bool, what: Str) {
-  if not holds { fail Wrong { what } }
-}
-
-fn timed<T, E>(name: Str, call: fn() -> T fails E) -> T fails E | Wrong {
-  start = Clock.monotonic()
-  answer = call()
-  took = Clock.monotonic() - start
-  Console.print("{name}: {took.ms()} ms")
-  ensure(took < 1s, "{name} took {took}")
-  answer
-}
 
 fn take_back_small_buffers() {
   var gate = Gatekeeper.new(16)

@@ -1,0 +1,67 @@
+// Times many calls that each take back little, on machines that have lent a lot.
+import gatekeeper { Buffer, DeviceId, Gatekeeper, Holding, page_size }
+import ./timing { ensure, timed }
+
+const count = 200_000
+const repeats = 100_000
+
+fn two_devices(pages: Int) -> (Gatekeeper, DeviceId, DeviceId) {
+  var gate = Gatekeeper.new(pages)
+  nic = gate.attach()
+  disk = gate.attach()
+  (gate, nic, disk)
+}
+
+fn lend_and_reclaim(edit gate: Gatekeeper, disk: DeviceId, situation: Str) {
+  page = Buffer { address: page_size, size: page_size }
+  timed("lend a page and reclaim it, {situation}", () => {
+    for _ in 0..repeats {
+      mapping = gate.map(disk, 0x8000, [page], :read_write)
+      entry = Holding { mapping, access: :read_write, buffers: [page] }
+      ensure(gate.reclaim(page.address, page.size) == [entry], "the page has other holders")
+    }
+  })
+}
+
+// They end by a reset, or else all but the last are unmapped.
+fn after_mappings_have_ended(is_reset: Bool) {
+  var (gate, nic, disk) = two_devices(16)
+  mappings = List.filled_by(count, i => {
+    gate.map(nic, u64(i * page_size), [Buffer { address: 16 * (i % 256), size: 16 }], :read_write)
+  })
+
+  if is_reset {
+    _ = gate.reset(nic)
+  } else {
+    for mapping in mappings[..count - 1] { gate.unmap(mapping) }
+  }
+
+  left = gate.list(nic)
+  ensure(left.map(entry => entry.mapping) == mappings.last_items(Int(not is_reset)), "wrong list")
+
+  situation = if is_reset { "after a reset" } else { "after unmapping" }
+  lend_and_reclaim(edit gate, disk, situation)
+  timed("list, {situation}", () => {
+    for _ in 0..repeats { ensure(gate.list(nic) == left, "the list has changed") }
+  })
+
+  timed("reset, {situation}", () => {
+    ensure(gate.reset(nic) == left, "the first reset has the wrong entries")
+    for _ in 1..repeats {
+      ensure(gate.reset(nic).is_empty(), "a later reset has entries")
+    }
+  })
+}
+
+fn after_devices_have_gone() {
+  var (gate, _, disk) = two_devices(16)
+  for _ in 0..count { _ = gate.detach(gate.attach()) }
+  lend_and_reclaim(edit gate, disk, "after devices have been detached")
+  ensure(gate.attach().number == count + 2, "a number was used again")
+}
+
+fn main() {
+  after_mappings_have_ended(is_reset: true)
+  after_mappings_have_ended(is_reset: false)
+  after_devices_have_gone()
+}
