@@ -15,7 +15,8 @@ None.
 7. A refused mapping changes nothing.
 8. Unless its driver chose another limit, a device never has more than 1,024 fault records waiting.
 9. Mappings that have ended don't pile up. Mapping and unmapping the same buffers over and over
-   doesn't use more and more of the host's memory.
+   doesn't use more and more of the host's memory. Neither they nor detached devices slow `list`,
+   `holders`, `reclaim` or `reset`.
 10. Once memory has been reclaimed, no device can read or change it until it's lent again, not even
     by a later copying back.
 11. A device that has been reset holds nothing until it's lent more, and a detached one never holds

@@ -11,6 +11,7 @@ part src/proofs/gatekeeper
 import ./src/device { Device, are_in_order, is_listed }
 import ./src/ledger { Snapshot }
 import ./src/memory { Memory, have_byte, max_memory_size, total_partial_size, total_size }
+import ./src/roster { Roster }
 import ./src/transfer
 import ./src/translation
 
@@ -37,13 +38,17 @@ OutsideMemory is Shown {
 
 // A machine's memory, and the devices that are attached to it. Use a DeviceId or a Mapping only
 // with the Gatekeeper that it came from.
-pub type Gatekeeper { ram: Memory, devices: List<Device> }
+pub type Gatekeeper { ram: Memory, devices: List<Device>, borrowers: Roster }
   claim every number, each in @devices { each.id.number == number }
   claim @ram.bytes.size <= max_memory_size and every each in @devices { each.is_within(@ram.bytes) }
   claim @ram.counts_every_page()
   claim every page: Int {
     @ram.loans_on(page) == @devices.sum(each => each.loans_on(page))
   }
+
+  // The borrowers are the devices that have a mapping. Searches leave out the others.
+  claim @borrowers.limit() == @devices.size
+  claim every number, each in @devices { @borrowers.has(number) == each.has_mappings() }
 
   // A mapping lasts until it's unmapped or taken back, and then never comes back.
   claim every pub method except [memory, unmap, reclaim, reset, detach] {
@@ -78,7 +83,7 @@ pub fn Gatekeeper.new(pages: PageCount) -> Gatekeeper {
   claim result.memory().size == pages * page_size and result.devices.is_empty()
   claim every byte in result.memory() { byte == 0 }
 
-  Gatekeeper { ram: Memory.new(pages), devices: [] }
+  Gatekeeper { ram: Memory.new(pages), devices: [], borrowers: Roster.new() }
 }
 
 // The owner's view of memory, which can be read and changed in place. Don't give it to a device.
@@ -99,6 +104,7 @@ pub fn Gatekeeper.attach(edit self, max_faults: Size? = 1024) -> DeviceId {
   attached = Device.new(@devices.size, max_faults)
   id = attached.id
   @devices.push(attached)
+  @borrowers.grow()
   id
 }
 
@@ -144,7 +150,9 @@ pub fn Gatekeeper.map(
     }
   }
 
-  @devices[id.number].map(edit @ram, address, buffers, access)
+  mapping = @devices[id.number].map(edit @ram, address, buffers, access)
+  @borrowers.add(id.number)
+  mapping
 }
 
 // Ends a mapping. The device forgets its translations, what it wrote to bounce pages is copied
@@ -171,7 +179,9 @@ pub fn Gatekeeper.unmap(edit self, mapping: Mapping) fails NotMapped {
   claim succeeds == before.has(mapping)
   claim if fails { identical(self, old self) }
 
-  @devices[mapping.device.number].unmap(edit @ram, mapping)
+  number = mapping.device.number
+  @devices[number].unmap(edit @ram, mapping)
+  if not @devices[number].has_mappings() { @borrowers.remove(number) }
 }
 
 // Brings a mapping's bounced bytes up to date on both sides, and leaves it in place. The owner gets
@@ -268,7 +278,7 @@ pub fn Gatekeeper.list(self, id: DeviceId) -> List<Holding> {
 
 // Returns the live mappings that have a byte of this range of memory, whether in place or bounced,
 // in order of device number and then of address. If any page of the range is lent, this looks at
-// every mapping, and otherwise at none.
+// every live mapping, and otherwise at none.
 pub fn Gatekeeper.holders(self, start: Int, size: Int) -> List<Holding> fails OutsideMemory {
   claim terminates
   claim never panics
@@ -283,19 +293,22 @@ pub fn Gatekeeper.holders(self, start: Int, size: Int) -> List<Holding> fails Ou
   }
 
   var found = List<Holding>()
-  for number, each in @devices {
+  numbers = @borrowers.members().sorted()
+  for index, number in numbers {
     invariant are_in_order(found)
     invariant every entry in found {
-      entry.mapping.device.number < number
+      numbers[..index].has(entry.mapping.device.number)
         and @is_described_by(entry)
         and @lends(entry.mapping, range)
     }
 
     invariant every mapping: Mapping {
-      if mapping.device.number < number and @lends(mapping, range) { is_listed(found, mapping) }
+      if numbers[..index].has(mapping.device.number) and @lends(mapping, range) {
+        is_listed(found, mapping)
+      }
     }
 
-    found.append(each.holders(range))
+    found.append(@devices[number].holders(range))
   }
 
   found

@@ -14,6 +14,7 @@ import ./memory {
   Buffer, Memory, addresses_are_the_bytes, addresses_of, are_joined, are_well_formed, have_byte,
   is_in_page, is_in_whole_page, max_memory_size, total_partial_size, total_size,
 }
+import ./roster { Roster }
 import ./short_loan { ShortLoan }
 import ./transfer { FaultReason, Stray }
 import ./translation { Access, Direction, allows, page_limit, page_size }
@@ -100,7 +101,7 @@ pub type Device {
   space: AddressSpace = AddressSpace.new(),
   pool: BouncePool = BouncePool.new(),
   loans: List<Loan?> = [],
-  free_slots: List<Size> = [],
+  live_slots: Roster = Roster.new(),
   next_serial: Int = 0,
   pub readonly bounce_pages_in_use: Int = 0,
   faults: FaultLog = FaultLog {},
@@ -117,13 +118,10 @@ pub type Device {
     }
   }
 
-  claim every slot in @free_slots { slot < @loans.size and @loans[slot] is none }
-  claim every i in 0..@free_slots.size {
-    every j in 0..i { @free_slots[i] != @free_slots[j] }
-  }
-
-  // Ended mappings don't pile up. Every empty slot can be used again, and is before one is added.
-  claim every slot, held in @loans { held is not none or @free_slots.has(slot) }
+  // Ended mappings don't pile up. Searches leave out the empty slots, and each of those is used
+  // again before one is added.
+  claim @live_slots.limit() == @loans.size
+  claim every slot, held in @loans { @live_slots.has(slot) == (held is not none) }
   claim every pub method { @adds_no_needless_slot(old self) }
 
   // Whatever is in the page table, and so whatever the device remembers, is still on loan.
@@ -261,7 +259,7 @@ inline fn Device.map_short(
   if @space.look_up(first_page) != vacant { fail :address_in_use }
 
   if allows(access, :read) { short.allocate(edit @pool) }
-  slot = take_slot(edit @loans, edit @free_slots)
+  slot = take_slot(edit @loans, edit @live_slots)
   @space.insert_page(first_page, short.entry_at(access, slot, 0))
   if short.has_two_pages() {
     @space.insert_page(first_page + 1, short.entry_at(access, slot, 1))
@@ -321,7 +319,7 @@ fn Device.map_long(
   @bounce_pages_in_use += loan.bounce_pages()
 
   bounced_size = loan.shape.bounced_size()
-  slot = take_slot(edit @loans, edit @free_slots)
+  slot = take_slot(edit @loans, edit @live_slots)
   @space.insert(first_page, end_page, index => loan.entry_at(slot, index))
   spec added = loan
   @loans[slot] = loan
@@ -332,10 +330,10 @@ fn Device.map_long(
   mapping
 }
 
-inline fn take_slot(edit loans: List<Loan?>, edit free_slots: List<Size>) -> Size {
-  if free_slots.pop() is some(slot) { return slot }
-  loans.push(none)
-  loans.size - 1
+inline fn take_slot(edit loans: List<Loan?>, edit live_slots: Roster) -> Size {
+  slot = live_slots.add_spare()
+  if slot == loans.size { loans.push(none) }
+  slot
 }
 
 pub fn Device.unmap(edit self, edit memory: Memory, mapping: Mapping) fails NotMapped {
@@ -376,6 +374,7 @@ pub fn Device.unmap(edit self, edit memory: Memory, mapping: Mapping) fails NotM
     }
   }
 
+  @live_slots.prefetch(mapping.slot)
   proof ledger.loan_fits(@loans, @pool, mapping.slot)
   some(some(loan)) = edit @loans.get(mapping.slot) else fail NotMapped {}
   if not mapping.names(loan) { fail NotMapped {} }
@@ -399,7 +398,7 @@ pub fn Device.unmap(edit self, edit memory: Memory, mapping: Mapping) fails NotM
 
   proof loan_is_copied_back(old self, mapping, old memory.bytes, memory.bytes)
   @loans[mapping.slot] = none
-  @free_slots.push(mapping.slot)
+  @live_slots.remove(mapping.slot)
   proof ledger.one_loan_changes(old @loans, old @pool, @loans, @pool, mapping.slot)
 }
 
@@ -476,6 +475,7 @@ pub fn Device.set_access(edit self, edit memory: [u8], mapping: Mapping, access:
 
   loan.set_access(access, edit memory, edit @pool)
   proof if access == :read_only { loan_is_copied_back(old self, mapping, old memory, memory) }
+  prove loan.end_page() == loan.first_page + loan.shape.device_pages()
   @space.replace(loan.first_page, loan.end_page(), index => loan.entry_at(mapping.slot, index))
   proof ledger.changing_keeps_on_loan(old @space, old @loans, @space, @loans, mapping.slot)
   proof ledger.one_loan_changes(old @loans, old @pool, @loans, @pool, mapping.slot)
@@ -497,6 +497,12 @@ pub fn Device.detach(edit self) {
   }
 }
 
+pub fn Device.has_mappings(self) -> Bool {
+  claim result == any held in @loans { held is not none }
+
+  @live_slots.size > 0
+}
+
 // The live mappings that have a byte in this range of memory, in order of address.
 pub fn Device.holders(self, range: Buffer) -> List<Holding> {
   proved require range.address >= 0 and 0 <= range.size <= max_memory_size - range.address
@@ -508,9 +514,12 @@ pub fn Device.holders(self, range: Buffer) -> List<Holding> {
   }
 
   var found = List<Holding>()
-  for slot, held in @loans {
+  slots = @live_slots.members()
+  for index, slot in slots {
     invariant every entry in found {
-      entry.mapping.slot < slot and @is_described_by(entry) and @lends(entry.mapping, range)
+      slots[..index].has(entry.mapping.slot)
+        and @is_described_by(entry)
+        and @lends(entry.mapping, range)
     }
 
     invariant every i in 0..found.size {
@@ -518,10 +527,11 @@ pub fn Device.holders(self, range: Buffer) -> List<Holding> {
     }
 
     invariant every mapping: Mapping {
-      if mapping.slot < slot and @lends(mapping, range) { is_listed(found, mapping) }
+      if slots[..index].has(mapping.slot) and @lends(mapping, range) { is_listed(found, mapping) }
     }
 
-    if held is some(loan) and loan.shape.overlaps(range) { found.push(@holding(slot, loan)) }
+    loan = @loans[slot] else panic("a live slot has a loan")
+    if loan.shape.overlaps(range) { found.push(@holding(slot, loan)) }
   }
 
   found.sort_by(holding => holding.mapping.address)

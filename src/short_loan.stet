@@ -239,9 +239,11 @@ pub inline fn ShortLoan.count(self, edit memory: Memory, change: Change) {
 // The entry for the first or second of the device's pages. It leads straight to the block if it
 // can.
 pub inline fn ShortLoan.entry_at(self, access: Access, slot: Size, index: Size) -> Entry {
+  require index < @device_pages()
+  claim never panics
   claim result.grants(access) and not result.is_in_place()
   claim if result.is_via_loan() { result.slot() == slot }
-  claim if result.is_bounced() and index < @device_pages() { @is_behind(result, index) }
+  claim if result.is_bounced() { @is_behind(result, index) }
 
   @direct_entry_at(access, index) else Entry.via_loan(access, slot)
 }
