@@ -60,8 +60,38 @@ fn after_devices_have_gone() {
   ensure(gate.attach().number == count + 2, "a number was used again")
 }
 
+fn reclaim_one_by_one(size: Int) {
+  var (gate, nic, _) = two_devices(count)
+  entries = List.filled_by(count, i => {
+    buffers: List<Buffer> = [Buffer { address: i * size, size }]
+    mapping = gate.map(nic, u64(i * page_size), buffers, :read_write)
+    Holding { mapping, access: :read_write, buffers }
+  })
+
+  timed("reclaim each buffer of {size} bytes", () => {
+    for i, entry in entries {
+      ensure(gate.reclaim(i * size, size) == [entry], "a buffer has the wrong holders")
+    }
+  })
+
+  for page in 0..count { ensure(not gate.is_page_lent(page), "a page is still lent") }
+}
+
+fn beside_a_large_mapping(address: u64) {
+  var (gate, nic, disk) = two_devices(262_160)
+  large = Buffer { address: 65536, size: 1 << 30 }
+  mapping = gate.map(nic, address, [large], :read_write)
+  lend_and_reclaim(edit gate, disk, "with 1 GiB lent at {address}")
+  entry = Holding { mapping, access: :read_write, buffers: [large] }
+  ensure(gate.reclaim(1_073_807_359, 1) == [entry], "the last byte has the wrong holders")
+}
+
 fn main() {
   after_mappings_have_ended(is_reset: true)
   after_mappings_have_ended(is_reset: false)
   after_devices_have_gone()
+  reclaim_one_by_one(page_size)
+  reclaim_one_by_one(page_size / 2)
+  beside_a_large_mapping(0)
+  beside_a_large_mapping(1)
 }
