@@ -12,7 +12,7 @@ const max_slowdown = 10
 const target = Buffer { address: 16 * page_size, size: page_size }
 
 type Shape = short | aligned | mixed
-type Spread = one_device | a_device_each
+type Spread = one_mapping | one_device | a_device_each
 type Ending = unmap | unmap_all_but_one | reclaim | reset | detach
 type Call = list | holders | reclaim | reset
 
@@ -36,6 +36,11 @@ fn Machine.new() -> Machine {
 }
 
 fn Machine.lend_crowd(edit self, shape: Shape, spread: Spread) {
+  if spread == :one_mapping {
+    buffers = List.filled_by(2 * crowd_size, i => shape.buffers()[i % 2])
+    return @crowd.push(@gate.map(@nic, 1 << 16, buffers, :read_write))
+  }
+
   for i in 1..=crowd_size {
     id = if spread == :one_device { @nic } else { @gate.attach() }
     @crowd.push(@gate.map(id, u64(i) << 16, shape.buffers(), :read_write))
@@ -88,16 +93,26 @@ fn Machine.ensure_is_quick(edit self, call: Call, situation: Str) {
   ensure(took <= usual * max_slowdown, "{call} took {took} and not {usual}, {situation}")
 }
 
+// Reclaim has to be quick beside a live crowd too. Whatever it does for that mustn't outlast them.
+fn try_crowd(shape: Shape, spread: Spread, ending: Ending, is_tried_while_live: Bool) {
+  var machine = Machine.new()
+  machine.lend_crowd(shape, spread)
+  if is_tried_while_live {
+    machine.ensure_is_quick(:reclaim, "beside {shape}, {spread}")
+  }
+
+  machine.end_crowd(ending)
+  for call in Call.all {
+    machine.ensure_is_quick(call, "after {shape}, {spread}, {ending}")
+  }
+}
+
 fn main() {
   for shape in Shape.all {
     for spread in Spread.all {
       for ending in Ending.all {
-        var machine = Machine.new()
-        machine.lend_crowd(shape, spread)
-        machine.end_crowd(ending)
-        for call in Call.all {
-          machine.ensure_is_quick(call, "after {shape}, {spread}, {ending}")
-        }
+        try_crowd(shape, spread, ending, is_tried_while_live: false)
+        try_crowd(shape, spread, ending, is_tried_while_live: true)
       }
     }
   }
