@@ -41,6 +41,12 @@ inline fn Mapping.names(self, loan: Loan) -> Bool {
   loan.serial == @serial and loan.has_range(@address, @size)
 }
 
+// Enough of a Mapping to find its loan again, in the Gatekeeper that made it.
+pub data Tag { device: Size, slot: Size, serial: Int }
+pub Tag is Ordered
+
+pub fn Tag.least() -> Tag { Tag { device: 0, slot: 0, serial: Int.min_value() } }
+
 // A live mapping, and what it lends. Its buffers are in order, with the empty ones left out, and
 // those that follow each other in memory too are joined.
 pub data Holding { mapping: Mapping, access: Access, buffers: List<Buffer> }

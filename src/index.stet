@@ -1,0 +1,97 @@
+// Finds the mappings that have a byte in a range of memory, without looking at any others.
+//
+// A buffer is filed as two notes, for its first and its last bytes, whose size is the largest power
+// of two that fits. Among notes of one size, those that overlap a range are next to each other.
+import sorted { SortedMap }
+import ./device { Tag }
+import ./memory { Buffer, max_memory_size }
+
+// Says that a mapping has these bytes, or did until it ended.
+pub data Note { size: Int, address: Int, tag: Tag }
+pub Note is Ordered
+
+pub spec fn Note.has(self, at: Int) -> Bool { @address <= at < @address + @size }
+
+spec fn Note.overlaps(self, range: Buffer) -> Bool {
+  @address < range.address + range.size and range.address < @address + @size
+}
+
+pub type Index { notes: SortedMap<Note, ()> = SortedMap.new(), sizes: List<Int> = [] }
+  claim @notes.is_valid()
+  claim every size in @sizes { 0 < size <= max_memory_size }
+  claim every entry in @notes.entries() { @sizes.has(entry.key.size) }
+
+pub fn Index.new() -> Index { Index {} }
+
+pub spec fn Index.has(self, note: Note) -> Bool {
+  any entry in @notes.entries() { entry.key == note }
+}
+
+// Whether a search for this byte of memory finds this mapping.
+pub spec fn Index.leads_to(self, tag: Tag, at: Int) -> Bool {
+  any note: Note { @has(note) and note.tag == tag and note.has(at) }
+}
+
+pub fn Index.add(edit self, buffer: Buffer, tag: Tag) {
+  proved require buffer.size > 0 and buffer.address >= 0
+  proved require buffer.address + buffer.size <= max_memory_size
+  claim terminates
+  claim never panics except [Index.add]  // It checks that there are fewer than 2^48 notes.
+  claim every at in buffer.address..buffer.address + buffer.size { @leads_to(tag, at) }
+  claim every note: Note { @has(note) or not (old self).has(note) }
+
+  size = 1 << (buffer.size.bit_width() - 1)
+  @put(Note { size, address: buffer.address, tag })
+  if size < buffer.size { @put(Note { size, address: buffer.end() - size, tag }) }
+}
+
+fn Index.put(edit self, note: Note) {
+  proved require 0 < note.size <= max_memory_size
+  require @notes.size < Size.max_items()
+  claim never panics
+  claim every other: Note { @has(other) == (other == note or (old self).has(other)) }
+
+  @sizes.push_unique(note.size)
+  _ = @notes.put(note, ())
+}
+
+pub fn Index.remove(edit self, note: Note) {
+  claim terminates
+  claim never panics
+  claim every other: Note { @has(other) == (other != note and (old self).has(other)) }
+
+  _ = @notes.remove(note)
+}
+
+// The notes that have a byte of the range, which can't be empty.
+pub fn Index.find(self, range: Buffer) -> List<Note> {
+  proved require range.address >= 0 and 0 < range.size <= max_memory_size - range.address
+  claim terminates
+  claim never panics
+  claim every note: Note {
+    if @has(note) and note.overlaps(range) { result.has(note) }
+  }
+
+  var found = List<Note>()
+  for done, size in @sizes {
+    invariant every note: Note {
+      if @has(note) and note.overlaps(range) and @sizes[..done].has(note.size) { found.has(note) }
+    }
+
+    spec earlier = found
+    first = Note { size, address: range.address - size + 1, tag: Tag.least() }
+    for entry in @notes.iter().at_least(first) {
+      invariant every note in earlier { found.has(note) }
+      invariant every note: Note {
+        if @has(note) and note.overlaps(range) and note.size == size {
+          found.has(note) or any later in _rest.entries() { later.key == note }
+        }
+      }
+
+      if entry.key.size != size or entry.key.address >= range.end() { break }
+      found.push(entry.key)
+    }
+  }
+
+  found
+}

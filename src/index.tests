@@ -1,0 +1,26 @@
+fn tag_of(slot: Size) -> Tag { Tag { device: 0, slot, serial: slot } }
+
+fn buffer_of(pair: (u8, u8)) -> Buffer { Buffer { address: pair.0, size: Int(pair.1) + 1 } }
+
+test "an index finds just the buffers that overlap a range" (pairs: List<(u8, u8)>, aim: (u8, u8)) {
+  var index = Index.new()
+  for slot, pair in pairs { index.add(buffer_of(pair), tag_of(slot)) }
+
+  range = each(buffer_of(aim), Buffer { address: Int(aim.0) + aim.1, size: 1 })
+  found = index.find(range)
+  for slot, pair in pairs {
+    expect found.any(note => note.tag == tag_of(slot)) == buffer_of(pair).overlaps(range)
+  }
+
+  for note in found { index.remove(note) }
+  expect index.find(range).is_empty()
+}
+
+test "a buffer is found by each of its bytes, and not by its neighbors" {
+  var index = Index.new()
+  size = each(1, 2, 3, 63, 64, 65)
+  index.add(Buffer { address: 7, size }, tag_of(0))
+  for address in 0..80 {
+    expect index.find(Buffer { address, size: 1 }).is_empty() != (7 <= address < 7 + size)
+  }
+}
