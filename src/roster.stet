@@ -1,10 +1,12 @@
 // A set of the numbers below a limit. Adding or removing one takes constant time, and going through
-// the members takes no longer for there having been more.
+// the members takes no longer for there having been more. A member is recent from when it's added
+// until the roster is next settled.
 
-// The numbers stand in a line, with the members first. `cells[i]` says which number is at place i,
-// and at which place number i is. That's one small list, since `map` and `unmap` wait for it.
-pub type Roster { cells: List<Cell> = [], pub readonly size: Size = 0 }
-  claim @size <= @cells.size and are_inverse(@cells)
+// The numbers stand in a line: the settled members, the recent ones, and the rest. `cells[i]` says
+// which number is at place i, and at which place number i is. That's one small list, since `map`
+// and `unmap` wait for it.
+pub type Roster { cells: List<Cell> = [], settled: Size = 0, pub readonly size: Size = 0 }
+  claim @settled <= @size <= @cells.size and are_inverse(@cells)
 
 type Cell { number: u32, place: u32 }
 
@@ -22,18 +24,57 @@ pub spec fn Roster.has(self, number: Int) -> Bool {
   @cells.get(number) is some(cell) and cell.place < @size
 }
 
+pub spec fn Roster.has_settled(self, number: Int) -> Bool {
+  @cells.get(number) is some(cell) and cell.place < @settled
+}
+
+pub spec fn Roster.has_recent(self, number: Int) -> Bool {
+  @has(number) and not @has_settled(number)
+}
+
+pub inline fn Roster.is_settled(self, number: Size) -> Bool {
+  proved require @has(number)
+  claim result == @has_settled(number)
+
+  @cells[number].place < @settled
+}
+
 // They're in no particular order.
 pub fn Roster.members(self) -> List<Size> {
-  claim every number in result { @has(number) }
-  claim every number in 0..@limit() {
-    if @has(number) { result.has(number) }
+  claim are_distinct(result) and every number: Size { result.has(number) == @has(number) }
+
+  @numbers_from(0)
+}
+
+pub fn Roster.recent(self) -> List<Size> {
+  claim are_distinct(result) and every number: Size { result.has(number) == @has_recent(number) }
+
+  @numbers_from(@settled)
+}
+
+fn Roster.numbers_from(self, first: Size) -> List<Size> {
+  proved require first <= @size
+  claim are_distinct(result)
+  claim every number: Size {
+    result.has(number) == (@cells.get(number) is some(cell) and first <= cell.place < @size)
   }
 
-  claim every i in 0..result.size {
-    every j in 0..i { result[i] != result[j] }
+  @cells[first..@size].map(cell => Size(cell.number))
+}
+
+pub spec fn are_distinct(numbers: [Size]) -> Bool {
+  every i in 0..numbers.size {
+    every j in 0..i { numbers[i] != numbers[j] }
+  }
+}
+
+pub fn Roster.settle(edit self) {
+  claim @limit() == (old self).limit() and @size == old @size
+  claim every number: Int {
+    @has(number) == (old self).has(number) and not @has_recent(number)
   }
 
-  @cells[..@size].map(cell => Size(cell.number))
+  @settled = @size
 }
 
 // Asks the host for what removing this number will need.
@@ -46,17 +87,22 @@ pub inline fn Roster.prefetch(self, number: Size) {
 pub fn Roster.grow(edit self) {
   claim @limit() == (old self).limit() + 1 and @size == old @size
   claim every number: Int { @has(number) == (old self).has(number) }
+  claim every number: Int { @has_settled(number) == (old self).has_settled(number) }
 
   last = u32(@cells.size)
   @cells.push(Cell { number: last, place: last })
 }
 
+// A number that's already a member becomes recent again.
 pub inline fn Roster.add(edit self, number: Size) {
   proved require number < @limit()
   claim @limit() == (old self).limit()
   claim every other: Int { @has(other) == (other == number or (old self).has(other)) }
+  claim every other: Int {
+    @has_settled(other) == (other != number and (old self).has_settled(other))
+  }
 
-  if @cells[number].place < @size { return }
+  if @cells[number].place < @size { return @unsettle(number) }
   move(edit @cells, number, @size)
   @size += 1
 }
@@ -65,6 +111,7 @@ pub inline fn Roster.add(edit self, number: Size) {
 pub inline fn Roster.add_spare(edit self) -> Size {
   claim not (old self).has(result)
   claim every other: Int { @has(other) == (other == result or (old self).has(other)) }
+  claim every other: Int { @has_settled(other) == (old self).has_settled(other) }
   claim @limit() == (old self).limit()
     or (result == (old self).limit() == @limit() - 1 and every other in 0..result { @has(other) })
 
@@ -77,9 +124,26 @@ pub inline fn Roster.remove(edit self, number: Size) {
   proved require @has(number)
   claim @limit() == (old self).limit()
   claim every other: Int { @has(other) == (other != number and (old self).has(other)) }
+  claim every other: Int {
+    @has_settled(other) == (other != number and (old self).has_settled(other))
+  }
 
+  @unsettle(number)
   @size -= 1
   move(edit @cells, number, @size)
+}
+
+inline fn Roster.unsettle(edit self, number: Size) {
+  proved require @has(number)
+  claim @limit() == (old self).limit() and @size == old @size
+  claim every other: Int { @has(other) == (old self).has(other) }
+  claim every other: Int {
+    @has_settled(other) == (other != number and (old self).has_settled(other))
+  }
+
+  if not @is_settled(number) { return }
+  @settled -= 1
+  move(edit @cells, number, @settled)
 }
 
 // Has a number change places with the one that's at `place`.
