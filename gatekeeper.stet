@@ -8,7 +8,8 @@ pub module
 
 part src/proofs/gatekeeper
 
-import ./src/device { Device, are_in_order, is_listed }
+import ./src/device { Device, Tag, are_in_order, is_listed }
+import ./src/index { Index, Note }
 import ./src/ledger { Snapshot }
 import ./src/memory { Memory, have_byte, max_memory_size, total_partial_size, total_size }
 import ./src/roster { Roster }
@@ -30,6 +31,10 @@ pub type FaultLog = device.FaultLog
 pub type FaultReason = transfer.FaultReason
 pub type Direction = translation.Direction
 
+// Filing a mapping in the index costs as much as looking at it many times, and most end soon. So
+// the recent ones are only filed once they've been searched this often.
+const searches_per_filing = 8
+
 pub data OutsideMemory {}
 
 OutsideMemory is Shown {
@@ -38,7 +43,14 @@ OutsideMemory is Shown {
 
 // A machine's memory, and the devices that are attached to it. Use a DeviceId or a Mapping only
 // with the Gatekeeper that it came from.
-pub type Gatekeeper { ram: Memory, devices: List<Device>, borrowers: Roster }
+pub type Gatekeeper {
+  ram: Memory,
+  devices: List<Device> = [],
+  borrowers: Roster = Roster.new(),
+  index: Index = Index.new(),
+  searches_since_filing: Size = 0,
+}
+  claim @searches_since_filing < searches_per_filing
   claim every number, each in @devices { each.id.number == number }
   claim @ram.bytes.size <= max_memory_size and every each in @devices { each.is_within(@ram.bytes) }
   claim @ram.counts_every_page()
@@ -83,7 +95,7 @@ pub fn Gatekeeper.new(pages: PageCount) -> Gatekeeper {
   claim result.memory().size == pages * page_size and result.devices.is_empty()
   claim every byte in result.memory() { byte == 0 }
 
-  Gatekeeper { ram: Memory.new(pages), devices: [], borrowers: Roster.new() }
+  Gatekeeper { ram: Memory.new(pages) }
 }
 
 // The owner's view of memory, which can be read and changed in place. Don't give it to a device.
@@ -321,23 +333,64 @@ pub fn Gatekeeper.reclaim(edit self, start: Int, size: Int) -> List<Holding> fai
   claim terminates
   claim never panics except [Gatekeeper.unmap]  // Its only check is of the DeviceId.
 
-  spec range = Buffer { address: start, size }
-  claim succeeds == range.is_inside((old self).memory())
+  spec asked = Buffer { address: start, size }
+  claim succeeds == asked.is_inside((old self).memory())
   claim if succeeds {
-    (old self).are_holders_of(result, range) and @has_taken_back(old self, result)
+    (old self).are_holders_of(result, asked) and @has_taken_back(old self, result)
   } else {
     identical(self, old self)
   }
 
   // No device has a way to the range, or a stand-in that could be copied back to it.
   claim if succeeds {
-    every each in @devices { each.has_nothing_in(range) }
+    every each in @devices { each.has_nothing_in(asked) }
   }
 
-  found = @holders(start, size)
+  range = Buffer { address: start, size }
+  if not @ram.contains(range) { fail OutsideMemory {} }
+  if not @ram.has_lent_page_in(range) { return [] }
+
+  notes = @index.find(range)
+  found = @holders_by(notes, range)
   @unmap_all(found)
   proof reclaimed_range_is_out_of_reach(old self, self, found, range)
+  @tend_index(notes)
   found
+}
+
+// What `holders` gives, from the recent mappings and those that these notes name.
+fn Gatekeeper.holders_by(self, notes: [Note], range: Buffer) -> List<Holding> {
+  var tags = notes.map(note => note.tag)
+  tags.sort()
+  tags.dedup()
+
+  var found = tags.filter_map(tag => @devices[tag.device].holder(tag, range))
+  for number in @borrowers.recent() { found.append(@devices[number].recent_holders(range)) }
+  found.sort_by(entry => (entry.mapping.device.number, entry.mapping.address))
+  found
+}
+
+// Follows a search that found these notes. It's the only work on the index, so that `map` and
+// `unmap` have none.
+fn Gatekeeper.tend_index(edit self, notes: [Note]) {
+  for note in notes {
+    if not @devices[note.tag.device].is_live(note.tag) { @index.remove(note) }
+  }
+
+  @searches_since_filing = (@searches_since_filing + 1) % searches_per_filing
+  if @searches_since_filing == 0 { @file_recent_mappings() }
+}
+
+fn Gatekeeper.file_recent_mappings(edit self) {
+  for number in @borrowers.recent() {
+    for entry in @devices[number].recent_holders(Buffer { address: 0, size: @ram.bytes.size }) {
+      for buffer in entry.buffers { @index.add(buffer, Tag.of(entry.mapping)) }
+    }
+
+    @devices[number].settle()
+  }
+
+  @borrowers.settle()
 }
 
 // Unmaps each of a device's mappings in order of address, and returns what `list` would have. The

@@ -14,7 +14,7 @@ import ./memory {
   Buffer, Memory, addresses_are_the_bytes, addresses_of, are_joined, are_well_formed, have_byte,
   is_in_page, is_in_whole_page, max_memory_size, total_partial_size, total_size,
 }
-import ./roster { Roster }
+import ./roster { Roster, are_distinct }
 import ./short_loan { ShortLoan }
 import ./transfer { FaultReason, Stray }
 import ./translation { Access, Direction, allows, page_limit, page_size }
@@ -46,6 +46,10 @@ pub data Tag { device: Size, slot: Size, serial: Int }
 pub Tag is Ordered
 
 pub fn Tag.least() -> Tag { Tag { device: 0, slot: 0, serial: Int.min_value() } }
+
+pub fn Tag.of(mapping: Mapping) -> Tag {
+  Tag { device: mapping.device.number, slot: mapping.slot, serial: mapping.serial }
+}
 
 // A live mapping, and what it lends. Its buffers are in order, with the empty ones left out, and
 // those that follow each other in memory too are joined.
@@ -519,8 +523,38 @@ pub fn Device.holders(self, range: Buffer) -> List<Holding> {
     if @lends(mapping, range) { is_listed(result, mapping) }
   }
 
+  @holders_among(@live_slots.members(), range)
+}
+
+// The same, for just the mappings that have been made since the device was last settled.
+pub fn Device.recent_holders(self, range: Buffer) -> List<Holding> {
+  proved require range.address >= 0 and 0 <= range.size <= max_memory_size - range.address
+  claim never panics
+  claim every entry in result { @is_described_by(entry) and @lends(entry.mapping, range) }
+  claim every mapping: Mapping {
+    if @lends(mapping, range) and @is_recent(mapping) { is_listed(result, mapping) }
+  }
+
+  @holders_among(@live_slots.recent(), range)
+}
+
+pub fn Device.settle(edit self) {
+  claim identical(self, Device { ..old self, live_slots: @live_slots })
+
+  @live_slots.settle()
+}
+
+fn Device.holders_among(self, slots: [Size], range: Buffer) -> List<Holding> {
+  proved require range.address >= 0 and 0 <= range.size <= max_memory_size - range.address
+  proved require are_distinct(slots) and every slot in slots { @live_slots.has(slot) }
+  claim never panics
+  claim are_in_order(result)
+  claim every entry in result { @is_described_by(entry) and @lends(entry.mapping, range) }
+  claim every mapping: Mapping {
+    if @lends(mapping, range) and slots.has(mapping.slot) { is_listed(result, mapping) }
+  }
+
   var found = List<Holding>()
-  slots = @live_slots.members()
   for index, slot in slots {
     invariant every entry in found {
       slots[..index].has(entry.mapping.slot)
@@ -542,6 +576,26 @@ pub fn Device.holders(self, range: Buffer) -> List<Holding> {
 
   found.sort_by(holding => holding.mapping.address)
   found
+}
+
+// The entry for the mapping with this tag, if it's live and has a byte in this range of memory.
+pub fn Device.holder(self, tag: Tag, range: Buffer) -> Holding? {
+  proved require range.address >= 0 and 0 <= range.size <= max_memory_size - range.address
+  claim never panics
+  claim if result is some(entry) { @is_described_by(entry) and @lends(entry.mapping, range) }
+  claim every mapping: Mapping {
+    if @lends(mapping, range) and Tag.of(mapping) == tag {
+      result?.mapping.address == mapping.address
+    }
+  }
+
+  some(some(loan)) = @loans.get(tag.slot) else return none
+  if loan.serial != tag.serial or not loan.shape.overlaps(range) { return none }
+  @holding(tag.slot, loan)
+}
+
+pub fn Device.is_live(self, tag: Tag) -> Bool {
+  @loans.get(tag.slot) is some(some(loan)) and loan.serial == tag.serial
 }
 
 fn Device.holding(self, slot: Size, loan: Loan) -> Holding {

@@ -179,6 +179,10 @@ pub spec fn Device.has(self, mapping: Mapping) -> Bool {
     and loan.shape.size() == mapping.size
 }
 
+pub spec fn Device.is_recent(self, mapping: Mapping) -> Bool {
+  @live_slots.has_recent(mapping.slot)
+}
+
 // Whether first..end are the device's pages that a mapping has.
 spec fn Device.has_pages(self, mapping: Mapping, first: Int, end: Int) -> Bool {
   @loan_in(mapping.slot) is some(loan)

@@ -1,5 +1,6 @@
 // Ending loans without the mappings that they were made with.
-import gatekeeper { Access, Fault, FaultLog, MapError, NotMapped, page_size }
+import gatekeeper { Access, Buffer, Fault, FaultLog, MapError, NotMapped, page_size }
+import random { Rng }
 import ./helpers { mappings_of, seen_by, span, two_devices, whole_page }
 
 test "reclaiming one byte ends the whole of its mapping, and leaves a neighbor's alone" {
@@ -149,4 +150,53 @@ test "detaching keeps the faults from before" {
   gate.device_write(card, 0, "x") catch _ {}
   log = gate.take_faults(card)
   expect log.records.map(fault => fault.reason) == [:not_mapped] and log.dropped == 2
+}
+
+// These are whole pages, a few bytes, or anything up to three pages.
+fn some_buffer(edit rng: Rng) -> Buffer {
+  match rng.below(3) {
+    0 => span(rng.below(13) * page_size, rng.below(4) * page_size)
+    1 => span(rng.below(13 * page_size), rng.below(40))
+    else => span(rng.below(13 * page_size), rng.below(3 * page_size))
+  }
+}
+
+// `reclaim` goes by an index once mappings have lasted a while, and `holders` never does. The runs
+// against the model have too few mappings and reclaims to go far into that.
+test "reclaim ends what holders gives, however long the mappings have lasted" (seed: u64) {
+  set_time_limit(120s)
+  var (gate, nic, disk) = two_devices(), rng = random.new(seed)
+  var ids = [nic, disk, gate.attach()]
+  for step in 0..300 {
+    place = rng.below(ids.size)
+    buffers = List.filled_by(rng.below(3), _ => some_buffer(edit rng))
+    address = u64(step << 16) + u64(rng.below(2))
+    _ = gate.map(
+      ids[place],
+      address,
+      buffers + [span(rng.below(100), rng.below(2))],
+      :read_write,
+    ) catch :empty {}
+
+    entry = rng.choice(gate.list(ids[place])) else continue
+    match rng.below(60) {
+      0 => _ = gate.reset(ids[place])
+      1 => {
+        _ = gate.detach(ids[place])
+        ids[place] = gate.attach()
+      }
+      2..=12 => gate.unmap(entry.mapping)
+      13..=20 => gate.set_access(entry.mapping, Access.all[rng.below(3)])
+      else => {
+        // This is at either edge of a buffer, on either side, or anywhere at all.
+        buffer = entry.buffers[0]
+        edges = [max(buffer.address - 1, 0), buffer.address, buffer.end() - 1, buffer.end()]
+        start = if rng.below(2) == 0 { edges[rng.below(4)] } else { rng.below(16 * page_size) }
+        size = min([1, 1, 1, 2, rng.below(page_size)][rng.below(5)], 16 * page_size - start)
+        holders = gate.holders(start, size)
+        expect gate.reclaim(start, size) == holders
+        expect gate.holders(start, size).is_empty()
+      }
+    }
+  }
 }
