@@ -8,7 +8,7 @@ pub module
 
 part src/proofs/gatekeeper
 
-import ./src/device { Device, Tag, are_in_order, is_listed }
+import ./src/device { Device, Tag, are_in_order, is_listed, is_live }
 import ./src/index { Index, Note }
 import ./src/ledger { Snapshot }
 import ./src/memory { Memory, have_byte, max_memory_size, total_partial_size, total_size }
@@ -192,8 +192,9 @@ pub fn Gatekeeper.unmap(edit self, mapping: Mapping) fails NotMapped {
   claim if fails { identical(self, old self) }
 
   number = mapping.device.number
-  @devices[number].unmap(edit @ram, mapping)
-  if not @devices[number].has_mappings() { @borrowers.remove(number) }
+  filed_buffers = @devices[number].unmap(edit @ram, mapping)
+  if filed_buffers > 0 { @index.count_ended(filed_buffers) }
+  if not @devices[number].has_mappings() { _ = @borrowers.remove(number) }
 }
 
 // Brings a mapping's bounced bytes up to date on both sides, and leaves it in place. The owner gets
@@ -352,9 +353,10 @@ pub fn Gatekeeper.reclaim(edit self, start: Int, size: Int) -> List<Holding> fai
 
   notes = @index.find(range)
   found = @holders_by(notes, range)
+  outdated = notes.filter(note => not is_live(@devices, note.tag))
   @unmap_all(found)
   proof reclaimed_range_is_out_of_reach(old self, self, found, range)
-  @tend_index(notes)
+  @tend_index(outdated)
   found
 }
 
@@ -364,7 +366,7 @@ fn Gatekeeper.holders_by(self, notes: [Note], range: Buffer) -> List<Holding> {
   tags.sort()
   tags.dedup()
 
-  var found = tags.filter_map(tag => @devices[tag.device].holder(tag, range))
+  var found = tags.filter_map(tag => @devices.get(tag.device)?.holder(tag, range))
   for number in @borrowers.recent() { found.append(@devices[number].recent_holders(range)) }
   found.sort_by(entry => (entry.mapping.device.number, entry.mapping.address))
   found
@@ -373,10 +375,7 @@ fn Gatekeeper.holders_by(self, notes: [Note], range: Buffer) -> List<Holding> {
 // Follows a search that found these notes. It's the only work on the index, so that `map` and
 // `unmap` have none.
 fn Gatekeeper.tend_index(edit self, notes: [Note]) {
-  for note in notes {
-    if not @devices[note.tag.device].is_live(note.tag) { @index.remove(note) }
-  }
-
+  @index.tidy(notes, @devices)
   @searches_since_filing = (@searches_since_filing + 1) % searches_per_filing
   if @searches_since_filing == 0 { @file_recent_mappings() }
 }
@@ -418,6 +417,7 @@ pub fn Gatekeeper.detach(edit self, id: DeviceId) -> List<Holding> {
 
   found = @reset(id)
   @devices[id.number].detach()
+  @index.tidy([], @devices)
   found
 }
 

@@ -346,7 +346,8 @@ inline fn take_slot(edit loans: List<Loan?>, edit live_slots: Roster) -> Size {
   slot
 }
 
-pub fn Device.unmap(edit self, edit memory: Memory, mapping: Mapping) fails NotMapped {
+// Returns how many buffers the mapping had if it was settled, and otherwise 0.
+pub fn Device.unmap(edit self, edit memory: Memory, mapping: Mapping) -> Size fails NotMapped {
   proved require mapping.device == @id and @is_within(memory.bytes)
   proved require every page: Int { @loans_on(page) <= memory.loans_on(page) }
   claim never panics
@@ -407,9 +408,11 @@ pub fn Device.unmap(edit self, edit memory: Memory, mapping: Mapping) fails NotM
   }
 
   proof loan_is_copied_back(old self, mapping, old memory.bytes, memory.bytes)
+  was_settled = @live_slots.remove(mapping.slot)
+  settled_buffers = if was_settled { loan.shape.buffer_count() } else { 0 }
   @loans[mapping.slot] = none
-  @live_slots.remove(mapping.slot)
   proof ledger.one_loan_changes(old @loans, old @pool, @loans, @pool, mapping.slot)
+  settled_buffers
 }
 
 fn end_long(edit loan: Loan, edit space: AddressSpace, edit pool: BouncePool, edit memory: Memory) {
@@ -594,8 +597,10 @@ pub fn Device.holder(self, tag: Tag, range: Buffer) -> Holding? {
   @holding(tag.slot, loan)
 }
 
-pub fn Device.is_live(self, tag: Tag) -> Bool {
-  @loans.get(tag.slot) is some(some(loan)) and loan.serial == tag.serial
+pub fn is_live(devices: [Device], tag: Tag) -> Bool {
+  devices.get(tag.device) is some(device)
+    and device.loans.get(tag.slot) is some(some(loan))
+    and loan.serial == tag.serial
 }
 
 fn Device.holding(self, slot: Size, loan: Loan) -> Holding {

@@ -2,8 +2,11 @@
 //
 // A buffer is filed as two notes, for its first and its last bytes, whose size is the largest power
 // of two that fits. Among notes of one size, those that overlap a range are next to each other.
+//
+// A mapping's notes stay when it ends, since removing them would slow `unmap`. They go when a
+// search meets them, or are swept away once they may be half of all.
 import sorted { SortedMap }
-import ./device { Tag }
+import ./device { Device, Tag, is_live }
 import ./memory { Buffer, max_memory_size }
 
 // Says that a mapping has these bytes, or did until it ended.
@@ -16,7 +19,13 @@ spec fn Note.overlaps(self, range: Buffer) -> Bool {
   @address < range.address + range.size and range.address < @address + @size
 }
 
-pub type Index { notes: SortedMap<Note, ()> = SortedMap.new(), sizes: List<Int> = [] }
+// `sizes` are those that notes have. `ended` counts the buffers whose mappings have ended since the
+// last sweep.
+pub type Index {
+  notes: SortedMap<Note, ()> = SortedMap.new(),
+  sizes: List<Int> = [],
+  ended: Size = 0,
+}
   claim @notes.is_valid()
   claim every size in @sizes { 0 < size <= max_memory_size }
   claim every entry in @notes.entries() { @sizes.has(entry.key.size) }
@@ -55,12 +64,46 @@ fn Index.put(edit self, note: Note) {
   _ = @notes.put(note, ())
 }
 
-pub fn Index.remove(edit self, note: Note) {
+// Records that a mapping has ended, which was filed with this many buffers.
+pub inline fn Index.count_ended(edit self, buffers: Size) {
+  claim never panics
+  claim identical(self, Index { ..old self, ended: @ended })
+
+  @ended = min(@ended + buffers, @notes.size)
+}
+
+// Removes those of these notes whose mappings have ended, or all such notes if a sweep is due.
+pub fn Index.tidy(edit self, met: [Note], devices: [Device]) {
   claim terminates
   claim never panics
-  claim every other: Note { @has(other) == (other != note and (old self).has(other)) }
+  claim every note: Note {
+    if (old self).has(note) and is_live(devices, note.tag) { @has(note) }
+  }
 
-  _ = @notes.remove(note)
+  // Each buffer has up to two notes.
+  if 4 * @ended > @notes.size { return @sweep(devices) }
+  for note in met {
+    invariant every other: Note {
+      if (old self).has(other) and is_live(devices, other.tag) { @has(other) }
+    }
+
+    if not is_live(devices, note.tag) { _ = @notes.remove(note) }
+  }
+}
+
+fn Index.sweep(edit self, devices: [Device]) {
+  claim every note: Note {
+    @has(note) == ((old self).has(note) and is_live(devices, note.tag))
+  }
+
+  @notes.retain((note, _) => is_live(devices, note.tag))
+  @sizes = @sizes.filter(size => @has_size(size))
+  @ended = 0
+}
+
+fn Index.has_size(self, size: Int) -> Bool {
+  first = Note { size, address: Int.min_value(), tag: Tag.least() }
+  @notes.iter().at_least(first).first()?.key.size == size
 }
 
 // The notes that have a byte of the range, which can't be empty.

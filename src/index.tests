@@ -12,7 +12,8 @@ test "an index finds just the buffers that overlap a range" (pairs: List<(u8, u8
     expect found.any(note => note.tag == tag_of(slot)) == buffer_of(pair).overlaps(range)
   }
 
-  for note in found { index.remove(note) }
+  // With no devices, every mapping has ended.
+  index.tidy(found, [])
   expect index.find(range).is_empty()
 }
 

@@ -1,6 +1,7 @@
 // What a device keeps for each of its mappings, to find its bytes and to undo it.
 part proofs/loan
 
+import hint
 import ./bounce { BouncePool, no_block }
 import ./entry { Entry, vacant }
 import ./lent_byte { LentByte, StandIn, after_write, lands_on, owes }
@@ -334,6 +335,26 @@ pub fn Shape.buffers(self) -> List<Buffer> {
     :aligned(pages) => buffers_of(pages)
     :mixed(mixed) => mixed.buffers
   }
+}
+
+// How many `buffers` would give, or one more.
+pub inline fn Shape.buffer_count(self) -> Size {
+  claim never panics
+
+  match self {
+    :short(_) => 2
+    :aligned(pages) => count_runs(pages)
+    :mixed(mixed) => mixed.buffers.size
+  }
+}
+
+fn count_runs(pages: [u32]) -> Size {
+  claim never panics
+
+  hint.no_inline()
+  var joins = 0
+  for i in 1..pages.size { joins += Int(pages[i - 1] +% 1 == pages[i]) }
+  pages.size - joins
 }
 
 fn buffers_of(pages: [u32]) -> List<Buffer> {

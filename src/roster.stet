@@ -5,8 +5,8 @@
 // The numbers stand in a line: the settled members, the recent ones, and the rest. `cells[i]` says
 // which number is at place i, and at which place number i is. That's one small list, since `map`
 // and `unmap` wait for it.
-pub type Roster { cells: List<Cell> = [], settled: Size = 0, pub readonly size: Size = 0 }
-  claim @settled <= @size <= @cells.size and are_inverse(@cells)
+pub type Roster { cells: List<Cell> = [], settled: u32 = 0, pub readonly size: u32 = 0 }
+  claim @settled <= @size <= @cells.size <= u32.max_value() and are_inverse(@cells)
 
 type Cell { number: u32, place: u32 }
 
@@ -30,13 +30,6 @@ pub spec fn Roster.has_settled(self, number: Int) -> Bool {
 
 pub spec fn Roster.has_recent(self, number: Int) -> Bool {
   @has(number) and not @has_settled(number)
-}
-
-pub inline fn Roster.is_settled(self, number: Size) -> Bool {
-  proved require @has(number)
-  claim result == @has_settled(number)
-
-  @cells[number].place < @settled
 }
 
 // They're in no particular order.
@@ -80,7 +73,7 @@ pub fn Roster.settle(edit self) {
 // Asks the host for what removing this number will need.
 pub inline fn Roster.prefetch(self, number: Size) {
   @cells.prefetch(number)
-  @cells.prefetch(@size - 1)
+  @cells.prefetch(Int(@size) - 1)
 }
 
 // Raises the limit by one.
@@ -89,8 +82,8 @@ pub fn Roster.grow(edit self) {
   claim every number: Int { @has(number) == (old self).has(number) }
   claim every number: Int { @has_settled(number) == (old self).has_settled(number) }
 
-  last = u32(@cells.size)
-  @cells.push(Cell { number: last, place: last })
+  limit = u32(@cells.size + 1)
+  @cells.push(Cell { number: limit - 1, place: limit - 1 })
 }
 
 // A number that's already a member becomes recent again.
@@ -102,9 +95,14 @@ pub inline fn Roster.add(edit self, number: Size) {
     @has_settled(other) == (other != number and (old self).has_settled(other))
   }
 
-  if @cells[number].place < @size { return @unsettle(number) }
-  move(edit @cells, number, @size)
-  @size += 1
+  place = @cells[number].place
+  if place >= @size {
+    exchange(edit @cells, place, @size)
+    @size += 1
+  } else if place < @settled {
+    @settled -= 1
+    exchange(edit @cells, place, @settled)
+  }
 }
 
 // Adds the number that was removed last, or a new one if every number is a member, and returns it.
@@ -116,43 +114,39 @@ pub inline fn Roster.add_spare(edit self) -> Size {
     or (result == (old self).limit() == @limit() - 1 and every other in 0..result { @has(other) })
 
   if @size == @cells.size { @grow() }
+  spare = @cells[@size].number
   @size += 1
-  @cells[@size - 1].number
+  spare
 }
 
-pub inline fn Roster.remove(edit self, number: Size) {
+// Returns whether the number was settled.
+pub inline fn Roster.remove(edit self, number: Size) -> Bool {
   proved require @has(number)
-  claim @limit() == (old self).limit()
+  claim result == (old self).has_settled(number) and @limit() == (old self).limit()
   claim every other: Int { @has(other) == (other != number and (old self).has(other)) }
   claim every other: Int {
     @has_settled(other) == (other != number and (old self).has_settled(other))
   }
 
-  @unsettle(number)
+  place = @cells[number].place
   @size -= 1
-  move(edit @cells, number, @size)
-}
-
-inline fn Roster.unsettle(edit self, number: Size) {
-  proved require @has(number)
-  claim @limit() == (old self).limit() and @size == old @size
-  claim every other: Int { @has(other) == (old self).has(other) }
-  claim every other: Int {
-    @has_settled(other) == (other != number and (old self).has_settled(other))
+  if place >= @settled {
+    exchange(edit @cells, place, @size)
+    return false
   }
 
-  if not @is_settled(number) { return }
   @settled -= 1
-  move(edit @cells, number, @settled)
+  exchange(edit @cells, place, @settled)
+  exchange(edit @cells, @settled, @size)
+  true
 }
 
-// Has a number change places with the one that's at `place`.
-inline fn move(edit cells: [Cell], number: Size, place: Size) {
-  from = cells[number].place
-  if from == place { return }
-  other = cells[place].number
-  cells[from].number = other
-  cells[other].place = from
-  cells[place].number = u32(number)
-  cells[number].place = u32(place)
+// Has the numbers at two places change places.
+inline fn exchange(edit cells: [Cell], here: u32, there: u32) {
+  if here == there { return }
+  (leaving, coming) = (cells[here].number, cells[there].number)
+  cells[here].number = coming
+  cells[there].number = leaving
+  cells[coming].place = here
+  cells[leaving].place = there
 }

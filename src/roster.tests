@@ -18,7 +18,7 @@ test "a roster agrees with a plain set" (steps: List<Step>) {
         recent.add(spare)
       }
       :remove(pick) => if members.has(pick % limit) {
-        roster.remove(pick % limit)
+        expect roster.remove(pick % limit) != recent.has(pick % limit)
         _ = members.swap_remove(pick % limit)
         _ = recent.swap_remove(pick % limit)
       }
