@@ -76,8 +76,25 @@ fn set_every_access() {
   }
 }
 
+fn reset_after_scattered_writes() {
+  var gate = Gatekeeper.new(count)
+  nic = gate.attach()
+  for i in 0..count {
+    buffer = Buffer { address: i * page_size, size: 1500 }
+    mapping = gate.map(nic, u64(buffer.address), [buffer], :write_only)
+    for offset in 0..buffer.size by 2 { gate.device_write(nic, mapping.address + u64(offset), "x") }
+  }
+
+  gate.memory()[1] = 'o'
+  ended = timed("reset, with every other byte written", () => gate.reset(nic))
+  ensure(ended.size == count, "reset ended the wrong number")
+  ensure(gate.memory()[..4] == "xox".bytes + [0], "the first buffer is wrong")
+  ensure(gate.memory()[819_197_402..][..2] == "x".bytes + [0], "the last buffer is wrong")
+}
+
 fn main() {
   take_back_small_buffers()
   take_back_every_shape()
   set_every_access()
+  reset_after_scattered_writes()
 }
