@@ -204,13 +204,7 @@ pub fn BouncePool.fill_unwritten(edit self, at: Size, bytes: [u8]) {
     @byte_at(i) == if is_filled { bytes[i - at] } else { (old self).byte_at(i) }
   }
 
-  end = at + bytes.size
-  var start = skip_bits(@written, at, end, u64.max_value())
-  while start < end {
-    stop = skip_bits(@written, start, end, 0)
-    @fill(start, bytes[start - at..stop - at])
-    start = skip_bits(@written, stop, end, u64.max_value())
-  }
+  copy_where(@written, at, 0, bytes, edit @bytes[at..at + bytes.size])
 }
 
 pub fn BouncePool.read(self, at: Size, edit into: [u8]) {
@@ -261,22 +255,99 @@ pub fn BouncePool.collect(edit self, at: Size, edit into: [u8]) {
   }
 
   end = at + into.size
-  var start = skip_bits(@written, at, end, 0)
-  while start < end {
-    invariant every i: Int {
-      @is_marked(i) == ((old self).is_marked(i) and not at <= i < start)
-    }
+  start = skip_bits(@written, at, end, 0)
+  if start == end { return }
+  copy_where(@written, start, u64.max_value(), @bytes[start..end], edit into[start - at..])
+  set_bits(edit @written, start, end, 0)
+}
 
-    invariant every i, byte in into {
-      is_collected = at + i < start and (old self).is_marked(at + i)
-      byte == if is_collected { @byte_at(at + i) } else { (old into)[i] }
-    }
-
-    stop = skip_bits(@written, start, end, u64.max_value())
-    @read(start, edit into[start - at..stop - at])
-    set_bits(edit @written, start, stop, 0)
-    start = skip_bits(@written, stop, end, 0)
+// Copies the bytes whose bits, counting from `at`, match `pattern`. Most often they're one run at
+// the front, and that's quickest to copy by itself.
+inline fn copy_where(words: [u64], at: Size, pattern: u64, from: [u8], edit into: [u8]) {
+  proved require from.size == into.size
+    and (into.size == 0 or at + into.size <= (words.size - 1) * word_size)
+  proved require pattern == 0 or pattern == u64.max_value()
+  claim never panics
+  claim every i, byte in into {
+    byte == if is_set(words, at + i) == (pattern != 0) { from[i] } else { (old into)[i] }
   }
+
+  if into.is_empty() { return }
+  end = at + into.size
+  run = skip_bits(words, at, end, pattern) - at
+  into[..run].copy_from(from[..run])
+  next = skip_bits(words, at + run, end, ~pattern)
+  if next < end {
+    blend_bytes(words, next, pattern, from[next - at..], edit into[next - at..])
+  }
+}
+
+// The same, a word of bits at a time, so that no pattern of a device's writes can make it slow.
+simd fn blend_bytes(words: [u64], at: Size, pattern: u64, from: [u8], edit into: [u8]) {
+  proved require from.size == into.size > 0 and at + into.size <= (words.size - 1) * word_size
+  proved require pattern == 0 or pattern == u64.max_value()
+  claim never panics
+  claim every i, byte in into {
+    byte == if is_set(words, at + i) == (pattern != 0) { from[i] } else { (old into)[i] }
+  }
+
+  if into.size < word_size {
+    chosen = matching_bits(words, at, pattern)
+    for k in 0..into.size {
+      into[k] = if (chosen >> k) & 1 == 1 { from[k] } else { into[k] }
+    }
+
+    return
+  }
+
+  var done: Size = 0
+  while done < into.size {
+    invariant every i, byte in into {
+      is_copied = i < done and is_set(words, at + i) == (pattern != 0)
+      byte == if is_copied { from[i] } else { (old into)[i] }
+    }
+
+    // The last step overlaps the one before it, which does no harm.
+    start = min(done, into.size - word_size)
+    done = start + word_size
+    chosen = matching_bits(words, at + start, pattern)
+    if chosen != 0 {
+      blend_word(chosen, from[start..done], edit into[start..done])
+    }
+  }
+}
+
+// It's written in bytes, since shifting the word itself would need a lane of 64 bits for each.
+inline fn blend_word(chosen: u64, from: [u8], edit into: [u8]) {
+  require from.size == into.size == word_size
+  claim every k, byte in into {
+    byte == if has_bit(chosen, k) { from[k] } else { (old into)[k] }
+  }
+
+  groups = chosen.le_bytes()
+  var flags = [u8(0); word_size]
+  for k in 0..word_size {
+    invariant every j in 0..k { (flags[j] != 0) == has_bit(chosen, j) }
+
+    flags[k] = groups[k / 8] & (u8(1) << (k % 8))
+  }
+
+  for k in 0..word_size {
+    into[k] = if flags[k] != 0 { from[k] } else { into[k] }
+  }
+}
+
+// Says which of the word_size bits from `start` on match `pattern`.
+inline fn matching_bits(words: [u64], start: Size, pattern: u64) -> u64 {
+  require start / word_size + 1 < words.size
+  proved require pattern == 0 or pattern == u64.max_value()
+  claim every k in 0..word_size {
+    has_bit(result, k) == (is_set(words, start + k) == (pattern != 0))
+  }
+
+  low = words[start / word_size] >> (start % word_size)
+  high = words[start / word_size + 1] <<% 1 <<% (word_size - 1 - start % word_size)
+  ~((low | high) ^ pattern)
 }
 
 // This has no branch on whether the bits cross into a second word, which can't be predicted.

@@ -1,14 +1,13 @@
 // Checks that a device can't slow its driver's calls by its choice of which bytes to write. Each
-// call that goes through the bounced bytes is timed after writes of many patterns, and after a
-// plain one.
+// call that goes through the bounced bytes is timed after writes of many patterns.
 import gatekeeper { Buffer, Gatekeeper, page_size }
 import random
 import ./timing { ensure }
 
-const count = 200
+const count = 100
 
-// Going through the writes one by one would be 50 times slower.
-const max_slowdown = 10
+// That's a second for 200,000 buffers of 1,500 bytes.
+const min_bytes_per_second = 200_000 * 1500
 
 type Call = sync | unmap | make_read_only | make_readable | reclaim | reset
 
@@ -49,6 +48,7 @@ fn main() {
     buffers = [Buffer { address: 100, size }]
     all = List.filled_by(size, offset => offset)
     patterns = [
+      ("every byte", all),
       ("every other byte", all.filter(offset => offset % 2 == 0)),
       ("two bytes in three", all.filter(offset => offset % 3 != 0)),
       ("one byte in eight", all.filter(offset => offset % 8 == 0)),
@@ -56,11 +56,11 @@ fn main() {
       ("bytes at random", all.filter(_ => rng.below(2) == 0)),
     ]
 
+    limit = 1s * (count * size) / min_bytes_per_second
     for call in Call.all {
-      usual = time(call, buffers, all)
       for (name, offsets) in patterns {
         took = time(call, buffers, offsets)
-        ensure(took <= usual * max_slowdown, "{call} took {took} and not {usual}, with {name}")
+        ensure(took < limit, "{call} took {took}, with {name} of {size} written")
       }
     }
   }

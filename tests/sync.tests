@@ -1,5 +1,6 @@
 import gatekeeper { NotMapped, page_size }
-import ./helpers { machine, seen_by, span }
+import random
+import ./helpers { machine, pattern, seen_by, span }
 
 test "a sync exchanges both sides' changes, and the device wins a tie" {
   var (gate, nic) = machine()
@@ -82,4 +83,30 @@ test "a byte that a mapping has both bounced and in place gets what was bounced"
   expect gate.memory()[0] == 'P'
   gate.unmap(mapping)
   expect gate.memory()[0] == 'B'
+}
+
+test "however scattered a device's writes are, just those bytes are kept and copied back" (
+  seed: u64,
+) {
+  var (gate, nic) = machine(), rng = random.new(seed)
+
+  // Another mapping's block comes first, so that this one's marks may start partway through a word.
+  _ = gate.map(nic, 1 << 20, [span(0, 1 + rng.below(64))], :read_only)
+  size = [1 + rng.below(200), 1500, page_size + 200][rng.below(3)]
+  mapping = gate.map(nic, 0, [span(100, size)], :write_only)
+  var expected = List.filled(size, u8('.'))
+  one_in = [1, 2, 3, 100][rng.below(4)]
+  for offset, value in pattern(size) {
+    if rng.below(one_in) != 0 { continue }
+    gate.device_write(nic, u64(offset), [value])
+    expected[offset] = value
+  }
+
+  if each(false, true) {
+    gate.set_access(mapping, :read_write)
+    expect seen_by(edit gate, nic, 0, size) == expected
+  }
+
+  gate.sync(mapping)
+  expect gate.memory()[99..][..size + 2] == ".".bytes + expected + ['.']
 }
