@@ -8,8 +8,8 @@ pub module
 
 part src/proofs/gatekeeper
 
-import ./src/device { Device, Tag, are_in_order, is_listed, is_live }
-import ./src/index { Index, Note }
+import ./src/device { Device, Tag, are_in_order, in_order, is_listed, is_live }
+import ./src/index { Index, Note, found_notes_name_the_mapping, tags_in }
 import ./src/ledger { Snapshot }
 import ./src/memory { Memory, have_byte, max_memory_size, total_partial_size, total_size }
 import ./src/roster { Roster }
@@ -61,6 +61,13 @@ pub type Gatekeeper {
   // The borrowers are the devices that have a mapping. Searches leave out the others.
   claim @borrowers.limit() == @devices.size
   claim every number, each in @devices { @borrowers.has(number) == each.has_mappings() }
+
+  // `reclaim` can find each mapping. Either the index has all of its bytes, or it's recent, and so
+  // is its device.
+  claim every each in @devices { @index.has_all_of(each) }
+  claim every number, each in @devices {
+    if each.has_recent_mappings() { @borrowers.has_recent(number) }
+  }
 
   // A mapping lasts until it's unmapped or taken back, and then never comes back.
   claim every pub method except [memory, unmap, reclaim, reset, detach] {
@@ -332,7 +339,9 @@ pub fn Gatekeeper.holders(self, start: Int, size: Int) -> List<Holding> fails Ou
 // same bounced byte.
 pub fn Gatekeeper.reclaim(edit self, start: Int, size: Int) -> List<Holding> fails OutsideMemory {
   claim terminates
-  claim never panics except [Gatekeeper.unmap]  // Its only check is of the DeviceId.
+
+  // They check the DeviceId, and that the index has fewer than 2^48 notes.
+  claim never panics except [Gatekeeper.unmap, Index.add]
 
   spec asked = Buffer { address: start, size }
   claim succeeds == asked.is_inside((old self).memory())
@@ -349,43 +358,101 @@ pub fn Gatekeeper.reclaim(edit self, start: Int, size: Int) -> List<Holding> fai
 
   range = Buffer { address: start, size }
   if not @ram.contains(range) { fail OutsideMemory {} }
-  if not @ram.has_lent_page_in(range) { return [] }
+  if not @ram.has_lent_page_in(range) {
+    proof unlent_range_has_no_holders(self, range)
+    proof reclaimed_range_is_out_of_reach(self, self, [], range)
+    return []
+  }
 
   notes = @index.find(range)
   found = @holders_by(notes, range)
   outdated = notes.filter(note => not is_live(@devices, note.tag))
   @unmap_all(found)
-  proof reclaimed_range_is_out_of_reach(old self, self, found, range)
+  spec unmapped = self
   @tend_index(outdated)
+  proof settling_takes_nothing_back(old self, unmapped, self, found)
+  proof reclaimed_range_is_out_of_reach(old self, self, found, range)
   found
 }
 
-// What `holders` gives, from the recent mappings and those that these notes name.
+// What `holders` gives, from the recent mappings and those that the index has these notes of.
 fn Gatekeeper.holders_by(self, notes: [Note], range: Buffer) -> List<Holding> {
-  var tags = notes.map(note => note.tag)
-  tags.sort()
-  tags.dedup()
+  proved require range.is_inside(@ram.bytes) and range.size > 0
+  proved require every note: Note {
+    if @index.has(note) and note.overlaps(range) { notes.has(note) }
+  }
 
-  var found = tags.filter_map(tag => @devices.get(tag.device)?.holder(tag, range))
-  for number in @borrowers.recent() { found.append(@devices[number].recent_holders(range)) }
-  found.sort_by(entry => (entry.mapping.device.number, entry.mapping.address))
-  found
+  claim never panics
+  claim @are_holders_of(result, range)
+
+  var found = List<Holding>()
+  tags = tags_in(notes)
+  for done, tag in tags {
+    invariant every entry in found { @is_described_by(entry) and @lends(entry.mapping, range) }
+    invariant every mapping: Mapping {
+      if tags[..done].has(Tag.of(mapping)) and @lends(mapping, range) { is_listed(found, mapping) }
+    }
+
+    if @devices.get(tag.device)?.holder(tag, range) is some(entry) { found.push(entry) }
+  }
+
+  prove every mapping: Mapping {
+    if @lends(mapping, range) and not @device(mapping.device).is_recent(mapping) {
+      is_listed(found, mapping)
+    }
+  } by {
+    prove any at in range.address..range.address + range.size {
+      @device(mapping.device).has_settled(Tag.of(mapping), at)
+    }
+
+    found_notes_name_the_mapping(@index, notes, range, Tag.of(mapping))
+    prove tags.has(Tag.of(mapping))
+  }
+
+  numbers = @borrowers.recent()
+  for done, number in numbers {
+    invariant every entry in found { @is_described_by(entry) and @lends(entry.mapping, range) }
+    invariant every mapping: Mapping {
+      is_due =
+        numbers[..done].has(mapping.device.number) or not @device(mapping.device).is_recent(mapping)
+      if is_due and @lends(mapping, range) { is_listed(found, mapping) }
+    }
+
+    found.append(@devices[number].recent_holders(range))
+  }
+
+  in_order(found)
 }
 
-// Follows a search that found these notes. It's the only work on the index, so that `map` and
-// `unmap` have none.
-fn Gatekeeper.tend_index(edit self, notes: [Note]) {
-  @index.tidy(notes, @devices)
+// Follows a search that met these outdated notes.
+fn Gatekeeper.tend_index(edit self, outdated: [Note]) {
+  claim never panics except [Index.add]
+  claim @is_same_but_settled(old self)
+
+  @index.tidy(outdated, @devices)
   @searches_since_filing = (@searches_since_filing + 1) % searches_per_filing
   if @searches_since_filing == 0 { @file_recent_mappings() }
 }
 
 fn Gatekeeper.file_recent_mappings(edit self) {
-  for number in @borrowers.recent() {
-    for entry in @devices[number].recent_holders(Buffer { address: 0, size: @ram.bytes.size }) {
-      for buffer in entry.buffers { @index.add(buffer, Tag.of(entry.mapping)) }
+  claim never panics except [Index.add]
+  claim @is_same_but_settled(old self)
+
+  numbers = @borrowers.recent()
+  for done, number in numbers {
+    invariant @devices.size == (old @devices).size
+    invariant every other, each in @devices {
+      each.is_same_but_settled((old @devices)[other])
+        and each.has_mappings() == (old @devices)[other].has_mappings()
+        and @index.has_all_of(each)
+        and (not each.has_recent_mappings() or numbers[done..].has(other))
     }
 
+    invariant every page: Int {
+      @ram.loans_on(page) == @devices.sum(each => each.loans_on(page))
+    }
+
+    @index.add_recent(@devices[number])
     @devices[number].settle()
   }
 
@@ -557,6 +624,12 @@ spec fn Gatekeeper.others_are_unchanged(self, before: Gatekeeper, id: DeviceId) 
   @devices.size == before.devices.size and every number, other in @devices {
     number == id.number or identical(other, before.devices[number])
   }
+}
+
+spec fn Gatekeeper.is_same_but_settled(self, before: Gatekeeper) -> Bool {
+  identical(@ram, before.ram)
+    and @devices.size == before.devices.size
+    and every number, each in @devices { each.is_same_but_settled(before.devices[number]) }
 }
 
 spec fn Gatekeeper.has(self, mapping: Mapping) -> Bool {

@@ -7,8 +7,8 @@ import ./entry { Entry, vacant }
 import ./ledger { Snapshot, have_same_terms, is_allowed, is_lent, is_on_loan, own_the_blocks }
 import ./lent_byte { LentByte, owes, permits }
 import ./loan {
-  Loan, buffers_have_the_homes, count_follows_homes, held_page_is_counted, long_shape_of,
-  shape_is_copied_back, whole_pages_are_in_place,
+  Loan, buffers_have_the_homes, count_follows_homes, held_page_is_counted,
+  listed_buffers_have_its_bytes, long_shape_of, shape_is_copied_back, whole_pages_are_in_place,
 }
 import ./memory {
   Buffer, Memory, addresses_are_the_bytes, addresses_of, are_joined, are_well_formed, have_byte,
@@ -54,6 +54,17 @@ pub fn Tag.of(mapping: Mapping) -> Tag {
 // A live mapping, and what it lends. Its buffers are in order, with the empty ones left out, and
 // those that follow each other in memory too are joined.
 pub data Holding { mapping: Mapping, access: Access, buffers: List<Buffer> }
+
+// Sorts entries by device number and then by address, and keeps one for each mapping.
+pub fn in_order(take entries: List<Holding>) -> List<Holding> {
+  claim never panics
+  claim are_in_order(result) and every entry in result { (old entries).has(entry) }
+  claim every entry in old entries { is_listed(result, entry.mapping) }
+
+  entries.sort_by(entry => (entry.mapping.device.number, entry.mapping.address))
+  entries.dedup_by(entry => (entry.mapping.device.number, entry.mapping.address))
+  entries
+}
 
 // `outside_memory` holds the buffer's index in the list.
 pub type MapError = outside_memory(Size) | empty | past_last_address | address_in_use | detached
@@ -154,6 +165,12 @@ pub type Device {
   claim every pub method except [unmap] { @keeps_mappings(old self) }
   claim every pub method { @keeps_ended(old self) }
   claim every pub method except [read, write, take_faults] { @has_same_faults(old self) }
+
+  // A mapping is recent until `settle`, and gains no bytes after that.
+  claim every pub method except [settle] { @has_settled_no_more(old self) }
+  claim every pub method except [map] {
+    if @has_recent_mappings() { (old self).has_recent_mappings() }
+  }
 
 pub fn Device.new(number: Size, max_faults: Size?) -> Device {
   claim every address: i128 { result.byte_at(address) is none }
@@ -541,8 +558,50 @@ pub fn Device.recent_holders(self, range: Buffer) -> List<Holding> {
   @holders_among(@live_slots.recent(), range)
 }
 
+pub fn Device.recent_tags(self) -> List<Tag> {
+  claim never panics
+  claim every tag: Tag {
+    every at: Int {
+      if @has_byte(tag, at) { @has_settled(tag, at) or result.has(tag) }
+    }
+  }
+
+  claim every tag in result { @loan_in(tag.slot) is not none }
+
+  @live_slots.recent().map(slot => {
+    loan = @loans[slot] else panic("a live slot has a loan")
+    Tag { device: @id.number, slot, serial: loan.serial }
+  })
+}
+
+pub fn Device.buffers_of(self, tag: Tag) -> List<Buffer> {
+  proved require @loan_in(tag.slot) is not none and @is_within_limit()
+  claim never panics
+  claim every buffer in result {
+    buffer.size > 0 and buffer.address >= 0 and buffer.address + buffer.size <= max_memory_size
+  }
+
+  claim every at: Int {
+    if @has_byte(tag, at) { have_byte(result, at) }
+  }
+
+  loan = @loans[tag.slot] else panic("a live slot has a loan")
+  buffers = loan.shape.buffers()
+  proof listed_buffers_have_its_bytes(loan.shape, buffers)
+  prove not is_lent(@loans, max_memory_size, :read) and not is_lent(@loans, max_memory_size, :write)
+  prove every buffer in buffers {
+    buffer.address < max_memory_size and not buffer.has(max_memory_size)
+  } by {
+    prove have_byte(buffers, buffer.address) and loan.shape.has(buffer.address)
+    prove is_lent(@loans, buffer.address, :read) or is_lent(@loans, buffer.address, :write)
+    prove not loan.shape.has(max_memory_size)
+  }
+
+  buffers
+}
+
 pub fn Device.settle(edit self) {
-  claim identical(self, Device { ..old self, live_slots: @live_slots })
+  claim @is_same_but_settled(old self) and not @has_recent_mappings()
 
   @live_slots.settle()
 }

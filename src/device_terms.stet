@@ -183,6 +183,33 @@ pub spec fn Device.is_recent(self, mapping: Mapping) -> Bool {
   @live_slots.has_recent(mapping.slot)
 }
 
+pub spec fn Device.has_recent_mappings(self) -> Bool {
+  any slot: Size { @live_slots.has_recent(slot) }
+}
+
+// Whether a tag is of a live mapping that has this byte of memory.
+pub spec fn Device.has_byte(self, tag: Tag, at: Int) -> Bool {
+  tag.device == @id.number
+    and @loan_in(tag.slot) is some(loan)
+    and loan.serial == tag.serial
+    and loan.shape.has(at)
+}
+
+pub spec fn Device.has_settled(self, tag: Tag, at: Int) -> Bool {
+  @has_byte(tag, at) and @live_slots.has_settled(tag.slot)
+}
+
+pub spec fn Device.has_settled_no_more(self, before: Device) -> Bool {
+  every tag: Tag {
+    every at: Int { before.has_settled(tag, at) or not @has_settled(tag, at) }
+  }
+}
+
+// Whether the two differ only in which of their mappings are settled.
+pub spec fn Device.is_same_but_settled(self, before: Device) -> Bool {
+  identical(self, Device { ..before, live_slots: @live_slots })
+}
+
 // Whether first..end are the device's pages that a mapping has.
 spec fn Device.has_pages(self, mapping: Mapping, first: Int, end: Int) -> Bool {
   @loan_in(mapping.slot) is some(loan)
@@ -286,6 +313,8 @@ pub spec fn Device.holds(self, at: Int, direction: Direction) -> Bool {
 }
 
 pub spec fn Device.is_within(self, memory: [u8]) -> Bool { ledger.are_within(@loans, memory.size) }
+
+pub spec fn Device.is_within_limit(self) -> Bool { ledger.are_within(@loans, max_memory_size) }
 
 // How many of the buffers that the device has on loan have a byte in this page of memory.
 pub spec fn Device.loans_on(self, page: Int) -> Int {

@@ -7,7 +7,7 @@
 // search meets them, or are swept away once they may be half of all.
 import sorted { SortedMap }
 import ./device { Device, Tag, is_live }
-import ./memory { Buffer, max_memory_size }
+import ./memory { Buffer, have_byte, max_memory_size }
 
 // Says that a mapping has these bytes, or did until it ended.
 pub data Note { size: Int, address: Int, tag: Tag }
@@ -15,8 +15,18 @@ pub Note is Ordered
 
 pub spec fn Note.has(self, at: Int) -> Bool { @address <= at < @address + @size }
 
-spec fn Note.overlaps(self, range: Buffer) -> Bool {
+pub spec fn Note.overlaps(self, range: Buffer) -> Bool {
   @address < range.address + range.size and range.address < @address + @size
+}
+
+// Gives each tag once. A mapping may have many notes, and making its entry takes time for its size.
+pub fn tags_in(notes: [Note]) -> List<Tag> {
+  claim every note in notes { result.has(note.tag) }
+
+  var tags = notes.map(note => note.tag)
+  tags.sort()
+  tags.dedup()
+  tags
 }
 
 // `sizes` are those that notes have. `ended` counts the buffers whose mappings have ended since the
@@ -41,13 +51,72 @@ pub spec fn Index.leads_to(self, tag: Tag, at: Int) -> Bool {
   any note: Note { @has(note) and note.tag == tag and note.has(at) }
 }
 
+// Whether it leads to each of a device's settled mappings, from each of their bytes.
+pub spec fn Index.has_all_of(self, device: Device) -> Bool {
+  every tag: Tag {
+    every at: Int {
+      if device.has_settled(tag, at) { @leads_to(tag, at) }
+    }
+  }
+}
+
+pub spec fn Index.has_all_in(self, before: Index) -> Bool {
+  every note: Note { @has(note) or not before.has(note) }
+}
+
+// Files a device's recent mappings, so that it can be settled.
+pub fn Index.add_recent(edit self, device: Device) {
+  proved require device.is_within_limit() and @has_all_of(device)
+  claim terminates
+  claim never panics except [Index.add]
+  claim @has_all_in(old self)
+  claim every tag: Tag {
+    every at: Int {
+      if device.has_byte(tag, at) { @leads_to(tag, at) }
+    }
+  }
+
+  tags = device.recent_tags()
+  for done, tag in tags {
+    invariant @has_all_in(old self)
+    invariant every earlier in tags[..done] {
+      every at: Int {
+        if device.has_byte(earlier, at) { @leads_to(earlier, at) }
+      }
+    }
+
+    @add_all(device.buffers_of(tag), tag)
+  }
+}
+
+fn Index.add_all(edit self, buffers: [Buffer], tag: Tag) {
+  proved require every buffer in buffers {
+    buffer.size > 0 and buffer.address >= 0 and buffer.address + buffer.size <= max_memory_size
+  }
+
+  claim never panics except [Index.add]
+  claim @has_all_in(old self)
+  claim every at: Int {
+    if have_byte(buffers, at) { @leads_to(tag, at) }
+  }
+
+  for done, buffer in buffers {
+    invariant @has_all_in(old self)
+    invariant every at: Int {
+      if have_byte(buffers[..done], at) { @leads_to(tag, at) }
+    }
+
+    @add(buffer, tag)
+  }
+}
+
 pub fn Index.add(edit self, buffer: Buffer, tag: Tag) {
   proved require buffer.size > 0 and buffer.address >= 0
   proved require buffer.address + buffer.size <= max_memory_size
   claim terminates
   claim never panics except [Index.add]  // It checks that there are fewer than 2^48 notes.
   claim every at in buffer.address..buffer.address + buffer.size { @leads_to(tag, at) }
-  claim every note: Note { @has(note) or not (old self).has(note) }
+  claim @has_all_in(old self)
 
   size = 1 << (buffer.size.bit_width() - 1)
   @put(Note { size, address: buffer.address, tag })
@@ -137,4 +206,13 @@ pub fn Index.find(self, range: Buffer) -> List<Note> {
   }
 
   found
+}
+
+pub proof fn found_notes_name_the_mapping(index: Index, found: [Note], range: Buffer, tag: Tag) {
+  require every note: Note {
+    if index.has(note) and note.overlaps(range) { found.has(note) }
+  }
+
+  require any at in range.address..range.address + range.size { index.leads_to(tag, at) }
+  claim any note in found { note.tag == tag }
 }

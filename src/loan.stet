@@ -328,7 +328,7 @@ fn whole_page(page: u32) -> Buffer { Buffer { address: Int(page) * page_size, si
 
 // The buffers in order, with the empty ones left out and neighbors joined.
 pub fn Shape.buffers(self) -> List<Buffer> {
-  claim are_joined(result) and @has_homes(addresses_of(result))
+  claim are_joined(result) and are_well_formed(result) and @has_homes(addresses_of(result))
 
   match self {
     :short(short) => join_neighbors(short.buffers())

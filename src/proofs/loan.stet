@@ -103,3 +103,12 @@ pub proof fn held_page_is_counted(shape: Shape, at: Int) {
   buffers_have_the_homes(shape, at)
   count_follows_homes(shape, at.floor_div(page_size))
 }
+
+pub proof fn listed_buffers_have_its_bytes(shape: Shape, buffers: [Buffer]) {
+  require are_joined(buffers) and shape.has_homes(addresses_of(buffers))
+  require are_well_formed(buffers)
+  claim every at: Int { have_byte(buffers, at) == shape.has(at) } by {
+    buffers_have_the_homes(shape, at)
+    memory.buffers_have_their_addresses(buffers, at)
+  }
+}
