@@ -368,9 +368,7 @@ pub fn Gatekeeper.reclaim(edit self, start: Int, size: Int) -> List<Holding> fai
   found = @holders_by(notes, range)
   outdated = notes.filter(note => not is_live(@devices, note.tag))
   @unmap_all(found)
-  spec unmapped = self
   @tend_index(outdated)
-  proof settling_takes_nothing_back(old self, unmapped, self, found)
   proof reclaimed_range_is_out_of_reach(old self, self, found, range)
   found
 }
@@ -388,7 +386,6 @@ fn Gatekeeper.holders_by(self, notes: [Note], range: Buffer) -> List<Holding> {
   var found = List<Holding>()
   tags = tags_in(notes)
   for done, tag in tags {
-    invariant every entry in found { @is_described_by(entry) and @lends(entry.mapping, range) }
     invariant every mapping: Mapping {
       if tags[..done].has(Tag.of(mapping)) and @lends(mapping, range) { is_listed(found, mapping) }
     }
@@ -401,12 +398,7 @@ fn Gatekeeper.holders_by(self, notes: [Note], range: Buffer) -> List<Holding> {
       is_listed(found, mapping)
     }
   } by {
-    prove any at in range.address..range.address + range.size {
-      @device(mapping.device).has_settled(Tag.of(mapping), at)
-    }
-
     found_notes_name_the_mapping(@index, notes, range, Tag.of(mapping))
-    prove tags.has(Tag.of(mapping))
   }
 
   numbers = @borrowers.recent()

@@ -326,11 +326,7 @@ inline fn blend_word(chosen: u64, from: [u8], edit into: [u8]) {
 
   groups = chosen.le_bytes()
   var flags = [u8(0); word_size]
-  for k in 0..word_size {
-    invariant every j in 0..k { (flags[j] != 0) == has_bit(chosen, j) }
-
-    flags[k] = groups[k / 8] & (u8(1) << (k % 8))
-  }
+  for k in 0..word_size { flags[k] = groups[k / 8] & (u8(1) << (k % 8)) }
 
   for k in 0..word_size {
     into[k] = if flags[k] != 0 { from[k] } else { into[k] }

@@ -593,8 +593,6 @@ pub fn Device.buffers_of(self, tag: Tag) -> List<Buffer> {
     buffer.address < max_memory_size and not buffer.has(max_memory_size)
   } by {
     prove have_byte(buffers, buffer.address) and loan.shape.has(buffer.address)
-    prove is_lent(@loans, buffer.address, :read) or is_lent(@loans, buffer.address, :write)
-    prove not loan.shape.has(max_memory_size)
   }
 
   buffers

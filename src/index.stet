@@ -78,7 +78,6 @@ pub fn Index.add_recent(edit self, device: Device) {
 
   tags = device.recent_tags()
   for done, tag in tags {
-    invariant @has_all_in(old self)
     invariant every earlier in tags[..done] {
       every at: Int {
         if device.has_byte(earlier, at) { @leads_to(earlier, at) }
@@ -100,14 +99,7 @@ fn Index.add_all(edit self, buffers: [Buffer], tag: Tag) {
     if have_byte(buffers, at) { @leads_to(tag, at) }
   }
 
-  for done, buffer in buffers {
-    invariant @has_all_in(old self)
-    invariant every at: Int {
-      if have_byte(buffers[..done], at) { @leads_to(tag, at) }
-    }
-
-    @add(buffer, tag)
-  }
+  for buffer in buffers { @add(buffer, tag) }
 }
 
 pub fn Index.add(edit self, buffer: Buffer, tag: Tag) {
@@ -152,10 +144,6 @@ pub fn Index.tidy(edit self, met: [Note], devices: [Device]) {
   // Each buffer has up to two notes.
   if 4 * @ended > @notes.size { return @sweep(devices) }
   for note in met {
-    invariant every other: Note {
-      if (old self).has(other) and is_live(devices, other.tag) { @has(other) }
-    }
-
     if not is_live(devices, note.tag) { _ = @notes.remove(note) }
   }
 }
@@ -190,10 +178,8 @@ pub fn Index.find(self, range: Buffer) -> List<Note> {
       if @has(note) and note.overlaps(range) and @sizes[..done].has(note.size) { found.has(note) }
     }
 
-    spec earlier = found
     first = Note { size, address: range.address - size + 1, tag: Tag.least() }
     for entry in @notes.iter().at_least(first) {
-      invariant every note in earlier { found.has(note) }
       invariant every note: Note {
         if @has(note) and note.overlaps(range) and note.size == size {
           found.has(note) or any later in _rest.entries() { later.key == note }

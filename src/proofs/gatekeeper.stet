@@ -156,14 +156,3 @@ proof fn listed_mappings_are_covered(gate: Gatekeeper, entries: [Holding]) {
     device.mappings_are_apart(gate.devices[mapping.device.number], mapping, entry.mapping)
   }
 }
-
-proof fn settling_takes_nothing_back(
-  first: Gatekeeper,
-  earlier: Gatekeeper,
-  later: Gatekeeper,
-  entries: [Holding],
-) {
-  require earlier.has_taken_back(first, entries) and later.is_same_but_settled(earlier)
-  require earlier.has_only_lost_mappings(first, entries)
-  claim later.has_taken_back(first, entries)
-}
