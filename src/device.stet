@@ -407,11 +407,13 @@ pub fn Device.unmap(edit self, edit memory: Memory, mapping: Mapping) -> Size fa
   some(some(loan)) = edit @loans.get(mapping.slot) else fail NotMapped {}
   if not mapping.names(loan) { fail NotMapped {} }
 
+  // It's the loan's too, but this way the host can search the page table while it waits for that.
+  first_page = Size(mapping.address / page_size)
   spec earlier = loan
   prove every page: Int { 0 <= earlier.shape.count_on(page) <= memory.loans_on(page) }
   if edit loan.shape is :short(short) {
     // This has to come first. A remembered translation would outlive the loan.
-    @space.revoke(loan.first_page, loan.first_page + short.device_pages())
+    @space.revoke(first_page, first_page + short.device_pages())
     if allows(loan.access, :write) { short.copy_back(edit memory.bytes, edit @pool) }
 
     // That did all that `Loan.copy_back` would have.
@@ -421,7 +423,7 @@ pub fn Device.unmap(edit self, edit memory: Memory, mapping: Mapping) -> Size fa
     short.count(edit memory, :hand_back)
   } else {
     @bounce_pages_in_use -= loan.bounce_pages()
-    end_long(edit loan, edit @space, edit @pool, edit memory)
+    end_long(edit loan, first_page, edit @space, edit @pool, edit memory)
   }
 
   proof loan_is_copied_back(old self, mapping, old memory.bytes, memory.bytes)
@@ -432,16 +434,23 @@ pub fn Device.unmap(edit self, edit memory: Memory, mapping: Mapping) -> Size fa
   settled_buffers
 }
 
-fn end_long(edit loan: Loan, edit space: AddressSpace, edit pool: BouncePool, edit memory: Memory) {
+fn end_long(
+  edit loan: Loan,
+  first_page: Size,
+  edit space: AddressSpace,
+  edit pool: BouncePool,
+  edit memory: Memory,
+) {
   proved require loan.fits(pool) and loan.shape.is_inside(memory.bytes)
-  proved require loan.first_page + loan.shape.device_pages() <= page_limit
+  proved require first_page == loan.first_page
+    and first_page + loan.shape.device_pages() <= page_limit
   proved require every page: Int { loan.shape.count_on(page) <= memory.loans_on(page) }
   claim never panics
   claim (old loan).is_copied_back(old pool, old memory.bytes, memory.bytes)
   claim pool.has_only_changed(old pool, (old loan).shape.block(), no_block)
 
   // This has to come first. A remembered translation would outlive the loan.
-  space.revoke(loan.first_page, loan.end_page())
+  space.revoke(first_page, loan.end_page())
   loan.copy_back(edit memory.bytes, edit pool)
   loan.release(edit pool)
   loan.count(edit memory, :hand_back)

@@ -337,7 +337,7 @@ pub fn Shape.buffers(self) -> List<Buffer> {
   }
 }
 
-// How many `buffers` would give, or one more.
+// About how many `buffers` would give. It's only for deciding when to sweep the index.
 pub inline fn Shape.buffer_count(self) -> Size {
   claim never panics
 
@@ -351,7 +351,7 @@ pub inline fn Shape.buffer_count(self) -> Size {
 fn count_runs(pages: [u32]) -> Size {
   claim never panics
 
-  hint.no_inline()
+  hint.no_inline()  // Its vector code would slow every `unmap`.
   var joins = 0
   for i in 1..pages.size { joins += Int(pages[i - 1] +% 1 == pages[i]) }
   pages.size - joins
