@@ -1,7 +1,9 @@
 # Notes
 
 ## Open questions about the spec
-None.
+- A device writes a bounced byte, and its mapping turns read only, then write only, then readable,
+  with no sync. Should it still read its own write, or what the buffer holds now? It reads the
+  buffer, since its write was copied back "as a sync would", and the owner may have replaced it.
 
 ## Rules that must always hold
 1. A device never reads or changes a byte that wasn't lent to it, and only uses a lent byte in the
@@ -9,8 +11,8 @@ None.
 2. A whole, aligned page is never copied.
 3. A page isn't handed back to its owner while a device remembers a translation to it.
 4. The device sees the buffers end to end, in order, starting at the address that the driver chose.
-5. What a device wrote reaches the buffer by the time that its mapping ends, and copying it back
-   overwrites nothing else.
+5. What a device wrote reaches the buffer by the time that its mapping ends or turns read only, and
+   copying it back overwrites nothing else.
 6. A stray transfer moves no bytes. It's either recorded or counted as dropped, and never both.
 7. A refused mapping changes nothing.
 8. Unless its driver chose another limit, a device never has more than 1,024 fault records waiting.
@@ -27,6 +29,8 @@ None.
     bytes. But one that has them in place sees whatever is copied back.
 15. A mapping never changes a byte of memory while it's read only, not even when it's synced or
     ended, and nothing that its device wrote before is lost.
+16. Over many calls, `reclaim` takes no longer for mappings that have no byte on the range's pages,
+    beyond a search of its index. Nor can a device slow a call much by which bytes it writes.
 
 ## Other rules
 - A device's addresses have 64 bits. A range may end at the last one, and never wraps around to 0.
@@ -55,6 +59,8 @@ None.
   only, that comes before the copying back, which matters if it lists a byte twice.
 - Once turning read only has copied a byte back, it no longer counts as written. The device still
   reads what it wrote until the next sync, or until the mapping has been write only again.
+- A device has fewer than 2^32 live mappings, and a machine fewer than 2^32 devices. `map` and
+  `attach` panic beyond that, though a host would need hundreds of GiB to get there.
 - A small write-only mapping takes its room in the bounce pool when it's first written or made
   readable, so either of those can be the call that makes the pool grow.
 - Syncing, unmapping or setting the access of a mapping that has ended fails with `NotMapped`, even
@@ -63,8 +69,8 @@ None.
 - An empty range is inside memory if it starts anywhere from 0 to the memory's size.
 - Each transfer of a detached device, unless it's empty, has the reason `:detached`, wherever it's
   aimed. Records from before the detach keep their reasons, and still count towards the limit.
-- If a range has any page that's lent, `holders` and `reclaim` look at every mapping, even if none
-  has a byte of the range itself.
+- `reclaim`'s index takes 40 to 160 bytes for each buffer that it has filed. That stays when the
+  mapping ends, until a `reclaim` of lent memory or a `detach` finds that enough others have too.
 - A reset device keeps its spare room for later mappings, as it would after unmapping each one.
 - A fault doesn't disable the device, and each stray transfer fails with its own fault, even if
   there's no room for its record.

@@ -108,6 +108,14 @@ fn main() {
 
 Another device may have been lent the same bytes, so call `reclaim` on memory before you reuse it.
 
+## Limits
+- While a mapping is writable, the device's bounced write wins over the owner's. So `sync` before
+  you change bytes that a device may have written.
+- `holders` may look at every live mapping if the range has a lent page.
+- Taking mappings back takes time for their size, so 200,000 large ones may need over a second.
+- A program that goes back to a saved copy of the machine must go back to the mappings that it had
+  then, since a later one may match another buffer.
+
 ## Speed
 bench/load.stet has a network card, a disk and an accelerator share 1 GiB of memory, and make 57
 million transfers. It takes about 10 s on one core of a shared 2.1 GHz Xeon, most of it waiting for
@@ -130,17 +138,23 @@ pages, and for one or two buffers that come to less than a page.
 | Read or write 64 bytes, with a remembered translation | 7 ns |
 | Write 1 MiB (a plain copy takes 44 µs) | 48 µs |
 
-These are from test/many_mappings.stet, with 200,000 live mappings. `holders` and `reclaim` look at
-no mapping if none of the range's pages is lent. If one is, they look at the buffers of every
-mapping, since an index would slow `map` and `unmap`. Larger mappings take longer: with 1 MiB in
-each of the 200,000, `list` takes 0.25 s and `detach` 0.9 s.
+These are from test/many_mappings.stet and test/repeated_calls.stet, with 200,000 live mappings.
+Larger mappings take longer: with 1 MiB in each, `list` takes 0.25 s and `detach` 0.9 s.
 
 | Job | Time |
 |-|-:|
 | Reclaim a page that isn't lent | 6 ns |
 | Reclaim a byte that 782 of the mappings have | 2 ms |
+| Reclaim each in turn, if they're of a page | 100 ms |
 | List them, or detach their device, if they're of 16 bytes | 25 ms |
 | Reset a device whose mappings are of every shape, and have been written to | 160 ms |
+| Reset one that has written every other byte of 1,500 in each | 130 ms |
+
+`holders` and `reclaim` look at no mapping if none of the range's pages is lent. Otherwise `reclaim`
+looks at a new mapping in up to eight calls, and the last of those files it in an index. So one call
+may take time for all that was lately mapped, but over many calls the other mappings only cost a
+search of the index, for each power of two among their buffers' sizes. Reclaiming 200,000 buffers in
+no order takes 0.25 s if they're pages, and 1.1 s if they have every size from 1 byte to 16 KB.
 
 A memory of up to 2 GiB is claimed from the host when it's made, which takes 0.2 s for each GiB, so
 that it gets huge pages. A larger one is claimed as it's used, and is slower to reach. The host
@@ -168,8 +182,8 @@ src/lent_byte.stet and src/ledger.stet.
 - A read or a write succeeds exactly when each of its bytes is lent to that device for that use.
 - A read gives the lent bytes, and never a neighbor's or what an earlier mapping left behind.
 - A bounced byte is read from a copy, which is taken at `map`, at `sync`, and when a write-only
-  mapping becomes readable. But the device reads what it has written to the byte since, and
-  becoming readable keeps a write that has yet to be copied back.
+  mapping becomes readable. The device's own writes change that copy, and becoming readable keeps
+  those that have yet to be copied back.
 - A write changes just the bytes that are mapped at its addresses.
 - A stray transfer moves nothing. Its fault names the first bad byte and what's wrong with it.
 - Each fault is either kept until it's taken or, if `max_faults` are waiting, counted as dropped.
@@ -188,9 +202,10 @@ src/lent_byte.stet and src/ledger.stet.
   new access. If it fails, or the mapping has that access already, nothing changes.
 - The mapping keeps its address and its buffers, the same bytes are bounced, and nothing that the
   device wrote is lost.
-- Memory changes only if the mapping turns read only.
-- Every other mapping is as it was, though one that has bytes in place sees what's copied back to
-  them. So are the pages that are lent, `bounce_pages_in_use` and the fault records.
+- Memory changes only if the mapping turns read only. Another mapping that has those bytes in place
+  then sees them.
+- Otherwise every other mapping is as it was. So are the pages that are lent, `bounce_pages_in_use`
+  and the fault records.
 
 **Handing back**
 - A mapping lasts until it's unmapped or taken back. Its addresses are then unmapped, and every
@@ -223,14 +238,15 @@ src/lent_byte.stet and src/ledger.stet.
 **The host's memory**
 - No two mappings share room in the bounce pages, and a mapping's room is released when it ends.
 - A device's table of mappings only grows when it's full of live ones, so those that have ended
-  don't pile up in it. That nothing else piles up is only tested.
+  don't pile up in it. That nothing else piles up, as in `reclaim`'s index, is only tested.
 
 **Finishing**
 - No call loops forever.
 - `holders` never panics.
 - Transfers, `sync`, `unmap`, `set_access`, `list`, `reclaim`, `reset` and `detach` can't panic once
-  they've found their device, unless its count of dropped faults reaches 2^63. Finding the device
-  is only tested, and panics if this `Gatekeeper` has none of that number.
+  they've found their device, unless its count of dropped faults reaches 2^63, or `reclaim`'s index
+  reaches 2^48 entries. Finding the device is only tested, and panics if this `Gatekeeper` has none
+  of that number.
 
 ### Where the proofs stop
 - Apart from those under Finishing, the rules are about calls that return. None covers a call's
@@ -253,11 +269,15 @@ src/lent_byte.stet and src/ledger.stet.
 - An entry's mapping has the same `bounced_size` as the original, before and after `set_access`.
 - `set_access` takes no longer for there being more mappings, and calling it over and over doesn't
   use more and more of the host's memory.
-- A detached device holds no more of the host's memory than a new one, apart from its faults.
+- A detached device holds no more of the host's memory than a new one, apart from its faults. What
+  `reclaim`'s index had for it is freed then too, unless other devices have about as much there.
 - With 200,000 live mappings, listing or taking them back takes under a second, and so does
-  reclaiming a page that isn't lent a million times. The test's mappings have up to 8 pages, and
-  one write at most. It can take longer if each has several MiB, or hundreds of scattered writes
-  to copy back.
+  reclaiming a page that isn't lent a million times. So does reclaiming each in turn. The tests'
+  mappings have up to 8 pages.
+- Ended mappings and detached devices don't slow `list`, `holders`, `reclaim` or `reset`. Over many
+  calls, nor do live mappings of other memory slow `reclaim`, beyond the search of its index.
+- Syncing, ending or setting the access of 200,000 buffers of 1,500 bytes takes under a second,
+  whichever bytes were written. That's tried in full for one reset, and otherwise as a rate.
 - Which value a bounced byte gets, if a mapping lists it twice and the device writes both. That it
   gets one of them is proved.
 - The counts in `bounce_pages_in_use` and `Mapping.bounced_size`. That the second is no more than
