@@ -1,7 +1,6 @@
 // What a device keeps for each of its mappings, to find its bytes and to undo it.
 part proofs/loan
 
-import hint
 import ./bounce { BouncePool, no_block }
 import ./entry { Entry, vacant }
 import ./lent_byte { LentByte, StandIn, after_write, lands_on, owes }
@@ -348,10 +347,9 @@ pub inline fn Shape.buffer_count(self) -> Size {
   }
 }
 
-fn count_runs(pages: [u32]) -> Size {
+simd fn count_runs(pages: [u32]) -> Size {
   claim never panics
 
-  hint.no_inline()  // Its vector code would slow every `unmap`.
   var joins = 0
   for i in 1..pages.size { joins += Int(pages[i - 1] +% 1 == pages[i]) }
   pages.size - joins
