@@ -148,7 +148,7 @@ Larger mappings take longer: with 1 MiB in each, `list` takes 0.25 s and `detach
 | Reclaim each in turn, if they're of a page | 100 ms |
 | List them, or detach their device, if they're of 16 bytes | 25 ms |
 | Reset a device whose mappings are of every shape, and have been written to | 160 ms |
-| Reset one that has written every other byte of 1,500 in each | 130 ms |
+| Reset one that has written every other byte of 1,500 in each | 240 ms |
 
 `holders` and `reclaim` look at no mapping if none of the range's pages is lent. Otherwise `reclaim`
 looks at a new mapping in up to eight calls, and the last of those files it in an index. So one call

@@ -204,7 +204,7 @@ pub fn BouncePool.fill_unwritten(edit self, at: Size, bytes: [u8]) {
     @byte_at(i) == if is_filled { bytes[i - at] } else { (old self).byte_at(i) }
   }
 
-  copy_where(@written, at, 0, bytes, edit @bytes[at..at + bytes.size])
+  _ = copy_where(@written, at, 0, bytes, edit @bytes[at..at + bytes.size])
 }
 
 pub fn BouncePool.read(self, at: Size, edit into: [u8]) {
@@ -257,13 +257,14 @@ pub fn BouncePool.collect(edit self, at: Size, edit into: [u8]) {
   end = at + into.size
   start = skip_bits(@written, at, end, 0)
   if start == end { return }
-  copy_where(@written, start, u64.max_value(), @bytes[start..end], edit into[start - at..])
-  set_bits(edit @written, start, end, 0)
+  stop = copy_where(@written, start, u64.max_value(), @bytes[start..end], edit into[start - at..])
+  set_bits(edit @written, start, stop, 0)
 }
 
-// Copies the bytes whose bits, counting from `at`, match `pattern`. Most often they're one run at
-// the front, and that's quickest to copy by itself.
-inline fn copy_where(words: [u64], at: Size, pattern: u64, from: [u8], edit into: [u8]) {
+// Copies the bytes whose bits, counting from `at`, match `pattern`. A run is copied by itself
+// unless another starts soon after it, so no pattern of a device's writes makes many short copies.
+// Returns where the last copy ended.
+inline fn copy_where(words: [u64], at: Size, pattern: u64, from: [u8], edit into: [u8]) -> Size {
   proved require from.size == into.size
     and (into.size == 0 or at + into.size <= (words.size - 1) * word_size)
   proved require pattern == 0 or pattern == u64.max_value()
@@ -272,65 +273,72 @@ inline fn copy_where(words: [u64], at: Size, pattern: u64, from: [u8], edit into
     byte == if is_set(words, at + i) == (pattern != 0) { from[i] } else { (old into)[i] }
   }
 
-  if into.is_empty() { return }
+  claim at <= result <= at + into.size
+  claim every i in result..at + into.size { is_set(words, i) != (pattern != 0) }
+
+  if into.is_empty() { return at }
   end = at + into.size
-  run = skip_bits(words, at, end, pattern) - at
-  into[..run].copy_from(from[..run])
-  next = skip_bits(words, at + run, end, ~pattern)
-  if next < end {
-    blend_bytes(words, next, pattern, from[next - at..], edit into[next - at..])
-  }
-}
-
-// The same, a word of bits at a time, so that no pattern of a device's writes can make it slow.
-simd fn blend_bytes(words: [u64], at: Size, pattern: u64, from: [u8], edit into: [u8]) {
-  proved require from.size == into.size > 0 and at + into.size <= (words.size - 1) * word_size
-  proved require pattern == 0 or pattern == u64.max_value()
-  claim never panics
-  claim every i, byte in into {
-    byte == if is_set(words, at + i) == (pattern != 0) { from[i] } else { (old into)[i] }
-  }
-
-  if into.size < word_size {
-    chosen = matching_bits(words, at, pattern)
-    for k in 0..into.size {
-      into[k] = if (chosen >> k) & 1 == 1 { from[k] } else { into[k] }
+  var start = skip_bits(words, at, end, ~pattern), stop = at
+  while start < end {
+    invariant every i in stop..start { is_set(words, i) != (pattern != 0) }
+    invariant at <= stop <= start <= end
+      and (start == end or is_set(words, start) == (pattern != 0))
+    invariant every i, byte in into {
+      is_copied = at + i < start and is_set(words, at + i) == (pattern != 0)
+      byte == if is_copied { from[i] } else { (old into)[i] }
     }
 
-    return
+    stop = skip_bits(words, start, end, pattern)
+    next = skip_bits(words, stop, end, ~pattern)
+    soon = min(start + word_size, end)
+    if next < soon {
+      chosen = matching_bits(words, start, pattern)
+      blend_bytes(chosen, from[start - at..soon - at], edit into[start - at..soon - at])
+      stop = soon
+      start = skip_bits(words, stop, end, ~pattern)
+    } else {
+      into[start - at..stop - at].copy_from(from[start - at..stop - at])
+      start = next
+    }
+  }
+
+  stop
+}
+
+// Copies the bytes whose bits are set in `chosen`, with no branch on those bits.
+fn blend_bytes(chosen: u64, from: [u8], edit into: [u8]) {
+  require from.size == into.size <= word_size
+  claim never panics
+  claim every i, byte in into {
+    byte == if has_bit(chosen, i) { from[i] } else { (old into)[i] }
   }
 
   var done: Size = 0
   while done < into.size {
     invariant every i, byte in into {
-      is_copied = i < done and is_set(words, at + i) == (pattern != 0)
-      byte == if is_copied { from[i] } else { (old into)[i] }
+      byte == if i < done and has_bit(chosen, i) { from[i] } else { (old into)[i] }
     }
 
-    // The last step overlaps the one before it, which does no harm.
-    start = min(done, into.size - word_size)
-    done = start + word_size
-    chosen = matching_bits(words, at + start, pattern)
-    if chosen != 0 {
-      blend_word(chosen, from[start..done], edit into[start..done])
+    if done + 8 <= into.size {
+      blend_eight(chosen >> done, from[done..done + 8], edit into[done..done + 8])
+      done += 8
+    } else {
+      into[done] = u8(blend(into[done], from[done], ((chosen >> done) & 1) * 0xff))
+      done += 1
     }
   }
 }
 
-// It's written in bytes, since shifting the word itself would need a lane of 64 bits for each.
-inline fn blend_word(chosen: u64, from: [u8], edit into: [u8]) {
-  require from.size == into.size == word_size
+inline fn blend_eight(chosen: u64, from: [u8], edit into: [u8]) {
+  require from.size == into.size == 8
   claim every k, byte in into {
     byte == if has_bit(chosen, k) { from[k] } else { (old into)[k] }
   }
 
-  groups = chosen.le_bytes()
-  var flags = [u8(0); word_size]
-  for k in 0..word_size { flags[k] = groups[k / 8] & (u8(1) << (k % 8)) }
-
-  for k in 0..word_size {
-    into[k] = if flags[k] != 0 { from[k] } else { into[k] }
-  }
+  // Byte k keeps just bit k, which the sum carries to its top, and the product then fills it with.
+  spread = ((chosen & 0xff) * 0x0101_0101_0101_0101) & 0x8040_2010_0804_0201
+  mask = (((spread + 0x7f7f_7f7f_7f7f_7f7f) >> 7) & 0x0101_0101_0101_0101) * 0xff
+  into.store_le64(0, blend(into.load_le64(0), from.load_le64(0), mask))
 }
 
 // Says which of the word_size bits from `start` on match `pattern`.
