@@ -10,9 +10,7 @@ proof fn unlent_range_has_no_holders(gate: Gatekeeper, range: Buffer) {
     every each in gate.devices { each.loans_on(page) <= gate.ram.loans_on(page) }
   } by {
     // No device's count is negative, so none is more than their sum.
-    prove every other in gate.devices { other.loans_on(page) >= 0 } by {
-      device.unlent_page_is_out_of_reach(other, page)
-    }
+    prove every other in gate.devices { other.loans_on(page) >= 0 }
   }
 
   prove every mapping: Mapping { not gate.lends(mapping, range) } by {
