@@ -1,6 +1,7 @@
 // Checks that calls aren't slowed by mappings and devices that they have nothing to do with. Each
 // is timed on a new machine, and on ones that have had a crowd of every shape, spread and ending.
 import gatekeeper { Buffer, DeviceId, Gatekeeper, Mapping, page_size }
+import ./fixtures { Shape, span }
 import ./timing { ensure }
 
 const crowd_size = 10_000
@@ -11,20 +12,14 @@ const max_slowdown = 10
 // The calls are about this page, and the crowd's buffers are on both sides of it.
 const target = Buffer { address: 16 * page_size, size: page_size }
 
-type Shape = short | aligned | mixed
 type Spread = one_mapping | one_device | a_device_each
 type Ending = unmap | unmap_all_but_one | reclaim | reset | detach
 type Call = list | holders | reclaim | reset
 
 // The buffers touch the target, but have no byte of it.
-fn Shape.buffers(self) -> [Buffer; 2] {
-  size = match self {
-    :short => 100
-    :aligned => 3 * page_size
-    :mixed => page_size + 100
-  }
-
-  [Buffer { address: target.address - size, size }, Buffer { address: target.end(), size }]
+fn crowd_buffers(shape: Shape) -> [Buffer; 2] {
+  size = shape.size(odd_bytes: 100, pages: 3)
+  [span(target.address - size, size), span(target.end(), size)]
 }
 
 type Machine { gate: Gatekeeper, nic: DeviceId, crowd: List<Mapping> = [] }
@@ -37,13 +32,13 @@ fn Machine.new() -> Machine {
 
 fn Machine.lend_crowd(edit self, shape: Shape, spread: Spread) {
   if spread == :one_mapping {
-    buffers = List.filled_by(2 * crowd_size, i => shape.buffers()[i % 2])
+    buffers = List.filled_by(2 * crowd_size, i => crowd_buffers(shape)[i % 2])
     return @crowd.push(@gate.map(@nic, 1 << 16, buffers, :read_write))
   }
 
   for i in 1..=crowd_size {
     id = if spread == :one_device { @nic } else { @gate.attach() }
-    @crowd.push(@gate.map(id, u64(i) << 16, shape.buffers(), :read_write))
+    @crowd.push(@gate.map(id, u64(i) << 16, crowd_buffers(shape), :read_write))
   }
 }
 

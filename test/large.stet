@@ -1,14 +1,10 @@
 // Tries the package at a real size: a memory of 4 GiB, one mapping of a scattered 1 GiB, and
 // 200,000 small ones.
 import gatekeeper { Buffer, Gatekeeper, page_size }
+import ./fixtures { Shape }
+import ./timing { ensure }
 
 const memory_pages = 1 << 18
-
-data Wrong { what: Text }
-
-fn ensure(holds: Bool, what: Str) {
-  if not holds { fail Wrong { what } }
-}
 
 // The number of the page that comes at this index. Page 0 is kept for a small header.
 fn scattered(index: Int) -> Int { (index + 1) * 40_503 % memory_pages }
@@ -71,7 +67,8 @@ fn reach_past_4_gib() {
   var gate = Gatekeeper.new(pages)
   nic = gate.attach()
   end = pages * page_size
-  for size in [3, page_size, page_size + 3] {
+  for shape in Shape.all {
+    size = shape.size(odd_bytes: 3)
     mapping = gate.map(nic, 0, [Buffer { address: end - size, size }], :write_only)
     gate.device_write(nic, u64(size - 2), u16(size).le_bytes())
     gate.unmap(mapping)

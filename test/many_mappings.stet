@@ -1,5 +1,6 @@
 // Times the calls that find, change and take back mappings, with 200,000 of them live.
 import gatekeeper { Access, Buffer, DeviceId, Gatekeeper, page_size }
+import ./fixtures { Shape }
 import ./timing { ensure, timed }
 
 const count = 200_000
@@ -36,15 +37,10 @@ fn take_back_small_buffers() {
 
 // The mappings are of every shape and in no order, and each has something to copy back.
 fn lend_scattered(edit gate: Gatekeeper, ids: [DeviceId]) {
-  shapes = [
-    Buffer { address: 100, size: 1500 },
-    Buffer { address: page_size, size: 8 * page_size },
-    Buffer { address: page_size - 100, size: page_size + 200 },
-  ]
-
+  buffers = Shape.all.map(shape => shape.samples()[0])
   for i in 0..count {
     id = ids[i % ids.size]
-    mapping = gate.map(id, u64(i * 7919 % count) << 16, [shapes[i % 3]], :read_write)
+    mapping = gate.map(id, u64(i * 7919 % count) << 16, [buffers[i % 3]], :read_write)
     gate.device_write(id, mapping.address, "data")
   }
 }

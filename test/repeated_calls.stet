@@ -1,16 +1,10 @@
 // Times many calls that each take back little, on machines that have lent a lot.
 import gatekeeper { Buffer, DeviceId, Gatekeeper, Holding, page_size }
+import ./fixtures { two_devices }
 import ./timing { ensure, timed }
 
 const count = 200_000
 const repeats = 100_000
-
-fn two_devices(pages: Int) -> (Gatekeeper, DeviceId, DeviceId) {
-  var gate = Gatekeeper.new(pages)
-  nic = gate.attach()
-  disk = gate.attach()
-  (gate, nic, disk)
-}
 
 fn lend_and_reclaim(edit gate: Gatekeeper, disk: DeviceId, situation: Str) {
   page = Buffer { address: page_size, size: page_size }
@@ -25,7 +19,7 @@ fn lend_and_reclaim(edit gate: Gatekeeper, disk: DeviceId, situation: Str) {
 
 // They end by a reset, or else all but the last are unmapped.
 fn after_mappings_have_ended(is_reset: Bool) {
-  var (gate, nic, disk) = two_devices(16)
+  var (gate, nic, disk) = two_devices()
   mappings = List.filled_by(count, i => {
     gate.map(nic, u64(i * page_size), [Buffer { address: 16 * (i % 256), size: 16 }], :read_write)
   })
@@ -54,7 +48,7 @@ fn after_mappings_have_ended(is_reset: Bool) {
 }
 
 fn after_devices_have_gone() {
-  var (gate, _, disk) = two_devices(16)
+  var (gate, _, disk) = two_devices()
   for _ in 0..count { _ = gate.detach(gate.attach()) }
   lend_and_reclaim(edit gate, disk, "after devices have been detached")
   ensure(gate.attach().number == count + 2, "a number was used again")

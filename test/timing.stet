@@ -1,4 +1,4 @@
-// What the scripts that time the package have in common.
+// How the scripts check an answer, and time a call.
 
 pub data Wrong { what: Text }
 

@@ -1,7 +1,8 @@
 // Checks that a device can't slow its driver's calls by its choice of which bytes to write. Each
 // call that goes through the bounced bytes is timed after writes of many patterns.
-import gatekeeper { Buffer, Gatekeeper, page_size }
+import gatekeeper { Buffer, Gatekeeper }
 import random
+import ./fixtures { Shape }
 import ./timing { ensure }
 
 const count = 100
@@ -43,8 +44,9 @@ fn time(call: Call, buffers: [Buffer], offsets: [Int]) -> Duration {
 fn main() {
   var rng = random.new(1)
 
-  // These make a short mapping and a mixed one.
-  for size in [1500, page_size + 1500] {
+  // An aligned mapping has no bounced bytes.
+  for shape in [Shape.short, :mixed] {
+    size = shape.size(odd_bytes: 1500)
     buffers = [Buffer { address: 100, size }]
     all = List.filled_by(size, offset => offset)
     patterns = [

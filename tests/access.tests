@@ -1,6 +1,7 @@
 // Changing the access of a live mapping.
 import gatekeeper { Access, DeviceId, Fault, Gatekeeper, Holding, NotMapped, page_size }
-import ./helpers { machine, mappings_of, seen_by, span, two_devices, whole_page }
+import /test/fixtures { buffers_of_every_shape, span, two_devices, whole_page }
+import ./helpers { machine, mappings_of, seen_by }
 
 fn fault_messages(edit gate: Gatekeeper, id: DeviceId) -> List<Text> {
   gate.take_faults(id).records.map(fault => "{fault}")
@@ -93,9 +94,8 @@ test "any copy of a mapping can set its access, and the faults are kept" {
 }
 
 test "what a device remembers doesn't let it keep its old access" {
-  var gate = Gatekeeper.new(40)
-  nic = gate.attach()
-  buffer = each(span(100, 6), whole_page(1), span(100, 2 * page_size), span(0, 40 * page_size))
+  var (gate, nic, _) = two_devices(40)
+  buffer = each(buffers_of_every_shape + [span(0, 40 * page_size)])
   mapping = gate.map(nic, each(u64(0), 4093), [buffer], :read_write)
   address = mapping.address + u64(each(0, buffer.size - 1))
   gate.device_write(nic, address, "a")

@@ -1,5 +1,6 @@
 import gatekeeper { DeviceId, Fault, FaultLog, Gatekeeper, page_size }
-import ./helpers { machine, seen_by, span, whole_page }
+import /test/fixtures { span, two_devices, whole_page }
+import ./helpers { machine, seen_by }
 
 // The fault for writing one byte at an address that isn't mapped.
 fn fault_at(device: DeviceId, address: Int) -> Fault {
@@ -83,15 +84,13 @@ test "a full log keeps the first faults and counts the rest, for that device alo
 }
 
 test "by default there's room for 1,024 records" {
-  var gate = Gatekeeper.new(16)
-  nic = gate.attach()
+  var (gate, nic, _) = two_devices()
   stray(edit gate, nic, 1024)
   expect gate.take_faults(nic) == FaultLog { records: first_faults(nic, 1024), dropped: 0 }
 }
 
 test "by default later faults are counted, until the records are taken" {
-  var gate = Gatekeeper.new(16)
-  nic = gate.attach()
+  var (gate, nic, _) = two_devices()
   stray(edit gate, nic, 5000)
   expect gate.take_faults(nic) == FaultLog { records: first_faults(nic, 1024), dropped: 3976 }
 
@@ -100,7 +99,7 @@ test "by default later faults are counted, until the records are taken" {
 }
 
 test "a driver may choose another limit, or none" {
-  var gate = Gatekeeper.new(16)
+  var (gate, _, _) = two_devices()
   ids = [gate.attach(max_faults: none), gate.attach(max_faults: 2000), gate.attach(max_faults: 0)]
   for id in ids { stray(edit gate, id, 5000) }
 
@@ -110,9 +109,7 @@ test "a driver may choose another limit, or none" {
 }
 
 test "a device whose log is full still works, and takes no room from another's" {
-  var gate = Gatekeeper.new(16)
-  nic = gate.attach()
-  disk = gate.attach()
+  var (gate, nic, disk) = two_devices()
   _ = gate.map(nic, 0x8000, [whole_page(3)], :write_only)
   stray(edit gate, nic, 1025)
   expect gate.device_write(nic, 0x8000, "ok") succeeds

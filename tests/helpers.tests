@@ -1,4 +1,4 @@
-import gatekeeper { Buffer, DeviceId, Gatekeeper, Holding, Mapping, page_size }
+import gatekeeper { DeviceId, Gatekeeper, Holding, Mapping }
 
 pub const memory_pages = 8
 
@@ -9,18 +9,6 @@ pub fn machine() -> (Gatekeeper, DeviceId) {
   id = gate.attach()
   (gate, id)
 }
-
-// A machine with two devices, and 16 pages of zeros.
-pub fn two_devices() -> (Gatekeeper, DeviceId, DeviceId) {
-  var gate = Gatekeeper.new(16)
-  nic = gate.attach()
-  disk = gate.attach()
-  (gate, nic, disk)
-}
-
-pub fn span(address: Int, size: Int) -> Buffer { Buffer { address, size } }
-
-pub fn whole_page(page: Int) -> Buffer { span(page * page_size, page_size) }
 
 pub fn lent_pages(gate: Gatekeeper) -> List<Int> {
   List.filled_by(memory_pages, page => page).filter(page => gate.is_page_lent(page))

@@ -1,11 +1,10 @@
 // Mappings that have ended don't pile up in the host's memory.
 import gatekeeper { Access, Buffer, DeviceId, Gatekeeper, page_size }
 import sim
-import ./helpers { machine, span, whole_page }
+import /test/fixtures { buffers_of_every_shape, keep_reclaiming, span, two_devices }
 
 test "mapping and unmapping a packet takes no more memory after the first ten times" {
-  var gate = Gatekeeper.new(16)
-  nic = gate.attach()
+  var (gate, nic, _) = two_devices()
   packet = [span(100, 1500)]
   for _ in 0..10 { gate.unmap(gate.map(nic, 0x8000, packet, :write_only)) }
 
@@ -30,10 +29,8 @@ fn lend_twice(edit gate: Gatekeeper, id: DeviceId, buffers: [Buffer], access: Ac
 // A mapping that isn't short allocates lists of its own, which end with it. Anything that grew from
 // one round to the next would be allocated on top of those.
 test "no shape of mapping allocates more in later rounds" {
-  var (gate, nic) = machine()
-
-  // These are a short mapping, an aligned one and a mixed one.
-  buffers = [each(span(100, 1500), whole_page(1), span(100, 2 * page_size))]
+  var (gate, nic, _) = two_devices()
+  buffers = [each(buffers_of_every_shape)]
   access = each(Access.all)
   for _ in 0..10 { lend_twice(edit gate, nic, buffers, access) }
 
@@ -46,8 +43,8 @@ test "no shape of mapping allocates more in later rounds" {
 }
 
 test "changing an access over and over takes no more memory after the first round" {
-  var (gate, nic) = machine()
-  buffer = each(span(100, 1500), whole_page(1), span(100, 2 * page_size))
+  var (gate, nic, _) = two_devices()
+  buffer = each(buffers_of_every_shape)
   mapping = gate.map(nic, 0x8000, [buffer], each(Access.all))
   for access in Access.all { gate.set_access(mapping, access) }
 
@@ -65,10 +62,10 @@ fn bytes_in(gate: Gatekeeper) -> Int {
 }
 
 test "a detached device holds no more than a new one" {
-  var (gate, nic) = machine()
+  var (gate, nic, _) = two_devices()
   when_new = bytes_in(gate)
   for i in 0..1000 {
-    buffer = [span(100, 1500), whole_page(1), span(100, 2 * page_size)][i % 3]
+    buffer = buffers_of_every_shape[i % buffers_of_every_shape.size]
     _ = gate.map(nic, u64(i) << 30, [buffer], :read_write)
   }
 
@@ -78,16 +75,8 @@ test "a detached device holds no more than a new one" {
   expect bytes_in(gate) == when_new
 }
 
-// Reclaims the last page often enough that the other mappings are filed in reclaim's index.
-fn keep_reclaiming(edit gate: Gatekeeper, id: DeviceId) {
-  for _ in 0..20 {
-    _ = gate.map(id, 0, [whole_page(7)], :read_write)
-    _ = gate.reclaim(7 * page_size, 1)
-  }
-}
-
-// These are short, aligned and mixed, with one buffer or several.
-fn some_shape() -> List<Buffer> {
+// The index has notes for each buffer, so these mappings have two. They too are of every shape.
+fn each_pair_of_buffers() -> List<Buffer> {
   [
     [span(100, 1500), span(0, 0)],
     [span(100, 1500), span(3000, 7)],
@@ -97,8 +86,8 @@ fn some_shape() -> List<Buffer> {
 }
 
 test "mappings that outlast some reclaims leave nothing that piles up" {
-  var (gate, nic) = machine()
-  buffers = some_shape()
+  var (gate, nic, _) = two_devices()
+  buffers = each_pair_of_buffers()
   is_reset = each(false, true)
   var sizes = List<Int>()
   for _ in 0..50 {
@@ -112,9 +101,9 @@ test "mappings that outlast some reclaims leave nothing that piles up" {
 }
 
 test "a detached device holds no more than a new one, even if its mappings outlasted some reclaims" {
-  var (gate, nic) = machine()
+  var (gate, nic, _) = two_devices()
   when_new = bytes_in(gate)
-  buffers = some_shape()
+  buffers = each_pair_of_buffers()
   mappings = List.filled_by(100, i => gate.map(nic, u64(i + 1) << 30, buffers, :read_write))
   keep_reclaiming(edit gate, nic)
   for mapping in mappings[..each(0, 50, 100)] { gate.unmap(mapping) }

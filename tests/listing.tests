@@ -1,6 +1,7 @@
 // Finding out who has what.
 import gatekeeper { Access, Buffer, Holding, NotMapped, OutsideMemory, page_size }
-import ./helpers { mappings_of, span, two_devices, whole_page }
+import /test/fixtures { buffers_of_every_shape, span, two_devices, whole_page }
+import ./helpers { mappings_of }
 
 test "a device's list has its live mappings in order of address, and they can be used" {
   var (gate, nic, disk) = two_devices()
@@ -64,7 +65,7 @@ test "the holders of a range have a byte of it, and come in order of device and 
 
 test "a mapping of any shape holds its first and last bytes, and neither of their neighbors" {
   var (gate, nic, _) = two_devices()
-  buffer = each(span(2 * page_size - 3, 6), whole_page(2), span(5000, 3 * page_size))
+  buffer = each(buffers_of_every_shape)
   mapping = gate.map(nic, 0, [buffer], each(Access.all))
 
   expect gate.holders(0, buffer.address).is_empty()

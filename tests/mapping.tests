@@ -1,5 +1,6 @@
 import gatekeeper { Access, Buffer, Gatekeeper, MapError, NotMapped, page_size }
-import ./helpers { lent_pages, machine, memory_pages, span, whole_page }
+import /test/fixtures { Shape, span, whole_page }
+import ./helpers { lent_pages, machine, memory_pages }
 
 test "whole pages are never bounced, wherever the device sees them" {
   var (gate, nic) = machine()
@@ -77,8 +78,7 @@ test "a live mapping from another machine is refused in the same words as one th
 }
 
 test "another machine's mapping can't end one whose range differs by a byte" {
-  // These are a short mapping, an aligned one and a mixed one.
-  size = each(10, page_size, page_size + 10)
+  size = each(Shape.all).size(odd_bytes: 10)
   (shift, extra) = each((u64(1), 0), (0, 1))
   var (other, other_nic) = machine()
   foreign = other.map(other_nic, shift, [span(0, size + extra)], :read_only)

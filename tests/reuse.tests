@@ -1,6 +1,7 @@
 // Blocks of the bounce pool lie end to end, and are reused without being cleared.
 import gatekeeper { Access, Buffer, page_size }
-import ./helpers { machine, seen_by, span }
+import /test/fixtures { span }
+import ./helpers { machine, seen_by }
 
 // Two pieces make a short loan, and three a mixed one. Both come to 60 bytes, so they get blocks of
 // the same class.

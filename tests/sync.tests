@@ -1,6 +1,7 @@
 import gatekeeper { NotMapped, page_size }
 import random
-import ./helpers { machine, pattern, seen_by, span }
+import /test/fixtures { span }
+import ./helpers { machine, pattern, seen_by }
 
 test "a sync exchanges both sides' changes, and the device wins a tie" {
   var (gate, nic) = machine()

@@ -1,7 +1,8 @@
 // Ending loans without the mappings that they were made with.
 import gatekeeper { Access, Buffer, Fault, FaultLog, MapError, NotMapped, page_size }
 import random { Rng }
-import ./helpers { mappings_of, seen_by, span, two_devices, whole_page }
+import /test/fixtures { buffers_of_every_shape, span, two_devices, whole_page }
+import ./helpers { mappings_of, seen_by }
 
 test "reclaiming one byte ends the whole of its mapping, and leaves a neighbor's alone" {
   var (gate, nic, disk) = two_devices()
@@ -38,8 +39,8 @@ test "where reclaimed mappings wrote the same bounced byte, the later entry's va
 }
 
 test "reclaimed memory is out of reach, even once its address has been mapped again" {
-  var (gate, nic, _) = two_devices()
-  buffer = each(span(100, 6), whole_page(1), span(100, 2 * page_size))
+  var (gate, nic, _) = two_devices(32)
+  buffer = each(buffers_of_every_shape)
   stale = gate.map(nic, 0x8000, [buffer], each(Access.write_only, :read_write))
   gate.device_write(nic, 0x8000, "device")
   expect mappings_of(gate.reclaim(buffer.address, 1)) == [stale]

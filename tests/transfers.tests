@@ -1,5 +1,6 @@
 import gatekeeper { Fault, page_size }
-import ./helpers { machine, memory_pages, pattern, seen_by, span, whole_page }
+import /test/fixtures { span, whole_page }
+import ./helpers { machine, memory_pages, pattern, seen_by }
 
 const scattered = [
   span(20_000, 100),
