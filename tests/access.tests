@@ -220,3 +220,37 @@ test "only turning read only copies back, and only what was written, and only on
   gate.unmap(mapping)
   expect gate.memory()[100..106] == "zb!Yeq".bytes
 }
+
+test "once its write has been copied back, a device that becomes readable again sees the buffer" {
+  var (gate, nic, _) = two_devices()
+  gate.memory()[100..106].copy_from("abcdef")
+  mapping = gate.map(nic, 0x1000, [span(100, 6)], :read_write)
+  gate.device_write(nic, 0x1002, "XY")
+  gate.set_access(mapping, :read_only)
+  expect gate.memory()[100..106] == "abXYef".bytes
+
+  gate.memory()[102] = '!'
+  expect seen_by(edit gate, nic, 0x1000, 6) == "abXYef".bytes
+  gate.set_access(mapping, :write_only)
+  gate.set_access(mapping, :read_write)
+  expect seen_by(edit gate, nic, 0x1000, 6) == "ab!Yef".bytes
+
+  gate.unmap(mapping)
+  expect gate.memory()[100..106] == "ab!Yef".bytes
+}
+
+test "what's copied back is seen at once in place, and through a bounce page after a sync" {
+  var (gate, nic, disk) = two_devices()
+  gate.memory()[4096..4102].copy_from("abcdef")
+  written = gate.map(nic, 0x1000, [span(4096, 6)], :write_only)
+  _ = gate.map(disk, 0x1000, [whole_page(1)], :read_only)
+  bounced = gate.map(disk, 0x3000, [span(4096, 6)], :read_only)
+  gate.device_write(nic, 0x1000, "DEVICE")
+  expect seen_by(edit gate, disk, 0x1000, 6) == "abcdef".bytes
+
+  gate.set_access(written, :read_only)
+  expect seen_by(edit gate, disk, 0x1000, 6) == "DEVICE".bytes
+  expect seen_by(edit gate, disk, 0x3000, 6) == "abcdef".bytes
+  gate.sync(bounced)
+  expect seen_by(edit gate, disk, 0x3000, 6) == "DEVICE".bytes
+}

@@ -26,3 +26,9 @@ pub fn seen_by(edit gate: Gatekeeper, id: DeviceId, address: u64, size: Size) ->
   gate.device_read(id, address, edit bytes)
   bytes
 }
+
+// The message of the failure that a call ends in.
+pub fn refusal_of<T, E: Shown>(call: fn() -> T fails E) -> Text? {
+  _ = call() catch error { return "{error}" }
+  none
+}

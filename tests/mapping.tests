@@ -1,6 +1,6 @@
-import gatekeeper { Access, Buffer, Gatekeeper, MapError, NotMapped, page_size }
-import /test/fixtures { Shape, span, whole_page }
-import ./helpers { lent_pages, machine, memory_pages }
+import gatekeeper { Access, Buffer, Gatekeeper, Holding, MapError, NotMapped, page_size }
+import /test/fixtures { Shape, span, two_devices, whole_page }
+import ./helpers { lent_pages, machine, mappings_of, memory_pages, refusal_of, seen_by }
 
 test "whole pages are never bounced, wherever the device sees them" {
   var (gate, nic) = machine()
@@ -13,6 +13,20 @@ test "whole pages are never bounced, wherever the device sees them" {
 test "a page that's listed in consecutive pieces is whole" {
   var (gate, nic) = machine()
   expect gate.map(nic, 0, [span(4096, 100), span(4196, 3996)], :read_only).bounced_size == 0
+}
+
+test "an empty buffer doesn't part a page's pieces, but another order does" {
+  var (gate, nic, _) = two_devices()
+  (front, back) = (span(4096, 100), span(4196, 3996))
+  whole = gate.map(nic, 0, [front, span(9000, 0), back], :read_write)
+  expect whole.bounced_size == 0
+
+  swapped = gate.map(nic, 0x8000, [back, front], :read_write)
+  expect swapped.bounced_size == 4096 and gate.bounce_pages_in_use(nic) == 1
+  expect gate.list(nic) == [
+    Holding { mapping: whole, access: :read_write, buffers: [span(4096, 4096)] },
+    Holding { mapping: swapped, access: :read_write, buffers: [back, front] },
+  ]
 }
 
 test "unmapping hands back the owner's pages and the bounce pages" {
@@ -56,12 +70,6 @@ test "another machine's mapping can't end or sync one at a different address" {
   expect gate.unmap(foreign) fails NotMapped {}
   expect lent_pages(gate) == [1] and gate.memory()[page_size] == '.'
   expect gate.unmap(own) succeeds
-}
-
-// The message of the failure that a call ends in.
-fn refusal_of(call: fn() fails NotMapped) -> Text? {
-  call() catch error { return "{error}" }
-  none
 }
 
 test "a live mapping from another machine is refused in the same words as one that has ended" {
@@ -110,6 +118,35 @@ test "a refused mapping says why, and lends nothing" {
   expect gate.map(nic, 0x5000 - 9, [good], :read_only) fails :address_in_use
   expect gate.map(nic, 0x5fff, [good], :read_only) fails :address_in_use
   expect lent_pages(gate) == [0] and gate.bounce_pages_in_use(nic) == 1
+}
+
+test "a mapping that's wrong in several ways is refused for the first of them" {
+  var (gate, nic, _) = two_devices()
+  first = gate.map(nic, 0xffff_ffff_ffff_f000, [span(100, 6)], :read_write)
+  last = u64.max_value()
+  expect refusal_of(
+    () => gate.map(nic, last, [span(0, 2), span(65537, 0), span(-1, 1)], :read_write)
+  ) == "buffer 1 isn't inside memory"
+  expect refusal_of(() => gate.map(nic, last, [span(65536, 0)], :read_write))
+    == "there are no bytes to map"
+  expect refusal_of(() => gate.map(nic, last, [span(0, 2)], :read_write))
+    == "the range would run past the last 64-bit address"
+  expect refusal_of(() => gate.map(nic, last, [span(0, 1)], :read_write))
+    == "the range shares a device page with another mapping"
+  expect mappings_of(gate.list(nic)) == [first]
+}
+
+test "a memory with no pages has nothing to lend" {
+  var (gate, nic, _) = two_devices(0)
+  expect refusal_of(() => gate.map(nic, 0, [span(0, 0)], :read_write))
+    == "there are no bytes to map"
+  expect refusal_of(() => gate.map(nic, 0, [span(0, 1)], :read_write))
+    == "buffer 0 isn't inside memory"
+  expect gate.holders(0, 0).is_empty() and gate.reclaim(0, 0).is_empty()
+  expect refusal_of(() => gate.reclaim(0, 1)) == "the range isn't inside memory"
+  expect not gate.is_page_lent(0)
+  expect refusal_of(() => seen_by(edit gate, nic, 0, 1))
+    == "device 0 tried to read 1 byte at 0x0, but byte 0 isn't mapped"
 }
 
 test "a mapping may end where another starts, or at the last address" {

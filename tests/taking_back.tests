@@ -1,7 +1,7 @@
 // Ending loans without the mappings that they were made with.
-import gatekeeper { Access, Buffer, Fault, FaultLog, MapError, NotMapped, page_size }
+import gatekeeper { Access, Buffer, Fault, FaultLog, Holding, MapError, NotMapped, page_size }
 import random { Rng }
-import /test/fixtures { buffers_of_every_shape, span, two_devices, whole_page }
+import /test/fixtures { buffers_of_every_shape, keep_reclaiming, span, two_devices, whole_page }
 import ./helpers { mappings_of, seen_by }
 
 test "reclaiming one byte ends the whole of its mapping, and leaves a neighbor's alone" {
@@ -54,6 +54,43 @@ test "reclaimed memory is out of reach, even once its address has been mapped ag
 
   gate.unmap(fresh)
   expect gate.memory()[buffer.address..][..6] == "secret".bytes
+}
+
+test "reclaim finds filed and recent mappings together, and none that has ended" {
+  var (gate, nic, _) = two_devices()
+  buffers: List<Buffer> = [span(100, 3), span(200, 3)]
+  filed = gate.map(nic, 0x9000, buffers, :write_only)
+  ended = gate.map(nic, 0x1000, [span(300, 6)], :read_write)
+  keep_reclaiming(edit gate, nic)
+  gate.set_access(filed, :read_write)
+  gate.unmap(ended)
+  recent = gate.map(nic, 0x1000, [span(100, 6)], :read_write)
+  gate.device_write(nic, 0x9000, "OLD")
+  gate.device_write(nic, 0x1000, "newest")
+
+  expect gate.reclaim(300, 6).is_empty()
+  expect gate.reclaim(0, 4096) == [
+    Holding { mapping: recent, access: :read_write, buffers: [span(100, 6)] },
+    Holding { mapping: filed, access: :read_write, buffers },
+  ]
+  expect gate.memory()[100..106] == "OLDest".bytes and not gate.is_page_lent(0)
+}
+
+test "a saved machine can reclaim a filed mapping whose device was detached in the original" {
+  var (gate, nic, _) = two_devices()
+  mapping = gate.map(nic, 0x1000, [span(100, 6)], :read_write)
+  gate.device_write(nic, 0x1000, "before")
+  keep_reclaiming(edit gate, nic)
+  saved = copy gate
+  gate.device_write(nic, 0x1000, "later!")
+  _ = gate.detach(nic)
+  expect gate.memory()[100..106] == "later!".bytes
+
+  gate = saved
+  expect gate.memory()[100..106] == [0, 0, 0, 0, 0, 0]
+  expect seen_by(edit gate, nic, 0x1000, 6) == "before".bytes
+  expect mappings_of(gate.reclaim(105, 1)) == [mapping]
+  expect gate.memory()[100..106] == "before".bytes
 }
 
 test "a reset ends one device's mappings for good, and keeps its faults" {
