@@ -50,10 +50,15 @@ pub fn AddressSpace.new() -> AddressSpace {
 pub inline fn AddressSpace.translate(edit self, page: Size) -> Entry {
   claim result == @entry(page) and @has_same_table(old self)
 
-  cached = @cache[page % cache_size]
+  translate_by(edit @cache, @pages, page)
+}
+
+// This takes the cache and the table apart, so that a test can give it two that disagree.
+inline fn translate_by(edit cache: [Cached; cache_size], pages: PageTable, page: Size) -> Entry {
+  cached = cache[page % cache_size]
   if cached.page == page { return cached.entry }
-  entry = @pages.get(page)
-  if entry != vacant { @cache[page % cache_size] = Cached { page, entry } }
+  entry = pages.get(page)
+  if entry != vacant { cache[page % cache_size] = Cached { page, entry } }
   entry
 }
 
