@@ -1,4 +1,4 @@
-// The load in TICKET.md: a network card, a disk and an accelerator share 1 GiB of memory.
+// Times a network card, a disk and an accelerator that share 1 GiB of memory.
 //
 //     load [BURST [PART...]]
 //

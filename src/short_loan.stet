@@ -317,7 +317,7 @@ pub inline fn ShortLoan.copy_in(self, memory: [u8], edit pool: BouncePool) {
   }
 
   proof pieces_are_inside(self, memory)
-  :marked(block) = @stage else panic("a loan that can be read has a block from the start")
+  :marked(block) = @stage else panic("a loan is given a marked block before it can be read")
   pool.fill(block, memory[@first.address()..@first.end()])
   if @second.size > 0 {
     pool.fill(block + @first.size, memory[@second.address()..@second.end()])

@@ -137,7 +137,7 @@ fn read_runs(
       )
       :memory => target.copy_from(memory[run.at..run.at + run.size])
       :pool => pool.read(run.at, edit target)
-      :loan(_) => panic("a loan that can be read has a block from the start")
+      :loan(_) => panic("a loan is given a marked block before it can be read")
     }
 
     done += run.size
