@@ -6,8 +6,7 @@
 //
 // The pool records which bytes the device has written, and only those are copied back. So a buffer
 // that the device can't read needn't be copied in, nor its block cleared.
-
-const word_size = 64
+import ./bits { copy_where, is_set, set_bits, set_few_bits, skip_bits, word_size }
 
 // Blocks come in multiples of `grain` up to `max_fine_size`, and then in powers of two. With more
 // classes, a device that moved from one size to the next would strand more spare blocks.
@@ -76,10 +75,6 @@ pub spec fn BouncePool.is_marked(self, at: Int) -> Bool { is_set(@written, at) }
 // What the device has written here since the byte was last collected.
 pub spec fn BouncePool.written_at(self, at: Int) -> u8? {
   if @is_marked(at) { @byte_at(at) } else { none }
-}
-
-spec fn is_set(words: [u64], at: Int) -> Bool {
-  at >= 0 and words.get(at / word_size) is some(word) and has_bit(word, at % word_size)
 }
 
 // What the block at this position was allocated for, or 0 if none is in use there.
@@ -204,7 +199,7 @@ pub fn BouncePool.fill_unwritten(edit self, at: Size, bytes: [u8]) {
     @byte_at(i) == if is_filled { bytes[i - at] } else { (old self).byte_at(i) }
   }
 
-  _ = copy_where(@written, at, 0, bytes, edit @bytes[at..at + bytes.size])
+  _ = copy_where(@written, at, false, bytes, edit @bytes[at..at + bytes.size])
 }
 
 pub fn BouncePool.read(self, at: Size, edit into: [u8]) {
@@ -236,7 +231,7 @@ pub inline fn BouncePool.mark(edit self, at: Size, size: Size) {
   if 1 <= size <= word_size {
     set_few_bits(edit @written, at, size)
   } else {
-    set_bits(edit @written, at, at + size, u64.max_value())
+    set_bits(edit @written, at, at + size, true)
   }
 }
 
@@ -255,156 +250,8 @@ pub fn BouncePool.collect(edit self, at: Size, edit into: [u8]) {
   }
 
   end = at + into.size
-  start = skip_bits(@written, at, end, 0)
+  start = skip_bits(@written, at, end, false)
   if start == end { return }
-  stop = copy_where(@written, start, u64.max_value(), @bytes[start..end], edit into[start - at..])
-  set_bits(edit @written, start, stop, 0)
-}
-
-// Copies the bytes whose bits, counting from `at`, match `pattern`. A run is copied by itself
-// unless another starts soon after it, so no pattern of a device's writes makes many short copies.
-// Returns where the last copy ended.
-inline fn copy_where(words: [u64], at: Size, pattern: u64, from: [u8], edit into: [u8]) -> Size {
-  proved require from.size == into.size
-    and (into.size == 0 or at + into.size <= (words.size - 1) * word_size)
-  proved require pattern == 0 or pattern == u64.max_value()
-  claim never panics
-  claim every i, byte in into {
-    byte == if is_set(words, at + i) == (pattern != 0) { from[i] } else { (old into)[i] }
-  }
-
-  claim at <= result <= at + into.size
-  claim every i in result..at + into.size { is_set(words, i) != (pattern != 0) }
-
-  if into.is_empty() { return at }
-  end = at + into.size
-  var start = skip_bits(words, at, end, ~pattern), stop = at
-  while start < end {
-    invariant every i in stop..start { is_set(words, i) != (pattern != 0) }
-    invariant at <= stop <= start <= end
-      and (start == end or is_set(words, start) == (pattern != 0))
-    invariant every i, byte in into {
-      is_copied = at + i < start and is_set(words, at + i) == (pattern != 0)
-      byte == if is_copied { from[i] } else { (old into)[i] }
-    }
-
-    stop = skip_bits(words, start, end, pattern)
-    next = skip_bits(words, stop, end, ~pattern)
-    soon = min(start + word_size, end)
-    if next < soon {
-      chosen = matching_bits(words, start, pattern)
-      blend_bytes(chosen, from[start - at..soon - at], edit into[start - at..soon - at])
-      stop = soon
-      start = skip_bits(words, stop, end, ~pattern)
-    } else {
-      into[start - at..stop - at].copy_from(from[start - at..stop - at])
-      start = next
-    }
-  }
-
-  stop
-}
-
-// Copies the bytes whose bits are set in `chosen`, with no branch on those bits.
-fn blend_bytes(chosen: u64, from: [u8], edit into: [u8]) {
-  require from.size == into.size <= word_size
-  claim never panics
-  claim every i, byte in into {
-    byte == if has_bit(chosen, i) { from[i] } else { (old into)[i] }
-  }
-
-  var done: Size = 0
-  while done < into.size {
-    invariant every i, byte in into {
-      byte == if i < done and has_bit(chosen, i) { from[i] } else { (old into)[i] }
-    }
-
-    if done + 8 <= into.size {
-      blend_eight(chosen >> done, from[done..done + 8], edit into[done..done + 8])
-      done += 8
-    } else {
-      into[done] = u8(blend(into[done], from[done], ((chosen >> done) & 1) * 0xff))
-      done += 1
-    }
-  }
-}
-
-inline fn blend_eight(chosen: u64, from: [u8], edit into: [u8]) {
-  require from.size == into.size == 8
-  claim every k, byte in into {
-    byte == if has_bit(chosen, k) { from[k] } else { (old into)[k] }
-  }
-
-  // Byte k keeps just bit k, which the sum carries to its top, and the product then fills it with.
-  spread = ((chosen & 0xff) * 0x0101_0101_0101_0101) & 0x8040_2010_0804_0201
-  mask = (((spread + 0x7f7f_7f7f_7f7f_7f7f) >> 7) & 0x0101_0101_0101_0101) * 0xff
-  into.store_le64(0, blend(into.load_le64(0), from.load_le64(0), mask))
-}
-
-// Says which of the word_size bits from `start` on match `pattern`.
-inline fn matching_bits(words: [u64], start: Size, pattern: u64) -> u64 {
-  require start / word_size + 1 < words.size
-  proved require pattern == 0 or pattern == u64.max_value()
-  claim every k in 0..word_size {
-    has_bit(result, k) == (is_set(words, start + k) == (pattern != 0))
-  }
-
-  low = words[start / word_size] >> (start % word_size)
-  high = words[start / word_size + 1] <<% 1 <<% (word_size - 1 - start % word_size)
-  ~((low | high) ^ pattern)
-}
-
-// This has no branch on whether the bits cross into a second word, which can't be predicted.
-inline fn set_few_bits(edit words: [u64], start: Size, count: Size) {
-  require 1 <= count <= word_size
-  claim every i: Int {
-    is_set(words, i) == (is_set(old words, i) or start <= i < start + count)
-  }
-
-  bits = u64.max_value() >> (word_size - count)
-  words[start / word_size] |= bits <<% (start % word_size)
-  words[start / word_size + 1] |= bits >> 1 >> (word_size - 1 - start % word_size)
-}
-
-// Makes the bits in start..end match `pattern`, which is all ones or all zeros.
-fn set_bits(edit words: [u64], start: Size, end: Size, pattern: u64) {
-  proved require pattern == 0 or pattern == u64.max_value()
-  claim every i: Int {
-    is_set(words, i) == if start <= i < end { pattern != 0 } else { is_set(old words, i) }
-  }
-
-  if start >= end { return }
-  first = start / word_size
-  last = (end - 1) / word_size
-  from_start = u64.max_value() <<% (start % word_size)
-  up_to_end = u64.max_value() >> (word_size - 1 - (end - 1) % word_size)
-  if first == last {
-    words[first] = blend(words[first], pattern, from_start & up_to_end)
-  } else {
-    words[first] = blend(words[first], pattern, from_start)
-    words[first + 1..last].fill(pattern)
-    words[last] = blend(words[last], pattern, up_to_end)
-  }
-}
-
-fn blend(word: u64, pattern: u64, mask: u64) -> u64 { (word & ~mask) | (pattern & mask) }
-
-// Returns the first position in start..end whose bit differs from `pattern`, or else `end`.
-fn skip_bits(words: [u64], start: Size, end: Size, pattern: u64) -> Size {
-  proved require start <= end <= words.size * word_size
-  proved require pattern == 0 or pattern == u64.max_value()
-  claim start <= result <= end
-  claim every i in start..result { is_set(words, i) == (pattern != 0) }
-  claim result == end or is_set(words, result) != (pattern != 0)
-
-  var at = start
-  while at < end {
-    invariant start <= at and every i in start..min(at, end) { is_set(words, i) == (pattern != 0) }
-
-    differing = (words[at / word_size] ^ pattern) >> (at % word_size)
-    if differing != 0 { return min(at + differing.trailing_zeros(), end) }
-    at += word_size - at % word_size
-  }
-
-  end
+  stop = copy_where(@written, start, true, @bytes[start..end], edit into[start - at..])
+  set_bits(edit @written, start, stop, false)
 }
