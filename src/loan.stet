@@ -6,7 +6,7 @@ import ./entry { Entry, vacant }
 import ./lent_byte { LentByte, StandIn, after_write, lands_on, owes }
 import ./memory {
   Buffer, Change, Memory, addresses_of, are_joined, are_well_formed, count_on, have_byte,
-  have_whole, is_in_page, is_in_whole_page, counted_pages_have_bytes, join_neighbors,
+  have_whole, is_in_page, is_in_whole_page, counted_pages_have_bytes, join_neighbors, push_joined,
   total_partial_size, total_size,
 }
 import ./mixed_loan { MixedLoan }
@@ -331,7 +331,7 @@ pub fn Shape.buffers(self) -> List<Buffer> {
 
   match self {
     :short(short) => join_neighbors(short.buffers())
-    :aligned(pages) => buffers_of(pages)
+    :aligned(pages) => join_pages(pages)
     :mixed(mixed) => mixed.buffers
   }
 }
@@ -355,7 +355,8 @@ simd fn count_runs(pages: [u32]) -> Size {
   pages.size - joins
 }
 
-fn buffers_of(pages: [u32]) -> List<Buffer> {
+// `join_neighbors` would need a buffer for every page first, which takes half as long again.
+fn join_pages(pages: [u32]) -> List<Buffer> {
   claim are_joined(result) and addresses_of(result).size == pages.size * page_size
   claim every offset, at in addresses_of(result) { at == byte_in(pages, offset) }
 
@@ -366,12 +367,7 @@ fn buffers_of(pages: [u32]) -> List<Buffer> {
 
     spec earlier = addresses_of(buffers)
     buffer = whole_page(page)
-    if edit buffers.last() is some(last) and last.end() == buffer.address {
-      last.size += page_size
-    } else {
-      buffers.push(buffer)
-    }
-
+    push_joined(edit buffers, buffer)
     prove addresses_of(buffers) == earlier + range_list(buffer.address, buffer.address + page_size)
   }
 

@@ -281,12 +281,17 @@ pub fn join_neighbors(buffers: [Buffer]) -> List<Buffer> {
     invariant total_partial_size(joined) <= total_partial_size(buffers[..index])
 
     if buffer.size == 0 { continue }
-    if edit joined.last() is some(last) and last.end() == buffer.address {
-      last.size += buffer.size
-    } else {
-      joined.push(buffer)
-    }
+    push_joined(edit joined, buffer)
   }
 
   joined
+}
+
+// Adds a buffer to the list, or to the last one in it if it starts where that one ends.
+pub inline fn push_joined(edit buffers: List<Buffer>, buffer: Buffer) {
+  if edit buffers.last() is some(last) and last.end() == buffer.address {
+    last.size += buffer.size
+  } else {
+    buffers.push(buffer)
+  }
 }
