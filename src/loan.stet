@@ -285,20 +285,8 @@ pub spec fn Shape.has_same_terms(self, other: Shape) -> Bool {
   }
 }
 
-// Whether the device has the loan's bytes at just these addresses.
-pub inline fn Loan.has_range(self, address: u64, size: Size) -> Bool {
-  claim result == (@address() == address and @shape.size() == size)
-
-  start = address % page_size
-  @first_page == address / page_size and match @shape {
-    :short(short) => short.start == start and short.size() == size
-    :aligned(pages) => start == 0 and pages.size * page_size == size
-    :mixed(mixed) => mixed.start == start and mixed.size == size
-  }
-}
-
 // The device's address for the first byte, and how many bytes there are.
-pub fn Loan.range(self) -> (u64, Size) {
+pub inline fn Loan.range(self) -> (u64, Size) {
   claim result.0 == @address() and result.1 == @shape.size()
 
   (start, size): (Int, Int) = match @shape {
