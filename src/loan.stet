@@ -469,6 +469,7 @@ pub inline fn Loan.run_from(self, slot: Size, page: Size, offset: Size) -> Run? 
 // Gives the device the owner's bytes, if it may read them.
 pub inline fn Loan.copy_in(self, memory: [u8], edit pool: BouncePool) {
   proved require @fits(pool) and @owes_nothing(pool) and @shape.is_inside(memory)
+  proved require pool.has_no_marks(@shape.block())
   claim @fits(pool) and pool.has_only_changed(old pool, @shape.block(), @shape.block())
   claim @is_fresh(pool, memory)
 
@@ -476,7 +477,7 @@ pub inline fn Loan.copy_in(self, memory: [u8], edit pool: BouncePool) {
   match @shape {
     :short(short) => short.copy_in(memory, edit pool)
     :aligned(_) => {}
-    :mixed(mixed) => mixed.copy_in(memory, edit pool)
+    :mixed(mixed) => mixed.copy_in(memory, edit pool, may_have_writes: false)
   }
 }
 
@@ -525,7 +526,7 @@ pub fn Loan.set_access(edit self, access: Access, edit memory: [u8], edit pool: 
     match edit @shape {
       :short(short) => short.make_readable(memory, edit pool)
       :aligned(_) => {}
-      :mixed(mixed) => mixed.make_readable(memory, edit pool)
+      :mixed(mixed) => mixed.copy_in(memory, edit pool, may_have_writes: true)
     }
   }
 

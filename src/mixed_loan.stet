@@ -65,15 +65,9 @@ pub spec fn MixedLoan.owes(self, pool: BouncePool, at: Int, value: u8) -> Bool {
   }
 }
 
-// Whether the owner's bytes are in the stand-ins that come before `end` in the pool.
+// Whether the owner's bytes are in the stand-ins that come before `end` in the pool, apart from
+// those that the device has written.
 pub spec fn MixedLoan.is_copied_in(self, memory: [u8], pool: BouncePool, end: Int) -> Bool {
-  every stand_in in @plan.block..end {
-    memory.get(@home_behind(stand_in)) == pool.byte_at(stand_in)
-  }
-}
-
-// The same, for just the stand-ins that the device hasn't written.
-pub spec fn MixedLoan.is_filled_in(self, memory: [u8], pool: BouncePool, end: Int) -> Bool {
   every stand_in in @plan.block..end {
     pool.is_marked(stand_in) or memory.get(@home_behind(stand_in)) == pool.byte_at(stand_in)
   }
@@ -145,35 +139,18 @@ pub fn MixedLoan.run_from(self, index: Int, offset: Size) -> Run? {
   translation.run_from(offset)
 }
 
-pub fn MixedLoan.copy_in(self, memory: [u8], edit pool: BouncePool) {
+// Gives the device the owner's bytes, and keeps what it has written. It's quicker if the caller
+// knows that there are no such writes to look for.
+pub fn MixedLoan.copy_in(self, memory: [u8], edit pool: BouncePool, may_have_writes: Bool) {
   proved require @fits(pool) and @is_inside(memory)
+  proved require may_have_writes or pool.has_no_marks(@block())
   claim never panics
   claim @fits(pool) and pool.has_only_changed(old pool, @block(), @block())
-  claim every at: Int { pool.is_marked(at) == (old pool).is_marked(at) }
+  claim every at: Int { pool.written_at(at) == (old pool).written_at(at) }
   claim @is_copied_in(memory, pool, @plan.block_end())
 
   for index, piece in @bounced {
     invariant @is_copied_in(memory, pool, @plan.edge(@bounced, index))
-    invariant every at: Int {
-      pool.is_marked(at) == (old pool).is_marked(at)
-        and (@plan.block <= at < @plan.block_end() or pool.byte_at(at) == (old pool).byte_at(at))
-    }
-
-    prove have_byte(@buffers, piece.address + piece.size - 1)
-    pool.fill(piece.at, memory[piece.address..piece.address + piece.size])
-  }
-}
-
-// Gets a loan ready to be read after it could only be written, and keeps what the device wrote.
-pub fn MixedLoan.make_readable(self, memory: [u8], edit pool: BouncePool) {
-  proved require @fits(pool) and @is_inside(memory)
-  claim never panics
-  claim @fits(pool) and pool.has_only_changed(old pool, @block(), @block())
-  claim every at: Int { pool.written_at(at) == (old pool).written_at(at) }
-  claim @is_filled_in(memory, pool, @plan.block_end())
-
-  for index, piece in @bounced {
-    invariant @is_filled_in(memory, pool, @plan.edge(@bounced, index))
     invariant every at: Int {
       is_open = @plan.block <= at < @plan.block_end() and not (old pool).is_marked(at)
       pool.is_marked(at) == (old pool).is_marked(at)
@@ -181,7 +158,8 @@ pub fn MixedLoan.make_readable(self, memory: [u8], edit pool: BouncePool) {
     }
 
     prove have_byte(@buffers, piece.address + piece.size - 1)
-    pool.fill_unwritten(piece.at, memory[piece.address..piece.address + piece.size])
+    bytes = memory[piece.address..piece.address + piece.size]
+    if may_have_writes { pool.fill_unwritten(piece.at, bytes) } else { pool.fill(piece.at, bytes) }
   }
 }
 
