@@ -38,7 +38,9 @@ pub Mapping is Equal
 // The serial alone won't do, since another Gatekeeper, or a copy of this one, gives out the same
 // serials.
 inline fn Mapping.names(self, loan: Loan) -> Bool {
-  loan.serial == @serial and loan.range() == (@address, @size)
+  loan.serial == @serial
+    and loan.first_page == @address / page_size
+    and loan.shape.extent() == (@address % page_size, @size)
 }
 
 // Enough of a Mapping to find its loan again, in the Gatekeeper that made it.
@@ -674,7 +676,8 @@ fn Device.holding(self, slot: Size, loan: Loan) -> Holding {
   claim result.mapping.slot == slot and @is_described_by(result)
 
   proof ledger.loan_has_its_bytes(@loans, @pool, slot)
-  (address, size) = loan.range()
+  (start, size) = loan.shape.extent()
+  address = u64(loan.first_page) * page_size + start
   bounced_size = loan.shape.bounced_size()
   Holding {
     mapping: Mapping { device: @id, address, size, bounced_size, slot, serial: loan.serial },

@@ -285,17 +285,15 @@ pub spec fn Shape.has_same_terms(self, other: Shape) -> Bool {
   }
 }
 
-// The device's address for the first byte, and how many bytes there are.
-pub inline fn Loan.range(self) -> (u64, Size) {
-  claim result.0 == @address() and result.1 == @shape.size()
+// Where the first byte is in the device's first page, and how many bytes there are.
+pub inline fn Shape.extent(self) -> (u64, Int) {
+  claim result.0 == @start() and result.1 == @size()
 
-  (start, size): (Int, Int) = match @shape {
+  match self {
     :short(short) => (short.start, short.size())
     :aligned(pages) => (0, pages.size * page_size)
     :mixed(mixed) => (mixed.start, mixed.size)
   }
-
-  (u64(@first_page) * page_size + u64(start), size)
 }
 
 // Whether one of the buffers has a byte in this range of memory.
