@@ -409,10 +409,14 @@ pub fn Device.unmap(edit self, edit memory: Memory, mapping: Mapping) -> Size fa
   some(some(loan)) = edit @loans.get(mapping.slot) else fail NotMapped {}
   if not mapping.names(loan) { fail NotMapped {} }
 
-  // It's the loan's too, but this way the host can search the page table while it waits for that.
+  // This equals `loan.first_page`. But the loan may not be in the host's cache, and going by the
+  // Mapping lets the processor start on the page table while it's still fetching the loan.
   first_page = Size(mapping.address / page_size)
   spec earlier = loan
   prove every page: Int { 0 <= earlier.shape.count_on(page) <= memory.loans_on(page) }
+
+  // This is `end_long` written out for a short loan. Sharing its steps, even inline, makes mapping
+  // and unmapping a packet 5 to 9% more work.
   if edit loan.shape is :short(short) {
     // This has to come first. A remembered translation would outlive the loan.
     @space.revoke(first_page, first_page + short.device_pages())
@@ -436,6 +440,7 @@ pub fn Device.unmap(edit self, edit memory: Memory, mapping: Mapping) -> Size fa
   settled_buffers
 }
 
+// This works for any shape. It isn't inline, so that `unmap` stays small for short loans.
 fn end_long(
   edit loan: Loan,
   first_page: Size,

@@ -92,7 +92,8 @@ pub fn PageTable.insert(edit self, first: Size, end: Size, entry_at: pure fn(Siz
   }
 }
 
-// The same, for pages that all have an entry already. It never adds a leaf, and so never sweeps.
+// The same, for pages that all have an entry already. `insert` would give the same result, but it
+// can panic when it adds a leaf. This copy never adds one, so `set_access` is proved not to panic.
 pub fn PageTable.replace(edit self, first: Size, end: Size, entry_at: pure fn(Size) -> Entry) {
   proved require every page in first..end { @at(page) != vacant }
   claim every other: Size {
