@@ -8,7 +8,8 @@ pub module
 
 part src/proofs/gatekeeper
 
-import ./src/device { Device, Tag, are_in_order, in_order, is_listed, is_live }
+import ./src/device { Device, is_live }
+import ./src/handles { Tag, are_in_order, in_order, is_listed }
 import ./src/index { Index, Note, found_notes_name_the_mapping, tags_in }
 import ./src/ledger { Snapshot }
 import ./src/memory { Memory, have_byte, max_memory_size, total_partial_size, total_size }
@@ -21,11 +22,11 @@ pub const page_size = translation.page_size
 pub type Access = translation.Access
 pub type Buffer = memory.Buffer
 pub type PageCount = memory.PageCount
-pub type DeviceId = device.DeviceId
-pub type Mapping = device.Mapping
-pub type Holding = device.Holding
-pub type MapError = device.MapError
-pub type NotMapped = device.NotMapped
+pub type DeviceId = handles.DeviceId
+pub type Mapping = handles.Mapping
+pub type Holding = handles.Holding
+pub type MapError = handles.MapError
+pub type NotMapped = handles.NotMapped
 pub type Fault = device.Fault
 pub type FaultLog = device.FaultLog
 pub type FaultReason = transfer.FaultReason

@@ -4,6 +4,10 @@ part device_terms, proofs/device
 import ./address_space { AddressSpace }
 import ./bounce { BouncePool, no_block }
 import ./entry { Entry, vacant }
+import ./handles {
+  DeviceId, Holding, MapError, Mapping, NotMapped, Tag, are_in_order, device_id, is_listed,
+  new_mapping,
+}
 import ./ledger { Snapshot, have_same_terms, is_allowed, is_lent, is_on_loan, own_the_blocks }
 import ./lent_byte { LentByte, owes, permits }
 import ./loan {
@@ -18,76 +22,6 @@ import ./roster { Roster, are_distinct }
 import ./short_loan { ShortLoan }
 import ./transfer { FaultReason, Stray }
 import ./translation { Access, Direction, allows, page_limit, page_size }
-
-pub type DeviceId { pub readonly number: Size }
-pub DeviceId is Equal
-
-// Names a mapping. A device never uses a serial twice, so a stale one finds nothing.
-pub type Mapping {
-  pub readonly device: DeviceId,
-  pub readonly address: u64,
-  pub readonly size: Size,
-  // How many of the bytes go through bounce pages.
-  pub readonly bounced_size: Size,
-  slot: Size,
-  serial: Int,
-}
-
-pub Mapping is Equal
-
-// The serial alone won't do, since another Gatekeeper, or a copy of this one, gives out the same
-// serials.
-inline fn Mapping.names(self, loan: Loan) -> Bool {
-  loan.serial == @serial
-    and loan.first_page == @address / page_size
-    and loan.shape.extent() == (@address % page_size, @size)
-}
-
-// Enough of a Mapping to find its loan again, in the Gatekeeper that made it.
-pub data Tag { device: Size, slot: Size, serial: Int }
-pub Tag is Ordered
-
-pub fn Tag.least() -> Tag { Tag { device: 0, slot: 0, serial: Int.min_value() } }
-
-pub fn Tag.of(mapping: Mapping) -> Tag {
-  Tag { device: mapping.device.number, slot: mapping.slot, serial: mapping.serial }
-}
-
-// A live mapping, and what it lends. Its buffers are in order, with the empty ones left out, and
-// those that follow each other in memory too are joined.
-pub data Holding { mapping: Mapping, access: Access, buffers: List<Buffer> }
-
-// Sorts entries by device number and then by address, and keeps one for each mapping.
-pub fn in_order(take entries: List<Holding>) -> List<Holding> {
-  claim never panics
-  claim are_in_order(result) and every entry in result { (old entries).has(entry) }
-  claim every entry in old entries { is_listed(result, entry.mapping) }
-
-  entries.sort_by(entry => (entry.mapping.device.number, entry.mapping.address))
-  entries.dedup_by(entry => (entry.mapping.device.number, entry.mapping.address))
-  entries
-}
-
-// `outside_memory` holds the buffer's index in the list.
-pub type MapError = outside_memory(Size) | empty | past_last_address | address_in_use | detached
-
-MapError is Shown {
-  fn text(self) -> Text {
-    match self {
-      :outside_memory(index) => "buffer {index} isn't inside memory"
-      :empty => "there are no bytes to map"
-      :past_last_address => "the range would run past the last 64-bit address"
-      :address_in_use => "the range shares a device page with another mapping"
-      :detached => "the device has been detached"
-    }
-  }
-}
-
-pub data NotMapped {}
-
-NotMapped is Shown {
-  fn text(self) -> Text { "the device has no such mapping" }
-}
 
 // A transfer that was refused. None of its bytes moved.
 pub data Fault {
@@ -180,7 +114,7 @@ pub fn Device.new(number: Size, max_faults: Size?) -> Device {
     every direction: Direction { not result.holds(at, direction) }
   }
 
-  Device { id: DeviceId { number }, max_faults }
+  Device { id: device_id(number), max_faults }
 }
 
 pub fn Device.map(
@@ -304,7 +238,7 @@ inline fn Device.map_short(
   proof ledger.adding_keeps_on_loan(old @space, old @loans, @space, @loans, slot, added)
   if allows(access, :read) { short.copy_in(memory.bytes, edit @pool) }
   proof ledger.one_loan_changes(old @loans, old @pool, @loans, @pool, slot)
-  Mapping { device: @id, address, size: short.size(), bounced_size: short.size(), slot, serial }
+  new_mapping(@id, address, short.size(), short.size(), slot, serial)
 }
 
 fn Device.map_long(
@@ -354,7 +288,7 @@ fn Device.map_long(
   @loans[slot] = loan
   proof ledger.adding_keeps_on_loan(old @space, old @loans, @space, @loans, slot, added)
   proof ledger.one_loan_changes(old @loans, old @pool, @loans, @pool, slot)
-  mapping = Mapping { device: @id, address, size, bounced_size, slot, serial }
+  mapping = new_mapping(@id, address, size, bounced_size, slot, serial)
   proof loan_is_shown(self, mapping, pieces, access, memory.bytes)
   mapping
 }
@@ -363,6 +297,14 @@ inline fn take_slot(edit loans: List<Loan?>, edit live_slots: Roster) -> Size {
   slot = live_slots.add_spare()
   if slot == loans.size { loans.push(none) }
   slot
+}
+
+// The serial alone won't do, since another Gatekeeper, or a copy of this one, gives out the same
+// serials.
+inline fn names_loan(mapping: Mapping, loan: Loan) -> Bool {
+  loan.serial == mapping.serial
+    and loan.first_page == mapping.address / page_size
+    and loan.shape.extent() == (mapping.address % page_size, mapping.size)
 }
 
 // Returns how many buffers the mapping had if it was settled, and otherwise 0.
@@ -407,7 +349,7 @@ pub fn Device.unmap(edit self, edit memory: Memory, mapping: Mapping) -> Size fa
   @live_slots.prefetch(mapping.slot)
   proof ledger.loan_fits(@loans, @pool, mapping.slot)
   some(some(loan)) = edit @loans.get(mapping.slot) else fail NotMapped {}
-  if not mapping.names(loan) { fail NotMapped {} }
+  if not names_loan(mapping, loan) { fail NotMapped {} }
 
   // This equals `loan.first_page`. But the loan may not be in the host's cache, and going by the
   // Mapping lets the processor start on the page table while it's still fetching the loan.
@@ -481,7 +423,7 @@ pub fn Device.sync(edit self, edit memory: Memory, mapping: Mapping) fails NotMa
 
   proof ledger.loan_has_its_bytes(@loans, @pool, mapping.slot)
   some(some(loan)) = edit @loans.get(mapping.slot) else fail NotMapped {}
-  if not mapping.names(loan) { fail NotMapped {} }
+  if not names_loan(mapping, loan) { fail NotMapped {} }
 
   // In the other order, the owner's bytes would overwrite the device's.
   loan.copy_back(edit memory.bytes, edit @pool)
@@ -516,7 +458,7 @@ pub fn Device.set_access(edit self, edit memory: [u8], mapping: Mapping, access:
   proof ledger.loan_fits(@loans, @pool, mapping.slot)
   proof ledger.loan_has_its_bytes(@loans, @pool, mapping.slot)
   some(some(loan)) = edit @loans.get(mapping.slot) else fail NotMapped {}
-  if not mapping.names(loan) { fail NotMapped {} }
+  if not names_loan(mapping, loan) { fail NotMapped {} }
   if access == loan.access { return }
 
   loan.set_access(access, edit memory, edit @pool)
@@ -685,7 +627,7 @@ fn Device.holding(self, slot: Size, loan: Loan) -> Holding {
   address = u64(loan.first_page) * page_size + start
   bounced_size = loan.shape.bounced_size()
   Holding {
-    mapping: Mapping { device: @id, address, size, bounced_size, slot, serial: loan.serial },
+    mapping: new_mapping(@id, address, size, bounced_size, slot, loan.serial),
     access: loan.access,
     buffers: loan.shape.buffers(),
   }

@@ -273,15 +273,6 @@ pub spec fn Device.lends(self, mapping: Mapping, range: Buffer) -> Bool {
   @has(mapping) and @loan_in(mapping.slot) is some(loan) and loan.shape.has_part_of(range)
 }
 
-// Whether an entry has this mapping's device and address, as no other live mapping does.
-pub spec fn is_listed(entries: [Holding], mapping: Mapping) -> Bool {
-  any entry in entries {
-    entry.mapping.device == mapping.device and entry.mapping.address == mapping.address
-  }
-}
-
-pub spec fn Mapping.covers(self, address: Int) -> Bool { @address <= address < @address + @size }
-
 // Whether the device's addresses stand for what they did, except that those of its entries lead
 // nowhere.
 pub spec fn Device.has_lost_bytes_of(self, before: Device, entries: [Holding]) -> Bool {
@@ -292,17 +283,6 @@ pub spec fn Device.has_lost_bytes_of(self, before: Device, entries: [Holding]) -
 
     @byte_at(address) == if is_lost { none } else { before.byte_at(address) }
   }
-}
-
-// Whether the entries are in order of device number and then of address, with none repeated.
-pub spec fn are_in_order(entries: [Holding]) -> Bool {
-  every i in 0..entries.size {
-    every j in 0..i { entries[j].mapping.is_before(entries[i].mapping) }
-  }
-}
-
-spec fn Mapping.is_before(self, other: Mapping) -> Bool {
-  @device.number < other.device.number or (@device == other.device and @address < other.address)
 }
 
 // What memory is on loan, going by the buffers and the page table.

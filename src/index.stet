@@ -6,7 +6,8 @@
 // A mapping's notes stay when it ends, since removing them would slow `unmap`. They go when a
 // search meets them, or are swept away once they may be half of all.
 import sorted { SortedMap }
-import ./device { Device, Tag, is_live }
+import ./device { Device, is_live }
+import ./handles { Tag }
 import ./memory { Buffer, have_byte, max_memory_size }
 
 // Says that a mapping has these bytes, or did until it ended.

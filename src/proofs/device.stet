@@ -170,15 +170,7 @@ pub proof fn byte_has_a_mapping(device: Device, address: Int, range: Buffer) {
   ledger.byte_is_in_one_loan(device.loans, device.pool, slot, address)
   if device.byte_at(address) is some(byte) and device.loan_in(slot) is some(loan) {
     buffers_have_the_homes(loan.shape, byte.home)
-    mapping = Mapping {
-      device: device.id,
-      address: u64(loan.address()),
-      size: loan.shape.size(),
-      bounced_size: 0,
-      slot,
-      serial: loan.serial,
-    }
-
+    mapping = new_mapping(device.id, u64(loan.address()), loan.shape.size(), 0, slot, loan.serial)
     prove device.has(mapping) and mapping.covers(address)
     prove not range.has(byte.home) or device.lends(mapping, range)
   }
