@@ -180,24 +180,25 @@ pub fn Gatekeeper.map(
 pub fn Gatekeeper.unmap(edit self, mapping: Mapping) fails NotMapped {
   claim terminates
   claim never panics except [Gatekeeper.unmap]  // The only check that's left is of the DeviceId.
-  claim (old self).device(mapping.device).may_have_made((old self).memory(), @memory())
   claim @others_are_unchanged(old self, mapping.device)
+
+  spec before = (old self).device(mapping.device)
+  claim succeeds == before.has(mapping)
+  claim if fails { identical(self, old self) }
+  claim before.may_have_made((old self).memory(), @memory())
+
+  // This mapping ends, and no other.
   claim if succeeds {
-    @device(mapping.device).has_only_ended((old self).device(mapping.device), mapping)
+    @device(mapping.device).has_ended(mapping)
+      and @device(mapping.device).has_only_ended(before, mapping)
   }
 
   // What the device wrote arrives, and the mapping's addresses lead nowhere.
-  spec before = (old self).device(mapping.device)
-  claim if before.has(mapping) {
-    succeeds
-      and before.is_copied_back(mapping, (old self).memory(), @memory())
+  claim if succeeds {
+    before.is_copied_back(mapping, (old self).memory(), @memory())
       and @device(mapping.device).has_none_of(mapping.address, mapping.size)
       and @device(mapping.device).is_same_outside(before, mapping.address, mapping.size)
   }
-
-  claim if before.has(mapping) { @device(mapping.device).has_lost_only(before, mapping) }
-  claim succeeds == before.has(mapping)
-  claim if fails { identical(self, old self) }
 
   number = mapping.device.number
   filed_buffers = @devices[number].unmap(edit @ram, mapping)
@@ -211,19 +212,17 @@ pub fn Gatekeeper.unmap(edit self, mapping: Mapping) fails NotMapped {
 pub fn Gatekeeper.sync(edit self, mapping: Mapping) fails NotMapped {
   claim terminates
   claim never panics except [Gatekeeper.sync]  // The only check that's left is of the DeviceId.
-  claim (old self).device(mapping.device).may_have_made((old self).memory(), @memory())
   claim @others_are_unchanged(old self, mapping.device)
 
   spec before = (old self).device(mapping.device)
-  claim if before.has(mapping) {
-    succeeds
-      and before.is_copied_back(mapping, (old self).memory(), @memory())
+  claim succeeds == before.has(mapping)
+  claim if fails { identical(self, old self) }
+  claim before.may_have_made((old self).memory(), @memory())
+  claim if succeeds {
+    before.is_copied_back(mapping, (old self).memory(), @memory())
       and @device(mapping.device).has_refreshed(before, mapping, @memory())
       and @device(mapping.device).is_same_outside(before, mapping.address, mapping.size)
   }
-
-  claim succeeds == before.has(mapping)
-  claim if fails { identical(self, old self) }
 
   @devices[mapping.device.number].sync(edit @ram, mapping)
 }
@@ -504,17 +503,15 @@ pub fn Gatekeeper.device_read(edit self, id: DeviceId, address: u64, edit into: 
   // No transfer can cause a panic. The only check that's left here is of the DeviceId.
   claim never panics except [Gatekeeper.device_read, device.count_dropped]
   claim @memory() == (old self).memory() and @others_are_unchanged(old self, id)
+
+  // It can read just what's lent for that, and gets those very bytes.
+  claim succeeds == (old self).device(id).permits(:read, address, into.size)
   claim if succeeds {
-    every i in 0..into.size {
-      (old self).device(id).may_have_read(@memory(), address + i, into[i])
-    }
+    (old self).device(id).sees(@memory(), address, into)
   } else {
     into == old into
   }
 
-  // It can read just what's lent for that, and gets those very bytes.
-  claim succeeds == (old self).device(id).permits(:read, address, into.size)
-  claim if succeeds { (old self).device(id).sees(@memory(), address, into) }
   claim @device(id).has_same_bytes((old self).device(id))
 
   claim if fails fault {

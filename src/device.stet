@@ -8,7 +8,7 @@ import ./handles {
   DeviceId, Holding, MapError, Mapping, NotMapped, Tag, are_in_order, device_id, is_listed,
   new_mapping,
 }
-import ./ledger { Snapshot, have_same_terms, is_allowed, is_lent, is_on_loan, own_the_blocks }
+import ./ledger { Snapshot, have_same_terms, is_lent, is_on_loan, own_the_blocks }
 import ./lent_byte { LentByte, owes, permits }
 import ./loan {
   Loan, buffers_have_the_homes, count_follows_homes, held_page_is_counted,
@@ -49,8 +49,6 @@ Fault is Shown {
 
 // A device's faults, oldest first. `dropped` counts the later ones that there was no room for.
 pub data FaultLog { records: List<Fault> = [], dropped: Int = 0 }
-
-spec fn FaultLog.total(self) -> Int { @records.size + @dropped }
 
 // A loan stays in one slot of `loans` for as long as it lasts, so that entries can name it.
 pub type Device {
@@ -319,15 +317,13 @@ pub fn Device.unmap(edit self, edit memory: Memory, mapping: Mapping) -> Size fa
   }
 
   claim @has_only_ended(old self, mapping)
-
-  claim if (old self).has(mapping) {
-    succeeds
-      and (old self).is_copied_back(mapping, old memory.bytes, memory.bytes)
+  claim if succeeds { @has_ended(mapping) }
+  claim if succeeds {
+    (old self).is_copied_back(mapping, old memory.bytes, memory.bytes)
       and @has_none_of(mapping.address, mapping.size)
       and @is_same_outside(old self, mapping.address, mapping.size)
   }
 
-  claim if (old self).has(mapping) { @has_lost_only(old self, mapping) }
   claim succeeds == (old self).has(mapping)
   claim if fails { identical(self, old self) and identical(memory, old memory) }
 
@@ -411,9 +407,8 @@ pub fn Device.sync(edit self, edit memory: Memory, mapping: Mapping) fails NotMa
   claim (old self).may_have_made(old memory.bytes, memory.bytes)
     and have_same_terms(@loans, old @loans)
 
-  claim if (old self).has(mapping) {
-    succeeds
-      and (old self).is_copied_back(mapping, old memory.bytes, memory.bytes)
+  claim if succeeds {
+    (old self).is_copied_back(mapping, old memory.bytes, memory.bytes)
       and @has_refreshed(old self, mapping, memory.bytes)
       and @is_same_outside(old self, mapping.address, mapping.size)
   }
@@ -638,21 +633,12 @@ pub fn Device.read(edit self, memory: Memory, address: u64, edit into: [u8]) fai
   claim never panics except [count_dropped]
   claim @has_same_bytes(old self)
   claim succeeds == (old self).permits(:read, address, into.size)
-  claim if succeeds { (old self).sees(memory.bytes, address, into) }
-  claim succeeds == is_allowed(old @space, old @loans, :read, address, into.size)
-  claim if succeeds {
-    every i in 0..into.size { (old self).may_have_read(memory.bytes, address + i, into[i]) }
-  } else {
-    into == old into
-  }
-
+  claim if succeeds { (old self).sees(memory.bytes, address, into) } else { into == old into }
   claim if fails fault {
     (old self).is_fault(fault, :read, address, into.size) and @has_recorded(old self, fault)
   } else {
     @has_same_faults(old self)
   }
-
-  claim @faults.total() == (old @faults).total() + Int(fails)
 
   // The transfer goes by the page table, and the claims by what was lent.
   proof ledger.allowed_is_permitted(@space, @loans, @pool, :read, address, into.size)
@@ -669,7 +655,6 @@ pub fn Device.write(edit self, edit memory: Memory, address: u64, bytes: [u8]) f
   claim never panics except [count_dropped]
   claim (old self).may_have_made(old memory.bytes, memory.bytes)
     and have_same_terms(@loans, old @loans)
-  claim succeeds == is_allowed(old @space, old @loans, :write, address, bytes.size)
   claim succeeds == (old self).permits(:write, address, bytes.size)
   claim if succeeds {
     @snapshot(memory.bytes)
@@ -683,8 +668,6 @@ pub fn Device.write(edit self, edit memory: Memory, address: u64, bytes: [u8]) f
   } else {
     @has_same_faults(old self)
   }
-
-  claim @faults.total() == (old @faults).total() + Int(fails)
 
   proof ledger.allowed_is_permitted(@space, @loans, @pool, :write, address, bytes.size)
   transfer.write(

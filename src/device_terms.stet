@@ -230,13 +230,6 @@ pub spec fn Device.keeps_ended(self, before: Device) -> Bool {
   every mapping: Mapping { not before.has_ended(mapping) or @has_ended(mapping) }
 }
 
-// Whether this mapping has ended, and the device still has its others.
-pub spec fn Device.has_lost_only(self, before: Device, mapping: Mapping) -> Bool {
-  @has_ended(mapping) and every other: Mapping {
-    if before.has(other) and other.address != mapping.address { @has(other) }
-  }
-}
-
 // Whether this mapping's loan is gone, and the others are as they were.
 pub spec fn Device.has_only_ended(self, before: Device, mapping: Mapping) -> Bool {
   every slot in 0..max(@loans.size, before.loans.size) {
@@ -318,12 +311,6 @@ pub spec fn Device.remembers_way_to(self, target: Int) -> Bool {
 pub spec fn Device.may_have_made(self, before: [u8], after: [u8]) -> Bool {
   after.size == before.size
     and every at in 0..after.size { after[at] == before[at] or @holds(at, :write) }
-}
-
-// Whether a byte that was read at one of the device's addresses came from where the page table
-// says, which is a bounce page or a byte that was lent for reading.
-pub spec fn Device.may_have_read(self, memory: [u8], address: Int, value: u8) -> Bool {
-  ledger.reads_as(@space, @loans, memory, @pool, address, value)
 }
 
 // Faults.

@@ -46,7 +46,10 @@ pub proof fn only_writable_mappings_owe(device: Device, mapping: Mapping, at: In
 }
 
 proof fn table_shows_lent_bytes(device: Device, memory: [u8], start: u64, values: [u8]) {
-  require every i, value in values { device.may_have_read(memory, start + i, value) }
+  require every i, value in values {
+    ledger.reads_as(device.space, device.loans, memory, device.pool, start + i, value)
+  }
+
   claim device.sees(memory, start, values)
 
   prove every i, value in values {

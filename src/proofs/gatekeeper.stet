@@ -30,7 +30,7 @@ spec fn Gatekeeper.has_unmapped(self, before: Gatekeeper, mapping: Mapping) -> B
     and now.has_none_of(mapping.address, mapping.size)
     and now.is_same_outside(was, mapping.address, mapping.size)
     and now.has_only_ended(was, mapping)
-    and now.has_lost_only(was, mapping)
+    and now.has_ended(mapping)
     and now.keeps_ended(was)
 }
 
