@@ -136,7 +136,7 @@ pub fn Device.map(
 
   // The result names the new loan, so that unmapping it undoes just this call.
   claim if succeeds {
-    result.device == @id and (old self).has_only_ended(self, result)
+    result.device == @id and (old self).has_same_loans_except(self, result)
   }
 
   // The pieces appear end to end, and no other address is affected.
@@ -310,13 +310,13 @@ pub fn Device.unmap(edit self, edit memory: Memory, mapping: Mapping) -> Size fa
   proved require mapping.device == @id and @is_within(memory.bytes)
   proved require every page: Int { @loans_on(page) <= memory.loans_on(page) }
   claim never panics
-  claim (old self).may_have_made(old memory.bytes, memory.bytes)
+  claim (old self).may_write_every_changed_byte(old memory.bytes, memory.bytes)
   claim every page: Int {
     memory.loans_on(page) - (old memory).loans_on(page)
       == @loans_on(page) - (old self).loans_on(page)
   }
 
-  claim @has_only_ended(old self, mapping)
+  claim @has_same_loans_except(old self, mapping)
   claim if succeeds { @has_ended(mapping) }
   claim if succeeds {
     (old self).is_copied_back(mapping, old memory.bytes, memory.bytes)
@@ -404,7 +404,7 @@ fn end_long(
 pub fn Device.sync(edit self, edit memory: Memory, mapping: Mapping) fails NotMapped {
   proved require mapping.device == @id and @is_within(memory.bytes)
   claim never panics
-  claim (old self).may_have_made(old memory.bytes, memory.bytes)
+  claim (old self).may_write_every_changed_byte(old memory.bytes, memory.bytes)
     and have_same_terms(@loans, old @loans)
 
   claim if succeeds {
@@ -653,7 +653,7 @@ pub fn Device.read(edit self, memory: Memory, address: u64, edit into: [u8]) fai
 pub fn Device.write(edit self, edit memory: Memory, address: u64, bytes: [u8]) fails Fault {
   proved require @is_within(memory.bytes)
   claim never panics except [count_dropped]
-  claim (old self).may_have_made(old memory.bytes, memory.bytes)
+  claim (old self).may_write_every_changed_byte(old memory.bytes, memory.bytes)
     and have_same_terms(@loans, old @loans)
   claim succeeds == (old self).permits(:write, address, bytes.size)
   claim if succeeds {

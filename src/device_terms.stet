@@ -231,7 +231,7 @@ pub spec fn Device.keeps_ended(self, before: Device) -> Bool {
 }
 
 // Whether this mapping's loan is gone, and the others are as they were.
-pub spec fn Device.has_only_ended(self, before: Device, mapping: Mapping) -> Bool {
+pub spec fn Device.has_same_loans_except(self, before: Device, mapping: Mapping) -> Bool {
   every slot in 0..max(@loans.size, before.loans.size) {
     is_ended = slot == mapping.slot and before.has(mapping)
     identical(@loan_in(slot), if is_ended { none } else { before.loan_in(slot) })
@@ -268,7 +268,7 @@ pub spec fn Device.lends(self, mapping: Mapping, range: Buffer) -> Bool {
 
 // Whether the device's addresses stand for what they did, except that those of its entries lead
 // nowhere.
-pub spec fn Device.has_lost_bytes_of(self, before: Device, entries: [Holding]) -> Bool {
+pub spec fn Device.has_same_addresses_except(self, before: Device, entries: [Holding]) -> Bool {
   every address: i128 {
     is_lost = any entry in entries {
       entry.mapping.device == @id and entry.mapping.covers(address)
@@ -308,7 +308,7 @@ pub spec fn Device.remembers_way_to(self, target: Int) -> Bool {
 }
 
 // Whether the memory changed only in bytes that were lent to the device for writing.
-pub spec fn Device.may_have_made(self, before: [u8], after: [u8]) -> Bool {
+pub spec fn Device.may_write_every_changed_byte(self, before: [u8], after: [u8]) -> Bool {
   after.size == before.size
     and every at in 0..after.size { after[at] == before[at] or @holds(at, :write) }
 }

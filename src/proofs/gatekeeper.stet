@@ -29,7 +29,7 @@ spec fn Gatekeeper.has_unmapped(self, before: Gatekeeper, mapping: Mapping) -> B
     and was.is_copied_back(mapping, before.ram.bytes, @ram.bytes)
     and now.has_none_of(mapping.address, mapping.size)
     and now.is_same_outside(was, mapping.address, mapping.size)
-    and now.has_only_ended(was, mapping)
+    and now.has_same_loans_except(was, mapping)
     and now.has_ended(mapping)
     and now.keeps_ended(was)
 }
@@ -58,7 +58,7 @@ proof fn one_more_is_taken_back(
     }
   }
 
-  prove later.has_lost_bytes_of(first, entries[..index + 1])
+  prove later.has_same_addresses_except(first, entries[..index + 1])
 
   // The earlier entries didn't disturb this one's stand-ins.
   prove every entry in entries[..index] {
@@ -118,7 +118,7 @@ proof fn reclaimed_range_is_out_of_reach(
   entries: [Holding],
   range: Buffer,
 ) {
-  require before.are_holders_of(entries, range) and after.has_lost_bytes_of(before, entries)
+  require before.are_holders_of(entries, range) and after.has_same_addresses_except(before, entries)
   claim every number, now in after.devices { now.has_nothing_in(range) } by {
     was = before.devices[number]
     prove every address: i128 {
@@ -136,7 +136,7 @@ proof fn reset_device_has_nothing(
   entries: [Holding],
   id: DeviceId,
 ) {
-  require before.is_list_of(entries, id) and after.has_lost_bytes_of(before, entries)
+  require before.is_list_of(entries, id) and after.has_same_addresses_except(before, entries)
   require id.number < after.devices.size
   claim every address: i128 { after.devices[id.number].byte_at(address) is none } by {
     device.byte_has_a_mapping(before.devices[id.number], address, Buffer { address: 0, size: 0 })
