@@ -9,6 +9,7 @@ pub module
 part src/proofs/gatekeeper
 
 import ./src/device { Device, is_live }
+import ./src/faults
 import ./src/handles { Tag, are_in_order, in_order, is_listed }
 import ./src/index { Index, Note, found_notes_name_the_mapping, tags_in }
 import ./src/ledger { Snapshot }
@@ -27,8 +28,8 @@ pub type Mapping = handles.Mapping
 pub type Holding = handles.Holding
 pub type MapError = handles.MapError
 pub type NotMapped = handles.NotMapped
-pub type Fault = device.Fault
-pub type FaultLog = device.FaultLog
+pub type Fault = faults.Fault
+pub type FaultLog = faults.FaultLog
 pub type FaultReason = transfer.FaultReason
 pub type Direction = translation.Direction
 
@@ -501,7 +502,7 @@ pub fn Gatekeeper.device_read(edit self, id: DeviceId, address: u64, edit into: 
   claim terminates
 
   // No transfer can cause a panic. The only check that's left here is of the DeviceId.
-  claim never panics except [Gatekeeper.device_read, device.count_dropped]
+  claim never panics except [Gatekeeper.device_read, faults.count_dropped]
   claim @memory() == (old self).memory() and @others_are_unchanged(old self, id)
 
   // It can read just what's lent for that, and gets those very bytes.
@@ -529,7 +530,7 @@ pub fn Gatekeeper.device_write(edit self, id: DeviceId, address: u64, bytes: [u8
   claim terminates
 
   // No transfer can cause a panic. The only check that's left here is of the DeviceId.
-  claim never panics except [Gatekeeper.device_write, device.count_dropped]
+  claim never panics except [Gatekeeper.device_write, faults.count_dropped]
   claim (old self).device(id).may_write_every_changed_byte((old self).memory(), @memory())
   claim @others_are_unchanged(old self, id)
 

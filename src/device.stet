@@ -4,6 +4,7 @@ part device_terms, proofs/device
 import ./address_space { AddressSpace }
 import ./bounce { BouncePool, no_block }
 import ./entry { Entry, vacant }
+import ./faults { Fault, FaultLog, FaultRecorder, count_dropped }
 import ./handles {
   DeviceId, Holding, MapError, Mapping, NotMapped, Tag, are_in_order, device_id, is_listed,
   new_mapping,
@@ -23,33 +24,6 @@ import ./short_loan { ShortLoan }
 import ./transfer { FaultReason, Stray }
 import ./translation { Access, Direction, allows, page_limit, page_size }
 
-// A transfer that was refused. None of its bytes moved.
-pub data Fault {
-  device: DeviceId,
-  direction: Direction,
-  address: u64,
-  size: Size,
-  // How far into the transfer the first bad byte is, and what's wrong with that byte.
-  offset: Size,
-  reason: FaultReason,
-}
-
-Fault is Shown {
-  fn text(self) -> Text {
-    attempt = "{@direction.name} {@size.with_noun("byte", "bytes")} at 0x{@address.hex(1)}"
-    problem = match @reason {
-      :not_mapped => "byte {@offset} isn't mapped"
-      :not_permitted => "byte {@offset} wasn't lent for that"
-      :detached => "it has been detached"
-    }
-
-    "device {@device.number} tried to {attempt}, but {problem}"
-  }
-}
-
-// A device's faults, oldest first. `dropped` counts the later ones that there was no room for.
-pub data FaultLog { records: List<Fault> = [], dropped: Int = 0 }
-
 // A loan stays in one slot of `loans` for as long as it lasts, so that entries can name it.
 pub type Device {
   pub readonly id: DeviceId,
@@ -59,8 +33,7 @@ pub type Device {
   live_slots: Roster = Roster.new(),
   next_serial: Int = 0,
   pub readonly bounce_pages_in_use: Int = 0,
-  faults: FaultLog = FaultLog {},
-  max_faults: Size?,
+  faults: FaultRecorder,
   pub readonly is_detached: Bool = false,
 }
   claim every held in @loans {
@@ -88,9 +61,6 @@ pub type Device {
   // No two mappings share a byte of the bounce pool, and none that has ended still holds any.
   claim own_the_blocks(@loans, @pool)
 
-  // However much a device strays, no more records are waiting than its limit allows.
-  claim if @max_faults is some(limit) { @faults.records.size <= limit }
-
   // A detached device never holds anything again.
   claim if @is_detached { @loans.is_empty() }
   claim every pub method except [detach] { @is_detached == old @is_detached }
@@ -112,7 +82,7 @@ pub fn Device.new(number: Size, max_faults: Size?) -> Device {
     every direction: Direction { not result.holds(at, direction) }
   }
 
-  Device { id: device_id(number), max_faults }
+  Device { id: device_id(number), faults: FaultRecorder.new(max_faults) }
 }
 
 pub fn Device.map(
@@ -474,8 +444,7 @@ pub fn Device.detach(edit self) {
   self = Device {
     id: @id,
     next_serial: @next_serial,
-    faults: replace(edit @faults, FaultLog {}),
-    max_faults: @max_faults,
+    faults: replace(edit @faults, FaultRecorder.new(none)),
     is_detached: true,
   }
 }
@@ -693,21 +662,13 @@ fn Device.record(edit self, direction: Direction, address: u64, size: Size, stra
     reason: if @is_detached { :detached } else { stray.reason },
   }
 
-  if @max_faults is some(limit) and @faults.records.size >= limit {
-    count_dropped(edit @faults)
-  } else {
-    @faults.records.push(fault)
-  }
-
+  @faults.record(fault)
   fault
 }
 
-// This is a function of its own so that claims can allow its overflow, after 2^63 faults.
-pub fn count_dropped(edit faults: FaultLog) { faults.dropped += 1 }
-
 pub fn Device.take_faults(edit self) -> FaultLog {
-  claim identical(result, old @faults) and @faults.records.is_empty() and @faults.dropped == 0
-  claim @has_same_bytes(old self) and @max_faults == old @max_faults
+  claim identical(result, (old self).fault_log()) and @has_no_faults()
+  claim @has_same_bytes(old self) and @fault_limit() == (old self).fault_limit()
 
-  replace(edit @faults, FaultLog {})
+  @faults.take_log()
 }

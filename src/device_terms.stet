@@ -337,21 +337,16 @@ pub spec fn Device.is_fault(
     }
 }
 
-pub spec fn Device.fault_log(self) -> FaultLog { @faults }
+pub spec fn Device.fault_log(self) -> FaultLog { @faults.log }
 
-pub spec fn Device.fault_limit(self) -> Size? { @max_faults }
+pub spec fn Device.fault_limit(self) -> Size? { @faults.limit }
 
-pub spec fn Device.has_no_faults(self) -> Bool { identical(@faults, FaultLog {}) }
+pub spec fn Device.has_no_faults(self) -> Bool { identical(@faults.log, FaultLog {}) }
 
 pub spec fn Device.has_same_faults(self, before: Device) -> Bool {
-  identical(@faults, before.faults) and @max_faults == before.max_faults
+  identical(@faults, before.faults)
 }
 
-// Whether the log has gained this fault, or counted it as dropped because the records were full.
 pub spec fn Device.has_recorded(self, before: Device, fault: Fault) -> Bool {
-  is_full = before.max_faults is some(limit) and before.faults.records.size >= limit
-  @max_faults == before.max_faults
-    and @faults.dropped == before.faults.dropped + Int(is_full)
-    and @faults.records
-      == if is_full { before.faults.records } else { before.faults.records + [fault] }
+  @faults.has_recorded(before.faults, fault)
 }
