@@ -202,9 +202,9 @@ pub fn Gatekeeper.unmap(edit self, mapping: Mapping) fails NotMapped {
   }
 
   number = mapping.device.number
-  filed_buffers = @devices[number].unmap(edit @ram, mapping)
-  if filed_buffers > 0 { @index.count_ended(filed_buffers) }
-  if not @devices[number].has_mappings() { _ = @borrowers.remove(number) }
+  filing = @devices[number].unmap(edit @ram, mapping)
+  if filing is :filed(buffers) { @index.count_stale(buffers) }
+  if not @devices[number].has_mappings() { @borrowers.remove(number) }
 }
 
 // Brings a mapping's bounced bytes up to date on both sides, and leaves it in place. The owner gets
@@ -369,9 +369,9 @@ pub fn Gatekeeper.reclaim(edit self, start: Int, size: Int) -> List<Holding> fai
   found = @holders_by(notes, range)
 
   // The notes of the mappings that end now are left for a sweep, which costs less.
-  outdated = notes.filter(note => not is_live(@devices, note.tag))
+  stale = notes.filter(note => not is_live(@devices, note.tag))
   @unmap_all(found)
-  @tend_index(outdated)
+  @tend_index(stale)
   proof reclaimed_range_is_out_of_reach(old self, self, found, range)
   found
 }
@@ -419,25 +419,25 @@ fn Gatekeeper.holders_by(self, notes: [Note], range: Buffer) -> List<Holding> {
   in_order(found)
 }
 
-// Follows a search that met these outdated notes.
-fn Gatekeeper.tend_index(edit self, outdated: [Note]) {
+// Follows a search that met these stale notes.
+fn Gatekeeper.tend_index(edit self, stale: [Note]) {
   claim never panics except [Index.add]
-  claim @is_same_but_settled(old self)
+  claim @differs_only_in_filing(old self)
 
-  @index.tidy(outdated, @devices)
+  @index.tidy(stale, @devices)
   @searches_since_filing = (@searches_since_filing + 1) % searches_per_filing
   if @searches_since_filing == 0 { @file_recent_mappings() }
 }
 
 fn Gatekeeper.file_recent_mappings(edit self) {
   claim never panics except [Index.add]
-  claim @is_same_but_settled(old self)
+  claim @differs_only_in_filing(old self)
 
   numbers = @borrowers.recent()
   for done, number in numbers {
     invariant @devices.size == (old @devices).size
     invariant every other, each in @devices {
-      each.is_same_but_settled((old @devices)[other])
+      each.differs_only_in_filing((old @devices)[other])
         and each.has_mappings() == (old @devices)[other].has_mappings()
         and @index.has_all_of(each)
         and (not each.has_recent_mappings() or numbers[done..].has(other))
@@ -448,10 +448,10 @@ fn Gatekeeper.file_recent_mappings(edit self) {
     }
 
     @index.add_recent(@devices[number])
-    @devices[number].settle()
+    @devices[number].mark_filed()
   }
 
-  @borrowers.settle()
+  @borrowers.mark_filed()
 }
 
 // Unmaps each of a device's mappings in order of address, and returns what `list` would have. The
@@ -619,10 +619,10 @@ spec fn Gatekeeper.others_are_unchanged(self, before: Gatekeeper, id: DeviceId) 
   }
 }
 
-spec fn Gatekeeper.is_same_but_settled(self, before: Gatekeeper) -> Bool {
+spec fn Gatekeeper.differs_only_in_filing(self, before: Gatekeeper) -> Bool {
   identical(@ram, before.ram)
     and @devices.size == before.devices.size
-    and every number, each in @devices { each.is_same_but_settled(before.devices[number]) }
+    and every number, each in @devices { each.differs_only_in_filing(before.devices[number]) }
 }
 
 spec fn Gatekeeper.has(self, mapping: Mapping) -> Bool {

@@ -70,8 +70,8 @@ pub type Device {
   claim every pub method { @keeps_ended(old self) }
   claim every pub method except [read, write, take_faults] { @has_same_faults(old self) }
 
-  // A mapping is recent until `settle`, and gains no bytes after that.
-  claim every pub method except [settle] { @has_settled_no_more(old self) }
+  // A mapping is recent until `mark_filed`, and gains no bytes after that.
+  claim every pub method except [mark_filed] { @has_no_new_filed_bytes(old self) }
   claim every pub method except [map] {
     if @has_recent_mappings() { (old self).has_recent_mappings() }
   }
@@ -275,8 +275,10 @@ inline fn names_loan(mapping: Mapping, loan: Loan) -> Bool {
     and loan.shape.extent() == (mapping.address % page_size, mapping.size)
 }
 
-// Returns how many buffers the mapping had if it was settled, and otherwise 0.
-pub fn Device.unmap(edit self, edit memory: Memory, mapping: Mapping) -> Size fails NotMapped {
+// Whether a mapping was still recent when it ended, or had been filed with about this many buffers.
+pub type Filing = recent | filed(Size)
+
+pub fn Device.unmap(edit self, edit memory: Memory, mapping: Mapping) -> Filing fails NotMapped {
   proved require mapping.device == @id and @is_within(memory.bytes)
   proved require every page: Int { @loans_on(page) <= memory.loans_on(page) }
   claim never panics
@@ -341,11 +343,16 @@ pub fn Device.unmap(edit self, edit memory: Memory, mapping: Mapping) -> Size fa
   }
 
   proof loan_is_copied_back(old self, mapping, old memory.bytes, memory.bytes)
-  was_settled = @live_slots.remove(mapping.slot)
-  settled_buffers = if was_settled { loan.shape.buffer_count() } else { 0 }
+  filing = if @live_slots.is_filed(mapping.slot) {
+    Filing.filed(loan.shape.buffer_count())
+  } else {
+    :recent
+  }
+
+  @live_slots.remove(mapping.slot)
   @loans[mapping.slot] = none
   proof ledger.one_loan_changes(old @loans, old @pool, @loans, @pool, mapping.slot)
-  settled_buffers
+  filing
 }
 
 // This works for any shape. It isn't inline, so that `unmap` stays small for short loans.
@@ -468,7 +475,7 @@ pub fn Device.holders(self, range: Buffer) -> List<Holding> {
   @holders_among(@live_slots.members(), range)
 }
 
-// The same, for just the mappings that have been made since the device was last settled.
+// The same, for just the mappings that have been made since the device was last filed.
 pub fn Device.recent_holders(self, range: Buffer) -> List<Holding> {
   proved require range.address >= 0 and 0 <= range.size <= max_memory_size - range.address
   claim never panics
@@ -484,7 +491,7 @@ pub fn Device.recent_tags(self) -> List<Tag> {
   claim never panics
   claim every tag: Tag {
     every at: Int {
-      if @has_byte(tag, at) { @has_settled(tag, at) or result.has(tag) }
+      if @has_byte(tag, at) { @has_filed_byte(tag, at) or result.has(tag) }
     }
   }
 
@@ -520,10 +527,10 @@ pub fn Device.buffers_of(self, tag: Tag) -> List<Buffer> {
   buffers
 }
 
-pub fn Device.settle(edit self) {
-  claim @is_same_but_settled(old self) and not @has_recent_mappings()
+pub fn Device.mark_filed(edit self) {
+  claim @differs_only_in_filing(old self) and not @has_recent_mappings()
 
-  @live_slots.settle()
+  @live_slots.mark_filed()
 }
 
 fn Device.holders_among(self, slots: [Size], range: Buffer) -> List<Holding> {

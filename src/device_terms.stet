@@ -195,18 +195,20 @@ pub spec fn Device.has_byte(self, tag: Tag, at: Int) -> Bool {
     and loan.shape.has(at)
 }
 
-pub spec fn Device.has_settled(self, tag: Tag, at: Int) -> Bool {
-  @has_byte(tag, at) and @live_slots.has_settled(tag.slot)
+pub spec fn Device.has_filed_byte(self, tag: Tag, at: Int) -> Bool {
+  @has_byte(tag, at) and @live_slots.has_filed(tag.slot)
 }
 
-pub spec fn Device.has_settled_no_more(self, before: Device) -> Bool {
+pub spec fn Device.has_no_new_filed_bytes(self, before: Device) -> Bool {
   every tag: Tag {
-    every at: Int { before.has_settled(tag, at) or not @has_settled(tag, at) }
+    every at: Int {
+      before.has_filed_byte(tag, at) or not @has_filed_byte(tag, at)
+    }
   }
 }
 
-// Whether the two differ only in which of their mappings are settled.
-pub spec fn Device.is_same_but_settled(self, before: Device) -> Bool {
+// Whether the two differ only in which of their mappings are filed.
+pub spec fn Device.differs_only_in_filing(self, before: Device) -> Bool {
   identical(self, Device { ..before, live_slots: @live_slots })
 }
 

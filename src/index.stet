@@ -30,12 +30,12 @@ pub fn tags_in(notes: [Note]) -> List<Tag> {
   tags
 }
 
-// `sizes` are those that notes have. `ended` counts the buffers whose mappings have ended since the
-// last sweep.
+// `sizes` are those that notes have. `stale_buffers` counts the buffers whose mappings have ended
+// since the last sweep.
 pub type Index {
   notes: SortedMap<Note, ()> = SortedMap.new(),
   sizes: List<Int> = [],
-  ended: Size = 0,
+  stale_buffers: Size = 0,
 }
   claim @notes.is_valid()
   claim every size in @sizes { 0 < size <= max_memory_size }
@@ -52,11 +52,11 @@ pub spec fn Index.leads_to(self, tag: Tag, at: Int) -> Bool {
   any note: Note { @has(note) and note.tag == tag and note.has(at) }
 }
 
-// Whether it leads to each of a device's settled mappings, from each of their bytes.
+// Whether it leads to each of a device's filed mappings, from each of their bytes.
 pub spec fn Index.has_all_of(self, device: Device) -> Bool {
   every tag: Tag {
     every at: Int {
-      if device.has_settled(tag, at) { @leads_to(tag, at) }
+      if device.has_filed_byte(tag, at) { @leads_to(tag, at) }
     }
   }
 }
@@ -65,7 +65,7 @@ pub spec fn Index.has_all_in(self, before: Index) -> Bool {
   every note: Note { @has(note) or not before.has(note) }
 }
 
-// Files a device's recent mappings, so that it can be settled.
+// Adds notes for a device's recent mappings, so that they can be marked as filed.
 pub fn Index.add_recent(edit self, device: Device) {
   proved require device.is_within_limit() and @has_all_of(device)
   claim terminates
@@ -127,11 +127,11 @@ fn Index.put(edit self, note: Note) {
 }
 
 // Records that a mapping has ended, which was filed with this many buffers.
-pub inline fn Index.count_ended(edit self, buffers: Size) {
+pub inline fn Index.count_stale(edit self, buffers: Size) {
   claim never panics
-  claim identical(self, Index { ..old self, ended: @ended })
+  claim identical(self, Index { ..old self, stale_buffers: @stale_buffers })
 
-  @ended = min(@ended + buffers, @notes.size)
+  @stale_buffers = min(@stale_buffers + buffers, @notes.size)
 }
 
 // Removes those of these notes whose mappings have ended, or all such notes if a sweep is due.
@@ -143,7 +143,7 @@ pub fn Index.tidy(edit self, met: [Note], devices: [Device]) {
   }
 
   // Each buffer has up to two notes.
-  if 4 * @ended > @notes.size { return @sweep(devices) }
+  if 4 * @stale_buffers > @notes.size { return @sweep(devices) }
   for note in met {
     if not is_live(devices, note.tag) { _ = @notes.remove(note) }
   }
@@ -156,7 +156,7 @@ fn Index.sweep(edit self, devices: [Device]) {
 
   @notes.retain((note, _) => is_live(devices, note.tag))
   @sizes = @sizes.filter(size => @has_size(size))
-  @ended = 0
+  @stale_buffers = 0
 }
 
 fn Index.has_size(self, size: Int) -> Bool {

@@ -1,12 +1,12 @@
 // A set of the numbers below a limit. Adding or removing one takes constant time, and going through
-// the members takes no longer for there having been more. A member is recent from when it's added
-// until the roster is next settled.
+// the members takes no longer for there having been more. A member is recent from when it's added,
+// and filed from the next `mark_filed`. reclaim.stet says what that's for.
 
-// The numbers stand in a line: the settled members, the recent ones, and the rest. `cells[i]` says
+// The numbers stand in a line: the filed members, the recent ones, and the rest. `cells[i]` says
 // which number is at place i, and at which place number i is. That's one small list, since `map`
 // and `unmap` wait for it.
-pub type Roster { cells: List<Cell> = [], settled: u32 = 0, pub readonly size: u32 = 0 }
-  claim @settled <= @size <= @cells.size <= u32.max_value() and are_inverse(@cells)
+pub type Roster { cells: List<Cell> = [], filed: u32 = 0, pub readonly size: u32 = 0 }
+  claim @filed <= @size <= @cells.size <= u32.max_value() and are_inverse(@cells)
 
 type Cell { number: u32, place: u32 }
 
@@ -24,13 +24,11 @@ pub spec fn Roster.has(self, number: Int) -> Bool {
   @cells.get(number) is some(cell) and cell.place < @size
 }
 
-pub spec fn Roster.has_settled(self, number: Int) -> Bool {
-  @cells.get(number) is some(cell) and cell.place < @settled
+pub spec fn Roster.has_filed(self, number: Int) -> Bool {
+  @cells.get(number) is some(cell) and cell.place < @filed
 }
 
-pub spec fn Roster.has_recent(self, number: Int) -> Bool {
-  @has(number) and not @has_settled(number)
-}
+pub spec fn Roster.has_recent(self, number: Int) -> Bool { @has(number) and not @has_filed(number) }
 
 // They're in no particular order.
 pub fn Roster.members(self) -> List<Size> {
@@ -42,7 +40,7 @@ pub fn Roster.members(self) -> List<Size> {
 pub fn Roster.recent(self) -> List<Size> {
   claim are_distinct(result) and every number: Size { result.has(number) == @has_recent(number) }
 
-  @numbers_from(@settled)
+  @numbers_from(@filed)
 }
 
 fn Roster.numbers_from(self, first: Size) -> List<Size> {
@@ -61,13 +59,13 @@ pub spec fn are_distinct(numbers: [Size]) -> Bool {
   }
 }
 
-pub fn Roster.settle(edit self) {
+pub fn Roster.mark_filed(edit self) {
   claim @limit() == (old self).limit() and @size == old @size
   claim every number: Int {
     @has(number) == (old self).has(number) and not @has_recent(number)
   }
 
-  @settled = @size
+  @filed = @size
 }
 
 // Asks the host for what removing this number will need.
@@ -80,7 +78,7 @@ pub inline fn Roster.prefetch(self, number: Size) {
 pub fn Roster.grow(edit self) {
   claim @limit() == (old self).limit() + 1 and @size == old @size
   claim every number: Int { @has(number) == (old self).has(number) }
-  claim every number: Int { @has_settled(number) == (old self).has_settled(number) }
+  claim every number: Int { @has_filed(number) == (old self).has_filed(number) }
 
   limit = u32(@cells.size + 1)
   @cells.push(Cell { number: limit - 1, place: limit - 1 })
@@ -92,16 +90,16 @@ pub inline fn Roster.add(edit self, number: Size) {
   claim @limit() == (old self).limit()
   claim every other: Int { @has(other) == (other == number or (old self).has(other)) }
   claim every other: Int {
-    @has_settled(other) == (other != number and (old self).has_settled(other))
+    @has_filed(other) == (other != number and (old self).has_filed(other))
   }
 
   place = @cells[number].place
   if place >= @size {
     exchange(edit @cells, place, @size)
     @size += 1
-  } else if place < @settled {
-    @settled -= 1
-    exchange(edit @cells, place, @settled)
+  } else if place < @filed {
+    @filed -= 1
+    exchange(edit @cells, place, @filed)
   }
 }
 
@@ -109,7 +107,7 @@ pub inline fn Roster.add(edit self, number: Size) {
 pub inline fn Roster.add_spare(edit self) -> Size {
   claim not (old self).has(result)
   claim every other: Int { @has(other) == (other == result or (old self).has(other)) }
-  claim every other: Int { @has_settled(other) == (old self).has_settled(other) }
+  claim every other: Int { @has_filed(other) == (old self).has_filed(other) }
   claim @limit() == (old self).limit()
     or (result == (old self).limit() == @limit() - 1 and every other in 0..result { @has(other) })
 
@@ -119,26 +117,28 @@ pub inline fn Roster.add_spare(edit self) -> Size {
   spare
 }
 
-// Returns whether the number was settled.
-pub inline fn Roster.remove(edit self, number: Size) -> Bool {
+pub inline fn Roster.is_filed(self, member: Size) -> Bool {
+  proved require @has(member)
+  claim result == @has_filed(member)
+
+  @cells[member].place < @filed
+}
+
+pub inline fn Roster.remove(edit self, number: Size) {
   proved require @has(number)
-  claim result == (old self).has_settled(number) and @limit() == (old self).limit()
+  claim @limit() == (old self).limit()
   claim every other: Int { @has(other) == (other != number and (old self).has(other)) }
   claim every other: Int {
-    @has_settled(other) == (other != number and (old self).has_settled(other))
+    @has_filed(other) == (other != number and (old self).has_filed(other))
   }
 
   place = @cells[number].place
   @size -= 1
-  if place >= @settled {
-    exchange(edit @cells, place, @size)
-    return false
-  }
+  if place >= @filed { return exchange(edit @cells, place, @size) }
 
-  @settled -= 1
-  exchange(edit @cells, place, @settled)
-  exchange(edit @cells, @settled, @size)
-  true
+  @filed -= 1
+  exchange(edit @cells, place, @filed)
+  exchange(edit @cells, @filed, @size)
 }
 
 // Has the numbers at two places change places.

@@ -1,4 +1,4 @@
-type Step = add(u8) | add_spare | remove(u8) | grow | settle
+type Step = add(u8) | add_spare | remove(u8) | grow | mark_filed
 
 test "a roster agrees with a plain set" (steps: List<Step>) {
   var roster = Roster.new(), members = Set<Int>(), recent = Set<Int>(), limit = 1
@@ -18,7 +18,8 @@ test "a roster agrees with a plain set" (steps: List<Step>) {
         recent.add(spare)
       }
       :remove(pick) => if members.has(pick % limit) {
-        expect roster.remove(pick % limit) != recent.has(pick % limit)
+        expect roster.is_filed(pick % limit) != recent.has(pick % limit)
+        roster.remove(pick % limit)
         _ = members.swap_remove(pick % limit)
         _ = recent.swap_remove(pick % limit)
       }
@@ -26,8 +27,8 @@ test "a roster agrees with a plain set" (steps: List<Step>) {
         roster.grow()
         limit += 1
       }
-      :settle => {
-        roster.settle()
+      :mark_filed => {
+        roster.mark_filed()
         recent.clear()
       }
     }
