@@ -8,10 +8,10 @@ pub module
 
 part src/proofs/gatekeeper
 
-import ./src/device { Device, is_live }
+import ./src/device { Device }
 import ./src/faults
 import ./src/handles { Tag, are_in_order, in_order, is_listed }
-import ./src/index { Index, Note, found_notes_name_the_mapping, tags_in }
+import ./src/index { Index, Note, found_notes_name_the_mapping, is_live, tags_in }
 import ./src/ledger { Snapshot }
 import ./src/memory { Memory, have_byte, max_memory_size, total_partial_size, total_size }
 import ./src/roster { Roster }
@@ -294,7 +294,7 @@ pub fn Gatekeeper.list(self, id: DeviceId) -> List<Holding> {
     device.mapping_lends_memory(@device(id), mapping, @ram.bytes)
   }
 
-  @devices[id.number].holders(Buffer { address: 0, size: @ram.bytes.size })
+  @devices[id.number].holders(Buffer { address: 0, size: @ram.bytes.size }, :live)
 }
 
 // Returns the live mappings that have a byte of this range of memory, whether in place or bounced,
@@ -329,7 +329,7 @@ pub fn Gatekeeper.holders(self, start: Int, size: Int) -> List<Holding> fails Ou
       }
     }
 
-    found.append(@devices[number].holders(range))
+    found.append(@devices[number].holders(range, :live))
   }
 
   found
@@ -413,7 +413,7 @@ fn Gatekeeper.holders_by(self, notes: [Note], range: Buffer) -> List<Holding> {
       if is_due and @lends(mapping, range) { is_listed(found, mapping) }
     }
 
-    found.append(@devices[number].recent_holders(range))
+    found.append(@devices[number].holders(range, :recent))
   }
 
   in_order(found)

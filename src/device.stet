@@ -462,31 +462,6 @@ pub fn Device.has_mappings(self) -> Bool {
   @live_slots.size > 0
 }
 
-// The live mappings that have a byte in this range of memory, in order of address.
-pub fn Device.holders(self, range: Buffer) -> List<Holding> {
-  proved require range.address >= 0 and 0 <= range.size <= max_memory_size - range.address
-  claim never panics
-  claim are_in_order(result)
-  claim every entry in result { @is_described_by(entry) and @lends(entry.mapping, range) }
-  claim every mapping: Mapping {
-    if @lends(mapping, range) { is_listed(result, mapping) }
-  }
-
-  @holders_among(@live_slots.members(), range)
-}
-
-// The same, for just the mappings that have been made since the device was last filed.
-pub fn Device.recent_holders(self, range: Buffer) -> List<Holding> {
-  proved require range.address >= 0 and 0 <= range.size <= max_memory_size - range.address
-  claim never panics
-  claim every entry in result { @is_described_by(entry) and @lends(entry.mapping, range) }
-  claim every mapping: Mapping {
-    if @lends(mapping, range) and @is_recent(mapping) { is_listed(result, mapping) }
-  }
-
-  @holders_among(@live_slots.recent(), range)
-}
-
 pub fn Device.recent_tags(self) -> List<Tag> {
   claim never panics
   claim every tag: Tag {
@@ -506,9 +481,7 @@ pub fn Device.recent_tags(self) -> List<Tag> {
 pub fn Device.buffers_of(self, tag: Tag) -> List<Buffer> {
   proved require @loan_in(tag.slot) is not none and @is_within_limit()
   claim never panics
-  claim every buffer in result {
-    buffer.size > 0 and buffer.address >= 0 and buffer.address + buffer.size <= max_memory_size
-  }
+  claim every buffer in result { buffer.size > 0 and buffer.is_within_limit() }
 
   claim every at: Int {
     if @has_byte(tag, at) { have_byte(result, at) }
@@ -533,14 +506,24 @@ pub fn Device.mark_filed(edit self) {
   @live_slots.mark_filed()
 }
 
-fn Device.holders_among(self, slots: [Size], range: Buffer) -> List<Holding> {
-  proved require range.address >= 0 and 0 <= range.size <= max_memory_size - range.address
-  proved require are_distinct(slots) and every slot in slots { @live_slots.has(slot) }
+// Which of a device's live mappings a search looks at.
+pub type Scope = live | recent
+
+// The mappings in this scope that have a byte in this range of memory, in order of address.
+pub fn Device.holders(self, range: Buffer, scope: Scope) -> List<Holding> {
+  proved require range.is_within_limit()
   claim never panics
   claim are_in_order(result)
   claim every entry in result { @is_described_by(entry) and @lends(entry.mapping, range) }
   claim every mapping: Mapping {
-    if @lends(mapping, range) and slots.has(mapping.slot) { is_listed(result, mapping) }
+    if @lends(mapping, range) and (scope == :live or @is_recent(mapping)) {
+      is_listed(result, mapping)
+    }
+  }
+
+  slots = match scope {
+    :live => @live_slots.members()
+    :recent => @live_slots.recent()
   }
 
   var found = List<Holding>()
@@ -569,7 +552,7 @@ fn Device.holders_among(self, slots: [Size], range: Buffer) -> List<Holding> {
 
 // The entry for the mapping with this tag, if it's live and has a byte in this range of memory.
 pub fn Device.holder(self, tag: Tag, range: Buffer) -> Holding? {
-  proved require range.address >= 0 and 0 <= range.size <= max_memory_size - range.address
+  proved require range.is_within_limit()
   claim never panics
   claim if result is some(entry) { @is_described_by(entry) and @lends(entry.mapping, range) }
   claim every mapping: Mapping {
@@ -583,10 +566,9 @@ pub fn Device.holder(self, tag: Tag, range: Buffer) -> Holding? {
   @holding(tag.slot, loan)
 }
 
-pub fn is_live(devices: [Device], tag: Tag) -> Bool {
-  devices.get(tag.device) is some(device)
-    and device.loans.get(tag.slot) is some(some(loan))
-    and loan.serial == tag.serial
+// Whether the device still has the loan that a tag of its own names.
+pub fn Device.has_tagged(self, tag: Tag) -> Bool {
+  @loans.get(tag.slot) is some(some(loan)) and loan.serial == tag.serial
 }
 
 fn Device.holding(self, slot: Size, loan: Loan) -> Holding {

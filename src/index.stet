@@ -6,7 +6,7 @@
 // A mapping's notes stay when it ends, since removing them would slow `unmap`. They go when a
 // search meets them, or are swept away once they may be half of all.
 import sorted { SortedMap }
-import ./device { Device, is_live }
+import ./device { Device }
 import ./handles { Tag }
 import ./memory { Buffer, have_byte, max_memory_size }
 
@@ -18,6 +18,10 @@ pub spec fn Note.has(self, at: Int) -> Bool { @address <= at < @address + @size 
 
 pub spec fn Note.overlaps(self, range: Buffer) -> Bool {
   @address < range.address + range.size and range.address < @address + @size
+}
+
+pub fn is_live(devices: [Device], tag: Tag) -> Bool {
+  devices.get(tag.device) is some(device) and device.has_tagged(tag)
 }
 
 // Gives each tag once. A mapping may have many notes, and making its entry takes time for its size.
@@ -90,9 +94,7 @@ pub fn Index.add_recent(edit self, device: Device) {
 }
 
 fn Index.add_all(edit self, buffers: [Buffer], tag: Tag) {
-  proved require every buffer in buffers {
-    buffer.size > 0 and buffer.address >= 0 and buffer.address + buffer.size <= max_memory_size
-  }
+  proved require every buffer in buffers { buffer.size > 0 and buffer.is_within_limit() }
 
   claim never panics except [Index.add]
   claim @has_all_in(old self)
@@ -104,8 +106,7 @@ fn Index.add_all(edit self, buffers: [Buffer], tag: Tag) {
 }
 
 pub fn Index.add(edit self, buffer: Buffer, tag: Tag) {
-  proved require buffer.size > 0 and buffer.address >= 0
-  proved require buffer.address + buffer.size <= max_memory_size
+  proved require buffer.size > 0 and buffer.is_within_limit()
   claim terminates
   claim never panics except [Index.add]  // It checks that there are fewer than 2^48 notes.
   claim every at in buffer.address..buffer.address + buffer.size { @leads_to(tag, at) }
@@ -166,7 +167,7 @@ fn Index.has_size(self, size: Int) -> Bool {
 
 // The notes that have a byte of the range, which can't be empty.
 pub fn Index.find(self, range: Buffer) -> List<Note> {
-  proved require range.address >= 0 and 0 < range.size <= max_memory_size - range.address
+  proved require range.size > 0 and range.is_within_limit()
   claim terminates
   claim never panics
   claim every note: Note {

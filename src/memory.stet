@@ -38,6 +38,11 @@ pub spec fn Buffer.is_inside(self, memory: [u8]) -> Bool {
   @address >= 0 and @size >= 0 and @address + @size <= memory.size
 }
 
+// Whether it's inside the largest memory that there can be, so that no sum with it overflows.
+pub spec fn Buffer.is_within_limit(self) -> Bool {
+  @address >= 0 and @size >= 0 and @address + @size <= max_memory_size
+}
+
 pub spec fn have_byte(buffers: [Buffer], address: Int) -> Bool {
   any buffer in buffers { buffer.has(address) }
 }
