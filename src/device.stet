@@ -1,5 +1,5 @@
 // All that the gatekeeper keeps for one device, and the mappings that it holds.
-part device_terms, proofs/device
+part device_search, device_terms, proofs/device
 
 import ./address_space { AddressSpace }
 import ./bounce { BouncePool, no_block }
@@ -12,7 +12,7 @@ import ./handles {
 import ./ledger { Snapshot, have_same_terms, is_lent, is_on_loan, own_the_blocks }
 import ./lent_byte { LentByte, owes, permits }
 import ./loan {
-  Loan, buffers_have_the_homes, count_follows_homes, held_page_is_counted,
+  Loan, Shape, buffers_have_the_homes, count_follows_homes, held_page_is_counted,
   listed_buffers_have_its_bytes, long_shape_of, shape_is_copied_back, whole_pages_are_in_place,
 }
 import ./memory {
@@ -275,9 +275,6 @@ inline fn names_loan(mapping: Mapping, loan: Loan) -> Bool {
     and loan.shape.extent() == (mapping.address % page_size, mapping.size)
 }
 
-// Whether a mapping was still recent when it ended, or had been filed with about this many buffers.
-pub type Filing = recent | filed(Size)
-
 pub fn Device.unmap(edit self, edit memory: Memory, mapping: Mapping) -> Filing fails NotMapped {
   proved require mapping.device == @id and @is_within(memory.bytes)
   proved require every page: Int { @loans_on(page) <= memory.loans_on(page) }
@@ -344,7 +341,7 @@ pub fn Device.unmap(edit self, edit memory: Memory, mapping: Mapping) -> Filing 
 
   proof loan_is_copied_back(old self, mapping, old memory.bytes, memory.bytes)
   filing = if @live_slots.is_filed(mapping.slot) {
-    Filing.filed(loan.shape.buffer_count())
+    Filing.filed(buffer_count(loan.shape))
   } else {
     :recent
   }
@@ -460,130 +457,6 @@ pub fn Device.has_mappings(self) -> Bool {
   claim result == any held in @loans { held is not none }
 
   @live_slots.size > 0
-}
-
-pub fn Device.recent_tags(self) -> List<Tag> {
-  claim never panics
-  claim every tag: Tag {
-    every at: Int {
-      if @has_byte(tag, at) { @has_filed_byte(tag, at) or result.has(tag) }
-    }
-  }
-
-  claim every tag in result { @loan_in(tag.slot) is not none }
-
-  @live_slots.recent().map(slot => {
-    loan = @loans[slot] else panic("a live slot has a loan")
-    Tag { device: @id.number, slot, serial: loan.serial }
-  })
-}
-
-pub fn Device.buffers_of(self, tag: Tag) -> List<Buffer> {
-  proved require @loan_in(tag.slot) is not none and @is_within_limit()
-  claim never panics
-  claim every buffer in result { buffer.size > 0 and buffer.is_within_limit() }
-
-  claim every at: Int {
-    if @has_byte(tag, at) { have_byte(result, at) }
-  }
-
-  loan = @loans[tag.slot] else panic("a live slot has a loan")
-  buffers = loan.shape.buffers()
-  proof listed_buffers_have_its_bytes(loan.shape, buffers)
-  prove not is_lent(@loans, max_memory_size, :read) and not is_lent(@loans, max_memory_size, :write)
-  prove every buffer in buffers {
-    buffer.address < max_memory_size and not buffer.has(max_memory_size)
-  } by {
-    prove have_byte(buffers, buffer.address) and loan.shape.has(buffer.address)
-  }
-
-  buffers
-}
-
-pub fn Device.mark_filed(edit self) {
-  claim @differs_only_in_filing(old self) and not @has_recent_mappings()
-
-  @live_slots.mark_filed()
-}
-
-// Which of a device's live mappings a search looks at.
-pub type Scope = live | recent
-
-// The mappings in this scope that have a byte in this range of memory, in order of address.
-pub fn Device.holders(self, range: Buffer, scope: Scope) -> List<Holding> {
-  proved require range.is_within_limit()
-  claim never panics
-  claim are_in_order(result)
-  claim every entry in result { @is_described_by(entry) and @lends(entry.mapping, range) }
-  claim every mapping: Mapping {
-    if @lends(mapping, range) and (scope == :live or @is_recent(mapping)) {
-      is_listed(result, mapping)
-    }
-  }
-
-  slots = match scope {
-    :live => @live_slots.members()
-    :recent => @live_slots.recent()
-  }
-
-  var found = List<Holding>()
-  for index, slot in slots {
-    invariant every entry in found {
-      slots[..index].has(entry.mapping.slot)
-        and @is_described_by(entry)
-        and @lends(entry.mapping, range)
-    }
-
-    invariant every i in 0..found.size {
-      every j in 0..i { found[i].mapping.address != found[j].mapping.address }
-    }
-
-    invariant every mapping: Mapping {
-      if slots[..index].has(mapping.slot) and @lends(mapping, range) { is_listed(found, mapping) }
-    }
-
-    loan = @loans[slot] else panic("a live slot has a loan")
-    if loan.shape.overlaps(range) { found.push(@holding(slot, loan)) }
-  }
-
-  found.sort_by(holding => holding.mapping.address)
-  found
-}
-
-// The entry for the mapping with this tag, if it's live and has a byte in this range of memory.
-pub fn Device.holder(self, tag: Tag, range: Buffer) -> Holding? {
-  proved require range.is_within_limit()
-  claim never panics
-  claim if result is some(entry) { @is_described_by(entry) and @lends(entry.mapping, range) }
-  claim every mapping: Mapping {
-    if @lends(mapping, range) and Tag.of(mapping) == tag {
-      result?.mapping.address == mapping.address
-    }
-  }
-
-  some(some(loan)) = @loans.get(tag.slot) else return none
-  if loan.serial != tag.serial or not loan.shape.overlaps(range) { return none }
-  @holding(tag.slot, loan)
-}
-
-// Whether the device still has the loan that a tag of its own names.
-pub fn Device.has_tagged(self, tag: Tag) -> Bool {
-  @loans.get(tag.slot) is some(some(loan)) and loan.serial == tag.serial
-}
-
-fn Device.holding(self, slot: Size, loan: Loan) -> Holding {
-  proved require identical(@loan_in(slot), loan)
-  claim result.mapping.slot == slot and @is_described_by(result)
-
-  proof ledger.loan_has_its_bytes(@loans, @pool, slot)
-  (start, size) = loan.shape.extent()
-  address = u64(loan.first_page) * page_size + start
-  bounced_size = loan.shape.bounced_size()
-  Holding {
-    mapping: new_mapping(@id, address, size, bounced_size, slot, loan.serial),
-    access: loan.access,
-    buffers: loan.shape.buffers(),
-  }
 }
 
 pub fn Device.read(edit self, memory: Memory, address: u64, edit into: [u8]) fails Fault {

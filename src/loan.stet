@@ -322,25 +322,6 @@ pub fn Shape.buffers(self) -> List<Buffer> {
   }
 }
 
-// About how many `buffers` would give. It's only for deciding when to sweep the index.
-pub inline fn Shape.buffer_count(self) -> Size {
-  claim never panics
-
-  match self {
-    :short(_) => 2
-    :aligned(pages) => count_runs(pages)
-    :mixed(mixed) => mixed.buffers.size
-  }
-}
-
-simd fn count_runs(pages: [u32]) -> Size {
-  claim never panics
-
-  var joins = 0
-  for i in 1..pages.size { joins += Int(pages[i - 1] +% 1 == pages[i]) }
-  pages.size - joins
-}
-
 // `join_neighbors` would need a buffer for every page first, which takes half as long again.
 fn join_pages(pages: [u32]) -> List<Buffer> {
   claim are_joined(result) and addresses_of(result).size == pages.size * page_size
