@@ -6,7 +6,7 @@
 
 pub module
 
-part src/proofs/gatekeeper
+part src/reclaim, src/proofs/gatekeeper
 
 import ./src/device { Device }
 import ./src/faults
@@ -32,10 +32,6 @@ pub type Fault = faults.Fault
 pub type FaultLog = faults.FaultLog
 pub type FaultReason = transfer.FaultReason
 pub type Direction = translation.Direction
-
-// Filing a mapping in the index costs as much as looking at it many times, and most end soon. So
-// the recent ones are only filed once they've been searched this often.
-const searches_per_filing = 8
 
 pub data OutsideMemory {}
 
@@ -65,7 +61,7 @@ pub type Gatekeeper {
   claim every number, each in @devices { @borrowers.has(number) == each.has_mappings() }
 
   // `reclaim` can find each mapping. Either the index has all of its bytes, or it's recent, and so
-  // is its device.
+  // is its device. src/reclaim.stet explains this.
   claim every each in @devices { @index.has_all_of(each) }
   claim every number, each in @devices {
     if each.has_recent_mappings() { @borrowers.has_recent(number) }
@@ -368,90 +364,13 @@ pub fn Gatekeeper.reclaim(edit self, start: Int, size: Int) -> List<Holding> fai
   notes = @index.find(range)
   found = @holders_by(notes, range)
 
-  // The notes of the mappings that end now are left for a sweep, which costs less.
+  // These are picked out first, so that the notes of the mappings that end now are left for a
+  // sweep, which costs less.
   stale = notes.filter(note => not is_live(@devices, note.tag))
   @unmap_all(found)
   @tend_index(stale)
   proof reclaimed_range_is_out_of_reach(old self, self, found, range)
   found
-}
-
-// What `holders` gives, from the recent mappings and those that the index has these notes of.
-fn Gatekeeper.holders_by(self, notes: [Note], range: Buffer) -> List<Holding> {
-  proved require range.is_inside(@ram.bytes) and range.size > 0
-  proved require every note: Note {
-    if @index.has(note) and note.overlaps(range) { notes.has(note) }
-  }
-
-  claim never panics
-  claim @are_holders_of(result, range)
-
-  var found = List<Holding>()
-  tags = tags_in(notes)
-  for done, tag in tags {
-    invariant every mapping: Mapping {
-      if tags[..done].has(Tag.of(mapping)) and @lends(mapping, range) { is_listed(found, mapping) }
-    }
-
-    if @devices.get(tag.device)?.holder(tag, range) is some(entry) { found.push(entry) }
-  }
-
-  prove every mapping: Mapping {
-    if @lends(mapping, range) and not @device(mapping.device).is_recent(mapping) {
-      is_listed(found, mapping)
-    }
-  } by {
-    found_notes_name_the_mapping(@index, notes, range, Tag.of(mapping))
-  }
-
-  numbers = @borrowers.recent()
-  for done, number in numbers {
-    invariant every entry in found { @is_described_by(entry) and @lends(entry.mapping, range) }
-    invariant every mapping: Mapping {
-      is_due =
-        numbers[..done].has(mapping.device.number) or not @device(mapping.device).is_recent(mapping)
-      if is_due and @lends(mapping, range) { is_listed(found, mapping) }
-    }
-
-    found.append(@devices[number].holders(range, :recent))
-  }
-
-  in_order(found)
-}
-
-// Follows a search that met these stale notes.
-fn Gatekeeper.tend_index(edit self, stale: [Note]) {
-  claim never panics except [Index.add]
-  claim @differs_only_in_filing(old self)
-
-  @index.tidy(stale, @devices)
-  @searches_since_filing = (@searches_since_filing + 1) % searches_per_filing
-  if @searches_since_filing == 0 { @file_recent_mappings() }
-}
-
-fn Gatekeeper.file_recent_mappings(edit self) {
-  claim never panics except [Index.add]
-  claim @differs_only_in_filing(old self)
-
-  numbers = @borrowers.recent()
-  for done, number in numbers {
-    invariant @devices.size == (old @devices).size
-    invariant every other, each in @devices {
-      each.differs_only_in_filing((old @devices)[other])
-        and each.has_mappings() == (old @devices)[other].has_mappings()
-        and @index.has_all_of(each)
-        and (not each.has_recent_mappings() or numbers[done..].has(other))
-    }
-
-    invariant every page: Int {
-      @ram.loans_on(page) == @devices.sum(each => each.loans_on(page))
-    }
-
-    @index.add_recent(@devices[number])
-    @devices[number].mark_filed()
-  }
-
-  @borrowers.mark_filed()
 }
 
 // Unmaps each of a device's mappings in order of address, and returns what `list` would have. The
@@ -479,7 +398,7 @@ pub fn Gatekeeper.detach(edit self, id: DeviceId) -> List<Holding> {
 
   found = @reset(id)
   @devices[id.number].detach()
-  @index.tidy([], @devices)
+  if @index.is_sweep_due() { @index.sweep(@devices) }
   found
 }
 
@@ -617,12 +536,6 @@ spec fn Gatekeeper.others_are_unchanged(self, before: Gatekeeper, id: DeviceId) 
   @devices.size == before.devices.size and every number, other in @devices {
     number == id.number or identical(other, before.devices[number])
   }
-}
-
-spec fn Gatekeeper.differs_only_in_filing(self, before: Gatekeeper) -> Bool {
-  identical(@ram, before.ram)
-    and @devices.size == before.devices.size
-    and every number, each in @devices { each.differs_only_in_filing(before.devices[number]) }
 }
 
 spec fn Gatekeeper.has(self, mapping: Mapping) -> Bool {

@@ -1,10 +1,8 @@
 // Finds the mappings that have a byte in a range of memory, without looking at any others.
+// reclaim.stet explains how it's used, and what "filed", "stale" and "sweep" mean.
 //
 // A buffer is filed as two notes, for its first and its last bytes, whose size is the largest power
 // of two that fits. Among notes of one size, those that overlap a range are next to each other.
-//
-// A mapping's notes stay when it ends, since removing them would slow `unmap`. They go when a
-// search meets them, or are swept away once they may be half of all.
 import sorted { SortedMap }
 import ./device { Device }
 import ./handles { Tag }
@@ -135,22 +133,21 @@ pub inline fn Index.count_stale(edit self, buffers: Size) {
   @stale_buffers = min(@stale_buffers + buffers, @notes.size)
 }
 
-// Removes those of these notes whose mappings have ended, or all such notes if a sweep is due.
-pub fn Index.tidy(edit self, met: [Note], devices: [Device]) {
+pub fn Index.remove(edit self, notes: [Note]) {
   claim terminates
   claim never panics
-  claim every note: Note {
-    if (old self).has(note) and is_live(devices, note.tag) { @has(note) }
-  }
+  claim every note: Note { @has(note) == ((old self).has(note) and not notes.has(note)) }
 
-  // Each buffer has up to two notes.
-  if 4 * @stale_buffers > @notes.size { return @sweep(devices) }
-  for note in met {
-    if not is_live(devices, note.tag) { _ = @notes.remove(note) }
-  }
+  for note in notes { _ = @notes.remove(note) }
 }
 
-fn Index.sweep(edit self, devices: [Device]) {
+// Whether over half of the notes may be stale, given that each buffer has up to two.
+pub fn Index.is_sweep_due(self) -> Bool { 4 * @stale_buffers > @notes.size }
+
+// Removes every stale note.
+pub fn Index.sweep(edit self, devices: [Device]) {
+  claim terminates
+  claim never panics
   claim every note: Note {
     @has(note) == ((old self).has(note) and is_live(devices, note.tag))
   }

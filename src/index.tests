@@ -12,8 +12,8 @@ test "an index finds just the buffers that overlap a range" (pairs: List<(u8, u8
     expect found.any(note => note.tag == tag_of(slot)) == buffer_of(pair).overlaps(range)
   }
 
-  // With no devices, every mapping has ended.
-  index.tidy(found, [])
+  // With no devices, every note is stale.
+  if each(false, true) { index.sweep([]) } else { index.remove(found) }
   expect index.find(range).is_empty()
 }
 
