@@ -1,21 +1,22 @@
 // Finds the mappings that have a byte in a range of memory, without looking at any others.
 // reclaim.stet explains how it's used, and what "filed", "stale" and "sweep" mean.
 //
-// A buffer is filed as two notes, for its first and its last bytes, whose size is the largest power
-// of two that fits. Among notes of one size, those that overlap a range are next to each other.
+// A buffer gets a note for each of the largest tiles that fit at its start and at its end.
 import sorted { SortedMap }
 import ./device { Device }
 import ./handles { Tag }
-import ./memory { Buffer, have_byte, max_memory_size }
+import ./memory { Buffer, have_byte }
+import ./tiles { Scale, Tile, bytes_of, scale_of, tile_at }
 
-// Says that a mapping has these bytes, or did until it ended.
-pub data Note { size: Int, address: Int, tag: Tag }
+// Says that a mapping has a tile's bytes, or did until it ended.
+pub data Note { tile: Tile, tag: Tag }
 pub Note is Ordered
 
-pub spec fn Note.has(self, at: Int) -> Bool { @address <= at < @address + @size }
+pub spec fn Note.has(self, at: Int) -> Bool { bytes_of(@tile).has(at) }
 
 pub spec fn Note.overlaps(self, range: Buffer) -> Bool {
-  @address < range.address + range.size and range.address < @address + @size
+  Buffer { address, size } = bytes_of(@tile)
+  address < range.address + range.size and range.address < address + size
 }
 
 pub fn is_live(devices: [Device], tag: Tag) -> Bool {
@@ -32,16 +33,15 @@ pub fn tags_in(notes: [Note]) -> List<Tag> {
   tags
 }
 
-// `sizes` are those that notes have. `stale_buffers` counts the buffers whose mappings have ended
-// since the last sweep.
+// `scales` are those of the notes' tiles. `stale_buffers` counts the buffers whose mappings have
+// ended since the last sweep.
 pub type Index {
   notes: SortedMap<Note, ()> = SortedMap.new(),
-  sizes: List<Int> = [],
+  scales: List<Scale> = [],
   stale_buffers: Size = 0,
 }
   claim @notes.is_valid()
-  claim every size in @sizes { 0 < size <= max_memory_size }
-  claim every entry in @notes.entries() { @sizes.has(entry.key.size) }
+  claim every entry in @notes.entries() { @scales.has(scale_of(entry.key.tile)) }
 
 pub fn Index.new() -> Index { Index {} }
 
@@ -110,18 +110,20 @@ pub fn Index.add(edit self, buffer: Buffer, tag: Tag) {
   claim every at in buffer.address..buffer.address + buffer.size { @leads_to(tag, at) }
   claim @has_all_in(old self)
 
-  size = 1 << (buffer.size.bit_width() - 1)
-  @put(Note { size, address: buffer.address, tag })
-  if size < buffer.size { @put(Note { size, address: buffer.end() - size, tag }) }
+  scale = buffer.size.bit_width() - 1
+  size = 1 << scale
+  @put(Note { tile: tile_at(scale, buffer.address), tag })
+  if size < buffer.size {
+    @put(Note { tile: tile_at(scale, buffer.end() - size), tag })
+  }
 }
 
 fn Index.put(edit self, note: Note) {
-  proved require 0 < note.size <= max_memory_size
   require @notes.size < Size.max_items()
   claim never panics
   claim every other: Note { @has(other) == (other == note or (old self).has(other)) }
 
-  @sizes.push_unique(note.size)
+  @scales.push_unique(scale_of(note.tile))
   _ = @notes.put(note, ())
 }
 
@@ -153,13 +155,13 @@ pub fn Index.sweep(edit self, devices: [Device]) {
   }
 
   @notes.retain((note, _) => is_live(devices, note.tag))
-  @sizes = @sizes.filter(size => @has_size(size))
+  @scales = @scales.filter(scale => @has_scale(scale))
   @stale_buffers = 0
 }
 
-fn Index.has_size(self, size: Int) -> Bool {
-  first = Note { size, address: Int.min_value(), tag: Tag.least() }
-  @notes.iter().at_least(first).first()?.key.size == size
+fn Index.has_scale(self, scale: Scale) -> Bool {
+  first = Note { tile: tile_at(scale, 0), tag: Tag.least() }
+  @notes.iter().at_least(first).first() is some(entry) and scale_of(entry.key.tile) == scale
 }
 
 // The notes that have a byte of the range, which can't be empty.
@@ -172,20 +174,23 @@ pub fn Index.find(self, range: Buffer) -> List<Note> {
   }
 
   var found = List<Note>()
-  for done, size in @sizes {
+  for done, scale in @scales {
     invariant every note: Note {
-      if @has(note) and note.overlaps(range) and @sizes[..done].has(note.size) { found.has(note) }
+      if @has(note) and note.overlaps(range) and @scales[..done].has(scale_of(note.tile)) {
+        found.has(note)
+      }
     }
 
-    first = Note { size, address: range.address - size + 1, tag: Tag.least() }
-    for entry in @notes.iter().at_least(first) {
+    first = tile_at(scale, max(range.address - (1 << scale) + 1, 0))
+    last = tile_at(scale, range.end() - 1)
+    for entry in @notes.iter().at_least(Note { tile: first, tag: Tag.least() }) {
       invariant every note: Note {
-        if @has(note) and note.overlaps(range) and note.size == size {
+        if @has(note) and first <= note.tile <= last {
           found.has(note) or any later in _rest.entries() { later.key == note }
         }
       }
 
-      if entry.key.size != size or entry.key.address >= range.end() { break }
+      if entry.key.tile > last { break }
       found.push(entry.key)
     }
   }

@@ -1,3 +1,5 @@
+import ./memory { max_memory_size }
+
 fn tag_of(slot: Size) -> Tag { Tag { device: 0, slot, serial: slot } }
 
 fn buffer_of(pair: (u8, u8)) -> Buffer { Buffer { address: pair.0, size: Int(pair.1) + 1 } }
@@ -24,4 +26,14 @@ test "a buffer is found by each of its bytes, and not by its neighbors" {
   for address in 0..80 {
     expect index.find(Buffer { address, size: 1 }).is_empty() != (7 <= address < 7 + size)
   }
+}
+
+test "buffers at both ends of the largest memory aren't confused" {
+  var index = Index.new()
+  index.add(Buffer { address: max_memory_size - 1, size: 1 }, tag_of(0))
+  index.add(Buffer { address: 0, size: 2 }, tag_of(1))
+  index.add(Buffer { address: 0, size: max_memory_size }, tag_of(2))
+  expect tags_in(index.find(Buffer { address: 0, size: 1 })) == [tag_of(1), tag_of(2)]
+  expect tags_in(index.find(Buffer { address: max_memory_size - 1, size: 1 }))
+    == [tag_of(0), tag_of(2)]
 }
