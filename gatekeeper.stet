@@ -62,9 +62,15 @@ pub type Gatekeeper {
 
   // `reclaim` can find each mapping. Either the index has all of its bytes, or it's recent, and so
   // is its device. src/reclaim.stet explains this.
+  claim @index.device_count() == @devices.size
   claim every each in @devices { @index.has_all_of(each) }
   claim every number, each in @devices {
     if each.has_recent_mappings() { @borrowers.has_recent(number) }
+  }
+
+  // The index keeps nothing of a detached device's mappings.
+  claim every note: Note {
+    if @index.has(note) { @devices.get(note.tag.device)?.is_detached == false }
   }
 
   // A mapping lasts until it's unmapped or taken back, and then never comes back.
@@ -122,6 +128,7 @@ pub fn Gatekeeper.attach(edit self, max_faults: Size? = 1024) -> DeviceId {
   id = attached.id
   @devices.push(attached)
   @borrowers.grow()
+  @index.add_device()
   id
 }
 
@@ -398,7 +405,10 @@ pub fn Gatekeeper.detach(edit self, id: DeviceId) -> List<Holding> {
 
   found = @reset(id)
   @devices[id.number].detach()
+
+  // A sweep is the quicker way to remove many notes, and leaves nothing for the next step to do.
   if @index.is_sweep_due() { @index.sweep(@devices) }
+  @index.remove_device_notes(id.number)
   found
 }
 

@@ -91,7 +91,7 @@ pub fn Device.recent_tags(self) -> List<Tag> {
     }
   }
 
-  claim every tag in result { @loan_in(tag.slot) is not none }
+  claim every tag in result { tag.device == @id.number and @loan_in(tag.slot) is not none }
 
   @live_slots.recent().map(slot => {
     loan = @loans[slot] else panic("a live slot has a loan")

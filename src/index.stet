@@ -6,7 +6,7 @@ import sorted { SortedMap }
 import ./device { Device }
 import ./handles { Tag }
 import ./memory { Buffer, have_byte }
-import ./tiles { Scale, Tile, bytes_of, scale_of, tile_at }
+import ./tiles { Scale, Tile, TileLists, bytes_of, scale_of, tile_at }
 
 // Says that a mapping has a tile's bytes, or did until it ended.
 pub data Note { tile: Tile, tag: Tag }
@@ -39,11 +39,25 @@ pub type Index {
   notes: SortedMap<Note, ()> = SortedMap.new(),
   scales: List<Scale> = [],
   stale_buffers: Size = 0,
+  tiles: TileLists = TileLists.new(),
 }
   claim @notes.is_valid()
+  claim every method except [add_device] { @device_count() == (old self).device_count() }
   claim every entry in @notes.entries() { @scales.has(scale_of(entry.key.tile)) }
 
+  // A device's notes can be found from its tiles, even once their mappings have ended.
+  claim every entry in @notes.entries() { @tiles.has(entry.key.tag.device, entry.key.tile) }
+
 pub fn Index.new() -> Index { Index {} }
+
+pub spec fn Index.device_count(self) -> Int { @tiles.device_count() }
+
+pub fn Index.add_device(edit self) {
+  claim @device_count() == (old self).device_count() + 1
+  claim identical(self, Index { ..old self, tiles: @tiles })
+
+  @tiles.add_device()
+}
 
 pub spec fn Index.has(self, note: Note) -> Bool {
   any entry in @notes.entries() { entry.key == note }
@@ -69,6 +83,7 @@ pub spec fn Index.has_all_in(self, before: Index) -> Bool {
 
 // Adds notes for a device's recent mappings, so that they can be marked as filed.
 pub fn Index.add_recent(edit self, device: Device) {
+  proved require device.id.number < @device_count()
   proved require device.is_within_limit() and @has_all_of(device)
   claim terminates
   claim never panics except [Index.add]
@@ -92,6 +107,7 @@ pub fn Index.add_recent(edit self, device: Device) {
 }
 
 fn Index.add_all(edit self, buffers: [Buffer], tag: Tag) {
+  proved require tag.device < @device_count()
   proved require every buffer in buffers { buffer.size > 0 and buffer.is_within_limit() }
 
   claim never panics except [Index.add]
@@ -104,6 +120,7 @@ fn Index.add_all(edit self, buffers: [Buffer], tag: Tag) {
 }
 
 pub fn Index.add(edit self, buffer: Buffer, tag: Tag) {
+  proved require tag.device < @device_count()
   proved require buffer.size > 0 and buffer.is_within_limit()
   claim terminates
   claim never panics except [Index.add]  // It checks that there are fewer than 2^48 notes.
@@ -119,11 +136,13 @@ pub fn Index.add(edit self, buffer: Buffer, tag: Tag) {
 }
 
 fn Index.put(edit self, note: Note) {
+  proved require note.tag.device < @device_count()
   require @notes.size < Size.max_items()
   claim never panics
   claim every other: Note { @has(other) == (other == note or (old self).has(other)) }
 
   @scales.push_unique(scale_of(note.tile))
+  @tiles.add(note.tag.device, note.tile)
   _ = @notes.put(note, ())
 }
 
@@ -157,6 +176,37 @@ pub fn Index.sweep(edit self, devices: [Device]) {
   @notes.retain((note, _) => is_live(devices, note.tag))
   @scales = @scales.filter(scale => @has_scale(scale))
   @stale_buffers = 0
+  @tiles.clear()
+  for entry in @notes.iter() { @tiles.add(entry.key.tag.device, entry.key.tile) }
+}
+
+// Removes all of a device's notes, without looking at any other's.
+pub fn Index.remove_device_notes(edit self, device: Size) {
+  proved require device < @device_count()
+  claim terminates
+  claim never panics
+  claim every note: Note {
+    @has(note) == ((old self).has(note) and note.tag.device != device)
+  }
+
+  if @tiles.list_of(device).is_empty() { return }
+  for tile in copy @tiles.list_of(device) { @remove(@notes_at(tile, device)) }
+  @tiles.clear_list(device)
+  @scales = @scales.filter(scale => @has_scale(scale))
+}
+
+fn Index.notes_at(self, tile: Tile, device: Size) -> List<Note> {
+  claim every note: Note {
+    result.has(note) == (@has(note) and note.tile == tile and note.tag.device == device)
+  }
+
+  var found = List<Note>()
+  for entry in @notes.iter().at_least(Note { tile, tag: Tag { ..Tag.least(), device } }) {
+    if entry.key.tile != tile or entry.key.tag.device != device { break }
+    found.push(entry.key)
+  }
+
+  found
 }
 
 fn Index.has_scale(self, scale: Scale) -> Bool {

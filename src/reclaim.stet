@@ -8,7 +8,7 @@
 //   lead from each of their bytes to their *tags*, and a tag is enough to find a mapping's loan.
 // - When a filed mapping ends, its notes stay, and are *stale*. `unmap` only adds to a count of
 //   them. A search removes the stale notes that it meets, and a *sweep* removes all of them once
-//   they may be half of the index.
+//   they may be half of the index. `detach` always removes those of its own device.
 //
 // So the holders of a range are among the mappings that its notes name and the recent ones. Two
 // rosters (roster.stet) lead straight to the second kind. A device's `live_slots` tells its recent

@@ -1,6 +1,6 @@
 // Times many calls that each take back little, on machines that have lent a lot.
 import gatekeeper { Buffer, DeviceId, Gatekeeper, Holding, page_size }
-import ./fixtures { two_devices }
+import ./fixtures { keep_reclaiming, two_devices, whole_page }
 import ./timing { ensure, timed }
 
 const count = 200_000
@@ -54,6 +54,22 @@ fn after_devices_have_gone() {
   ensure(gate.attach().number == count + 2, "a number was used again")
 }
 
+// A detach that looked at the whole index would take minutes over this.
+fn detach_one_by_one() {
+  var (gate, nic, _) = two_devices()
+  ids = List.filled_by(repeats, _ => gate.attach())
+  for id in ids { _ = gate.map(id, 0x1000, [whole_page(1)], :read_write) }
+  keep_reclaiming(edit gate, nic)
+
+  timed("detach each device, with its mapping filed", () => {
+    for id in ids {
+      ensure(gate.detach(id).size == 1, "detach ended the wrong number")
+    }
+  })
+
+  ensure(not gate.is_page_lent(1), "the page is still lent")
+}
+
 fn reclaim_one_by_one(size: Int) {
   var (gate, nic, _) = two_devices(count)
   entries = List.filled_by(count, i => {
@@ -84,6 +100,7 @@ fn main() {
   after_mappings_have_ended(is_reset: true)
   after_mappings_have_ended(is_reset: false)
   after_devices_have_gone()
+  detach_one_by_one()
   reclaim_one_by_one(page_size)
   reclaim_one_by_one(page_size / 2)
   beside_a_large_mapping(0)

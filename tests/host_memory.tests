@@ -1,7 +1,7 @@
 // Mappings that have ended don't pile up in the host's memory.
 import gatekeeper { Access, Buffer, DeviceId, Gatekeeper, page_size }
 import sim
-import /test/fixtures { buffers_of_every_shape, keep_reclaiming, span, two_devices }
+import /test/fixtures { buffers_of_every_shape, keep_reclaiming, span, two_devices, whole_page }
 
 test "mapping and unmapping a packet takes no more memory after the first ten times" {
   var (gate, nic, _) = two_devices()
@@ -109,4 +109,39 @@ test "a detached device holds no more than a new one, even if its mappings outla
   for mapping in mappings[..each(0, 50, 100)] { gate.unmap(mapping) }
   _ = gate.detach(nic)
   expect bytes_in(gate) == when_new
+}
+
+// The index is kept within one block of its SortedMap. A block that has been split isn't always
+// joined again, which makes the remaining notes take a few more bytes. src/index.tests has more.
+test "a detached device holds no more than a new one, beside another that has far more filed" {
+  var (gate, nic, disk) = two_devices()
+  for i in 1..=40 {
+    _ = gate.map(nic, u64(i) << 30, [whole_page(1)], :read_write)
+  }
+
+  keep_reclaiming(edit gate, nic)
+  when_new = bytes_in(gate)
+
+  buffers = each_pair_of_buffers()
+  mappings = List.filled_by(2, i => gate.map(disk, u64(i) << 30, buffers, :read_write))
+  keep_reclaiming(edit gate, nic)
+  for mapping in mappings[..each(0, 1, 2)] { gate.unmap(mapping) }
+  _ = gate.detach(disk)
+  expect bytes_in(gate) == when_new
+}
+
+test "devices whose notes were among another's leave nothing that piles up" {
+  var (gate, nic, _) = two_devices()
+  buffers = each_pair_of_buffers()
+  for i in 1..=200 { _ = gate.map(nic, u64(i) << 30, buffers, :read_write) }
+
+  var sizes = List<Int>()
+  for id in List.filled_by(30, _ => gate.attach()) {
+    _ = gate.map(id, 0, buffers, :read_write)
+    keep_reclaiming(edit gate, nic)
+    _ = gate.detach(id)
+    sizes.push(bytes_in(gate))
+  }
+
+  expect sizes.max() == sizes[0]
 }
