@@ -348,7 +348,7 @@ pub fn Device.set_access(edit self, edit memory: [u8], mapping: Mapping, access:
 
   loan.set_access(access, edit memory, edit @pool)
   proof if access == :read_only { loan_is_copied_back(old self, mapping, old memory, memory) }
-  prove loan.end_page() == loan.first_page + loan.shape.device_pages()
+  prove loan.first_page + loan.shape.device_pages() <= page_limit
   @space.replace(loan.first_page, loan.end_page(), index => loan.entry_at(mapping.slot, index))
   proof ledger.changing_keeps_on_loan(old @space, old @loans, @space, @loans, mapping.slot)
   proof ledger.one_loan_changes(old @loans, old @pool, @loans, @pool, mapping.slot)

@@ -77,8 +77,11 @@ pub spec fn Index.has_all_of(self, device: Device) -> Bool {
   }
 }
 
-pub spec fn Index.has_all_in(self, before: Index) -> Bool {
-  every note: Note { @has(note) or not before.has(note) }
+// Whether it has all of the notes that it had, and any new ones are of this device.
+pub spec fn Index.has_only_gained_notes_of(self, before: Index, device: Int) -> Bool {
+  every note: Note {
+    if before.has(note) { @has(note) } else { not @has(note) or note.tag.device == device }
+  }
 }
 
 // Adds notes for a device's recent mappings, so that they can be marked as filed.
@@ -87,7 +90,7 @@ pub fn Index.add_recent(edit self, device: Device) {
   proved require device.is_within_limit() and @has_all_of(device)
   claim terminates
   claim never panics except [Index.add]
-  claim @has_all_in(old self)
+  claim @has_only_gained_notes_of(old self, device.id.number)
   claim every tag: Tag {
     every at: Int {
       if device.has_byte(tag, at) { @leads_to(tag, at) }
@@ -111,7 +114,7 @@ fn Index.add_all(edit self, buffers: [Buffer], tag: Tag) {
   proved require every buffer in buffers { buffer.size > 0 and buffer.is_within_limit() }
 
   claim never panics except [Index.add]
-  claim @has_all_in(old self)
+  claim @has_only_gained_notes_of(old self, tag.device)
   claim every at: Int {
     if have_byte(buffers, at) { @leads_to(tag, at) }
   }
@@ -125,7 +128,7 @@ pub fn Index.add(edit self, buffer: Buffer, tag: Tag) {
   claim terminates
   claim never panics except [Index.add]  // It checks that there are fewer than 2^48 notes.
   claim every at in buffer.address..buffer.address + buffer.size { @leads_to(tag, at) }
-  claim @has_all_in(old self)
+  claim @has_only_gained_notes_of(old self, tag.device)
 
   scale = buffer.size.bit_width() - 1
   size = 1 << scale

@@ -11,7 +11,9 @@ import ./memory {
 }
 import ./mixed_loan { MixedLoan }
 import ./short_loan { ShortLoan }
-import ./translation { Access, Direction, Offset, Place, Run, allows, page_size, place_in }
+import ./translation {
+  Access, Direction, Offset, Place, Run, allows, page_limit, page_size, place_in,
+}
 
 // Any mapping could be `mixed`. The other two are the common shapes, which are cheaper. `aligned`
 // lists a whole page of memory for each of the device's pages.
@@ -342,6 +344,10 @@ fn join_pages(pages: [u32]) -> List<Buffer> {
 }
 
 pub inline fn Loan.end_page(self) -> Size {
+  proved require @first_page + @shape.device_pages() <= page_limit
+  claim never panics
+  claim result == @first_page + @shape.device_pages()
+
   @first_page + match @shape {
     :short(short) => short.device_pages()
     :aligned(pages) => pages.size

@@ -156,6 +156,8 @@ pub fn Memory.is_lent(self, page: Int) -> Bool {
 
 // Whether a range has a byte in any page that's lent.
 pub fn Memory.has_lent_page_in(self, range: Buffer) -> Bool {
+  proved require range.is_inside(@bytes) and @counts_every_page()
+  claim never panics
   claim result == any page: Int { range.touches(page) and @loans_on(page) > 0 }
 
   if range.size <= 0 { return false }

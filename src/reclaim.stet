@@ -87,6 +87,10 @@ fn Gatekeeper.file_recent_mappings(edit self) {
         and (not each.has_recent_mappings() or numbers[done..].has(other))
     }
 
+    invariant every note: Note {
+      if @index.has(note) { (old @index).has(note) or numbers.has(note.tag.device) }
+    }
+
     invariant every page: Int {
       @ram.loans_on(page) == @devices.sum(each => each.loans_on(page))
     }
