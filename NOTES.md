@@ -66,7 +66,11 @@
 - Records from before a detach keep their reasons, and still count towards the limit.
 
 ### The host's memory and time
-- Memory has at most 2^32 pages.
+- Memory has at most 2^32 pages. Up to 2 GiB, it's claimed from the host when it's made, which takes
+  0.2 s for each GiB. A larger one is claimed as it's used, and is slower to reach.
+- `map` takes time for each page, and for each bounced byte that the device may read.
+- `holders` and `reclaim` look at no mapping if none of the range's pages is lent. Otherwise
+  `reclaim` looks at a new mapping in up to eight calls, the last of which files it in the index.
 - A device has fewer than 2^32 live mappings, and a machine fewer than 2^32 devices. `map` and
   `attach` panic beyond that, though a host would need hundreds of GiB to get there.
 - Bounce pages are made as they're needed, and only their mapped bytes take up room. A small
@@ -75,7 +79,8 @@
   size, even when it's reset.
 - `reclaim`'s index takes up to 160 bytes for each buffer that it has filed. Unless the device is
   detached, that stays when the mapping ends, until a `reclaim` of lent memory or a `detach` finds
-  that enough others have ended too.
+  that enough others have ended too. The index is stored in blocks that all devices share, and a
+  block that still has another device's notes may keep its spare room after a `detach`.
 - Devices aren't trusted, but the driver is, since it can use all of memory anyway. So nothing
   limits what it costs the host:
   - The page table's hash has no secret, and addresses can be chosen to collide in it. 50,000
