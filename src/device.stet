@@ -20,9 +20,9 @@ import ./memory {
   Buffer, Memory, addresses_are_the_bytes, addresses_of, are_joined, are_well_formed, have_byte,
   is_in_page, is_in_whole_page, max_memory_size, total_partial_size, total_size,
 }
-import ./roster { Roster, are_distinct }
+import ./roster { Roster }
 import ./short_loan { ShortLoan }
-import ./transfer { FaultReason, Stray }
+import ./transfer { Stray }
 import ./translation { Access, Direction, allows, page_limit, page_size }
 
 // A loan stays in one slot of `loans` for as long as it lasts, so that entries can name it.

@@ -34,7 +34,7 @@ pub fn tags_in(notes: [Note]) -> List<Tag> {
 }
 
 // `scales` are those of the notes' tiles. `stale_buffers` counts the buffers whose mappings have
-// ended since the last sweep.
+// ended since the last sweep. `tiles` lists those that each device has had a note for since then.
 pub type Index {
   notes: SortedMap<Note, ()> = SortedMap.new(),
   scales: List<Scale> = [],
